@@ -1,0 +1,53 @@
+// Ports, the cables between them, and a set of cables that could really be plugged in.
+
+pub data Port { switch: Text, name: Text }
+pub Port is Ordered
+
+pub fn Port.label(self) -> Text { "{@switch}:{@name}" }
+
+// A cable has no direction. Its ends are kept in order, so that it has only one spelling.
+pub data Cable { a: Port, b: Port } where a < b
+
+// Returns none for a cable from a port to itself.
+pub fn Cable.between(one: Port, other: Port) -> Cable? {
+  if one < other { return Cable { a: one, b: other } }
+  if other < one { return Cable { a: other, b: one } }
+  none
+}
+
+pub fn Cable.has(self, end: Port) -> Bool { @a == end or @b == end }
+
+pub fn Cable.other_end(self, end: Port) -> Port {
+  if @a == end { @b } else { @a }
+}
+
+pub fn Cable.label(self) -> Text { "{@a.label()} {@b.label()}" }
+
+pub type Wiring { pub readonly cables: List<Cable>, by_port: Map<Port, Cable> }
+  // No port holds two cables.
+  claim every end: Port {
+    @cables.count(cable => cable.has(end)) == if @by_port.has(end) { 1 } else { 0 }
+  }
+  claim every end, cable in @by_port { cable.has(end) and @cables.has(cable) }
+
+pub fn Wiring.new() -> Wiring { Wiring { cables: [], by_port: Map() } }
+
+pub fn Wiring.cable_in(self, end: Port) -> read Cable? { @by_port.get(end) }
+
+pub fn Wiring.has(self, cable: Cable) -> Bool {
+  claim result == @cables.has(cable)
+
+  @by_port.get(cable.a) == cable
+}
+
+// Returns false, and adds nothing, if either port is taken.
+pub fn Wiring.add(edit self, cable: Cable) -> Bool {
+  claim result == every other in old @cables { not other.has(cable.a) and not other.has(cable.b) }
+  claim @cables == if result { old @cables + [cable] } else { old @cables }
+
+  if @by_port.has(cable.a) or @by_port.has(cable.b) { return false }
+  @cables.push(cable)
+  @by_port[cable.a] = cable
+  @by_port[cable.b] = cable
+  true
+}

@@ -1,0 +1,18 @@
+import ./helpers { wiring_of }
+
+fn connected(core: [Text], lines: [Str]) -> List<Text> {
+  connected_switches(core, wiring_of(lines).cables).keys().sorted()
+}
+
+test "a switch is connected through others, in whatever order the cables are listed" {
+  expect connected(["s"], ["c:1 b:2", "b:1 a:2", "a:1 s:1"]) == ["a", "b", "c", "s"]
+}
+
+test "switches that reach only each other are cut off" {
+  expect connected(["s"], ["a:1 s:1", "b:1 c:1"]) == ["a", "s"]
+}
+
+test "any core switch will do" {
+  expect connected(["s", "t"], ["a:1 s:1", "b:1 t:1"]) == ["a", "b", "s", "t"]
+  expect connected([], ["a:1 s:1"]).is_empty()
+}
