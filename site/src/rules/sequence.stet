@@ -1,0 +1,105 @@
+// A list of steps that keeps both rules. The planner may propose any step, and `take_step` decides.
+import ./cables { Cable, Port, Wiring }
+import ./reach { connected_switches, is_cut_off }
+import ./steps { Step, links_after, plugs_in }
+
+pub type Sequence {
+  pub readonly core: List<Text>,
+  pub readonly start: List<Cable>,
+  pub readonly steps: List<Step>,
+  // The rest describe the row after the last step.
+  pub readonly links: List<Cable>,
+  pub readonly filled: Set<Port>,
+  pub readonly connected: Set<Text>,
+}
+  // No port ever holds two cables, and nothing is ever taken out of an empty port.
+  claim every done in 0..=@steps.size {
+    every end: Port { 0 <= plugs_in(end, @start, @steps[..done]) <= 1 }
+  }
+  // No step cuts off a switch that was connected.
+  claim every done in 0..@steps.size {
+    cuts_nothing_off(
+      @core,
+      links_after(@start, @steps[..done]),
+      links_after(@start, @steps[..done + 1]),
+    )
+  }
+  claim @links == links_after(@start, @steps)
+  claim every end: Port {
+    plugs_in(end, @start, @steps) == if @filled.has(end) { 1 } else { 0 }
+  }
+  claim every switch: Text {
+    @connected.has(switch) == not is_cut_off(switch, @core, @links)
+  }
+  // A link that's up has its two ports to itself, so unplugging one never disturbs another.
+  claim every link in @links { @filled.has(link.a) and @filled.has(link.b) }
+  claim every one in @links {
+    every other in @links { one == other or not (other.has(one.a) or other.has(one.b)) }
+  }
+
+spec fn cuts_nothing_off(core: [Text], before: [Cable], after: [Cable]) -> Bool {
+  every switch: Text {
+    if is_cut_off(switch, core, after) { is_cut_off(switch, core, before) }
+  }
+}
+
+pub fn Sequence.new(core: [Text], wiring: Wiring) -> Sequence {
+  claim result.core == core and result.start == wiring.cables and result.steps.is_empty()
+
+  var filled = Set<Port>()
+  for cable in wiring.cables {
+    filled.add(cable.a)
+    filled.add(cable.b)
+  }
+
+  connected = connected_switches(core, wiring.cables)
+  Sequence { core, start: wiring.cables, steps: [], links: wiring.cables, filled, connected }
+}
+
+// Whether a port holds a cable whose other end is in the technician's hand.
+pub fn Sequence.is_loose(self, end: Port) -> Bool {
+  @filled.has(end) and not @links.any(link => link.has(end))
+}
+
+fn Sequence.is_possible(self, step: Step) -> Bool {
+  if step.verb == :unplug { return @links.has(step.cable) }
+  if @filled.has(step.near()) { return false }
+  if step.ends == :both { not @filled.has(step.far()) } else { @is_loose(step.far()) }
+}
+
+// Adds the step, unless it can't be done or would cut off a switch.
+pub fn Sequence.take_step(edit self, step: Step) -> Bool {
+  spec is_safe = cuts_nothing_off(old @core, old @links, links_after(old @links, [step]))
+  claim result == ((old self).is_possible(step) and is_safe)
+  claim if result { @steps == old @steps + [step] } else { identical(self, old self) }
+  claim @core == old @core and @start == old @start
+
+  if not @is_possible(step) { return false }
+  links = apply(@links, step)
+  connected = connected_switches(@core, links)
+  if not connected.has_all(@connected) { return false }
+
+  mark_ports(edit @filled, step)
+  @links = links
+  @connected = connected
+  @steps.push(step)
+  true
+}
+
+// The links that are up after one more step.
+pub fn apply(links: [Cable], step: Step) -> List<Cable> {
+  claim result == links_after(links, [step])
+
+  if step.verb == :plug { links + [step.cable] } else { links.filter(it => it != step.cable) }
+}
+
+fn mark_ports(edit filled: Set<Port>, step: Step) {
+  claim every end: Port {
+    filled.has(end) == if step.handles(end) { step.verb == :plug } else { (old filled).has(end) }
+  }
+
+  for end in [step.cable.a, step.cable.b] {
+    if not step.handles(end) { continue }
+    if step.verb == :plug { filled.add(end) } else { filled.swap_remove(end) }
+  }
+}

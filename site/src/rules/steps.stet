@@ -1,0 +1,43 @@
+// A step of a checklist, and what a list of steps does to the row.
+import ./cables { Cable, Port }
+
+pub type Verb = plug | unplug
+
+// To move a cable, a technician handles one end and leaves the other where it is.
+pub type Ends = both | only_a | only_b
+
+// Plugging brings the cable's link up, and unplugging takes it down.
+pub data Step { verb: Verb, cable: Cable, ends: Ends }
+
+pub fn Step.whole(verb: Verb, cable: Cable) -> Step { Step { verb, cable, ends: :both } }
+
+pub fn Step.one_end(verb: Verb, cable: Cable, end: Port) -> Step {
+  require cable.has(end)
+
+  Step { verb, cable, ends: if cable.a == end { :only_a } else { :only_b } }
+}
+
+pub fn Step.handles(self, end: Port) -> Bool {
+  (end == @cable.a and @ends != :only_b) or (end == @cable.b and @ends != :only_a)
+}
+
+// The port that's handled, or the first of the two.
+pub fn Step.near(self) -> Port {
+  if @ends == :only_b { @cable.b } else { @cable.a }
+}
+
+pub fn Step.far(self) -> Port { @cable.other_end(@near()) }
+
+// How many plugs a port holds: those it began with, plus those put in, less those taken out.
+pub spec fn plugs_in(end: Port, start: [Cable], steps: [Step]) -> Int {
+  put_in = steps.count(step => step.verb == :plug and step.handles(end))
+  taken_out = steps.count(step => step.verb == :unplug and step.handles(end))
+  start.count(cable => cable.has(end)) + put_in - taken_out
+}
+
+// The cables that have both ends in, once the steps are done.
+pub spec fn links_after(start: [Cable], steps: [Step]) -> [Cable] {
+  last = steps.last() else return start
+  before = links_after(start, steps[..steps.size - 1])
+  if last.verb == :plug { before + [last.cable] } else { before.filter(it => it != last.cable) }
+}
