@@ -1,0 +1,91 @@
+// What the plan and the report have in common: lines that each name a cable.
+import ../rules/cables { Cable, Port, Wiring }
+import ./names { read_port }
+
+// Lines count from 1. A problem with the text as a whole has no line.
+pub data Problem { line: Size?, message: Text }
+
+pub data Unreadable { message: Text }
+
+pub data Line { number: Size, text: Text }
+
+const arrows: List<Text> = ["-", "--", "->", "<-", "<->", "=>", "→", "↔"]
+
+// Splits a line at its comment. A `#` inside a word, as in a switch's prompt, doesn't start one.
+pub fn cut_comment(line: Str) -> (Str, Str) {
+  for at, byte in line.bytes {
+    if byte == '#' and (at == 0 or line[at - 1].is_space()) { return (line[..at], line[at..]) }
+  }
+
+  (line, "")
+}
+
+// Leaves out comments, blank lines and a spreadsheet's row of headings.
+pub fn meaningful_lines(text: Str) -> List<Line> {
+  var lines = List<Line>()
+  for index, line in text.lines() {
+    content = cut_comment(line).0.replace("\u{feff}", "").replace("\u{a0}", " ")
+    if words_of(content).is_empty() or is_headings(content) { continue }
+    lines.push(Line { number: index + 1, text: content.trim() })
+  }
+
+  lines
+}
+
+fn is_headings(line: Str) -> Bool {
+  lower = line.lower_ascii()
+  names_a_port = lower.contains("port") or lower.contains("interface")
+  names_a_port and not line.has(':') and not line.bytes.any(byte => byte.is_digit())
+}
+
+pub fn words_of(line: Str) -> List<Text> {
+  spaced = line.replace(",", " ").replace(";", " ").replace("\"", " ")
+  var words = List<Text>()
+  for word in spaced.words() {
+    if not arrows.has(word) { words.push(word) }
+  }
+
+  words
+}
+
+// Reads "spine-1:Eth1 leaf-a1:Eth49", or the same in four columns.
+pub fn read_ends(line: Str) -> (Port, Port) {
+  match words_of(line) {
+    [one, other] => (joined_port(one), joined_port(other))
+    [switch, name, other, other_name] => (port_at(switch, name), port_at(other, other_name))
+    else => fail Unreadable { message: "A cable is two ports, as in spine-1:Eth1 leaf-a1:Eth49." }
+  }
+}
+
+fn joined_port(word: Str) -> Port {
+  (switch, name) = word.cut(':')
+  read_port(switch, name else "") else fail not_a_port(word)
+}
+
+pub fn port_at(switch: Str, name: Str) -> Port {
+  read_port(switch, name) else fail not_a_port("{switch} {name}")
+}
+
+pub fn not_a_port(text: Str) -> Unreadable {
+  Unreadable { message: "“{text}” isn't a switch and a numbered port, such as leaf-a1:Eth49." }
+}
+
+// The cables read so far, and the line that each first came from.
+pub type Listing { pub readonly wiring: Wiring = Wiring(), first_lines: Map<Cable, Size> = Map() }
+
+pub fn Listing.new() -> Listing { Listing {} }
+
+// A cable may be listed twice, since the switches at both of its ends report it.
+pub fn Listing.add(edit self, one: Port, other: Port, line: Size) {
+  cable = Cable.between(one, other)
+    else fail Unreadable { message: "A cable can't have both ends in {one.label()}." }
+  if @wiring.has(cable) { return }
+
+  for end in [one, other] {
+    held = @wiring.cable_in(end) else continue
+    source = "to {held.other_end(end).label()}, on line {@first_lines[held]}"
+    fail Unreadable { message: "{end.label()} already has a cable {source}." }
+  }
+
+  if @wiring.add(cable) { @first_lines[cable] = line }
+}

@@ -1,0 +1,59 @@
+// A plan and a switch seldom spell a port alike. Every name is brought to one spelling here, or
+// one port could pass for two.
+import ../rules/cables { Port }
+
+const longest_range = 512
+
+table short_form(kind: Str) -> Str {
+  "ethernet" or "eth" or "et"                  => "Eth"
+  "gigabitethernet" or "gige" or "gig" or "gi" => "Gi"
+  "tengigabitethernet" or "tengige" or "te"    => "Te"
+  "twentyfivegige" or "twe"                    => "Twe"
+  "fortygigabitethernet" or "fortygige" or "fo" => "Fo"
+  "hundredgigabitethernet" or "hundredgige" or "hu" => "Hu"
+  "management" or "mgmt" or "ma"               => "Mgmt"
+  else                                         => kind
+}
+
+pub fn switch_name(text: Str) -> Text { text.lower_ascii() }
+
+// Returns none unless the port has a number, which keeps prose from being read as cables.
+pub fn read_port(switch: Str, name: Str) -> Port? {
+  if switch.is_empty() or switch.has(':') { return none }
+  first_digit = try name.bytes.find_where(byte => byte.is_digit())
+  lower = name.lower_ascii()
+  kind = short_form(lower[..first_digit])
+  Port { switch: switch_name(switch), name: kind + without_leading_zeros(lower[first_digit..]) }
+}
+
+fn without_leading_zeros(text: Str) -> Text {
+  var kept = List<u8>()
+  for at, byte in text.bytes {
+    starts_number = not (kept.last()?.is_digit() else false)
+    has_digit_after = text.bytes.get(at + 1)?.is_digit() else false
+    if not (byte == '0' and starts_number and has_digit_after) { kept.push(byte) }
+  }
+
+  kept.utf8_lossy()
+}
+
+// Splits "Eth1/12" into "Eth1/" and 12.
+pub fn split_number(name: Str) -> (Str, Int)? {
+  start = name.bytes.find_last_where(byte => not byte.is_digit()).map(at => at + 1) else 0
+  (name[..start], try name[start..].parse_digits(10))
+}
+
+// Gives the names that "Eth49-52" stands for, or none if it runs backward or is absurdly long.
+pub fn expand_range(name: Str) -> List<Text>? {
+  (head, some(tail)) = name.cut_last('-') else return [name]
+  (stem, first) = split_number(head) else return [name]
+  last = try tail.parse_digits(10)
+  if last < first or last - first >= longest_range { return none }
+  List.filled_by(last - first + 1, offset => "{stem}{first + offset}")
+}
+
+// A pattern may have one `*`, which stands for anything.
+pub fn matches(pattern: Str, switch: Str) -> Bool {
+  (head, some(tail)) = pattern.cut('*') else return pattern == switch
+  switch.strip_prefix(head)?.ends_with(tail) else false
+}

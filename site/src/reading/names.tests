@@ -1,0 +1,31 @@
+fn spelled(name: Str) -> Text? { read_port("Leaf-A1", name)?.label() }
+
+test "a port has one spelling" {
+  for name in ["Ethernet1/7", "eth1/7", "Et1/7", "ETH01/07"] {
+    expect spelled(name) == "leaf-a1:Eth1/7"
+  }
+
+  expect spelled("TenGigabitEthernet1/0/100") == "leaf-a1:Te1/0/100"
+  expect spelled("et-0/0/1:2") == "leaf-a1:et-0/0/1:2"
+  expect spelled("00") == "leaf-a1:0"
+  expect spelled("uplink") is none
+}
+
+test "a spelling is left alone the second time" (name: Text) {
+  once = read_port("s", name) else return
+  expect read_port("s", once.name) == once
+}
+
+test "a range counts its last number" {
+  expect expand_range("Eth1/9-11") == some(["Eth1/9", "Eth1/10", "Eth1/11"])
+  expect expand_range("xe-0/0/1") == some(["xe-0/0/1"])
+  expect expand_range("Eth4-2") is none
+  expect expand_range("Eth1-Eth4") is none
+  expect expand_range("Eth1-9223372036854775807") is none
+}
+
+test "a star stands for any part of a name" {
+  expect matches("leaf-*", "leaf-a1") and matches("*-a1", "leaf-a1")
+  expect not matches("leaf-*", "spine-1") and not matches("leaf", "leaf-a1")
+  expect not matches("ab*ba", "aba")
+}

@@ -1,0 +1,30 @@
+// Reads the links that the switches see.
+import ../rules/cables { Port, Wiring }
+import ./lines { Listing, Problem, meaningful_lines, read_ends }
+
+pub data Report { wiring: Wiring, problems: List<Problem> }
+
+// `switches` are the plan's names for the switches.
+pub fn read_report(text: Str, switches: Set<Text>) -> Report {
+  var listing = Listing(), problems = List<Problem>()
+  for line in meaningful_lines(text) {
+    {
+      (one, other) = read_ends(line.text)
+      listing.add(as_planned(one, switches), as_planned(other, switches), line.number)
+    } catch e {
+      problems.push(Problem { line: line.number, message: e.message })
+    }
+  }
+
+  Report { wiring: listing.wiring, problems }
+}
+
+// A switch often reports its neighbor with a domain that the plan leaves off, or the reverse.
+fn as_planned(end: Port, switches: Set<Text>) -> Port {
+  if switches.has(end.switch) { return end }
+  alike = switches.filter(name => {
+    end.switch.starts_with("{name}.") or name.starts_with("{end.switch}.")
+  })
+
+  if alike.size == 1 { Port { ..end, switch: alike.key_at(0) } } else { end }
+}

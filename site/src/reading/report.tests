@@ -1,0 +1,38 @@
+fn cables_in(text: Str) -> List<Text> {
+  report = read_report(text, Set.of(["leaf", "spine.dc"]))
+  expect report.problems.is_empty()
+  report.wiring.cables.map(cable => cable.label())
+}
+
+fn problems_in(text: Str) -> List<Text> {
+  read_report(text, Set()).problems.map(problem => "{problem.line else 0}: {problem.message}")
+}
+
+test "a cable can be written in any of the usual ways" {
+  ways = ["a:1 b:2", "b:2 -> a:1", "a,1,b,2", "a\t1\tb\t2\r\n", `"a";"1";"b";"2"`, "A:1 B:2 # blue"]
+  for way in ways { expect cables_in(way) == ["a:1 b:2"] }
+}
+
+test "headings, comments and empty rows are skipped" {
+  expect cables_in("\u{feff}Switch,Port,Peer,Peer port\n\n# Row A\n,,,\na,1,b,2") == ["a:1 b:2"]
+}
+
+test "a link that both of its switches report is one cable" {
+  expect cables_in("a:Et1 b:Et2\nb:Ethernet2 a:Ethernet1") == ["a:Eth1 b:Eth2"]
+}
+
+test "a switch takes the plan's name, with or without its domain" {
+  expect cables_in("leaf.dc.example:1 spine:2") == ["leaf:1 spine.dc:2"]
+  expect cables_in("leaf2.dc:1 spine.other:2") == ["leaf2.dc:1 spine.other:2"]
+}
+
+test "each line that can't be true is a problem" {
+  expect problems_in("a:1 b:1\n\nc:1 a:1\nd:1 d:1\na:2\nthis is plain prose") == [
+    "3: a:1 already has a cable to b:1, on line 1.",
+    "4: A cable can't have both ends in d:1.",
+    "5: A cable is two ports, as in spine-1:Eth1 leaf-a1:Eth49.",
+    "6: “this is” isn't a switch and a numbered port, such as leaf-a1:Eth49.",
+  ]
+}
+
+test "no text makes the reader panic" (text: Text) { _ = read_report(text, Set()) }
