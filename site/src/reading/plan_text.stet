@@ -1,0 +1,113 @@
+// Reads the plan: its cables, and the lines that describe the row, such as "core: spine-1".
+import ../rules/cables { Port }
+import ../rules/plan { Plan }
+import ./lines { Line, Listing, Problem, Unreadable }
+import ./names
+
+pub data Reading { plan: Plan, problems: List<Problem> }
+
+type Topic = rack(Text) | core | spare | equivalent
+data Note { line: Size, topic: Topic, words: List<Text> }
+
+pub fn read_plan(text: Str) -> Reading {
+  var listing = Listing(), notes = List<Note>(), problems = List<Problem>()
+  for line in lines.meaningful_lines(text) {
+    if read_note(line) is some(note) {
+      notes.push(note)
+      continue
+    }
+
+    {
+      (one, other) = lines.read_ends(line.text)
+      listing.add(one, other, line.number)
+    } catch e {
+      problems.push(Problem { line: line.number, message: e.message })
+    }
+  }
+
+  // Racks go first, since one may hold a switch that has no cables.
+  notes.sort_by(note => note.topic is not :rack(_))
+  var plan = Plan { wiring: listing.wiring }
+  for note in notes {
+    apply_note(edit plan, note) catch e {
+      problems.push(Problem { line: note.line, message: e.message })
+    }
+  }
+
+  Reading { plan, problems: problems.sorted_by(problem => problem.line else 0) }
+}
+
+// The space after the colon tells a note from a cable on a switch that's named "core".
+fn read_note(line: Line) -> Note? {
+  (heading, some(rest)) = line.text.cut(':') else return none
+  if not (rest.bytes.first()?.is_space() else true) { return none }
+  topic: Topic = match heading.lower_ascii() {
+    "core" => :core
+    "spare" => :spare
+    "equivalent" => :equivalent
+    else => {
+      if not heading.lower_ascii().starts_with("rack ") { return none }
+      :rack(heading["rack ".size..].trim())
+    }
+  }
+
+  Note { line: line.number, topic, words: lines.words_of(rest) }
+}
+
+fn apply_note(edit plan: Plan, note: Note) {
+  known = plan.switches()
+  match note.topic {
+    :rack(rack) => for word in note.words { put_in_rack(edit plan, word, rack, known) }
+    :core => for word in note.words {
+      for switch in switches_named(word, known) {
+        if not plan.core.has(switch) { plan.core.push(switch) }
+      }
+    }
+    :spare => plan.spares.extend(ports_named(note.words, known))
+    :equivalent => plan.equivalents.push(Set.of(ports_named(note.words, known)))
+  }
+}
+
+fn put_in_rack(edit plan: Plan, word: Str, rack: Str, known: Set<Text>) {
+  if word.has(':') {
+    fail Unreadable { message: "A rack lists switches, and “{word}” is a port." }
+  }
+
+  switches: List<Text> = if word.has('*') {
+    switches_named(word, known)
+  } else {
+    [names.switch_name(word)]
+  }
+
+  for switch in switches {
+    if plan.racks.get(switch) is some(other) and other != rack {
+      fail Unreadable { message: "{switch} is already in rack {other}." }
+    }
+
+    plan.racks[switch] = rack
+  }
+}
+
+// A misspelled core switch would make its racks look cut off already, so a name has to be known.
+fn switches_named(pattern: Str, known: Set<Text>) -> List<Text> {
+  found = known.keys().filter(switch => names.matches(names.switch_name(pattern), switch))
+  if found.is_empty() {
+    fail Unreadable { message: "No cable or rack in the plan has a switch named “{pattern}”." }
+  }
+
+  found
+}
+
+fn ports_named(words: [Text], known: Set<Text>) -> List<Port> {
+  var ports = List<Port>()
+  for word in words {
+    (pattern, some(range)) = word.cut(':') else fail lines.not_a_port(word)
+    port_names = names.expand_range(range)
+      else fail Unreadable { message: "“{range}” isn't a range of ports, such as Eth49-52." }
+    for switch in switches_named(pattern, known) {
+      for name in port_names { ports.push(lines.port_at(switch, name)) }
+    }
+  }
+
+  ports
+}

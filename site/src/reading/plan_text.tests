@@ -1,0 +1,59 @@
+import ../rules/helpers { port_of }
+
+const uplinks = "spine:1 leaf-1:49\nspine:2 leaf-2:49\n"
+
+fn plan_with(notes: Str) -> Plan {
+  reading = read_plan(notes + "\n" + uplinks)
+  expect reading.problems.is_empty()
+  reading.plan
+}
+
+fn problems_in(notes: Str) -> List<Text> {
+  read_plan(notes + "\n" + uplinks).problems.map(it => "{it.line else 0}: {it.message}")
+}
+
+test "the core and the racks may be named before their switches" {
+  plan = plan_with("Core: Spine, idle spine\nRack Row A1: *-1 idle")
+  expect plan.core == ["spine", "idle"]
+  expect plan.rack_of("leaf-1") == "Row A1" and plan.rack_of("leaf-2") == "leaf-2"
+}
+
+test "a switch may be named core" {
+  plan = plan_with("core:1 leaf-1:50\ncore 2 leaf-2 50")
+  expect plan.core.is_empty() and plan.wiring.cables.size == 4
+}
+
+test "a port that the plan uses isn't spare" {
+  spares = plan_with("spare: spine:2-3 leaf-*:Ethernet52").usable_spares()
+  expect spares.map(spare => spare.label()) == ["spine:3", "leaf-1:Eth52", "leaf-2:Eth52"]
+}
+
+test "ports are equivalent only on one line and one switch" {
+  plan = plan_with("equivalent: leaf-*:49-50 leaf-1:60\nequivalent: leaf-1:50-51")
+  expect plan.are_equivalent(port_of("leaf-1:49"), port_of("leaf-1:60"))
+  expect plan.are_equivalent(port_of("leaf-1:50"), port_of("leaf-1:51"))
+  expect not plan.are_equivalent(port_of("leaf-1:49"), port_of("leaf-1:51"))
+  expect not plan.are_equivalent(port_of("leaf-1:49"), port_of("leaf-2:50"))
+}
+
+test "a note that can't be right is a problem" {
+  notes = "core: spin\nrack A: leaf-1\nrack B: leaf-*\nspare: spine:9-3\nspare: spine\nrack C: x:1"
+  expect problems_in(notes) == [
+    "1: No cable or rack in the plan has a switch named “spin”.",
+    "3: leaf-1 is already in rack A.",
+    "4: “9-3” isn't a range of ports, such as Eth49-52.",
+    "5: “spine” isn't a switch and a numbered port, such as leaf-a1:Eth49.",
+    "6: A rack lists switches, and “x:1” is a port.",
+  ]
+}
+
+test "a plan can't put two cables in a port" {
+  expect problems_in("spine:1 leaf-3:49")
+    == ["2: spine:1 already has a cable to leaf-3:49, on line 1."]
+}
+
+test "no note makes the reader panic" (words: Text) {
+  for topic in ["", "core: ", "rack ", "rack A: ", "spare: *:", "equivalent: "] {
+    _ = read_plan(uplinks + topic + words)
+  }
+}

@@ -1,0 +1,42 @@
+// How the row is meant to be wired, and what the technician knows about its ports.
+import ./cables { Port, Wiring }
+
+pub data Plan {
+  wiring: Wiring = Wiring(),
+  // A switch is connected while it has a path to one of these.
+  core: List<Text> = [],
+  // The rack that each switch stands in.
+  racks: Map<Text, Text> = Map(),
+  spares: Set<Port> = Set(),
+  equivalents: List<Set<Port>> = [],
+}
+
+// A switch that the plan puts in no rack is treated as a rack of its own.
+pub fn Plan.rack_of(self, switch: Str) -> Text { @racks.get(switch) else switch }
+
+pub fn Plan.switches(self) -> Set<Text> {
+  var switches = Set.of(@racks.keys())
+  for cable in @wiring.cables {
+    switches.add(cable.a.switch)
+    switches.add(cable.b.switch)
+  }
+
+  switches
+}
+
+// Whether a cable does as well in one port as in the other.
+pub fn Plan.are_equivalent(self, one: Port, other: Port) -> Bool {
+  claim if result { one.switch == other.switch }
+
+  if one.switch != other.switch { return false }
+  one == other or @equivalents.any(group => group.has(one) and group.has(other))
+}
+
+// A port that a planned cable needs is never spare, whatever the plan calls it.
+pub fn Plan.usable_spares(self) -> List<Port> {
+  claim every spare in result {
+    @spares.has(spare) and not @wiring.cables.any(cable => cable.has(spare))
+  }
+
+  @spares.keys().filter(spare => @wiring.cable_in(spare) is none)
+}
