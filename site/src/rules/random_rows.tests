@@ -1,0 +1,50 @@
+// Small rows with random mistakes in them. Ports are scarce, so the mistakes run into each other.
+import random
+import ./cables { Cable, Port, Wiring }
+import ./plan { Plan }
+
+pub data Row { plan: Plan, seen: Wiring }
+
+const switches: List<Text> = ["s", "t", "a", "b", "c", "d"]
+
+pub fn random_row(seed: Int) -> Row {
+  var rng = random.new(seed)
+  names = switches[..3 + rng.below(4)]
+  ports = names.flat_map(switch => List.filled_by(5, n => Port { switch, name: "{n + 1}" }))
+
+  var planned = Wiring()
+  for _ in 0..3 + rng.below(12) {
+    lay(edit planned, ports[rng.below(ports.size)], ports[rng.below(ports.size)])
+  }
+
+  // Each mistake swaps whatever is in two ports, and either of them may be empty.
+  var places = copy ports
+  for _ in 0..1 + rng.below(5) {
+    one = rng.below(ports.size)
+    places.swap(
+      one,
+      if rng.below(3) == 0 { rng.below(ports.size) } else { one / 5 * 5 + rng.below(5) },
+    )
+  }
+
+  place_of = Map.of(List.filled_by(ports.size, at => (ports[at], places[at])), entry => entry)
+  var seen = Wiring()
+  for cable in planned.cables {
+    if rng.below(8) > 0 { lay(edit seen, place_of[cable.a], place_of[cable.b]) }
+  }
+
+  lay(edit seen, ports[rng.below(ports.size)], ports[rng.below(ports.size)])
+  scarcity = 1 + rng.below(6)
+  plan = Plan {
+    wiring: planned,
+    core: switches[..1 + rng.below(2)],
+    spares: Set.of(ports.filter(_ => rng.below(scarcity) == 0)),
+    equivalents: [Set.of(ports.filter(_ => rng.below(3) == 0))],
+  }
+
+  Row { plan, seen }
+}
+
+fn lay(edit wiring: Wiring, one: Port, other: Port) {
+  if Cable.between(one, other) is some(cable) { _ = wiring.add(cable) }
+}
