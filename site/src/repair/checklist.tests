@@ -1,0 +1,79 @@
+import ../compare/findings { find_all }
+import ../rules/helpers { port_of, wiring_of }
+import ../rules/random_rows { random_row }
+import ./floor { Floor }
+
+// The core is the switch s, and everything is to be repaired.
+fn checklist_for(planned: [Str], seen: [Str], spares: [Str] = []) -> Checklist {
+  plan = Plan { wiring: wiring_of(planned), core: ["s"], spares: Set.of(spares.map(port_of)) }
+  make_checklist(plan, wiring_of(seen), find_all(plan, wiring_of(seen)))
+}
+
+fn spell(step: Step) -> Text {
+  "{step.verb.name} {if step.ends == :both { step.cable.label() } else { step.near().label() }}"
+}
+
+fn steps_of(list: Checklist) -> List<Text> { list.work.sequence.steps.map(spell) }
+
+test "a shifted bundle is moved one cable at a time, from its free end" {
+  others = ["a:2 s:8", "b:2 s:9"]
+  list = checklist_for(["a:1 s:2", "b:1 s:3"] + others, ["a:1 s:1", "b:1 s:2"] + others)
+  expect steps_of(list) == ["unplug s:2", "plug s:3", "unplug s:1", "plug s:2"]
+}
+
+test "a missing uplink goes in before the only other one is moved" {
+  list = checklist_for(["a:1 s:1", "a:2 s:2"], ["a:1 s:7"], spares: ["a:9", "s:9"])
+  expect steps_of(list) == ["plug a:2 s:2", "unplug s:7", "plug s:1"]
+}
+
+test "a cable with both ends wrong is replaced before it's removed" {
+  expect steps_of(checklist_for(["a:1 s:1"], ["a:2 s:2"])) == ["plug a:1 s:1", "unplug a:2 s:2"]
+}
+
+test "switches that are cut off are put right before they're connected" {
+  list = checklist_for(["a:1 b:1", "a:2 s:1"], ["a:1 b:5"])
+  expect steps_of(list) == ["unplug b:5", "plug b:1", "plug a:2 s:1"]
+}
+
+test "moving an only uplink needs downtime, for all that's behind it" {
+  list = checklist_for(["a:1 s:1", "a:2 b:1"], ["a:1 s:2", "a:2 b:1"])
+  expect steps_of(list).is_empty() and list.downtime.size == 1
+  expect list.downtime[0].steps.map(spell) == ["unplug s:2", "plug s:1"]
+  expect list.downtime[0].interrupted == ["a", "b"] and list.downtime[0].stranded.is_empty()
+}
+
+test "removing a rack's only cable strands it, however many spares there are" {
+  list = checklist_for(["b:1 s:2"], ["a:1 s:1", "b:1 s:2"], spares: ["a:9", "s:9"])
+  expect steps_of(list).is_empty() and list.downtime[0].stranded == ["a"]
+}
+
+// The seen cables with some findings repaired.
+fn repaired(seen: Wiring, made: [Finding]) -> Floor {
+  kept = seen.cables.filter(cable => not made.any(finding => finding.seen().has(cable)))
+  Floor(kept + made.flat_map(finding => finding.planned()))
+}
+
+test "acted out, a checklist keeps the rules and makes just the repairs that it says" {
+  set_time_limit(120s)
+  seed = each(0..1500)
+  row = random_row(seed)
+  repairs = find_all(row.plan, row.seen).filter(it => (it.id().size + seed) % 5 > 0)
+  list = make_checklist(row.plan, row.seen, repairs)
+
+  var floor = Floor(row.seen.cables)
+  for chore in list.work.chores {
+    before = floor.connected(row.plan.core)
+    floor.act(chore.step)
+    expect floor.connected(row.plan.core).has_all(before)
+  }
+
+  put_off = list.downtime.map(it => repairs[it.repair])
+  expect floor.layout() == repaired(row.seen, repairs.filter(it => not put_off.has(it))).layout()
+
+  for window in list.downtime {
+    expect not window.interrupted.is_empty()
+    for step in window.steps { floor.act(step) }
+  }
+
+  expect floor.layout() == repaired(row.seen, repairs).layout()
+}

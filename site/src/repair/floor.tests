@@ -1,0 +1,43 @@
+// A plain model of the machine room, which shares no code with the planner or its proofs. It acts
+// out steps one plug at a time, and fails the test at any that a technician couldn't do.
+import ../rules/cables { Cable, Port }
+import ../rules/steps { Step }
+
+// Each physical cable is the list of the ports that it's in, which has one item if an end is loose.
+pub data Floor { cords: List<List<Port>> }
+
+pub fn Floor.new(cables: [Cable]) -> Floor { Floor { cords: cables.map(it => [it.a, it.b]) } }
+
+pub fn Floor.act(edit self, step: Step) {
+  (near, far) = (step.near(), step.far())
+  match (step.verb, step.ends == :both) {
+    (:plug, true) => @cords.push([near, far])
+    (:plug, false) => @cords[@cord_in([far])].push(near)
+    (:unplug, true) => _ = @cords.remove(@cord_in([near, far]))
+    (:unplug, false) => @cords[@cord_in([near, far])] = [far]
+  }
+
+  ports = @cords.flat_map(cord => cord)
+  expect Set.of(ports).size == ports.size
+}
+
+fn Floor.cord_in(self, ports: [Port]) -> Int {
+  @cords.find_where(cord => cord.sorted() == ports.sorted()) else panic("there's no such cable")
+}
+
+pub fn Floor.connected(self, core: [Text]) -> Set<Text> {
+  var found = Set<Text>()
+  for switch in core { @visit(switch, edit found) }
+  found
+}
+
+fn Floor.visit(self, switch: Str, edit found: Set<Text>) {
+  if not found.add(switch) { return }
+  for cord in @cords {
+    if cord.any(end => end.switch == switch) {
+      for end in cord { @visit(end.switch, edit found) }
+    }
+  }
+}
+
+pub fn Floor.layout(self) -> List<List<Port>> { @cords.map(cord => cord.sorted()).sorted() }

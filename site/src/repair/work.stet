@@ -1,0 +1,41 @@
+// A checklist in the making. Every step goes through `Sequence.take_step`, so a mistake here could
+// miss a safe order, but couldn't produce an unsafe one.
+import ../rules/cables { Wiring }
+import ../rules/sequence { Sequence }
+import ./agenda { Agenda, Chore }
+
+// `chores` says which repair each of the sequence's steps is for.
+pub type Work { pub readonly sequence: Sequence, pub readonly chores: List<Chore> }
+  claim @chores.map(chore => chore.step) == @sequence.steps
+
+pub fn Work.new(core: [Text], seen: Wiring) -> Work {
+  Work { sequence: Sequence(core, seen), chores: [] }
+}
+
+fn Work.take_chore(edit self, chore: Chore, edit agenda: Agenda) -> Bool {
+  if not @sequence.take_step(chore.step) { return false }
+  @chores.push(chore)
+  agenda.cross_off(chore)
+  true
+}
+
+// Does as much of the agenda as it safely can, and leaves the rest in it.
+pub fn Work.carry_out(edit self, edit agenda: Agenda) {
+  // A cable between switches that are cut off is free to move, but only until they're connected.
+  for chore in copy agenda.unplugs {
+    if not @sequence.connected.has(chore.step.near().switch) { _ = @take_chore(chore, edit agenda) }
+  }
+
+  while @advance(edit agenda) {}
+}
+
+fn Work.advance(edit self, edit agenda: Agenda) -> Bool {
+  if agenda.ready_plug() is some(chore) { return @take_chore(chore, edit agenda) }
+  for rank in agenda.ranked_unplugs() {
+    for chore in rank {
+      if @take_chore(chore, edit agenda) { return true }
+    }
+  }
+
+  false
+}
