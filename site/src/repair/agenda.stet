@@ -29,6 +29,8 @@ fn step_leaving(verb: steps.Verb, cable: Cable, stays: Port?) -> Step {
 
 pub fn Agenda.is_empty(self) -> Bool { @plugs.is_empty() and @unplugs.is_empty() }
 
+pub fn Agenda.repairs(self) -> Set<Size> { Set.of((@plugs + @unplugs).map(chore => chore.repair)) }
+
 pub fn Agenda.cross_off(edit self, chore: Chore) {
   @plugs.retain(other => other != chore)
   @unplugs.retain(other => other != chore)

@@ -6,7 +6,10 @@ import ../rules/reach { connected_switches }
 import ../rules/sequence { Sequence, apply }
 import ../rules/steps { Step }
 import ./agenda { Agenda, steps_for_downtime }
+import ./detours { Means }
 import ./work { Work }
+
+const most_openings = 4
 
 // A repair to make after the checklist, while its racks are allowed to be down.
 pub data Downtime {
@@ -25,14 +28,16 @@ pub fn make_checklist(plan: Plan, seen: Wiring, repairs: [Finding]) -> Checklist
 
   var work = Work(plan.core, seen)
   var waiting = first_order(repairs, work.sequence)
+  spares = plan.usable_spares()
 
-  // One repair can give a rack the second uplink that another needs, so those that fail are tried
-  // again for as long as any succeed.
-  loop {
-    count = waiting.size
-    waiting.retain(repair => attempt(edit work, repairs, [repair]).has(repair))
-    if waiting.size == count { break }
-  }
+  // Parking is less work than an extra cable, but a parked cable may become one that can't be
+  // unplugged in its turn.
+  simplest_first = [Means {}, Means { spares, may_park: true }, Means { spares }]
+
+  // One repair can give a rack the second uplink that another needs. So after any success, the
+  // simplest way is tried again first.
+  while simplest_first.any(means => one_by_one(edit work, repairs, edit waiting, means))
+    or together(edit work, repairs, edit waiting, Means { spares }) {}
 
   downtime = waiting.sorted().map(repair => downtime_for(repair, repairs[repair], work.sequence))
   Checklist { repairs, work, downtime }
@@ -45,13 +50,49 @@ fn first_order(repairs: [Finding], start: Sequence) -> List<Size> {
   })
 }
 
+// Makes each waiting repair that can be made by itself, and says whether there were any.
+fn one_by_one(edit work: Work, repairs: [Finding], edit waiting: List<Size>, means: Means) -> Bool {
+  count = waiting.size
+  waiting.retain(repair => attempt(edit work, repairs, [repair], means).has(repair))
+  waiting.size < count
+}
+
+// Two repairs may each need the other, as when each takes out the path that the other puts back.
+fn together(edit work: Work, repairs: [Finding], edit waiting: List<Size>, means: Means) -> Bool {
+  var group = copy waiting
+  while group.size > 1 {
+    unfinished = attempt(edit work, repairs, group, means)
+    if unfinished.is_empty() {
+      waiting.retain(repair => not group.has(repair))
+      return true
+    }
+
+    group.retain(repair => not unfinished.has(repair))
+  }
+
+  false
+}
+
 // Makes all of the chosen repairs, or else none of them. Returns those that it couldn't finish.
-fn attempt(edit work: Work, repairs: [Finding], chosen: [Size]) -> Set<Size> {
-  var agenda = Agenda {}, trial = work
-  for repair in chosen { agenda.add_repair(repair, repairs[repair]) }
-  trial.carry_out(edit agenda)
-  if agenda.is_empty() { work = trial }
-  Set.of((agenda.plugs + agenda.unplugs).map(chore => chore.repair))
+fn attempt(edit work: Work, repairs: [Finding], chosen: [Size], means: Means) -> Set<Size> {
+  var whole = Agenda {}
+  for repair in chosen { whole.add_repair(repair, repairs[repair]) }
+
+  // A tangle may come undone only if it's begun at the right cable.
+  openings = whole.unplugs[..min(whole.unplugs.size, most_openings)].map(chore => some(chore))
+  var unfinished = Set.of(chosen)
+  for opening in [none] + openings {
+    var agenda = copy whole, trial = work
+    if opening is some(chore) and not trial.take_chore(chore, edit agenda) { continue }
+    trial.carry_out(edit agenda, means)
+    if opening is none { unfinished = agenda.repairs() }
+    if agenda.is_empty() {
+      work = trial
+      return Set()
+    }
+  }
+
+  unfinished
 }
 
 fn downtime_for(repair: Size, finding: Finding, end: Sequence) -> Downtime {

@@ -47,6 +47,48 @@ test "removing a rack's only cable strands it, however many spares there are" {
   expect steps_of(list).is_empty() and list.downtime[0].stranded == ["a"]
 }
 
+test "an only uplink is moved behind a temporary cable, which is then taken out" {
+  list = checklist_for(["a:1 s:1"], ["a:1 s:2"], spares: ["a:9", "s:9"])
+  expect steps_of(list) == ["plug a:9 s:9", "unplug s:2", "plug s:1", "unplug a:9 s:9"]
+}
+
+test "a spare port that holds a cable isn't used" {
+  list = checklist_for(["a:1 s:1", "a:9 b:1"], ["a:1 s:2", "a:9 b:1"], spares: ["a:9", "s:9"])
+  expect list.downtime.size == 1
+}
+
+test "a rack's two uplinks are uncrossed by parking one in a spare port" {
+  list = checklist_for(
+    ["a:1 s:1", "a:2 t:1", "s:2 t:2"],
+    ["a:2 s:1", "a:1 t:1", "s:2 t:2"],
+    spares: ["a:9"],
+  )
+  expect steps_of(list)
+    == ["unplug a:2", "plug a:9", "unplug a:1", "plug a:2", "unplug a:9", "plug a:1"]
+}
+
+test "one spare port on the core serves each rack in turn" {
+  spares = ["s:9", "a:9", "b:9"]
+  list = checklist_for(["a:1 s:1", "b:1 s:2"], ["a:1 s:2", "b:1 s:3"], spares)
+  expect steps_of(list) == [
+    "plug a:9 s:9", "unplug s:2", "plug s:1", "unplug a:9 s:9",
+    "plug b:9 s:9", "unplug s:3", "plug s:2", "unplug b:9 s:9",
+  ]
+}
+
+test "two repairs that each need the other are made together" {
+  // The core's port 1 goes from rack a to rack c, and its port 2 from rack b to rack d. Rack c
+  // leads on to b, and d to a.
+  others = ["b:2 c:2", "a:2 d:2"]
+  planned: List<Str> = ["c:1 s:1", "d:1 s:2"] + others
+  seen: List<Str> = ["a:1 s:1", "b:1 s:2"] + others
+  expect checklist_for(planned, seen).downtime.size == 2
+
+  list = checklist_for(planned, seen, spares: ["a:9", "s:9"])
+  expect steps_of(list)
+    == ["plug a:9 s:9", "unplug a:1", "plug c:1", "unplug b:1", "plug d:1", "unplug a:9 s:9"]
+}
+
 // The seen cables with some findings repaired.
 fn repaired(seen: Wiring, made: [Finding]) -> Floor {
   kept = seen.cables.filter(cable => not made.any(finding => finding.seen().has(cable)))
@@ -64,6 +106,11 @@ test "acted out, a checklist keeps the rules and makes just the repairs that it 
   for chore in list.work.chores {
     before = floor.connected(row.plan.core)
     floor.act(chore.step)
+    if chore.is_temporary {
+      expect row.plan.usable_spares().has(chore.step.near())
+      expect chore.step.ends != :both or row.plan.usable_spares().has(chore.step.far())
+    }
+
     expect floor.connected(row.plan.core).has_all(before)
   }
 
@@ -76,4 +123,36 @@ test "acted out, a checklist keeps the rules and makes just the repairs that it 
   }
 
   expect floor.layout() == repaired(row.seen, repairs).layout()
+}
+
+// Tries every order of a repair's own steps.
+fn has_safe_order(row: Sequence, left: [Step]) -> Bool {
+  left.is_empty() or left.any(step => {
+    var next = copy row
+    next.take_step(step) and has_safe_order(next, left.filter(other => other != step))
+  })
+}
+
+test "a repair isn't put off if some order of its own steps is safe" {
+  set_time_limit(120s)
+  row = random_row(each(0..1500))
+  list = make_checklist(row.plan, row.seen, find_all(row.plan, row.seen))
+  for window in list.downtime {
+    if window.steps.size <= 8 { expect not has_safe_order(list.work.sequence, window.steps) }
+  }
+}
+
+test "with spare ports everywhere, only a repair that strands a switch is put off" {
+  set_time_limit(120s)
+  row = random_row(each(0..1500))
+  switches =
+    row.plan.switches().union(Set.of(row.seen.cables.flat_map(it => [it.a.switch, it.b.switch])))
+  spares =
+    switches.keys().flat_map(switch => List.filled_by(6, n => cables.Port { switch, name: "9{n}" }))
+  list = make_checklist(
+    Plan { ..row.plan, spares: Set.of(spares) },
+    row.seen,
+    find_all(row.plan, row.seen),
+  )
+  expect list.downtime.all(window => not window.stranded.is_empty())
 }

@@ -2,7 +2,9 @@
 // miss a safe order, but couldn't produce an unsafe one.
 import ../rules/cables { Wiring }
 import ../rules/sequence { Sequence }
+import ../rules/steps { Step }
 import ./agenda { Agenda, Chore }
+import ./detours { Means, find_detour }
 
 // `chores` says which repair each of the sequence's steps is for.
 pub type Work { pub readonly sequence: Sequence, pub readonly chores: List<Chore> }
@@ -12,7 +14,7 @@ pub fn Work.new(core: [Text], seen: Wiring) -> Work {
   Work { sequence: Sequence(core, seen), chores: [] }
 }
 
-fn Work.take_chore(edit self, chore: Chore, edit agenda: Agenda) -> Bool {
+pub fn Work.take_chore(edit self, chore: Chore, edit agenda: Agenda) -> Bool {
   if not @sequence.take_step(chore.step) { return false }
   @chores.push(chore)
   agenda.cross_off(chore)
@@ -20,20 +22,27 @@ fn Work.take_chore(edit self, chore: Chore, edit agenda: Agenda) -> Bool {
 }
 
 // Does as much of the agenda as it safely can, and leaves the rest in it.
-pub fn Work.carry_out(edit self, edit agenda: Agenda) {
+pub fn Work.carry_out(edit self, edit agenda: Agenda, means: Means) {
   // A cable between switches that are cut off is free to move, but only until they're connected.
   for chore in copy agenda.unplugs {
     if not @sequence.connected.has(chore.step.near().switch) { _ = @take_chore(chore, edit agenda) }
   }
 
-  while @advance(edit agenda) {}
+  while @advance(edit agenda, means) {}
 }
 
-fn Work.advance(edit self, edit agenda: Agenda) -> Bool {
+fn Work.advance(edit self, edit agenda: Agenda, means: Means) -> Bool {
   if agenda.ready_plug() is some(chore) { return @take_chore(chore, edit agenda) }
   for rank in agenda.ranked_unplugs() {
     for chore in rank {
       if @take_chore(chore, edit agenda) { return true }
+    }
+
+    // A temporary link never gets another to stand in for it, or this could go on forever.
+    for chore in rank.filter(it => not it.is_temporary) {
+      detour = find_detour(@sequence, agenda, chore, means) else continue
+      agenda.unplugs.push(Chore { ..detour, step: Step { ..detour.step, verb: :unplug } })
+      return @take_chore(detour, edit agenda) and @take_chore(chore, edit agenda)
     }
   }
 
