@@ -1,0 +1,43 @@
+// Writes accepted differences into the plan's own text, and leaves every other line as it was.
+import ../compare/changes { Change }
+import ../rules/cables { Cable, Port }
+import ./lines
+
+pub fn revise(plan_text: Str, accepted: [Change]) -> Text {
+  if accepted.is_empty() { return plan_text }
+
+  by_cable = Map.of(accepted, change => (change.planned(), change))
+  var revised = plan_text.lines().map(line => Text(line))
+  for line in lines.meaningful_lines(plan_text) {
+    // A line such as "core: spine-1" isn't a cable.
+    (first, second) = lines.read_ends(line.text) catch _ { continue }
+    cable = Cable.between(first, second) else continue
+    change = by_cable.get(some(cable)) else continue
+    revised[line.number - 1] = rewrite(revised[line.number - 1], first, change)
+  }
+
+  for change in accepted {
+    if change is :unplanned(cable) { revised.push("{cable.label()}  # Accepted as found") }
+  }
+
+  revised.join("\n") + "\n"
+}
+
+// The new line keeps the old one's direction, columns and comment.
+fn rewrite(line: Str, first: Port, change: Change) -> Text {
+  cable = change.seen() else return "# Dropped: {line}"
+  near = [cable.a, cable.b].first_where(end => end == first)
+    else [cable.a, cable.b].first_where(end => end.switch == first.switch)
+    else if change.as_move() is some(move) { move.seen } else { cable.a }
+  far = cable.other_end(near)
+
+  (content, comment) = lines.cut_comment(line)
+  separator = [",", ";", "\t"].first_where(it => content.trim().contains(it)) else " "
+  cells: List<Text> = if lines.words_of(content).size == 4 {
+    [near.switch, near.name, far.switch, far.name]
+  } else {
+    [near.label(), far.label()]
+  }
+
+  if comment.is_empty() { cells.join(separator) } else { "{cells.join(separator)}  {comment}" }
+}

@@ -1,0 +1,34 @@
+import ../compare/findings { find_all }
+import ../rules/random_rows { random_row }
+import ./plan_text { read_plan }
+import ./report { read_report }
+
+fn accept_all(plan_text: Str, report_text: Str) -> Text {
+  found = find_all(read_plan(plan_text).plan, read_report(report_text, Set()).wiring)
+  revise(plan_text, found.flat_map(finding => finding.changes))
+}
+
+test "a moved cable keeps its place, its direction, its columns and its comment" {
+  expect accept_all("core: s\ns,1,a,1 # blue\ns:5 -> b:1\nt:1 c:1", "a:1 s:2\nb:1 s:5\nc:1 u:1")
+    == "core: s\ns,2,a,1  # blue\ns:5 -> b:1\nu:1 c:1\n"
+}
+
+test "a missing cable is struck out, and an unplanned one is added" {
+  expect accept_all("s:1 a:1\n", "s:2 b:1") == "# Dropped: s:1 a:1\nb:1 s:2  # Accepted as found\n"
+}
+
+test "a cable that's listed from both ends is changed on both lines" {
+  expect accept_all("s:1 a:1\na:1 s:1", "s:2 a:1") == "s:2 a:1\na:1 s:2\n"
+}
+
+test "whichever findings are accepted, the new plan reads back with just those changes" {
+  seed = each(0..500)
+  row = random_row(seed)
+  accepted = find_all(row.plan, row.seen).filter(it => (it.id().size + seed) % 3 > 0)
+  text = row.plan.wiring.cables.map(cable => cable.label()).join("\n")
+  reading = read_plan(revise(text, accepted.flat_map(finding => finding.changes)))
+
+  kept = row.plan.wiring.cables.filter(cable => not accepted.any(it => it.planned().has(cable)))
+  expect reading.problems.is_empty()
+  expect Set.of(reading.plan.wiring.cables) == Set.of(kept + accepted.flat_map(it => it.seen()))
+}
