@@ -29,15 +29,16 @@ pub fn make_checklist(plan: Plan, seen: Wiring, repairs: [Finding]) -> Checklist
   var work = Work(plan.core, seen)
   var waiting = first_order(repairs, work.sequence)
   spares = plan.usable_spares()
+  by_extra_cable = Means { spares }
 
   // Parking is less work than an extra cable, but a parked cable may become one that can't be
   // unplugged in its turn.
-  simplest_first = [Means {}, Means { spares, may_park: true }, Means { spares }]
+  simplest_first = [Means {}, Means { spares, may_park: true }, by_extra_cable]
 
   // One repair can give a rack the second uplink that another needs. So after any success, the
   // simplest way is tried again first.
   while simplest_first.any(means => one_by_one(edit work, repairs, edit waiting, means))
-    or together(edit work, repairs, edit waiting, Means { spares }) {}
+    or together(edit work, repairs, edit waiting, by_extra_cable) {}
 
   downtime = waiting.sorted().map(repair => downtime_for(repair, repairs[repair], work.sequence))
   Checklist { repairs, work, downtime }
@@ -75,6 +76,8 @@ fn together(edit work: Work, repairs: [Finding], edit waiting: List<Size>, means
 
 // Makes all of the chosen repairs, or else none of them. Returns those that it couldn't finish.
 fn attempt(edit work: Work, repairs: [Finding], chosen: [Size], means: Means) -> Set<Size> {
+  claim work.begins_like(old work)
+
   var whole = Agenda {}
   for repair in chosen { whole.add_repair(repair, repairs[repair]) }
 

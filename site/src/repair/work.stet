@@ -14,6 +14,10 @@ pub fn Work.new(core: [Text], seen: Wiring) -> Work {
   Work { sequence: Sequence(core, seen), chores: [] }
 }
 
+pub spec fn Work.begins_like(self, other: Work) -> Bool {
+  @sequence.start == other.sequence.start and @sequence.core == other.sequence.core
+}
+
 pub fn Work.take_chore(edit self, chore: Chore, edit agenda: Agenda) -> Bool {
   if not @sequence.take_step(chore.step) { return false }
   @chores.push(chore)
@@ -23,6 +27,8 @@ pub fn Work.take_chore(edit self, chore: Chore, edit agenda: Agenda) -> Bool {
 
 // Does as much of the agenda as it safely can, and leaves the rest in it.
 pub fn Work.carry_out(edit self, edit agenda: Agenda, means: Means) {
+  claim @begins_like(old self)
+
   // A cable between switches that are cut off is free to move, but only until they're connected.
   for chore in copy agenda.unplugs {
     if not @sequence.connected.has(chore.step.near().switch) { _ = @take_chore(chore, edit agenda) }

@@ -1,0 +1,73 @@
+// What the technician has pasted, decided and done. This is all that's saved.
+import json { Json }
+import ../compare/findings { Finding }
+
+pub type Decision = accept | repair
+pub Decision is Json
+
+// The checklist is worked out from the texts and the decisions. If they could change once a step
+// had been ticked, the ticks would pass to different steps. So every method here leaves them alone
+// while the job is under way.
+pub type Job {
+  pub readonly plan_text: Text = "",
+  pub readonly report_text: Text = "",
+  // These are kept by each finding's id.
+  pub readonly decisions: Map<Text, Decision> = Map(),
+  pub readonly steps_done: Size = 0,
+}
+
+pub Job is Json
+
+pub fn Job.new(plan_text: Str = "", report_text: Str = "") -> Job { Job { plan_text, report_text } }
+
+const example_plan: Str = embed "example_plan.txt"
+const example_report: Str = embed "example_report.txt"
+
+pub fn Job.example() -> Job { Job(plan_text: example_plan, report_text: example_report) }
+
+pub fn Job.is_example(self) -> Bool {
+  @plan_text == example_plan and @report_text == example_report
+}
+
+pub fn Job.is_under_way(self) -> Bool { @steps_done > 0 }
+
+pub fn Job.set_plan(edit self, text: Str) {
+  claim if old @steps_done > 0 { identical(self, old self) } else { @plan_text == text }
+
+  if not @is_under_way() { @plan_text = text }
+}
+
+pub fn Job.set_report(edit self, text: Str) {
+  claim if old @steps_done > 0 { identical(self, old self) } else { @report_text == text }
+
+  if not @is_under_way() { @report_text = text }
+}
+
+// A decision of none takes back the one that was made.
+pub fn Job.decide(edit self, id: Str, decision: Decision?) {
+  claim if old @steps_done > 0 { identical(self, old self) } else { @decisions.get(id) == decision }
+
+  if @is_under_way() { return }
+  if decision is some(chosen) { @decisions[id] = chosen } else { _ = @decisions.swap_remove(id) }
+}
+
+pub fn Job.decision_on(self, finding: Finding) -> Decision? { @decisions.get(finding.id()) }
+
+pub fn Job.marked(self, decision: Decision?, found: [Finding]) -> List<Finding> {
+  found.filter(finding => @decision_on(finding) == decision)
+}
+
+// The order is what keeps the racks connected, so only the next step can be ticked, and only the
+// last tick taken back. Steps count from 0.
+pub fn Job.set_ticked(edit self, step: Size, is_ticked: Bool) {
+  spec done = old @steps_done
+  claim identical(self, Job { ..old self, steps_done: @steps_done })
+  claim (@steps_done == done + 1) == (is_ticked and step == done)
+  claim (@steps_done == done - 1) == (not is_ticked and step == done - 1)
+  claim done - 1 <= @steps_done <= done + 1
+
+  if is_ticked and step == @steps_done { @steps_done += 1 }
+  if not is_ticked and step + 1 == @steps_done { @steps_done -= 1 }
+}
+
+pub fn Job.untick_all(edit self) { @steps_done = 0 }

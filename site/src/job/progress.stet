@@ -1,0 +1,50 @@
+// The row as it stands partway through a checklist.
+import ../repair/checklist { Checklist }
+import ../rules/cables { Cable, Port }
+import ../rules/sequence { apply }
+import ../rules/steps { Step }
+import ./job { Job }
+import ./survey { Survey }
+
+pub data Stage {
+  links: List<Cable>,
+  // The ports that hold a cable whose other end is out.
+  loose: List<Port> = [],
+}
+
+pub fn stage_after(start: [Cable], done: [Step]) -> Stage {
+  var stage = Stage { links: start }
+  for step in done {
+    stage.links = apply(stage.links, step)
+    if step.ends == :both { continue }
+    if step.verb == :unplug {
+      stage.loose.push(step.far())
+    } else {
+      stage.loose.retain(it => it != step.far())
+    }
+  }
+
+  stage
+}
+
+// A new job that starts from where the ticked steps left the row, so that it can be changed again.
+// Returns none while an end is hanging, since a report has no way to say that its port is taken.
+pub fn carry_on(job: Job, list: Checklist) -> Job? {
+  done = list.work.chores[..min(job.steps_done, list.work.chores.size)]
+  stage = stage_after(list.work.sequence.start, done.map(chore => chore.step))
+  if not stage.loose.is_empty() { return none }
+
+  heading = "# Worked out from the ticked steps. Paste a fresh report to confirm it."
+  links = stage.links.map(link => link.label()).join("\n")
+  var next = Job(plan_text: job.plan_text, report_text: "{heading}\n{links}\n")
+
+  // What's left of a repair is still to be repaired, and so is a temporary link.
+  var in_repair = Set.of(list.repairs.flat_map(finding => finding.planned() + finding.seen()))
+  in_repair.extend(done.map(chore => chore.step.cable))
+  for finding in Survey(next.plan_text, next.report_text).findings {
+    is_remnant = (finding.planned() + finding.seen()).all(cable => in_repair.has(cable))
+    next.decide(finding.id(), if is_remnant { :repair } else { job.decision_on(finding) })
+  }
+
+  next
+}
