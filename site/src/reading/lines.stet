@@ -2,8 +2,8 @@
 import ../rules/cables { Cable, Port, Wiring }
 import ./names { read_port }
 
-// Lines count from 1. A problem with the text as a whole has no line.
-pub data Problem { line: Size?, message: Text }
+// Lines count from 1.
+pub data Problem { line: Size, message: Text }
 
 pub data Unreadable { message: Text }
 

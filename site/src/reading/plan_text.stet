@@ -34,7 +34,7 @@ pub fn read_plan(text: Str) -> Reading {
     }
   }
 
-  Reading { plan, problems: problems.sorted_by(problem => problem.line else 0) }
+  Reading { plan, problems: problems.sorted_by(problem => problem.line) }
 }
 
 // The space after the colon tells a note from a cable on a switch that's named "core".

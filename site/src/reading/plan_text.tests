@@ -9,7 +9,7 @@ fn plan_with(notes: Str) -> Plan {
 }
 
 fn problems_in(notes: Str) -> List<Text> {
-  read_plan(notes + "\n" + uplinks).problems.map(it => "{it.line else 0}: {it.message}")
+  read_plan(notes + "\n" + uplinks).problems.map(it => "{it.line}: {it.message}")
 }
 
 test "the core and the racks may be named before their switches" {

@@ -5,7 +5,7 @@ fn cables_in(text: Str) -> List<Text> {
 }
 
 fn problems_in(text: Str) -> List<Text> {
-  read_report(text, Set()).problems.map(problem => "{problem.line else 0}: {problem.message}")
+  read_report(text, Set()).problems.map(problem => "{problem.line}: {problem.message}")
 }
 
 test "a cable can be written in any of the usual ways" {
