@@ -33,11 +33,44 @@
   & > .row { margin-inline-start: auto; gap: 0.25rem }
 }
 
+/* The stages are numbered, since they're gone through in order. */
+.top [role="tablist"] { counter-reset: stage }
+
+.top [role="tab"]::before {
+  counter-increment: stage;
+  content: counter(stage) / "";
+  margin-inline-end: 0.15rem;
+  font: 600 0.78rem var(--mono);
+  color: var(--muted-foreground);
+}
+
+.workbench {
+  display: grid;
+  grid-template-columns: minmax(0, 1fr) minmax(23rem, 30rem);
+  gap: 1.5rem;
+  align-items: start;
+}
+
+.side { display: grid; grid-template-columns: minmax(0, 1fr); gap: 1rem }
+.summary { display: grid; gap: 0.75rem }
+.cards { display: grid; grid-template-columns: minmax(0, 1fr); gap: 0.75rem; margin: 0; padding: 0; list-style: none }
+
+.kind-shifted { --kind: light-dark(#7c3aed, #b79cff) }
+.kind-crossed { --kind: light-dark(#d61f4c, #ff7d95) }
+.kind-misplaced { --kind: light-dark(#c2500a, #ffa057) }
+.kind-missing { --kind: light-dark(#946800, #fadb4e) }
+.kind-unplanned { --kind: light-dark(#1d63d8, #6db3ff) }
+.kind-equivalent { --kind: light-dark(#15803d, #5fdd8f) }
+
 h2 { font-size: 1.3rem; margin: 0 }
 h3 { font-size: 1rem; margin: 0 }
 p { margin: 0 }
 
 .port-name { font-family: var(--mono); font-size: 0.86em; white-space: nowrap }
+
+@media (width < 960px) {
+  .workbench { grid-template-columns: minmax(0, 1fr) }
+}
 
 @media print {
   .top, .screen-only { display: none !important }

@@ -1,25 +1,70 @@
 import icons { Icon }
 import widgets/dialog
+import widgets/tabs
 import widgets/toasts
 import ./job/job { Job }
 import ./state
+import ./views/decide { DecideScreen }
 import ./views/paste { PasteScreen }
+import ./views/screens { Screen }
 
 view Page() {
   <div class="app">
-    <header class="top">
-      <h1><img src="/icon.svg" alt="" width="30" height="30"/>"Cables Against the Plan"</h1>
-      <div class="row">
-        <button class="ghost" on.click={_ = await state.start_over(Job.example())}>
-          <Icon name={icons.flask_conical}/>"Load the example"
-        </button>
-        <button on.click={_ = await state.start_over(Job())}>
-          <Icon name={icons.plus}/>"New job"
-        </button>
-      </div>
-    </header>
-    <main><PasteScreen/></main>
+    <Header/>
+    <main>
+      <tabs.Panel id="screens">
+        if screens.shown != :paste and not state.surveyed.is_complete() {
+          <NothingYet/>
+        } else {
+          match screens.shown {
+            :paste => <PasteScreen/>
+            :decide => <DecideScreen/>
+          }
+        }
+      </tabs.Panel>
+    </main>
     <dialog.ConfirmDialog/>
     <toasts.ToastList/>
+  </div>
+}
+
+view Header() {
+  <header class="top">
+    <h1><img src="/icon.svg" alt="" width="30" height="30"/>"Cables Against the Plan"</h1>
+    <tabs.Tabs
+      id="screens"
+      aria-label="Stages of the job"
+      items={Screen.all}
+      selected={screens.shown}
+      on.select={screens.show(value)}
+    >
+      view label(screen) { {screen.label} }
+    </tabs.Tabs>
+    <div class="row">
+      <button
+        class="ghost"
+        on.click={if await state.start_over(Job.example()) { screens.show(:decide) }}
+      >
+        <Icon name={icons.flask_conical}/>"Load the example"
+      </button>
+      <button on.click={if await state.start_over(Job()) { screens.show(:paste) }}>
+        <Icon name={icons.plus}/>"New job"
+      </button>
+    </div>
+  </header>
+}
+
+view NothingYet() {
+  <div class="empty">
+    if state.surveyed.plan_problems.is_empty() and state.surveyed.report_problems.is_empty() {
+      <h2>"There's nothing to compare yet"</h2>
+      <p>"Paste the planned cables, and the links that the switches report."</p>
+    } else {
+      <h2>"Some lines can't be read"</h2>
+      <p>
+        "One of them may say that a port is taken, so nothing is compared until they're mended."
+      </p>
+    }
+    <button class="primary" on.click={screens.show(:paste)}>"Go to the plan and the report"</button>
   </div>
 }

@@ -1,40 +1,23 @@
 import test_tabs { css, open_tab }
+import ./views/visits { open_job }
 
 with test_tabs
 
-test "each side counts its cables, and is still there after a reload" {
+test "a new job starts at the empty editors, and nothing is compared until both are filled" {
   tab = open_tab("/")
-  expect tab.texts(css(".count")) == ["15 cables", "15 links"]
+  expect tab.is_visible("7 differences")
   tab.click("New job")
-  expect tab.value("The plan") == "" and tab.texts(css(".count")) == ["0 cables", "0 links"]
-  tab.type("The plan", "s:1 a:1\ns:2 b:1")
-  tab.type("The report", "s:1 a:1\na:1 s:1")
-  tab.reload()
-  expect tab.texts(css(".count")) == ["2 cables", "1 link"]
-}
-
-test "a line that can't be read is pointed out until it's mended" {
-  tab = open_tab("/")
-  tab.type("The report", "s:1 a:1\ns:1 b:1")
-  expect tab.texts(css(".problems li")) == ["Line 2: s:1 already has a cable to a:1, on line 1."]
-  tab.type("The report", "s:1 a:1\ns:2 b:1")
-  expect tab.count(css(".problems")) == 0
-}
-
-test "a job of one's own isn't replaced without asking" {
-  tab = open_tab("/")
+  expect tab.is_disabled("Compare")
+  tab.click("Decide")
+  expect tab.is_visible("There's nothing to compare yet")
+  tab.click("Go to the plan and the report")
   tab.type("The plan", "s:1 a:1")
-  tab.click("New job")
-  tab.click("Cancel")
-  expect tab.value("The plan") == "s:1 a:1"
-  tab.click("Load the example")
-  tab.click("Replace")
-  expect tab.value("The plan").starts_with("# Row A")
+  tab.type("The report", "s:2 a:1")
+  tab.click("Compare")
+  expect tab.is_visible("1 difference")
 }
 
-test "a second tab follows what's typed in the first" {
-  (first, second) = (open_tab("/"), open_tab("/"))
-  first.type("The plan", "s:1 a:1")
-  second.type("The report", "s:2 a:1")
-  expect second.value("The plan") == "s:1 a:1" and first.value("The report") == "s:2 a:1"
+test "nothing is compared while a line can't be read" {
+  tab = open_job("s:1 a:1", "s:2 a:1\nnonsense")
+  expect tab.is_visible("Some lines can't be read") and tab.count(css(".finding")) == 0
 }

@@ -5,6 +5,7 @@ import extra/code_view
 import widgets/toasts
 import ../reading/lines { Problem }
 import ../state
+import ./screens
 
 const most_problems_shown = 6
 const largest_file = 1_000_000
@@ -114,6 +115,13 @@ view Problems(problems: [Problem]) {
 
 view Guide() {
   <aside class="guide">
+    <button
+      class="primary"
+      disabled={not state.surveyed.is_complete()}
+      on.click={screens.show(:decide)}
+    >
+      "Compare"<Icon name={icons.arrow_right}/>
+    </button>
     <h2>"What to paste"</h2>
     <dl>
       <dt>"spine-1:Eth1 leaf-a1:Eth49"</dt>

@@ -1,0 +1,43 @@
+import test_tabs { css }
+import ./visits { open_on }
+
+with test_tabs
+
+test "each side counts its cables, and is still there after a reload" {
+  tab = open_on("Paste")
+  expect tab.texts(css(".count")) == ["15 cables", "15 links"]
+  tab.click("New job")
+  expect tab.value("The plan") == "" and tab.texts(css(".count")) == ["0 cables", "0 links"]
+  tab.type("The plan", "s:1 a:1\ns:2 b:1")
+  tab.type("The report", "s:1 a:1\na:1 s:1")
+  tab.reload()
+  tab.click("Paste")
+  expect tab.texts(css(".count")) == ["2 cables", "1 link"]
+}
+
+test "a line that can't be read is pointed out until it's mended" {
+  tab = open_on("Paste")
+  tab.type("The report", "s:1 a:1\ns:1 b:1")
+  expect tab.texts(css(".problems li")) == ["Line 2: s:1 already has a cable to a:1, on line 1."]
+  tab.type("The report", "s:1 a:1\ns:2 b:1")
+  expect tab.count(css(".problems")) == 0
+}
+
+test "a job of one's own isn't replaced without asking" {
+  tab = open_on("Paste")
+  tab.type("The plan", "s:1 a:1")
+  tab.click("New job")
+  tab.click("Cancel")
+  expect tab.value("The plan") == "s:1 a:1"
+  tab.click("Load the example")
+  tab.click("Replace")
+  tab.click("Paste")
+  expect tab.value("The plan").starts_with("# Row A")
+}
+
+test "a second tab follows what's typed in the first" {
+  (first, second) = (open_on("Paste"), open_on("Paste"))
+  first.type("The plan", "s:1 a:1")
+  second.type("The report", "s:2 a:1")
+  expect second.value("The plan") == "s:1 a:1" and first.value("The report") == "s:2 a:1"
+}
