@@ -1,0 +1,36 @@
+import ../rules/random_rows { random_row }
+
+fn overlap(one: Area, other: Area) -> Bool {
+  one.x < other.x + other.width
+    and other.x < one.x + one.width
+    and one.y < other.bottom()
+    and other.y < one.bottom()
+}
+
+fn holds(outer: Area, inner: Area) -> Bool {
+  outer.x <= inner.x
+    and inner.x + inner.width <= outer.x + outer.width
+    and outer.y <= inner.y
+    and inner.bottom() <= outer.bottom()
+}
+
+test "every port has a place of its own on its switch, inside the picture" {
+  row = random_row(each(0..200))
+  layout =
+    lay_out(Plan { ..row.plan, racks: Map.of(["a", "b"], it => (Text(it), Text("R"))) }, row.seen)
+  switches = layout.core + layout.racks.flat_map(rack => rack.switches)
+  page = Area { x: 0, y: 0, width: layout.width, height: layout.height }
+  for at, chassis in switches {
+    expect holds(page, chassis.area)
+      and not switches[..at].any(it => overlap(it.area, chassis.area))
+  }
+
+  for end, socket in layout.sockets {
+    expect switches.any(it => it.name == end.switch and holds(it.area, socket.area))
+    expect layout.sockets.count((_, other) => overlap(other.area, socket.area)) == 1
+  }
+
+  for cable in row.plan.wiring.cables + row.seen.cables {
+    expect layout.sockets.has(cable.a) and layout.sockets.has(cable.b)
+  }
+}
