@@ -34,7 +34,7 @@
 }
 
 /* The stages are numbered, since they're gone through in order. */
-.top [role="tablist"] { counter-reset: stage }
+.top [role="tablist"] { counter-reset: stage; gap: clamp(0.8rem, 2vw, 1.8rem) }
 
 .top [role="tab"]::before {
   counter-increment: stage;
@@ -42,6 +42,19 @@
   margin-inline-end: 0.15rem;
   font: 600 0.78rem var(--mono);
   color: var(--muted-foreground);
+}
+
+.notice {
+  display: flex;
+  flex-wrap: wrap;
+  align-items: center;
+  gap: 0.5rem 0.75rem;
+  margin-bottom: 1rem;
+  padding: 0.55rem 0.9rem;
+  border-radius: var(--radius);
+  background: color-mix(in srgb, var(--primary) 11%, transparent);
+
+  & > p { flex: 1 1 18rem }
 }
 
 .workbench {

@@ -18,7 +18,7 @@ pub fn Area.bottom(self) -> Int { @y + @height }
 
 pub fn Area.center(self) -> Int { @x + @width / 2 }
 
-// A cable leaves a core switch downward, and any other switch upward.
+// A core switch faces down toward the racks, and the others face up.
 pub data Socket { area: Area, label: Text, faces_down: Bool }
 
 pub data Chassis { key name: Text, area: Area, name_y: Int }
@@ -74,7 +74,7 @@ pub fn lay_out(plan: Plan, seen: Wiring) -> Layout {
   layout.place_core(core)
 
   // A longer row has flatter cables, which need more room to be told apart.
-  top = (layout.core.map(it => it.area.bottom()).max() else 0) + max(layout.width / 5, 150)
+  top = (layout.core.map(it => it.area.bottom()).max() else 0) + layout.width * 2 / 7
   tallest = racks.map(((_, held)) => held.sum(face => face.height() + 2 * gap)).max() else 0
   height = max(tallest + 4 * gap, shortest_rack)
   var x = (layout.width - racks_width + gap) / 2
@@ -134,17 +134,24 @@ fn Layout.place_sockets(edit self, face: Face, chassis: Area, top: Int, faces_do
 }
 
 // The point where a cable meets its socket.
-pub fn Socket.mouth(self) -> (Int, Int) {
-  (@area.center(), if @faces_down { @area.bottom() } else { @area.y })
+pub fn Socket.mouth(self, is_downward: Bool) -> (Int, Int) {
+  (@area.center(), if is_downward { @area.bottom() } else { @area.y })
 }
 
 // An SVG path. A cable between two racks arches over them, and one along the core sags.
 pub fn Layout.route(self, cable: Cable) -> Text {
   (one, other) = (@sockets[cable.a], @sockets[cable.b])
-  ((x1, y1), (x2, y2)) = (one.mouth(), other.mouth())
-  is_drop = one.faces_down != other.faces_down
-  slack = if is_drop { (y2 - y1).abs() * 3 / 5 } else { min(36 + (x2 - x1).abs() / 5, 130) }
-  bend1 = if one.faces_down { y1 + slack } else { y1 - slack }
-  bend2 = if other.faces_down { y2 + slack } else { y2 - slack }
+  is_within_rack = cable.a.switch != cable.b.switch and @racks.any(rack => {
+    rack.switches.count(it => it.name == cable.a.switch or it.name == cable.b.switch) == 2
+  })
+
+  is_down1 = one.faces_down or (is_within_rack and one.area.y < other.area.y)
+  is_down2 = other.faces_down or (is_within_rack and other.area.y < one.area.y)
+
+  ((x1, y1), (x2, y2)) = (one.mouth(is_down1), other.mouth(is_down2))
+  arch = min(36 + (x2 - x1).abs() / 5, 130)
+  slack = if is_down1 == is_down2 { arch } else { (y2 - y1).abs() * 3 / 5 }
+  bend1 = if is_down1 { y1 + slack } else { y1 - slack }
+  bend2 = if is_down2 { y2 + slack } else { y2 - slack }
   "M{x1} {y1} C{x1} {bend1} {x2} {bend2} {x2} {y2}"
 }

@@ -1,3 +1,4 @@
+import ../rules/helpers { cable_of, port_of, wiring_of }
 import ../rules/random_rows { random_row }
 
 fn overlap(one: Area, other: Area) -> Bool {
@@ -33,4 +34,13 @@ test "every port has a place of its own on its switch, inside the picture" {
   for cable in row.plan.wiring.cables + row.seen.cables {
     expect layout.sockets.has(cable.a) and layout.sockets.has(cable.b)
   }
+}
+
+test "a cable runs from the top of a rack's port to the bottom of the core's" {
+  layout = lay_out(Plan { wiring: wiring_of(["s:10 a:1", "s:9 b:1"]), core: ["s"] }, Wiring())
+  (low, high) = (layout.sockets[port_of("a:1")].area, layout.sockets[port_of("s:10")].area)
+  path = layout.route(cable_of("s:10 a:1"))
+  expect path.starts_with("M{low.x + 10} {low.y} ")
+    and path.ends_with(" {high.x + 10} {high.y + 19}")
+  expect layout.sockets[port_of("s:9")].area.x < high.x
 }

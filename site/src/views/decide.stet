@@ -1,16 +1,41 @@
 // The screen where each difference is accepted or marked for repair.
 import icons { Icon }
+import ../drawing/scene { Scene }
 import ../state
 import ./finding_card { FindingCard }
+import ./row_map { Legend, RowMap }
 
 pub view DecideScreen() {
+  // The id of the finding that has the pointer or the focus.
+  var pointed: Text? = none
   live findings = state.surveyed.findings
+  live open = state.repairs + state.undecided
+  live lit = @findings.filter(it => it.id() == @pointed).flat_map(it => it.planned() + it.seen())
+  live shown = Scene(state.surveyed.plan.core, state.surveyed.seen.cables, @open, @lit)
 
+  if state.current.is_example() and not state.is_locked {
+    <div class="notice">
+      <p>
+        <strong>"This is an example row. "</strong>
+        "Accept or repair each way in which it differs from its plan, and get a checklist that "
+        "keeps every rack connected. For a row of your own, start a new job."
+      </p>
+    </div>
+  }
   <div class="workbench">
+    <RowMap scene={@shown}><Legend/></RowMap>
     <section class="side" aria-label="Differences">
       <Summary/>
       <ul class="cards">
-        for finding in @findings key finding.id() { <FindingCard finding={finding}/> }
+        for finding in @findings key finding.id() {
+          <FindingCard
+            finding={finding}
+            on.pointerenter={@pointed = finding.id()}
+            on.pointerleave={@pointed = none}
+            on.focusin={@pointed = finding.id()}
+            on.focusout={@pointed = none}
+          />
+        }
       </ul>
     </section>
   </div>

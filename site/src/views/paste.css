@@ -3,8 +3,8 @@
   grid-template-columns: minmax(0, 1.15fr) minmax(0, 1fr) 19rem;
   gap: 1.5rem;
   align-items: start;
-  --code-min-height: max(16rem, 100dvh - 21rem);
-  --code-max-height: max(16rem, 100dvh - 21rem);
+  --code-min-height: max(16rem, 100dvh - 17rem);
+  --code-max-height: max(16rem, 100dvh - 17rem);
 }
 
 .editor { display: grid; grid-template-columns: minmax(0, 1fr); gap: 0.6rem }

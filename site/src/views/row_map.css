@@ -1,0 +1,67 @@
+/* The machine room is dark in either color scheme, so that the cables' colors stand out. */
+.map {
+  --up: #4ade80;
+  --down: #ff6b6b;
+  --spare: #2ee6d6;
+  --plain: #66788c;
+  position: sticky;
+  top: 1rem;
+  margin: 0;
+  overflow: hidden;
+  border: 1px solid #243040;
+  border-radius: 14px;
+  background: radial-gradient(120% 90% at 50% 0, #1a2735, #0c1219);
+  color: #dbe5ee;
+}
+
+/* The padding keeps the zoom buttons off the last rack's name. */
+svg { display: block; width: 100%; padding-bottom: 2.4rem; max-height: calc(100dvh - 14rem); min-height: 12rem }
+text { font: 11.5px var(--mono); fill: #c5d2de }
+figcaption { display: grid; gap: 0.6rem; padding: 0.75rem 1rem; border-top: 1px solid #243040; color: inherit }
+
+.frame { fill: #101821; stroke: #334355; stroke-width: 1.5 }
+.server { fill: #1a2430 }
+.lamp { fill: var(--health); opacity: 0.75; transition: fill 0.4s }
+.rack { --health: #445365 }
+.health-up { --health: var(--up) }
+.health-partial { --health: #fadb4e }
+.health-down { --health: var(--down) }
+.health-down .lamp { fill: #2b3644 }
+.health-down .frame { stroke: #7d3a42 }
+.rack-name { font: 700 15px var(--font-sans); fill: #eef4f9; text-anchor: middle }
+.health { font: 12px var(--font-sans); fill: var(--health); text-anchor: middle }
+
+.switch rect { fill: #273545; stroke: #44566b }
+.switch circle { fill: var(--up); transition: fill 0.4s }
+.switch.off circle { fill: var(--down) }
+
+.kind-none { --kind: var(--plain) }
+.temporary { --kind: var(--spare) }
+
+.jack rect { fill: #0a0f15; stroke: #44566b; transition: fill 0.3s, stroke 0.3s }
+.jack text { fill: #8c9db0; text-anchor: middle }
+.jack.spare rect { stroke: var(--spare); stroke-opacity: 0.6 }
+.jack.absent rect { stroke: var(--kind); stroke-dasharray: 3 2 }
+.jack:is(.present, .temporary) rect { fill: var(--kind); stroke: var(--kind) }
+.jack:is(.present, .temporary) text { fill: #0a0f15; font-weight: 700 }
+.jack.present.kind-none rect { fill: #55677b }
+.jack.present.kind-none text { fill: #f2f6fa; font-weight: 400 }
+
+.cord { fill: none; stroke: var(--kind); stroke-width: 2.6; transition: opacity 0.2s, stroke 0.3s }
+.cord.present.kind-none { stroke-width: 1.8 }
+.cord.absent { stroke-width: 1.3; stroke-dasharray: 4 5; opacity: 0.75 }
+.has-focus .cord:not(.lit) { opacity: 0.28 }
+.cord.lit { stroke-width: 4; filter: drop-shadow(0 0 5px var(--kind)) }
+.cord.absent.lit { stroke-width: 2.4; opacity: 1 }
+
+.legend { display: flex; flex-wrap: wrap; gap: 0.3rem 1.4rem; margin: 0; padding: 0; list-style: none; font-size: 0.83rem; color: #a9b8c7 }
+.legend li { display: flex; align-items: center; gap: 0.45rem; margin: 0 }
+.legend i { width: 1.6rem }
+.key-right { border-top: 2px solid var(--plain) }
+.key-wrong { height: 3px; background: linear-gradient(90deg, #b79cff, #ff7d95, #ffa057) }
+.key-absent { border-top: 2px dashed #a9b8c7 }
+.legend .key-spare { width: 0.85rem; height: 0.85rem; border: 1px solid var(--spare); border-radius: 3px }
+
+@media (width < 960px) {
+  .map { position: static }
+}

@@ -1,0 +1,99 @@
+// The picture of the row, with its racks, switches and cables.
+import extra/zoomable { Zoomable }
+import ../drawing/layout { Chassis, Rack, Socket, lay_out }
+import ../drawing/scene { Health, Scene, Wire }
+import ../rules/cables { Port }
+import ../state
+
+const server_height = 17
+
+live plan_view = lay_out(state.surveyed.plan, state.surveyed.seen)
+live spares = Set.of(state.surveyed.plan.usable_spares())
+
+// The children go below the picture.
+pub view RowMap(scene: Scene, children: view()) {
+  live by_port = scene.by_port()
+  live has_core = not state.surveyed.plan.core.is_empty()
+
+  <figure class="map dark screen-only" class.has-focus={scene.wires.any(wire => wire.is_lit)}>
+    <Zoomable label="The row" most={16.0}>
+      <svg
+        viewBox="0 0 {@plan_view.width} {@plan_view.height}"
+        role="img"
+        aria-label="Racks and cables"
+      >
+        for chassis in @plan_view.core { <Switch chassis={chassis} is_up={true}/> }
+        for at, rack in @plan_view.racks key at {
+          <Cabinet rack={rack} health={if @has_core { scene.health_of(rack) } else { none }}/>
+          for chassis in rack.switches {
+            <Switch chassis={chassis} is_up={not @has_core or scene.connected.has(chassis.name)}/>
+          }
+        }
+        for end, socket in @plan_view.sockets key end.label() {
+          <Jack end={end} socket={socket} wire={@by_port.get(end)}/>
+        }
+        for wire in scene.wires key wire.cable.label() { <Cord wire={wire}/> }
+      </svg>
+    </Zoomable>
+    <figcaption>children()</figcaption>
+  </figure>
+}
+
+view Cabinet(rack: Rack, health: Health?) {
+  live area = rack.area
+  live first_server = (rack.switches.last()?.area.bottom() else rack.area.y) + 12
+
+  <g class="rack health-{health?.name else "unknown"}">
+    <rect class="frame" x={@area.x} y={@area.y} width={@area.width} height={@area.height} rx="6"/>
+    for slot in 1..=min((@area.bottom() - @first_server) / server_height, 8) {
+      y = @area.bottom() - 4 - slot * server_height
+      <rect class="server" x={@area.x + 7} y={y} width={@area.width - 14} height="13" rx="2"/>
+      <circle class="lamp" cx={@area.x + @area.width - 16} cy={y + 6} r="2"/>
+    }
+    <text class="rack-name" x={@area.center()} y={@area.bottom() + 20}>{rack.name}</text>
+    <text class="health" x={@area.center()} y={@area.bottom() + 36}>{health?.label else ""}</text>
+  </g>
+}
+
+view Switch(chassis: Chassis, is_up: Bool) {
+  live area = chassis.area
+
+  <g class="switch" class.off={not is_up}>
+    <rect x={@area.x} y={@area.y} width={@area.width} height={@area.height} rx="4"/>
+    <text x={@area.x + 8} y={chassis.name_y}>{chassis.name}</text>
+    <circle cx={@area.x + @area.width - 10} cy={chassis.name_y - 4} r="3"/>
+  </g>
+}
+
+view Jack(end: Port, socket: Socket, wire: Wire?) {
+  live area = socket.area
+
+  <g
+    class="jack {wire?.presence.name else "empty-port"} kind-{wire?.kind?.name else "none"}"
+    class.spare={@spares.has(end)}
+  >
+    <title>{end.label()}</title>
+    <rect x={@area.x} y={@area.y} width={@area.width} height={@area.height} rx="3"/>
+    <text x={@area.center()} y={@area.y + 14}>{socket.label}</text>
+  </g>
+}
+
+view Cord(wire: Wire) {
+  <path
+    class="cord {wire.presence.name} kind-{wire.kind?.name else "none"}"
+    class.lit={wire.is_lit}
+    data-cable={wire.cable.label()}
+    d={@plan_view.route(wire.cable)}
+  >
+    <title>"{wire.cable.a.label()} to {wire.cable.b.label()}"</title>
+  </path>
+}
+
+pub view Legend() {
+  <ul class="legend">
+    <li><i class="key-right"></i>"As planned"</li>
+    <li><i class="key-wrong"></i>"Plugged in, but differs"</li>
+    <li><i class="key-absent"></i>"Planned, but not there"</li>
+    <li><i class="key-spare"></i>"Spare port"</li>
+  </ul>
+}
