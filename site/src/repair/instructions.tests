@@ -1,0 +1,30 @@
+import ../job/survey { Survey }
+import ./checklist { make_checklist }
+
+fn text_for(plan_text: Str, report_text: Str, steps_done: Size = 0) -> List<Text> {
+  survey = Survey(plan_text, report_text)
+  list = make_checklist(survey.plan, survey.seen, survey.findings)
+  as_text(survey.plan, list, steps_done).lines().map(line => Text(line))
+}
+
+test "a checklist names each port and its rack, and shows what's ticked" {
+  expect text_for("core: s\nrack R: a\nspare: s:9 a:9\ns:1 a:1", "s:2 a:1", steps_done: 1)[3..] == [
+    "The cable from a:1 is in s:2, not 1",
+    "[x] 1. Run a temporary cable from a:9 (R) to s:9. Both ports are spare. Wait for the link light.",
+    "[ ] 2. Unplug s:2. Leave its other end in a:1 (R).",
+    "[ ] 3. Plug into s:1. Use the loose end from a:1 (R). Wait for the link light.",
+    "[ ] 4. Remove the temporary cable between a:9 (R) and s:9. Take out both ends.",
+  ]
+}
+
+test "a repair that needs downtime is apart from the numbered steps, with what goes down" {
+  text = text_for("core: s\nrack R: a b\ns:1 a:1\na:2 b:1\nb:2 c:1", "s:2 a:1\na:2 b:1\nb:2 c:1")
+  expect text[3] == "NEEDS DOWNTIME"
+  expect text[7].starts_with("This takes down a, b in rack R and c for a moment")
+  expect text[8] == "- Unplug s:2. Leave its other end in a:1 (R)."
+}
+
+test "a repair that strands a switch doesn't suggest spare ports" {
+  expect text_for("core: s\ns:1 a:1", "s:1 a:1\ns:2 b:1")[7]
+    == "This would leave b with no path to the core, even once it's finished."
+}
