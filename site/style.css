@@ -68,6 +68,14 @@
 .summary { display: grid; gap: 0.75rem }
 .cards { display: grid; grid-template-columns: minmax(0, 1fr); gap: 0.75rem; margin: 0; padding: 0; list-style: none }
 
+.kind {
+  font-size: 0.74rem;
+  font-weight: 700;
+  letter-spacing: 0.06em;
+  text-transform: uppercase;
+  color: var(--kind);
+}
+
 .kind-shifted { --kind: light-dark(#7c3aed, #b79cff) }
 .kind-crossed { --kind: light-dark(#d61f4c, #ff7d95) }
 .kind-misplaced { --kind: light-dark(#c2500a, #ffa057) }

@@ -6,6 +6,7 @@ import ./job/job { Job }
 import ./state
 import ./views/decide { DecideScreen }
 import ./views/paste { PasteScreen }
+import ./views/repair { RepairScreen }
 import ./views/screens { Screen }
 
 view Page() {
@@ -13,12 +14,14 @@ view Page() {
     <Header/>
     <main>
       <tabs.Panel id="screens">
+        if state.is_locked and screens.shown != :repair { <Locked/> }
         if screens.shown != :paste and not state.surveyed.is_complete() {
           <NothingYet/>
         } else {
           match screens.shown {
             :paste => <PasteScreen/>
             :decide => <DecideScreen/>
+            :repair => <RepairScreen/>
           }
         }
       </tabs.Panel>
@@ -66,5 +69,24 @@ view NothingYet() {
       </p>
     }
     <button class="primary" on.click={screens.show(:paste)}>"Go to the plan and the report"</button>
+  </div>
+}
+
+view Locked() {
+  <div class="notice">
+    <Icon name={icons.lock}/>
+    <p>
+      "With {state.current.steps_done.with_noun("step", "steps")} ticked, the row is no longer as "
+      "the report has it, so the job is locked."
+      if state.carried_on is none { " To carry on from here, plug in the loose end first." }
+    </p>
+    <button
+      class="small"
+      disabled={state.carried_on is none}
+      on.click={_ = await state.keep_work()}
+    >
+      "Keep the work and unlock"
+    </button>
+    <button class="small ghost" on.click={await state.untick_all()}>"Untick every step"</button>
   </div>
 }

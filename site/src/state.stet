@@ -3,7 +3,9 @@ import storage
 import widgets/dialog
 import ./compare/findings { Finding }
 import ./job/job { Decision, Job }
+import ./job/progress { carry_on }
 import ./job/survey { Survey }
+import ./repair/checklist { make_checklist }
 
 live saved = storage.slot("cables-job", Job.example())
 
@@ -18,6 +20,11 @@ pub live surveyed = Survey(@plan_text, @report_text)
 pub live accepted = @current.marked(:accept, @surveyed.findings)
 pub live repairs = @current.marked(:repair, @surveyed.findings)
 pub live undecided = @current.marked(none, @surveyed.findings)
+
+pub live order = make_checklist(@surveyed.plan, @surveyed.seen, @repairs)
+pub live step_count = @order.work.chores.size
+pub live steps_done = min(@current.steps_done, @step_count)
+pub live carried_on = carry_on(@current, @order)
 
 pub fn set_plan(text: Str) { @saved.change(it => it.set_plan(text)) }
 
@@ -36,9 +43,28 @@ pub fn decide_the_rest() {
   })
 }
 
+pub fn set_ticked(step: Size, is_ticked: Bool) {
+  @saved.change(it => it.set_ticked(step, is_ticked))
+}
+
+pub fn untick_all() {
+  detail = "Do this only if the cables are still as the report has them."
+  if await dialog.confirm("Untick every step?", detail, accept: "Untick", is_destructive: true) {
+    @saved.change(it => it.untick_all())
+  }
+}
+
+// Returns whether the job was unlocked.
+pub fn keep_work() -> Bool {
+  detail = "The report will be replaced by the cables as the ticked steps left them."
+  if not await dialog.confirm("Carry on from here?", detail, accept: "Carry on") { return false }
+  @saved.set(@carried_on else return false)
+  true
+}
+
 // Asks first, if there's work to lose. Returns whether the job was replaced.
 pub fn start_over(next: Job) -> Bool {
-  has_work = @current != Job() and not @current.is_example()
+  has_work = @is_locked or (@current != Job() and not @current.is_example())
   if has_work {
     detail = "Its plan, report, decisions and ticks will be gone from this browser."
     question = "Replace the current job?"

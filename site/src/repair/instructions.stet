@@ -6,30 +6,53 @@ import ../rules/plan { Plan }
 import ../rules/steps { Step }
 import ./checklist { Checklist, Downtime }
 
+const wait_for_link = "Wait for the link light."
+
 pub data Instruction { order: Text, detail: Text }
 
-pub fn instruction_for(plan: Plan, step: Step, is_temporary: Bool) -> Instruction {
+pub fn Instruction.new(plan: Plan, earlier: [Step], step: Step, is_temporary: Bool) -> Instruction {
   (near, far) = (located(plan, step.near()), located(plan, step.far()))
-  (order, detail): (Text, Text) = match (step.verb, step.ends == :both, is_temporary) {
-    (:unplug, false, _) => ("Unplug {near}", "Leave its other end in {far}.")
-    (:unplug, true, false) => ("Remove the cable between {near} and {far}", "Take out both ends.")
-    (:unplug, true, true) =>
-      ("Remove the temporary cable between {near} and {far}", "Take out both ends.")
-    (:plug, false, false) => ("Plug into {near}", "Use the loose end from {far}. {wait_for_link}")
-    (:plug, false, true) =>
-      ("Park in the spare port {near}", "Use the loose end from {far}. {wait_for_link}")
-    (:plug, true, false) => (
-      "Run a cable from {near} to {far}",
-      "If either port isn't empty, stop and trace its cable. {wait_for_link}",
-    )
-    (:plug, true, true) =>
-      ("Run a temporary cable from {near} to {far}", "Both ports are spare. {wait_for_link}")
+  match (step.verb, step.ends == :both) {
+    (:unplug, false) => Instruction {
+      order: "Unplug {near}",
+      detail: "Leave its other end in {far}.",
+    }
+    (:unplug, true) => Instruction {
+      order: "Remove the {cable_word(is_temporary)} between {near} and {far}",
+      detail: "Take out both ends.",
+    }
+    (:plug, false) => Instruction {
+      order: if is_temporary { "Park in the spare port {near}" } else { "Plug into {near}" },
+      detail: "Use the end from {came_from(earlier, step).label()}, which leads to {far}. {wait_for_link}",
+    }
+    (:plug, true) => Instruction {
+      order: "Run a {cable_word(is_temporary)} from {near} to {far}",
+      detail: "If either port isn't empty, stop and trace its cable. {wait_for_link}",
+    }
   }
-
-  Instruction { order, detail }
 }
 
-const wait_for_link = "Wait for the link light."
+pub fn instruction_at(plan: Plan, list: Checklist, at: Size) -> Instruction {
+  chore = list.work.chores[at]
+  Instruction(plan, list.work.sequence.steps[..at], chore.step, chore.is_temporary)
+}
+
+pub fn instructions_during(plan: Plan, window: Downtime) -> List<Instruction> {
+  List.filled_by(
+    window.steps.size,
+    at => Instruction(plan, window.steps[..at], window.steps[at], false),
+  )
+}
+
+fn cable_word(is_temporary: Bool) -> Str {
+  if is_temporary { "temporary cable" } else { "cable" }
+}
+
+// With two ends in hand, a technician knows them by the ports that they came out of.
+fn came_from(earlier: [Step], step: Step) -> Port {
+  earlier.last_where(it => it.verb == :unplug and it.far() == step.far())?.near()
+    else panic("an end is unplugged before it's plugged in")
+}
 
 fn located(plan: Plan, end: Port) -> Text {
   rack = plan.racks.get(end.switch) else return end.label()
@@ -76,8 +99,7 @@ pub fn as_text(plan: Plan, list: Checklist, steps_done: Size) -> Text {
   for section in sections_of(list) {
     text.add("\n{wording.headline(section.finding)}\n")
     for at in section.steps {
-      chore = list.work.chores[at]
-      words = instruction_for(plan, chore.step, chore.is_temporary)
+      words = instruction_at(plan, list, at)
       text.add(
         "[{if at < steps_done { "x" } else { " " }}] {at + 1}. {words.order}. {words.detail}\n"
       )
@@ -90,10 +112,7 @@ pub fn as_text(plan: Plan, list: Checklist, steps_done: Size) -> Text {
 
   for window in list.downtime {
     text.add("\n{wording.headline(list.repairs[window.repair])}\n{reason_for(plan, window)}\n")
-    for step in window.steps {
-      words = instruction_for(plan, step, false)
-      text.add("- {words.order}. {words.detail}\n")
-    }
+    for words in instructions_during(plan, window) { text.add("- {words.order}. {words.detail}\n") }
   }
 
   text

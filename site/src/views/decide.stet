@@ -4,6 +4,7 @@ import ../drawing/scene { Scene }
 import ../state
 import ./finding_card { FindingCard }
 import ./row_map { Legend, RowMap }
+import ./screens
 
 pub view DecideScreen() {
   // The id of the finding that has the pointer or the focus.
@@ -64,6 +65,10 @@ view Summary() {
     if not state.undecided.is_empty() {
       <button class="primary" disabled={state.is_locked} on.click={state.decide_the_rest()}>
         <Icon name={icons.wand_sparkles}/>"Accept the harmless, repair the rest"
+      </button>
+    } else if not state.repairs.is_empty() {
+      <button class="primary" on.click={screens.show(:repair)}>
+        "Go to the checklist"<Icon name={icons.arrow_right}/>
       </button>
     }
   </header>

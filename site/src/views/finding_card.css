@@ -15,14 +15,6 @@
 .finding p { font-size: 0.87rem }
 .kinds { display: flex; flex-wrap: wrap; gap: 0.2rem 1rem }
 
-.kind {
-  font-size: 0.74rem;
-  font-weight: 700;
-  letter-spacing: 0.06em;
-  text-transform: uppercase;
-  color: var(--kind);
-}
-
 footer { display: flex; flex-wrap: wrap; align-items: center; gap: 0.5rem }
 footer .effect { margin-inline-start: auto }
 

@@ -14,3 +14,15 @@ pub fn open_job(plan: Str, report: Str) -> BrowserTab {
   tab.click("Decide")
   tab
 }
+
+// The example, with everything but its harmless difference marked for repair.
+pub fn open_checklist() -> BrowserTab {
+  tab = open_tab("/")
+  tab.click("Accept the harmless, repair the rest")
+  tab.click("Go to the checklist")
+  tab
+}
+
+pub fn tick_through(tab: BrowserTab, first: Int, last: Int) {
+  for step in first..=last { tab.click("Step {step}") }
+}

@@ -1,0 +1,7 @@
+progress { width: 100% }
+
+.caution {
+  padding-inline-start: 0.6rem;
+  border-inline-start: 3px solid light-dark(#d9a514, #fadb4e);
+  font-size: 0.9rem;
+}

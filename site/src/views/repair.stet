@@ -1,0 +1,104 @@
+// The screen with the checklist.
+import icons { Icon }
+import ../drawing/scene { Scene }
+import ../job/progress { stage_after }
+import ../repair/instructions { name_switches }
+import ../rules/reach { connected_switches }
+import ../state
+import ./row_map { Legend, RowMap }
+import ./screens
+import ./step_list { DowntimeList, StepList }
+
+pub view RepairScreen() {
+  if state.surveyed.plan.core.is_empty() {
+    <div class="empty">
+      <h2>"Which switches are the core?"</h2>
+      <p>"Add a line such as “core: spine-1” to the plan."</p>
+    </div>
+  } else if state.repairs.is_empty() {
+    <div class="empty">
+      <h2>"Nothing is marked for repair"</h2>
+      <p>"The checklist is made from the differences that you mark."</p>
+      <button class="primary" on.click={screens.show(:decide)}>"Go to the differences"</button>
+    </div>
+  } else {
+    <div class="workbench">
+      <Picture/>
+      <section class="side" aria-label="Checklist">
+        <Summary/>
+        <StepList/>
+        if state.steps_done > 0 and state.steps_done == state.step_count { <Finished/> }
+        if not state.order.downtime.is_empty() { <DowntimeList/> }
+      </section>
+    </div>
+  }
+}
+
+view Picture() {
+  live sequence = state.order.work.sequence
+  live links = stage_after(@sequence.start, @sequence.steps[..state.steps_done]).links
+
+  <RowMap scene={Scene(@sequence.core, @links, state.repairs + state.undecided, [])}>
+    <Legend/>
+  </RowMap>
+}
+
+view Summary() {
+  live plan = state.surveyed.plan
+  live put_off = state.order.downtime.size
+  live borrowed = state.order.work.chores.count(it => it.is_temporary and it.step.verb == :plug)
+  live dark =
+    @plan.switches().difference(connected_switches(@plan.core, state.surveyed.seen.cables)).keys()
+
+  <header class="summary">
+    <hgroup>
+      <h2>
+        if state.step_count == 0 {
+          "No repair can be made safely"
+        } else {
+          "{state.steps_done} of {state.step_count.with_noun("step", "steps")} done"
+        }
+      </h2>
+      <p class="muted tally">
+        "{(state.repairs.size - @put_off).with_noun("safe repair", "safe repairs")}, "
+        "{@borrowed.with_noun("temporary link", "temporary links")}"
+        if @put_off > 0 {
+          ", "
+          <button class="link" on.click={Window.scroll_into_view("downtime")}>
+            "{@put_off} needing downtime"
+          </button>
+        }
+        "."
+        if state.step_count > 0 { " Do the steps in order, and no connected rack goes down." }
+      </p>
+    </hgroup>
+    if state.step_count > 0 {
+      <progress
+        class="screen-only"
+        aria-label="Steps done"
+        max={state.step_count}
+        value={state.steps_done}
+      ></progress>
+    }
+    if not @dark.is_empty() {
+      <p class="caution">"Already cut off in the report: {name_switches(@plan, @dark)}."</p>
+    }
+    if not state.undecided.is_empty() {
+      <p class="caution">
+        "Left as found: {state.undecided.size.with_noun("undecided difference", "undecided differences")}."
+      </p>
+    }
+  </header>
+}
+
+view Finished() {
+  <div class="notice screen-only" role="status">
+    <Icon name={icons.circle_check}/>
+    <p>
+      <strong>"Every step is done. "</strong>"A fresh report will show whether the switches agree."
+    </p>
+    <button class="primary" on.click={if await state.keep_work() { screens.show(:paste) }}>
+      "Check with a fresh report"
+    </button>
+  </div>
+}

@@ -1,0 +1,109 @@
+import test_tabs { css, open_tab }
+import ./visits { open_checklist, open_job, tick_through }
+
+with test_tabs
+
+test "the example's checklist, with its temporary link and its downtime" {
+  tab = open_checklist()
+  expect tab.texts(css(".step .order")) == [
+    "Unplug spine-1:Eth4",
+    "Plug into spine-1:Eth3",
+    "Unplug spine-1:Eth5",
+    "Plug into spine-1:Eth4",
+    "Unplug spine-1:Eth6",
+    "Plug into spine-1:Eth5",
+    "Unplug spine-1:Eth7",
+    "Plug into spine-1:Eth6",
+    "Unplug spine-2:Eth2",
+    "Unplug spine-2:Eth1",
+    "Plug into spine-2:Eth1",
+    "Plug into spine-2:Eth2",
+    "Run a cable from spine-2:Eth8 to tape-a8:Eth1 (A8)",
+    "Remove the cable between leaf-a3:Eth52 (A3) and leaf-a4:Eth52 (A4)",
+    "Run a temporary cable from spine-2:Eth11 to stor-a7:Eth2 (A7)",
+    "Unplug spine-2:Eth9",
+    "Plug into spine-2:Eth7",
+    "Remove the temporary cable between spine-2:Eth11 and stor-a7:Eth2 (A7)",
+  ]
+  expect tab.texts(css(".step small"))[10]
+    .starts_with("Use the end from spine-2:Eth2, which leads to leaf-a1:Eth50")
+  expect tab.texts(css(".tally"))[0]
+    .starts_with("5 safe repairs, 1 temporary link, 1 needing downtime")
+  expect tab.texts(css(".caution")) == ["Already cut off in the report: tape-a8 in rack A8."]
+  expect tab.texts(css(".reason"))[0].starts_with("This takes down kvm-a6 in rack A6 for a moment")
+  expect tab.texts(css(".window .order"))
+    == ["Unplug leaf-a6:Eth47 (A6)", "Plug into leaf-a6:Eth48 (A6)"]
+}
+
+test "only the next step can be ticked, and only the last unticked" {
+  tab = open_checklist()
+  tick_through(tab, 1, 2)
+  tab.reload()
+  expect tab.is_visible("2 of 18 steps done")
+  expect [1, 2, 3, 4].map(step => tab.is_disabled("Step {step}")) == [true, false, false, true]
+  tab.click("Step 2")
+  expect tab.is_visible("1 of 18 steps done")
+}
+
+test "an undecided difference is left alone, and that's said" {
+  tab = open_tab("/")
+  tab.click("Repair")
+  expect tab.is_visible("Nothing is marked for repair")
+  tab.click("Go to the differences")
+  tab.click("Repair: No link is seen between spine-2:Eth8 and tape-a8:Eth1")
+  tab.click("Repair")
+  expect tab.count(css(".step")) == 1 and tab.is_visible("Left as found: 6 undecided differences.")
+}
+
+test "a repair with no safe order has no steps to tick" {
+  tab = open_job("core: s\ns:1 a:1", "s:2 a:1")
+  tab.click("Accept the harmless, repair the rest")
+  tab.click("Repair")
+  expect tab.is_visible("No repair can be made safely") and tab.count(css(".step")) == 0
+  expect tab.count(css(".window li")) == 2
+}
+
+test "a tick locks the job in every tab, until it's taken back" {
+  tab = open_checklist()
+  other = open_tab("/")
+  tab.click("Step 1")
+  expect other.is_disabled("Accept: 4 cables are one port too high on spine-1")
+  other.click("Paste")
+  expect other.is_disabled("The report") and other.is_disabled("Keep the work and unlock")
+  other.click("Untick every step")
+  other.click("Untick")
+  expect not other.is_disabled("The report") and tab.is_visible("0 of 18 steps done")
+}
+
+test "work that's kept partway leaves the rest, and the temporary cable, on the checklist" {
+  tab = open_checklist()
+  tick_through(tab, 1, 15)
+  tab.click("Decide")
+  tab.click("Keep the work and unlock")
+  tab.click("Carry on")
+  tab.click("Repair")
+  expect tab.texts(css(".step .order")) == [
+    "Unplug spine-2:Eth9",
+    "Plug into spine-2:Eth7",
+    "Remove the cable between spine-2:Eth11 and stor-a7:Eth2 (A7)",
+  ]
+}
+
+test "a finished checklist leads to a fresh report" {
+  tab = open_checklist()
+  tick_through(tab, 1, 18)
+  expect tab.texts(css(".health")).all(health => health == "connected")
+  tab.click("Check with a fresh report")
+  tab.click("Carry on")
+  expect not tab.is_disabled("The report")
+  tab.click("Compare")
+  expect tab.texts(css(".finding .kind")) == ["Wrong port", "Equivalent port"]
+}
+
+test "ticks on the example aren't thrown away without asking" {
+  tab = open_checklist()
+  tab.click("Step 1")
+  tab.click("New job")
+  tab.click("Cancel")
+  expect tab.is_visible("1 of 18 steps done")
+}

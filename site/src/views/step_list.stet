@@ -1,0 +1,73 @@
+// The steps to tick off, and the repairs that have to wait for downtime.
+import icons { Icon }
+import ../compare/findings { Finding }
+import ../compare/wording
+import ../repair/checklist { Downtime }
+import ../repair/instructions { instruction_at, instructions_during, reason_for, sections_of }
+import ../state
+
+pub view StepList() {
+  for section in sections_of(state.order) {
+    <section class="job kind-{section.finding.kind.name}">
+      <Heading finding={section.finding}/>
+      <ol>
+        for step in section.steps { <StepRow step={step}/> }
+      </ol>
+    </section>
+  }
+}
+
+view Heading(finding: Finding) {
+  <header>
+    <span class="kind">{wording.kind_label(finding.kind)}</span>
+    <h3>{wording.headline(finding)}</h3>
+  </header>
+}
+
+view StepRow(step: Size) {
+  chore = state.order.work.chores.get(step) else return
+  words = instruction_at(state.surveyed.plan, state.order, step)
+
+  <li
+    class="step"
+    class.done={step < state.steps_done}
+    class.temporary={chore.is_temporary}
+    aria-current={if step == state.steps_done { "step" } else { none }}
+  >
+    <label>
+      <input
+        type="checkbox"
+        aria-label="Step {step + 1}"
+        checked={step < state.steps_done}
+        disabled={not state.steps_done - 1 <= step <= state.steps_done}
+        on.change={state.set_ticked(step, checked)}
+      />
+      <span class="position">{step + 1}</span>
+      <span><span class="order">{words.order}</span><small>{words.detail}</small></span>
+    </label>
+  </li>
+}
+
+pub view DowntimeList() {
+  <section class="downtime" aria-labelledby="downtime">
+    <h2 id="downtime"><Icon name={icons.triangle_alert}/>"Needs downtime"</h2>
+    <p class="muted">
+      "No safe order was found for these. Do them in a maintenance window, after the checklist."
+    </p>
+    for window in state.order.downtime key window.repair { <Outage window={window}/> }
+  </section>
+}
+
+view Outage(window: Downtime) {
+  finding = state.order.repairs.get(window.repair) else return
+
+  <section class="job kind-{finding.kind.name}">
+    <Heading finding={finding}/>
+    <p class="reason">{reason_for(state.surveyed.plan, window)}</p>
+    <ol class="window">
+      for at, words in instructions_during(state.surveyed.plan, window) key at {
+        <li><span class="order">{words.order}</span><small>{words.detail}</small></li>
+      }
+    </ol>
+  </section>
+}
