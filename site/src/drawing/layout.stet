@@ -134,7 +134,7 @@ fn Layout.place_sockets(edit self, face: Face, chassis: Area, top: Int, faces_do
 }
 
 // The point where a cable meets its socket.
-pub fn Socket.mouth(self, is_downward: Bool) -> (Int, Int) {
+fn Socket.mouth(self, is_downward: Bool) -> (Int, Int) {
   (@area.center(), if is_downward { @area.bottom() } else { @area.y })
 }
 
@@ -154,4 +154,12 @@ pub fn Layout.route(self, cable: Cable) -> Text {
   bend1 = if is_down1 { y1 + slack } else { y1 - slack }
   bend2 = if is_down2 { y2 + slack } else { y2 - slack }
   "M{x1} {y1} C{x1} {bend1} {x2} {bend2} {x2} {y2}"
+}
+
+// An SVG path for a cable that hangs from one port, and the point where it ends.
+pub fn Layout.dangle(self, end: Port) -> (Text, Int, Int) {
+  socket = @sockets[end]
+  (x, y) = socket.mouth(socket.faces_down)
+  out = if socket.faces_down { 1 } else { -1 }
+  ("M{x} {y} c0 {out * 52} 26 {out * 60} 28 {out * 32}", x + 28, y + out * 32)
 }

@@ -1,12 +1,15 @@
 // Which cables the picture of the row shows, and how.
 import ../compare/findings { Finding, Kind }
 import ../compare/wording { kind_of_change }
+import ../job/progress { stage_after }
+import ../repair/work { Work }
 import ../rules/cables { Cable, Port }
 import ../rules/reach { connected_switches }
 import ./layout { Rack }
 
-// An `absent` cable is in the plan, but isn't plugged in.
-pub type Presence = present | absent | temporary
+// An `absent` cable is in the plan, but isn't plugged in. A `proposed` one is about to be
+// `temporary`.
+pub type Presence = present | absent | temporary | proposed
 
 // A cable that's as it should be has no kind.
 pub data Wire { cable: Cable, presence: Presence, kind: Kind? = none, is_lit: Bool = false }
@@ -37,6 +40,26 @@ pub fn Scene.new(core: [Text], links: [Cable], open: [Finding], lit: [Cable]) ->
   }
 }
 
+// The row after `done` steps, with the next step's cable lit.
+pub fn Scene.partway(work: Work, done: Size, open: [Finding]) -> Scene {
+  stage = stage_after(work.sequence.start, work.sequence.steps[..done])
+  next = work.chores.get(done)
+  lit = [next?.step.cable].filter_map(cable => cable)
+  var scene = Scene { ..Scene(work.sequence.core, stage.links, open, lit), loose: stage.loose }
+
+  temporary = work.chores[..done].filter(it => it.is_temporary).map(it => it.step.cable)
+  for edit wire in scene.wires {
+    if temporary.has(wire.cable) { wire.presence = :temporary }
+  }
+
+  if next is some(chore) and chore.is_temporary and chore.step.verb == :plug {
+    scene.wires.retain(wire => wire.cable != chore.step.cable)
+    scene.wires.push(Wire { cable: chore.step.cable, presence: :proposed, is_lit: true })
+  }
+
+  scene
+}
+
 pub table Health | label: Str {
   up             | "connected"
   partial        | "partly cut off"
@@ -50,6 +73,11 @@ pub fn Scene.health_of(self, rack: Rack) -> Health {
 
 // The wire that colors each port: the one that's in it, or else the one that should be.
 pub fn Scene.by_port(self) -> Map<Port, Wire> {
-  ranked = @wires.sorted_by(wire => (wire.presence != :absent))
-  Map.of(ranked.flat_map(wire => [(wire.cable.a, wire), (wire.cable.b, wire)]), entry => entry)
+  ranked = @wires.sorted_by(wire => wire.presence != :absent)
+  var found = Map.of(ranked.flat_map(it => [(it.cable.a, it), (it.cable.b, it)]), entry => entry)
+  for end in @loose {
+    if edit found.get(end) is some(wire) { wire.presence = :present }
+  }
+
+  found
 }

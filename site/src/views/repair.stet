@@ -1,11 +1,9 @@
 // The screen with the checklist.
 import icons { Icon }
-import ../drawing/scene { Scene }
-import ../job/progress { stage_after }
 import ../repair/instructions { name_switches }
 import ../rules/reach { connected_switches }
 import ../state
-import ./row_map { Legend, RowMap }
+import ./rehearsal { Rehearsal }
 import ./screens
 import ./step_list { DowntimeList, StepList }
 
@@ -23,7 +21,7 @@ pub view RepairScreen() {
     </div>
   } else {
     <div class="workbench">
-      <Picture/>
+      <Rehearsal/>
       <section class="side" aria-label="Checklist">
         <Summary/>
         <StepList/>
@@ -32,15 +30,6 @@ pub view RepairScreen() {
       </section>
     </div>
   }
-}
-
-view Picture() {
-  live sequence = state.order.work.sequence
-  live links = stage_after(@sequence.start, @sequence.steps[..state.steps_done]).links
-
-  <RowMap scene={Scene(@sequence.core, @links, state.repairs + state.undecided, [])}>
-    <Legend/>
-  </RowMap>
 }
 
 view Summary() {

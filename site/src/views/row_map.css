@@ -15,7 +15,7 @@
 }
 
 /* The padding keeps the zoom buttons off the last rack's name. */
-svg { display: block; width: 100%; padding-bottom: 2.4rem; max-height: calc(100dvh - 14rem); min-height: 12rem }
+svg { display: block; width: 100%; padding-bottom: 2.4rem; max-height: calc(100dvh - 17rem); min-height: 12rem }
 text { font: 11.5px var(--mono); fill: #c5d2de }
 figcaption { display: grid; gap: 0.6rem; padding: 0.75rem 1rem; border-top: 1px solid #243040; color: inherit }
 
@@ -36,12 +36,12 @@ figcaption { display: grid; gap: 0.6rem; padding: 0.75rem 1rem; border-top: 1px 
 .switch.off circle { fill: var(--down) }
 
 .kind-none { --kind: var(--plain) }
-.temporary { --kind: var(--spare) }
+.temporary, .proposed { --kind: var(--spare) }
 
 .jack rect { fill: #0a0f15; stroke: #44566b; transition: fill 0.3s, stroke 0.3s }
 .jack text { fill: #8c9db0; text-anchor: middle }
 .jack.spare rect { stroke: var(--spare); stroke-opacity: 0.6 }
-.jack.absent rect { stroke: var(--kind); stroke-dasharray: 3 2 }
+.jack:is(.absent, .proposed) rect { stroke: var(--kind); stroke-dasharray: 3 2 }
 .jack:is(.present, .temporary) rect { fill: var(--kind); stroke: var(--kind) }
 .jack:is(.present, .temporary) text { fill: #0a0f15; font-weight: 700 }
 .jack.present.kind-none rect { fill: #55677b }
@@ -49,10 +49,18 @@ figcaption { display: grid; gap: 0.6rem; padding: 0.75rem 1rem; border-top: 1px 
 
 .cord { fill: none; stroke: var(--kind); stroke-width: 2.6; transition: opacity 0.2s, stroke 0.3s }
 .cord.present.kind-none { stroke-width: 1.8 }
-.cord.absent { stroke-width: 1.3; stroke-dasharray: 4 5; opacity: 0.75 }
-.has-focus .cord:not(.lit) { opacity: 0.28 }
+.cord:is(.absent, .proposed) { stroke-width: 1.3; stroke-dasharray: 4 5; opacity: 0.75 }
+.has-focus .cord:not(.lit, .temporary) { opacity: 0.5 }
 .cord.lit { stroke-width: 4; filter: drop-shadow(0 0 5px var(--kind)) }
-.cord.absent.lit { stroke-width: 2.4; opacity: 1 }
+.cord.lit:is(.absent, .proposed) { stroke-width: 2.6; opacity: 1 }
+.loose path { fill: none; stroke: var(--kind); stroke-width: 2.6 }
+.loose rect { fill: #eef4f9 }
+
+@media (prefers-reduced-motion: no-preference) {
+  .cord.lit:is(.absent, .proposed) { animation: march 0.6s linear infinite }
+}
+
+@keyframes march { to { stroke-dashoffset: -9 } }
 
 .legend { display: flex; flex-wrap: wrap; gap: 0.3rem 1.4rem; margin: 0; padding: 0; list-style: none; font-size: 0.83rem; color: #a9b8c7 }
 .legend li { display: flex; align-items: center; gap: 0.45rem; margin: 0 }

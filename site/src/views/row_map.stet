@@ -7,7 +7,7 @@ import ../state
 
 const server_height = 17
 
-live plan_view = lay_out(state.surveyed.plan, state.surveyed.seen)
+live picture = lay_out(state.surveyed.plan, state.surveyed.seen)
 live spares = Set.of(state.surveyed.plan.usable_spares())
 
 // The children go below the picture.
@@ -18,21 +18,22 @@ pub view RowMap(scene: Scene, children: view()) {
   <figure class="map dark screen-only" class.has-focus={scene.wires.any(wire => wire.is_lit)}>
     <Zoomable label="The row" most={16.0}>
       <svg
-        viewBox="0 0 {@plan_view.width} {@plan_view.height}"
+        viewBox="0 0 {@picture.width} {@picture.height}"
         role="img"
         aria-label="Racks and cables"
       >
-        for chassis in @plan_view.core { <Switch chassis={chassis} is_up={true}/> }
-        for at, rack in @plan_view.racks key at {
+        for chassis in @picture.core { <Switch chassis={chassis} is_up={true}/> }
+        for at, rack in @picture.racks key at {
           <Cabinet rack={rack} health={if @has_core { scene.health_of(rack) } else { none }}/>
           for chassis in rack.switches {
             <Switch chassis={chassis} is_up={not @has_core or scene.connected.has(chassis.name)}/>
           }
         }
-        for end, socket in @plan_view.sockets key end.label() {
+        for end, socket in @picture.sockets key end.label() {
           <Jack end={end} socket={socket} wire={@by_port.get(end)}/>
         }
         for wire in scene.wires key wire.cable.label() { <Cord wire={wire}/> }
+        for end in scene.loose key end.label() { <LooseEnd end={end} wire={@by_port.get(end)}/> }
       </svg>
     </Zoomable>
     <figcaption>children()</figcaption>
@@ -83,10 +84,19 @@ view Cord(wire: Wire) {
     class="cord {wire.presence.name} kind-{wire.kind?.name else "none"}"
     class.lit={wire.is_lit}
     data-cable={wire.cable.label()}
-    d={@plan_view.route(wire.cable)}
+    d={@picture.route(wire.cable)}
   >
     <title>"{wire.cable.a.label()} to {wire.cable.b.label()}"</title>
   </path>
+}
+
+view LooseEnd(end: Port, wire: Wire?) {
+  (path, x, y) = @picture.dangle(end)
+
+  <g class="loose kind-{wire?.kind?.name else "none"}" data-port={end.label()}>
+    <path d={path}/>
+    <rect x={x - 4} y={y - 6} width="8" height="12" rx="2"/>
+  </g>
 }
 
 pub view Legend() {
@@ -94,6 +104,6 @@ pub view Legend() {
     <li><i class="key-right"></i>"As planned"</li>
     <li><i class="key-wrong"></i>"Plugged in, but differs"</li>
     <li><i class="key-absent"></i>"Planned, but not there"</li>
-    <li><i class="key-spare"></i>"Spare port"</li>
+    <li><i class="key-spare"></i>"Spare port or temporary link"</li>
   </ul>
 }
