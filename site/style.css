@@ -95,4 +95,6 @@ p { margin: 0 }
 
 @media print {
   .top, .screen-only { display: none !important }
+  .workbench, .side { display: block }
+  .side > * { margin-bottom: 0.75rem }
 }

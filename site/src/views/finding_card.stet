@@ -6,6 +6,7 @@ import ../drawing/sketch { Sketch, Strand, sketch_of }
 import ../job/job { Decision }
 import ../rules/cables { Port }
 import ../state
+import ./parts { Sentence }
 
 const row_height = 24
 
@@ -23,7 +24,7 @@ pub view FindingCard(finding: Finding, ...li) {
         <span class="kind kind-{kind.name}">{wording.kind_label(kind)}</span>
       }
     </div>
-    <h3>{@title}</h3>
+    <h3><Sentence text={@title}/></h3>
     <Picture sketch={sketch_of(finding)} label={finding.changes.map(wording.describe).join(". ")}/>
     if wording.caveat(state.surveyed.plan, finding) is some(caveat) {
       <p class="muted">{caveat}</p>

@@ -1,18 +1,17 @@
 // The screen with the checklist.
 import icons { Icon }
-import ../repair/instructions { name_switches }
+import ../repair/instructions { as_text, name_switches }
 import ../rules/reach { connected_switches }
 import ../state
+import ./core_picker { CorePicker }
+import ./parts { ExportButtons }
 import ./rehearsal { Rehearsal }
 import ./screens
 import ./step_list { DowntimeList, StepList }
 
 pub view RepairScreen() {
   if state.surveyed.plan.core.is_empty() {
-    <div class="empty">
-      <h2>"Which switches are the core?"</h2>
-      <p>"Add a line such as “core: spine-1” to the plan."</p>
-    </div>
+    <CorePicker/>
   } else if state.repairs.is_empty() {
     <div class="empty">
       <h2>"Nothing is marked for repair"</h2>
@@ -69,6 +68,13 @@ view Summary() {
         value={state.steps_done}
       ></progress>
     }
+    <div class="row screen-only">
+      <ExportButtons
+        text={as_text(@plan, state.order, Size(state.steps_done))}
+        file_name="checklist.txt"
+      />
+      <button class="small" on.click={Window.print()}><Icon name={icons.printer}/>"Print"</button>
+    </div>
     if not @dark.is_empty() {
       <p class="caution">"Already cut off in the report: {name_switches(@plan, @dark)}."</p>
     }

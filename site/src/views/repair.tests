@@ -1,4 +1,4 @@
-import test_tabs { css, open_tab }
+import test_tabs { css, open_tab, role }
 import ./visits { open_checklist, open_job, tick_through }
 
 with test_tabs
@@ -106,4 +106,30 @@ test "ticks on the example aren't thrown away without asking" {
   tab.click("New job")
   tab.click("Cancel")
   expect tab.is_visible("1 of 18 steps done")
+}
+
+test "there's no checklist until the core has been named" {
+  tab = open_job("s:1 a:1\nt:1 a:2", "s:2 a:1\nt:1 a:2")
+  tab.click("Accept the harmless, repair the rest")
+  tab.click("Go to the checklist")
+  expect tab.count(css(".step")) == 0 and tab.is_disabled("Add them to the plan")
+  for switch in ["s", "t"] {
+    tab.type("Core switches", switch)
+    tab.click(role(:option, switch))
+  }
+
+  tab.click("Add them to the plan")
+  expect tab.texts(css(".step .order")) == ["Unplug s:2", "Plug into s:1"]
+  tab.click("Paste")
+  expect tab.value("The plan").starts_with("core: s t\ns:1 a:1")
+}
+
+test "the checklist is copied with its ticks and its downtime" {
+  tab = open_checklist()
+  tab.click("Step 1")
+  tab.click("Copy")
+  text = tab.copied() else ""
+  expect text.contains("[x] 1. Unplug spine-1:Eth4.")
+    and text.contains("[ ] 18. Remove the temporary")
+  expect text.contains("NEEDS DOWNTIME")
 }

@@ -5,6 +5,7 @@ import ../compare/wording
 import ../repair/checklist { Downtime }
 import ../repair/instructions { instruction_at, instructions_during, reason_for, sections_of }
 import ../state
+import ./parts { Sentence }
 
 pub view StepList() {
   for section in sections_of(state.order) {
@@ -20,7 +21,7 @@ pub view StepList() {
 view Heading(finding: Finding) {
   <header>
     <span class="kind">{wording.kind_label(finding.kind)}</span>
-    <h3>{wording.headline(finding)}</h3>
+    <h3><Sentence text={wording.headline(finding)}/></h3>
   </header>
 }
 
@@ -43,7 +44,10 @@ view StepRow(step: Size) {
         on.change={state.set_ticked(step, checked)}
       />
       <span class="position">{step + 1}</span>
-      <span><span class="order">{words.order}</span><small>{words.detail}</small></span>
+      <span>
+        <span class="order"><Sentence text={words.order}/></span>
+        <small><Sentence text={words.detail}/></small>
+      </span>
     </label>
   </li>
 }
@@ -66,7 +70,10 @@ view Outage(window: Downtime) {
     <p class="reason">{reason_for(state.surveyed.plan, window)}</p>
     <ol class="window">
       for at, words in instructions_during(state.surveyed.plan, window) key at {
-        <li><span class="order">{words.order}</span><small>{words.detail}</small></li>
+        <li>
+          <span class="order"><Sentence text={words.order}/></span>
+          <small><Sentence text={words.detail}/></small>
+        </li>
       }
     </ol>
   </section>

@@ -1,0 +1,1 @@
+.picker { max-width: 30rem; margin: 3rem auto }

@@ -1,0 +1,1 @@
+.whole { display: inline-block; max-width: 100%; text-decoration: inherit }

@@ -1,0 +1,29 @@
+// Small views that several screens share.
+import browser
+import icons { Icon }
+import widgets/toasts
+
+// A browser would break "leaf-a1:Eth49" at its hyphen, which makes a port easy to misread.
+pub view Sentence(text: Str) {
+  for at, word in text.words().list() key at {
+    if at > 0 { " " }
+    if word.has(':') { <span class="whole">{word}</span> } else { {word} }
+  }
+}
+
+pub view ExportButtons(text: Str, file_name: Str) {
+  action copy_text() {
+    skip if running
+
+    if await Clipboard.write(text) {
+      toasts.show("Copied.", kind: :success)
+    } else {
+      toasts.show("This browser wouldn't copy it. Download it instead.", kind: :error)
+    }
+  }
+
+  <button class="small" on.click={copy_text()}><Icon name={icons.clipboard}/>"Copy"</button>
+  <button class="small" on.click={Files.download(File([text], file_name))}>
+    <Icon name={icons.download}/>"Download"
+  </button>
+}
