@@ -6,6 +6,7 @@ import ./job/job { Job }
 import ./state
 import ./views/decide { DecideScreen }
 import ./views/paste { PasteScreen }
+import ./views/record { RecordScreen }
 import ./views/repair { RepairScreen }
 import ./views/screens { Screen }
 
@@ -14,7 +15,7 @@ view Page() {
     <Header/>
     <main>
       <tabs.Panel id="screens">
-        if state.is_locked and screens.shown != :repair { <Locked/> }
+        if state.is_locked and screens.shown is :paste | :decide { <Locked/> }
         if screens.shown != :paste and not state.surveyed.is_complete() {
           <NothingYet/>
         } else {
@@ -22,6 +23,7 @@ view Page() {
             :paste => <PasteScreen/>
             :decide => <DecideScreen/>
             :repair => <RepairScreen/>
+            :record => <RecordScreen/>
           }
         }
       </tabs.Panel>

@@ -5,6 +5,7 @@ pub table Screen | label: Str {
   paste          | "Paste"
   decide         | "Decide"
   repair         | "Repair"
+  record         | "Record"
 }
 
 // After a reload, the page opens where the work is.

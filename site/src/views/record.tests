@@ -1,0 +1,28 @@
+import test_tabs { css }
+import ./visits { open_checklist, open_job, tick_through }
+
+with test_tabs
+
+test "the updated plan has the accepted differences, and not the repairs" {
+  tab = open_job("s:1 a:1\ns:2 b:1\n", "s:5 a:1\ns:9 b:1")
+  tab.click("Accept: The cable from a:1 is in s:5, not 1")
+  tab.click("Repair: The cable from b:1 is in s:9, not 2")
+  tab.click("Record")
+  expect tab.is_visible("Your plan, with 1 accepted difference written in.")
+  tab.click("Copy")
+  expect tab.copied() == "s:5 a:1\ns:2 b:1\n"
+  tab.click("Download")
+  expect tab.downloads().map(file => file.name) == ["plan.txt"]
+  expect tab.texts(css("tbody td.port-name")) == ["a:1 s:1", "a:1 s:5", "b:1 s:2", "b:1 s:9"]
+}
+
+test "a cable counts as repaired once all of its repair's steps are ticked" {
+  tab = open_checklist()
+  tick_through(tab, 1, 11)
+  tab.click("Record")
+  expect tab.texts(css("[aria-label=Cables] tbody td:last-child")) == [
+    "Repaired", "Repaired", "Repaired", "Repaired", "To repair", "To repair", "Needs downtime",
+    "To repair", "To repair", "To repair", "Accepted",
+    "As planned", "As planned", "As planned", "As planned", "As planned",
+  ]
+}
