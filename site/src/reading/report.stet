@@ -1,15 +1,28 @@
 // Reads the links that the switches see.
 import ../rules/cables { Port, Wiring }
 import ./lines { Listing, Problem, meaningful_lines, read_ends }
+import ./lldp
 
 pub data Report { wiring: Wiring, problems: List<Problem> }
 
 // `switches` are the plan's names for the switches.
 pub fn read_report(text: Str, switches: Set<Text>) -> Report {
   var listing = Listing(), problems = List<Problem>()
+  var speaker: Text? = none
   for line in meaningful_lines(text) {
+    if lldp.switch_in_prompt(line.text) is some(switch) {
+      speaker = switch
+      continue
+    }
+
+    if speaker is not none and lldp.is_filler(line.text) { continue }
     {
-      (one, other) = read_ends(line.text)
+      (one, other) = if speaker is some(switch) {
+        lldp.read_row(switch, line.text)
+      } else {
+        read_ends(line.text)
+      }
+
       listing.add(as_planned(one, switches), as_planned(other, switches), line.number)
     } catch e {
       problems.push(Problem { line: line.number, message: e.message })

@@ -36,3 +36,35 @@ test "each line that can't be true is a problem" {
 }
 
 test "no text makes the reader panic" (text: Text) { _ = read_report(text, Set()) }
+
+test "tables of neighbors are read under their prompts, in either order of columns" {
+  text = """
+    leaf#show lldp neighbors
+    Last table change time   : 0:12:33 ago
+    Number of table inserts  : 2
+
+    Port       Neighbor Device ID   Neighbor Port ID   TTL
+    ---------- -------------------- ------------------ ---
+    Et49       spine.dc             Ethernet1/1        120
+    leaf#
+    spine# show lldp neighbors
+    Capability codes:
+      (R) Router, (B) Bridge, (T) Telephone, (C) DOCSIS Cable Device
+    Device ID      Local Intf   Hold-time  Capability  Port ID
+    leaf.dc        Eth1/1       120        B,R         Ethernet49
+    kvm            Eth1/2       120                    Gi0/1
+    Total entries displayed: 2
+    """
+  expect cables_in(text) == ["leaf:Eth49 spine.dc:Eth1/1", "kvm:Gi0/1 spine.dc:Eth1/2"]
+}
+
+test "a row that could be read two ways, or not at all, is a problem" {
+  expect problems_in("a#\nEt1 b1 5 120\n% Invalid input") == [
+    "2: This isn't a row of a's table of neighbors.",
+    "3: This isn't a row of a's table of neighbors.",
+  ]
+}
+
+test "a cable with no spaces round its arrow isn't taken for a prompt" {
+  expect problems_in("a:1->b:2\nspine->leaf").size == 2
+}

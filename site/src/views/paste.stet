@@ -129,6 +129,8 @@ view Guide() {
         "One cable to a line, on either side. Four spreadsheet columns work too: switch, port, "
         "switch, port. Ethernet1, Eth1 and et1 are the same port, and # starts a comment."
       </dd>
+      <dt>"leaf-a1# show lldp neighbors"</dt>
+      <dd>"The report can be the switches' own tables, each under its prompt."</dd>
     </dl>
     <h3>"The plan also describes the row"</h3>
     <dl>

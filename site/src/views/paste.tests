@@ -41,3 +41,10 @@ test "a second tab follows what's typed in the first" {
   second.type("The report", "s:2 a:1")
   expect second.value("The plan") == "s:1 a:1" and first.value("The report") == "s:2 a:1"
 }
+
+test "a file can be opened in place of pasting" {
+  tab = open_on("Paste")
+  tab.add_file("seen.csv", "text/csv", "s,1,a,1".bytes)
+  tab.type(css(".editor:nth-child(2) input[type=file]"), "seen.csv")
+  expect tab.value("The report") == "s,1,a,1" and tab.value("The plan").starts_with("# Row A")
+}
