@@ -1,4 +1,6 @@
+import json
 import test_tabs { css, open_tab }
+import ./job/large_row { large_row }
 import ./views/visits { open_job }
 
 with test_tabs
@@ -20,4 +22,18 @@ test "a new job starts at the empty editors, and nothing is compared until both 
 test "nothing is compared while a line can't be read" {
   tab = open_job("s:1 a:1", "s:2 a:1\nnonsense")
   expect tab.is_visible("Some lines can't be read") and tab.count(css(".finding")) == 0
+}
+
+test "a row of 720 cables, with 440 of them wrong, gets its checklist" {
+  set_time_limit(120s)
+  tab = open_tab("/")
+  job = Job(plan_text: large_row(20, false), report_text: large_row(20, true))
+  tab.store(:local, "cables-job", json.encode(job))
+  expect tab.texts(css(".summary h2")) == ["242 differences"]
+  tab.click("Accept the harmless, repair the rest")
+  tab.click("Repair")
+
+  // Three spines have 80 cables each to unplug and plug, and 200 servers have no way round.
+  expect tab.texts(css(".summary h2")) == ["0 of 480 steps done"]
+  expect tab.count(css(".reason")) == 200
 }

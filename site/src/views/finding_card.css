@@ -27,7 +27,10 @@ footer button[aria-pressed="true"] {
 .sketch {
   display: grid;
   grid-template-columns: minmax(0, max-content) minmax(2.5rem, 1fr) minmax(0, max-content);
+  grid-template-rows: max-content;
   align-items: center;
+  max-height: 20rem;
+  overflow-y: auto;
   padding: 0.5rem 0.75rem;
   border-radius: 8px;
   background: var(--muted);

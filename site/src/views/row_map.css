@@ -51,7 +51,7 @@ figcaption { display: grid; gap: 0.6rem; padding: 0.75rem 1rem; border-top: 1px 
 .cord.present.kind-none { stroke-width: 1.8 }
 .cord:is(.absent, .proposed) { stroke-width: 1.3; stroke-dasharray: 4 5; opacity: 0.75 }
 .has-focus .cord:not(.lit, .temporary) { opacity: 0.5 }
-.cord.lit { stroke-width: 4; filter: drop-shadow(0 0 5px var(--kind)) }
+.cord.lit { vector-effect: non-scaling-stroke; stroke-width: 3.5; filter: drop-shadow(0 0 5px var(--kind)) }
 .cord.lit:is(.absent, .proposed) { stroke-width: 2.6; opacity: 1 }
 .loose path { fill: none; stroke: var(--kind); stroke-width: 2.6 }
 .loose rect { fill: #eef4f9 }

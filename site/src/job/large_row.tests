@@ -1,0 +1,27 @@
+// A row at its real size: 20 racks, each with two leaves of eight uplinks, and some servers that
+// have one cable each.
+
+// When `is_miswired`, two spines' bundles are shifted, a third's pairs are crossed, and half of the
+// servers are in the wrong ports, with no spare to help them.
+pub fn large_row(servers_per_rack: Int, is_miswired: Bool) -> Text {
+  var text = if is_miswired { "" } else { "core: spine-*\nspare: spine-*:Eth90-93 leaf-*:Eth60\n" }
+  for rack in 0..20 {
+    if not is_miswired { text.add("rack R{rack + 1}: *-r{rack}\n") }
+    for leaf in 0..2 {
+      for uplink in 0..8 {
+        spine = uplink / 2
+        planned = rack * 4 + uplink % 2 * 2 + leaf
+        seen = if spine < 2 { planned + 1 } else if spine == 2 { planned ^ 1 } else { planned }
+        number = 1 + if is_miswired { seen } else { planned }
+        text.add("spine-{spine}:Eth{number} leaf-{leaf}-r{rack}:Eth{49 + uplink}\n")
+      }
+    }
+
+    for server in 0..servers_per_rack {
+      slip = if is_miswired and server % 2 == 0 { server % 3 + 1 } else { 0 }
+      text.add("leaf-0-r{rack}:Gi{server * 5 + slip} server-{server}-r{rack}:Eth0\n")
+    }
+  }
+
+  text
+}
