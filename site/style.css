@@ -93,6 +93,16 @@ p { margin: 0 }
   .workbench { grid-template-columns: minmax(0, 1fr) }
 }
 
+@media (width < 720px) {
+  .top { gap: 0.5rem }
+  .top h1 { font-size: 1rem }
+  .top [role="tablist"] { order: 1; width: 100%; justify-content: space-between }
+
+  /* The buttons keep their names for a screen reader. */
+  .top > .row button { gap: 0; width: 2.5rem; height: 2.5rem; font-size: 0 }
+  .top > .row svg { width: 1.1rem; height: 1.1rem }
+}
+
 @media print {
   .top, .screen-only { display: none !important }
   .workbench, .side { display: block }

@@ -80,7 +80,7 @@ view Locked() {
     <p>
       "With {state.current.steps_done.with_noun("step", "steps")} ticked, the row is no longer as "
       "the report has it, so the job is locked."
-      if state.carried_on is none { " To carry on from here, plug in the loose end first." }
+      if state.carried_on is none { " To carry on from here, do steps until no end is loose." }
     </p>
     <button
       class="small"

@@ -1,7 +1,7 @@
 import json
 import test_tabs { css, open_tab }
 import ./job/large_row { large_row }
-import ./views/visits { open_job }
+import ./views/visits { open_checklist, open_job }
 
 with test_tabs
 
@@ -36,4 +36,19 @@ test "a row of 720 cables, with 440 of them wrong, gets its checklist" {
   // Three spines have 80 cables each to unplug and plug, and 200 servers have no way round.
   expect tab.texts(css(".summary h2")) == ["0 of 480 steps done"]
   expect tab.count(css(".reason")) == 200
+}
+
+test "every screen fits a phone" {
+  tab = open_checklist()
+  tab.resize(360, 740)
+  expect not tab.overflows_horizontally(css("figcaption"))
+  for screen in ["Paste", "Decide", "Repair", "Record"] {
+    tab.click(screen)
+    expect not tab.overflows_horizontally(css("html"))
+  }
+}
+
+test "random clicks and typing never make the page panic" {
+  set_time_limit(120s)
+  expect open_checklist().run_random_steps(80) succeeds
 }

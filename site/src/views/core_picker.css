@@ -1,1 +1,6 @@
-.picker { max-width: 30rem; margin: 3rem auto }
+.picker {
+  max-width: 30rem;
+  margin: 3rem auto;
+  padding: 1.5rem;
+  border: 1px solid var(--border);
+}

@@ -62,6 +62,11 @@ view Summary() {
         }
       </p>
     </hgroup>
+    if @total > 0 and state.surveyed.plan.equivalents.is_empty() {
+      <p class="muted hint">
+        "The plan has no “equivalent:” line, so no other port counts as harmless."
+      </p>
+    }
     if not state.undecided.is_empty() {
       <button class="primary" disabled={state.is_locked} on.click={state.decide_the_rest()}>
         <Icon name={icons.wand_sparkles}/>"Accept the harmless, repair the rest"

@@ -5,6 +5,7 @@ import extra/code_view
 import widgets/toasts
 import ../reading/lines { Problem }
 import ../state
+import ./parts { Sentence }
 import ./screens
 
 const most_problems_shown = 6
@@ -14,7 +15,7 @@ pub view PasteScreen() {
   <div class="editors">
     <Editor
       title="The plan"
-      hint="The cables that should be there"
+      hint="What should be there"
       placeholder="core: spine-1\nspine-1:Eth1 leaf-a1:Eth49"
       text={state.current.plan_text}
       count={state.surveyed.plan.wiring.cables.size.with_noun("cable", "cables")}
@@ -23,7 +24,7 @@ pub view PasteScreen() {
     />
     <Editor
       title="The report"
-      hint="The links that the switches see"
+      hint="What the switches see"
       placeholder="spine-1:Eth2 leaf-a1:Eth49"
       text={state.current.report_text}
       count={state.surveyed.seen.cables.size.with_noun("link", "links")}
@@ -54,7 +55,7 @@ view Editor(
 
   // The text also changes with a new job, or from another tab.
   task follow_text {
-    restart on text
+    restart on text, state.is_locked
 
     @draft = text
   }
@@ -105,7 +106,7 @@ fn marks_for(text: Str, problems: [Problem]) -> List<code_view.Mark> {
 view Problems(problems: [Problem]) {
   <ul class="problems" role="status">
     for problem in problems[..min(problems.size, most_problems_shown)] key problem.line {
-      <li><strong>"Line {problem.line}: "</strong>{problem.message}</li>
+      <li><strong>"Line {problem.line}: "</strong><Sentence text={problem.message}/></li>
     }
     if problems.size > most_problems_shown {
       <li>"And {problems.size - most_problems_shown} more."</li>

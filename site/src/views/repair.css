@@ -5,3 +5,6 @@ progress { width: 100% }
   border-inline-start: 3px solid light-dark(#d9a514, #fadb4e);
   font-size: 0.9rem;
 }
+
+.caution.outage { border-color: var(--destructive) }
+.outage button { color: var(--destructive) }

@@ -49,14 +49,7 @@ view Summary() {
       </h2>
       <p class="muted tally">
         "{(state.repairs.size - @put_off).with_noun("safe repair", "safe repairs")}, "
-        "{@borrowed.with_noun("temporary link", "temporary links")}"
-        if @put_off > 0 {
-          ", "
-          <button class="link" on.click={Window.scroll_into_view("downtime")}>
-            "{@put_off} needing downtime"
-          </button>
-        }
-        "."
+        "{@borrowed.with_noun("temporary link", "temporary links")}."
         if state.step_count > 0 { " Do the steps in order, and no connected rack goes down." }
       </p>
     </hgroup>
@@ -75,6 +68,13 @@ view Summary() {
       />
       <button class="small" on.click={Window.print()}><Icon name={icons.printer}/>"Print"</button>
     </div>
+    if @put_off > 0 {
+      <p class="caution outage">
+        <button class="link" on.click={Window.scroll_into_view("downtime")}>
+          "{@put_off.with_noun("repair needs", "repairs need")} downtime"
+        </button>
+      </p>
+    }
     if not @dark.is_empty() {
       <p class="caution">"Already cut off in the report: {name_switches(@plan, @dark)}."</p>
     }

@@ -27,9 +27,9 @@ test "the example's checklist, with its temporary link and its downtime" {
   ]
   expect tab.texts(css(".step small"))[10]
     .starts_with("Use the end from spine-2:Eth2, which leads to leaf-a1:Eth50")
-  expect tab.texts(css(".tally"))[0]
-    .starts_with("5 safe repairs, 1 temporary link, 1 needing downtime")
-  expect tab.texts(css(".caution")) == ["Already cut off in the report: tape-a8 in rack A8."]
+  expect tab.texts(css(".tally"))[0].starts_with("5 safe repairs, 1 temporary link.")
+  expect tab.texts(css(".caution"))
+    == ["1 repair needs downtime", "Already cut off in the report: tape-a8 in rack A8."]
   expect tab.texts(css(".reason"))[0].starts_with("This takes down kvm-a6 in rack A6 for a moment")
   expect tab.texts(css(".window .order"))
     == ["Unplug leaf-a6:Eth47 (A6)", "Plug into leaf-a6:Eth48 (A6)"]

@@ -17,7 +17,7 @@
 /* The padding keeps the zoom buttons off the last rack's name. */
 svg { display: block; width: 100%; padding-bottom: 2.4rem; max-height: calc(100dvh - 17rem); min-height: 12rem }
 text { font: 11.5px var(--mono); fill: #c5d2de }
-figcaption { display: grid; gap: 0.6rem; padding: 0.75rem 1rem; border-top: 1px solid #243040; color: inherit }
+figcaption { display: grid; grid-template-columns: minmax(0, 1fr); gap: 0.6rem; padding: 0.75rem 1rem; border-top: 1px solid #243040; color: inherit }
 
 .frame { fill: #101821; stroke: #334355; stroke-width: 1.5 }
 .server { fill: #1a2430 }
