@@ -56,13 +56,15 @@ fn group_by_ports(found: [Change]) -> List<List<Change>> {
   groups.values()
 }
 
-// A bundle that uses every other port shares no ports with itself once it's shifted, so its cables
-// come here as separate groups, which are next to each other.
+// A bundle that uses every other port, or is shifted by more than one, comes here as several groups
+// that share no ports. They lie next to each other, or are interleaved.
 fn join_bundles(plan: Plan, groups: [List<Change>]) -> List<List<Change>> {
   var joined = List<List<Change>>()
   for group in groups {
     if joined.last() is some(last) and continues_bundle(plan, last, group) {
-      joined[joined.size - 1].extend(group)
+      edit bundle = joined[joined.size - 1]
+      bundle.extend(group)
+      text_order.sort_by(edit bundle, place_of)
     } else {
       joined.push(group)
     }
@@ -74,7 +76,8 @@ fn join_bundles(plan: Plan, groups: [List<Change>]) -> List<List<Change>> {
 fn continues_bundle(plan: Plan, bundle: [Change], next: [Change]) -> Bool {
   last = moves_in(bundle).pop() else return false
   first = copy moves_in(next).first() else return false
-  distance(last.planned, first.planned) is some(1..=2)
+  distance(last.planned, first.planned) is some(gap)
+    and gap <= 2
     and [bundle, next].all(group => kind_of(plan, group) is :shifted | :misplaced)
     and common_shift(moves_in(bundle) + moves_in(next)) is not none
 }

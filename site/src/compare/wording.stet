@@ -2,7 +2,7 @@
 import ../rules/plan { Plan }
 import ./changes { Change }
 import ./findings { Finding, Kind }
-import ./shifts { common_shift }
+import ./shifts { common_shift, distance }
 
 pub table kind_label(kind: Kind) -> Str {
   :shifted    => "Shifted bundle"
@@ -27,6 +27,17 @@ pub fn kinds_in(finding: Finding) -> List<Kind> {
 }
 
 pub fn headline(finding: Finding) -> Text {
+  if finding.kind is not :shifted | :crossed { return main_point(finding) }
+
+  missing = finding.changes.count(change => change is :missing(_))
+  unplanned = finding.changes.count(change => change is :unplanned(_))
+  var text = main_point(finding)
+  if missing > 0 { text.add(", with {missing} missing") }
+  if unplanned > 0 { text.add(", with {unplanned} unplanned") }
+  text
+}
+
+fn main_point(finding: Finding) -> Text {
   moves = finding.moves()
   if finding.changes is [change] { return describe(change) }
   if finding.kind == :crossed {
@@ -36,12 +47,15 @@ pub fn headline(finding: Finding) -> Text {
   if finding.kind == :shifted and common_shift(moves) is some(shift) {
     gap = if shift.by.abs() == 1 { "one port" } else { "{shift.by.abs()} ports" }
     direction = if shift.by > 0 { "high" } else { "low" }
-    return "{moves.size} cables are {gap} too {direction} on {shift.switch}"
+    shifted = moves.count(move => distance(move.planned, move.seen) == shift.by)
+    wraps = if shifted < moves.size { ", and one has come round to the other end" } else { "" }
+    return "{shifted} cables are {gap} too {direction} on {shift.switch}{wraps}"
   }
 
   count = finding.changes.size
   if finding.kind == :equivalent { return "{count} cables are in ports that do just as well" }
-  "{count} cables are mixed up around {finding.changes[0].cables()[0].a.switch}"
+  place = moves.first()?.planned.switch else finding.changes[0].cables()[0].a.switch
+  "{count} cables are mixed up around {place}"
 }
 
 pub fn describe(change: Change) -> Text {

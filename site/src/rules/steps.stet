@@ -26,7 +26,13 @@ pub fn Step.near(self) -> Port {
   if @ends == :only_b { @cable.b } else { @cable.a }
 }
 
-pub fn Step.far(self) -> Port { @cable.other_end(@near()) }
+pub fn Step.far(self) -> Port {
+  // The checklist's words use near and far, and the claims use `handles`, so they have to agree.
+  claim @cable.has(result) and result != @near()
+  claim @handles(@near()) and @handles(result) == (@ends == :both)
+
+  @cable.other_end(@near())
+}
 
 // How many plugs a port holds: those it began with, plus those put in, less those taken out.
 pub spec fn plugs_in(end: Port, start: [Cable], steps: [Step]) -> Int {

@@ -47,7 +47,7 @@ test "a decision doesn't pass to a different mistake in the same cable" {
 test "a missing cable inside a bundle is named, and so is the cost of accepting it" {
   tab = open_job("s:1 a:1\ns:2 b:1\ns:3 c:1", "s:1 b:1\ns:2 c:1")
   expect tab.texts(css(".finding .kind")) == ["Shifted bundle", "Missing cable"]
-  tab.click("Accept: 2 cables are one port too low on s")
+  tab.click("Accept: 2 cables are one port too low on s, with 1 missing")
   expect tab.texts(css(".effect")) == ["The plan loses 1 cable"]
 }
 
