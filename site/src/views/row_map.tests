@@ -26,3 +26,9 @@ test "pointing at a difference lights its cables" {
   tab.hover(css(".finding.kind-unplanned"))
   expect tab.attribute(css(".cord.lit"), "data-cable") == "leaf-a3:Eth52 leaf-a4:Eth52"
 }
+
+test "a switch that's cut off has its lamp out, and only a usable spare port is marked" {
+  tab = open_job("core: s\nspare: s:2-3\ns:1 a:1\ns:2 b:1", "s:1 a:1")
+  expect tab.texts(css(".switch.off text")) == ["b"]
+  expect tab.texts(css(".jack.spare text")) == ["3"]
+}

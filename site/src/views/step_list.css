@@ -1,5 +1,5 @@
 .job {
-  overflow: hidden;
+  overflow: clip;
   border: 1px solid var(--border);
   border-inline-start: 4px solid var(--kind);
   border-radius: var(--radius);
