@@ -70,7 +70,8 @@ The planner only proposes steps. Each has to pass `Sequence.take_step`
 - After each numbered step, every port holds one plug or none.
 - No numbered step cuts off a switch that was connected before it. Being cut off is defined apart
   from the code that searches for paths, and that search is proved to agree with it exactly.
-- A step is refused only if it can't be done, or would cut off a switch.
+- A step is refused only if it would cut off a switch, or `is_possible` says that its ports don't
+  allow it. That `is_possible` isn't too strict is only tested.
 - The checklist's steps are the ones that passed, starting from the report's cables and the plan's
   core.
 
@@ -86,9 +87,9 @@ and refuses edits and decisions while it has any.
 - That the checklist finishes each repair that it begins, borrows only spare ports, and takes its
   temporary links out. A separate model of the room acts out the checklists of 1,500 random rows.
 - The steps that are listed for downtime, which the same model acts out.
-- That the planner finds an order when there is one. It's compared with a full search on those
-  rows' smaller repairs, but it isn't exhaustive, and can list as downtime a tangle that has a safe
-  order.
+- That the planner finds an order when there is one. On those rows, no order of a small
+  repair's own steps does better. But the planner isn't exhaustive, and on other rows it can list as
+  downtime a tangle that has a safe order.
 - All that the page says and draws. The largest row tried has 720 cables, 440 of them wrong, and
   its checklist took about a second to make.
 
