@@ -13,3 +13,12 @@ test "nothing is compared while a line can't be read, or a side is empty" {
   expect Survey("a:1 b:1\nwhat", "a:1 b:2").findings.is_empty()
   expect Survey("a:1 b:1", "").findings.is_empty()
 }
+
+test "nothing is compared while a host is unknown, or is in the core" {
+  cables = "s2:Eth1 lb:Eth49\nla:Eth1 srv:eno1\nlb:Eth1 srv:eno2\nla:Eth49 "
+  for (hosts, lines) in [("srv", List<Size>()), ("srv s1", [2]), ("srv web-*", [2])] {
+    survey = Survey("core: s1 s2\nhost: {hosts}\n{cables}s1:Eth1", "{cables}s1:Eth3")
+    expect survey.plan_problems.map(problem => problem.line) == lines
+    expect survey.findings.size == if lines.is_empty() { 1 } else { 0 }
+  }
+}

@@ -6,7 +6,7 @@ import ./names
 
 pub data Reading { plan: Plan, problems: List<Problem> }
 
-type Topic = rack(Text) | core | spare | equivalent
+type Topic = rack(Text) | core | host | spare | equivalent
 data Note { line: Size, topic: Topic, words: List<Text> }
 
 pub fn read_plan(text: Str) -> Reading {
@@ -25,8 +25,9 @@ pub fn read_plan(text: Str) -> Reading {
     }
   }
 
-  // Racks go first, since one may hold a switch that has no cables.
-  notes.sort_by(note => note.topic is not :rack(_))
+  // Racks go first, since one may hold a switch that has no cables. Hosts go last, since they're
+  // checked against the whole core.
+  notes.sort_by(note => (note.topic is not :rack(_), note.topic is :host))
   var plan = Plan { wiring: listing.wiring }
   for note in notes {
     apply_note(edit plan, note) catch e {
@@ -43,6 +44,7 @@ fn read_note(line: Line) -> Note? {
   if not (rest.bytes.first()?.is_space() else true) { return none }
   topic: Topic = match heading.lower_ascii() {
     "core" => :core
+    "host" => :host
     "spare" => :spare
     "equivalent" => :equivalent
     else => {
@@ -63,8 +65,19 @@ fn apply_note(edit plan: Plan, note: Note) {
         if not plan.core.has(switch) { plan.core.push(switch) }
       }
     }
+    :host => for word in note.words { add_hosts(edit plan, word, known) }
     :spare => plan.spares.extend(ports_named(note.words, known))
     :equivalent => plan.equivalents.push(Set.of(ports_named(note.words, known)))
+  }
+}
+
+fn add_hosts(edit plan: Plan, pattern: Str, known: Set<Text>) {
+  for device in switches_named(pattern, known) {
+    if plan.core.has(device) {
+      fail Unreadable { message: "{device} is in the core, so it can't be a host." }
+    }
+
+    plan.hosts.add(device)
   }
 }
 

@@ -23,6 +23,19 @@ test "a switch may be named core" {
   expect plan.core.is_empty() and plan.wiring.cables.size == 4
 }
 
+test "hosts are named as the core is, on any number of lines" {
+  plan = plan_with("Host: *-2, NAS\nhost: leaf-2 idle\nrack A: nas idle\nhost:1 leaf-1:50")
+  expect plan.hosts.keys() == ["leaf-2", "nas", "idle"] and plan.wiring.cables.size == 3
+}
+
+test "an unknown host, or one that's in the core, is a problem on the host line" {
+  expect problems_in("core: spine\nhost: leaf-1 web-*")
+    == ["2: No cable or rack in the plan has a switch named “web-*”."]
+  expect problems_in("core: spine\nhost: leaf-1 spine")
+    == ["2: spine is in the core, so it can't be a host."]
+  expect problems_in("host: *\ncore: spine") == ["1: spine is in the core, so it can't be a host."]
+}
+
 test "a port that the plan uses isn't spare" {
   spares = plan_with("spare: spine:2-3 leaf-*:Ethernet52").usable_spares()
   expect spares.map(spare => spare.label()) == ["spine:3", "leaf-1:Eth52", "leaf-2:Eth52"]
@@ -53,7 +66,7 @@ test "a plan can't put two cables in a port" {
 }
 
 test "no note makes the reader panic" (words: Text) {
-  for topic in ["", "core: ", "rack ", "rack A: ", "spare: *:", "equivalent: "] {
+  for topic in ["", "core: ", "host: ", "rack ", "rack A: ", "spare: *:", "equivalent: "] {
     _ = read_plan(uplinks + topic + words)
   }
 }

@@ -5,6 +5,8 @@ pub data Plan {
   wiring: Wiring = Wiring(),
   // A switch is connected while it has a path to one of these.
   core: List<Text> = [],
+  // The devices that the plan lists as hosts.
+  hosts: Set<Text> = Set(),
   // The rack that each switch stands in.
   racks: Map<Text, Text> = Map(),
   spares: Set<Port> = Set(),
