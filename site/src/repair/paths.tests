@@ -1,0 +1,61 @@
+// What counts as a path to the core, from the pasted texts to the checklist's words.
+import ../job/survey { Survey }
+import ./checklist { make_checklist }
+import ./instructions { instruction_at }
+
+// The numbered steps, and then what each downtime takes down. Everything is to be repaired.
+fn outcome(plan: Str, report: Str) -> List<Text> {
+  survey = Survey(plan, report)
+  expect survey.is_complete()
+  list = make_checklist(survey.plan, survey.seen, survey.findings)
+  orders = List.filled_by(list.work.chores.size, at => instruction_at(survey.plan, list, at).order)
+  orders + list.downtime.map(window => "Downtime for {window.interrupted.join(" ")}")
+}
+
+const served = "s1:Eth1 la:Eth49\ns2:Eth1 lb:Eth49\nla:Eth1 srv:eno1\nlb:Eth1 srv:eno2"
+
+fn with_uplink_misplaced(notes: Str) -> List<Text> {
+  outcome("core: s1 s2\n{notes}\n{served}", served.replace("s1:Eth1", "s1:Eth3"))
+}
+
+test "a server on two leaves doesn't stand in for a leaf's only uplink" {
+  expect with_uplink_misplaced("host: srv") == ["Downtime for la"]
+}
+
+test "a server that isn't listed is taken to pass traffic" {
+  expect with_uplink_misplaced("") == ["Unplug s1:Eth3", "Plug into s1:Eth1"]
+}
+
+test "a temporary link isn't run through a host" {
+  expect with_uplink_misplaced("host: srv\nspare: la:Eth52 srv:eno3") == ["Downtime for la"]
+  expect with_uplink_misplaced("host: srv\nspare: la:Eth52 srv:eno3 lb:Eth52") == [
+    "Run a temporary cable from la:Eth52 to lb:Eth52",
+    "Unplug s1:Eth3",
+    "Plug into s1:Eth1",
+    "Remove the temporary cable between la:Eth52 and lb:Eth52",
+  ]
+}
+
+fn with_server_misplaced(cables: Str, notes: Str = "") -> List<Text> {
+  outcome("core: s1 s2\nhost: srv\n{notes}\n{cables}", cables.replace("la:Eth1", "la:Eth2"))
+}
+
+test "a host is kept connected like any switch" {
+  expect with_server_misplaced(served) == ["Unplug la:Eth2", "Plug into la:Eth1"]
+
+  one_cable = served.replace("\nlb:Eth1 srv:eno2", "")
+  expect with_server_misplaced(one_cable) == ["Downtime for srv"]
+  expect with_server_misplaced(one_cable, "spare: srv:eno3 lb:Eth52") == [
+    "Run a temporary cable from lb:Eth52 to srv:eno3",
+    "Unplug la:Eth2",
+    "Plug into la:Eth1",
+    "Remove the temporary cable between lb:Eth52 and srv:eno3",
+  ]
+}
+
+test "a temporary link goes to the leaf that would be cut off, and not to its server" {
+  cables = "s1:Eth1 la:Eth49\nla:Eth1 srv:eno1"
+  plan = "core: s1\nhost: srv\nspare: s1:Eth9 srv:eno2 lb:Eth52\n{cables}\nla:Eth2 lb:Eth49"
+  expect outcome(plan, "{cables.replace("s1:Eth1", "s1:Eth3")}\nla:Eth2 lb:Eth49")[0]
+    == "Run a temporary cable from lb:Eth52 to s1:Eth9"
+}
