@@ -5,6 +5,7 @@ import ../job/progress { stage_after }
 import ../repair/work { Work }
 import ../rules/cables { Cable, Port }
 import ../rules/reach { connected_switches }
+import ../rules/roles { Roles }
 import ./layout { Rack }
 
 // An `absent` cable is in the plan, but isn't plugged in. A `proposed` one is about to be
@@ -17,7 +18,7 @@ pub data Wire { cable: Cable, presence: Presence, kind: Kind? = none, is_lit: Bo
 pub data Scene { wires: List<Wire>, connected: Set<Text>, loose: List<Port> = [] }
 
 // Draws `links`, and whatever the open findings still lack. Cables in `lit` stand out.
-pub fn Scene.new(core: [Text], links: [Cable], open: [Finding], lit: [Cable]) -> Scene {
+pub fn Scene.new(roles: Roles, links: [Cable], open: [Finding], lit: [Cable]) -> Scene {
   var wires = Map.of(links, cable => (cable, Wire { cable, presence: :present }))
   for finding in open {
     for change in finding.changes {
@@ -36,7 +37,7 @@ pub fn Scene.new(core: [Text], links: [Cable], open: [Finding], lit: [Cable]) ->
   // What matters most is drawn last, on top.
   Scene {
     wires: wires.values().sorted_by(it => (it.is_lit, it.kind is not none, it.presence != :absent)),
-    connected: connected_switches(core, links),
+    connected: connected_switches(roles, links),
   }
 }
 
@@ -45,7 +46,7 @@ pub fn Scene.partway(work: Work, done: Size, open: [Finding]) -> Scene {
   stage = stage_after(work.sequence.start, work.sequence.steps[..done])
   next = work.chores.get(done)
   lit = [next?.step.cable].filter_map(cable => cable)
-  var scene = Scene { ..Scene(work.sequence.core, stage.links, open, lit), loose: stage.loose }
+  var scene = Scene { ..Scene(work.sequence.roles, stage.links, open, lit), loose: stage.loose }
 
   temporary = work.chores[..done].filter(it => it.is_temporary).map(it => it.step.cable)
   for edit wire in scene.wires {

@@ -23,10 +23,11 @@ pub data Downtime {
 pub data Checklist { repairs: List<Finding>, work: Work, downtime: List<Downtime> }
 
 pub fn make_checklist(plan: Plan, seen: Wiring, repairs: [Finding]) -> Checklist {
-  // The sequence's rules are about this report and this core.
-  claim result.work.sequence.start == seen.cables and result.work.sequence.core == plan.core
+  // The sequence's rules are about this report, and this plan's core and hosts.
+  claim result.work.sequence.start == seen.cables
+  claim identical(result.work.sequence.roles, plan.roles())
 
-  var work = Work(plan.core, seen)
+  var work = Work(plan.roles(), seen)
   var waiting = first_order(repairs, work.sequence)
   spares = plan.usable_spares()
   by_extra_cable = Means { spares }
@@ -103,7 +104,7 @@ fn downtime_for(repair: Size, finding: Finding, end: Sequence) -> Downtime {
   var links = copy end.links, interrupted = Set<Text>(), down = Set<Text>()
   for step in order {
     links = apply(links, step)
-    down = end.connected.difference(connected_switches(end.core, links))
+    down = end.connected.difference(connected_switches(end.roles, links))
     interrupted.add_all(down)
   }
 

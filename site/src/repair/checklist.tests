@@ -1,6 +1,6 @@
 import ../compare/findings { find_all }
 import ../rules/helpers { port_of, wiring_of }
-import ../rules/random_rows { random_row }
+import ../rules/random_rows { any_row }
 import ./floor { Floor }
 
 // The core is the switch s, and everything is to be repaired.
@@ -97,21 +97,21 @@ fn repaired(seen: Wiring, made: [Finding]) -> Floor {
 
 test "acted out, a checklist keeps the rules and makes just the repairs that it says" {
   set_time_limit(120s)
-  seed = each(0..1500)
-  row = random_row(seed)
-  repairs = find_all(row.plan, row.seen).filter(it => (it.id().size + seed) % 5 > 0)
+  number = each(0..3000)
+  row = any_row(number)
+  repairs = find_all(row.plan, row.seen).filter(it => (it.id().size + number / 2) % 5 > 0)
   list = make_checklist(row.plan, row.seen, repairs)
 
   var floor = Floor(row.seen.cables)
   for chore in list.work.chores {
-    before = floor.connected(row.plan.core)
+    before = floor.connected(row.plan)
     floor.act(chore.step)
     if chore.is_temporary {
       expect row.plan.usable_spares().has(chore.step.near())
       expect chore.step.ends != :both or row.plan.usable_spares().has(chore.step.far())
     }
 
-    expect floor.connected(row.plan.core).has_all(before)
+    expect floor.connected(row.plan).has_all(before)
   }
 
   put_off = list.downtime.map(it => repairs[it.repair])
@@ -125,6 +125,23 @@ test "acted out, a checklist keeps the rules and makes just the repairs that it 
   expect floor.layout() == repaired(row.seen, repairs).layout()
 }
 
+test "downtime is said to take down just what it does" {
+  set_time_limit(120s)
+  row = any_row(each(0..3000))
+  list = make_checklist(row.plan, row.seen, find_all(row.plan, row.seen))
+  for window in list.downtime {
+    var floor = Floor(list.work.sequence.links), interrupted = Set<Text>()
+    before = floor.connected(row.plan)
+    for step in window.steps {
+      floor.act(step)
+      interrupted.add_all(before.difference(floor.connected(row.plan)))
+    }
+
+    expect window.interrupted == interrupted.keys().sorted()
+    expect window.stranded == before.difference(floor.connected(row.plan)).keys().sorted()
+  }
+}
+
 // Tries every order of a repair's own steps.
 fn has_safe_order(row: Sequence, left: [Step]) -> Bool {
   left.is_empty() or left.any(step => {
@@ -135,7 +152,7 @@ fn has_safe_order(row: Sequence, left: [Step]) -> Bool {
 
 test "a repair isn't put off if some order of its own steps is safe" {
   set_time_limit(120s)
-  row = random_row(each(0..1500))
+  row = any_row(each(0..3000))
   list = make_checklist(row.plan, row.seen, find_all(row.plan, row.seen))
   for window in list.downtime {
     if window.steps.size <= 8 { expect not has_safe_order(list.work.sequence, window.steps) }
@@ -144,7 +161,7 @@ test "a repair isn't put off if some order of its own steps is safe" {
 
 test "with spare ports everywhere, only a repair that strands a switch is put off" {
   set_time_limit(120s)
-  row = random_row(each(0..1500))
+  row = any_row(each(0..3000))
   switches =
     row.plan.switches().union(Set.of(row.seen.cables.flat_map(it => [it.a.switch, it.b.switch])))
   spares =

@@ -13,7 +13,7 @@ pub fn find_detour(row: Sequence, agenda: Agenda, blocked: Chore, means: Means) 
   free = means.spares.filter(spare => not row.filled.has(spare) and row.connected.has(spare.switch))
   if free.is_empty() { return none }
 
-  staying = connected_switches(row.core, apply(row.links, blocked.step))
+  staying = connected_switches(row.roles, apply(row.links, blocked.step))
   if means.may_park and parked(row, agenda, free, staying) is some(chore) { return chore }
   extra_cable(row, blocked, free, staying)
 }
@@ -37,7 +37,7 @@ fn parked(row: Sequence, agenda: Agenda, free: [Port], staying: Set<Text>) -> Ch
 // The best place for an extra cable is beside the one that it stands in for, and then the core.
 fn extra_cable(row: Sequence, blocked: Chore, free: [Port], staying: Set<Text>) -> Chore? {
   beside = [blocked.step.cable.a.switch, blocked.step.cable.b.switch]
-  best_first = free.sorted_by(it => (not beside.has(it.switch), not row.core.has(it.switch)))
+  best_first = free.sorted_by(it => (not beside.has(it.switch), not row.roles.core.has(it.switch)))
   inner = try best_first.first_where(spare => staying.has(spare.switch))
   outer = try best_first.first_where(spare => not staying.has(spare.switch))
   step = Step.whole(:plug, try Cable.between(inner, outer))

@@ -1,6 +1,7 @@
 // A plain model of the machine room, which shares no code with the planner or its proofs. It acts
 // out steps one plug at a time, and fails the test at any that a technician couldn't do.
 import ../rules/cables { Cable, Port }
+import ../rules/plan { Plan }
 import ../rules/steps { Step }
 
 // Each physical cable is the list of the ports that it's in, which has one item if an end is loose.
@@ -25,17 +26,17 @@ fn Floor.cord_in(self, ports: [Port]) -> Int {
   @cords.find_where(cord => cord.sorted() == ports.sorted()) else panic("there's no such cable")
 }
 
-pub fn Floor.connected(self, core: [Text]) -> Set<Text> {
+pub fn Floor.connected(self, plan: Plan) -> Set<Text> {
   var found = Set<Text>()
-  for switch in core { @visit(switch, edit found) }
+  for switch in plan.core { @visit(plan, switch, edit found) }
   found
 }
 
-fn Floor.visit(self, switch: Str, edit found: Set<Text>) {
-  if not found.add(switch) { return }
+fn Floor.visit(self, plan: Plan, switch: Str, edit found: Set<Text>) {
+  if not found.add(switch) or plan.hosts.has(switch) { return }
   for cord in @cords {
     if cord.any(end => end.switch == switch) {
-      for end in cord { @visit(end.switch, edit found) }
+      for end in cord { @visit(plan, end.switch, edit found) }
     }
   }
 }

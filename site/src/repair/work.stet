@@ -1,6 +1,7 @@
 // A checklist in the making. Every step goes through `Sequence.take_step`, so a mistake here could
 // miss a safe order, but couldn't produce an unsafe one.
 import ../rules/cables { Wiring }
+import ../rules/roles { Roles }
 import ../rules/sequence { Sequence }
 import ../rules/steps { Step }
 import ./agenda { Agenda, Chore }
@@ -10,12 +11,12 @@ import ./detours { Means, find_detour }
 pub type Work { pub readonly sequence: Sequence, pub readonly chores: List<Chore> }
   claim @chores.map(chore => chore.step) == @sequence.steps
 
-pub fn Work.new(core: [Text], seen: Wiring) -> Work {
-  Work { sequence: Sequence(core, seen), chores: [] }
+pub fn Work.new(roles: Roles, seen: Wiring) -> Work {
+  Work { sequence: Sequence(roles, seen), chores: [] }
 }
 
 pub spec fn Work.begins_like(self, other: Work) -> Bool {
-  @sequence.start == other.sequence.start and @sequence.core == other.sequence.core
+  @sequence.start == other.sequence.start and identical(@sequence.roles, other.sequence.roles)
 }
 
 pub fn Work.take_chore(edit self, chore: Chore, edit agenda: Agenda) -> Bool {

@@ -1,5 +1,6 @@
 // How the row is meant to be wired, and what the technician knows about its ports.
 import ./cables { Port, Wiring }
+import ./roles { Roles }
 
 pub data Plan {
   wiring: Wiring = Wiring(),
@@ -12,6 +13,8 @@ pub data Plan {
   spares: Set<Port> = Set(),
   equivalents: List<Set<Port>> = [],
 }
+
+pub fn Plan.roles(self) -> Roles { Roles { core: @core, hosts: @hosts } }
 
 // A switch that the plan puts in no rack is treated as a rack of its own.
 pub fn Plan.rack_of(self, switch: Str) -> Text { @racks.get(switch) else switch }

@@ -45,6 +45,19 @@ pub fn random_row(seed: Int) -> Row {
   Row { plan, seen }
 }
 
+// The same row, with some of its devices listed as hosts.
+fn mixed_row(seed: Int) -> Row {
+  Row { plan, seen } = random_row(seed)
+  var rng = random.new(-1 - seed)
+  hosts = switches.filter(name => not plan.core.has(name) and rng.below(3) == 0)
+  Row { plan: Plan { ..plan, hosts: Set.of(hosts) }, seen }
+}
+
+// Even numbers give rows of switches alone, and odd numbers give mixed rows.
+pub fn any_row(number: Int) -> Row {
+  if number % 2 == 0 { random_row(number / 2) } else { mixed_row(number / 2) }
+}
+
 fn lay(edit wiring: Wiring, one: Port, other: Port) {
   if Cable.between(one, other) is some(cable) { _ = wiring.add(cable) }
 }

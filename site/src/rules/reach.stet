@@ -1,31 +1,40 @@
 // Which switches can reach the core.
-import ./cables { Cable }
+import ./cables { Cable, Port }
+import ./roles { Roles }
+
+// Whether a path from the core can go on by a cable from one port to another.
+spec fn leads(roles: Roles, from: Port, to: Port) -> Bool { not roles.hosts.has(from.switch) }
+
+spec fn leads_out(side: Set<Text>, roles: Roles, from: Port, to: Port) -> Bool {
+  side.has(from.switch) and not side.has(to.switch) and leads(roles, from, to)
+}
 
 // Whether `side` has all of the core, and no cable leads out of it.
-pub spec fn fences_in(side: Set<Text>, core: [Text], cables: [Cable]) -> Bool {
-  core.all(name => side.has(name))
-    and cables.all(cable => side.has(cable.a.switch) == side.has(cable.b.switch))
+pub spec fn fences_in(side: Set<Text>, roles: Roles, cables: [Cable]) -> Bool {
+  roles.core.all(name => side.has(name)) and cables.all(cable => {
+    not leads_out(side, roles, cable.a, cable.b) and not leads_out(side, roles, cable.b, cable.a)
+  })
 }
 
 // This is what "cut off" means in every claim: a line can be drawn between the switch and the core
-// that no cable crosses.
-pub spec fn is_cut_off(switch: Text, core: [Text], cables: [Cable]) -> Bool {
-  any side: Set<Text> { fences_in(side, core, cables) and not side.has(switch) }
+// that no cable leads across.
+pub spec fn is_cut_off(switch: Text, roles: Roles, cables: [Cable]) -> Bool {
+  any side: Set<Text> { fences_in(side, roles, cables) and not side.has(switch) }
 }
 
-pub fn connected_switches(core: [Text], cables: [Cable]) -> Set<Text> {
-  claim every switch: Text { result.has(switch) == not is_cut_off(switch, core, cables) }
+pub fn connected_switches(roles: Roles, cables: [Cable]) -> Set<Text> {
+  claim every switch: Text { result.has(switch) == not is_cut_off(switch, roles, cables) }
 
-  var reached = Set.of(core)
+  var reached = Set.of(roles.core)
   loop {
-    invariant core.all(name => reached.has(name))
-    invariant every switch in reached { not is_cut_off(switch, core, cables) }
+    invariant roles.core.all(name => reached.has(name))
+    invariant every switch in reached { not is_cut_off(switch, roles, cables) }
 
     var has_grown = false
     for at, cable in cables {
-      invariant core.all(name => reached.has(name))
-      invariant every switch in reached { not is_cut_off(switch, core, cables) }
-      invariant has_grown or fences_in(reached, core, cables[..at])
+      invariant roles.core.all(name => reached.has(name))
+      invariant every switch in reached { not is_cut_off(switch, roles, cables) }
+      invariant has_grown or fences_in(reached, roles, cables[..at])
 
       if reached.has(cable.a.switch) != reached.has(cable.b.switch) {
         reached.add(cable.a.switch)

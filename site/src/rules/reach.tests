@@ -1,7 +1,7 @@
 import ./helpers { wiring_of }
 
 fn connected(core: [Text], lines: [Str]) -> List<Text> {
-  connected_switches(core, wiring_of(lines).cables).keys().sorted()
+  connected_switches(Roles { core }, wiring_of(lines).cables).keys().sorted()
 }
 
 test "a switch is connected through others, in whatever order the cables are listed" {

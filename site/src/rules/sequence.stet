@@ -1,10 +1,11 @@
 // A list of steps that keeps both rules. The planner may propose any step, and `take_step` decides.
 import ./cables { Cable, Port, Wiring }
 import ./reach { connected_switches, is_cut_off }
+import ./roles { Roles }
 import ./steps { Step, links_after, plugs_in }
 
 pub type Sequence {
-  pub readonly core: List<Text>,
+  pub readonly roles: Roles,
   pub readonly start: List<Cable>,
   pub readonly steps: List<Step>,
   // The rest describe the row after the last step.
@@ -19,7 +20,7 @@ pub type Sequence {
   // No step cuts off a switch that was connected.
   claim every done in 0..@steps.size {
     cuts_nothing_off(
-      @core,
+      @roles,
       links_after(@start, @steps[..done]),
       links_after(@start, @steps[..done + 1]),
     )
@@ -29,7 +30,7 @@ pub type Sequence {
     plugs_in(end, @start, @steps) == if @filled.has(end) { 1 } else { 0 }
   }
   claim every switch: Text {
-    @connected.has(switch) == not is_cut_off(switch, @core, @links)
+    @connected.has(switch) == not is_cut_off(switch, @roles, @links)
   }
   // A link that's up has its two ports to itself, so unplugging one never disturbs another.
   claim every link in @links { @filled.has(link.a) and @filled.has(link.b) }
@@ -37,14 +38,14 @@ pub type Sequence {
     every other in @links { one == other or not (other.has(one.a) or other.has(one.b)) }
   }
 
-spec fn cuts_nothing_off(core: [Text], before: [Cable], after: [Cable]) -> Bool {
+spec fn cuts_nothing_off(roles: Roles, before: [Cable], after: [Cable]) -> Bool {
   every switch: Text {
-    if is_cut_off(switch, core, after) { is_cut_off(switch, core, before) }
+    if is_cut_off(switch, roles, after) { is_cut_off(switch, roles, before) }
   }
 }
 
-pub fn Sequence.new(core: [Text], wiring: Wiring) -> Sequence {
-  claim result.core == core and result.start == wiring.cables and result.steps.is_empty()
+pub fn Sequence.new(roles: Roles, wiring: Wiring) -> Sequence {
+  claim identical(result.roles, roles) and result.start == wiring.cables and result.steps.is_empty()
 
   var filled = Set<Port>()
   for cable in wiring.cables {
@@ -52,8 +53,8 @@ pub fn Sequence.new(core: [Text], wiring: Wiring) -> Sequence {
     filled.add(cable.b)
   }
 
-  connected = connected_switches(core, wiring.cables)
-  Sequence { core, start: wiring.cables, steps: [], links: wiring.cables, filled, connected }
+  connected = connected_switches(roles, wiring.cables)
+  Sequence { roles, start: wiring.cables, steps: [], links: wiring.cables, filled, connected }
 }
 
 // Whether a port holds a cable whose other end is in the technician's hand.
@@ -69,14 +70,14 @@ fn Sequence.is_possible(self, step: Step) -> Bool {
 
 // Adds the step, unless it can't be done or would cut off a switch.
 pub fn Sequence.take_step(edit self, step: Step) -> Bool {
-  spec is_safe = cuts_nothing_off(old @core, old @links, links_after(old @links, [step]))
+  spec is_safe = cuts_nothing_off(old @roles, old @links, links_after(old @links, [step]))
   claim result == ((old self).is_possible(step) and is_safe)
   claim if result { @steps == old @steps + [step] } else { identical(self, old self) }
-  claim @core == old @core and @start == old @start
+  claim identical(@roles, old @roles) and @start == old @start
 
   if not @is_possible(step) { return false }
   links = apply(@links, step)
-  connected = connected_switches(@core, links)
+  connected = connected_switches(@roles, links)
   if not connected.has_all(@connected) { return false }
 
   mark_ports(edit @filled, step)

@@ -8,7 +8,7 @@ fn one_end(verb: Verb, cable: Str, end: Str) -> Step {
 }
 
 test "a switch's last uplink stays in until it has another" {
-  var sequence = Sequence(["s"], wiring_of(["s:1 a:1"]))
+  var sequence = Sequence(Roles { core: ["s"] }, wiring_of(["s:1 a:1"]))
   expect not sequence.take_step(whole(:unplug, "s:1 a:1"))
   expect sequence.take_step(whole(:plug, "s:2 a:2"))
   expect sequence.take_step(whole(:unplug, "s:1 a:1"))
@@ -16,13 +16,13 @@ test "a switch's last uplink stays in until it has another" {
 }
 
 test "a switch that a step connected isn't cut off again" {
-  var sequence = Sequence(["s"], wiring_of([]))
+  var sequence = Sequence(Roles { core: ["s"] }, wiring_of([]))
   expect sequence.take_step(whole(:plug, "s:1 a:1"))
   expect not sequence.take_step(whole(:unplug, "s:1 a:1"))
 }
 
 test "a cable with one end out still fills its other port" {
-  var sequence = Sequence(["s"], wiring_of(["s:1 a:1", "s:2 a:2"]))
+  var sequence = Sequence(Roles { core: ["s"] }, wiring_of(["s:1 a:1", "s:2 a:2"]))
   expect sequence.take_step(one_end(:unplug, "s:1 a:1", "s:1"))
   expect sequence.is_loose(port_of("a:1"))
   expect not sequence.take_step(whole(:plug, "s:3 a:1"))
@@ -31,7 +31,7 @@ test "a cable with one end out still fills its other port" {
 }
 
 test "only a cable that's there can be unplugged, and only a loose end plugged in" {
-  var sequence = Sequence(["s"], wiring_of(["s:1 a:1", "s:2 a:2"]))
+  var sequence = Sequence(Roles { core: ["s"] }, wiring_of(["s:1 a:1", "s:2 a:2"]))
   expect not sequence.take_step(whole(:unplug, "s:1 a:2"))
   expect not sequence.take_step(one_end(:plug, "s:3 a:3", "s:3"))
   expect not sequence.take_step(one_end(:plug, "s:3 a:1", "s:3"))

@@ -36,7 +36,7 @@ view Summary() {
   live put_off = state.order.downtime.size
   live borrowed = state.order.work.chores.count(it => it.is_temporary and it.step.verb == :plug)
   live dark =
-    @plan.switches().difference(connected_switches(@plan.core, state.surveyed.seen.cables)).keys()
+    @plan.switches().difference(connected_switches(@plan.roles(), state.surveyed.seen.cables)).keys()
 
   <header class="summary">
     <hgroup>
