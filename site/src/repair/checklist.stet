@@ -45,10 +45,10 @@ pub fn make_checklist(plan: Plan, seen: Wiring, repairs: [Finding]) -> Checklist
   Checklist { repairs, work, downtime }
 }
 
-// Repairs among switches that are cut off go first, before another repair connects them.
+// Repairs at switches that are cut off go first, before another repair connects them.
 fn first_order(repairs: [Finding], start: Sequence) -> List<Size> {
   List.filled_by(repairs.size, repair => Size(repair)).sorted_by(repair => {
-    repairs[repair].seen().all(cable => start.connected.has(cable.a.switch))
+    repairs[repair].seen().all(cable => start.connected_ends(cable) == 2)
   })
 }
 

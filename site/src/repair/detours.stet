@@ -1,6 +1,7 @@
 // Finds a temporary link that keeps switches connected while their only path is unplugged.
 import ../rules/cables { Cable, Port }
 import ../rules/reach { connected_switches }
+import ../rules/roles { Roles }
 import ../rules/sequence { Sequence, apply }
 import ../rules/steps { Step }
 import ./agenda { Agenda, Chore }
@@ -8,25 +9,51 @@ import ./agenda { Agenda, Chore }
 // What a temporary link may be made with.
 pub data Means { spares: List<Port> = [], may_park: Bool = false }
 
+// What an unplug would cut off. A temporary link has to cross from its inner side to its outer.
+data Gap { staying: Set<Text>, cuts_off_switch: Bool }
+
+fn Gap.new(row: Sequence, step: Step) -> Gap {
+  staying = connected_switches(row.roles, apply(row.links, step))
+  cuts_off_switch =
+    row.connected.any(name => not staying.has(name) and not row.roles.hosts.has(name))
+  Gap { staying, cuts_off_switch }
+}
+
+fn Gap.is_inner(self, roles: Roles, end: Port) -> Bool {
+  @staying.has(end.switch) and roles.can_feed(end)
+}
+
+// A link to a host saves that host alone, which isn't enough if its switch would go down too.
+fn Gap.is_outer(self, roles: Roles, end: Port) -> Bool {
+  not @staying.has(end.switch) and (roles.can_feed(end) or not @cuts_off_switch)
+}
+
+fn Gap.is_crossed_by(self, roles: Roles, one: Port, other: Port) -> Bool {
+  (@is_inner(roles, one) and @is_outer(roles, other))
+    or (@is_inner(roles, other) and @is_outer(roles, one))
+}
+
 // Gives the step that makes the link. It's counted as part of the repair that will undo it.
 pub fn find_detour(row: Sequence, agenda: Agenda, blocked: Chore, means: Means) -> Chore? {
   free = means.spares.filter(spare => not row.filled.has(spare) and row.connected.has(spare.switch))
   if free.is_empty() { return none }
 
-  staying = connected_switches(row.roles, apply(row.links, blocked.step))
-  if means.may_park and parked(row, agenda, free, staying) is some(chore) { return chore }
-  extra_cable(row, blocked, free, staying)
+  gap = Gap(row, blocked.step)
+  if means.may_park and parked(row, agenda, free, gap) is some(chore) { return chore }
+  extra_cable(row, blocked, free, gap)
 }
 
 // An end that's hanging can wait in a spare port of the switch that it's going to. That takes one
 // spare port, and no extra cable.
-fn parked(row: Sequence, agenda: Agenda, free: [Port], staying: Set<Text>) -> Chore? {
+fn parked(row: Sequence, agenda: Agenda, free: [Port], gap: Gap) -> Chore? {
   for chore in agenda.plugs {
     (target, far) = (chore.step.near(), chore.step.far())
     if chore.step.ends == :both or not row.connected.has(far.switch) { continue }
-    if staying.has(target.switch) == staying.has(far.switch) or not row.is_loose(far) { continue }
+    spare = free.first_where(
+      it => it.switch == target.switch and gap.is_crossed_by(row.roles, it, far)
+    ) else continue
+    if not row.is_loose(far) { continue }
 
-    spare = free.first_where(it => it.switch == target.switch) else continue
     step = Step.one_end(:plug, try Cable.between(spare, far), spare)
     return Chore { repair: chore.repair, step, is_temporary: true }
   }
@@ -35,11 +62,11 @@ fn parked(row: Sequence, agenda: Agenda, free: [Port], staying: Set<Text>) -> Ch
 }
 
 // The best place for an extra cable is beside the one that it stands in for, and then the core.
-fn extra_cable(row: Sequence, blocked: Chore, free: [Port], staying: Set<Text>) -> Chore? {
+fn extra_cable(row: Sequence, blocked: Chore, free: [Port], gap: Gap) -> Chore? {
   beside = [blocked.step.cable.a.switch, blocked.step.cable.b.switch]
   best_first = free.sorted_by(it => (not beside.has(it.switch), not row.roles.core.has(it.switch)))
-  inner = try best_first.first_where(spare => staying.has(spare.switch))
-  outer = try best_first.first_where(spare => not staying.has(spare.switch))
+  inner = try best_first.first_where(spare => gap.is_inner(row.roles, spare))
+  outer = try best_first.first_where(spare => gap.is_outer(row.roles, spare))
   step = Step.whole(:plug, try Cable.between(inner, outer))
   Chore { repair: blocked.repair, step, is_temporary: true }
 }

@@ -32,7 +32,7 @@ pub fn Work.carry_out(edit self, edit agenda: Agenda, means: Means) {
 
   // A cable between switches that are cut off is free to move, but only until they're connected.
   for chore in copy agenda.unplugs {
-    if not @sequence.connected.has(chore.step.near().switch) { _ = @take_chore(chore, edit agenda) }
+    if @sequence.connected_ends(chore.step.cable) == 0 { _ = @take_chore(chore, edit agenda) }
   }
 
   while @advance(edit agenda, means) {}

@@ -2,11 +2,9 @@
 import ./cables { Cable, Port }
 import ./roles { Roles }
 
-// Whether a path from the core can go on by a cable from one port to another.
-spec fn leads(roles: Roles, from: Port, to: Port) -> Bool { not roles.hosts.has(from.switch) }
-
+// Whether a path from the core could leave `side` by a cable from one port to another.
 spec fn leads_out(side: Set<Text>, roles: Roles, from: Port, to: Port) -> Bool {
-  side.has(from.switch) and not side.has(to.switch) and leads(roles, from, to)
+  side.has(from.switch) and not side.has(to.switch) and not roles.hosts.has(from.switch)
 }
 
 // Whether `side` has all of the core, and no cable leads out of it.
@@ -36,9 +34,12 @@ pub fn connected_switches(roles: Roles, cables: [Cable]) -> Set<Text> {
       invariant every switch in reached { not is_cut_off(switch, roles, cables) }
       invariant has_grown or fences_in(reached, roles, cables[..at])
 
-      if reached.has(cable.a.switch) != reached.has(cable.b.switch) {
-        reached.add(cable.a.switch)
-        reached.add(cable.b.switch)
+      has_a = reached.has(cable.a.switch)
+      if has_a == reached.has(cable.b.switch) { continue }
+
+      (from, to) = if has_a { (cable.a, cable.b) } else { (cable.b, cable.a) }
+      if roles.can_feed(from) {
+        reached.add(to.switch)
         has_grown = true
       }
     }

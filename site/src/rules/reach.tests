@@ -12,6 +12,12 @@ test "switches that reach only each other are cut off" {
   expect connected(["s"], ["a:1 s:1", "b:1 c:1"]) == ["a", "s"]
 }
 
+test "a path may end at a host, but doesn't pass through it" {
+  roles = Roles { core: ["s"], hosts: Set.of(["h"]) }
+  reached = connected_switches(roles, wiring_of(["s:1 a:1", "a:2 h:1", "h:2 b:1"]).cables)
+  expect reached.keys().sorted() == ["a", "h", "s"]
+}
+
 test "any core switch will do" {
   expect connected(["s", "t"], ["a:1 s:1", "b:1 t:1"]) == ["a", "b", "s", "t"]
   expect connected([], ["a:1 s:1"]).is_empty()

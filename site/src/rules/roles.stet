@@ -1,4 +1,5 @@
 // The part that each device plays in a path to the core.
+import ./cables { Port }
 
 // A device that isn't named here is an ordinary switch.
 pub data Roles {
@@ -6,3 +7,6 @@ pub data Roles {
   // A path may end at a host, but never passes through one.
   hosts: Set<Text> = Set(),
 }
+
+// Whether a connected device can connect another by this port.
+pub fn Roles.can_feed(self, end: Port) -> Bool { not @hosts.has(end.switch) }

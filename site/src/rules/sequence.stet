@@ -62,6 +62,11 @@ pub fn Sequence.is_loose(self, end: Port) -> Bool {
   @filled.has(end) and not @links.any(link => link.has(end))
 }
 
+// How many of a cable's ends are on connected devices. It can be just one, if the cable is no path.
+pub fn Sequence.connected_ends(self, cable: Cable) -> Int {
+  [cable.a, cable.b].count(end => @connected.has(end.switch))
+}
+
 fn Sequence.is_possible(self, step: Step) -> Bool {
   if step.verb == :unplug { return @links.has(step.cable) }
   if @filled.has(step.near()) { return false }

@@ -35,8 +35,9 @@ view Summary() {
   live plan = state.surveyed.plan
   live put_off = state.order.downtime.size
   live borrowed = state.order.work.chores.count(it => it.is_temporary and it.step.verb == :plug)
-  live dark =
-    @plan.switches().difference(connected_switches(@plan.roles(), state.surveyed.seen.cables)).keys()
+  live dark = @plan.switches()
+    .difference(connected_switches(@plan.roles(), state.surveyed.seen.cables))
+    .keys()
 
   <header class="summary">
     <hgroup>
