@@ -59,3 +59,68 @@ test "a temporary link goes to the leaf that would be cut off, and not to its se
   expect outcome(plan, "{cables.replace("s1:Eth1", "s1:Eth3")}\nla:Eth2 lb:Eth49")[0]
     == "Run a temporary cable from lb:Eth52 to s1:Eth9"
 }
+
+const managed = "s1:Eth1 la:Eth49\ns1:Eth2 lb:Eth49\nla:Ma1 oob:Eth1\nlb:Ma1 oob:Eth2"
+
+fn with_managed_uplink_misplaced(notes: Str) -> List<Text> {
+  outcome("core: s1\n{notes}\n{managed}", managed.replace("s1:Eth1", "s1:Eth3"))
+}
+
+test "a management cable doesn't stand in for a leaf's only uplink" {
+  expect with_managed_uplink_misplaced("") == ["Downtime for la"]
+  expect with_managed_uplink_misplaced("spare: s1:Eth9 la:Eth52") == [
+    "Run a temporary cable from la:Eth52 to s1:Eth9",
+    "Unplug s1:Eth3",
+    "Plug into s1:Eth1",
+    "Remove the temporary cable between la:Eth52 and s1:Eth9",
+  ]
+}
+
+test "a temporary link isn't run to or from a management port" {
+  expect with_managed_uplink_misplaced("spare: s1:Eth9 la:mgmt0") == ["Downtime for la"]
+  expect with_managed_uplink_misplaced("spare: s1:Management2 la:Eth52") == ["Downtime for la"]
+  expect with_managed_uplink_misplaced("spare: s1:Ma2 la:Ma2 la:Eth52 lb:Eth52")[0]
+    == "Run a temporary cable from la:Eth52 to lb:Eth52"
+}
+
+test "a managed leaf's crossed uplinks are never both out" {
+  others = "s1:Eth2 lb:Eth49\nla:Ma1 oob:Eth1\nlb:Ma1 oob:Eth2"
+  for spares in ["la:Eth52", "la:Ma2 la:Eth52"] {
+    plan = "core: s1 s2\nspare: {spares}\ns1:Eth1 la:Eth49\ns2:Eth1 la:Eth50\n{others}"
+    expect outcome(plan, "s1:Eth1 la:Eth50\ns2:Eth1 la:Eth49\n{others}") == [
+      "Unplug la:Eth50",
+      "Park in the spare port la:Eth52",
+      "Unplug la:Eth49",
+      "Plug into la:Eth50",
+      "Unplug la:Eth52",
+      "Plug into la:Eth49",
+    ]
+  }
+}
+
+test "a shifted bundle of management cables is moved one cable at a time" {
+  uplinks = "s1:Eth1 la:Eth49\ns1:Eth2 lb:Eth49"
+  expect outcome("core: s1\n{managed}", "{uplinks}\nla:Ma1 oob:Eth2\nlb:Ma1 oob:Eth3")
+    == ["Unplug oob:Eth2", "Plug into oob:Eth1", "Unplug oob:Eth3", "Plug into oob:Eth2"]
+}
+
+test "a power strip is kept connected by its management port" {
+  plan = "core: s1 oob\ns1:Eth1 la:Eth49\nla:Ma1 oob:Eth1\npdu:mgmt0 oob:Eth2"
+  report = "s1:Eth1 la:Eth49\nla:Ma1 oob:Eth5\npdu:mgmt0 oob:Eth8"
+  for notes in ["", "host: pdu"] {
+    expect outcome("{notes}\n{plan}", report)
+      == ["Unplug oob:Eth5", "Plug into oob:Eth1", "Downtime for pdu"]
+  }
+
+  expect outcome("spare: pdu:mgmt1 oob:Eth9\n{plan}", report)[2..] == [
+    "Run a temporary cable from oob:Eth9 to pdu:Mgmt1",
+    "Unplug oob:Eth8",
+    "Plug into oob:Eth2",
+    "Remove the temporary cable between oob:Eth9 and pdu:Mgmt1",
+  ]
+}
+
+test "a power strip with two management ports passes no traffic between them" {
+  cables = "s1:Eth1 la:Eth49\npdu:mgmt0 s1:Eth2\npdu:mgmt1 la:Eth1"
+  expect outcome("core: s1\n{cables}", cables.replace("s1:Eth1", "s1:Eth3")) == ["Downtime for la"]
+}

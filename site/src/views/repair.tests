@@ -1,5 +1,5 @@
 import test_tabs { css, open_tab, role }
-import ./visits { open_checklist, open_job, tick_through }
+import ./visits { open_checklist, open_job, open_repairs, tick_through }
 
 with test_tabs
 
@@ -56,9 +56,7 @@ test "an undecided difference is left alone, and that's said" {
 }
 
 test "a repair with no safe order has no steps to tick" {
-  tab = open_job("core: s\ns:1 a:1", "s:2 a:1")
-  tab.click("Accept the harmless, repair the rest")
-  tab.click("Repair")
+  tab = open_repairs("core: s\ns:1 a:1", "s:2 a:1")
   expect tab.is_visible("No repair can be made safely") and tab.count(css(".step")) == 0
   expect tab.count(css(".window li")) == 2
 }
@@ -132,4 +130,34 @@ test "the checklist is copied with its ticks and its downtime" {
   expect text.contains("[x] 1. Unplug spine-1:Eth4.")
     and text.contains("[ ] 18. Remove the temporary")
   expect text.contains("NEEDS DOWNTIME")
+}
+
+const managed = "s1:Eth2 lb:Eth49\nla:Ma1 oob:Eth1\nlb:Ma1 oob:Eth2"
+
+test "a managed leaf's only uplink needs downtime, and the management switch is already cut off" {
+  tab = open_repairs("core: s1\ns1:Eth1 la:Eth49\n{managed}", "s1:Eth3 la:Eth49\n{managed}")
+  expect tab.texts(css(".caution"))
+    == ["1 repair needs downtime", "Already cut off in the report: oob."]
+  expect tab.count(css(".step")) == 0
+  expect tab.texts(css(".reason"))[0].starts_with("This takes down la for a moment")
+}
+
+test "a leaf with only its management cable is shown as cut off, until it gets its uplink" {
+  tab = open_repairs("core: s1\ns1:Eth1 la:Eth49\n{managed}", managed)
+  expect tab.texts(css(".switch.off text")) == ["la", "oob"]
+  expect tab.texts(css(".caution")) == ["Already cut off in the report: la, oob."]
+  expect tab.texts(css(".step .order")) == ["Run a cable from la:Eth49 to s1:Eth1"]
+  tab.click("Step 1")
+  expect tab.texts(css(".health")) == ["connected", "connected", "cut off"]
+  tab.click("Decide")
+  expect tab.texts(css(".health")) == ["cut off", "connected", "cut off"]
+}
+
+test "a power strip isn't shown as cut off" {
+  tab = open_repairs(
+    "core: s1 oob\ns1:Eth1 la:Eth49\nla:Ma1 oob:Eth1\npdu:mgmt0 oob:Eth2",
+    "s1:Eth1 la:Eth49\nla:Ma1 oob:Eth5\npdu:mgmt0 oob:Eth8",
+  )
+  expect tab.texts(css(".caution")) == ["1 repair needs downtime"]
+  expect tab.texts(css(".health")) == ["connected", "connected"]
 }

@@ -15,6 +15,13 @@ pub fn open_job(plan: Str, report: Str) -> BrowserTab {
   tab
 }
 
+pub fn open_repairs(plan: Str, report: Str) -> BrowserTab {
+  tab = open_job(plan, report)
+  tab.click("Accept the harmless, repair the rest")
+  tab.click("Repair")
+  tab
+}
+
 // The example, with everything but its harmless difference marked for repair.
 pub fn open_checklist() -> BrowserTab {
   tab = open_tab("/")
