@@ -11,6 +11,16 @@ test "a port has one spelling" {
   expect spelled("uplink") is none
 }
 
+test "a management port is known by any of its spellings, and no other port is taken for one" {
+  for name in ["Management1", "mgmt0", "Ma1", "MGMT1/1", "Mgmt01"] {
+    expect read_port("s", name)?.is_management() == true
+  }
+
+  for name in ["Eth1", "1", "eno1", "Mac1", "MgmtEth0/0"] {
+    expect read_port("mgmt", name)?.is_management() == false
+  }
+}
+
 test "a spelling is left alone the second time" (name: Text) {
   once = read_port("s", name) else return
   expect read_port("s", once.name) == once

@@ -33,12 +33,20 @@ pub fn Floor.connected(self, plan: Plan) -> Set<Text> {
 }
 
 fn Floor.visit(self, plan: Plan, switch: Str, edit found: Set<Text>) {
-  if not found.add(switch) or plan.hosts.has(switch) { return }
+  if not found.add(switch) or plan.hosts.has(switch) or is_like_power_strip(plan, switch) { return }
   for cord in @cords {
-    if cord.any(end => end.switch == switch) {
+    is_dead = cord.any(end => is_mgmt(end) and not is_like_power_strip(plan, end.switch))
+    if cord.any(end => end.switch == switch) and not is_dead {
       for end in cord { @visit(plan, end.switch, edit found) }
     }
   }
+}
+
+fn is_mgmt(end: Port) -> Bool { end.name.contains("Mgmt") }
+
+fn is_like_power_strip(plan: Plan, switch: Str) -> Bool {
+  planned = plan.wiring.cables.flat_map(it => [it.a, it.b]).filter(end => end.switch == switch)
+  not plan.core.has(switch) and not planned.is_empty() and planned.all(is_mgmt)
 }
 
 pub fn Floor.layout(self) -> List<List<Port>> { @cords.map(cord => cord.sorted()).sorted() }

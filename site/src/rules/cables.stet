@@ -5,6 +5,9 @@ pub Port is Ordered
 
 pub fn Port.label(self) -> Text { "{@switch}:{@name}" }
 
+// The reader spells every management port this way, and gives no other port a capital M.
+pub fn Port.is_management(self) -> Bool { @name.starts_with("Mgmt") }
+
 // A cable has no direction. Its ends are kept in order, so that it has only one spelling.
 pub data Cable { a: Port, b: Port } where a < b
 

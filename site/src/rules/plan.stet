@@ -14,7 +14,22 @@ pub data Plan {
   equivalents: List<Set<Port>> = [],
 }
 
-pub fn Plan.roles(self) -> Roles { Roles { core: @core, hosts: @hosts } }
+pub fn Plan.roles(self) -> Roles {
+  spec ends = @wiring.cables.flat_map(cable => [cable.a, cable.b])
+  claim result.core == @core
+  claim every device: Text {
+    result.management_only.has(device) == (
+      not @core.has(device)
+        and ends.any(end => end.switch == device)
+        and ends.all(end => end.switch != device or end.is_management())
+    )
+  }
+  claim every device: Text {
+    result.hosts.has(device) == (@hosts.has(device) or result.management_only.has(device))
+  }
+
+  Roles { core: @core, hosts: @hosts }
+}
 
 // A switch that the plan puts in no rack is treated as a rack of its own.
 pub fn Plan.rack_of(self, switch: Str) -> Text { @racks.get(switch) else switch }

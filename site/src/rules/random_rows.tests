@@ -45,12 +45,36 @@ pub fn random_row(seed: Int) -> Row {
   Row { plan, seen }
 }
 
-// The same row, with some of its devices listed as hosts.
+// The same row, with some of its devices listed as hosts, and some of its ports made management
+// ports. A few devices have little else, as a power strip does.
 fn mixed_row(seed: Int) -> Row {
   Row { plan, seen } = random_row(seed)
   var rng = random.new(-1 - seed)
   hosts = switches.filter(name => not plan.core.has(name) and rng.below(3) == 0)
-  Row { plan: Plan { ..plan, hosts: Set.of(hosts) }, seen }
+  var renamed = Map<Port, Port>()
+  for switch in switches {
+    eighths = [0, 1, 1, 2, 7][rng.below(5)]
+    for number in 1..=5 {
+      kind = if rng.below(8) < eighths { "Mgmt" } else { "" }
+      renamed[Port { switch, name: "{number}" }] = Port { switch, name: "{kind}{number}" }
+    }
+  }
+
+  mixed = Plan {
+    wiring: relaid(plan.wiring, renamed),
+    core: plan.core,
+    hosts: Set.of(hosts),
+    spares: Set.of(plan.spares.map(end => renamed[end])),
+    equivalents: plan.equivalents.map(group => Set.of(group.map(end => renamed[end]))),
+  }
+
+  Row { plan: mixed, seen: relaid(seen, renamed) }
+}
+
+fn relaid(wiring: Wiring, renamed: Map<Port, Port>) -> Wiring {
+  var next = Wiring()
+  for cable in wiring.cables { lay(edit next, renamed[cable.a], renamed[cable.b]) }
+  next
 }
 
 // Even numbers give rows of switches alone, and odd numbers give mixed rows.

@@ -2,9 +2,14 @@
 import ./cables { Cable, Port }
 import ./roles { Roles }
 
-// Whether a path from the core could leave `side` by a cable from one port to another.
+// Whether a path from the core can go on by a cable from one port to another.
+spec fn leads(roles: Roles, from: Port, to: Port) -> Bool {
+  if roles.hosts.has(from.switch) or from.is_management() { return false }
+  not to.is_management() or roles.management_only.has(to.switch)
+}
+
 spec fn leads_out(side: Set<Text>, roles: Roles, from: Port, to: Port) -> Bool {
-  side.has(from.switch) and not side.has(to.switch) and not roles.hosts.has(from.switch)
+  side.has(from.switch) and not side.has(to.switch) and leads(roles, from, to)
 }
 
 // Whether `side` has all of the core, and no cable leads out of it.
@@ -20,8 +25,20 @@ pub spec fn is_cut_off(switch: Text, roles: Roles, cables: [Cable]) -> Bool {
   any side: Set<Text> { fences_in(side, roles, cables) and not side.has(switch) }
 }
 
+spec fn is_uplink(cable: Cable, switch: Text, roles: Roles) -> Bool {
+  neighbor = if cable.a.switch == switch { cable.b.switch } else { cable.a.switch }
+  (cable.a.switch == switch) != (cable.b.switch == switch)
+    and not (cable.a.is_management() or cable.b.is_management() or roles.hosts.has(neighbor))
+}
+
 pub fn connected_switches(roles: Roles, cables: [Cable]) -> Set<Text> {
   claim every switch: Text { result.has(switch) == not is_cut_off(switch, roles, cables) }
+  // A leaf that's left with only management cables and servers never counts as connected.
+  claim every switch in result {
+    roles.core.has(switch)
+      or roles.management_only.has(switch)
+      or cables.any(cable => is_uplink(cable, switch, roles))
+  }
 
   var reached = Set.of(roles.core)
   loop {

@@ -6,6 +6,8 @@ pub data Roles {
   core: List<Text>,
   // A path may end at a host, but never passes through one.
   hosts: Set<Text> = Set(),
+  // The hosts, such as power strips, that a cable in a management port does connect.
+  management_only: Set<Text> = Set(),
 }
 
 // Whether a connected device can connect another by this port.
