@@ -25,7 +25,8 @@ fn Gap.is_inner(self, roles: Roles, end: Port) -> Bool {
 
 // A link to a host saves that host alone, which isn't enough if its switch would go down too.
 fn Gap.is_outer(self, roles: Roles, end: Port) -> Bool {
-  not @staying.has(end.switch) and (roles.can_feed(end) or not @cuts_off_switch)
+  is_enough = not (@cuts_off_switch and roles.hosts.has(end.switch))
+  not @staying.has(end.switch) and roles.can_be_fed(end) and is_enough
 }
 
 fn Gap.is_crossed_by(self, roles: Roles, one: Port, other: Port) -> Bool {

@@ -14,21 +14,26 @@ pub data Plan {
   equivalents: List<Set<Port>> = [],
 }
 
+// A device whose planned cables are all in its management ports is a host without being listed.
 pub fn Plan.roles(self) -> Roles {
-  spec ends = @wiring.cables.flat_map(cable => [cable.a, cable.b])
+  spec planned = @wiring.cables.flat_map(cable => [cable.a, cable.b])
   claim result.core == @core
   claim every device: Text {
     result.management_only.has(device) == (
       not @core.has(device)
-        and ends.any(end => end.switch == device)
-        and ends.all(end => end.switch != device or end.is_management())
+        and planned.any(end => end.switch == device)
+        and planned.all(end => end.switch != device or end.is_management())
     )
   }
   claim every device: Text {
     result.hosts.has(device) == (@hosts.has(device) or result.management_only.has(device))
   }
 
-  Roles { core: @core, hosts: @hosts }
+  ends = @wiring.cables.flat_map(cable => [cable.a, cable.b])
+  with_data_port = Set.of(ends.filter(end => not end.is_management()).map(end => end.switch))
+  management_only = Set.of(ends.map(end => end.switch))
+    .filter(device => not with_data_port.has(device) and not @core.has(device))
+  Roles { core: @core, hosts: management_only.union(@hosts), management_only }
 }
 
 // A switch that the plan puts in no rack is treated as a rack of its own.

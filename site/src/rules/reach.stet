@@ -33,6 +33,7 @@ spec fn is_uplink(cable: Cable, switch: Text, roles: Roles) -> Bool {
 
 pub fn connected_switches(roles: Roles, cables: [Cable]) -> Set<Text> {
   claim every switch: Text { result.has(switch) == not is_cut_off(switch, roles, cables) }
+
   // A leaf that's left with only management cables and servers never counts as connected.
   claim every switch in result {
     roles.core.has(switch)
@@ -55,7 +56,7 @@ pub fn connected_switches(roles: Roles, cables: [Cable]) -> Set<Text> {
       if has_a == reached.has(cable.b.switch) { continue }
 
       (from, to) = if has_a { (cable.a, cable.b) } else { (cable.b, cable.a) }
-      if roles.can_feed(from) {
+      if roles.can_feed(from) and roles.can_be_fed(to) {
         reached.add(to.switch)
         has_grown = true
       }

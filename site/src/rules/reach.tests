@@ -18,6 +18,17 @@ test "a path may end at a host, but doesn't pass through it" {
   expect reached.keys().sorted() == ["a", "h", "s"]
 }
 
+test "a management cable is no path, whichever end is in the management port" {
+  expect connected(["s"], ["s:1 a:Mgmt1", "s:Mgmt1 b:1", "s:Mgmt2 c:Mgmt1"]) == ["s"]
+}
+
+test "a power strip's own management port connects it, but not its neighbor's" {
+  strips = Set.of<Text>(["p", "q"])
+  roles = Roles { core: ["s"], hosts: strips, management_only: strips }
+  reached = connected_switches(roles, wiring_of(["s:1 p:Mgmt0", "s:Mgmt1 q:Mgmt0"]).cables)
+  expect reached.keys().sorted() == ["p", "s"]
+}
+
 test "any core switch will do" {
   expect connected(["s", "t"], ["a:1 s:1", "b:1 t:1"]) == ["a", "b", "s", "t"]
   expect connected([], ["a:1 s:1"]).is_empty()

@@ -11,4 +11,11 @@ pub data Roles {
 }
 
 // Whether a connected device can connect another by this port.
-pub fn Roles.can_feed(self, end: Port) -> Bool { not @hosts.has(end.switch) }
+pub fn Roles.can_feed(self, end: Port) -> Bool {
+  not end.is_management() and not @hosts.has(end.switch)
+}
+
+// Whether a device can be connected by this port.
+pub fn Roles.can_be_fed(self, end: Port) -> Bool {
+  not end.is_management() or @management_only.has(end.switch)
+}
