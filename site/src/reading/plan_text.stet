@@ -28,7 +28,7 @@ pub fn read_plan(text: Str) -> Reading {
   // Racks go first, since one may hold a switch that has no cables. Hosts go last, since they're
   // checked against the whole core.
   notes.sort_by(note => (note.topic is not :rack(_), note.topic is :host))
-  var plan = Plan { wiring: listing.wiring }
+  var plan = Plan { wiring: listing.wiring, has_host_line: notes.any(note => note.topic is :host) }
   for note in notes {
     apply_note(edit plan, note) catch e {
       problems.push(Problem { line: note.line, message: e.message })

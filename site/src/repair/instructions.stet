@@ -77,6 +77,12 @@ pub fn reason_for(plan: Plan, window: Downtime) -> Text {
   "This takes down {name_switches(plan, window.interrupted)} for a moment, and no way round was found. A free spare port on each side of the break would allow a temporary link."
 }
 
+// A server is never known by its name, so the checklist says what it takes for granted.
+pub fn server_warning(plan: Plan) -> Str? {
+  if plan.has_host_line { return none }
+  "Servers are being taken to pass traffic, and a “host:” line in the plan corrects this."
+}
+
 // A run of steps that are for one repair. `steps` are positions in the checklist.
 pub data Section { key first: Size, finding: Finding, steps: List<Size> }
 
@@ -96,6 +102,7 @@ pub fn sections_of(list: Checklist) -> List<Section> {
 // The whole checklist, to paste into a ticket.
 pub fn as_text(plan: Plan, list: Checklist, steps_done: Size) -> Text {
   var text = "REPAIR CHECKLIST\nDo the steps in order.\n"
+  if server_warning(plan) is some(warning) { text.add("{warning}\n") }
   for section in sections_of(list) {
     text.add("\n{wording.headline(section.finding)}\n")
     for at in section.steps {

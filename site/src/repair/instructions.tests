@@ -8,7 +8,7 @@ fn text_for(plan_text: Str, report_text: Str, steps_done: Size = 0) -> List<Text
 }
 
 test "a checklist names each port and its rack, and shows what's ticked" {
-  expect text_for("core: s\nrack R: a\nspare: s:9 a:9\ns:1 a:1", "s:2 a:1", steps_done: 1)[3..] == [
+  expect text_for("core: s\nrack R: a\nspare: s:9 a:9\ns:1 a:1", "s:2 a:1", steps_done: 1)[4..] == [
     "The cable from a:1 is in s:2, not 1",
     "[x] 1. Run a temporary cable from a:9 (R) to s:9. If either port isn't empty, stop and trace its cable. Wait for the link light.",
     "[ ] 2. Unplug s:2. Leave its other end in a:1 (R).",
@@ -19,20 +19,29 @@ test "a checklist names each port and its rack, and shows what's ticked" {
 
 test "a repair that needs downtime is apart from the numbered steps, with what goes down" {
   text = text_for("core: s\nrack R: a b\ns:1 a:1\na:2 b:1\nb:2 c:1", "s:2 a:1\na:2 b:1\nb:2 c:1")
-  expect text[3] == "NEEDS DOWNTIME"
-  expect text[7].starts_with("This takes down a, b in rack R and c for a moment")
-  expect text[8] == "- Unplug s:2. Leave its other end in a:1 (R)."
+  expect text[4] == "NEEDS DOWNTIME"
+  expect text[8].starts_with("This takes down a, b in rack R and c for a moment")
+  expect text[9] == "- Unplug s:2. Leave its other end in a:1 (R)."
 }
 
 test "a repair that strands a switch doesn't suggest spare ports" {
-  expect text_for("core: s\ns:1 a:1", "s:1 a:1\ns:2 b:1")[7]
+  expect text_for("core: s\ns:1 a:1", "s:1 a:1\ns:2 b:1")[8]
     == "This would leave b with no path to the core, even once it's finished."
 }
 
 test "an end that was parked is known by the spare port" {
   text = text_for("core: s t\nspare: a:9\ns:1 a:1\nt:1 a:2", "s:1 a:2\nt:1 a:1")
-  expect text[5].starts_with(
+  expect text[6].starts_with(
     "[ ] 2. Park in the spare port a:9. Use the end from a:2, which leads to s:1."
   )
-  expect text[9].starts_with("[ ] 6. Plug into a:1. Use the end from a:9, which leads to s:1.")
+  expect text[10].starts_with("[ ] 6. Plug into a:1. Use the end from a:9, which leads to s:1.")
+}
+
+test "a checklist says that servers are taken to pass traffic, until the plan has a host line" {
+  warning = "Servers are being taken to pass traffic, and a “host:” line in the plan corrects this."
+  plan = "core: s\ns:1 srv:1\ns:2 pdu:mgmt0"
+  expect text_for(plan, "s:3 srv:1")[2] == warning
+  for line in ["host: srv", "host:"] {
+    expect not text_for("{line}\n{plan}", "s:3 srv:1").has(warning)
+  }
 }

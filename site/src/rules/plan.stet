@@ -8,6 +8,7 @@ pub data Plan {
   core: List<Text> = [],
   // The devices that the plan lists as hosts.
   hosts: Set<Text> = Set(),
+  has_host_line: Bool = false,
   // The rack that each switch stands in.
   racks: Map<Text, Text> = Map(),
   spares: Set<Port> = Set(),

@@ -132,11 +132,22 @@ view Guide() {
       </dd>
       <dt>"leaf-a1# show lldp neighbors"</dt>
       <dd>"The report can be the switches' own tables, each under its prompt."</dd>
+      <dt>"leaf-a1:Ma1 oob:Eth1"</dt>
+      <dd>
+        "A cable in a management port (Management1, mgmt0 or Ma1) is no path to the core. But a "
+        "device with only such ports in the plan's cables, like a power strip, is a host that "
+        "they do connect."
+      </dd>
     </dl>
     <h3>"The plan also describes the row"</h3>
     <dl>
       <dt>"core: spine-1 spine-2"</dt>
       <dd>"A rack is connected while its switches have a path to one of these."</dd>
+      <dt>"host: srv-* nas-1"</dt>
+      <dd>
+        "Servers, and others that pass no traffic. Each is kept connected, but no path goes "
+        "through it. A server that isn't listed is taken to pass traffic."
+      </dd>
       <dt>"rack A1: leaf-a1 kvm-a1"</dt>
       <dd>"A switch that's in no rack counts as a rack of its own."</dd>
       <dt>"spare: spine-1:Eth11-12"</dt>

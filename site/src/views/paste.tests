@@ -48,3 +48,9 @@ test "a file can be opened in place of pasting" {
   tab.type(css(".editor:nth-child(2) input[type=file]"), "seen.csv")
   expect tab.value("The report") == "s,1,a,1" and tab.value("The plan").starts_with("# Row A")
 }
+
+test "the guide explains hosts and management ports" {
+  guide = open_on("Paste").texts(css(".guide dd"))
+  expect guide.any(it => it.contains("no path goes through it"))
+  expect guide.any(it => it.starts_with("A cable in a management port"))
+}

@@ -1,6 +1,6 @@
 // The screen with the checklist.
 import icons { Icon }
-import ../repair/instructions { as_text, name_switches }
+import ../repair/instructions { as_text, name_switches, server_warning }
 import ../rules/reach { connected_switches }
 import ../state
 import ./core_picker { CorePicker }
@@ -10,6 +10,9 @@ import ./screens
 import ./step_list { DowntimeList, StepList }
 
 pub view RepairScreen() {
+  if server_warning(state.surveyed.plan) is some(warning) {
+    <div class="notice servers"><Icon name={icons.server}/><p>{warning}</p></div>
+  }
   if state.surveyed.plan.core.is_empty() {
     <CorePicker/>
   } else if state.repairs.is_empty() {

@@ -138,7 +138,7 @@ test "a managed leaf's only uplink needs downtime, and the management switch is 
   tab = open_repairs("core: s1\ns1:Eth1 la:Eth49\n{managed}", "s1:Eth3 la:Eth49\n{managed}")
   expect tab.texts(css(".caution"))
     == ["1 repair needs downtime", "Already cut off in the report: oob."]
-  expect tab.count(css(".step")) == 0
+  expect tab.count(css(".step")) == 0 and tab.count(css(".servers")) == 1
   expect tab.texts(css(".reason"))[0].starts_with("This takes down la for a moment")
 }
 
@@ -160,4 +160,22 @@ test "a power strip isn't shown as cut off" {
   )
   expect tab.texts(css(".caution")) == ["1 repair needs downtime"]
   expect tab.texts(css(".health")) == ["connected", "connected"]
+}
+
+test "the screen and the copy say that servers pass traffic, until a host line corrects it" {
+  warning = "Servers are being taken to pass traffic, and a “host:” line in the plan corrects this."
+  others = "s2:Eth1 lb:Eth49\nla:Eth1 srv:eno1\nlb:Eth1 srv:eno2"
+  plan = "core: s1 s2\ns1:Eth1 la:Eth49\n{others}"
+  tab = open_repairs(plan, "s1:Eth3 la:Eth49\n{others}")
+  tab.click("Copy")
+  expect tab.is_visible(warning) and tab.copied()?.contains(warning) == true
+  expect tab.count(css(".step")) == 2
+
+  tab.click("Paste")
+  tab.type("The plan", "host: srv\n{plan}")
+  tab.click("Repair")
+  tab.click("Copy")
+  expect not tab.is_visible(warning) and tab.copied()?.contains(warning) == false
+  expect tab.count(css(".step")) == 0
+  expect tab.texts(css(".reason"))[0].starts_with("This takes down la for a moment")
 }
