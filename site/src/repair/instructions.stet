@@ -74,7 +74,9 @@ pub fn reason_for(plan: Plan, window: Downtime) -> Text {
     return "This would leave {name_switches(plan, window.stranded)} with no path to the core, even once it's finished."
   }
 
-  "This takes down {name_switches(plan, window.interrupted)} for a moment, and no way round was found. A free spare port on each side of the break would allow a temporary link."
+  has_dead_end = plan.spares.any(spare => spare.is_management() or plan.hosts.has(spare.switch))
+  caveat = if has_dead_end { " It can't lead through a host or a management port." } else { "" }
+  "This takes down {name_switches(plan, window.interrupted)} for a moment, and no way round was found. A free spare port on each side of the break would allow a temporary link.{caveat}"
 }
 
 // A server is never known by its name, so the checklist says what it takes for granted.

@@ -29,6 +29,15 @@ test "a repair that strands a switch doesn't suggest spare ports" {
     == "This would leave b with no path to the core, even once it's finished."
 }
 
+test "downtime says why a spare port on a host, or a management port, was no help" {
+  (plan, report) = ("core: s\nhost: h\ns:1 a:1\ns:2 h:1", "s:3 a:1\ns:2 h:1")
+  expect text_for("spare: a:9\n{plan}", report)[7].ends_with("would allow a temporary link.")
+  for spare in ["h:2", "s:Ma1"] {
+    expect text_for("spare: a:9 {spare}\n{plan}", report)[7]
+      .ends_with("a temporary link. It can't lead through a host or a management port.")
+  }
+}
+
 test "an end that was parked is known by the spare port" {
   text = text_for("core: s t\nspare: a:9\ns:1 a:1\nt:1 a:2", "s:1 a:2\nt:1 a:1")
   expect text[6].starts_with(

@@ -7,6 +7,7 @@ pub view CorePicker() {
   var chosen = List<Option>()
   var search = ""
   live options = busiest_first()
+    .filter(name => not state.surveyed.plan.hosts.has(name))
     .filter(name => name.contains(@search.trim().lower_ascii()))
     .map(name => Option { value: name, label: name })
 

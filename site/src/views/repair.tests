@@ -122,6 +122,12 @@ test "there's no checklist until the core has been named" {
   expect tab.value("The plan").starts_with("core: s t\ns:1 a:1")
 }
 
+test "a host isn't offered as the core" {
+  tab = open_repairs("host: srv\ns:1 srv:1", "s:2 srv:1")
+  tab.type("Core switches", "s")
+  expect tab.is_visible(role(:option, "s")) and not tab.is_visible(role(:option, "srv"))
+}
+
 test "the checklist is copied with its ticks and its downtime" {
   tab = open_checklist()
   tab.click("Step 1")
