@@ -15,8 +15,12 @@ view Page() {
     <Header/>
     <main>
       <tabs.Panel id="screens">
-        if state.is_locked and screens.shown is :paste | :decide { <Locked/> }
-        if screens.shown != :paste and not state.surveyed.is_complete() {
+        if state.is_locked and not state.is_stale and screens.shown is :paste | :decide {
+          <Locked/>
+        }
+        if state.is_stale {
+          <StaleTicks/>
+        } else if screens.shown != :paste and not state.surveyed.is_complete() {
           <NothingYet/>
         } else {
           match screens.shown {
@@ -71,6 +75,23 @@ view NothingYet() {
       </p>
     }
     <button class="primary" on.click={screens.show(:paste)}>"Go to the plan and the report"</button>
+  </div>
+}
+
+view StaleTicks() {
+  fn start_again() {
+    state.drop_ticks()
+    screens.show(:paste)
+  }
+
+  <div class="empty">
+    <h2>"This job needs a fresh report"</h2>
+    <p>
+      "It was begun on a checklist that took management cables for paths to the core, so its ticks "
+      "may not match today's steps. Plug any loose end back in, and paste what the switches see now. "
+      "Your plan and your decisions are kept."
+    </p>
+    <button class="primary" on.click={start_again()}>"Untick, and go to the report"</button>
   </div>
 }
 

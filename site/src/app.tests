@@ -1,5 +1,5 @@
 import json
-import test_tabs { css, open_tab }
+import test_tabs { BrowserTab, css, open_tab }
 import ./job/large_row { large_row }
 import ./views/visits { open_checklist, open_job }
 
@@ -22,6 +22,39 @@ test "a new job starts at the empty editors, and nothing is compared until both 
 test "nothing is compared while a line can't be read" {
   tab = open_job("s:1 a:1", "s:2 a:1\nnonsense")
   expect tab.is_visible("Some lines can't be read") and tab.count(css(".finding")) == 0
+}
+
+// A job as the page saved it when management cables counted as paths, with one step ticked.
+fn open_older_job(console_port: Str) -> BrowserTab {
+  console = "la:{console_port} oob:Eth1\nlb:{console_port} oob:Eth2\ns1:Eth2 lb:Eth49"
+  plan = json.encode("core: s1\nspare: s1:Eth9 la:Eth52\ns1:Eth1 la:Eth49\n{console}")
+  report = json.encode("s1:Eth3 la:Eth49\n{console}")
+  rest = `"decisions":{"la:Eth49 s1:Eth1 => la:Eth49 s1:Eth3":"repair"},"steps_done":1`
+  tab = open_tab("/")
+  tab.store(:local, "cables-job", "\{\"plan_text\":{plan},\"report_text\":{report},{rest}}")
+  tab.reload()
+  tab
+}
+
+test "an older job keeps its ticks if it has no management ports" {
+  expect open_older_job("Eth48").is_visible("1 of 2 steps done")
+}
+
+test "an older job's ticks don't pass to the steps that its management cables now call for" {
+  // The tick was for unplugging the uplink, and would now say that a temporary cable is in.
+  tab = open_older_job("Ma1")
+  for screen in ["Paste", "Decide", "Record", "Repair"] {
+    tab.click(screen)
+    expect tab.texts(css("main h2")) == ["This job needs a fresh report"]
+    expect not tab.is_visible("Keep the work and unlock")
+  }
+
+  tab.click("Untick, and go to the report")
+  expect not tab.is_disabled("The report")
+  tab.click("Repair")
+  tab.click("Step 1")
+  tab.reload()
+  expect tab.is_visible("1 of 4 steps done")
 }
 
 test "a row of 720 cables, with 440 of them wrong, gets its checklist" {

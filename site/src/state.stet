@@ -3,7 +3,7 @@ import storage
 import widgets/dialog
 import ./compare/findings { Finding }
 import ./job/job { Decision, Job }
-import ./job/progress { carry_on }
+import ./job/progress { carry_on, has_stale_ticks }
 import ./job/survey { Survey }
 import ./repair/checklist { make_checklist }
 
@@ -24,6 +24,7 @@ pub live undecided = @current.marked(none, @surveyed.findings)
 pub live order = make_checklist(@surveyed.plan, @surveyed.seen, @repairs)
 pub live step_count = @order.work.chores.size
 pub live steps_done = min(@current.steps_done, @step_count)
+pub live is_stale = has_stale_ticks(@current, @surveyed)
 pub live carried_on = carry_on(@current, @order)
 
 pub fn set_plan(text: Str) { @saved.change(it => it.set_plan(text)) }
@@ -50,9 +51,11 @@ pub fn set_ticked(step: Size, is_ticked: Bool) {
 pub fn untick_all() {
   detail = "Do this only if the cables are still as the report has them."
   if await dialog.confirm("Untick every step?", detail, accept: "Untick", is_destructive: true) {
-    @saved.change(it => it.untick_all())
+    drop_ticks()
   }
 }
+
+pub fn drop_ticks() { @saved.change(it => it.untick_all()) }
 
 // Returns whether the job was unlocked.
 pub fn keep_work() -> Bool {

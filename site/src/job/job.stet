@@ -14,6 +14,8 @@ pub type Job {
   // These are kept by each finding's id.
   pub readonly decisions: Map<Text, Decision> = Map(),
   pub readonly steps_done: Size = 0,
+  // The first tick sets this. It's missing from jobs saved when management cables counted as paths.
+  pub readonly has_current_ticks: Bool = false,
 }
 
 pub Job is Json
@@ -61,12 +63,17 @@ pub fn Job.marked(self, decision: Decision?, found: [Finding]) -> List<Finding> 
 // last tick taken back. Steps count from 0.
 pub fn Job.set_ticked(edit self, step: Size, is_ticked: Bool) {
   spec done = old @steps_done
-  claim identical(self, Job { ..old self, steps_done: @steps_done })
+  claim identical(self, Job { ..old self, steps_done: @steps_done, has_current_ticks: @has_current_ticks })
+  claim @has_current_ticks == (old @has_current_ticks or (done == 0 and @steps_done == 1))
   claim (@steps_done == done + 1) == (is_ticked and step == done)
   claim (@steps_done == done - 1) == (not is_ticked and step == done - 1)
   claim done - 1 <= @steps_done <= done + 1
 
-  if is_ticked and step == @steps_done { @steps_done += 1 }
+  if is_ticked and step == @steps_done {
+    if step == 0 { @has_current_ticks = true }
+    @steps_done += 1
+  }
+
   if not is_ticked and step + 1 == @steps_done { @steps_done -= 1 }
 }
 

@@ -27,6 +27,14 @@ pub fn stage_after(start: [Cable], done: [Step]) -> Stage {
   stage
 }
 
+// Whether the ticks may be for other steps than the checklist now has. Only a row with a management
+// port can have changed, since a plan with a host line couldn't be read before.
+pub fn has_stale_ticks(job: Job, survey: Survey) -> Bool {
+  if not job.is_under_way() or job.has_current_ticks { return false }
+  ends = (survey.plan.wiring.cables + survey.seen.cables).flat_map(cable => [cable.a, cable.b])
+  (ends + survey.plan.spares.keys()).any(end => end.is_management())
+}
+
 // A new job that starts from where the ticked steps left the row, so that it can be changed again.
 // Returns none while an end is hanging, since a report has no way to say that its port is taken.
 pub fn carry_on(job: Job, list: Checklist) -> Job? {
