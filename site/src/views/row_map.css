@@ -34,6 +34,7 @@ figcaption { display: grid; grid-template-columns: minmax(0, 1fr); gap: 0.6rem; 
 .switch rect { fill: #273545; stroke: #44566b }
 .switch circle { fill: var(--up); transition: fill 0.4s }
 .switch.off circle { fill: var(--down) }
+.no-core .switch circle { fill: #445365 }
 
 .kind-none { --kind: var(--plain) }
 .temporary, .proposed { --kind: var(--spare) }

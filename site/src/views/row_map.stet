@@ -21,6 +21,7 @@ pub view RowMap(scene: Scene, children: view()) {
         viewBox="0 0 {@picture.width} {@picture.height}"
         role="img"
         aria-label="Racks and cables"
+        class.no-core={not @has_core}
       >
         for chassis in @picture.core { <Switch chassis={chassis} is_up={true}/> }
         for at, rack in @picture.racks key at {

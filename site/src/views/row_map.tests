@@ -32,3 +32,9 @@ test "a switch that's cut off has its lamp out, and only a usable spare port is 
   expect tab.texts(css(".switch.off text")) == ["b"]
   expect tab.texts(css(".jack.spare text")) == ["3"]
 }
+
+test "nothing is shown as connected until the core is named" {
+  tab = open_job("s:1 a:1", "s:1 a:1")
+  expect tab.count(css(".no-core .switch")) == 2 and tab.count(css(".health-up")) == 0
+  expect open_job("core: s\ns:1 a:1", "s:1 a:1").count(css(".no-core")) == 0
+}
