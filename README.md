@@ -26,7 +26,8 @@ The page opens on an example row. Press **New job** for your own.
 A plan looks like this:
 
     core: spine-1 spine-2               # what a rack has to stay connected to
-    rack A1: leaf-a1 kvm-a1
+    host: srv-* nas-1                   # servers, which pass no traffic
+    rack A1: leaf-a1 kvm-a1 srv-1 nas-1
     spare: spine-*:Eth11-12 kvm-a1:Eth2 # ports that may carry a temporary link
     equivalent: leaf-*:Eth49-52         # on each switch, any of these will do
 
@@ -42,23 +43,48 @@ tried on a real switch.
 
 - **No port ever holds two cables,** at any step. A cable with one end out still fills its other
   port.
-- **The checklist never cuts off a rack that was connected.** It keeps every switch connected, so
-  one of a rack's two can't stand in for the other. That includes a switch that an earlier step
-  connected.
+- **The checklist never cuts off a rack that was connected.** It keeps every switch and host
+  connected, so one of a rack's two can't stand in for the other. That includes one that an earlier
+  step connected.
 - **A repair with no safe order is listed separately,** as needing downtime, with what would go
   down. None of its steps are in the checklist.
 
-The brief left these open, and this is what was decided:
+### What connected means
 
-- Connected means having a path of cables to any core switch. Each core switch is taken to have its
-  own way out, and any device with two cables to pass traffic between them, even a server. The page
-  knows nothing of VLANs, routing or capacity, or of a cable that the report leaves out.
+A device is connected while it has a path of cables to any core switch. The steps, the temporary
+links, the downtime, "Already cut off in the report" and the picture all use this one meaning.
+
+- **A cable with an end in a management port is no part of a path.** Those are the ports that are
+  spelled Management, Mgmt or Ma and then a number, in any case.
+- **A path may end at a host, but never passes through one.** `host:` lines name the hosts, with the
+  same patterns as `core:` lines. Naming a device as both is a problem on the host line.
+- **A power strip is the exception.** If a device isn't core, has planned cables, and has them all
+  in its own management ports, it's a host without being listed, and cables in its management ports
+  do connect it. The other end still can't be in a management port.
+
+Management cables and hosts' cables are compared, decided and repaired like any others, and fill
+their ports. The meaning has these limits:
+
+- A server that isn't listed counts as passing traffic, since nothing is guessed from a name. The
+  Repair screen and the copied checklist say so until the plan has a `host:` line. An empty one will
+  do, for a row with no servers.
+- A management switch with no uplink in the report shows as cut off, unless it's named as core.
+  While it's cut off, so are the power strips behind it, and the steps don't protect them.
+- A management port with another name, such as fxp0, em0 or MgmtEth0, counts as an ordinary port.
+- Power strips are found in the plan as it was pasted, without the differences that were accepted.
+- Each core switch is taken to have its own way out. The page knows nothing of VLANs, routing or
+  capacity, or of a cable that the report leaves out.
+
+### What else was decided
+
 - Nothing is guessed. There's no checklist until the core is named, and only ports that the plan
   lists are spare or equivalent. Nothing is compared while a line can't be read.
 - Differences that share a port are decided together, so that accepting one can't take a port that
   another needs. If one cable of a bundle can't be moved safely, the whole bundle needs downtime.
 - Steps are ticked in order, and the first tick locks the plan, the report and the decisions. To
   unlock them, untick everything, or keep the work, which rewrites the report to match the ticks.
+- A job with management ports that was ticked when they still counted as paths asks for a fresh
+  report, since its ticks may be for other steps. It keeps its plan and its decisions.
 - A bundle that's shifted at both ends looks to the switches like one cable out of place, and is
   shown and repaired as that.
 
@@ -68,12 +94,15 @@ The planner only proposes steps. Each has to pass `Sequence.take_step`
 (site/src/rules/sequence.stet), and these hold for any cables and any steps that are proposed:
 
 - After each numbered step, every port holds one plug or none.
-- No numbered step cuts off a switch that was connected before it. Being cut off is defined apart
-  from the code that searches for paths, and that search is proved to agree with it exactly.
-- A step is refused only if it would cut off a switch, or `is_possible` says that its ports don't
+- No numbered step cuts off a device that was connected before it, in the meaning above. Being cut
+  off is defined apart from the code that searches for paths, and that search is proved to agree
+  with it exactly.
+- Apart from the core and power strips, a device counts as connected only if it has a cable with
+  neither end in a management port, to another device that isn't a host.
+- A step is refused only if it would cut off a device, or `is_possible` says that its ports don't
   allow it. That `is_possible` isn't too strict is only tested.
 - The checklist's steps are the ones that passed, starting from the report's cables and the plan's
-  core.
+  core and hosts. The hosts are exactly those that the plan lists, and its power strips.
 
 It's also proved that the cables read from a plan or a report never share a port, that a port
 offered as spare is listed as one and has no planned cable, and that a job takes only the next tick
@@ -81,23 +110,27 @@ and refuses edits and decisions while it has any.
 
 ## What's only tested
 
-- Reading the texts, including that two spellings of a port are the same port. The proofs are about
-  the cables as they were read.
+- Reading the texts, including that two spellings of a port are the same port, which ports are
+  management ports, and which devices a `host:` line names. The proofs are about the plan and the
+  cables as they were read.
 - Naming the differences, and writing accepted ones into the plan.
 - That the checklist finishes each repair that it begins, borrows only spare ports, and takes its
-  temporary links out. A separate model of the room acts out the checklists of 1,500 random rows.
-- The steps that are listed for downtime, which the same model acts out.
+  temporary links out. A separate model of the room acts out the checklists of 3,000 random rows,
+  half of them drawn with hosts and management ports.
+- The steps that are listed for downtime, which the same model acts out, and what each such repair
+  is said to take down, if it's the first to be made after the checklist.
 - That the planner finds an order when there is one. On those rows, no order of a small
   repair's own steps does better. But the planner isn't exhaustive, and on other rows it can list as
   downtime a tangle that has a safe order.
-- All that the page says and draws. The largest row tried has 720 cables, 440 of them wrong, and
-  its checklist took about a second to make.
+- All that the page says and draws. It gets what's connected from the proved search, and the picture
+  is compared with the model at every step of 1,000 rows. The largest row in the tests has 720
+  cables, 440 of them wrong, and its checklist took about a second to make.
 
 ## The code
 
 | In site/src | |
 |-|-|
-| rules/ | Cables, paths to the core, steps, and the proved sequence |
+| rules/ | Cables, devices' roles, paths to the core, steps, and the proved sequence |
 | reading/ | From text to cables, and back to an updated plan |
 | compare/ | From two sets of cables to named differences |
 | repair/ | The planner, and the checklist's words |

@@ -134,9 +134,9 @@ view Guide() {
       <dd>"The report can be the switches' own tables, each under its prompt."</dd>
       <dt>"leaf-a1:Ma1 oob:Eth1"</dt>
       <dd>
-        "A cable in a management port (Management1, mgmt0 or Ma1) is no path to the core. But a "
-        "device with only such ports in the plan's cables, like a power strip, is a host that "
-        "they do connect."
+        "A cable in a management port (Management1, mgmt0 or Ma1) is no path to the core. The "
+        "exception is a device such as a power strip, whose planned cables are all in its "
+        "management ports. It counts as a host, and those cables do connect it."
       </dd>
     </dl>
     <h3>"The plan also describes the row"</h3>
