@@ -63,7 +63,12 @@ pub fn Job.marked(self, decision: Decision?, found: [Finding]) -> List<Finding> 
 // last tick taken back. Steps count from 0.
 pub fn Job.set_ticked(edit self, step: Size, is_ticked: Bool) {
   spec done = old @steps_done
-  claim identical(self, Job { ..old self, steps_done: @steps_done, has_current_ticks: @has_current_ticks })
+  claim identical(self, Job {
+    ..old self,
+    steps_done: @steps_done,
+    has_current_ticks: @has_current_ticks,
+  })
+
   claim @has_current_ticks == (old @has_current_ticks or (done == 0 and @steps_done == 1))
   claim (@steps_done == done + 1) == (is_ticked and step == done)
   claim (@steps_done == done - 1) == (not is_ticked and step == done - 1)

@@ -20,12 +20,12 @@ pub fn Plan.roles(self) -> Roles {
   spec planned = @wiring.cables.flat_map(cable => [cable.a, cable.b])
   claim result.core == @core
   claim every device: Text {
-    result.management_only.has(device) == (
-      not @core.has(device)
+    result.management_only.has(device)
+      == (not @core.has(device)
         and planned.any(end => end.switch == device)
-        and planned.all(end => end.switch != device or end.is_management())
-    )
+        and planned.all(end => end.switch != device or end.is_management()))
   }
+
   claim every device: Text {
     result.hosts.has(device) == (@hosts.has(device) or result.management_only.has(device))
   }
