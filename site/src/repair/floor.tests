@@ -14,13 +14,15 @@ pub fn Floor.act(edit self, step: Step) {
   match (step.verb, step.ends == :both) {
     (:plug, true) => @cords.push([near, far])
     (:plug, false) => @cords[@cord_in([far])].push(near)
-    (:unplug, true) => _ = @cords.remove(@cord_in([near, far]))
+    (:unplug, true) => @remove_cord([near, far])
     (:unplug, false) => @cords[@cord_in([near, far])] = [far]
   }
 
   ports = @cords.flat_map(cord => cord)
   expect Set.of(ports).size == ports.size
 }
+
+pub fn Floor.remove_cord(edit self, ports: [Port]) { _ = @cords.remove(@cord_in(ports)) }
 
 fn Floor.cord_in(self, ports: [Port]) -> Int {
   @cords.find_where(cord => cord.sorted() == ports.sorted()) else panic("there's no such cable")

@@ -82,6 +82,34 @@ pub fn any_row(number: Int) -> Row {
   if number % 2 == 0 { random_row(number / 2) } else { mixed_row(number / 2) }
 }
 
+// The same row in racks, ready to be pasted. A plan can name only a device that has a cable or a
+// rack, so only some of those with cables are left out of the racks.
+pub fn racked_row(number: Int) -> Row {
+  var row = any_row(number), rng = random.new(number + 1_000_000)
+  for switch in switches {
+    is_cabled = row.plan.wiring.cables.any(it => it.a.switch == switch or it.b.switch == switch)
+    if not is_cabled or rng.below(3) > 0 { row.plan.racks[switch] = "R{rng.below(2)}" }
+  }
+
+  row
+}
+
+pub fn Row.plan_text(self) -> Text {
+  var text = "core: {@plan.core.join(" ")}\nhost: {@plan.hosts.keys().join(" ")}\n"
+  for switch, rack in @plan.racks { text.add("rack {rack}: {switch}\n") }
+  text.add("spare: {spelled(@plan.spares)}\n")
+  for group in @plan.equivalents { text.add("equivalent: {spelled(group)}\n") }
+  text + listed(@plan.wiring)
+}
+
+pub fn Row.report_text(self) -> Text { listed(@seen) }
+
+fn spelled(ports: Set<Port>) -> Text { ports.map(end => "{end.switch}:{end.name}").join(" ") }
+
+fn listed(wiring: Wiring) -> Text {
+  wiring.cables.map(it => "{it.b.switch},{it.b.name},{it.a.switch},{it.a.name}").join("\n")
+}
+
 fn lay(edit wiring: Wiring, one: Port, other: Port) {
   if Cable.between(one, other) is some(cable) { _ = wiring.add(cable) }
 }
