@@ -1,6 +1,7 @@
 // Random rows, from the pasted texts to the words that a technician reads and acts on.
 import ../compare/findings { Finding }
 import ../job/survey { Survey }
+import ../rules/plan { Plan }
 import ../rules/random_rows { Row, racked_row }
 import ./checklist { make_checklist }
 import ./floor { Floor }
@@ -35,6 +36,60 @@ fn after(mark: Str, line: Str) -> Text {
   line.strip_prefix(mark) else panic("“{line}” should begin with “{mark}”")
 }
 
+// The devices that go down and come back, and those that stay down.
+data Harm { briefly: Set<Text> = Set(), for_good: Set<Text> = Set() }
+
+fn harm_done(edit technician: Technician, steps: [Text]) -> Harm {
+  before = technician.connected()
+  var down = Set<Text>()
+  for words in steps {
+    technician.follow(words)
+    down.add_all(before.difference(technician.connected()))
+  }
+
+  for_good = before.difference(technician.connected())
+  Harm { briefly: down.difference(for_good), for_good }
+}
+
+const stranding = "This would leave _ with no path to the core, even once it's finished."
+const interrupting = "This takes down _ for a moment, and no way round was found."
+const interrupting_too = "It also takes down _ for a moment."
+
+const advice: List<Text> = [
+  "A free spare port on each side of the break would allow a temporary link.",
+  "It can't lead through a host or a management port.",
+]
+
+fn read_reason(plan: Plan, reason: Str) -> Harm {
+  var harm = Harm {}
+  for sentence in reason.replace(". ", ".\n").lines().filter(it => not advice.has(it)) {
+    if blanks(stranding, sentence) is some([names]) {
+      harm.for_good = devices_in(plan, names)
+    } else if blanks(interrupting, sentence) is some([names]) {
+      harm.briefly = devices_in(plan, names)
+    } else if blanks(interrupting_too, sentence) is some([names]) {
+      harm.briefly = devices_in(plan, names)
+    } else {
+      panic("the technician doesn't know what this means: {sentence}")
+    }
+  }
+
+  harm
+}
+
+// Reads "a, b in rack R0 and c", which has to put each device in its own rack.
+fn devices_in(plan: Plan, phrase: Str) -> Set<Text> {
+  var devices = Set<Text>()
+  for group in phrase.split_text(" and ") {
+    (names, rack) = group.cut_text(" in rack ")
+    for name in names.split_text(", ") {
+      expect devices.add(name) and plan.racks.get(name) == rack.map(it => Text(it))
+    }
+  }
+
+  devices
+}
+
 // Follows a whole sheet, which should make just these repairs.
 pub fn act_out(row: Row, repairs: [Finding], sheet: Sheet) {
   var technician = Technician(row.plan, row.seen.cables)
@@ -45,7 +100,10 @@ pub fn act_out(row: Row, repairs: [Finding], sheet: Sheet) {
   }
 
   expect technician.has_tidied_up()
+  finished = copy technician
   for outage in sheet.outages {
+    var first = copy finished
+    expect read_reason(row.plan, outage.reason) == harm_done(edit first, outage.steps)
     for words in outage.steps { technician.follow(words) }
     expect technician.has_tidied_up()
   }

@@ -71,7 +71,14 @@ pub fn name_switches(plan: Plan, switches: [Text]) -> Text {
 
 pub fn reason_for(plan: Plan, window: Downtime) -> Text {
   if not window.stranded.is_empty() {
-    return "This would leave {name_switches(plan, window.stranded)} with no path to the core, even once it's finished."
+    passing = window.interrupted.filter(switch => not window.stranded.has(switch))
+    also = if passing.is_empty() {
+      ""
+    } else {
+      " It also takes down {name_switches(plan, passing)} for a moment."
+    }
+
+    return "This would leave {name_switches(plan, window.stranded)} with no path to the core, even once it's finished.{also}"
   }
 
   has_dead_end = plan.spares.any(spare => spare.is_management() or plan.hosts.has(spare.switch))

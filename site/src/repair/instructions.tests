@@ -29,6 +29,11 @@ test "a repair that strands a switch doesn't suggest spare ports" {
     == "This would leave b with no path to the core, even once it's finished."
 }
 
+test "a repair that strands some switches also names those that it takes down for a moment" {
+  expect text_for("core: s\ns:1 a:1\nb:2 c:1", "s:1 b:1\ns:2 a:1\nb:2 c:1")[8]
+    == "This would leave b, c with no path to the core, even once it's finished. It also takes down a for a moment."
+}
+
 test "downtime says why a spare port on a host, or a management port, was no help" {
   (plan, report) = ("core: s\nhost: h\ns:1 a:1\ns:2 h:1", "s:3 a:1\ns:2 h:1")
   expect text_for("spare: a:9\n{plan}", report)[7].ends_with("would allow a temporary link.")
