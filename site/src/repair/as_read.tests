@@ -51,30 +51,37 @@ fn harm_done(edit technician: Technician, steps: [Text]) -> Harm {
   Harm { briefly: down.difference(for_good), for_good }
 }
 
-const stranding = "This would leave _ with no path to the core, even once it's finished."
-const interrupting = "This takes down _ for a moment, and no way round was found."
-const interrupting_too = "It also takes down _ for a moment."
+// What a repair is said to do straight after the checklist, and what more it does in its turn.
+data Warning { alone: Harm = Harm {}, more: Harm = Harm {} }
+
+table Sentence    | pattern: Str {
+  strands         | "This would leave _ with no path to the core, even once it's finished."
+  interrupts      | "This takes down _ for a moment, and no way round was found."
+  interrupts_too  | "It also takes down _ for a moment."
+  strands_more    | "After the repairs above it, it also leaves _ with no path to the core."
+  interrupts_more | "After the repairs above it, it also takes down _ for a moment."
+}
 
 const advice: List<Text> = [
   "A free spare port on each side of the break would allow a temporary link.",
   "It can't lead through a host or a management port.",
 ]
 
-fn read_reason(plan: Plan, reason: Str) -> Harm {
-  var harm = Harm {}
-  for sentence in reason.replace(". ", ".\n").lines().filter(it => not advice.has(it)) {
-    if blanks(stranding, sentence) is some([names]) {
-      harm.for_good = devices_in(plan, names)
-    } else if blanks(interrupting, sentence) is some([names]) {
-      harm.briefly = devices_in(plan, names)
-    } else if blanks(interrupting_too, sentence) is some([names]) {
-      harm.briefly = devices_in(plan, names)
-    } else {
-      panic("the technician doesn't know what this means: {sentence}")
+fn read_reason(plan: Plan, reason: Str) -> Warning {
+  var warning = Warning {}
+  for words in reason.replace(". ", ".\n").lines().filter(it => not advice.has(it)) {
+    sentence = Sentence.all.first_where(it => blanks(it.pattern, words) is not none)
+      else panic("the technician doesn't know what this means: {words}")
+    devices = devices_in(plan, (blanks(sentence.pattern, words) else [])[0])
+    match sentence {
+      :strands => warning.alone.for_good = devices
+      :interrupts | :interrupts_too => warning.alone.briefly = devices
+      :strands_more => warning.more.for_good = devices
+      :interrupts_more => warning.more.briefly = devices
     }
   }
 
-  harm
+  warning
 }
 
 // Reads "a, b in rack R0 and c", which has to put each device in its own rack.
@@ -103,8 +110,14 @@ pub fn act_out(row: Row, repairs: [Finding], sheet: Sheet) {
   finished = copy technician
   for outage in sheet.outages {
     var first = copy finished
-    expect read_reason(row.plan, outage.reason) == harm_done(edit first, outage.steps)
-    for words in outage.steps { technician.follow(words) }
+    alone = harm_done(edit first, outage.steps)
+    in_turn = harm_done(edit technician, outage.steps)
+    more = Harm {
+      briefly: in_turn.briefly.difference(alone.briefly).difference(alone.for_good),
+      for_good: in_turn.for_good.difference(alone.for_good),
+    }
+
+    expect read_reason(row.plan, outage.reason) == Warning { alone, more }
     expect technician.has_tidied_up()
   }
 

@@ -2,23 +2,13 @@
 import ../compare/findings { Finding }
 import ../rules/cables { Wiring }
 import ../rules/plan { Plan }
-import ../rules/reach { connected_switches }
-import ../rules/sequence { Sequence, apply }
-import ../rules/steps { Step }
-import ./agenda { Agenda, steps_for_downtime }
+import ../rules/sequence { Sequence }
+import ./agenda { Agenda }
 import ./detours { Means }
+import ./downtime { Downtime, list_downtime }
 import ./work { Work }
 
 const most_openings = 4
-
-// A repair to make after the checklist, while its racks are allowed to be down.
-pub data Downtime {
-  repair: Size,
-  steps: List<Step>,
-  // The switches that go down during those steps, and those of them that don't come back.
-  interrupted: List<Text>,
-  stranded: List<Text>,
-}
 
 pub data Checklist { repairs: List<Finding>, work: Work, downtime: List<Downtime> }
 
@@ -41,7 +31,7 @@ pub fn make_checklist(plan: Plan, seen: Wiring, repairs: [Finding]) -> Checklist
   while simplest_first.any(means => one_by_one(edit work, repairs, edit waiting, means))
     or together(edit work, repairs, edit waiting, by_extra_cable) {}
 
-  downtime = waiting.sorted().map(repair => downtime_for(repair, repairs[repair], work.sequence))
+  downtime = list_downtime(repairs, waiting.sorted(), work.sequence)
   Checklist { repairs, work, downtime }
 }
 
@@ -97,21 +87,4 @@ fn attempt(edit work: Work, repairs: [Finding], chosen: [Size], means: Means) ->
   }
 
   unfinished
-}
-
-fn downtime_for(repair: Size, finding: Finding, end: Sequence) -> Downtime {
-  order = steps_for_downtime(finding)
-  var links = copy end.links, interrupted = Set<Text>(), down = Set<Text>()
-  for step in order {
-    links = apply(links, step)
-    down = end.connected.difference(connected_switches(end.roles, links))
-    interrupted.add_all(down)
-  }
-
-  Downtime {
-    repair,
-    steps: order,
-    interrupted: interrupted.keys().sorted(),
-    stranded: down.keys().sorted(),
-  }
 }

@@ -1,6 +1,7 @@
 import ../compare/findings { find_all }
 import ../rules/helpers { port_of, wiring_of }
 import ../rules/random_rows { any_row }
+import ../rules/steps { Step }
 import ./floor { Floor }
 
 // The core is the switch s, and everything is to be repaired.
@@ -39,12 +40,13 @@ test "moving an only uplink needs downtime, for all that's behind it" {
   list = checklist_for(["a:1 s:1", "a:2 b:1"], ["a:1 s:2", "a:2 b:1"])
   expect steps_of(list).is_empty() and list.downtime.size == 1
   expect list.downtime[0].steps.map(spell) == ["unplug s:2", "plug s:1"]
-  expect list.downtime[0].interrupted == ["a", "b"] and list.downtime[0].stranded.is_empty()
+  expect list.downtime[0].alone.interrupted == ["a", "b"]
+    and list.downtime[0].alone.stranded.is_empty()
 }
 
 test "removing a rack's only cable strands it, however many spares there are" {
   list = checklist_for(["b:1 s:2"], ["a:1 s:1", "b:1 s:2"], spares: ["a:9", "s:9"])
-  expect steps_of(list).is_empty() and list.downtime[0].stranded == ["a"]
+  expect steps_of(list).is_empty() and list.downtime[0].alone.stranded == ["a"]
 }
 
 test "an only uplink is moved behind a temporary cable, which is then taken out" {
@@ -118,7 +120,7 @@ test "acted out, a checklist keeps the rules and makes just the repairs that it 
   expect floor.layout() == repaired(row.seen, repairs.filter(it => not put_off.has(it))).layout()
 
   for window in list.downtime {
-    expect not window.interrupted.is_empty()
+    expect not window.alone.interrupted.is_empty()
     for step in window.steps { floor.act(step) }
   }
 
@@ -137,8 +139,8 @@ test "downtime is said to take down just what it does" {
       interrupted.add_all(before.difference(floor.connected(row.plan)))
     }
 
-    expect window.interrupted == interrupted.keys().sorted()
-    expect window.stranded == before.difference(floor.connected(row.plan)).keys().sorted()
+    expect window.alone.interrupted == interrupted.keys().sorted()
+    expect window.alone.stranded == before.difference(floor.connected(row.plan)).keys().sorted()
   }
 }
 
@@ -171,5 +173,5 @@ test "with spare ports everywhere, only a repair that strands a switch is put of
     row.seen,
     find_all(row.plan, row.seen),
   )
-  expect list.downtime.all(window => not window.stranded.is_empty())
+  expect list.downtime.all(window => not window.alone.stranded.is_empty())
 }

@@ -4,7 +4,8 @@ import ../compare/wording
 import ../rules/cables { Port }
 import ../rules/plan { Plan }
 import ../rules/steps { Step }
-import ./checklist { Checklist, Downtime }
+import ./checklist { Checklist }
+import ./downtime { Downtime, Loss }
 
 const wait_for_link = "Wait for the link light."
 
@@ -70,20 +71,51 @@ pub fn name_switches(plan: Plan, switches: [Text]) -> Text {
 }
 
 pub fn reason_for(plan: Plan, window: Downtime) -> Text {
-  if not window.stranded.is_empty() {
-    passing = window.interrupted.filter(switch => not window.stranded.has(switch))
-    also = if passing.is_empty() {
-      ""
-    } else {
-      " It also takes down {name_switches(plan, passing)} for a moment."
-    }
+  loss_alone(plan, window.alone) + loss_in_turn(plan, window.alone, window.in_turn)
+}
 
-    return "This would leave {name_switches(plan, window.stranded)} with no path to the core, even once it's finished.{also}"
+fn loss_alone(plan: Plan, loss: Loss) -> Text {
+  passing = apart_from(loss.interrupted, loss.stranded)
+  if loss.stranded.is_empty() {
+    return "This takes down {name_switches(plan, passing)} for a moment, and no way round was found. {advice(plan)}"
   }
 
+  var text = "This would leave {name_switches(plan, loss.stranded)} with no path to the core, even once it's finished."
+  if not passing.is_empty() {
+    text.add(" It also takes down {name_switches(plan, passing)} for a moment.")
+  }
+
+  text
+}
+
+// Says only what's worse for coming after other repairs, which is usually nothing.
+fn loss_in_turn(plan: Plan, alone: Loss, in_turn: Loss) -> Text {
+  stranded = apart_from(in_turn.stranded, alone.stranded)
+  passing = apart_from(apart_from(in_turn.interrupted, in_turn.stranded), alone.interrupted)
+  var text = ""
+  if not stranded.is_empty() {
+    text.add(
+      " After the repairs above it, it also leaves {name_switches(plan, stranded)} with no path to the core."
+    )
+  }
+
+  if not passing.is_empty() {
+    text.add(
+      " After the repairs above it, it also takes down {name_switches(plan, passing)} for a moment."
+    )
+  }
+
+  text
+}
+
+fn apart_from(switches: [Text], others: [Text]) -> List<Text> {
+  switches.filter(switch => not others.has(switch))
+}
+
+fn advice(plan: Plan) -> Text {
   has_dead_end = plan.spares.any(spare => spare.is_management() or plan.hosts.has(spare.switch))
   caveat = if has_dead_end { " It can't lead through a host or a management port." } else { "" }
-  "This takes down {name_switches(plan, window.interrupted)} for a moment, and no way round was found. A free spare port on each side of the break would allow a temporary link.{caveat}"
+  "A free spare port on each side of the break would allow a temporary link.{caveat}"
 }
 
 // A server is never known by its name, so the checklist says what it takes for granted.
@@ -123,7 +155,7 @@ pub fn as_text(plan: Plan, list: Checklist, steps_done: Size) -> Text {
   }
 
   if not list.downtime.is_empty() {
-    text.add("\nNEEDS DOWNTIME\nDo these after the steps above.\n")
+    text.add("\nNEEDS DOWNTIME\nDo these after the steps above, from the top down.\n")
   }
 
   for window in list.downtime {

@@ -34,6 +34,23 @@ test "a repair that strands some switches also names those that it takes down fo
     == "This would leave b, c with no path to the core, even once it's finished. It also takes down a for a moment."
 }
 
+// The server h hangs from a and b, so it outlasts either of their uplinks, but not both.
+fn reasons_for_leaves(planned_uplinks: Str) -> List<Text> {
+  served = "a:2 h:1\nb:2 h:2"
+  text_for("core: s\nhost: h\n{planned_uplinks}\n{served}", "s:1 a:1\ns:3 b:1\n{served}")
+    .filter(line => line.starts_with("This "))
+}
+
+test "a repair names what it takes down only because of the downtime above it" {
+  expect reasons_for_leaves("s:1 c:1") == [
+    "This would leave a with no path to the core, even once it's finished.",
+    "This would leave b with no path to the core, even once it's finished. After the repairs above it, it also leaves h with no path to the core.",
+  ]
+  expect reasons_for_leaves("s:1 c:1\ns:7 b:1")[1]
+    .ends_with("a temporary link. After the repairs above it, it also takes down h for a moment.")
+  expect reasons_for_leaves("s:9 a:1\ns:4 b:1").map(it => it.contains("After")) == [false, false]
+}
+
 test "downtime says why a spare port on a host, or a management port, was no help" {
   (plan, report) = ("core: s\nhost: h\ns:1 a:1\ns:2 h:1", "s:3 a:1\ns:2 h:1")
   expect text_for("spare: a:9\n{plan}", report)[7].ends_with("would allow a temporary link.")

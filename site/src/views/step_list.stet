@@ -2,7 +2,7 @@
 import icons { Icon }
 import ../compare/findings { Finding }
 import ../compare/wording
-import ../repair/checklist { Downtime }
+import ../repair/downtime { Downtime }
 import ../repair/instructions { instruction_at, instructions_during, reason_for, sections_of }
 import ../state
 import ./parts { Sentence }
@@ -56,7 +56,8 @@ pub view DowntimeList() {
   <section class="downtime" aria-labelledby="downtime">
     <h2 id="downtime"><Icon name={icons.triangle_alert}/>"Needs downtime"</h2>
     <p class="muted">
-      "No safe order was found for these. Do them in a maintenance window, after the checklist."
+      "No safe order was found for these. Do them in a maintenance window, after the checklist, "
+      "from the top down."
     </p>
     for window in state.order.downtime key window.repair { <Outage window={window}/> }
   </section>
