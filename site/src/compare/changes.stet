@@ -23,6 +23,26 @@ pub fn Change.seen(self) -> Cable? {
 
 pub fn Change.cables(self) -> List<Cable> { [@planned(), @seen()].filter_map(cable => cable) }
 
+pub fn Change.ports(self) -> List<Port> {
+  claim every end: Port { result.has(end) == @uses(end) }
+
+  match self {
+    :moved(planned, seen) => [planned.a, planned.b, seen.a, seen.b]
+    :missing(cable) | :unplanned(cable) => [cable.a, cable.b]
+  }
+}
+
+pub spec fn Change.uses(self, end: Port) -> Bool {
+  match self {
+    :moved(planned, seen) => planned.has(end) or seen.has(end)
+    :missing(cable) | :unplanned(cable) => cable.has(end)
+  }
+}
+
+pub spec fn uses_port(changes: [Change], end: Port) -> Bool {
+  changes.any(change => change.uses(end))
+}
+
 // Returns none unless exactly one end of the cable is wrong.
 pub fn Change.as_move(self) -> Move? {
   :moved(planned, seen) = self else return none
@@ -52,28 +72,89 @@ fn are_alike(likeness: Likeness, plan: Plan, planned: Cable, seen: Cable) -> Boo
   }
 }
 
-// Each cable that's only in the plan, or only seen, is in exactly one change.
+// How many changes a cable should be in, on the side of `one`: 1 if only that wiring has it.
+pub spec fn only_in(one: Wiring, other: Wiring, cable: Cable) -> Int {
+  if one.cables.has(cable) and not other.cables.has(cable) { 1 } else { 0 }
+}
+
+pub spec fn times_planned(changes: [Change], cable: Cable) -> Int {
+  changes.count(change => change.planned() == cable)
+}
+
+pub spec fn times_seen(changes: [Change], cable: Cable) -> Int {
+  changes.count(change => change.seen() == cable)
+}
+
 pub fn find_changes(plan: Plan, seen: Wiring) -> List<Change> {
+  // Each cable that's only in the plan, or only seen, is in exactly one change.
+  claim every cable: Cable {
+    times_planned(result, cable) == only_in(plan.wiring, seen, cable)
+  }
+
+  claim every cable: Cable {
+    times_seen(result, cable) == only_in(seen, plan.wiring, cable)
+  }
+
   var missing = plan.wiring.cables.filter(cable => not seen.has(cable))
   var unplanned = seen.cables.filter(cable => not plan.wiring.has(cable))
   var changes = List<Change>()
   for likeness in Likeness.all {
+    invariant every cable: Cable {
+      times_planned(changes, cable) + missing.count_of(cable) == only_in(plan.wiring, seen, cable)
+    }
+
+    invariant every cable: Cable {
+      times_seen(changes, cable) + unplanned.count_of(cable) == only_in(seen, plan.wiring, cable)
+    }
+
     options = candidates(missing, unplanned)
       .filter(((wanted, found)) => { are_alike(likeness, plan, wanted, found) })
     pairs = choose_pairs(options)
-    paired = Set.of(pairs.flat_map(((wanted, found)) => [wanted, found]))
-    changes.append(pairs.map(((wanted, found)) => Change.moved(wanted, found)))
-    missing.retain(cable => not paired.has(cable))
-    unplanned.retain(cable => not paired.has(cable))
+    moves = pairs.map(((wanted, found)) => Change.moved(wanted, found))
+    prove every cable: Cable {
+      times_planned(moves, cable) == pairs.map(pair => pair.0).count_of(cable)
+    }
+
+    prove every cable: Cable {
+      times_seen(moves, cable) == pairs.map(pair => pair.1).count_of(cable)
+    }
+
+    changes.append(moves)
+    prove every cable: Cable { missing.count_of(cable) <= 1 }
+    prove every cable: Cable { unplanned.count_of(cable) <= 1 }
+    prove every pair in pairs { missing.has(pair.0) and unplanned.has(pair.1) }
+    strike_off(edit missing, pairs.map(pair => pair.0))
+    strike_off(edit unplanned, pairs.map(pair => pair.1))
   }
 
-  changes
-    + missing.map(cable => Change.missing(cable))
-    + unplanned.map(cable => Change.unplanned(cable))
+  absent = missing.map(cable => Change.missing(cable))
+  extra = unplanned.map(cable => Change.unplanned(cable))
+  prove every cable: Cable {
+    times_planned(absent, cable) == missing.count_of(cable) and times_seen(absent, cable) == 0
+  }
+
+  prove every cable: Cable {
+    times_seen(extra, cable) == unplanned.count_of(cable) and times_planned(extra, cable) == 0
+  }
+
+  changes + absent + extra
+}
+
+fn strike_off(edit cables: List<Cable>, paired: [Cable]) {
+  proved require every cable in paired { cables.has(cable) }
+  proved require every cable: Cable { paired.count_of(cable) <= 1 and cables.count_of(cable) <= 1 }
+  claim every cable: Cable {
+    cables.count_of(cable) + paired.count_of(cable) == (old cables).count_of(cable)
+  }
+
+  gone = Set.of(paired)
+  cables.retain(cable => not gone.has(cable))
 }
 
 // Pairs that share a port or join the same two switches, found without trying every pair.
 fn candidates(missing: [Cable], unplanned: [Cable]) -> List<(Cable, Cable)> {
+  claim every pair in result { missing.has(pair.0) and unplanned.has(pair.1) }
+
   by_port = Map.of(unplanned.flat_map(it => [(it.a, it), (it.b, it)]), entry => entry)
   by_switches = unplanned.group_by(cable => (cable.a.switch, cable.b.switch))
   var pairs = Set<(Cable, Cable)>()
@@ -92,6 +173,10 @@ fn candidates(missing: [Cable], unplanned: [Cable]) -> List<(Cable, Cable)> {
 // In a shifted bundle, each cable shares a port with two others, and only those at its edges have
 // a single partner. Starting from them pairs the whole bundle the same way.
 fn choose_pairs(take options: List<(Cable, Cable)>) -> List<(Cable, Cable)> {
+  claim every pair in result { (old options).has(pair) }
+  claim every cable: Cable { result.map(pair => pair.0).count_of(cable) <= 1 }
+  claim every cable: Cable { result.map(pair => pair.1).count_of(cable) <= 1 }
+
   var chosen = List<(Cable, Cable)>()
   var partners = Map<Cable, Int>()
   for (wanted, found) in options {
@@ -100,6 +185,8 @@ fn choose_pairs(take options: List<(Cable, Cable)>) -> List<(Cable, Cable)> {
   }
 
   while not options.is_empty() {
+    invariant every open in options { chosen.all(pair => pair.0 != open.0 and pair.1 != open.1) }
+
     forced = options.find_where(((wanted, found)) => partners[wanted] == 1 or partners[found] == 1)
     pair = copy options[forced else 0]
     options.retain(((wanted, found)) => {

@@ -6,7 +6,7 @@ import graph { UnionFind }
 import extra/text_order
 import ../rules/cables { Cable, Port, Wiring }
 import ../rules/plan { Plan }
-import ./changes { Change, Move, find_changes }
+import ./changes { Change, Move, find_changes, only_in, times_planned, times_seen, uses_port }
 import ./shifts { Shift, common_shift, distance }
 
 // Findings are listed in this order.
@@ -29,9 +29,24 @@ pub fn Finding.id(self) -> Text {
   "{planned.join(", ")} => {seen.join(", ")}"
 }
 
+pub spec fn share_no_port(found: [Finding]) -> Bool {
+  every end: Port { found.count(finding => uses_port(finding.changes, end)) <= 1 }
+}
+
 pub fn find_all(plan: Plan, seen: Wiring) -> List<Finding> {
+  // Each cable that differs is in exactly one finding, once, and no other cable is in any.
+  claim every cable: Cable {
+    result.sum(it => times_planned(it.changes, cable)) == only_in(plan.wiring, seen, cable)
+  }
+
+  claim every cable: Cable {
+    result.sum(it => times_seen(it.changes, cable)) == only_in(seen, plan.wiring, cable)
+  }
+
+  claim share_no_port(result)
+
   var found = find_changes(plan, seen)
-  text_order.sort_by(edit found, place_of)
+  sort_by_place(edit found)
   groups = join_bundles(plan, group_by_ports(found))
   groups
     .map(group => Finding { kind: kind_of(plan, group), changes: group })
@@ -43,28 +58,115 @@ fn place_of(change: Change) -> Text {
   if change.as_move() is some(move) { move.planned.label() } else { change.cables()[0].label() }
 }
 
+spec fn users_of(groups: [List<Change>], end: Port) -> Int {
+  groups.count(group => uses_port(group, end))
+}
+
+spec fn planned_in(groups: [List<Change>], cable: Cable) -> Int {
+  groups.sum(group => times_planned(group, cable))
+}
+
+spec fn seen_in(groups: [List<Change>], cable: Cable) -> Int {
+  groups.sum(group => times_seen(group, cable))
+}
+
 fn group_by_ports(found: [Change]) -> List<List<Change>> {
-  var sets = UnionFind(), first_user = Map<Port, Size>()
+  claim every cable: Cable { planned_in(result, cable) == times_planned(found, cable) }
+  claim every cable: Cable { seen_in(result, cable) == times_seen(found, cable) }
+  claim every end: Port { users_of(result, end) <= 1 }
+
+  labels = label_by_ports(found)
+  var groups = Map<Size, List<Change>>()
   for at, change in found {
-    for cable in change.cables() {
-      for end in [cable.a, cable.b] { _ = sets.union(at, first_user.get_or_insert(end, at)) }
+    invariant every cable: Cable {
+      planned_in(groups.values(), cable) == times_planned(found[..at], cable)
+    }
+
+    invariant every cable: Cable {
+      seen_in(groups.values(), cable) == times_seen(found[..at], cable)
+    }
+
+    invariant every label, group in groups {
+      every one in group {
+        any place in 0..at { found[place] == one and labels[place] == label }
+      }
+    }
+
+    groups.get_or_insert(labels[at], []).push(change)
+  }
+
+  spec lists = groups.values()
+  prove every end: Port { users_of(lists, end) <= 1 } by {
+    at_most_one(lists, group => uses_port(group, end))
+  }
+
+  groups.values()
+}
+
+proof fn at_most_one<T: Exact>(items: [T], test: fn(T) -> Bool) {
+  require every later in 0..items.size {
+    every at in 0..later { not (test(items[at]) and test(items[later])) }
+  }
+
+  claim items.count(test) <= 1
+}
+
+fn label_by_ports(found: [Change]) -> List<Size> {
+  claim result.size == found.size
+  claim every at, one in found {
+    every place, other in found {
+      every end: Port {
+        if one.uses(end) and other.uses(end) { result[at] == result[place] }
+      }
     }
   }
 
-  var groups = Map<Size, List<Change>>()
-  for at, change in found { groups.get_or_insert(sets.find(at), []).push(change) }
-  groups.values()
+  var sets = UnionFind(), first_user = Map<Port, Size>()
+  for at, change in found {
+    invariant every place in 0..at {
+      every end: Port {
+        if found[place].uses(end) { is_joined(sets, first_user, place, end) }
+      }
+    }
+
+    ports = change.ports()
+    for done, end in ports {
+      invariant every place in 0..at {
+        every other: Port {
+          if found[place].uses(other) { is_joined(sets, first_user, place, other) }
+        }
+      }
+
+      invariant every other in ports[..done] { is_joined(sets, first_user, at, other) }
+
+      _ = sets.union(at, first_user.get_or_insert(end, at))
+    }
+  }
+
+  sets.labels(found.size)
+}
+
+spec fn is_joined(sets: UnionFind, first_user: Map<Port, Size>, at: Int, end: Port) -> Bool {
+  first_user.get(end) is some(user) and sets.smallest_in_set(user) == sets.smallest_in_set(at)
 }
 
 // A bundle that uses every other port, or is shifted by more than one, comes here as several groups
 // that share no ports. They lie next to each other, or are interleaved.
 fn join_bundles(plan: Plan, groups: [List<Change>]) -> List<List<Change>> {
+  claim every cable: Cable { planned_in(result, cable) == planned_in(groups, cable) }
+  claim every cable: Cable { seen_in(result, cable) == seen_in(groups, cable) }
+  claim every end: Port { users_of(result, end) <= users_of(groups, end) }
+
   var joined = List<List<Change>>()
-  for group in groups {
+  for at, group in groups {
+    invariant every cable: Cable { planned_in(joined, cable) == planned_in(groups[..at], cable) }
+    invariant every cable: Cable { seen_in(joined, cable) == seen_in(groups[..at], cable) }
+    invariant every end: Port { users_of(joined, end) <= users_of(groups[..at], end) }
+
     if joined.last() is some(last) and continues_bundle(plan, last, group) {
       edit bundle = joined[joined.size - 1]
       bundle.extend(group)
-      text_order.sort_by(edit bundle, place_of)
+      sort_by_place(edit bundle)
     } else {
       joined.push(group)
     }
@@ -95,4 +197,10 @@ fn kind_of(plan: Plan, group: [Change]) -> Kind {
   }
 
   if moves.size > 1 and common_shift(moves) is not none { :shifted } else { :misplaced }
+}
+
+fn sort_by_place(edit found: List<Change>) {
+  claim is_permutation(found, old found)
+
+  text_order.sort_by(edit found, place_of)
 }

@@ -32,6 +32,7 @@ pub type Wiring { pub readonly cables: List<Cable>, by_port: Map<Port, Cable> }
     @cables.count(cable => cable.has(end)) == if @by_port.has(end) { 1 } else { 0 }
   }
   claim every end, cable in @by_port { cable.has(end) and @cables.has(cable) }
+  claim every cable: Cable { @cables.count_of(cable) <= 1 }
 
 pub fn Wiring.new() -> Wiring { Wiring { cables: [], by_port: Map() } }
 
