@@ -5,7 +5,6 @@ import ./compare/findings { Finding }
 import ./job/job { Decision, Job }
 import ./job/progress { carry_on, has_stale_ticks }
 import ./job/survey { Survey }
-import ./repair/checklist { make_checklist }
 
 live saved = storage.slot("cables-job", Job.example())
 
@@ -21,7 +20,7 @@ pub live accepted = @current.marked(:accept, @surveyed.findings)
 pub live repairs = @current.marked(:repair, @surveyed.findings)
 pub live undecided = @current.marked(none, @surveyed.findings)
 
-pub live order = make_checklist(@surveyed.plan, @surveyed.seen, @repairs)
+pub live order = @surveyed.checklist_for(@repairs)
 pub live step_count = @order.work.chores.size
 pub live steps_done = min(@current.steps_done, @step_count)
 pub live is_stale = has_stale_ticks(@current, @surveyed)

@@ -1,6 +1,7 @@
 // Works out which seen cable was meant to be which planned one.
 import ../rules/cables { Cable, Port, Wiring }
 import ../rules/plan { Plan }
+import ../rules/spots { Spot, takes_up }
 
 // A cable that has one end right, at `stays`, and the other in `seen` where `planned` was meant.
 pub data Move { stays: Port, planned: Port, seen: Port }
@@ -41,6 +42,15 @@ pub spec fn Change.uses(self, end: Port) -> Bool {
 
 pub spec fn uses_port(changes: [Change], end: Port) -> Bool {
   changes.any(change => change.uses(end))
+}
+
+// What a change has at a spot as it's seen, and once it's repaired.
+pub spec fn Change.before(self, spot: Spot) -> Int {
+  if @seen() is some(cable) and takes_up(cable, spot) { 1 } else { 0 }
+}
+
+pub spec fn Change.after(self, spot: Spot) -> Int {
+  if @planned() is some(cable) and takes_up(cable, spot) { 1 } else { 0 }
 }
 
 // Returns none unless exactly one end of the cable is wrong.

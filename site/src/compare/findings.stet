@@ -6,8 +6,11 @@ import graph { UnionFind }
 import extra/text_order
 import ../rules/cables { Cable, Port, Wiring }
 import ../rules/plan { Plan }
+import ../rules/spots { Spot, held_by }
 import ./changes { Change, Move, find_changes, only_in, times_planned, times_seen, uses_port }
 import ./shifts { Shift, common_shift, distance }
+
+part proofs/findings
 
 // Findings are listed in this order.
 pub type Kind = shifted | crossed | misplaced | missing | unplanned | equivalent
@@ -22,6 +25,29 @@ pub fn Finding.moves(self) -> List<Move> { moves_in(@changes) }
 
 fn moves_in(group: [Change]) -> List<Move> { group.filter_map(change => change.as_move()) }
 
+pub spec fn Finding.before(self, spot: Spot) -> Int { @changes.sum(change => change.before(spot)) }
+
+pub spec fn Finding.after(self, spot: Spot) -> Int { @changes.sum(change => change.after(spot)) }
+
+pub spec fn Finding.effect(self, spot: Spot) -> Int { @after(spot) - @before(spot) }
+
+pub spec fn Finding.touches(self, spot: Spot) -> Bool { @before(spot) > 0 or @after(spot) > 0 }
+
+// Whether a finding accounts for all that the report has at its spots, and would fill none twice.
+pub spec fn Finding.fits(self, seen: [Cable]) -> Bool {
+  every spot: Spot {
+    if @touches(spot) {
+      @before(spot) == held_by(seen, spot) and @before(spot) <= 1 and @after(spot) <= 1
+    }
+  }
+}
+
+// Whether each of these could be repaired, whatever is done about the others.
+pub spec fn are_independent(found: [Finding], seen: [Cable]) -> Bool {
+  found.all(finding => finding.fits(seen))
+    and every spot: Spot { found.count(finding => finding.touches(spot)) <= 1 }
+}
+
 // Names the finding by its cables, so that a decision never passes to a different finding.
 pub fn Finding.id(self) -> Text {
   planned = @planned().map(cable => cable.label()).sorted()
@@ -33,16 +59,16 @@ pub spec fn share_no_port(found: [Finding]) -> Bool {
   every end: Port { found.count(finding => uses_port(finding.changes, end)) <= 1 }
 }
 
+// Each cable that differs is in exactly one finding, once, and no other cable is in any.
+pub spec fn cover_the_differences(found: [Finding], planned: Wiring, seen: Wiring) -> Bool {
+  every cable: Cable {
+    found.sum(it => times_planned(it.changes, cable)) == only_in(planned, seen, cable)
+      and found.sum(it => times_seen(it.changes, cable)) == only_in(seen, planned, cable)
+  }
+}
+
 pub fn find_all(plan: Plan, seen: Wiring) -> List<Finding> {
-  // Each cable that differs is in exactly one finding, once, and no other cable is in any.
-  claim every cable: Cable {
-    result.sum(it => times_planned(it.changes, cable)) == only_in(plan.wiring, seen, cable)
-  }
-
-  claim every cable: Cable {
-    result.sum(it => times_seen(it.changes, cable)) == only_in(seen, plan.wiring, cable)
-  }
-
+  claim cover_the_differences(result, plan.wiring, seen)
   claim share_no_port(result)
 
   var found = find_changes(plan, seen)
@@ -101,14 +127,6 @@ fn group_by_ports(found: [Change]) -> List<List<Change>> {
   }
 
   groups.values()
-}
-
-proof fn at_most_one<T: Exact>(items: [T], test: fn(T) -> Bool) {
-  require every later in 0..items.size {
-    every at in 0..later { not (test(items[at]) and test(items[later])) }
-  }
-
-  claim items.count(test) <= 1
 }
 
 fn label_by_ports(found: [Change]) -> List<Size> {

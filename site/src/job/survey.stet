@@ -1,20 +1,33 @@
 // All that follows from the two pasted texts.
-import ../compare/findings { Finding, find_all }
+import ../compare/findings {
+  Finding, are_independent, cover_the_differences, find_all, findings_are_independent,
+  share_no_port,
+}
 import ../reading/lines { Problem }
 import ../reading/plan_text { read_plan }
 import ../reading/report { read_report }
+import ../repair/checklist { Checklist, make_checklist }
 import ../rules/cables { Wiring }
 import ../rules/plan { Plan }
 
-pub data Survey {
-  plan: Plan,
-  seen: Wiring,
-  plan_problems: List<Problem>,
-  report_problems: List<Problem>,
-  findings: List<Finding> = [],
+pub type Survey {
+  pub readonly plan: Plan,
+  pub readonly seen: Wiring,
+  pub readonly plan_problems: List<Problem>,
+  pub readonly report_problems: List<Problem>,
+  pub readonly findings: List<Finding> = [],
 }
+  claim are_independent(@findings, @seen.cables)
 
 pub fn Survey.new(plan_text: Str, report_text: Str) -> Survey {
+  claim if result.is_complete() {
+    cover_the_differences(result.findings, result.plan.wiring, result.seen)
+  } else {
+    result.findings.is_empty()
+  }
+
+  claim share_no_port(result.findings)
+
   reading = read_plan(plan_text)
   report = read_report(report_text, reading.plan.switches())
   var survey = Survey {
@@ -24,7 +37,12 @@ pub fn Survey.new(plan_text: Str, report_text: Str) -> Survey {
     report_problems: report.problems,
   }
 
-  if survey.is_complete() { survey.findings = find_all(survey.plan, survey.seen) }
+  if survey.is_complete() {
+    found = find_all(survey.plan, survey.seen)
+    proof findings_are_independent(found, survey.plan.wiring, survey.seen)
+    survey.findings = found
+  }
+
   survey
 }
 
@@ -38,3 +56,12 @@ pub fn Survey.is_complete(self) -> Bool {
 }
 
 pub fn Survey.count_as_planned(self) -> Int { @plan.wiring.cables.count(cable => @seen.has(cable)) }
+
+// A checklist is made only from the survey's own findings, which are known to be independent.
+pub fn Survey.checklist_for(self, marked: [Finding]) -> Checklist {
+  claim result.repairs == @findings.filter(finding => marked.has(finding))
+  claim result.work.sequence.start == @seen.cables
+  claim identical(result.work.sequence.roles, @plan.roles())
+
+  make_checklist(@plan, @seen, @findings.filter(finding => marked.has(finding)))
+}

@@ -1,23 +1,92 @@
 // The steps that some repairs still need, in no order yet.
+import ../compare/changes { Change }
 import ../compare/findings { Finding }
 import ../rules/cables { Cable, Port }
+import ../rules/spots { Spot, effect_of, touches }
 import ../rules/steps { Step }
 
 // `repair` is a position in the list of repairs.
 pub data Chore { repair: Size, step: Step, is_temporary: Bool = false }
 
-pub data Agenda { plugs: List<Chore> = [], unplugs: List<Chore> = [] }
+pub fn Chore.undone(self) -> Chore { Chore { ..self, step: Step { ..@step, verb: :unplug } } }
+
+// Whether a step is one that a repair needs: to plug in a planned cable, or unplug a seen one.
+pub spec fn calls_for(finding: Finding, step: Step) -> Bool {
+  finding.changes.any(
+    change => step.cable == if step.verb == :plug { change.planned() } else { change.seen() }
+  )
+}
+
+pub spec fn handles_only(step: Step, spares: [Port]) -> Bool {
+  every end: Port {
+    if step.handles(end) { spares.has(end) }
+  }
+}
+
+pub type Agenda { pub readonly plugs: List<Chore>, pub readonly unplugs: List<Chore> }
+  claim every chore in @plugs { chore.step.verb == :plug }
+  claim every chore in @unplugs { chore.step.verb == :unplug }
+
+pub fn Agenda.new() -> Agenda { Agenda { plugs: [], unplugs: [] } }
+
+pub spec fn touching(chores: [Chore], spot: Spot) -> Int {
+  chores.count(chore => touches(chore.step, spot))
+}
+
+// What doing all of the agenda would add at a spot.
+pub spec fn Agenda.owed(self, spot: Spot) -> Int {
+  touching(@plugs, spot) - touching(@unplugs, spot)
+}
+
+pub fn Agenda.has(self, chore: Chore) -> Bool { @plugs.has(chore) or @unplugs.has(chore) }
+
+// A temporary link comes with the chore that undoes it.
+pub fn Agenda.add_temporary_link(edit self, link: Chore) {
+  proved require link.step.verb == :plug
+  claim every spot: Spot { @owed(spot) == (old self).owed(spot) }
+  claim every chore: Chore {
+    if @has(chore) {
+      (old self).has(chore) or chore == link or chore == link.undone()
+    }
+  }
+
+  @plugs.push(link)
+  @unplugs.push(link.undone())
+}
 
 pub fn Agenda.add_repair(edit self, repair: Size, finding: Finding) {
-  for change in finding.changes {
-    stays = change.as_move()?.stays
-    if change.seen() is some(cable) {
-      @unplugs.push(Chore { repair, step: step_leaving(:unplug, cable, stays) })
+  claim every spot: Spot { @owed(spot) == (old self).owed(spot) + finding.effect(spot) }
+  claim every chore: Chore {
+    if @has(chore) {
+      (old self).has(chore)
+        or (chore.repair == repair and not chore.is_temporary and calls_for(finding, chore.step))
+    }
+  }
+
+  for at, change in finding.changes {
+    invariant every spot: Spot {
+      @owed(spot)
+        == (old self).owed(spot)
+          + finding.changes[..at].sum(it => it.after(spot))
+          - finding.changes[..at].sum(it => it.before(spot))
     }
 
-    if change.planned() is some(cable) {
-      @plugs.push(Chore { repair, step: step_leaving(:plug, cable, stays) })
-    }
+    @add_change(repair, change)
+  }
+}
+
+fn Agenda.add_change(edit self, repair: Size, change: Change) {
+  claim every spot: Spot {
+    @owed(spot) == (old self).owed(spot) + change.after(spot) - change.before(spot)
+  }
+
+  stays = change.as_move()?.stays
+  if change.seen() is some(cable) {
+    @unplugs.push(Chore { repair, step: step_leaving(:unplug, cable, stays) })
+  }
+
+  if change.planned() is some(cable) {
+    @plugs.push(Chore { repair, step: step_leaving(:plug, cable, stays) })
   }
 }
 
@@ -32,8 +101,17 @@ pub fn Agenda.is_empty(self) -> Bool { @plugs.is_empty() and @unplugs.is_empty()
 pub fn Agenda.repairs(self) -> Set<Size> { Set.of((@plugs + @unplugs).map(chore => chore.repair)) }
 
 pub fn Agenda.cross_off(edit self, chore: Chore) {
-  @plugs.retain(other => other != chore)
-  @unplugs.retain(other => other != chore)
+  proved require @has(chore)
+  claim every spot: Spot {
+    @owed(spot) == (old self).owed(spot) - effect_of(chore.step, spot)
+  }
+
+  claim every other: Chore {
+    if @has(other) { (old self).has(other) }
+  }
+
+  edit chores = if chore.step.verb == :plug { @plugs } else { @unplugs }
+  if chores.find(chore) is some(at) { _ = chores.remove(at) }
 }
 
 // For each plug, the cables that have to be unplugged before it.
@@ -50,12 +128,18 @@ fn Agenda.blockers(self) -> List<Set<Cable>> {
 }
 
 pub fn Agenda.ready_plug(self) -> Chore? {
+  claim if result is some(chore) { @plugs.has(chore) }
+
   @plugs[try @blockers().find_where(cables => cables.is_empty())]
 }
 
 // The unplugs in two ranks. Those in the first lead straight to a plug, or need none. Those in the
 // second leave an end hanging, which is the only way into a crossed pair.
 pub fn Agenda.ranked_unplugs(self) -> List<List<Chore>> {
+  claim every rank in result {
+    every chore in rank { @unplugs.has(chore) }
+  }
+
   last_blockers = Set.of(@blockers().filter(it => it.size == 1).flat_map(it => it.keys()))
   var first = List<Chore>(), second = List<Chore>()
   for chore in @unplugs {
@@ -69,7 +153,7 @@ pub fn Agenda.ranked_unplugs(self) -> List<List<Chore>> {
 
 // An order that respects the ports, but takes no care to keep racks connected.
 pub fn steps_for_downtime(finding: Finding) -> List<Step> {
-  var agenda = Agenda {}, order = List<Step>()
+  var agenda = Agenda(), order = List<Step>()
   agenda.add_repair(0, finding)
   while not agenda.is_empty() {
     chore = agenda.ready_plug() else agenda.ranked_unplugs().flat_map(rank => rank)[0]

@@ -1,90 +1,68 @@
-// Puts the repairs in a safe order, and sets aside those for which it finds none.
-import ../compare/findings { Finding }
-import ../rules/cables { Wiring }
+// The safe steps and the downtime for some repairs, and what the two come to.
+import ../compare/findings { Finding, are_independent }
+import ../rules/cables { Cable, Port, Wiring }
 import ../rules/plan { Plan }
-import ../rules/sequence { Sequence }
-import ./agenda { Agenda }
-import ./detours { Means }
+import ../rules/spots { Spot, held_by, net_effect, socket_holds_its_plugs }
 import ./downtime { Downtime, list_downtime }
+import ./planner { effect_of_all, is_on_track, make_repairs, serves }
 import ./work { Work }
 
-const most_openings = 4
+part proofs/checklist
 
 pub data Checklist { repairs: List<Finding>, work: Work, downtime: List<Downtime> }
 
 pub fn make_checklist(plan: Plan, seen: Wiring, repairs: [Finding]) -> Checklist {
+  proved require are_independent(repairs, seen.cables)
+  spec row = result.work.sequence
+  claim result.repairs == repairs
+
+  // Each repair is finished, or else is listed as needing downtime, and nothing else has changed.
+  // So every temporary link has come out again.
+  claim every cable: Cable {
+    row.links.has(cable)
+      == (result.puts_in(cable) or (seen.cables.has(cable) and not result.takes_out(cable)))
+  }
+
+  claim every end: Port { not row.is_loose(end) }
+
+  // A repair that needs downtime is listed once, and has no steps in the checklist.
+  claim every window in result.downtime {
+    window.repair < repairs.size
+      and result.downtime.count(other => other.repair == window.repair) == 1
+      and result.work.chores.all(chore => chore.repair != window.repair)
+  }
+
+  // A step is one that its repair calls for, or else is marked temporary and handles only spares.
+  claim every chore in result.work.chores { serves(chore, repairs, plan.usable_spares()) }
+
   // The sequence's rules are about this report, and this plan's core and hosts.
   claim result.work.sequence.start == seen.cables
   claim identical(result.work.sequence.roles, plan.roles())
 
   var work = Work(plan.roles(), seen)
-  var waiting = first_order(repairs, work.sequence)
   spares = plan.usable_spares()
-  by_extra_cable = Means { spares }
-
-  // Parking is less work than an extra cable, but a parked cable may become one that can't be
-  // unplugged in its turn.
-  simplest_first = [Means {}, Means { spares, may_park: true }, by_extra_cable]
-
-  // One repair can give a rack the second uplink that another needs. So after any success, the
-  // simplest way is tried again first.
-  while simplest_first.any(means => one_by_one(edit work, repairs, edit waiting, means))
-    or together(edit work, repairs, edit waiting, by_extra_cable) {}
-
-  downtime = list_downtime(repairs, waiting.sorted(), work.sequence)
-  Checklist { repairs, work, downtime }
+  put_off = make_repairs(edit work, repairs, spares)
+  proof every_spot_is_settled(work, repairs, put_off, spares)
+  list = Checklist { repairs, work, downtime: list_downtime(repairs, put_off, work.sequence) }
+  prove every at in 0..repairs.size { list.is_put_off(at) == put_off.has(Size(at)) }
+  prove list.is_settled()
+  proof leaves_the_right_cables(list)
+  list
 }
 
-// Repairs at switches that are cut off go first, before another repair connects them.
-fn first_order(repairs: [Finding], start: Sequence) -> List<Size> {
-  List.filled_by(repairs.size, repair => Size(repair)).sorted_by(repair => {
-    repairs[repair].seen().all(cable => start.connected_ends(cable) == 2)
-  })
+pub spec fn Checklist.is_put_off(self, repair: Int) -> Bool {
+  @downtime.any(window => window.repair == repair)
 }
 
-// Makes each waiting repair that can be made by itself, and says whether there were any.
-fn one_by_one(edit work: Work, repairs: [Finding], edit waiting: List<Size>, means: Means) -> Bool {
-  count = waiting.size
-  waiting.retain(repair => attempt(edit work, repairs, [repair], means).has(repair))
-  waiting.size < count
-}
-
-// Two repairs may each need the other, as when each takes out the path that the other puts back.
-fn together(edit work: Work, repairs: [Finding], edit waiting: List<Size>, means: Means) -> Bool {
-  var group = copy waiting
-  while group.size > 1 {
-    unfinished = attempt(edit work, repairs, group, means)
-    if unfinished.is_empty() {
-      waiting.retain(repair => not group.has(repair))
-      return true
-    }
-
-    group.retain(repair => not unfinished.has(repair))
+// These two are about the repairs that aren't put off.
+pub spec fn Checklist.puts_in(self, cable: Cable) -> Bool {
+  any at, repair in @repairs {
+    not @is_put_off(at) and repair.changes.any(change => change.planned() == cable)
   }
-
-  false
 }
 
-// Makes all of the chosen repairs, or else none of them. Returns those that it couldn't finish.
-fn attempt(edit work: Work, repairs: [Finding], chosen: [Size], means: Means) -> Set<Size> {
-  claim work.begins_like(old work)
-
-  var whole = Agenda {}
-  for repair in chosen { whole.add_repair(repair, repairs[repair]) }
-
-  // A tangle may come undone only if it's begun at the right cable.
-  openings = whole.unplugs[..min(whole.unplugs.size, most_openings)].map(chore => some(chore))
-  var unfinished = Set.of(chosen)
-  for opening in [none] + openings {
-    var agenda = copy whole, trial = work
-    if opening is some(chore) and not trial.take_chore(chore, edit agenda) { continue }
-    trial.carry_out(edit agenda, means)
-    if opening is none { unfinished = agenda.repairs() }
-    if agenda.is_empty() {
-      work = trial
-      return Set()
-    }
+pub spec fn Checklist.takes_out(self, cable: Cable) -> Bool {
+  any at, repair in @repairs {
+    not @is_put_off(at) and repair.changes.any(change => change.seen() == cable)
   }
-
-  unfinished
 }

@@ -4,10 +4,12 @@ import ../rules/reach { connected_switches }
 import ../rules/roles { Roles }
 import ../rules/sequence { Sequence, apply }
 import ../rules/steps { Step }
-import ./agenda { Agenda, Chore }
+import ./agenda { Agenda, Chore, handles_only }
 
-// What a temporary link may be made with.
-pub data Means { spares: List<Port> = [], may_park: Bool = false }
+// Whether a repair may have a temporary link, and which kind is tried first.
+pub type Way = directly | parking | extra_cable
+
+pub data Means { spares: List<Port>, way: Way }
 
 // What an unplug would cut off. A temporary link has to cross from its inner side to its outer.
 data Gap { staying: Set<Text>, cuts_off_switch: Bool }
@@ -36,11 +38,19 @@ fn Gap.is_crossed_by(self, roles: Roles, one: Port, other: Port) -> Bool {
 
 // Gives the step that makes the link. It's counted as part of the repair that will undo it.
 pub fn find_detour(row: Sequence, agenda: Agenda, blocked: Chore, means: Means) -> Chore? {
+  claim if result is some(chore) {
+    chore.is_temporary
+      and chore.step.verb == :plug
+      and handles_only(chore.step, means.spares)
+      and (chore.repair == blocked.repair or agenda.plugs.any(it => it.repair == chore.repair))
+  }
+
+  if means.way == :directly { return none }
   free = means.spares.filter(spare => not row.filled.has(spare) and row.connected.has(spare.switch))
   if free.is_empty() { return none }
 
   gap = Gap(row, blocked.step)
-  if means.may_park and parked(row, agenda, free, gap) is some(chore) { return chore }
+  if means.way == :parking and parked(row, agenda, free, gap) is some(chore) { return chore }
   extra_cable(row, blocked, free, gap)
 }
 

@@ -17,6 +17,8 @@ pub data Downtime { repair: Size, steps: List<Step>, alone: Loss, in_turn: Loss 
 data Room { links: List<Cable>, connected: Set<Text> }
 
 pub fn list_downtime(repairs: [Finding], put_off: [Size], end: Sequence) -> List<Downtime> {
+  claim result.map(window => window.repair) == put_off
+
   var windows = List<Downtime>(), room = Room { links: end.links, connected: end.connected }
   for repair in put_off {
     order = steps_for_downtime(repairs[repair])

@@ -2,6 +2,7 @@
 import ./cables { Cable, Port, Wiring }
 import ./reach { connected_switches, is_cut_off }
 import ./roles { Roles }
+import ./spots { Spot, held_by, net_effect }
 import ./steps { Step, links_after, plugs_in }
 
 pub type Sequence {
@@ -28,6 +29,10 @@ pub type Sequence {
   claim @links == links_after(@start, @steps)
   claim every end: Port {
     plugs_in(end, @start, @steps) == if @filled.has(end) { 1 } else { 0 }
+  }
+  claim every cable: Cable {
+    held_by(@start, :link(cable)) + net_effect(@steps, :link(cable))
+      == if @links.has(cable) { 1 } else { 0 }
   }
   claim every switch: Text {
     @connected.has(switch) == not is_cut_off(switch, @roles, @links)

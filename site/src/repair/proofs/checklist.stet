@@ -1,0 +1,155 @@
+part of checklist
+
+// No two repairs touch one spot, so the steps do there just what its own repair does, or nothing.
+spec fn Checklist.is_settled(self) -> Bool {
+  every spot: Spot {
+    net = net_effect(@work.sequence.steps, spot)
+    (@repairs.any(repair => repair.touches(spot)) or net == 0) and every at, repair in @repairs {
+      if repair.touches(spot) {
+        net == if @is_put_off(at) { 0 } else { repair.effect(spot) }
+      }
+    }
+  }
+}
+
+proof fn every_spot_is_settled(work: Work, repairs: [Finding], put_off: [Size], spares: [Port]) {
+  require is_on_track(work, repairs, put_off, spares)
+    and are_independent(repairs, work.sequence.start)
+  claim every spot: Spot {
+    repairs.any(repair => repair.touches(spot)) or net_effect(work.sequence.steps, spot) == 0
+  }
+
+  claim every spot: Spot {
+    every at, repair in repairs {
+      if repair.touches(spot) {
+        net_effect(work.sequence.steps, spot)
+          == if put_off.has(Size(at)) { 0 } else { repair.effect(spot) }
+      }
+    }
+  }
+
+  prove every spot: Spot {
+    if not repairs.any(repair => repair.touches(spot)) {
+      net_effect(work.sequence.steps, spot) == 0
+    }
+  } by {
+    prove every at in 0..repairs.size { repairs[at].effect(spot) == 0 }
+    prove effect_of_all(put_off, repairs, spot) == 0
+    prove repairs.sum(it => it.effect(spot)) == 0
+  }
+
+  prove every spot: Spot {
+    every at, repair in repairs {
+      if repair.touches(spot) {
+        effect_of_all(put_off, repairs, spot) == put_off.count_of(Size(at)) * repair.effect(spot)
+          and repairs.sum(it => it.effect(spot)) == repair.effect(spot)
+      }
+    }
+  } by {
+    only_one_counts(repairs, put_off, Size(at), spot)
+  }
+}
+
+proof fn only_one_counts(repairs: [Finding], chosen: [Size], at: Size, spot: Spot) {
+  require at < repairs.size
+    and repairs[at].touches(spot)
+    and repairs.count(it => it.touches(spot)) <= 1
+  claim effect_of_all(chosen, repairs, spot) == chosen.count_of(at) * repairs[at].effect(spot)
+  claim repairs.sum(it => it.effect(spot)) == repairs[at].effect(spot)
+
+  prove every other in 0..repairs.size { other == at or repairs[other].effect(spot) == 0 }
+}
+
+proof fn leaves_the_right_cables(list: Checklist) {
+  spec row = list.work.sequence
+
+  require list.is_settled() and are_independent(list.repairs, list.work.sequence.start)
+
+  claim every cable: Cable {
+    row.links.has(cable)
+      == (list.puts_in(cable) or (row.start.has(cable) and not list.takes_out(cable)))
+  }
+
+  claim every end: Port { not row.is_loose(end) }
+
+  prove every cable: Cable { row.links.has(cable) == list.should_have(cable) } by {
+    link_is_right(list, cable)
+  }
+
+  prove every end: Port { not row.is_loose(end) } by { end_is_in(list, end) }
+}
+
+spec fn Checklist.should_have(self, cable: Cable) -> Bool {
+  @puts_in(cable) or (@work.sequence.start.has(cable) and not @takes_out(cable))
+}
+
+proof fn link_is_right(list: Checklist, cable: Cable) {
+  require list.is_settled() and are_independent(list.repairs, list.work.sequence.start)
+  claim list.work.sequence.links.has(cable) == list.should_have(cable)
+
+  row = list.work.sequence
+  spot = Spot.link(cable)
+  prove every repair in list.repairs {
+    (repair.after(spot) > 0) == repair.changes.any(change => change.planned() == cable)
+  }
+
+  prove every repair in list.repairs {
+    (repair.before(spot) > 0) == repair.changes.any(change => change.seen() == cable)
+  }
+
+  prove row.start.has(cable) == (held_by(row.start, spot) > 0)
+  prove row.links.has(cable) == (held_by(row.start, spot) + net_effect(row.steps, spot) > 0)
+  if list.repairs.find_where(repair => repair.touches(spot)) is some(at) {
+    repair = list.repairs[at]
+    prove every other in 0..list.repairs.size {
+      other == at or not list.repairs[other].touches(spot)
+    }
+
+    prove repair.before(spot) == held_by(row.start, spot)
+    prove list.puts_in(cable) == (not list.is_put_off(at) and repair.after(spot) > 0)
+    prove list.takes_out(cable) == (not list.is_put_off(at) and repair.before(spot) > 0)
+    prove net_effect(row.steps, spot) == if list.is_put_off(at) { 0 } else { repair.effect(spot) }
+  } else {
+    prove net_effect(row.steps, spot) == 0
+    prove not list.puts_in(cable) and not list.takes_out(cable)
+  }
+}
+
+proof fn end_is_in(list: Checklist, end: Port) {
+  require list.is_settled() and are_independent(list.repairs, list.work.sequence.start)
+  claim not list.work.sequence.is_loose(end)
+
+  row = list.work.sequence
+  spot = Spot.socket(end)
+  socket_holds_its_plugs(end, row.start, row.steps)
+  if not row.filled.has(end) { return }
+  prove held_by(row.start, spot) + net_effect(row.steps, spot) == 1
+  if range_list(0, list.repairs.size)
+        .first_where(at => list.repairs[at].touches(spot) and not list.is_put_off(at))
+      is some(at) {
+    repair = list.repairs[at]
+    prove repair.before(spot) == held_by(row.start, spot)
+    prove repair.after(spot) == 1
+    if repair.changes.first_where(change => change.after(spot) > 0) is some(change)
+        and change.planned() is some(cable) {
+      prove list.puts_in(cable)
+      link_is_right(list, cable)
+      prove row.links.has(cable) and cable.has(end)
+    }
+  } else {
+    prove every at in 0..list.repairs.size {
+      list.is_put_off(at) or not list.repairs[at].touches(spot)
+    }
+
+    prove net_effect(row.steps, spot) == 0
+    if row.start.first_where(cable => cable.has(end)) is some(cable) {
+      prove every repair in list.repairs {
+        if repair.changes.any(change => change.seen() == cable) { repair.touches(spot) }
+      }
+
+      prove not list.takes_out(cable)
+      link_is_right(list, cable)
+      prove row.links.has(cable) and cable.has(end)
+    }
+  }
+}
