@@ -56,6 +56,10 @@ pub fn Agenda.add_temporary_link(edit self, link: Chore) {
 
 pub fn Agenda.add_repair(edit self, repair: Size, finding: Finding) {
   claim every spot: Spot { @owed(spot) == (old self).owed(spot) + finding.effect(spot) }
+  claim every spot: Spot {
+    touching(@plugs, spot) <= touching(old @plugs, spot) + finding.after(spot)
+  }
+
   claim every chore: Chore {
     if @has(chore) {
       (old self).has(chore)
@@ -71,6 +75,11 @@ pub fn Agenda.add_repair(edit self, repair: Size, finding: Finding) {
           - finding.changes[..at].sum(it => it.before(spot))
     }
 
+    invariant every spot: Spot {
+      touching(@plugs, spot)
+        <= touching(old @plugs, spot) + finding.changes[..at].sum(it => it.after(spot))
+    }
+
     @add_change(repair, change)
   }
 }
@@ -78,6 +87,10 @@ pub fn Agenda.add_repair(edit self, repair: Size, finding: Finding) {
 fn Agenda.add_change(edit self, repair: Size, change: Change) {
   claim every spot: Spot {
     @owed(spot) == (old self).owed(spot) + change.after(spot) - change.before(spot)
+  }
+
+  claim every spot: Spot {
+    touching(@plugs, spot) <= touching(old @plugs, spot) + change.after(spot)
   }
 
   stays = change.as_move()?.stays
@@ -110,12 +123,23 @@ pub fn Agenda.cross_off(edit self, chore: Chore) {
     if @has(other) { (old self).has(other) }
   }
 
+  claim if chore.step.verb == :plug { @unplugs == old @unplugs } else { @plugs == old @plugs }
+
   edit chores = if chore.step.verb == :plug { @plugs } else { @unplugs }
   if chores.find(chore) is some(at) { _ = chores.remove(at) }
 }
 
+pub spec fn shares_port(one: Chore, other: Chore) -> Bool {
+  other.step.cable.has(one.step.cable.a) or other.step.cable.has(one.step.cable.b)
+}
+
 // For each plug, the cables that have to be unplugged before it.
 fn Agenda.blockers(self) -> List<Set<Cable>> {
+  claim result.size == @plugs.size
+  claim every at, chore in @plugs {
+    if result[at].is_empty() { @unplugs.all(other => not shares_port(chore, other)) }
+  }
+
   var in_port = Map<Port, Cable>()
   for chore in @unplugs {
     in_port[chore.step.cable.a] = chore.step.cable
@@ -128,7 +152,9 @@ fn Agenda.blockers(self) -> List<Set<Cable>> {
 }
 
 pub fn Agenda.ready_plug(self) -> Chore? {
-  claim if result is some(chore) { @plugs.has(chore) }
+  claim if result is some(chore) {
+    @plugs.has(chore) and @unplugs.all(other => not shares_port(chore, other))
+  }
 
   @plugs[try @blockers().find_where(cables => cables.is_empty())]
 }
@@ -149,17 +175,4 @@ pub fn Agenda.ranked_unplugs(self) -> List<List<Chore>> {
 
   // Temporary links go as soon as they can, so that their spare ports can be used again.
   [first.sorted_by(chore => not chore.is_temporary), second]
-}
-
-// An order that respects the ports, but takes no care to keep racks connected.
-pub fn steps_for_downtime(finding: Finding) -> List<Step> {
-  var agenda = Agenda(), order = List<Step>()
-  agenda.add_repair(0, finding)
-  while not agenda.is_empty() {
-    chore = agenda.ready_plug() else agenda.ranked_unplugs().flat_map(rank => rank)[0]
-    order.push(chore.step)
-    agenda.cross_off(chore)
-  }
-
-  order
 }

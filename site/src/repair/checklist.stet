@@ -3,7 +3,8 @@ import ../compare/findings { Finding, are_independent }
 import ../rules/cables { Cable, Port, Wiring }
 import ../rules/plan { Plan }
 import ../rules/spots { Spot, held_by, net_effect, socket_holds_its_plugs }
-import ./downtime { Downtime, list_downtime }
+import ../rules/steps { Step, keeps_to_one_plug, plugs_in }
+import ./downtime { Downtime, is_in_bounds, list_downtime, makes_repair, steps_in }
 import ./planner { effect_of_all, is_on_track, make_repairs, serves }
 import ./work { Work }
 
@@ -32,6 +33,13 @@ pub fn make_checklist(plan: Plan, seen: Wiring, repairs: [Finding]) -> Checklist
       and result.work.chores.all(chore => chore.repair != window.repair)
   }
 
+  // No port ever holds two cables during downtime either, whichever repairs are made, in any order.
+  claim every window in result.downtime { makes_repair(window.steps, repairs[window.repair]) }
+  claim keeps_to_one_plug(seen.cables, row.steps + steps_in(result.downtime))
+  claim every chosen: List<Downtime> {
+    if result.lists(chosen) { keeps_to_one_plug(seen.cables, row.steps + steps_in(chosen)) }
+  }
+
   // A step is one that its repair calls for, or else is marked temporary and handles only spares.
   claim every chore in result.work.chores { serves(chore, repairs, plan.usable_spares()) }
 
@@ -47,11 +55,28 @@ pub fn make_checklist(plan: Plan, seen: Wiring, repairs: [Finding]) -> Checklist
   prove every at in 0..repairs.size { list.is_put_off(at) == put_off.has(Size(at)) }
   prove list.is_settled()
   proof leaves_the_right_cables(list)
+  prove list.lists(list.downtime)
+  proof downtime_keeps_to_one_plug(list, list.downtime)
+  prove every chosen: List<Downtime> {
+    if list.lists(chosen) {
+      keeps_to_one_plug(seen.cables, list.work.sequence.steps + steps_in(chosen))
+    }
+  } by {
+    downtime_keeps_to_one_plug(list, chosen)
+  }
+
   list
 }
 
 pub spec fn Checklist.is_put_off(self, repair: Int) -> Bool {
   @downtime.any(window => window.repair == repair)
+}
+
+// Whether these are some of the repairs that need downtime, with none of them twice.
+pub spec fn Checklist.lists(self, chosen: [Downtime]) -> Bool {
+  every at, window in chosen {
+    @downtime.has(window) and every earlier in 0..at { chosen[earlier].repair != window.repair }
+  }
 }
 
 // These two are about the repairs that aren't put off.

@@ -2,7 +2,6 @@ import ../compare/findings { find_all }
 import ../rules/helpers { port_of, wiring_of }
 import ../rules/random_rows { any_row }
 import ../rules/sequence { Sequence }
-import ../rules/steps { Step }
 import ./floor { Floor }
 
 // The core is the switch s, and everything is to be repaired.

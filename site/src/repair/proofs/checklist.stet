@@ -153,3 +153,78 @@ proof fn end_is_in(list: Checklist, end: Port) {
     }
   }
 }
+
+spec fn Checklist.has_sound_downtime(self) -> Bool {
+  @is_settled() and are_independent(@repairs, @work.sequence.start) and every window in @downtime {
+    window.repair < @repairs.size and makes_repair(window.steps, @repairs[window.repair])
+  }
+}
+
+// Nothing before a repair's downtime has changed its ports, so it finds them as the report has
+// them.
+proof fn downtime_keeps_to_one_plug(list: Checklist, chosen: [Downtime]) {
+  require list.has_sound_downtime() and list.lists(chosen)
+  claim keeps_to_one_plug(list.work.sequence.start, list.work.sequence.steps + steps_in(chosen))
+
+  last = chosen.last() else return
+  earlier = chosen[..chosen.size - 1]
+  downtime_keeps_to_one_plug(list, earlier)
+  start = list.work.sequence.start
+  so_far = list.work.sequence.steps + steps_in(earlier)
+  repair = list.repairs[last.repair]
+  prove list.downtime.has(last) and makes_repair(last.steps, repair) and repair.fits(start)
+  prove every spot: Spot {
+    if repair.touches(spot) { net_effect(so_far, spot) == 0 }
+  } by {
+    prove list.is_put_off(last.repair)
+    prove net_effect(list.work.sequence.steps, spot) == 0
+    prove every other in 0..list.repairs.size {
+      other == last.repair or not list.repairs[other].touches(spot)
+    }
+
+    prove every window in earlier { window.repair != last.repair and list.downtime.has(window) }
+    prove every window in earlier { net_effect(window.steps, spot) == 0 } by {
+      other = list.repairs[window.repair]
+      prove makes_repair(window.steps, other) and not other.touches(spot)
+      prove other.effect(spot) == 0
+    }
+
+    add_nothing(earlier, spot)
+  }
+
+  one_more_repair(start, so_far, last.steps, repair)
+  prove list.work.sequence.steps + steps_in(chosen) == so_far + last.steps
+}
+
+proof fn add_nothing(windows: [Downtime], spot: Spot) {
+  require every window in windows { net_effect(window.steps, spot) == 0 }
+  claim net_effect(steps_in(windows), spot) == 0
+
+  if not windows.is_empty() { add_nothing(windows[..windows.size - 1], spot) }
+}
+
+proof fn one_more_repair(start: [Cable], so_far: [Step], order: [Step], repair: Finding) {
+  require keeps_to_one_plug(start, so_far) and makes_repair(order, repair) and repair.fits(start)
+  require every spot: Spot {
+    if repair.touches(spot) { net_effect(so_far, spot) == 0 }
+  }
+
+  claim keeps_to_one_plug(start, so_far + order)
+
+  prove every done in 0..=order.size {
+    every end: Port { 0 <= plugs_in(end, start, so_far + order[..done]) <= 1 }
+  } by {
+    socket_holds_its_plugs(end, start, so_far + order[..done])
+    socket_holds_its_plugs(end, start, so_far)
+    prove 0 <= plugs_in(end, start, so_far[..so_far.size]) <= 1
+    prove is_in_bounds(order[..done], repair)
+    prove net_effect(so_far + order[..done], :socket(end))
+      == net_effect(so_far, :socket(end)) + net_effect(order[..done], :socket(end))
+  }
+
+  prove every done in so_far.size..=so_far.size + order.size {
+    (so_far + order)[..done] == so_far + order[..done - so_far.size]
+  }
+
+  prove every done in 0..=so_far.size { (so_far + order)[..done] == so_far[..done] }
+}
