@@ -4,7 +4,7 @@ import ../rules/cables { Cable, Port, Wiring }
 import ../rules/plan { Plan }
 import ../rules/spots { Spot, held_by, net_effect, socket_holds_its_plugs }
 import ../rules/steps { Step, keeps_to_one_plug, plugs_in }
-import ./downtime { Downtime, is_in_bounds, list_downtime, makes_repair, steps_in }
+import ./downtime { Downtime, has_true_losses, is_in_bounds, list_downtime, makes_repair, steps_in }
 import ./planner { effect_of_all, is_on_track, make_repairs, serves }
 import ./work { Work }
 
@@ -39,6 +39,9 @@ pub fn make_checklist(plan: Plan, seen: Wiring, repairs: [Finding]) -> Checklist
   claim every chosen: List<Downtime> {
     if result.lists(chosen) { keeps_to_one_plug(seen.cables, row.steps + steps_in(chosen)) }
   }
+
+  // What each is said to take down is just what it does, whether it's made first or in its turn.
+  claim has_true_losses(result.downtime, row)
 
   // A step is one that its repair calls for, or else is marked temporary and handles only spares.
   claim every chore in result.work.chores { serves(chore, repairs, plan.usable_spares()) }

@@ -1,15 +1,29 @@
 // The repairs that are put off until racks are allowed to be down, and what each takes down.
 import ../compare/findings { Finding }
 import ../rules/cables { Cable }
-import ../rules/reach { connected_switches }
+import ../rules/reach { connected_switches, is_cut_off }
 import ../rules/roles { Roles }
 import ../rules/sequence { Sequence, apply }
 import ../rules/spots { Spot, net_effect }
-import ../rules/steps { Step }
+import ../rules/steps { Step, links_after, one_after_another }
 import ./agenda { Agenda, touching }
 
 // The switches that go down during some steps, and those of them that don't come back.
 pub data Loss { interrupted: List<Text>, stranded: List<Text> }
+
+pub spec fn goes_down(switch: Text, roles: Roles, links: [Cable], order: [Step]) -> Bool {
+  any done in 1..=order.size { is_cut_off(switch, roles, links_after(links, order[..done])) }
+}
+
+// Whether a loss has just the switches that these steps cut off, in a row that has these links.
+pub spec fn Loss.is_from(self, roles: Roles, links: [Cable], order: [Step]) -> Bool {
+  every switch: Text {
+    was_connected = not is_cut_off(switch, roles, links)
+    stays_down = is_cut_off(switch, roles, links_after(links, order))
+    @interrupted.has(switch) == (was_connected and goes_down(switch, roles, links, order))
+      and @stranded.has(switch) == (was_connected and stays_down)
+  }
+}
 
 // One repair may take away the path that spared a switch during another. So there's a loss for
 // making this one straight after the checklist, and one for making it after those listed above it.
@@ -17,7 +31,24 @@ pub data Downtime { repair: Size, steps: List<Step>, alone: Loss, in_turn: Loss 
 
 pub spec fn steps_in(windows: [Downtime]) -> [Step] { windows.flat_map(window => window.steps) }
 
+pub spec fn has_true_losses(windows: [Downtime], end: Sequence) -> Bool {
+  every at, window in windows {
+    window.alone.is_from(end.roles, end.links, window.steps)
+      and window.in_turn.is_from(
+        end.roles,
+        links_after(end.links, steps_in(windows[..at])),
+        window.steps,
+      )
+  }
+}
+
 data Room { links: List<Cable>, connected: Set<Text> }
+
+spec fn Room.is_known(self, roles: Roles) -> Bool {
+  every switch: Text {
+    @connected.has(switch) == not is_cut_off(switch, roles, @links)
+  }
+}
 
 pub fn list_downtime(repairs: [Finding], put_off: [Size], end: Sequence) -> List<Downtime> {
   proved require every repair in put_off {
@@ -29,12 +60,18 @@ pub fn list_downtime(repairs: [Finding], put_off: [Size], end: Sequence) -> List
     window.repair < repairs.size and makes_repair(window.steps, repairs[window.repair])
   }
 
+  claim has_true_losses(result, end)
+
   var windows = List<Downtime>(), room = Room { links: end.links, connected: end.connected }
   for repair in put_off {
+    invariant has_true_losses(windows, end)
+    invariant room.is_known(end.roles) and room.links == links_after(end.links, steps_in(windows))
+
     order = steps_for_downtime(repairs[repair])
     var untouched = Room { links: end.links, connected: end.connected }
     alone = untouched.undergo(end.roles, order)
     in_turn = room.undergo(end.roles, order)
+    proof one_after_another(end.links, steps_in(windows), order)
     windows.push(Downtime { repair, steps: order, alone, in_turn })
   }
 
@@ -79,14 +116,42 @@ fn steps_for_downtime(finding: Finding) -> List<Step> {
 }
 
 fn Room.undergo(edit self, roles: Roles, order: [Step]) -> Loss {
+  proved require @is_known(roles)
+  claim result.is_from(roles, old @links, order)
+  claim @is_known(roles) and @links == links_after(old @links, order)
+
   before = copy @connected
   var interrupted = Set<Text>(), down = Set<Text>()
-  for step in order {
+  for at, step in order {
+    invariant @is_known(roles) and @links == links_after(old @links, order[..at])
+    invariant every switch: Text {
+      down.has(switch) == (before.has(switch) and not @connected.has(switch))
+    }
+
+    invariant every switch: Text {
+      interrupted.has(switch)
+        == (before.has(switch) and goes_down(switch, roles, old @links, order[..at]))
+    }
+
     @links = apply(@links, step)
     @connected = connected_switches(roles, @links)
     down = before.difference(@connected)
     interrupted.add_all(down)
+    prove @links == links_after(old @links, order[..at + 1])
+    proof goes_down_by_one_more(roles, old @links, order, at)
   }
 
   Loss { interrupted: interrupted.keys().sorted(), stranded: down.keys().sorted() }
+}
+
+proof fn goes_down_by_one_more(roles: Roles, links: [Cable], order: [Step], at: Int) {
+  require 0 <= at < order.size
+  claim every switch: Text {
+    goes_down(switch, roles, links, order[..at + 1])
+      == (goes_down(switch, roles, links, order[..at])
+        or is_cut_off(switch, roles, links_after(links, order[..at + 1])))
+  }
+
+  prove every done in 1..=at { order[..at + 1][..done] == order[..at][..done] }
+  prove order[..at + 1][..at + 1] == order[..at + 1]
 }

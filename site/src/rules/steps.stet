@@ -52,3 +52,9 @@ pub spec fn links_after(start: [Cable], steps: [Step]) -> [Cable] {
   before = links_after(start, steps[..steps.size - 1])
   if last.verb == :plug { before + [last.cable] } else { before.filter(it => it != last.cable) }
 }
+
+pub proof fn one_after_another(start: [Cable], first: [Step], then: [Step]) {
+  claim links_after(links_after(start, first), then) == links_after(start, first + then)
+
+  if not then.is_empty() { one_after_another(start, first, then[..then.size - 1]) }
+}
