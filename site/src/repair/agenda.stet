@@ -33,6 +33,19 @@ pub spec fn touching(chores: [Chore], spot: Spot) -> Int {
   chores.count(chore => touches(chore.step, spot))
 }
 
+// How many chores have a cable in this port, and leave that end alone.
+pub spec fn leaving(chores: [Chore], end: Port) -> Int {
+  chores.count(chore => chore.step.cable.has(end) and not chore.step.handles(end))
+}
+
+// A cable that's moved by one end keeps the other in its port, both for its unplug and its plug.
+pub spec fn Agenda.adds_like(self, earlier: Agenda, end: Port, planned: Int) -> Bool {
+  leaving(@plugs, end) - leaving(@unplugs, end)
+      == leaving(earlier.plugs, end) - leaving(earlier.unplugs, end)
+    and leaving(@plugs, end) + touching(@plugs, :socket(end))
+      == leaving(earlier.plugs, end) + touching(earlier.plugs, :socket(end)) + planned
+}
+
 // What doing all of the agenda would add at a spot.
 pub spec fn Agenda.owed(self, spot: Spot) -> Int {
   touching(@plugs, spot) - touching(@unplugs, spot)
@@ -55,6 +68,7 @@ pub fn Agenda.add_temporary_link(edit self, link: Chore) {
 }
 
 pub fn Agenda.add_repair(edit self, repair: Size, finding: Finding) {
+  claim every end: Port { @adds_like(old self, end, finding.after(:socket(end))) }
   claim every spot: Spot { @owed(spot) == (old self).owed(spot) + finding.effect(spot) }
   claim every spot: Spot {
     touching(@plugs, spot) <= touching(old @plugs, spot) + finding.after(spot)
@@ -68,6 +82,10 @@ pub fn Agenda.add_repair(edit self, repair: Size, finding: Finding) {
   }
 
   for at, change in finding.changes {
+    invariant every end: Port {
+      @adds_like(old self, end, finding.changes[..at].sum(it => it.after(:socket(end))))
+    }
+
     invariant every spot: Spot {
       @owed(spot)
         == (old self).owed(spot)
@@ -85,6 +103,7 @@ pub fn Agenda.add_repair(edit self, repair: Size, finding: Finding) {
 }
 
 fn Agenda.add_change(edit self, repair: Size, change: Change) {
+  claim every end: Port { @adds_like(old self, end, change.after(:socket(end))) }
   claim every spot: Spot {
     @owed(spot) == (old self).owed(spot) + change.after(spot) - change.before(spot)
   }
@@ -124,6 +143,10 @@ pub fn Agenda.cross_off(edit self, chore: Chore) {
   }
 
   claim if chore.step.verb == :plug { @unplugs == old @unplugs } else { @plugs == old @plugs }
+  claim every end: Port {
+    leaving(@plugs, end) + leaving(@unplugs, end) + leaving([chore], end)
+      == leaving(old @plugs, end) + leaving(old @unplugs, end)
+  }
 
   edit chores = if chore.step.verb == :plug { @plugs } else { @unplugs }
   if chores.find(chore) is some(at) { _ = chores.remove(at) }

@@ -1,12 +1,14 @@
 // The repairs that are put off until racks are allowed to be down, and what each takes down.
 import ../compare/findings { Finding }
-import ../rules/cables { Cable }
+import ../rules/cables { Cable, Port }
 import ../rules/reach { connected_switches, is_cut_off }
 import ../rules/roles { Roles }
 import ../rules/sequence { Sequence, apply }
 import ../rules/spots { Spot, net_effect }
-import ../rules/steps { Step, links_after, one_after_another }
-import ./agenda { Agenda, touching }
+import ../rules/steps {
+  Step, has_end_in_hand, have_ends_in_hand, links_after, one_after_another, pulled_from,
+}
+import ./agenda { Agenda, leaving, touching }
 
 // The switches that go down during some steps, and those of them that don't come back.
 pub data Loss { interrupted: List<Text>, stranded: List<Text> }
@@ -27,7 +29,13 @@ pub spec fn Loss.is_from(self, roles: Roles, links: [Cable], order: [Step]) -> B
 
 // One repair may take away the path that spared a switch during another. So there's a loss for
 // making this one straight after the checklist, and one for making it after those listed above it.
-pub data Downtime { repair: Size, steps: List<Step>, alone: Loss, in_turn: Loss }
+pub type Downtime {
+  pub readonly repair: Size,
+  pub readonly steps: List<Step>,
+  pub readonly alone: Loss,
+  pub readonly in_turn: Loss,
+}
+  claim have_ends_in_hand(@steps)
 
 pub spec fn steps_in(windows: [Downtime]) -> [Step] { windows.flat_map(window => window.steps) }
 
@@ -91,10 +99,20 @@ pub spec fn is_in_bounds(done: [Step], finding: Finding) -> Bool {
   }
 }
 
+// If a plug needs the loose end of the cable in a port, that end is out, or is still to come out.
+spec fn will_have_end(agenda: Agenda, done: [Step], end: Port) -> Bool {
+  if leaving(agenda.plugs, end) == 0 { return true }
+  leaving(agenda.plugs, end) == 1
+    and touching(agenda.plugs, :socket(end)) == 0
+    and touching(agenda.unplugs, :socket(end)) == 0
+    and (leaving(agenda.unplugs, end) > 0 or pulled_from(end, done) is not none)
+}
+
 // An order that respects the ports, but takes no care to keep racks connected.
 fn steps_for_downtime(finding: Finding) -> List<Step> {
   proved require every spot: Spot { finding.before(spot) <= 1 and finding.after(spot) <= 1 }
   claim makes_repair(result, finding)
+  claim have_ends_in_hand(result)
 
   var agenda = Agenda(), order = List<Step>()
   agenda.add_repair(0, finding)
@@ -105,8 +123,11 @@ fn steps_for_downtime(finding: Finding) -> List<Step> {
 
     invariant every spot: Spot { touching(agenda.plugs, spot) <= finding.after(spot) }
     invariant every done in 0..=order.size { is_in_bounds(order[..done], finding) }
+    invariant have_ends_in_hand(order)
+    invariant every end: Port { will_have_end(agenda, order, end) }
 
     chore = agenda.ready_plug() else agenda.ranked_unplugs().flat_map(rank => rank)[0]
+    prove has_end_in_hand(chore.step, order)
     order.push(chore.step)
     agenda.cross_off(chore)
     prove is_in_bounds(order, finding)

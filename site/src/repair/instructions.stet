@@ -3,7 +3,7 @@ import ../compare/findings { Finding }
 import ../compare/wording
 import ../rules/cables { Port }
 import ../rules/plan { Plan }
-import ../rules/steps { Step }
+import ../rules/steps { Step, has_end_in_hand, pulled_from }
 import ./checklist { Checklist }
 import ./downtime { Downtime, Loss }
 
@@ -11,7 +11,54 @@ const wait_for_link = "Wait for the link light."
 
 pub data Instruction { order: Text, detail: Text }
 
-pub fn Instruction.new(plan: Plan, earlier: [Step], step: Step, is_temporary: Bool) -> Instruction {
+// Whether the words name each port for what the step does there. This goes by `handles`, as the two
+// rules do, and shares nothing with the code that writes the words.
+pub spec fn Instruction.tells(
+  self,
+  plan: Plan,
+  earlier: [Step],
+  step: Step,
+  is_temporary: Bool,
+) -> Bool {
+  (a, b) = (step.cable.a, step.cable.b)
+  if step.handles(a) and step.handles(b) {
+    cable = if is_temporary { "temporary cable" } else { "cable" }
+    return if step.verb == :plug {
+      @order == "Run a {cable} from " + place(plan, a) + " to " + place(plan, b)
+    } else {
+      @order == "Remove the {cable} between " + place(plan, a) + " and " + place(plan, b)
+        and @detail == "Take out both ends."
+    }
+  }
+
+  (handled, held) = if step.handles(a) { (a, b) } else { (b, a) }
+  if step.verb == :unplug {
+    return @order == "Unplug " + place(plan, handled)
+      and @detail == "Leave its other end in " + place(plan, held) + "."
+  }
+
+  from = pulled_from(held, earlier) else return false
+  @order
+      == (if is_temporary { "Park in the spare port " } else { "Plug into " })
+        + place(plan, handled)
+    and @detail
+      == "Use the end from {from.switch}:{from.name}, which leads to "
+        + place(plan, held)
+        + ". {wait_for_link}"
+}
+
+spec fn place(plan: Plan, end: Port) -> [u8] {
+  if plan.racks.get(end.switch) is some(rack) {
+    "{end.switch}:{end.name} ({rack})"
+  } else {
+    "{end.switch}:{end.name}"
+  }
+}
+
+fn Instruction.new(plan: Plan, earlier: [Step], step: Step, is_temporary: Bool) -> Instruction {
+  proved require has_end_in_hand(step, earlier)
+  claim result.tells(plan, earlier, step, is_temporary)
+
   (near, far) = (located(plan, step.near()), located(plan, step.far()))
   match (step.verb, step.ends == :both) {
     (:unplug, false) => Instruction {
@@ -34,11 +81,20 @@ pub fn Instruction.new(plan: Plan, earlier: [Step], step: Step, is_temporary: Bo
 }
 
 pub fn instruction_at(plan: Plan, list: Checklist, at: Size) -> Instruction {
+  require at < list.work.chores.size
+  spec steps = list.work.sequence.steps
+  claim result.tells(plan, steps[..at], steps[at], list.work.chores[at].is_temporary)
+
   chore = list.work.chores[at]
   Instruction(plan, list.work.sequence.steps[..at], chore.step, chore.is_temporary)
 }
 
 pub fn instructions_during(plan: Plan, window: Downtime) -> List<Instruction> {
+  claim result.size == window.steps.size
+  claim every at, words in result {
+    words.tells(plan, window.steps[..at], window.steps[at], false)
+  }
+
   List.filled_by(
     window.steps.size,
     at => Instruction(plan, window.steps[..at], window.steps[at], false),
@@ -51,8 +107,27 @@ fn cable_word(is_temporary: Bool) -> Str {
 
 // With two ends in hand, a technician knows them by the ports that they came out of.
 fn came_from(earlier: [Step], step: Step) -> Port {
+  proved require pulled_from(step.far(), earlier) is not none
+  claim pulled_from(step.far(), earlier) == result
+  claim never panics
+
+  proof last_pull(step.far(), earlier)
   earlier.last_where(it => it.verb == :unplug and it.far() == step.far())?.near()
     else panic("an end is unplugged before it's plugged in")
+}
+
+proof fn last_pull(held: Port, done: [Step]) {
+  require pulled_from(held, done) is not none
+  claim any at, step in done {
+    step.verb == :unplug
+      and step.far() == held
+      and pulled_from(held, done) == step.near()
+      and every later in at + 1..done.size { not done[later].cable.has(held) }
+  }
+
+  if done.last() is some(last) and not last.cable.has(held) {
+    last_pull(held, done[..done.size - 1])
+  }
 }
 
 fn located(plan: Plan, end: Port) -> Text {
@@ -127,9 +202,25 @@ pub fn server_warning(plan: Plan) -> Str? {
 // A run of steps that are for one repair. `steps` are positions in the checklist.
 pub data Section { key first: Size, finding: Finding, steps: List<Size> }
 
+pub spec fn is_under(section: Section, list: Checklist) -> Bool {
+  every at in section.steps {
+    at < list.work.chores.size and list.repairs.get(list.work.chores[at].repair) == section.finding
+  }
+}
+
 pub fn sections_of(list: Checklist) -> List<Section> {
+  // Every step is shown once, in order, under its own repair.
+  claim result.flat_map(section => section.steps) == range_list(0, list.work.chores.size)
+  claim every section in result { is_under(section, list) }
+
   var sections = List<Section>()
   for at, chore in list.work.chores {
+    invariant sections.flat_map(section => section.steps) == range_list(0, at)
+    invariant every section in sections { is_under(section, list) }
+    invariant at == 0
+      or (sections.last() is some(last)
+        and list.repairs.get(list.work.chores[at - 1].repair) == last.finding)
+
     if at == 0 or list.work.chores[at - 1].repair != chore.repair {
       sections.push(Section { first: at, finding: list.repairs[chore.repair], steps: [] })
     }

@@ -3,7 +3,7 @@ import ./cables { Cable, Port, Wiring }
 import ./reach { connected_switches, is_cut_off }
 import ./roles { Roles }
 import ./spots { Spot, held_by, net_effect }
-import ./steps { Step, links_after, plugs_in }
+import ./steps { Step, have_ends_in_hand, links_after, plugs_in, pulled_from }
 
 pub type Sequence {
   pub readonly roles: Roles,
@@ -26,6 +26,8 @@ pub type Sequence {
       links_after(@start, @steps[..done + 1]),
     )
   }
+  claim have_ends_in_hand(@steps)
+  claim every end in @filled { @links.any(link => link.has(end)) or pulled_from(end, @steps) is not none }
   claim @links == links_after(@start, @steps)
   claim every end: Port {
     plugs_in(end, @start, @steps) == if @filled.has(end) { 1 } else { 0 }

@@ -53,6 +53,23 @@ pub spec fn links_after(start: [Cable], steps: [Step]) -> [Cable] {
   if last.verb == :plug { before + [last.cable] } else { before.filter(it => it != last.cable) }
 }
 
+// If `held` has a cable whose other end is in the technician's hand, the port that the end left.
+pub spec fn pulled_from(held: Port, done: [Step]) -> Port? {
+  last = done.last() else return none
+  if not last.cable.has(held) { return pulled_from(held, done[..done.size - 1]) }
+  if last.verb == :plug or last.handles(held) { return none }
+  if last.cable.a == held { last.cable.b } else { last.cable.a }
+}
+
+// A step that plugs in one end needs an earlier one to have pulled that end out.
+pub spec fn has_end_in_hand(step: Step, earlier: [Step]) -> Bool {
+  step.verb == :unplug or step.ends == :both or pulled_from(step.far(), earlier) is not none
+}
+
+pub spec fn have_ends_in_hand(steps: [Step]) -> Bool {
+  every at, step in steps { has_end_in_hand(step, steps[..at]) }
+}
+
 pub proof fn one_after_another(start: [Cable], first: [Step], then: [Step]) {
   claim links_after(links_after(start, first), then) == links_after(start, first + then)
 
