@@ -5,7 +5,9 @@ import ../rules/cables { Port }
 import ../rules/plan { Plan }
 import ../rules/steps { Step, has_end_in_hand, pulled_from }
 import ./checklist { Checklist }
-import ./downtime { Downtime, Loss }
+import ./downtime { Downtime }
+
+part proofs/instructions
 
 const wait_for_link = "Wait for the link light."
 
@@ -116,20 +118,6 @@ fn came_from(earlier: [Step], step: Step) -> Port {
     else panic("an end is unplugged before it's plugged in")
 }
 
-proof fn last_pull(held: Port, done: [Step]) {
-  require pulled_from(held, done) is not none
-  claim any at, step in done {
-    step.verb == :unplug
-      and step.far() == held
-      and pulled_from(held, done) == step.near()
-      and every later in at + 1..done.size { not done[later].cable.has(held) }
-  }
-
-  if done.last() is some(last) and not last.cable.has(held) {
-    last_pull(held, done[..done.size - 1])
-  }
-}
-
 fn located(plan: Plan, end: Port) -> Text {
   rack = plan.racks.get(end.switch) else return end.label()
   "{end.label()} ({rack})"
@@ -137,50 +125,101 @@ fn located(plan: Plan, end: Port) -> Text {
 
 // Gives "kvm-a6 in rack A6 and stor-a7 in rack A7".
 pub fn name_switches(plan: Plan, switches: [Text]) -> Text {
+  claim mentions(result, switches)
+
   by_rack = switches.group_by(switch => copy plan.racks.get(switch))
-  by_rack
-    .map((rack, held) => {
-      if rack is some(name) { "{held.join(", ")} in rack {name}" } else { held.join(", ") }
-    })
-    .join(" and ")
+  phrases = by_rack.map((rack, held) => name_in_rack(rack, held))
+  prove every switch in switches {
+    any phrase in phrases { phrase.contains(switch) }
+  }
+
+  prove every switch in switches { phrases.join(" and ").contains(switch) } by {
+    joining_keeps(phrases, " and ", switch)
+  }
+
+  phrases.join(" and ")
+}
+
+fn name_in_rack(rack: Text?, held: [Text]) -> Text {
+  claim mentions(result, held)
+
+  names = held.join(", ")
+  prove every switch in held { names.contains(switch) } by {
+    prove appears_at(switch, switch, 0)
+    joining_keeps(held, ", ", switch)
+  }
+
+  name = rack else return names
+  proof adding_keeps_all("", names, " in rack {name}")
+  "{names} in rack {name}"
+}
+
+pub spec fn mentions(text: Str, switches: [Text]) -> Bool {
+  every switch in switches { text.contains(switch) }
 }
 
 pub fn reason_for(plan: Plan, window: Downtime) -> Text {
-  loss_alone(plan, window.alone) + loss_in_turn(plan, window.alone, window.in_turn)
-}
-
-fn loss_alone(plan: Plan, loss: Loss) -> Text {
-  passing = apart_from(loss.interrupted, loss.stranded)
-  if loss.stranded.is_empty() {
-    return "This takes down {name_switches(plan, passing)} for a moment, and no way round was found. {advice(plan)}"
+  // No device goes down without being named.
+  claim every loss in [window.alone, window.in_turn] {
+    mentions(result, loss.interrupted) and mentions(result, loss.stranded)
   }
 
-  var text = "This would leave {name_switches(plan, loss.stranded)} with no path to the core, even once it's finished."
-  if not passing.is_empty() {
-    text.add(" It also takes down {name_switches(plan, passing)} for a moment.")
-  }
-
-  text
-}
-
-// Says only what's worse for coming after other repairs, which is usually nothing.
-fn loss_in_turn(plan: Plan, alone: Loss, in_turn: Loss) -> Text {
-  stranded = apart_from(in_turn.stranded, alone.stranded)
-  passing = apart_from(apart_from(in_turn.interrupted, in_turn.stranded), alone.interrupted)
+  (alone, in_turn) = (window.alone, window.in_turn)
+  passing = apart_from(alone.interrupted, alone.stranded)
   var text = ""
-  if not stranded.is_empty() {
-    text.add(
-      " After the repairs above it, it also leaves {name_switches(plan, stranded)} with no path to the core."
+  if alone.stranded.is_empty() {
+    say(
+      edit text,
+      plan,
+      "This takes down ",
+      passing,
+      " for a moment, and no way round was found. {advice(plan)}",
     )
+  } else {
+    say(
+      edit text,
+      plan,
+      "This would leave ",
+      alone.stranded,
+      " with no path to the core, even once it's finished.",
+    )
+    say(edit text, plan, " It also takes down ", passing, " for a moment.")
   }
 
-  if not passing.is_empty() {
-    text.add(
-      " After the repairs above it, it also takes down {name_switches(plan, passing)} for a moment."
-    )
-  }
-
+  // Usually nothing is worse for coming after other repairs.
+  stranded_too = apart_from(in_turn.stranded, alone.stranded)
+  passing_too = apart_from(apart_from(in_turn.interrupted, in_turn.stranded), alone.interrupted)
+  say(
+    edit text,
+    plan,
+    " After the repairs above it, it also leaves ",
+    stranded_too,
+    " with no path to the core.",
+  )
+  say(
+    edit text,
+    plan,
+    " After the repairs above it, it also takes down ",
+    passing_too,
+    " for a moment.",
+  )
   text
+}
+
+// Adds a sentence about some switches, if there are any.
+fn say(edit text: Text, plan: Plan, before: Str, switches: [Text], after: Str) {
+  claim mentions(text, switches)
+  claim every word: Text {
+    if (old text).contains(word) { text.contains(word) }
+  }
+
+  if switches.is_empty() { return }
+  names = name_switches(plan, switches)
+  sentence = "{before}{names}{after}"
+  proof adding_keeps_all(before, names, after)
+  proof adding_keeps_all("", text, sentence)
+  proof adding_keeps_all(text, sentence, "")
+  text.add(sentence)
 }
 
 fn apart_from(switches: [Text], others: [Text]) -> List<Text> {
