@@ -101,7 +101,11 @@ view Locked() {
     <p>
       "With {state.current.steps_done.with_noun("step", "steps")} ticked, the row is no longer as "
       "the report has it, so the job is locked."
-      if state.carried_on is none { " To carry on from here, do steps until no end is loose." }
+      if state.has_loose_end {
+        " To carry on from here, do steps until no end is loose."
+      } else if state.carried_on is none {
+        " To carry on from here, do steps until the temporary link is out."
+      }
     </p>
     <button
       class="small"

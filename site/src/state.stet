@@ -3,7 +3,7 @@ import storage
 import widgets/dialog
 import ./compare/findings { Finding }
 import ./job/job { Decision, Job }
-import ./job/progress { carry_on, has_stale_ticks }
+import ./job/progress { carry_on, has_stale_ticks, stage_now }
 import ./job/survey { Survey }
 
 live saved = storage.slot("cables-job", Job.example())
@@ -24,6 +24,7 @@ pub live order = @surveyed.checklist_for(@repairs)
 pub live step_count = @order.work.chores.size
 pub live steps_done = min(@current.steps_done, @step_count)
 pub live is_stale = has_stale_ticks(@current, @surveyed)
+pub live has_loose_end = not stage_now(@current, @order).loose.is_empty()
 pub live carried_on = carry_on(@current, @order)
 
 pub fn set_plan(text: Str) { @saved.change(it => it.set_plan(text)) }

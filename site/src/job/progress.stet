@@ -1,4 +1,5 @@
 // The row as it stands partway through a checklist.
+import ../repair/agenda { Chore }
 import ../repair/checklist { Checklist }
 import ../rules/cables { Cable, Port }
 import ../rules/sequence { apply }
@@ -35,11 +36,20 @@ pub fn has_stale_ticks(job: Job, survey: Survey) -> Bool {
   (ends + survey.plan.spares.keys()).any(end => end.is_management())
 }
 
+fn ticked(job: Job, list: Checklist) -> [Chore] {
+  list.work.chores[..min(job.steps_done, list.work.chores.size)]
+}
+
+pub fn stage_now(job: Job, list: Checklist) -> Stage {
+  stage_after(list.work.sequence.start, ticked(job, list).map(chore => chore.step))
+}
+
 // A new job that starts from where the ticked steps left the row, so that it can be changed again.
 // Returns none while an end is hanging, since a report has no way to say that its port is taken.
+// Nor can it say that a link is temporary, so there's none if that would be lost from the
+// checklist.
 pub fn carry_on(job: Job, list: Checklist) -> Job? {
-  done = list.work.chores[..min(job.steps_done, list.work.chores.size)]
-  stage = stage_after(list.work.sequence.start, done.map(chore => chore.step))
+  (done, stage) = (ticked(job, list), stage_now(job, list))
   if not stage.loose.is_empty() { return none }
 
   heading = "# Worked out from the ticked steps. Paste a fresh report to confirm it."
@@ -49,8 +59,10 @@ pub fn carry_on(job: Job, list: Checklist) -> Job? {
   // What's left of a repair is still to be repaired, and so is a temporary link.
   var in_repair = Set.of(list.repairs.flat_map(finding => finding.planned() + finding.seen()))
   in_repair.extend(done.map(chore => chore.step.cable))
+  temporary = Set.of(done.filter(chore => chore.is_temporary).map(chore => chore.step.cable))
   for finding in Survey(next.plan_text, next.report_text).findings {
     is_remnant = (finding.planned() + finding.seen()).all(cable => in_repair.has(cable))
+    if not is_remnant and finding.seen().any(cable => temporary.has(cable)) { return none }
     next.decide(finding.id(), if is_remnant { :repair } else { job.decision_on(finding) })
   }
 

@@ -1,4 +1,7 @@
 import ../repair/checklist { make_checklist }
+import ../repair/floor { Floor }
+import ../rules/random_rows { racked_row }
+import ./job { Decision }
 
 // The only uplink of a is in the wrong port, and the cable to b is unplanned.
 fn job_after(ticks: Size) -> (Job, Checklist) {
@@ -27,3 +30,47 @@ test "a temporary link that's still in is marked for repair" {
 }
 
 test "a job can't be restarted while an end is hanging" { expect decisions_after(2) is none }
+
+// A random row, with most of its differences marked for repair, and some accepted or left alone.
+fn decided_job(number: Int) -> Job {
+  row = racked_row(number)
+  var job = Job(plan_text: row.plan_text(), report_text: row.report_text())
+  choices: List<Decision?> = [:repair, :repair, :repair, :accept, none]
+  for at, finding in Survey(job.plan_text, job.report_text).findings {
+    job.decide(finding.id(), choices[(at + number / 2) % choices.size])
+  }
+
+  job
+}
+
+fn cables_marked(job: Job, decision: Decision?) -> Set<Cable> {
+  found = job.marked(decision, Survey(job.plan_text, job.report_text).findings)
+  Set.of(found.flat_map(finding => finding.planned() + finding.seen()))
+}
+
+test "carrying on from any tick starts from the row as it stands, and repairs nothing new" {
+  set_time_limit(120s)
+  var job = decided_job(each(0..1000))
+  survey = Survey(job.plan_text, job.report_text)
+  list = survey.checklist_for(job.marked(:repair, survey.findings))
+  var floor = Floor(survey.seen.cables), in_repair = cables_marked(job, :repair), borrowed = 0
+  for at, chore in list.work.chores {
+    job.set_ticked(at, true)
+    floor.act(chore.step)
+    in_repair.add(chore.step.cable)
+    carried = carry_on(job, list)
+    if chore.is_temporary {
+      borrowed += if chore.step.verb == :plug { 1 } else { -1 }
+    }
+
+    is_loose = floor.cords.any(cord => cord.size == 1)
+    if is_loose or borrowed == 0 { expect (carried is none) == is_loose }
+    next = carried else continue
+    resurveyed = Survey(next.plan_text, next.report_text)
+    expect resurveyed.report_problems.is_empty()
+    expect Floor(resurveyed.seen.cables).layout() == floor.layout()
+    expect in_repair.has_all(cables_marked(next, :repair))
+    expect cables_marked(job, :accept).has_all(cables_marked(next, :accept))
+    expect not cables_marked(next, none).has_any(in_repair)
+  }
+}

@@ -87,6 +87,27 @@ test "work that's kept partway leaves the rest, and the temporary cable, on the 
   ]
 }
 
+test "work isn't kept while a temporary cable would pass for a missing one, and be left in" {
+  tab = open_job("core: s\nspare: s:9 a:9\ns:1 a:1\ns:2 a:2", "s:7 a:1")
+  tab.click("Repair: The cable from a:1 is in s:7, not 1")
+  for step, advice in [
+    "the temporary link is out",
+    "no end is loose",
+    "the temporary link is out",
+  ] {
+    tab.click("Repair")
+    tab.click("Step {step + 1}")
+    tab.click("Decide")
+    expect tab.is_disabled("Keep the work and unlock")
+    expect tab.screen().contains("To carry on from here, do steps until {advice}.")
+  }
+
+  tab.click("Repair")
+  tab.click("Step 4")
+  tab.click("Decide")
+  expect not tab.is_disabled("Keep the work and unlock")
+}
+
 test "a finished checklist leads to a fresh report" {
   tab = open_checklist()
   tick_through(tab, 1, 18)
