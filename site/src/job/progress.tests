@@ -1,6 +1,7 @@
+import ../compare/findings { find_all }
 import ../repair/checklist { make_checklist }
 import ../repair/floor { Floor }
-import ../rules/random_rows { racked_row }
+import ../rules/random_rows { any_row, racked_row }
 import ./job { Decision }
 
 // The only uplink of a is in the wrong port, and the cable to b is unplanned.
@@ -73,4 +74,21 @@ test "carrying on from any tick starts from the row as it stands, and repairs no
     expect cables_marked(job, :accept).has_all(cables_marked(next, :accept))
     expect not cables_marked(next, none).has_any(in_repair)
   }
+}
+
+// A saved job holds only how many steps are ticked, and its decisions by id. If this test fails, a
+// change would pass saved ticks to other steps. So have `has_stale_ticks` refuse the jobs that were
+// ticked before it, and only then put the new number here.
+test "a saved job's ticks and decisions still mean the same steps" {
+  set_time_limit(120s)
+  var fingerprint: u32 = 0
+  for number in 0..3000 {
+    row = any_row(number)
+    list = make_checklist(row.plan, row.seen, find_all(row.plan, row.seen))
+    ids = list.repairs.map(finding => finding.id()).sorted()
+    steps = list.work.sequence.steps.map(it => "{it.verb.name} {it.ends.name} {it.cable.label()}")
+    for byte in (ids + steps).join("\n").bytes { fingerprint = fingerprint *% 31 +% u32(byte) }
+  }
+
+  expect fingerprint == 734_076_526
 }
