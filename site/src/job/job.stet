@@ -35,12 +35,14 @@ pub fn Job.is_under_way(self) -> Bool { @steps_done > 0 }
 
 pub fn Job.set_plan(edit self, text: Str) {
   claim if old @steps_done > 0 { identical(self, old self) } else { @plan_text == text }
+  claim identical(self, Job { ..old self, plan_text: @plan_text })
 
   if not @is_under_way() { @plan_text = text }
 }
 
 pub fn Job.set_report(edit self, text: Str) {
   claim if old @steps_done > 0 { identical(self, old self) } else { @report_text == text }
+  claim identical(self, Job { ..old self, report_text: @report_text })
 
   if not @is_under_way() { @report_text = text }
 }
@@ -48,6 +50,10 @@ pub fn Job.set_report(edit self, text: Str) {
 // A decision of none takes back the one that was made.
 pub fn Job.decide(edit self, id: Str, decision: Decision?) {
   claim if old @steps_done > 0 { identical(self, old self) } else { @decisions.get(id) == decision }
+  claim identical(self, Job { ..old self, decisions: @decisions })
+  claim every other: Text {
+    other == id or @decisions.get(other) == (old @decisions).get(other)
+  }
 
   if @is_under_way() { return }
   if decision is some(chosen) { @decisions[id] = chosen } else { _ = @decisions.swap_remove(id) }

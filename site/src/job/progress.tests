@@ -33,7 +33,7 @@ test "a temporary link that's still in is marked for repair" {
 test "a job can't be restarted while an end is hanging" { expect decisions_after(2) is none }
 
 // A random row, with most of its differences marked for repair, and some accepted or left alone.
-fn decided_job(number: Int) -> Job {
+pub fn decided_job(number: Int) -> Job {
   row = racked_row(number)
   var job = Job(plan_text: row.plan_text(), report_text: row.report_text())
   choices: List<Decision?> = [:repair, :repair, :repair, :accept, none]
