@@ -141,12 +141,6 @@ fn label_by_ports(found: [Change]) -> List<Size> {
 
   var sets = UnionFind(), first_user = Map<Port, Size>()
   for at, change in found {
-    invariant every place in 0..at {
-      every end: Port {
-        if found[place].uses(end) { is_joined(sets, first_user, place, end) }
-      }
-    }
-
     ports = change.ports()
     for done, end in ports {
       invariant every place in 0..at {

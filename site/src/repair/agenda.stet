@@ -93,11 +93,6 @@ pub fn Agenda.add_repair(edit self, repair: Size, finding: Finding) {
           - finding.changes[..at].sum(it => it.before(spot))
     }
 
-    invariant every spot: Spot {
-      touching(@plugs, spot)
-        <= touching(old @plugs, spot) + finding.changes[..at].sum(it => it.after(spot))
-    }
-
     @add_change(repair, change)
   }
 }

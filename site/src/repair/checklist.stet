@@ -58,6 +58,13 @@ pub fn make_checklist(plan: Plan, seen: Wiring, repairs: [Finding]) -> Checklist
   prove every at in 0..repairs.size { list.is_put_off(at) == put_off.has(Size(at)) }
   prove list.is_settled()
   proof leaves_the_right_cables(list)
+
+  // No repair is put off twice.
+  prove every at, window in list.downtime { window.repair == put_off[at] }
+  prove every later in 0..put_off.size {
+    every at in 0..later { put_off[at] != put_off[later] }
+  }
+
   prove list.lists(list.downtime)
   proof downtime_keeps_to_one_plug(list, list.downtime)
   prove every chosen: List<Downtime> {

@@ -123,7 +123,6 @@ fn steps_for_downtime(finding: Finding) -> List<Step> {
 
     invariant every spot: Spot { touching(agenda.plugs, spot) <= finding.after(spot) }
     invariant every done in 0..=order.size { is_in_bounds(order[..done], finding) }
-    invariant have_ends_in_hand(order)
     invariant every end: Port { will_have_end(agenda, order, end) }
 
     chore = agenda.ready_plug() else agenda.ranked_unplugs().flat_map(rank => rank)[0]
@@ -172,7 +171,4 @@ proof fn goes_down_by_one_more(roles: Roles, links: [Cable], order: [Step], at: 
       == (goes_down(switch, roles, links, order[..at])
         or is_cut_off(switch, roles, links_after(links, order[..at + 1])))
   }
-
-  prove every done in 1..=at { order[..at + 1][..done] == order[..at][..done] }
-  prove order[..at + 1][..at + 1] == order[..at + 1]
 }

@@ -128,29 +128,17 @@ pub fn name_switches(plan: Plan, switches: [Text]) -> Text {
   claim mentions(result, switches)
 
   by_rack = switches.group_by(switch => copy plan.racks.get(switch))
-  phrases = by_rack.map((rack, held) => name_in_rack(rack, held))
-  prove every switch in switches {
-    any phrase in phrases { phrase.contains(switch) }
-  }
 
-  prove every switch in switches { phrases.join(" and ").contains(switch) } by {
-    joining_keeps(phrases, " and ", switch)
-  }
-
-  phrases.join(" and ")
+  by_rack.map((rack, held) => name_in_rack(rack, held)).join(" and ")
 }
 
 fn name_in_rack(rack: Text?, held: [Text]) -> Text {
   claim mentions(result, held)
 
   names = held.join(", ")
-  prove every switch in held { names.contains(switch) } by {
-    prove appears_at(switch, switch, 0)
-    joining_keeps(held, ", ", switch)
-  }
+  prove every switch in held { names.contains(switch) } by { prove appears_at(switch, switch, 0) }
 
   name = rack else return names
-  proof adding_keeps_all("", names, " in rack {name}")
   "{names} in rack {name}"
 }
 
@@ -216,9 +204,6 @@ fn say(edit text: Text, plan: Plan, before: Str, switches: [Text], after: Str) {
   if switches.is_empty() { return }
   names = name_switches(plan, switches)
   sentence = "{before}{names}{after}"
-  proof adding_keeps_all(before, names, after)
-  proof adding_keeps_all("", text, sentence)
-  proof adding_keeps_all(text, sentence, "")
   text.add(sentence)
 }
 

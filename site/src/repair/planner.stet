@@ -111,6 +111,8 @@ fn together(edit work: Work, repairs: [Finding], edit waiting: List<Size>, means
   var group = copy waiting
   while group.size > 1 {
     invariant identical(work, old work) and waiting == old waiting
+
+    // The group only shrinks, so each of its repairs is still waiting, and is made just once.
     invariant every repair in group { waiting.has(repair) }
     invariant every repair: Size { group.count_of(repair) <= 1 }
 
@@ -177,13 +179,7 @@ fn agenda_for(repairs: [Finding], chosen: [Size]) -> Agenda {
   }
 
   var agenda = Agenda()
-  for at, repair in chosen {
-    invariant every spot: Spot {
-      agenda.owed(spot) == effect_of_all(chosen[..at], repairs, spot)
-    }
-
-    agenda.add_repair(repair, repairs[repair])
-  }
+  for repair in chosen { agenda.add_repair(repair, repairs[repair]) }
 
   agenda
 }

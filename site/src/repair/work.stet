@@ -78,8 +78,6 @@ pub fn Work.carry_out(edit self, edit agenda: Agenda, means: Means) {
 
   // A cable between switches that are cut off is free to move, but only until they're connected.
   for chore in copy agenda.unplugs {
-    invariant @follows(agenda, old self, old agenda, means.spares)
-
     if @sequence.connected_ends(chore.step.cable) == 0 { _ = @take_chore(chore, edit agenda) }
   }
 
@@ -96,8 +94,6 @@ fn Work.advance(edit self, edit agenda: Agenda, means: Means) -> Bool {
     invariant identical(self, old self) and agenda == old agenda
 
     for chore in rank {
-      invariant identical(self, old self) and agenda == old agenda
-
       if @take_chore(chore, edit agenda) { return true }
     }
 

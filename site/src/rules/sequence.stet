@@ -27,7 +27,9 @@ pub type Sequence {
     )
   }
   claim have_ends_in_hand(@steps)
-  claim every end in @filled { @links.any(link => link.has(end)) or pulled_from(end, @steps) is not none }
+  claim every end in @filled {
+    @links.any(link => link.has(end)) or pulled_from(end, @steps) is not none
+  }
   claim @links == links_after(@start, @steps)
   claim every end: Port {
     plugs_in(end, @start, @steps) == if @filled.has(end) { 1 } else { 0 }

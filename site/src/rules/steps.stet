@@ -43,7 +43,9 @@ pub spec fn plugs_in(end: Port, start: [Cable], steps: [Step]) -> Int {
 
 // No port ever holds two cables, and nothing is ever taken out of an empty port.
 pub spec fn keeps_to_one_plug(start: [Cable], steps: [Step]) -> Bool {
-  every done in 0..=steps.size { every end: Port { 0 <= plugs_in(end, start, steps[..done]) <= 1 } }
+  every done in 0..=steps.size {
+    every end: Port { 0 <= plugs_in(end, start, steps[..done]) <= 1 }
+  }
 }
 
 // The cables that have both ends in, once the steps are done.

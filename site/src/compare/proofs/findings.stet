@@ -20,9 +20,6 @@ pub proof fn findings_are_independent(found: [Finding], planned: Wiring, seen: W
     prove every finding in found {
       if finding.touches(spot) { uses_port(finding.changes, port_at(spot)) }
     }
-
-    prove found.count(finding => finding.touches(spot))
-      <= found.count(finding => uses_port(finding.changes, port_at(spot)))
   }
 }
 

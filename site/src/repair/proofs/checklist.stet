@@ -34,8 +34,6 @@ proof fn every_spot_is_settled(work: Work, repairs: [Finding], put_off: [Size], 
     }
   } by {
     prove every at in 0..repairs.size { repairs[at].effect(spot) == 0 }
-    prove effect_of_all(put_off, repairs, spot) == 0
-    prove repairs.sum(it => it.effect(spot)) == 0
   }
 
   prove every spot: Spot {
@@ -98,20 +96,10 @@ proof fn link_is_right(list: Checklist, cable: Cable) {
   }
 
   prove row.start.has(cable) == (held_by(row.start, spot) > 0)
-  prove row.links.has(cable) == (held_by(row.start, spot) + net_effect(row.steps, spot) > 0)
   if list.repairs.find_where(repair => repair.touches(spot)) is some(at) {
-    repair = list.repairs[at]
     prove every other in 0..list.repairs.size {
       other == at or not list.repairs[other].touches(spot)
     }
-
-    prove repair.before(spot) == held_by(row.start, spot)
-    prove list.puts_in(cable) == (not list.is_put_off(at) and repair.after(spot) > 0)
-    prove list.takes_out(cable) == (not list.is_put_off(at) and repair.before(spot) > 0)
-    prove net_effect(row.steps, spot) == if list.is_put_off(at) { 0 } else { repair.effect(spot) }
-  } else {
-    prove net_effect(row.steps, spot) == 0
-    prove not list.puts_in(cable) and not list.takes_out(cable)
   }
 }
 
