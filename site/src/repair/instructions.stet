@@ -14,7 +14,7 @@ const wait_for_link = "Wait for the link light."
 pub data Instruction { order: Text, detail: Text }
 
 // Whether the words name each port for what the step does there. This goes by `handles`, as the two
-// rules do, and shares nothing with the code that writes the words.
+// rules do, and works out the ports apart from the code that writes the words.
 pub spec fn Instruction.tells(
   self,
   plan: Plan,
@@ -128,7 +128,6 @@ pub fn name_switches(plan: Plan, switches: [Text]) -> Text {
   claim mentions(result, switches)
 
   by_rack = switches.group_by(switch => copy plan.racks.get(switch))
-
   by_rack.map((rack, held) => name_in_rack(rack, held)).join(" and ")
 }
 
@@ -146,6 +145,15 @@ pub spec fn mentions(text: Str, switches: [Text]) -> Bool {
   every switch in switches { text.contains(switch) }
 }
 
+// The words on either side of some switches' names.
+table Clause       | before: Str                                        | after: Str {
+  interrupts       | "This takes down "                                 | " for a moment, and no way round was found."
+  strands          | "This would leave "                                | " with no path to the core, even once it's finished."
+  interrupts_too   | " It also takes down "                             | " for a moment."
+  strands_later    | " After the repairs above it, it also leaves "     | " with no path to the core."
+  interrupts_later | " After the repairs above it, it also takes down " | " for a moment."
+}
+
 pub fn reason_for(plan: Plan, window: Downtime) -> Text {
   // No device goes down without being named.
   claim every loss in [window.alone, window.in_turn] {
@@ -156,55 +164,29 @@ pub fn reason_for(plan: Plan, window: Downtime) -> Text {
   passing = apart_from(alone.interrupted, alone.stranded)
   var text = ""
   if alone.stranded.is_empty() {
-    say(
-      edit text,
-      plan,
-      "This takes down ",
-      passing,
-      " for a moment, and no way round was found. {advice(plan)}",
-    )
+    say(edit text, plan, :interrupts, passing)
+    text.add(" {advice(plan)}")
   } else {
-    say(
-      edit text,
-      plan,
-      "This would leave ",
-      alone.stranded,
-      " with no path to the core, even once it's finished.",
-    )
-    say(edit text, plan, " It also takes down ", passing, " for a moment.")
+    say(edit text, plan, :strands, alone.stranded)
+    say(edit text, plan, :interrupts_too, passing)
   }
 
   // Usually nothing is worse for coming after other repairs.
-  stranded_too = apart_from(in_turn.stranded, alone.stranded)
-  passing_too = apart_from(apart_from(in_turn.interrupted, in_turn.stranded), alone.interrupted)
-  say(
-    edit text,
-    plan,
-    " After the repairs above it, it also leaves ",
-    stranded_too,
-    " with no path to the core.",
-  )
-  say(
-    edit text,
-    plan,
-    " After the repairs above it, it also takes down ",
-    passing_too,
-    " for a moment.",
-  )
+  passing_later = apart_from(in_turn.interrupted, in_turn.stranded)
+  say(edit text, plan, :strands_later, apart_from(in_turn.stranded, alone.stranded))
+  say(edit text, plan, :interrupts_later, apart_from(passing_later, alone.interrupted))
   text
 }
 
 // Adds a sentence about some switches, if there are any.
-fn say(edit text: Text, plan: Plan, before: Str, switches: [Text], after: Str) {
+fn say(edit text: Text, plan: Plan, clause: Clause, switches: [Text]) {
   claim mentions(text, switches)
   claim every word: Text {
     if (old text).contains(word) { text.contains(word) }
   }
 
   if switches.is_empty() { return }
-  names = name_switches(plan, switches)
-  sentence = "{before}{names}{after}"
-  text.add(sentence)
+  text.add("{clause.before}{name_switches(plan, switches)}{clause.after}")
 }
 
 fn apart_from(switches: [Text], others: [Text]) -> List<Text> {
