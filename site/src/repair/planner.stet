@@ -148,8 +148,9 @@ fn attempt(edit work: Work, repairs: [Finding], chosen: [Size], means: Means) ->
 
   whole = agenda_for(repairs, chosen)
 
-  // A tangle may come undone only if it's begun at the right cable.
-  openings = whole.unplugs[..min(whole.unplugs.size, most_openings)].map(chore => some(chore))
+  // A tangle may come undone only if it's begun at the right cable. One cable is no tangle.
+  opening_count = if whole.unplugs.size == 1 { 0 } else { min(whole.unplugs.size, most_openings) }
+  openings = whole.unplugs[..opening_count].map(chore => some(chore))
   var unfinished = Set.of(chosen)
   for opening in [none] + openings {
     invariant identical(work, old work) and not unfinished.is_empty()
