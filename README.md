@@ -41,13 +41,15 @@ tried on a real switch.
 
 ## Its rules
 
-- **No port ever holds two cables,** at any step. A cable with one end out still fills its other
-  port.
+- **No port ever holds two cables,** at any step, including those for downtime. A cable with one end
+  out still fills its other port.
 - **The checklist never cuts off a rack that was connected.** It keeps every switch and host
   connected, so one of a rack's two can't stand in for the other. That includes one that an earlier
   step connected.
 - **A repair with no safe order is listed separately,** as needing downtime, with what would go
-  down. None of its steps are in the checklist.
+  down, for a moment or for good. None of its steps are in the checklist. The list is to be followed
+  from the top, so each repair also names what more goes down because of those above it. In another
+  order, a repair that isn't the first may take down a device that it doesn't name.
 
 ### What connected means
 
@@ -83,6 +85,8 @@ their ports. The meaning has these limits:
   another needs. If one cable of a bundle can't be moved safely, the whole bundle needs downtime.
 - Steps are ticked in order, and the first tick locks the plan, the report and the decisions. To
   unlock them, untick everything, or keep the work, which rewrites the report to match the ticks.
+  The work can't be kept while an end is loose, or while a temporary link would be taken for part of
+  a difference that isn't being repaired, and so be left in.
 - A job with management ports that was ticked when they still counted as paths asks for a fresh
   report, since its ticks may be for other steps. It keeps its plan and its decisions.
 - A bundle that's shifted at both ends looks to the switches like one cable out of place, and is
@@ -90,13 +94,21 @@ their ports. The meaning has these limits:
 
 ## What's proved
 
-The planner only proposes steps. Each has to pass `Sequence.take_step`
-(site/src/rules/sequence.stet), and these hold for any cables and any steps that are proposed:
+These hold for any plan and report, as they were read, and any choice of differences to repair. A
+proof says nothing about a call that panics or never ends.
 
-- After each numbered step, every port holds one plug or none.
-- No numbered step cuts off a device that was connected before it, in the meaning above. Being cut
-  off is defined apart from the code that searches for paths, and that search is proved to agree
-  with it exactly.
+**The differences** (`find_all`, in compare/findings.stet)
+
+- Each cable that's only in the plan, or only in the report, is in exactly one difference, and no
+  other cable is in any. No two differences share a port.
+
+**The numbered steps** (rules/sequence.stet). The planner only proposes steps, and each has to pass
+`Sequence.take_step`.
+
+- After each step, every port holds one plug or none.
+- No step cuts off a device that was connected before it, in the meaning above. Being cut off is
+  defined apart from the code that searches for paths, and that search is proved to agree with it
+  exactly.
 - Apart from the core and power strips, a device counts as connected only if it has a cable with
   neither end in a management port, to another device that isn't a host.
 - A step is refused only if it would cut off a device, or `is_possible` says that its ports don't
@@ -104,26 +116,51 @@ The planner only proposes steps. Each has to pass `Sequence.take_step`
 - The checklist's steps are the ones that passed, starting from the report's cables and the plan's
   core and hosts. The hosts are exactly those that the plan lists, and its power strips.
 
-It's also proved that the cables read from a plan or a report never share a port, that a port
-offered as spare is listed as one and has no planned cable, and that a job takes only the next tick
-and refuses edits and decisions while it has any.
+**What the checklist comes to** (`make_checklist`, in repair/checklist.stet)
+
+- Each repair is finished, or else is listed once as needing downtime and has no numbered step.
+  Putting off every repair would meet this, so finding an order is only tested.
+- After the last step, the cables are exactly the report's with the finished repairs made. So every
+  temporary link is out again. No end is left loose.
+- Each step plugs in a planned cable of its repair, unplugs a seen one, or is marked as temporary. A
+  temporary step handles only ports that the plan lists as spare, and that have no planned cable.
+
+**Downtime** (`make_checklist` too)
+
+- Every port holds one plug or none after each downtime step as well, whichever of those repairs are
+  made after the checklist, and in any order. Each one's steps make just that repair.
+- The devices that a repair is recorded as taking down, and as stranding, are exactly those that its
+  steps do, both if it's made first and if it's made after those above it.
+
+**The words** (repair/instructions.stet)
+
+- The words for each step, numbered or for downtime, name the ports that the step handles, with
+  their racks, and the port whose end stays in. A loose end is named by the port that it really came
+  out of, and there always is one.
+- The checklist's sections have each step once, in order, under its own repair.
+- The name of every device that a downtime takes down appears in its explanation. That it's in the
+  right sentence and rack, and that no other device is named, is only tested.
+
+It's also proved that the cables read from a plan or a report never share a port, and that a job
+takes only the next tick and refuses edits and decisions while it has any.
 
 ## What's only tested
 
 - Reading the texts, including that two spellings of a port are the same port, which ports are
-  management ports, and which devices a `host:` line names. The proofs are about the plan and the
-  cables as they were read.
-- Naming the differences, and writing accepted ones into the plan.
-- That the checklist finishes each repair that it begins, borrows only spare ports, and takes its
-  temporary links out. A separate model of the room acts out the checklists of 3,000 random rows,
-  half of them drawn with hosts and management ports.
-- The steps that are listed for downtime, which the same model acts out, and what each such repair
-  is said to take down, if it's the first to be made after the checklist.
+  management ports, and which devices a `host:` line names.
+- Which cables are paired and grouped as one difference, what kind it is, and its heading. So are
+  picking out the differences that were marked, and writing accepted ones into the plan.
+- Putting the words on the screen and in the copy. A model technician, who has only the words, acts
+  out the copies of 3,000 random rows, from their pasted texts, and the screens of 42. It checks both
+  rules, each loose end, the spare ports, what each downtime is said to take down, and the final
+  cables. Half of the rows are drawn with hosts and management ports.
 - That the planner finds an order when there is one. On those rows, no order of a small
   repair's own steps does better. But the planner isn't exhaustive, and on other rows it can list as
   downtime a tangle that has a safe order.
-- All that the page says and draws. It gets what's connected from the proved search, and the picture
-  is compared with the model at every step of 1,000 rows. The largest row in the tests has 720
+- Keeping the work, each cable's status in the record, and what the picture shows as connected. Each
+  is compared with a model of the room at every step of 1,000 rows.
+- That saved ticks still mean the same steps. A test fails if the steps of 3,000 rows change.
+- The rest of what the page says and draws, on examples. The largest row in the tests has 720
   cables, 440 of them wrong, and its checklist took about a second to make.
 
 ## The code
@@ -133,9 +170,10 @@ and refuses edits and decisions while it has any.
 | rules/ | Cables, devices' roles, paths to the core, steps, and the proved sequence |
 | reading/ | From text to cables, and back to an updated plan |
 | compare/ | From two sets of cables to named differences |
-| repair/ | The planner, and the checklist's words |
+| repair/ | The planner, downtime, and the checklist's words |
 | job/ | What's saved, and what follows from it |
 | drawing/ | The geometry of the pictures |
+| compare/proofs/, repair/proofs/ | The lemmas behind a file's claims |
 | views/, state.stet, app.stet | The page |
 
 The page uses Stet's look, tabs, dialog, toasts, icons, combobox, uploads, code_view, zoomable,
