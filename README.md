@@ -151,9 +151,9 @@ takes only the next tick and refuses edits and decisions while it has any.
 - Which cables are paired and grouped as one difference, what kind it is, and its heading. So are
   picking out the differences that were marked, and writing accepted ones into the plan.
 - Putting the words on the screen and in the copy. A model technician, who has only the words, acts
-  out the copies of 3,000 random rows, from their pasted texts, and the screens of 42. It checks both
-  rules, each loose end, the spare ports, what each downtime is said to take down, and the final
-  cables. Half of the rows are drawn with hosts and management ports.
+  out the copies of 3,000 random rows, from their pasted texts, and the screens of 42. It checks
+  both rules, each loose end, the spare ports, what each downtime is said to take down, and the
+  final cables. Half of the rows are drawn with hosts and management ports.
 - That the planner finds an order when there is one. On those rows, no order of a small
   repair's own steps does better. But the planner isn't exhaustive, and on other rows it can list as
   downtime a tangle that has a safe order.
