@@ -60,6 +60,25 @@ test "a temporary link goes to the leaf that would be cut off, and not to its se
     == "Run a temporary cable from lb:Eth52 to s1:Eth9"
 }
 
+// The steps that aren't for taking out unplanned cables.
+fn moves(plan: Str, report: Str) -> List<Text> {
+  outcome(plan, report).filter(step => not step.starts_with("Remove"))
+}
+
+test "a host pattern covers a server that only the report has" {
+  for server in ["srv-2", "srv-2.example.com"] {
+    extra = "la:Eth2 {server}:eno1\nlb:Eth2 {server}:eno2"
+    report = "{served.replace("s1:Eth1", "s1:Eth3")}\n{extra}"
+    expect moves("core: s1 s2\nhost: srv*\n{served}", report)
+      == ["Downtime for la", "Downtime for {server}"]
+  }
+}
+
+test "a core pattern covers a spine that only the report has" {
+  plan = "core: spine-*\nspine-1:Eth1 la:Eth49\nspine-1:Eth2 lb:Eth49"
+  expect moves(plan, plan.lines()[1] + "\nspine-2:Eth2 lb:Eth49") == ["Downtime for lb"]
+}
+
 const managed = "s1:Eth1 la:Eth49\ns1:Eth2 lb:Eth49\nla:Ma1 oob:Eth1\nlb:Ma1 oob:Eth2"
 
 fn with_managed_uplink_misplaced(notes: Str) -> List<Text> {
