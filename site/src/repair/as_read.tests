@@ -2,7 +2,7 @@
 import ../compare/findings { Finding }
 import ../job/survey { Survey }
 import ../rules/plan { Plan }
-import ../rules/random_rows { Row, racked_row }
+import ../rules/random_rows { Row, racked_row, row_named_by_role }
 import ./checklist { make_checklist }
 import ./floor { Floor }
 import ./instructions { as_text }
@@ -134,4 +134,13 @@ test "a technician who follows the copy keeps the rules, and makes the marked re
   repairs = survey.findings.filter(it => (it.id().size + number / 2) % 7 > 0)
   copied = as_text(survey.plan, make_checklist(survey.plan, survey.seen, repairs), 0)
   act_out(row, repairs, read_copy(copied))
+}
+
+test "the rules are kept where patterns give the roles, whichever text has a device" {
+  set_time_limit(120s)
+  row = row_named_by_role(each(0..2000))
+  survey = Survey(row.plan_text_by_patterns(), row.report_text())
+  expect survey.plan_problems.is_empty() and survey.report_problems.is_empty()
+  copied = as_text(survey.plan, survey.checklist_for(survey.findings), 0)
+  act_out(row, survey.findings, read_copy(copied))
 }

@@ -94,6 +94,35 @@ pub fn racked_row(number: Int) -> Row {
   row
 }
 
+// The same row, with each device named for its role, so that a pattern can pick out each role.
+pub fn row_named_by_role(number: Int) -> Row {
+  Row { plan, seen } = any_row(number)
+  var renamed = Map<Port, Port>()
+  for cable in plan.wiring.cables + seen.cables {
+    for end in [cable.a, cable.b] {
+      renamed[end] = Port { ..end, switch: role_name(plan, end.switch) }
+    }
+  }
+
+  named = Plan {
+    wiring: relaid(plan.wiring, renamed),
+    core: plan.core.map(name => role_name(plan, name)),
+    hosts: Set.of(plan.hosts.map(name => role_name(plan, name))),
+  }
+
+  Row { plan: named, seen: relaid(seen, renamed) }
+}
+
+fn role_name(plan: Plan, name: Str) -> Text {
+  if plan.core.has(name) { return "spine-{name}" }
+  if plan.hosts.has(name) { "srv-{name}" } else { "leaf-{name}" }
+}
+
+// A pattern has to match something in the plan, so there's an idle device of each role.
+pub fn Row.plan_text_by_patterns(self) -> Text {
+  "core: spine-*\nhost: srv-*\nrack Z: spine-z srv-z\n{listed(@plan.wiring)}"
+}
+
 pub fn Row.plan_text(self) -> Text {
   var text = "core: {@plan.core.join(" ")}\nhost: {@plan.hosts.keys().join(" ")}\n"
   for switch, rack in @plan.racks { text.add("rack {rack}: {switch}\n") }
