@@ -87,8 +87,8 @@ view StaleTicks() {
   <div class="empty">
     <h2>"This job needs a fresh report"</h2>
     <p>
-      "It was begun on a checklist that took management cables for paths to the core, so its ticks "
-      "may not match today's steps. Plug any loose end back in, and paste what the switches see now. "
+      "It was begun on an earlier version of this page, so its ticks may not match today's steps. "
+      "Plug any loose end back in, and paste what the switches see now. "
       "Your plan and your decisions are kept."
     </p>
     <button class="primary" on.click={start_again()}>"Untick, and go to the report"</button>

@@ -3,7 +3,8 @@ import storage
 import widgets/dialog
 import ./compare/findings { Finding }
 import ./job/job { Decision, Job }
-import ./job/progress { carry_on, has_stale_ticks, stage_now }
+import ./job/progress { carry_on, stage_now }
+import ./job/stale_ticks { has_stale_ticks }
 import ./job/survey { Survey }
 
 live saved = storage.slot("cables-job", Job.example())

@@ -14,11 +14,20 @@ pub type Job {
   // These are kept by each finding's id.
   pub readonly decisions: Map<Text, Decision> = Map(),
   pub readonly steps_done: Size = 0,
-  // The first tick sets this. It's missing from jobs saved when management cables counted as paths.
-  pub readonly has_current_ticks: Bool = false,
+  // The first tick sets these. Edition 0 saved neither, and edition 1 saved only the first.
+  has_current_ticks: Bool = false,
+  ticked_edition: Size = 0,
 }
 
 pub Job is Json
+
+// This goes up whenever the same texts and decisions may give other steps than they did.
+const current_edition = 2
+
+// The edition of the page that made the checklist which is being ticked.
+pub fn Job.edition(self) -> Size {
+  if @has_current_ticks { max(@ticked_edition, 1) } else { 0 }
+}
 
 pub fn Job.new(plan_text: Str = "", report_text: Str = "") -> Job { Job { plan_text, report_text } }
 
@@ -73,15 +82,20 @@ pub fn Job.set_ticked(edit self, step: Size, is_ticked: Bool) {
     ..old self,
     steps_done: @steps_done,
     has_current_ticks: @has_current_ticks,
+    ticked_edition: @ticked_edition,
   })
 
-  claim @has_current_ticks == (old @has_current_ticks or (done == 0 and @steps_done == 1))
+  claim @edition() == if done == 0 and @steps_done == 1 { current_edition } else { old @edition() }
   claim (@steps_done == done + 1) == (is_ticked and step == done)
   claim (@steps_done == done - 1) == (not is_ticked and step == done - 1)
   claim done - 1 <= @steps_done <= done + 1
 
   if is_ticked and step == @steps_done {
-    if step == 0 { @has_current_ticks = true }
+    if step == 0 {
+      @has_current_ticks = true
+      @ticked_edition = current_edition
+    }
+
     @steps_done += 1
   }
 

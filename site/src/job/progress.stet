@@ -28,14 +28,6 @@ pub fn stage_after(start: [Cable], done: [Step]) -> Stage {
   stage
 }
 
-// Whether the ticks may be for other steps than the checklist now has. Only a row with a management
-// port can have changed, since a plan with a host line couldn't be read before.
-pub fn has_stale_ticks(job: Job, survey: Survey) -> Bool {
-  if not job.is_under_way() or job.has_current_ticks { return false }
-  ends = (survey.plan.wiring.cables + survey.seen.cables).flat_map(cable => [cable.a, cable.b])
-  (ends + survey.plan.spares.keys()).any(end => end.is_management())
-}
-
 fn ticked(job: Job, list: Checklist) -> [Chore] {
   list.work.chores[..min(job.steps_done, list.work.chores.size)]
 }

@@ -77,8 +77,8 @@ test "carrying on from any tick starts from the row as it stands, and repairs no
 }
 
 // A saved job holds only how many steps are ticked, and its decisions by id. If this test fails, a
-// change would pass saved ticks to other steps. So have `has_stale_ticks` refuse the jobs that were
-// ticked before it, and only then put the new number here.
+// change would pass saved ticks to other steps. So raise `current_edition`, have `has_stale_ticks`
+// refuse the jobs that were ticked before it, and only then put the new number here.
 test "a saved job's ticks and decisions still mean the same steps" {
   set_time_limit(120s)
   var fingerprint: u32 = 0

@@ -1,0 +1,17 @@
+// A job saves only how many steps are ticked. If an earlier edition of the page made other steps
+// from the same texts, the ticks would pass to steps that nobody has done.
+import ./job { Job }
+import ./survey { Survey }
+
+pub fn has_stale_ticks(job: Job, survey: Survey) -> Bool {
+  if not job.is_under_way() { return false }
+
+  // The texts could be read when the first step was ticked, and have been locked since.
+  not survey.is_complete() or (job.edition() < 1 and has_management_port(survey))
+}
+
+// In edition 0, a management cable counted as a path.
+fn has_management_port(survey: Survey) -> Bool {
+  ends = (survey.plan.wiring.cables + survey.seen.cables).flat_map(cable => [cable.a, cable.b])
+  (ends + survey.plan.spares.keys()).any(end => end.is_management())
+}

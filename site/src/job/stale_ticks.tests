@@ -1,0 +1,34 @@
+import json
+
+// A job as an edition of the page saved it, with every difference marked and one step ticked.
+fn is_stale(edition: Int, plan_text: Str, report_text: Str) -> Bool {
+  survey = Survey(plan_text, report_text)
+  var job = Job(plan_text: plan_text, report_text: report_text)
+  for finding in survey.findings { job.decide(finding.id(), :repair) }
+  job.set_ticked(0, true)
+
+  marks = ["", `,"has_current_ticks":true`, `,"has_current_ticks":true,"ticked_edition":2`]
+  expect json.encode(job).ends_with(marks[2] + "}")
+  saved = json.try_decode<Job>(json.encode(job).replace(marks[2], marks[edition]))
+  has_stale_ticks(saved else panic("an older job can still be read"), survey)
+}
+
+fn stale_editions(plan_text: Str, report_text: Str) -> List<Int> {
+  [0, 1, 2].filter(edition => is_stale(edition, plan_text, report_text))
+}
+
+const plan = "core: s* t\nhost: h*\ns:Eth1 a:Eth1\nt:Eth1 a:Eth2\na:Eth3 h:Eth1"
+const report = "s:Eth2 a:Eth1\nt:Eth1 a:Eth2\na:Eth3 h:Eth1"
+
+test "ticks are kept where no edition had other steps" {
+  expect stale_editions(plan, report).is_empty()
+  expect stale_editions(Job.example().plan_text, Job.example().report_text).is_empty()
+}
+
+test "ticks are stale if they were made when a management cable was a path" {
+  expect stale_editions(plan, "{report}\na:Ma1 t:Eth5") == [0]
+}
+
+test "ticks are stale if a line can no longer be read" {
+  expect stale_editions(plan, "{report}\nnonsense") == [0, 1, 2]
+}
