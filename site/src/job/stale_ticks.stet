@@ -7,11 +7,18 @@ pub fn has_stale_ticks(job: Job, survey: Survey) -> Bool {
   if not job.is_under_way() { return false }
 
   // The texts could be read when the first step was ticked, and have been locked since.
-  not survey.is_complete() or (job.edition() < 1 and has_management_port(survey))
+  if not survey.is_complete() { return true }
+  if job.edition() < 1 and has_management_port(survey) { return true }
+  job.edition() < 2 and has_unplanned_role(survey)
 }
 
 // In edition 0, a management cable counted as a path.
 fn has_management_port(survey: Survey) -> Bool {
   ends = (survey.plan.wiring.cables + survey.seen.cables).flat_map(cable => [cable.a, cable.b])
   (ends + survey.plan.spares.keys()).any(end => end.is_management())
+}
+
+// Before edition 2, a device that only the report had was never core or a host.
+fn has_unplanned_role(survey: Survey) -> Bool {
+  not survey.plan.switches().has_all(survey.plan.hosts.union(Set.of(survey.plan.core)))
 }

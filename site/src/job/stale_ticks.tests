@@ -32,3 +32,8 @@ test "ticks are stale if they were made when a management cable was a path" {
 test "ticks are stale if a line can no longer be read" {
   expect stale_editions(plan, "{report}\nnonsense") == [0, 1, 2]
 }
+
+test "ticks are stale if they were made when a pattern missed an unplanned device" {
+  expect stale_editions(plan, "{report}\na:Eth4 {each("h2", "s2")}:Eth1") == [0, 1]
+  expect stale_editions(plan, "{report}\na:Eth4 other:Eth1").is_empty()
+}

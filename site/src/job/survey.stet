@@ -28,8 +28,10 @@ pub fn Survey.new(plan_text: Str, report_text: Str) -> Survey {
 
   claim share_no_port(result.findings)
 
-  reading = read_plan(plan_text)
-  report = read_report(report_text, reading.plan.switches())
+  // The report needs the plan's names, and the plan's patterns need the report's devices.
+  planned = read_plan(plan_text).plan.switches()
+  report = read_report(report_text, planned)
+  reading = read_plan(plan_text, unplanned: report.wiring.switches().difference(planned).keys())
   var survey = Survey {
     plan: reading.plan,
     seen: report.wiring,

@@ -9,7 +9,8 @@ pub data Reading { plan: Plan, problems: List<Problem> }
 type Topic = rack(Text) | core | host | spare | equivalent
 data Note { line: Size, topic: Topic, words: List<Text> }
 
-pub fn read_plan(text: Str) -> Reading {
+// `unplanned` are the devices that only the report has. The core and host lines cover them too.
+pub fn read_plan(text: Str, unplanned: [Text] = []) -> Reading {
   var listing = Listing(), notes = List<Note>(), problems = List<Problem>()
   for line in lines.meaningful_lines(text) {
     if read_note(line) is some(note) {
@@ -30,7 +31,7 @@ pub fn read_plan(text: Str) -> Reading {
   notes.sort_by(note => (note.topic is not :rack(_), note.topic is :host))
   var plan = Plan { wiring: listing.wiring, has_host_line: notes.any(note => note.topic is :host) }
   for note in notes {
-    apply_note(edit plan, note) catch e {
+    apply_note(edit plan, note, unplanned) catch e {
       problems.push(Problem { line: note.line, message: e.message })
     }
   }
@@ -56,23 +57,23 @@ fn read_note(line: Line) -> Note? {
   Note { line: line.number, topic, words: lines.words_of(rest) }
 }
 
-fn apply_note(edit plan: Plan, note: Note) {
+fn apply_note(edit plan: Plan, note: Note, unplanned: [Text]) {
   known = plan.switches()
   match note.topic {
     :rack(rack) => for word in note.words { put_in_rack(edit plan, word, rack, known) }
     :core => for word in note.words {
-      for switch in switches_named(word, known) {
+      for switch in devices_named(word, known, unplanned) {
         if not plan.core.has(switch) { plan.core.push(switch) }
       }
     }
-    :host => for word in note.words { add_hosts(edit plan, word, known) }
+    :host => for word in note.words { add_hosts(edit plan, devices_named(word, known, unplanned)) }
     :spare => plan.spares.extend(ports_named(note.words, known))
     :equivalent => plan.equivalents.push(Set.of(ports_named(note.words, known)))
   }
 }
 
-fn add_hosts(edit plan: Plan, pattern: Str, known: Set<Text>) {
-  for device in switches_named(pattern, known) {
+fn add_hosts(edit plan: Plan, devices: [Text]) {
+  for device in devices {
     if plan.core.has(device) {
       fail Unreadable { message: "{device} is in the core, so it can't be a host." }
     }
@@ -109,6 +110,15 @@ fn switches_named(pattern: Str, known: Set<Text>) -> List<Text> {
   }
 
   found
+}
+
+// An unplanned device is known only by the name that it reports, which may have a domain.
+fn devices_named(word: Str, known: Set<Text>, unplanned: [Text]) -> List<Text> {
+  if not word.has('*') { return switches_named(word, known) }
+  pattern = names.switch_name(word)
+  switches_named(word, known) + unplanned.filter(device => {
+    names.matches(pattern, device) or names.matches(pattern, device.cut('.').0)
+  })
 }
 
 fn ports_named(words: [Text], known: Set<Text>) -> List<Port> {

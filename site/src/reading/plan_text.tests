@@ -36,6 +36,15 @@ test "an unknown host, or one that's in the core, is a problem on the host line"
   expect problems_in("host: *\ncore: spine") == ["1: spine is in the core, so it can't be a host."]
 }
 
+test "only the core and host lines cover the report's other devices, and they have to agree" {
+  notes = "core: sp*\nhost: *-2\nrack A: *-2\nspare: *-2:9\n{uplinks}"
+  plan = read_plan(notes, unplanned: ["spare", "srv-2.dc", "other"]).plan
+  expect plan.core == ["spine", "spare"] and plan.hosts.keys() == ["leaf-2", "srv-2.dc"]
+  expect plan.racks.keys() == ["leaf-2"] and plan.spares.keys() == [port_of("leaf-2:9")]
+  expect read_plan(notes, unplanned: ["spine-2"]).problems
+    == [Problem { line: 2, message: "spine-2 is in the core, so it can't be a host." }]
+}
+
 test "a port that the plan uses isn't spare" {
   spares = plan_with("spare: spine:2-3 leaf-*:Ethernet52").usable_spares()
   expect spares.map(spare => spare.label()) == ["spine:3", "leaf-1:Eth52", "leaf-2:Eth52"]

@@ -38,6 +38,10 @@ pub fn Wiring.new() -> Wiring { Wiring { cables: [], by_port: Map() } }
 
 pub fn Wiring.cable_in(self, end: Port) -> read Cable? { @by_port.get(end) }
 
+pub fn Wiring.switches(self) -> Set<Text> {
+  Set.of(@cables.flat_map(cable => [cable.a.switch, cable.b.switch]))
+}
+
 pub fn Wiring.has(self, cable: Cable) -> Bool {
   claim result == @cables.has(cable)
 

@@ -40,15 +40,7 @@ pub fn Plan.roles(self) -> Roles {
 // A switch that the plan puts in no rack is treated as a rack of its own.
 pub fn Plan.rack_of(self, switch: Str) -> Text { @racks.get(switch) else switch }
 
-pub fn Plan.switches(self) -> Set<Text> {
-  var switches = Set.of(@racks.keys())
-  for cable in @wiring.cables {
-    switches.add(cable.a.switch)
-    switches.add(cable.b.switch)
-  }
-
-  switches
-}
+pub fn Plan.switches(self) -> Set<Text> { Set.of(@racks.keys()).union(@wiring.switches()) }
 
 // Whether a cable does as well in one port as in the other.
 pub fn Plan.are_equivalent(self, one: Port, other: Port) -> Bool {
