@@ -68,3 +68,18 @@ test "a row that could be read two ways, or not at all, is a problem" {
 test "a cable with no spaces round its arrow isn't taken for a prompt" {
   expect problems_in("a:1->b:2\nspine->leaf").size == 2
 }
+
+test "a table belongs to the switch in its prompt, whatever that's called" {
+  text = "leaf# show lldp neighbors\nEt49 s Et1 120\ntransport# show lldp neighbors\nEt50 s Et2 120"
+  expect cables_in(text) == ["leaf:Eth49 s:Eth1", "s:Eth2 transport:Eth50"]
+}
+
+test "a prompt's mode and user aren't part of its switch's name" {
+  prompt = each("leaf(config)#", "leaf(config-if-Et1)# ", "admin@leaf> ")
+  expect cables_in("{prompt}show lldp neighbors\nEt49 s Et1 120") == ["leaf:Eth49 s:Eth1"]
+}
+
+test "a neighbor's port with a space in it isn't read as its last word" {
+  expect problems_in("oob#\nleaf Eth1 120 B Management 1")
+    == ["2: This isn't a row of oob's table of neighbors."]
+}
