@@ -1,3 +1,5 @@
+import ../rules/helpers { cable_of }
+
 fn cables_in(text: Str) -> List<Text> {
   report = read_report(text, Set.of(["leaf", "spine.dc"]))
   expect report.problems.is_empty()
@@ -82,4 +84,44 @@ test "a prompt's mode and user aren't part of its switch's name" {
 test "a neighbor's port with a space in it isn't read as its last word" {
   expect problems_in("oob#\nleaf Eth1 120 B Management 1")
     == ["2: This isn't a row of oob's table of neighbors."]
+}
+
+const awkward_names: List<Text> = ["b", "transport", "interface-x", "port", "device", "total", "c7"]
+
+// What may stand above a table. `_` is the switch's name.
+const prompts: List<Text> = [
+  "_#", "_>sh lldp nei", "_# show lldp neighbors", "_(config)#show lldp neighbors",
+  "_(s1)(config-if)# sh lldp nei", "admin@_> show lldp neighbors", "_.dc# show lldp neighbors",
+]
+
+const other_labels: List<Text> = [
+  "",
+  "# _",
+  "_",
+  "_ # show lldp neighbors",
+  "(_) #show lldp neighbors",
+  "ssh _ show lldp neighbors",
+  "_(config)#do show lldp neighbors",
+  "[admin@_ ~]$ show lldp neighbors",
+]
+
+fn table_of(is_arista: Bool, local: Str, remote: Str) -> Text {
+  if is_arista {
+    return "Port Neighbor Device ID Neighbor Port ID TTL\n---- ----\n{local} s {remote} 120\n"
+  }
+
+  "Capability codes:\n  (R) Router, (B) Bridge\nDevice ID Local Intf Hold-time Capability Port ID\n"
+    + "s {local} 120 B,R {remote}\n"
+}
+
+test "a table is read as the links that it was printed from, or else is a problem" {
+  (name, is_arista) = (each(awkward_names), each(true, false))
+  (label, remote) = (each(prompts + other_labels), each("Ethernet2", "Ethernet 2"))
+  text = "a#\n{table_of(is_arista, "Et1", "Et1")}{each("", "a#\n")}"
+    + "{label.replace("_", name)}\n{table_of(is_arista, "Et2", remote)}"
+  report = read_report(text, Set.of(["a", "s", name]))
+  if prompts.has(label) and not remote.has(' ') { expect report.problems.is_empty() }
+  if report.problems.is_empty() {
+    expect report.wiring.cables == [cable_of("a:Eth1 s:Eth1"), cable_of("{name}:Eth2 s:Eth2")]
+  }
 }
