@@ -1,5 +1,7 @@
 // A job saves only how many steps are ticked. If an earlier edition of the page made other steps
 // from the same texts, the ticks would pass to steps that nobody has done.
+import ../reading/lines { is_headings, meaningful_lines }
+import ../reading/lldp { switch_in_prompt }
 import ./job { Job }
 import ./survey { Survey }
 
@@ -9,7 +11,7 @@ pub fn has_stale_ticks(job: Job, survey: Survey) -> Bool {
   // The texts could be read when the first step was ticked, and have been locked since.
   if not survey.is_complete() { return true }
   if job.edition() < 1 and has_management_port(survey) { return true }
-  job.edition() < 2 and has_unplanned_role(survey)
+  job.edition() < 2 and (has_unplanned_role(survey) or has_unusual_prompt(job.report_text))
 }
 
 // In edition 0, a management cable counted as a path.
@@ -21,4 +23,12 @@ fn has_management_port(survey: Survey) -> Bool {
 // Before edition 2, a device that only the report had was never core or a host.
 fn has_unplanned_role(survey: Survey) -> Bool {
   not survey.plan.switches().has_all(survey.plan.hosts.union(Set.of(survey.plan.core)))
+}
+
+// Before edition 2, a prompt could pass for headings, and its mode or user for part of a name.
+fn has_unusual_prompt(report_text: Str) -> Bool {
+  meaningful_lines(report_text).any(line => {
+    switch_in_prompt(line.text) is not none
+      and (is_headings(line.text) or line.text.has('(') or line.text.has('@'))
+  })
 }

@@ -37,3 +37,10 @@ test "ticks are stale if they were made when a pattern missed an unplanned devic
   expect stale_editions(plan, "{report}\na:Eth4 {each("h2", "s2")}:Eth1") == [0, 1]
   expect stale_editions(plan, "{report}\na:Eth4 other:Eth1").is_empty()
 }
+
+test "ticks are stale if they were made when a prompt was misread" {
+  row = "Et5 b Et1 120"
+  expect stale_editions(plan, "{report}\n{each("a(config)", "me@a", "transport")}#\n{row}")
+    == [0, 1]
+  expect stale_editions(plan, "{report}\na# show lldp neighbors\n{row}").is_empty()
+}

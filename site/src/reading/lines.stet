@@ -20,19 +20,20 @@ pub fn cut_comment(line: Str) -> (Str, Str) {
   (line, "")
 }
 
-// Leaves out comments, blank lines and a spreadsheet's row of headings.
+// Leaves out comments and blank lines.
 pub fn meaningful_lines(text: Str) -> List<Line> {
   var lines = List<Line>()
   for index, line in text.lines() {
     content = cut_comment(line).0.replace("\u{feff}", "").replace("\u{a0}", " ")
-    if words_of(content).is_empty() or is_headings(content) { continue }
+    if words_of(content).is_empty() { continue }
     lines.push(Line { number: index + 1, text: content.trim() })
   }
 
   lines
 }
 
-fn is_headings(line: Str) -> Bool {
+// Whether a line looks like the first row of a spreadsheet or a table.
+pub fn is_headings(line: Str) -> Bool {
   lower = line.lower_ascii()
   names_a_port = lower.contains("port") or lower.contains("interface")
   names_a_port and not line.has(':') and not line.bytes.any(byte => byte.is_digit())

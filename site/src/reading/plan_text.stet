@@ -13,6 +13,7 @@ data Note { line: Size, topic: Topic, words: List<Text> }
 pub fn read_plan(text: Str, unplanned: [Text] = []) -> Reading {
   var listing = Listing(), notes = List<Note>(), problems = List<Problem>()
   for line in lines.meaningful_lines(text) {
+    if lines.is_headings(line.text) { continue }
     if read_note(line) is some(note) {
       notes.push(note)
       continue

@@ -1,6 +1,6 @@
 // Reads the links that the switches see.
 import ../rules/cables { Port, Wiring }
-import ./lines { Listing, Problem, meaningful_lines, read_ends }
+import ./lines { Listing, Problem, is_headings, meaningful_lines, read_ends }
 import ./lldp
 
 pub data Report { wiring: Wiring, problems: List<Problem> }
@@ -8,17 +8,17 @@ pub data Report { wiring: Wiring, problems: List<Problem> }
 // `switches` are the plan's names for the switches.
 pub fn read_report(text: Str, switches: Set<Text>) -> Report {
   var listing = Listing(), problems = List<Problem>()
-  var speaker: Text? = none
+  var neighbors: lldp.Table? = none
   for line in meaningful_lines(text) {
-    if lldp.switch_in_prompt(line.text) is some(switch) {
-      speaker = switch
+    if lldp.table_begun_by(line.text, neighbors) is some(next) {
+      neighbors = next
       continue
     }
 
-    if speaker is not none and lldp.is_filler(line.text) { continue }
+    if neighbors is none and is_headings(line.text) { continue }
     {
-      (one, other) = if speaker is some(switch) {
-        lldp.read_row(switch, line.text)
+      (one, other) = if edit neighbors is some(current) {
+        current.read_line(line.text) else continue
       } else {
         read_ends(line.text)
       }
