@@ -69,6 +69,11 @@ test "a note that can't be right is a problem" {
   ]
 }
 
+test "a mistyped line of spare ports doesn't make up a port" {
+  expect problems_in("spare: spine:11–12\nspare:spine:11 leaf-1:52")
+    == ["1: “11–12” isn't a range of ports, such as Eth49-52.", "2: Put a space after “spare:”."]
+}
+
 test "a plan can't put two cables in a port" {
   expect problems_in("spine:1 leaf-3:49")
     == ["2: spine:1 already has a cable to leaf-3:49, on line 1."]

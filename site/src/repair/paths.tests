@@ -79,6 +79,11 @@ test "a core pattern covers a spine that only the report has" {
   expect moves(plan, plan.lines()[1] + "\nspine-2:Eth2 lb:Eth49") == ["Downtime for lb"]
 }
 
+test "a spare port that holds a cable isn't used, though the two texts spell it differently" {
+  plan = "core: s\nspare: s:Gi0/9 a:FastEthernet0/9\ns:Gi0/1 a:Gi0/1"
+  expect moves(plan, "s:Gi0/2 a:Gi0/1\na:Fa0/9 b:Eth1") == ["Downtime for a b", "Downtime for b"]
+}
+
 const managed = "s1:Eth1 la:Eth49\ns1:Eth2 lb:Eth49\nla:Ma1 oob:Eth1\nlb:Ma1 oob:Eth2"
 
 fn with_managed_uplink_misplaced(notes: Str) -> List<Text> {
