@@ -11,6 +11,21 @@ test "a port has one spelling" {
   expect spelled("uplink") is none
 }
 
+// Each kind of port as Cisco's and Arista's configurations spell it, and as their tables do.
+const kinds: List<Text> = [
+  "Ethernet Eth Et", "FastEthernet Fa", "GigabitEthernet Gig Gi", "TwoGigabitEthernet Tw",
+  "FiveGigabitEthernet Fi", "TenGigabitEthernet TenGigE Ten Te", "TwentyFiveGigE Twe TF",
+  "FortyGigabitEthernet FortyGigE Fo", "FiftyGigE Fif", "HundredGigabitEthernet HundredGigE Hu",
+  "TwoHundredGigE TH", "FourHundredGigE Fou FH", "Management mgmt Ma",
+]
+
+test "two spellings are one port just when they're of one kind" {
+  spellings = kinds.flat_map(kind => kind.words().list().map(word => Text(word)))
+  (one, other) = (each(spellings), each(spellings))
+  is_one_kind = kinds.any(kind => kind.words().list().has(one) and kind.words().list().has(other))
+  expect (spelled("{one}1/0/7") == spelled("{other}1/0/7")) == is_one_kind
+}
+
 test "a management port is known by any of its spellings, and no other port is taken for one" {
   for name in ["Management1", "mgmt0", "Ma1", "MGMT1/1", "Mgmt01"] {
     expect read_port("s", name)?.is_management() == true

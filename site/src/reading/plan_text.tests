@@ -74,6 +74,18 @@ test "a mistyped line of spare ports doesn't make up a port" {
     == ["1: “11–12” isn't a range of ports, such as Eth49-52.", "2: Put a space after “spare:”."]
 }
 
+test "a line of ports gives just the ports that were meant, or else is a problem" {
+  (topic, space) = (each("spare", "Equivalent"), each(" ", "\t", ""))
+  range = each("Eth5-6", "Eth5–6", "Eth5—6", "Eth5..6", "Eth5~6", "Eth[5-6]", "Eth\{5..6}", "Eth5*")
+  reading = read_plan("{topic}:{space}spine:{range} leaf-1:Eth7\n{uplinks}")
+  if range == "Eth5-6" and space != "" { expect reading.problems.is_empty() }
+  if not reading.problems.is_empty() { return }
+
+  named = reading.plan.spares.keys() + reading.plan.equivalents.flat_map(group => group.keys())
+  expect named.map(end => end.label()) == ["spine:Eth5", "spine:Eth6", "leaf-1:Eth7"]
+  expect reading.plan.wiring.cables.size == 2
+}
+
 test "a plan can't put two cables in a port" {
   expect problems_in("spine:1 leaf-3:49")
     == ["2: spine:1 already has a cable to leaf-3:49, on line 1."]
