@@ -2,6 +2,7 @@
 // from the same texts, the ticks would pass to steps that nobody has done.
 import ../reading/lines { is_headings, meaningful_lines }
 import ../reading/lldp { switch_in_prompt }
+import ../rules/cables { Port }
 import ./job { Job }
 import ./survey { Survey }
 
@@ -11,14 +12,17 @@ pub fn has_stale_ticks(job: Job, survey: Survey) -> Bool {
   // The texts could be read when the first step was ticked, and have been locked since.
   if not survey.is_complete() { return true }
   if job.edition() < 1 and has_management_port(survey) { return true }
-  job.edition() < 2 and (has_unplanned_role(survey) or has_unusual_prompt(job.report_text))
+  if job.edition() >= 2 { return false }
+  has_unplanned_role(survey) or has_unusual_prompt(job.report_text) or has_respelled_port(survey)
+}
+
+fn ports_in(survey: Survey) -> List<Port> {
+  ends = (survey.plan.wiring.cables + survey.seen.cables).flat_map(cable => [cable.a, cable.b])
+  ends + survey.plan.spares.keys()
 }
 
 // In edition 0, a management cable counted as a path.
-fn has_management_port(survey: Survey) -> Bool {
-  ends = (survey.plan.wiring.cables + survey.seen.cables).flat_map(cable => [cable.a, cable.b])
-  (ends + survey.plan.spares.keys()).any(end => end.is_management())
-}
+fn has_management_port(survey: Survey) -> Bool { ports_in(survey).any(end => end.is_management()) }
 
 // Before edition 2, a device that only the report had was never core or a host.
 fn has_unplanned_role(survey: Survey) -> Bool {
@@ -31,4 +35,10 @@ fn has_unusual_prompt(report_text: Str) -> Bool {
     switch_in_prompt(line.text) is not none
       and (is_headings(line.text) or line.text.has('(') or line.text.has('@'))
   })
+}
+
+// Before edition 2, some spellings of these kinds of port passed for different ports.
+fn has_respelled_port(survey: Survey) -> Bool {
+  kinds: List<Text> = ["Te", "Twe", "fa", "tw", "fi", "th", "fh"]
+  ports_in(survey).any(end => kinds.any(kind => end.name.starts_with(kind)))
 }

@@ -44,3 +44,8 @@ test "ticks are stale if they were made when a prompt was misread" {
     == [0, 1]
   expect stale_editions(plan, "{report}\na# show lldp neighbors\n{row}").is_empty()
 }
+
+test "ticks are stale if they were made when two spellings of a port weren't known for one" {
+  name = each("Ten", "TF", "FastEthernet", "TwoGigabitEthernet", "FiftyGigE", "Fou")
+  expect stale_editions(plan, "{report}\na:{name}1 t:Eth5") == [0, 1]
+}

@@ -3,15 +3,23 @@
 import ../rules/cables { Port }
 
 const longest_range = 512
+const port_punctuation = ascii_set("/:._-")
 
 table short_form(kind: Str) -> Str {
   "ethernet" or "eth" or "et"                  => "Eth"
   "gigabitethernet" or "gige" or "gig" or "gi" => "Gi"
-  "tengigabitethernet" or "tengige" or "te"    => "Te"
-  "twentyfivegige" or "twe"                    => "Twe"
+  "tengigabitethernet" or "tengige" or "ten" or "te" => "Te"
+  "twentyfivegige" or "twe" or "tf"            => "Twe"
   "fortygigabitethernet" or "fortygige" or "fo" => "Fo"
   "hundredgigabitethernet" or "hundredgige" or "hu" => "Hu"
   "management" or "mgmt" or "ma"               => "Mgmt"
+  // These stay in lower case, as they are in the names of saved decisions.
+  "fastethernet"                               => "fa"
+  "twogigabitethernet"                         => "tw"
+  "fivegigabitethernet"                        => "fi"
+  "fiftygige"                                  => "fif"
+  "twohundredgige"                             => "th"
+  "fourhundredgige" or "fou"                   => "fh"
   else                                         => kind
 }
 
@@ -43,8 +51,13 @@ pub fn split_number(name: Str) -> (Str, Int)? {
   (name[..start], try name[start..].parse_digits(10))
 }
 
-// Gives the names that "Eth49-52" stands for, or none if it runs backward or is absurdly long.
+// Gives the names that "Eth49-52" stands for, or none if it runs backward or is absurdly long. A
+// range that's written another way is none too, since it would pass for the name of one port.
 pub fn expand_range(name: Str) -> List<Text>? {
+  is_plain =
+    name.lower_ascii().bytes.all(it => it is 'a'..='z' | '0'..='9' or port_punctuation.has(it))
+  if not is_plain or name.contains("..") { return none }
+
   (head, some(tail)) = name.cut_last('-') else return [name]
   (stem, first) = split_number(head) else return [name]
   last = try tail.parse_digits(10)

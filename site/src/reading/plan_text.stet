@@ -20,6 +20,7 @@ pub fn read_plan(text: Str, unplanned: [Text] = []) -> Reading {
     }
 
     {
+      refuse_cramped_note(line)
       (one, other) = lines.read_ends(line.text)
       listing.add(one, other, line.number)
     } catch e {
@@ -56,6 +57,14 @@ fn read_note(line: Line) -> Note? {
   }
 
   Note { line: line.number, topic, words: lines.words_of(rest) }
+}
+
+// "spare:spine-1:Eth11 leaf-a1:Eth52" would pass for a cable from a switch that's named "spare".
+fn refuse_cramped_note(line: Line) {
+  (heading, some(rest)) = lines.words_of(line.text)[0].cut(':') else return
+  if heading.lower_ascii() is "spare" | "equivalent" and rest.has(':') {
+    fail Unreadable { message: "Put a space after “{heading}:”." }
+  }
 }
 
 fn apply_note(edit plan: Plan, note: Note, unplanned: [Text]) {
