@@ -25,3 +25,27 @@ pub fn large_row(servers_per_rack: Int, is_miswired: Bool) -> Text {
 
   text
 }
+
+// A slip that a technician makes in the same way at every server.
+pub type Habit = none_at_all | crossed_cards
+
+// The cables of 10 racks, each with two leaves, a management switch and 40 servers.
+pub fn served_row(habit: Habit) -> Text {
+  var text = ""
+  for rack in 0..10 {
+    for at, switch in ["la", "lb", "oob"] {
+      for spine in 0..2 {
+        text.add("spine-{spine}:Eth{rack * 3 + at} {switch}-{rack}:Eth{49 + spine}\n")
+      }
+    }
+
+    for slot in 0..40 {
+      cards = if habit == :crossed_cards { ["eno2", "eno1", "Ma0"] } else { ["eno1", "eno2", "Ma0"] }
+      for at, switch in ["la", "lb", "oob"] {
+        text.add("{switch}-{rack}:Eth{slot} srv-{rack}-{slot}:{cards[at]}\n")
+      }
+    }
+  }
+
+  text
+}

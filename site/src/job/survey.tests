@@ -1,4 +1,5 @@
 import ./job { Job }
+import ./large_row { served_row }
 
 test "the example has one of everything" {
   survey = Survey(Job.example().plan_text, Job.example().report_text)
@@ -21,4 +22,12 @@ test "nothing is compared while a host is unknown, or is in the core" {
     expect survey.plan_problems.map(problem => problem.line) == lines
     expect survey.findings.size == if lines.is_empty() { 1 } else { 0 }
   }
+}
+
+test "400 servers with their two cables crossed get their list of downtime in seconds" {
+  set_time_limit(60s)
+  notes = "core: spine-*\nhost: srv-*\nspare: spine-*:Eth90 l*:Eth60\n"
+  survey = Survey(notes + served_row(:none_at_all), served_row(:crossed_cards))
+  list = survey.checklist_for(survey.findings)
+  expect list.work.chores.is_empty() and list.downtime.size == 400
 }
