@@ -27,10 +27,11 @@ pub fn large_row(servers_per_rack: Int, is_miswired: Bool) -> Text {
 }
 
 // A slip that a technician makes in the same way at every server.
-pub type Habit = none_at_all | crossed_cards
+pub type Habit = none_at_all | crossed_cards | crossed_console | shifted | crossed_neighbors
 
-// The cables of 10 racks, each with two leaves, a management switch and 40 servers.
-pub fn served_row(habit: Habit) -> Text {
+// The cables of 10 racks, each with two leaves, a management switch and 40 servers. Of each four
+// servers, `doubled` have a cable to the second leaf too.
+pub fn served_row(habit: Habit, doubled: Int = 4) -> Text {
   var text = ""
   for rack in 0..10 {
     for at, switch in ["la", "lb", "oob"] {
@@ -40,12 +41,27 @@ pub fn served_row(habit: Habit) -> Text {
     }
 
     for slot in 0..40 {
-      cards = if habit == :crossed_cards { ["eno2", "eno1", "Ma0"] } else { ["eno1", "eno2", "Ma0"] }
       for at, switch in ["la", "lb", "oob"] {
-        text.add("{switch}-{rack}:Eth{slot} srv-{rack}-{slot}:{cards[at]}\n")
+        if switch == "lb" and slot % 4 >= doubled { continue }
+        (number, card) = (socket_for(habit, slot), cards_for(habit)[at])
+        text.add("{switch}-{rack}:Eth{number} srv-{rack}-{slot}:{card}\n")
       }
     }
   }
 
   text
+}
+
+table cards_for(habit: Habit) -> List<Text> {
+  :crossed_cards   => ["eno2", "eno1", "Ma0"]
+  :crossed_console => ["Ma0", "eno2", "eno1"]
+  else             => ["eno1", "eno2", "Ma0"]
+}
+
+fn socket_for(habit: Habit, slot: Int) -> Int {
+  match habit {
+    :shifted => slot + 1
+    :crossed_neighbors => slot ^ 1
+    else => slot
+  }
 }

@@ -1,5 +1,5 @@
 import ./job { Job }
-import ./large_row { served_row }
+import ./large_row { Habit, served_row }
 
 test "the example has one of everything" {
   survey = Survey(Job.example().plan_text, Job.example().report_text)
@@ -26,8 +26,21 @@ test "nothing is compared while a host is unknown, or is in the core" {
 
 test "400 servers with their two cables crossed get their list of downtime in seconds" {
   set_time_limit(60s)
-  notes = "core: spine-*\nhost: srv-*\nspare: spine-*:Eth90 l*:Eth60\n"
-  survey = Survey(notes + served_row(:none_at_all), served_row(:crossed_cards))
-  list = survey.checklist_for(survey.findings)
+  list = repair_habit(:crossed_cards, 4, "host: srv-*\nspare: spine-*:Eth90 l*:Eth60")
   expect list.work.chores.is_empty() and list.downtime.size == 400
+}
+
+fn repair_habit(habit: Habit, doubled: Int, notes: Str) -> Checklist {
+  plan = "core: spine-*\n{notes}\n{served_row(:none_at_all, doubled)}"
+  survey = Survey(plan, served_row(habit, doubled))
+  expect survey.is_complete()
+  survey.checklist_for(survey.findings)
+}
+
+test "whatever slip is made at every server, the checklist takes seconds" {
+  set_time_limit(120s)
+  habit = each(Habit.crossed_cards, Habit.crossed_console, Habit.shifted, Habit.crossed_neighbors)
+  notes = each("", "host: srv-*\nspare: spine-*:Eth90 l*:Eth60", "host: srv-*\nspare: srv-*:eno3")
+  list = repair_habit(habit, 2, notes)
+  expect list.repairs.size > 100 and not list.downtime.is_empty()
 }
