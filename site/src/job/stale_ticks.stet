@@ -13,7 +13,10 @@ pub fn has_stale_ticks(job: Job, survey: Survey) -> Bool {
   if not survey.is_complete() { return true }
   if job.edition() < 1 and has_management_port(survey) { return true }
   if job.edition() >= 2 { return false }
-  has_unplanned_role(survey) or has_unusual_prompt(job.report_text) or has_respelled_port(survey)
+  has_unplanned_role(survey)
+    or has_unusual_prompt(job.report_text)
+    or has_respelled_port(survey)
+    or has_tangle_put_off(job, survey)
 }
 
 fn ports_in(survey: Survey) -> List<Port> {
@@ -41,4 +44,11 @@ fn has_unusual_prompt(report_text: Str) -> Bool {
 fn has_respelled_port(survey: Survey) -> Bool {
   kinds: List<Text> = ["Te", "Twe", "fa", "tw", "fi", "th", "fh"]
   ports_in(survey).any(end => kinds.any(kind => end.name.starts_with(kind)))
+}
+
+// Before edition 2, a dead end was tried with the other repairs, and could change how two were
+// made.
+fn has_tangle_put_off(job: Job, survey: Survey) -> Bool {
+  list = survey.checklist_for(job.marked(:repair, survey.findings))
+  list.repairs.size > 2 and list.downtime.any(it => list.repairs[it.repair].changes.size > 1)
 }

@@ -49,3 +49,9 @@ test "ticks are stale if they were made when two spellings of a port weren't kno
   name = each("Ten", "TF", "FastEthernet", "TwoGigabitEthernet", "FiftyGigE", "Fou")
   expect stale_editions(plan, "{report}\na:{name}1 t:Eth5") == [0, 1]
 }
+
+test "ticks are stale if a dead end may have been tried with two other repairs" {
+  (straight, crossed) = ("b:Eth1 s:Eth7\nb:Eth2 t:Eth7", "b:Eth2 s:Eth7\nb:Eth1 t:Eth7")
+  expect stale_editions("{plan}\n{straight}", "{report}\n{crossed}").is_empty()
+  expect stale_editions("{plan}\n{straight}\ns:Eth8 c:Eth1", "{report}\n{crossed}") == [0, 1]
+}

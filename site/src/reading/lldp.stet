@@ -49,7 +49,7 @@ fn read_row(switch: Str, line: Str) -> (Port, Port) {
       (port_at(switch, local), port_at(neighbor, remote))
     [neighbor, local, seconds, _, .., remote]
       if is_number(seconds) and words[3..words.size - 1].all(is_capability) =>
-      (port_at(switch, local), port_at(neighbor, remote))
+        (port_at(switch, local), port_at(neighbor, remote))
     else => fail Unreadable { message: "This isn't a row of {switch}'s table of neighbors." }
   }
 }

@@ -161,6 +161,12 @@ test "a repair isn't put off if some order of its own steps is safe" {
   }
 }
 
+test "a repair isn't given up because another is a dead end at one of its switches" {
+  row = any_row(179_731)
+  list = make_checklist(row.plan, row.seen, find_all(row.plan, row.seen))
+  expect list.repairs.size == 3 and list.downtime.map(window => window.repair) == [1]
+}
+
 test "with spare ports everywhere, only a repair that strands a switch is put off" {
   set_time_limit(120s)
   row = any_row(each(0..3000))

@@ -4,6 +4,7 @@ import ../rules/cables { Port }
 import ../rules/sequence { Sequence }
 import ../rules/spots { Spot, net_effect }
 import ./agenda { Agenda, Chore, calls_for, handles_only }
+import ./dead_ends { is_dead_end }
 import ./detours { Means }
 import ./work { Work }
 
@@ -147,6 +148,14 @@ fn attempt(edit work: Work, repairs: [Finding], chosen: [Size], means: Means) ->
   }
 
   whole = agenda_for(repairs, chosen)
+
+  // A tangle gets stuck only halfway, and trying hundreds of those together would take minutes.
+  hopeless = chosen.filter(repair => {
+    finding = repairs[repair]
+    finding.changes.size > 1 and is_dead_end(finding, work.sequence, whole, means.spares)
+  })
+
+  if not hopeless.is_empty() { return Set.of(hopeless) }
 
   // A tangle may come undone only if it's begun at the right cable. One cable is no tangle.
   opening_count = if whole.unplugs.size == 1 { 0 } else { min(whole.unplugs.size, most_openings) }
