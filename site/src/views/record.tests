@@ -16,6 +16,24 @@ test "the updated plan has the accepted differences, and not the repairs" {
   expect tab.texts(css("tbody td.port-name")) == ["a:1 s:1", "a:1 s:5", "b:1 s:2", "b:1 s:9"]
 }
 
+test "accepted differences stay in the updated plan once the one between them is repaired" {
+  others = "t:1 a:2\nt:2 b:2\nt:3 c:2\n"
+  tab = open_job(
+    "core: s t\ns:1 a:1\ns:2 b:1\ns:3 c:1\n{others}",
+    "s:11 a:1\ns:20 b:1\ns:13 c:1\n{others}",
+  )
+  tab.click("Accept: The cable from a:1 is in s:11, not 1")
+  tab.click("Repair: The cable from b:1 is in s:20, not 2")
+  tab.click("Accept: The cable from c:1 is in s:13, not 3")
+  tab.click("Repair")
+  tick_through(tab, 1, 2)
+  tab.click("Check with a fresh report")
+  tab.click("Carry on")
+  tab.click("Record")
+  tab.click("Copy")
+  expect tab.copied() == "core: s t\ns:11 a:1\ns:2 b:1\ns:13 c:1\n{others}"
+}
+
 test "a cable counts as repaired once all of its repair's steps are ticked" {
   tab = open_checklist()
   tick_through(tab, 1, 11)
