@@ -1,3 +1,4 @@
+import random
 import ../compare/findings { find_all }
 import ../repair/checklist { make_checklist }
 import ../repair/floor { Floor }
@@ -73,6 +74,43 @@ test "carrying on from any tick starts from the row as it stands, and repairs no
     expect in_repair.has_all(cables_marked(next, :repair))
     expect cables_marked(job, :accept).has_all(cables_marked(next, :accept))
     expect not cables_marked(next, none).has_any(in_repair)
+  }
+}
+
+// Five racks side by side, whose uplinks to s are in place or shifted by 10 or 20, and are decided
+// at random. Repairing one can leave the two beside it looking like a bundle.
+fn shelf_job(number: Int) -> Job {
+  var rng = random.new(number), plan = "core: s t\n", report = ""
+  for rack in 1..=5 {
+    plan.add("t:{rack} r{rack}:2\ns:{rack} r{rack}:1\n")
+    report.add("t:{rack} r{rack}:2\ns:{rack + 10 * rng.below(3)} r{rack}:1\n")
+  }
+
+  var job = Job(plan_text: plan, report_text: report)
+  choices: List<Decision?> = [:repair, :accept, none]
+  for finding in Survey(plan, report).findings { job.decide(finding.id(), choices[rng.below(3)]) }
+  job
+}
+
+test "carrying on keeps each cable's decision, unless it's now bound up with a different one" {
+  set_time_limit(120s)
+  number = each(0..1000)
+  var job = if number % 2 == 0 { shelf_job(number) } else { decided_job(number / 2) }
+  survey = Survey(job.plan_text, job.report_text)
+  list = survey.checklist_for(job.marked(:repair, survey.findings))
+  for at in 0..list.work.chores.size {
+    job.set_ticked(Size(at), true)
+    next = carry_on(job, list) else continue
+    for finding in Survey(next.plan_text, next.report_text).findings {
+      for decision in Decision.all {
+        was_so_decided =
+          cables_marked(job, decision).has_all(Set.of(finding.planned() + finding.seen()))
+        if was_so_decided { expect next.decision_on(finding) == decision }
+        if decision == :accept and not was_so_decided {
+          expect next.decision_on(finding) != decision
+        }
+      }
+    }
   }
 }
 
