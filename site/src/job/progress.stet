@@ -1,4 +1,5 @@
 // The row as it stands partway through a checklist.
+import ../compare/findings { Finding }
 import ../repair/agenda { Chore }
 import ../repair/checklist { Checklist }
 import ../rules/cables { Cable, Port }
@@ -48,15 +49,26 @@ pub fn carry_on(job: Job, list: Checklist) -> Job? {
   links = stage.links.map(link => link.label()).join("\n")
   var next = Job(plan_text: job.plan_text, report_text: "{heading}\n{links}\n")
 
-  // What's left of a repair is still to be repaired, and so is a temporary link.
-  var in_repair = Set.of(list.repairs.flat_map(finding => finding.planned() + finding.seen()))
+  // Decisions go by cable, since a repair can leave its neighbors grouped another way. What's left
+  // of a repair is still to be repaired, and so is a temporary link.
+  accepted = cables_in(job.marked(:accept, Survey(job.plan_text, job.report_text).findings))
+  var in_repair = cables_in(list.repairs)
   in_repair.extend(done.map(chore => chore.step.cable))
   temporary = Set.of(done.filter(chore => chore.is_temporary).map(chore => chore.step.cable))
   for finding in Survey(next.plan_text, next.report_text).findings {
-    is_remnant = (finding.planned() + finding.seen()).all(cable => in_repair.has(cable))
-    if not is_remnant and finding.seen().any(cable => temporary.has(cable)) { return none }
-    next.decide(finding.id(), if is_remnant { :repair } else { job.decision_on(finding) })
+    involved = cables_in([finding])
+    if in_repair.has_all(involved) {
+      next.decide(finding.id(), :repair)
+    } else if accepted.has_all(involved) {
+      next.decide(finding.id(), :accept)
+    } else if finding.seen().any(cable => temporary.has(cable)) {
+      return none
+    }
   }
 
   next
+}
+
+fn cables_in(found: [Finding]) -> Set<Cable> {
+  Set.of(found.flat_map(finding => finding.planned() + finding.seen()))
 }
