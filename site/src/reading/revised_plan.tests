@@ -21,6 +21,23 @@ test "a cable that's listed from both ends is changed on both lines" {
   expect accept_all("s:1 a:1\na:1 s:1", "s:2 a:1") == "s:2 a:1\na:1 s:2\n"
 }
 
+test "a device that loses its last cable is struck from the lines that name it" {
+  plan = "core: s\nhost: nas h # servers\nspare: s:9 n*:2\ns:1 h:1\ns:2 nas:1\n"
+  revised = accept_all(plan, "s:1 h:1")
+  expect read_plan(revised).problems.is_empty()
+  expect revised.lines() == [
+    "core: s",
+    "host: h  # servers  # Dropped: nas",
+    "spare: s:9  # Dropped: n*:2",
+    "s:1 h:1",
+    "# Dropped: s:2 nas:1",
+  ]
+}
+
+test "a spreadsheet's line endings are kept" {
+  expect accept_all("s,1,a,1\r\ns,2,b,1\r\n", "s:1 a:1\ns:3 b:1") == "s,1,a,1\r\ns,3,b,1\r\n"
+}
+
 test "whichever findings are accepted, the new plan reads back with just those changes" {
   seed = each(0..500)
   row = random_row(seed)
