@@ -1,4 +1,5 @@
 import ../compare/findings { find_all }
+import ../rules/plan { Plan }
 import ../rules/random_rows { random_row }
 import ./plan_text { read_plan }
 import ./report { read_report }
@@ -48,4 +49,40 @@ test "whichever findings are accepted, the new plan reads back with just those c
   kept = row.plan.wiring.cables.filter(cable => not accepted.any(it => it.planned().has(cable)))
   expect reading.problems.is_empty()
   expect Set.of(reading.plan.wiring.cables) == Set.of(kept + accepted.flat_map(it => it.seen()))
+}
+
+// A plan that names each of its devices on lines of every kind, by name or by pattern.
+fn annotated(plan: Plan, star: Str, ending: Str) -> Text {
+  var text = ""
+  for at, name in plan.switches().keys() {
+    text.add("{if plan.core.has(name) { "core" } else { "host" }}: {name}{star}{ending}")
+    text.add("spare: {name}{star}:8{ending}equivalent: {name}:8-9 # uplinks{ending}")
+    if at % 3 == 0 { text.add("rack R: {name}{star}{ending}") }
+  }
+
+  text + plan.wiring.cables.map(cable => cable.label() + ending).join("")
+}
+
+test "the new plan can be read, and keeps all that it said of the devices that are left" {
+  seed = each(0..500)
+  (row, ending) = (random_row(seed), each("\n", "\r\n"))
+  text = annotated(row.plan, each("", "*"), ending)
+  accepted = find_all(row.plan, row.seen).flat_map(finding => finding.changes)
+  revised = revise(text, accepted)
+  (before, after) = (read_plan(text).plan, read_plan(revised))
+  expect after.problems.is_empty()
+
+  left = after.plan.switches()
+  expect after.plan.core == before.core.filter(name => left.has(name))
+  expect after.plan.hosts == before.hosts.filter(name => left.has(name))
+  expect after.plan.spares == before.spares.filter(end => left.has(end.switch))
+  expect after.plan.racks.keys() == before.racks.keys().filter(name => left.has(name))
+
+  // A line that's about none of the accepted cables' devices is kept to the byte.
+  touched = accepted.flat_map(change => change.ports()).map(end => end.switch)
+  kept = revised.split('\n').list()
+  for at, line in text.split('\n').list() {
+    is_touched = lines.words_of(line).any(word => touched.has(word.cut(':').0.cut('*').0))
+    if not is_touched and not line.is_empty() { expect kept[at] == line }
+  }
 }
