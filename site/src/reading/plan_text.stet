@@ -41,6 +41,25 @@ pub fn read_plan(text: Str, unplanned: [Text] = []) -> Reading {
   Reading { plan, problems: problems.sorted_by(problem => problem.line) }
 }
 
+// For each line that has any, the words that the reader would refuse for matching no device.
+pub fn unknown_names(text: Str) -> Map<Size, List<Text>> {
+  notes = lines.meaningful_lines(text).filter_map(read_note)
+  var known = read_plan(text).plan.wiring.switches(), found = Map<Size, List<Text>>()
+  for note in notes.sorted_by(note => note.topic is not :rack(_)) {
+    // A rack brings in any device that it names in full.
+    brought = note.words.filter(word => note.topic is :rack(_) and not word.has('*'))
+    unknown = note.words.filter(word => {
+      pattern = names.switch_name(word.cut(':').0)
+      not brought.has(word) and not known.any(switch => names.matches(pattern, switch))
+    })
+
+    if not unknown.is_empty() { found[note.line] = unknown }
+    known.extend(brought.map(word => names.switch_name(word)))
+  }
+
+  found
+}
+
 // The space after the colon tells a note from a cable on a switch that's named "core".
 fn read_note(line: Line) -> Note? {
   (heading, some(rest)) = line.text.cut(':') else return none

@@ -2,6 +2,7 @@
 import ../compare/changes { Change }
 import ../rules/cables { Cable, Port }
 import ./lines
+import ./plan_text { unknown_names }
 
 pub fn revise(plan_text: Str, accepted: [Change]) -> Text {
   if accepted.is_empty() { return plan_text }
@@ -20,7 +21,21 @@ pub fn revise(plan_text: Str, accepted: [Change]) -> Text {
     if change is :unplanned(cable) { revised.push("{cable.label()}  # Accepted as found") }
   }
 
-  revised.join("\n") + "\n"
+  // A device that has lost its last cable can't be named any more.
+  for number, gone in unknown_names(revised.join("\n")) {
+    revised[number - 1] = strike(revised[number - 1], gone)
+  }
+
+  ending = if plan_text.contains("\r\n") { "\r\n" } else { "\n" }
+  revised.join(ending) + ending
+}
+
+fn strike(line: Str, gone: [Text]) -> Text {
+  (content, comment) = lines.cut_comment(line)
+  (heading, rest) = content.cut(':')
+  words = lines.words_of((rest else "").replace("\u{a0}", " ")).filter(word => not gone.has(word))
+  parts: List<Text> = [(["{heading}:"] + words).join(" "), comment, "# Dropped: {gone.join(" ")}"]
+  parts.filter(part => not part.is_empty()).join("  ")
 }
 
 // The new line keeps the old one's direction, columns and comment.
