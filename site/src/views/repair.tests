@@ -206,3 +206,12 @@ test "the screen and the copy say that servers pass traffic, until a host line c
   expect tab.count(css(".step")) == 0
   expect tab.texts(css(".reason"))[0].starts_with("This takes down la for a moment")
 }
+
+test "the screen and the copy name every device that the steps take to be cut off already" {
+  // The core is misspelled in the report, so the steps unplug a rack that's really working.
+  tab = open_repairs("core: spine-1\nspine-1:Eth1 la:Eth49", "spine1:Eth1 la:Eth49")
+  warning = "Already cut off in the report: la, spine1."
+  tab.click("Copy")
+  expect tab.copied()?.contains(warning) == true
+  expect tab.texts(css(".caution")) == [warning]
+}
