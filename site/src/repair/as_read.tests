@@ -9,12 +9,13 @@ import ./instructions { as_text }
 import ./technician { Technician, blanks }
 
 // A checklist as it's read, from the screen or from the copy.
-pub data Sheet { steps: List<Text> = [], outages: List<Outage> = [] }
+pub data Sheet { cut_off: Text? = none, steps: List<Text> = [], outages: List<Outage> = [] }
 pub data Outage { reason: Text, steps: List<Text> }
 
 // A blank line begins each repair, and its first line is a heading.
 pub fn read_copy(text: Str) -> Sheet {
-  var sheet = Sheet {}, is_downtime = false
+  var sheet = Sheet { cut_off: cut_off_in(text.lines().map(line => Text(line))) }
+  var is_downtime = false
   for paragraph in text.split_text("\n\n").list()[1..] {
     lines = paragraph.lines()
     if lines[0] == "NEEDS DOWNTIME" {
@@ -30,6 +31,14 @@ pub fn read_copy(text: Str) -> Sheet {
   }
 
   sheet
+}
+
+// The devices that one of these sentences says are already cut off.
+pub fn cut_off_in(sentences: [Text]) -> Text? {
+  sentences
+    .filter_map(it => blanks("Already cut off in the report: _.", it))
+    .first()
+    .map(it => it[0])
 }
 
 fn after(mark: Str, line: Str) -> Text {
@@ -100,6 +109,11 @@ fn devices_in(plan: Plan, phrase: Str) -> Set<Text> {
 // Follows a whole sheet, which should make just these repairs.
 pub fn act_out(row: Row, repairs: [Finding], sheet: Sheet) {
   var technician = Technician(row.plan, row.seen.cables)
+  ends = (row.plan.wiring.cables + row.seen.cables).flat_map(cable => [cable.a, cable.b])
+  devices = Set.of(row.plan.racks.keys() + ends.map(end => end.switch))
+  said = if sheet.cut_off is some(phrase) { devices_in(row.plan, phrase) } else { Set<Text>() }
+  expect said == devices.difference(technician.connected())
+
   for words in sheet.steps {
     before = technician.connected()
     technician.follow(words)

@@ -106,8 +106,9 @@ pub fn row_named_by_role(number: Int) -> Row {
 
   named = Plan {
     wiring: relaid(plan.wiring, renamed),
-    core: plan.core.map(name => role_name(plan, name)),
-    hosts: Set.of(plan.hosts.map(name => role_name(plan, name))),
+    core: plan.core.map(name => role_name(plan, name)) + ["spine-z"],
+    hosts: Set.of(plan.hosts.map(name => role_name(plan, name)) + ["srv-z"]),
+    racks: Map.of(["spine-z", "srv-z"], name => (Text(name), Text("Z"))),
   }
 
   Row { plan: named, seen: relaid(seen, renamed) }

@@ -3,7 +3,7 @@ import json
 import test_tabs { BrowserTab, css }
 import ../compare/findings { find_all }
 import ../job/job { Job }
-import ../repair/as_read { Outage, Sheet, act_out, read_copy }
+import ../repair/as_read { Outage, Sheet, act_out, cut_off_in, read_copy }
 import ../rules/random_rows { racked_row }
 import ./visits { open_on }
 
@@ -21,7 +21,11 @@ fn read_screen(tab: BrowserTab) -> Sheet {
     runs[runs.size - 1].push(text)
   }
 
-  Sheet { steps, outages: runs.map(run => Outage { reason: run[0], steps: sentences(run[1..]) }) }
+  Sheet {
+    cut_off: cut_off_in(tab.texts(css(".caution"))),
+    steps,
+    outages: runs.map(run => Outage { reason: run[0], steps: sentences(run[1..]) }),
+  }
 }
 
 // An order and its detail are one step.
