@@ -26,12 +26,19 @@ fn can_take_extra_cable(device: Str, roles: Roles, spares: [Port]) -> Bool {
 }
 
 // Whether another cable could connect a device while one of its `feeds` is still in.
-fn can_hand_over(device: Str, feeds: [Cable], roles: Roles, agenda: Agenda, spares: [Port]) -> Bool {
+fn can_hand_over(
+  device: Str,
+  feeds: [Cable],
+  roles: Roles,
+  agenda: Agenda,
+  spares: [Port],
+) -> Bool {
   plugs = agenda.plugs
     .filter(chore => chore.step.cable.a.switch == device or chore.step.cable.b.switch == device)
     .map(chore => chore.step)
   lasting = plugs.filter(plug => could_feed(plug.cable, device, roles))
-  is_direct = lasting.any(plug => feeds.any(it => not it.has(plug.near()) and not it.has(plug.far())))
+  is_direct =
+    lasting.any(plug => feeds.any(it => not it.has(plug.near()) and not it.has(plug.far())))
 
   // A parked end has to be moved again, so it's no help unless there's a second cable.
   parked = plugs.filter(plug => can_park(plug, spares) and feeds.any(it => not it.has(plug.far())))

@@ -3,6 +3,7 @@ import ../compare/findings { Finding }
 import ../compare/wording
 import ../rules/cables { Port }
 import ../rules/plan { Plan }
+import ../rules/reach { connected_switches }
 import ../rules/steps { Step, has_end_in_hand, pulled_from }
 import ./checklist { Checklist }
 import ./downtime { Downtime }
@@ -205,6 +206,15 @@ pub fn server_warning(plan: Plan) -> Str? {
   "Servers are being taken to pass traffic, and a “host:” line in the plan corrects this."
 }
 
+// The steps don't protect these devices, and a misread report can make that the whole row.
+pub fn cut_off_warning(plan: Plan, list: Checklist) -> Text? {
+  row = list.work.sequence
+  reported = Set.of(row.start.flat_map(cable => [cable.a.switch, cable.b.switch]))
+  dark = plan.switches().union(reported).difference(connected_switches(row.roles, row.start))
+  if dark.is_empty() { return none }
+  "Already cut off in the report: {name_switches(plan, dark.keys())}."
+}
+
 // A run of steps that are for one repair. `steps` are positions in the checklist.
 pub data Section { key first: Size, finding: Finding, steps: List<Size> }
 
@@ -241,6 +251,7 @@ pub fn sections_of(list: Checklist) -> List<Section> {
 pub fn as_text(plan: Plan, list: Checklist, steps_done: Size) -> Text {
   var text = "REPAIR CHECKLIST\nDo the steps in order.\n"
   if server_warning(plan) is some(warning) { text.add("{warning}\n") }
+  if cut_off_warning(plan, list) is some(warning) { text.add("{warning}\n") }
   for section in sections_of(list) {
     text.add("\n{wording.headline(section.finding)}\n")
     for at in section.steps {

@@ -1,7 +1,6 @@
 // The screen with the checklist.
 import icons { Icon }
-import ../repair/instructions { as_text, name_switches, server_warning }
-import ../rules/reach { connected_switches }
+import ../repair/instructions { as_text, cut_off_warning, server_warning }
 import ../state
 import ./core_picker { CorePicker }
 import ./parts { ExportButtons }
@@ -38,9 +37,6 @@ view Summary() {
   live plan = state.surveyed.plan
   live put_off = state.order.downtime.size
   live borrowed = state.order.work.chores.count(it => it.is_temporary and it.step.verb == :plug)
-  live dark = @plan.switches()
-    .difference(connected_switches(@plan.roles(), state.surveyed.seen.cables))
-    .keys()
 
   <header class="summary">
     <hgroup>
@@ -79,9 +75,7 @@ view Summary() {
         </button>
       </p>
     }
-    if not @dark.is_empty() {
-      <p class="caution">"Already cut off in the report: {name_switches(@plan, @dark)}."</p>
-    }
+    if cut_off_warning(@plan, state.order) is some(warning) { <p class="caution">{warning}</p> }
     if not state.undecided.is_empty() {
       <p class="caution">
         "Left as found: {state.undecided.size.with_noun("undecided difference", "undecided differences")}."
