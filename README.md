@@ -11,6 +11,27 @@ It's written in Stet, whose pages are experimental. This one has been tried only
     stet prove          # proves the claims
     stet release        # writes the site to site/dist
 
+## Questions for the owner
+
+In the first four, the checklist can take a working device down and call the step safe.
+
+1. **Should more ports count as management ports?** A cable in fxp0, em0 or MgmtEth0/0 counts as a
+   path, so a leaf's only uplink can be pulled. They could be added, or a plan could list them,
+   since em0 is a data port on some servers.
+2. **Should an unplanned device pass traffic?** One that no `host:` pattern covers does, such as a
+   new server that reports as localhost, and a `host:` line silences the warning. It could be taken
+   for a host instead, which would leave the racks behind an unplanned switch unprotected.
+3. **Should a management switch need to be named as core?** Once it is, any data cable from it to a
+   leaf counts as that leaf's uplink. It could have a line of its own, and connect only power
+   strips.
+4. **Should the report help to find power strips?** An unplanned one counts as cut off, so its cable
+   can be pulled. And a switch whose only planned cable is for management counts as one, so an
+   unplanned uplink can be pulled from it.
+5. **Should downtime be safe to do in any order?** What it takes down is given for doing a repair
+   first, or from the top down. The page could give the worst case too, which would name more.
+6. **Should a bundle be split for downtime?** One cable that can't be moved safely puts off the
+   whole bundle, even cables that share no port with it.
+
 ## Using it
 
 The page opens on an example row. Press **New job** for your own.
@@ -35,9 +56,13 @@ A plan looks like this:
     spine-2,Eth1,leaf-a1,Eth50          # four spreadsheet columns work too
     leaf-a1:Eth48 kvm-a1:Eth1
 
-The report has cables in the same forms, or the tables that `show lldp neighbors` prints, each
-under its switch's prompt. That reader is modeled on Arista's and Cisco's columns, and hasn't been
-tried on a real switch.
+The report has cables in the same forms, or the tables that `show lldp neighbors` prints, each under
+its switch's prompt. That reader is modeled on Arista's and Cisco's columns, and hasn't been tried
+on a real switch. Outside those tables, a line that mentions a port or an interface, and has no
+digit or colon, is skipped as a row of headings.
+
+Arista's and Cisco's long and short names for a port, such as FastEthernet0/9 and Fa0/9, are the
+same port. Spell any other kind alike in both texts, or it passes for two ports.
 
 ## Its rules
 
@@ -59,7 +84,8 @@ links, the downtime, "Already cut off in the report" and the picture all use thi
 - **A cable with an end in a management port is no part of a path.** Those are the ports that are
   spelled Management, Mgmt or Ma and then a number, in any case.
 - **A path may end at a host, but never passes through one.** `host:` lines name the hosts, with the
-  same patterns as `core:` lines. Naming a device as both is a problem on the host line.
+  same patterns as `core:` lines. Naming a device as both is a problem on the host line. On both
+  lines, a pattern also covers devices that only the report has.
 - **A power strip is the exception.** If a device isn't core, has planned cables, and has them all
   in its own management ports, it's a host without being listed, and cables in its management ports
   do connect it. The other end still can't be in a management port.
@@ -74,6 +100,8 @@ their ports. The meaning has these limits:
   While it's cut off, so are the power strips behind it, and the steps don't protect them.
 - A management port with another name, such as fxp0, em0 or MgmtEth0, counts as an ordinary port.
 - Power strips are found in the plan as it was pasted, without the differences that were accepted.
+- The steps don't protect a device that's already cut off. The Repair screen and the copy name
+  those, and a long list of them may mean that the report spells the core differently.
 - Each core switch is taken to have its own way out. The page knows nothing of VLANs, routing or
   capacity, or of a cable that the report leaves out.
 
@@ -87,8 +115,12 @@ their ports. The meaning has these limits:
   unlock them, untick everything, or keep the work, which rewrites the report to match the ticks.
   The work can't be kept while an end is loose, or while a temporary link would be taken for part of
   a difference that isn't being repaired, and so be left in.
-- A job with management ports that was ticked when they still counted as paths asks for a fresh
-  report, since its ticks may be for other steps. It keeps its plan and its decisions.
+- Keeping the work keeps each cable's decision. But if a repair leaves two neighbors looking like
+  one bundle, and they were decided differently, that bundle has to be decided again.
+- A job that was ticked on an earlier version of the page asks for a fresh report if its ticks may
+  be for other steps (job/stale_ticks.stet). It keeps its plan and its decisions.
+- If accepting leaves a device with no cable or rack, the updated plan drops its name from the other
+  lines too, and says so in a comment.
 - A bundle that's shifted at both ends looks to the switches like one cable out of place, and is
   shown and repaired as that.
 
@@ -147,21 +179,23 @@ takes only the next tick and refuses edits and decisions while it has any.
 ## What's only tested
 
 - Reading the texts, including that two spellings of a port are the same port, which ports are
-  management ports, and which devices a `host:` line names.
+  management ports, and which devices a `core:` or `host:` line names.
 - Which cables are paired and grouped as one difference, what kind it is, and its heading. So are
   picking out the differences that were marked, and writing accepted ones into the plan.
 - Putting the words on the screen and in the copy. A model technician, who has only the words, acts
-  out the copies of 3,000 random rows, from their pasted texts, and the screens of 42. It checks
-  both rules, each loose end, the spare ports, what each downtime is said to take down, and the
-  final cables. Half of the rows are drawn with hosts and management ports.
-- That the planner finds an order when there is one. On those rows, no order of a small
+  out the copies of 5,000 random rows, from their pasted texts, and the screens of 42. It checks
+  both rules, each loose end, the spare ports, what's said to be cut off already, what each downtime
+  is said to take down, and the final cables. Half of the rows are drawn with hosts and management
+  ports.
+- That the planner finds an order when there is one. On 3,000 rows, no order of a small
   repair's own steps does better. But the planner isn't exhaustive, and on other rows it can list as
   downtime a tangle that has a safe order.
 - Keeping the work, each cable's status in the record, and what the picture shows as connected. Each
   is compared with a model of the room at every step of 1,000 rows.
 - That saved ticks still mean the same steps. A test fails if the steps of 3,000 rows change.
-- The rest of what the page says and draws, on examples. The largest row in the tests has 720
-  cables, 440 of them wrong, and its checklist took about a second to make.
+- Speed. The largest rows in the tests have 400 servers, with the same slip at each, and a checklist
+  for one takes a second or two. With 800 it took about four.
+- The rest of what the page says and draws, on examples.
 
 ## The code
 
@@ -178,5 +212,5 @@ takes only the next tick and refuses edits and decisions while it has any.
 
 The page uses Stet's look, tabs, dialog, toasts, icons, combobox, uploads, code_view, zoomable,
 diff_view and data_table. It leaves out sortable, since a checklist's order mustn't be changed by
-hand, and panes, since its columns have to stack on a phone. It leaves out undo too, since a decision
-is taken back by pressing it again, and a tick stands for something done to a real cable.
+hand, and panes, since its columns have to stack on a phone. It leaves out undo too, since a
+decision is taken back by pressing it again, and a tick stands for something done to a real cable.
