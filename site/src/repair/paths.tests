@@ -148,3 +148,30 @@ test "a power strip with two management ports passes no traffic between them" {
   cables = "s1:Eth1 la:Eth49\npdu:mgmt0 s1:Eth2\npdu:mgmt1 la:Eth1"
   expect outcome("core: s1\n{cables}", cables.replace("s1:Eth1", "s1:Eth3")) == ["Downtime for la"]
 }
+
+fn with_console_in(console_port: Str, notes: Str = "") -> List<Text> {
+  cables = "s1:Eth1 la:Eth49\ns1:Eth2 oob:Eth49\nla:{console_port} oob:Eth1"
+  outcome("core: s1\nhost:\n{notes}\n{cables}", cables.replace("s1:Eth1", "s1:Eth3"))
+}
+
+test "another maker's management port doesn't stand in for a leaf's only uplink" {
+  expect with_console_in(each("fxp0", "MgmtEth0/0", "ME0")) == ["Downtime for la"]
+}
+
+test "em0 is a management port only where the plan says so" {
+  expect with_console_in("em0") == ["Unplug s1:Eth3", "Plug into s1:Eth1"]
+  expect with_console_in("em0", "management: l*:em0") == ["Downtime for la"]
+  expect with_console_in("em0", "management: oob:em0") == ["Unplug s1:Eth3", "Plug into s1:Eth1"]
+}
+
+test "a server's console doesn't stand in for its only data cable" {
+  cables = "s1:Eth1 la:Eth49\ns1:Eth2 oob:Eth49\nla:Eth1 srv:eno1\noob:Eth1 srv:bmc0"
+  (plan, report) = ("core: s1\nhost: srv\n{cables}", cables.replace("la:Eth1", "la:Eth2"))
+  expect outcome(plan, report) == ["Downtime for srv"]
+  expect outcome("spare: la:Eth9 srv:eno2\n{plan}", report) == [
+    "Run a temporary cable from la:Eth9 to srv:eno2",
+    "Unplug la:Eth2",
+    "Plug into la:Eth1",
+    "Remove the temporary cable between la:Eth9 and srv:eno2",
+  ]
+}
