@@ -5,7 +5,7 @@ import ../rules/random_rows { any_row }
 
 test "at every step, the picture shows as connected just the devices that are" {
   set_time_limit(120s)
-  row = any_row(each(0..1000))
+  row = any_row(each(-500..1000))
   found = find_all(row.plan, row.seen)
   work = make_checklist(row.plan, row.seen, found).work
   var floor = Floor(row.seen.cables)

@@ -39,7 +39,7 @@ pub fn decided_job(number: Int) -> Job {
   var job = Job(plan_text: row.plan_text(), report_text: row.report_text())
   choices: List<Decision?> = [:repair, :repair, :repair, :accept, none]
   for at, finding in Survey(job.plan_text, job.report_text).findings {
-    job.decide(finding.id(), choices[(at + number / 2) % choices.size])
+    job.decide(finding.id(), choices[(at + number / 2).floor_mod(choices.size)])
   }
 
   job
@@ -52,7 +52,7 @@ fn cables_marked(job: Job, decision: Decision?) -> Set<Cable> {
 
 test "carrying on from any tick starts from the row as it stands, and repairs nothing new" {
   set_time_limit(120s)
-  var job = decided_job(each(0..1000))
+  var job = decided_job(each(-500..1000))
   survey = Survey(job.plan_text, job.report_text)
   list = survey.checklist_for(job.marked(:repair, survey.findings))
   var floor = Floor(survey.seen.cables), in_repair = cables_marked(job, :repair), borrowed = 0

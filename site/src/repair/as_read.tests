@@ -141,18 +141,18 @@ pub fn act_out(row: Row, repairs: [Finding], sheet: Sheet) {
 
 test "a technician who follows the copy keeps the rules, and makes the marked repairs" {
   set_time_limit(120s)
-  number = each(0..3000)
+  number = each(-1500..3000)
   row = racked_row(number)
   survey = Survey(row.plan_text(), row.report_text())
   expect survey.plan_problems.is_empty() and survey.report_problems.is_empty()
-  repairs = survey.findings.filter(it => (it.id().size + number / 2) % 7 > 0)
+  repairs = survey.findings.filter(it => (it.id().size + number / 2) % 7 != 0)
   copied = as_text(survey.plan, make_checklist(survey.plan, survey.seen, repairs), 0)
   act_out(row, repairs, read_copy(copied))
 }
 
 test "the rules are kept where patterns give the roles, whichever text has a device" {
   set_time_limit(120s)
-  row = row_named_by_role(each(0..2000))
+  row = row_named_by_role(each(-1500..2000))
   survey = Survey(row.plan_text_by_patterns(), row.report_text())
   expect survey.plan_problems.is_empty() and survey.report_problems.is_empty()
   copied = as_text(survey.plan, survey.checklist_for(survey.findings), 0)

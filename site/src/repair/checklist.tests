@@ -99,9 +99,9 @@ fn repaired(seen: Wiring, made: [Finding]) -> Floor {
 
 test "acted out, a checklist keeps the rules and makes just the repairs that it says" {
   set_time_limit(120s)
-  number = each(0..3000)
+  number = each(-1500..3000)
   row = any_row(number)
-  repairs = find_all(row.plan, row.seen).filter(it => (it.id().size + number / 2) % 5 > 0)
+  repairs = find_all(row.plan, row.seen).filter(it => (it.id().size + number / 2) % 5 != 0)
   list = make_checklist(row.plan, row.seen, repairs)
 
   var floor = Floor(row.seen.cables)
@@ -129,7 +129,7 @@ test "acted out, a checklist keeps the rules and makes just the repairs that it 
 
 test "downtime is said to take down just what it does" {
   set_time_limit(120s)
-  row = any_row(each(0..3000))
+  row = any_row(each(-1500..3000))
   list = make_checklist(row.plan, row.seen, find_all(row.plan, row.seen))
   for window in list.downtime {
     var floor = Floor(list.work.sequence.links), interrupted = Set<Text>()
@@ -154,7 +154,7 @@ fn has_safe_order(row: Sequence, left: [Step]) -> Bool {
 
 test "a repair isn't put off if some order of its own steps is safe" {
   set_time_limit(120s)
-  row = any_row(each(0..3000))
+  row = any_row(each(-1500..3000))
   list = make_checklist(row.plan, row.seen, find_all(row.plan, row.seen))
   for window in list.downtime {
     if window.steps.size <= 8 { expect not has_safe_order(list.work.sequence, window.steps) }
@@ -169,7 +169,7 @@ test "a repair isn't given up because another is a dead end at one of its switch
 
 test "with spare ports everywhere, only a repair that strands a switch is put off" {
   set_time_limit(120s)
-  row = any_row(each(0..3000))
+  row = any_row(each(-1500..3000))
   switches =
     row.plan.switches().union(Set.of(row.seen.cables.flat_map(it => [it.a.switch, it.b.switch])))
   spares =

@@ -37,18 +37,23 @@ pub fn Floor.connected(self, plan: Plan) -> Set<Text> {
 fn Floor.visit(self, plan: Plan, switch: Str, edit found: Set<Text>) {
   if not found.add(switch) or plan.hosts.has(switch) or is_like_power_strip(plan, switch) { return }
   for cord in @cords {
-    is_dead = cord.any(end => is_mgmt(end) and not is_like_power_strip(plan, end.switch))
+    is_dead = cord.any(end => is_mgmt(plan, end) and not is_like_power_strip(plan, end.switch))
     if cord.any(end => end.switch == switch) and not is_dead {
       for end in cord { @visit(plan, end.switch, edit found) }
     }
   }
 }
 
-fn is_mgmt(end: Port) -> Bool { end.name.contains("Mgmt") }
+const management_kinds: List<Text> = ["Mgmt", "fxp", "me", "mgmteth", "bmc", "ipmi", "ilo", "idrac"]
+
+fn is_mgmt(plan: Plan, end: Port) -> Bool {
+  plan.management_ports.has(end)
+    or management_kinds.any(kind => end.name.strip_prefix(kind)?.to_int() is not none)
+}
 
 fn is_like_power_strip(plan: Plan, switch: Str) -> Bool {
   planned = plan.wiring.cables.flat_map(it => [it.a, it.b]).filter(end => end.switch == switch)
-  not plan.core.has(switch) and not planned.is_empty() and planned.all(is_mgmt)
+  not plan.core.has(switch) and not planned.is_empty() and planned.all(end => is_mgmt(plan, end))
 }
 
 pub fn Floor.layout(self) -> List<List<Port>> { @cords.map(cord => cord.sorted()).sorted() }

@@ -47,15 +47,15 @@ pub fn random_row(seed: Int) -> Row {
 
 // The same row, with some of its devices listed as hosts, and some of its ports made management
 // ports. A few devices have little else, as a power strip does.
-fn mixed_row(seed: Int) -> Row {
+fn mixed_row(seed: Int, kinds: [Text] = ["Mgmt"]) -> Row {
   Row { plan, seen } = random_row(seed)
   var rng = random.new(-1 - seed)
   hosts = switches.filter(name => not plan.core.has(name) and rng.below(3) == 0)
   var renamed = Map<Port, Port>()
-  for switch in switches {
+  for at, switch in switches {
     eighths = [0, 1, 1, 2, 7][rng.below(5)]
     for number in 1..=5 {
-      kind = if rng.below(8) < eighths { "Mgmt" } else { "" }
+      kind = if rng.below(8) < eighths { kinds[(seed + at + number) % kinds.size] } else { "" }
       renamed[Port { switch, name: "{number}" }] = Port { switch, name: "{kind}{number}" }
     }
   }
@@ -71,14 +71,37 @@ fn mixed_row(seed: Int) -> Row {
   Row { plan: mixed, seen: relaid(seen, renamed) }
 }
 
+const listed_kind = "em"
+
+// The same row, with management ports of every spelling, and some that only look like them. The
+// plan lists most of those of one kind.
+fn managed_row(seed: Int) -> Row {
+  kinds: List<Text> = [
+    "Mgmt", "fxp", listed_kind, "me", "mgmteth", "bmc", listed_kind, "ipmi", "ilo", "idrac", "mem",
+  ]
+
+  var row = mixed_row(seed, kinds), rng = random.new(seed + 2_000_000)
+  for switch in switches {
+    for number in 1..=5 {
+      if rng.below(4) > 0 {
+        row.plan.management_ports.add(Port { switch, name: "{listed_kind}{number}" })
+      }
+    }
+  }
+
+  row
+}
+
 fn relaid(wiring: Wiring, renamed: Map<Port, Port>) -> Wiring {
   var next = Wiring()
   for cable in wiring.cables { lay(edit next, renamed[cable.a], renamed[cable.b]) }
   next
 }
 
-// Even numbers give rows of switches alone, and odd numbers give mixed rows.
+// Negative numbers give managed rows. Of the rest, even numbers give rows of switches alone, and odd
+// numbers give mixed rows.
 pub fn any_row(number: Int) -> Row {
+  if number < 0 { return managed_row(-number) }
   if number % 2 == 0 { random_row(number / 2) } else { mixed_row(number / 2) }
 }
 
@@ -108,6 +131,7 @@ pub fn row_named_by_role(number: Int) -> Row {
     wiring: relaid(plan.wiring, renamed),
     core: plan.core.map(name => role_name(plan, name)) + ["spine-z"],
     hosts: Set.of(plan.hosts.map(name => role_name(plan, name)) + ["srv-z"]),
+    management_ports: Set.of(renamed.values().filter(end => end.name.starts_with(listed_kind))),
     racks: Map.of(["spine-z", "srv-z"], name => (Text(name), Text("Z"))),
   }
 
@@ -121,13 +145,18 @@ fn role_name(plan: Plan, name: Str) -> Text {
 
 // A pattern has to match something in the plan, so there's an idle device of each role.
 pub fn Row.plan_text_by_patterns(self) -> Text {
-  "core: spine-*\nhost: srv-*\nrack Z: spine-z srv-z\n{listed(@plan.wiring)}"
+  managed = if @plan.management_ports.is_empty() { "" } else { "management: *:{listed_kind}1-5\n" }
+  "core: spine-*\nhost: srv-*\n{managed}rack Z: spine-z srv-z\n{listed(@plan.wiring)}"
 }
 
 pub fn Row.plan_text(self) -> Text {
   var text = "core: {@plan.core.join(" ")}\nhost: {@plan.hosts.keys().join(" ")}\n"
   for switch, rack in @plan.racks { text.add("rack {rack}: {switch}\n") }
   text.add("spare: {spelled(@plan.spares)}\n")
+  if not @plan.management_ports.is_empty() {
+    text.add("management: {spelled(@plan.management_ports)}\n")
+  }
+
   for group in @plan.equivalents { text.add("equivalent: {spelled(group)}\n") }
   text + listed(@plan.wiring)
 }

@@ -37,7 +37,7 @@ test "a technician who follows the screen keeps the rules, and the copy says the
   var reasons = ""
 
   // In the last two, one downtime makes the next one worse.
-  for number in List.filled_by(40, number => number) + [984, 1403] {
+  for number in List.filled_by(60, at => at - 20) + [984, 1403] {
     row = racked_row(number)
     var job = Job(plan_text: row.plan_text(), report_text: row.report_text())
     found = find_all(row.plan, row.seen)
