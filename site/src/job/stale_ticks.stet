@@ -11,6 +11,8 @@ pub fn has_stale_ticks(job: Job, survey: Survey) -> Bool {
 
   // The texts could be read when the first step was ticked, and have been locked since.
   if not survey.is_complete() { return true }
+  if job.edition() >= 3 { return false }
+  if has_newer_management_port(survey) { return true }
   if job.edition() < 1 and has_management_port(survey) { return true }
   if job.edition() >= 2 { return false }
   has_unplanned_role(survey)
@@ -25,7 +27,15 @@ fn ports_in(survey: Survey) -> List<Port> {
 }
 
 // In edition 0, a management cable counted as a path.
-fn has_management_port(survey: Survey) -> Bool { ports_in(survey).any(end => end.is_management()) }
+fn has_management_port(survey: Survey) -> Bool {
+  ports_in(survey).any(end => end.has_management_name())
+}
+
+// Before edition 3, only a port that's spelled Mgmt was a management port. A plan that listed
+// others couldn't be read, so it has no ticks.
+fn has_newer_management_port(survey: Survey) -> Bool {
+  ports_in(survey).any(end => end.has_management_name() and not end.name.starts_with("Mgmt"))
+}
 
 // Before edition 2, a device that only the report had was never core or a host.
 fn has_unplanned_role(survey: Survey) -> Bool {

@@ -7,14 +7,20 @@ fn is_stale(edition: Int, plan_text: Str, report_text: Str) -> Bool {
   for finding in survey.findings { job.decide(finding.id(), :repair) }
   job.set_ticked(0, true)
 
-  marks = ["", `,"has_current_ticks":true`, `,"has_current_ticks":true,"ticked_edition":2`]
-  expect json.encode(job).ends_with(marks[2] + "}")
-  saved = json.try_decode<Job>(json.encode(job).replace(marks[2], marks[edition]))
+  marks = [
+    "",
+    `,"has_current_ticks":true`,
+    `,"has_current_ticks":true,"ticked_edition":2`,
+    `,"has_current_ticks":true,"ticked_edition":3`,
+  ]
+
+  expect json.encode(job).ends_with(marks[3] + "}")
+  saved = json.try_decode<Job>(json.encode(job).replace(marks[3], marks[edition]))
   has_stale_ticks(saved else panic("an older job can still be read"), survey)
 }
 
 fn stale_editions(plan_text: Str, report_text: Str) -> List<Int> {
-  [0, 1, 2].filter(edition => is_stale(edition, plan_text, report_text))
+  [0, 1, 2, 3].filter(edition => is_stale(edition, plan_text, report_text))
 }
 
 const plan = "core: s* t\nhost: h*\ns:Eth1 a:Eth1\nt:Eth1 a:Eth2\na:Eth3 h:Eth1"
@@ -29,8 +35,15 @@ test "ticks are stale if they were made when a management cable was a path" {
   expect stale_editions(plan, "{report}\na:Ma1 t:Eth5") == [0]
 }
 
+test "ticks are stale if they were made when another maker's management port was a path" {
+  name = each("fxp0", "ME0", "MgmtEth0/0", "bmc0", "ipmi1", "iLO5", "iDRAC9")
+  expect stale_editions(plan, "{report}\na:{name} t:Eth5") == [0, 1, 2]
+  expect stale_editions("spare: a:{name}\n{plan}", report) == [0, 1, 2]
+  expect stale_editions(plan, "{report}\na:em0 t:Eth5").is_empty()
+}
+
 test "ticks are stale if a line can no longer be read" {
-  expect stale_editions(plan, "{report}\nnonsense") == [0, 1, 2]
+  expect stale_editions(plan, "{report}\nnonsense") == [0, 1, 2, 3]
 }
 
 test "ticks are stale if they were made when a pattern missed an unplanned device" {

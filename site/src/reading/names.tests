@@ -26,13 +26,21 @@ test "two spellings are one port just when they're of one kind" {
   expect (spelled("{one}1/0/7") == spelled("{other}1/0/7")) == is_one_kind
 }
 
+const other_makers: List<Str> = [
+  "fxp0", "ME0", "MgmtEth0/RP0/CPU0/0", "Bmc0", "IPMI0", "iLO0", "iDRAC0",
+]
+
+test "another maker's management port keeps its own name" {
+  expect other_makers.filter_map(spelled) == other_makers.map(it => "leaf-a1:{it.lower_ascii()}")
+}
+
 test "a management port is known by any of its spellings, and no other port is taken for one" {
-  for name in ["Management1", "mgmt0", "Ma1", "MGMT1/1", "Mgmt01"] {
-    expect read_port("s", name)?.is_management() == true
+  for name in ["Management1", "mgmt0", "Ma1", "MGMT1/1", "Mgmt01"] + other_makers {
+    expect read_port("s", name)?.has_management_name() == true
   }
 
-  for name in ["Eth1", "1", "eno1", "Mac1", "MgmtEth0/0"] {
-    expect read_port("mgmt", name)?.is_management() == false
+  for name in ["Eth1", "1", "eno1", "Mac1", "em0", "mem0", "ilom1", "xfxp0", "me-0/0/1"] {
+    expect read_port("mgmt", name)?.has_management_name() == false
   }
 }
 

@@ -6,10 +6,11 @@ import ./names
 
 pub data Reading { plan: Plan, problems: List<Problem> }
 
-type Topic = rack(Text) | core | host | spare | equivalent
+type Topic = rack(Text) | core | host | management | spare | equivalent
 data Note { line: Size, topic: Topic, words: List<Text> }
 
-// `unplanned` are the devices that only the report has. The core and host lines cover them too.
+// `unplanned` are the devices that only the report has. The core, host and management lines cover
+// them too.
 pub fn read_plan(text: Str, unplanned: [Text] = []) -> Reading {
   var listing = Listing(), notes = List<Note>(), problems = List<Problem>()
   for line in lines.meaningful_lines(text) {
@@ -67,6 +68,7 @@ fn read_note(line: Line) -> Note? {
   topic: Topic = match heading.lower_ascii() {
     "core" => :core
     "host" => :host
+    "management" => :management
     "spare" => :spare
     "equivalent" => :equivalent
     else => {
@@ -81,7 +83,7 @@ fn read_note(line: Line) -> Note? {
 // "spare:spine-1:Eth11 leaf-a1:Eth52" would pass for a cable from a switch that's named "spare".
 fn refuse_cramped_note(line: Line) {
   (heading, some(rest)) = lines.words_of(line.text)[0].cut(':') else return
-  if heading.lower_ascii() is "spare" | "equivalent" and rest.has(':') {
+  if heading.lower_ascii() is "management" | "spare" | "equivalent" and rest.has(':') {
     fail Unreadable { message: "Put a space after “{heading}:”." }
   }
 }
@@ -96,6 +98,7 @@ fn apply_note(edit plan: Plan, note: Note, unplanned: [Text]) {
       }
     }
     :host => for word in note.words { add_hosts(edit plan, devices_named(word, known, unplanned)) }
+    :management => plan.management_ports.extend(ports_named(note.words, known, unplanned))
     :spare => plan.spares.extend(ports_named(note.words, known))
     :equivalent => plan.equivalents.push(Set.of(ports_named(note.words, known)))
   }
@@ -150,13 +153,13 @@ fn devices_named(word: Str, known: Set<Text>, unplanned: [Text]) -> List<Text> {
   })
 }
 
-fn ports_named(words: [Text], known: Set<Text>) -> List<Port> {
+fn ports_named(words: [Text], known: Set<Text>, unplanned: [Text] = []) -> List<Port> {
   var ports = List<Port>()
   for word in words {
     (pattern, some(range)) = word.cut(':') else fail lines.not_a_port(word)
     port_names = names.expand_range(range)
       else fail Unreadable { message: "“{range}” isn't a range of ports, such as Eth49-52." }
-    for switch in switches_named(pattern, known) {
+    for switch in devices_named(pattern, known, unplanned) {
       for name in port_names { ports.push(lines.port_at(switch, name)) }
     }
   }

@@ -36,13 +36,26 @@ test "an unknown host, or one that's in the core, is a problem on the host line"
   expect problems_in("host: *\ncore: spine") == ["1: spine is in the core, so it can't be a host."]
 }
 
-test "only the core and host lines cover the report's other devices, and they have to agree" {
+test "the core and host lines cover the report's other devices, and they have to agree" {
   notes = "core: sp*\nhost: *-2\nrack A: *-2\nspare: *-2:9\n{uplinks}"
   plan = read_plan(notes, unplanned: ["spare", "srv-2.dc", "other"]).plan
   expect plan.core == ["spine", "spare"] and plan.hosts.keys() == ["leaf-2", "srv-2.dc"]
   expect plan.racks.keys() == ["leaf-2"] and plan.spares.keys() == [port_of("leaf-2:9")]
   expect read_plan(notes, unplanned: ["spine-2"]).problems
     == [Problem { line: 2, message: "spine-2 is in the core, so it can't be a host." }]
+}
+
+test "management ports are listed like spare ports, and a pattern covers unplanned devices too" {
+  notes = "Management: leaf-*:em0 spine:EM1-2\nmanagement: leaf-1:Ethernet9\nmanagement:"
+  plan = read_plan("{notes}\n{uplinks}", unplanned: ["leaf-3", "other"]).plan
+  expect plan.management_ports.map(end => end.label())
+    == ["leaf-1:em0", "leaf-2:em0", "leaf-3:em0", "spine:em1", "spine:em2", "leaf-1:Eth9"]
+}
+
+test "a management port is checked like a spare port" {
+  word = each("lz:em0", "lz*:em0", "spine:em", "spine:em2-1", "spine:", ":em0")
+  expect problems_in("\nmanagement: {word}") == problems_in("\nspare: {word}")
+  expect problems_in("\nmanagement: {word}").map(it => it[..2]) == ["2:"]
 }
 
 test "a port that the plan uses isn't spare" {
@@ -75,13 +88,14 @@ test "a mistyped line of spare ports doesn't make up a port" {
 }
 
 test "a line of ports gives just the ports that were meant, or else is a problem" {
-  (topic, space) = (each("spare", "Equivalent"), each(" ", "\t", ""))
+  (topic, space) = (each("spare", "Equivalent", "management"), each(" ", "\t", ""))
   range = each("Eth5-6", "Eth5–6", "Eth5—6", "Eth5..6", "Eth5~6", "Eth[5-6]", "Eth\{5..6}", "Eth5*")
   reading = read_plan("{topic}:{space}spine:{range} leaf-1:Eth7\n{uplinks}")
   if range == "Eth5-6" and space != "" { expect reading.problems.is_empty() }
   if not reading.problems.is_empty() { return }
 
-  named = reading.plan.spares.keys() + reading.plan.equivalents.flat_map(group => group.keys())
+  groups = [reading.plan.spares, reading.plan.management_ports] + reading.plan.equivalents
+  named = groups.flat_map(group => group.keys())
   expect named.map(end => end.label()) == ["spine:Eth5", "spine:Eth6", "leaf-1:Eth7"]
   expect reading.plan.wiring.cables.size == 2
 }
@@ -92,7 +106,9 @@ test "a plan can't put two cables in a port" {
 }
 
 test "no note makes the reader panic" (words: Text) {
-  for topic in ["", "core: ", "host: ", "rack ", "rack A: ", "spare: *:", "equivalent: "] {
+  for topic in [
+    "", "core: ", "host: ", "rack ", "rack A: ", "spare: *:", "equivalent: ", "management: ",
+  ] {
     _ = read_plan(uplinks + topic + words)
   }
 }

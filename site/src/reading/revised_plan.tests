@@ -57,6 +57,7 @@ fn annotated(plan: Plan, star: Str, ending: Str) -> Text {
   for at, name in plan.switches().keys() {
     text.add("{if plan.core.has(name) { "core" } else { "host" }}: {name}{star}{ending}")
     text.add("spare: {name}{star}:8{ending}equivalent: {name}:8-9 # uplinks{ending}")
+    text.add("management: {name}{star}:em0{ending}")
     if at % 3 == 0 { text.add("rack R: {name}{star}{ending}") }
   }
 
@@ -76,6 +77,7 @@ test "the new plan can be read, and keeps all that it said of the devices that a
   expect after.plan.core == before.core.filter(name => left.has(name))
   expect after.plan.hosts == before.hosts.filter(name => left.has(name))
   expect after.plan.spares == before.spares.filter(end => left.has(end.switch))
+  expect after.plan.management_ports == before.management_ports.filter(end => left.has(end.switch))
   expect after.plan.racks.keys() == before.racks.keys().filter(name => left.has(name))
 
   // A line that's about none of the accepted cables' devices is kept to the byte.

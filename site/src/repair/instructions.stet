@@ -195,7 +195,7 @@ fn apart_from(switches: [Text], others: [Text]) -> List<Text> {
 }
 
 fn advice(plan: Plan) -> Text {
-  has_dead_end = plan.spares.any(spare => spare.is_management() or plan.hosts.has(spare.switch))
+  has_dead_end = plan.spares.any(spare => plan.is_management(spare) or plan.hosts.has(spare.switch))
   caveat = if has_dead_end { " It can't lead through a host or a management port." } else { "" }
   "A free spare port on each side of the break would allow a temporary link.{caveat}"
 }

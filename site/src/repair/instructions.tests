@@ -54,7 +54,7 @@ test "a repair names what it takes down only because of the downtime above it" {
 test "downtime says why a spare port on a host, or a management port, was no help" {
   (plan, report) = ("core: s\nhost: h\ns:1 a:1\ns:2 h:1", "s:3 a:1\ns:2 h:1")
   expect text_for("spare: a:9\n{plan}", report)[7].ends_with("would allow a temporary link.")
-  for spare in ["h:2", "s:Ma1"] {
+  for spare in ["h:2", "s:Ma1", "s:fxp0", "s:em0\nmanagement: s:em0"] {
     expect text_for("spare: a:9 {spare}\n{plan}", report)[7]
       .ends_with("a temporary link. It can't lead through a host or a management port.")
   }

@@ -5,8 +5,11 @@ pub Port is Ordered
 
 pub fn Port.label(self) -> Text { "{@switch}:{@name}" }
 
-// The reader spells every management port this way, and gives no other port a capital M.
-pub fn Port.is_management(self) -> Bool { @name.starts_with("Mgmt") }
+// These are as the reader spells them. A plan can list more management ports.
+pub fn Port.has_management_name(self) -> Bool {
+  first_digit = @name.bytes.find_where(byte => byte.is_digit()) else return false
+  @name[..first_digit] is "Mgmt" | "fxp" | "me" | "mgmteth" | "bmc" | "ipmi" | "ilo" | "idrac"
+}
 
 // A cable has no direction. Its ends are kept in order, so that it has only one spelling.
 pub data Cable { a: Port, b: Port } where a < b

@@ -17,15 +17,19 @@ pub data Plan {
   equivalents: List<Set<Port>> = [],
 }
 
+pub fn Plan.is_management(self, end: Port) -> Bool {
+  end.has_management_name() or @management_ports.has(end)
+}
+
 // A device whose planned cables are all in its management ports is a host without being listed.
 pub fn Plan.roles(self) -> Roles {
   spec planned = @wiring.cables.flat_map(cable => [cable.a, cable.b])
-  claim result.core == @core
+  claim result.core == @core and result.management_ports == @management_ports
   claim every device: Text {
     result.management_only.has(device)
       == (not @core.has(device)
         and planned.any(end => end.switch == device)
-        and planned.all(end => end.switch != device or end.is_management()))
+        and planned.all(end => end.switch != device or @is_management(end)))
   }
 
   claim every device: Text {
@@ -33,10 +37,15 @@ pub fn Plan.roles(self) -> Roles {
   }
 
   ends = @wiring.cables.flat_map(cable => [cable.a, cable.b])
-  with_data_port = Set.of(ends.filter(end => not end.is_management()).map(end => end.switch))
+  with_data_port = Set.of(ends.filter(end => not @is_management(end)).map(end => end.switch))
   management_only = Set.of(ends.map(end => end.switch))
     .filter(device => not with_data_port.has(device) and not @core.has(device))
-  Roles { core: @core, hosts: management_only.union(@hosts), management_only }
+  Roles {
+    core: @core,
+    hosts: management_only.union(@hosts),
+    management_only,
+    management_ports: @management_ports,
+  }
 }
 
 // A switch that the plan puts in no rack is treated as a rack of its own.

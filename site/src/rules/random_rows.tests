@@ -77,7 +77,17 @@ const listed_kind = "em"
 // plan lists most of those of one kind.
 fn managed_row(seed: Int) -> Row {
   kinds: List<Text> = [
-    "Mgmt", "fxp", listed_kind, "me", "mgmteth", "bmc", listed_kind, "ipmi", "ilo", "idrac", "mem",
+    "Mgmt",
+    "fxp",
+    listed_kind,
+    "me",
+    "mgmteth",
+    "bmc",
+    listed_kind,
+    "ipmi",
+    "ilo",
+    "idrac",
+    "mem",
   ]
 
   var row = mixed_row(seed, kinds), rng = random.new(seed + 2_000_000)
@@ -98,8 +108,8 @@ fn relaid(wiring: Wiring, renamed: Map<Port, Port>) -> Wiring {
   next
 }
 
-// Negative numbers give managed rows. Of the rest, even numbers give rows of switches alone, and odd
-// numbers give mixed rows.
+// Negative numbers give managed rows. Of the rest, even numbers give rows of switches alone, and
+// odd numbers give mixed rows.
 pub fn any_row(number: Int) -> Row {
   if number < 0 { return managed_row(-number) }
   if number % 2 == 0 { random_row(number / 2) } else { mixed_row(number / 2) }

@@ -2,10 +2,14 @@
 import ./cables { Cable, Port }
 import ./roles { Roles }
 
+spec fn is_for_data(roles: Roles, end: Port) -> Bool {
+  not end.has_management_name() and not roles.management_ports.has(end)
+}
+
 // Whether a path from the core can go on by a cable from one port to another.
 spec fn leads(roles: Roles, from: Port, to: Port) -> Bool {
-  if roles.hosts.has(from.switch) or from.is_management() { return false }
-  not to.is_management() or roles.management_only.has(to.switch)
+  if roles.hosts.has(from.switch) or not is_for_data(roles, from) { return false }
+  is_for_data(roles, to) or roles.management_only.has(to.switch)
 }
 
 spec fn leads_out(side: Set<Text>, roles: Roles, from: Port, to: Port) -> Bool {
@@ -28,7 +32,9 @@ pub spec fn is_cut_off(switch: Text, roles: Roles, cables: [Cable]) -> Bool {
 spec fn is_uplink(cable: Cable, switch: Text, roles: Roles) -> Bool {
   neighbor = if cable.a.switch == switch { cable.b.switch } else { cable.a.switch }
   (cable.a.switch == switch) != (cable.b.switch == switch)
-    and not (cable.a.is_management() or cable.b.is_management() or roles.hosts.has(neighbor))
+    and is_for_data(roles, cable.a)
+    and is_for_data(roles, cable.b)
+    and not roles.hosts.has(neighbor)
 }
 
 pub fn connected_switches(roles: Roles, cables: [Cable]) -> Set<Text> {

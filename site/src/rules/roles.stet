@@ -8,14 +8,20 @@ pub data Roles {
   hosts: Set<Text> = Set(),
   // The hosts, such as power strips, that a cable in a management port does connect.
   management_only: Set<Text> = Set(),
+  // The ports that are management ports, whatever their names.
+  management_ports: Set<Port> = Set(),
+}
+
+fn Roles.is_management(self, end: Port) -> Bool {
+  end.has_management_name() or @management_ports.has(end)
 }
 
 // Whether a connected device can connect another by this port.
 pub fn Roles.can_feed(self, end: Port) -> Bool {
-  not end.is_management() and not @hosts.has(end.switch)
+  not @is_management(end) and not @hosts.has(end.switch)
 }
 
 // Whether a device can be connected by this port.
 pub fn Roles.can_be_fed(self, end: Port) -> Bool {
-  not end.is_management() or @management_only.has(end.switch)
+  not @is_management(end) or @management_only.has(end.switch)
 }

@@ -134,9 +134,10 @@ view Guide() {
       <dd>"The report can be the switches' own tables, each under its prompt."</dd>
       <dt>"leaf-a1:Ma1 oob:Eth1"</dt>
       <dd>
-        "A cable in a management port (Management1, mgmt0 or Ma1) is no path to the core. The "
-        "exception is a device such as a power strip, whose planned cables are all in its "
-        "management ports. It counts as a host, and those cables do connect it."
+        "A cable in a management port (Management, Mgmt, Ma, MgmtEth, fxp, me, bmc, ipmi, ilo or "
+        "idrac, and then a number) is no path to the core. The exception is a device such as a "
+        "power strip, whose planned cables are all in its management ports. It counts as a host, "
+        "and those cables do connect it."
       </dd>
     </dl>
     <h3>"The plan also describes the row"</h3>
@@ -148,6 +149,8 @@ view Guide() {
         "Servers, and others that pass no traffic. Each is kept connected, but no path goes "
         "through it. A server that isn't listed is taken to pass traffic."
       </dd>
+      <dt>"management: leaf-*:em0"</dt>
+      <dd>"More management ports."</dd>
       <dt>"rack A1: leaf-a1 kvm-a1"</dt>
       <dd>"A switch that's in no rack counts as a rack of its own."</dd>
       <dt>"spare: spine-1:Eth11-12"</dt>
