@@ -189,6 +189,20 @@ test "a power strip isn't shown as cut off" {
   expect tab.texts(css(".health")) == ["connected", "connected"]
 }
 
+test "an unplanned power strip keeps its cable, and so does a switch that's planned like a strip" {
+  cables = "s1:Eth1 la:Eth49\nla:Ma1 oob:Eth1\nlb:Ma1 oob:Eth3"
+  tab = open_repairs(
+    "core: s1 oob\nhost:\n{cables}",
+    "{cables}\npdu:mgmt0 oob:Eth2\ns1:Eth2 lb:Eth49",
+  )
+  expect tab.texts(css(".step .order")).is_empty()
+  expect tab.texts(css(".caution")) == ["2 repairs need downtime"]
+  expect tab.texts(css(".reason")) == [
+    "This would leave lb with no path to the core, even once it's finished.",
+    "This would leave pdu with no path to the core, even once it's finished.",
+  ]
+}
+
 test "the screen and the copy say that servers pass traffic, until a host line corrects it" {
   warning = "Servers are being taken to pass traffic, and a “host:” line in the plan corrects this."
   others = "s2:Eth1 lb:Eth49\nla:Eth1 srv:eno1\nlb:Eth1 srv:eno2"
