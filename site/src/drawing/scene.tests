@@ -10,7 +10,7 @@ test "at every step, the picture shows as connected just the devices that are" {
   work = make_checklist(row.plan, row.seen, found).work
   var floor = Floor(row.seen.cables)
   for done in 0..=work.chores.size {
-    expect Scene.partway(work, Size(done), found).connected == floor.connected(row.plan)
+    expect Scene.partway(work, Size(done), found).connected == floor.connected(row)
     if work.chores.get(done) is some(chore) { floor.act(chore.step) }
   }
 }

@@ -108,7 +108,7 @@ fn devices_in(plan: Plan, phrase: Str) -> Set<Text> {
 
 // Follows a whole sheet, which should make just these repairs.
 pub fn act_out(row: Row, repairs: [Finding], sheet: Sheet) {
-  var technician = Technician(row.plan, row.seen.cables)
+  var technician = Technician(row)
   ends = (row.plan.wiring.cables + row.seen.cables).flat_map(cable => [cable.a, cable.b])
   devices = Set.of(row.plan.racks.keys() + ends.map(end => end.switch))
   said = if sheet.cut_off is some(phrase) { devices_in(row.plan, phrase) } else { Set<Text>() }

@@ -106,14 +106,14 @@ test "acted out, a checklist keeps the rules and makes just the repairs that it 
 
   var floor = Floor(row.seen.cables)
   for chore in list.work.chores {
-    before = floor.connected(row.plan)
+    before = floor.connected(row)
     floor.act(chore.step)
     if chore.is_temporary {
       expect row.plan.usable_spares().has(chore.step.near())
       expect chore.step.ends != :both or row.plan.usable_spares().has(chore.step.far())
     }
 
-    expect floor.connected(row.plan).has_all(before)
+    expect floor.connected(row).has_all(before)
   }
 
   put_off = list.downtime.map(it => repairs[it.repair])
@@ -133,14 +133,14 @@ test "downtime is said to take down just what it does" {
   list = make_checklist(row.plan, row.seen, find_all(row.plan, row.seen))
   for window in list.downtime {
     var floor = Floor(list.work.sequence.links), interrupted = Set<Text>()
-    before = floor.connected(row.plan)
+    before = floor.connected(row)
     for step in window.steps {
       floor.act(step)
-      interrupted.add_all(before.difference(floor.connected(row.plan)))
+      interrupted.add_all(before.difference(floor.connected(row)))
     }
 
     expect window.alone.interrupted == interrupted.keys().sorted()
-    expect window.alone.stranded == before.difference(floor.connected(row.plan)).keys().sorted()
+    expect window.alone.stranded == before.difference(floor.connected(row)).keys().sorted()
   }
 }
 

@@ -2,6 +2,7 @@
 // out steps one plug at a time, and fails the test at any that a technician couldn't do.
 import ../rules/cables { Cable, Port }
 import ../rules/plan { Plan }
+import ../rules/random_rows { Row }
 import ../rules/steps { Step }
 
 // Each physical cable is the list of the ports that it's in, which has one item if an end is loose.
@@ -28,19 +29,18 @@ fn Floor.cord_in(self, ports: [Port]) -> Int {
   @cords.find_where(cord => cord.sorted() == ports.sorted()) else panic("there's no such cable")
 }
 
-pub fn Floor.connected(self, plan: Plan) -> Set<Text> {
+// `row` has the two texts, which give each device its role.
+pub fn Floor.connected(self, row: Row) -> Set<Text> {
   var found = Set<Text>()
-  for switch in plan.core { @visit(plan, switch, edit found) }
+  for switch in row.plan.core { @visit(row, switch, edit found) }
   found
 }
 
-fn Floor.visit(self, plan: Plan, switch: Str, edit found: Set<Text>) {
-  if not found.add(switch) or plan.hosts.has(switch) or is_like_power_strip(plan, switch) { return }
-  for cord in @cords {
-    is_dead = cord.any(end => is_mgmt(plan, end) and not is_like_power_strip(plan, end.switch))
-    if cord.any(end => end.switch == switch) and not is_dead {
-      for end in cord { @visit(plan, end.switch, edit found) }
-    }
+fn Floor.visit(self, row: Row, switch: Str, edit found: Set<Text>) {
+  if not found.add(switch) or row.plan.hosts.has(switch) or is_power_strip(row, switch) { return }
+  for cord in @cords.filter(it => it.any(end => end.switch == switch)) {
+    if cord.any(end => is_mgmt(row.plan, end) and not is_power_strip(row, end.switch)) { continue }
+    for end in cord { @visit(row, end.switch, edit found) }
   }
 }
 
@@ -51,9 +51,10 @@ fn is_mgmt(plan: Plan, end: Port) -> Bool {
     or management_kinds.any(kind => end.name.strip_prefix(kind)?.to_int() is not none)
 }
 
-fn is_like_power_strip(plan: Plan, switch: Str) -> Bool {
-  planned = plan.wiring.cables.flat_map(it => [it.a, it.b]).filter(end => end.switch == switch)
-  not plan.core.has(switch) and not planned.is_empty() and planned.all(end => is_mgmt(plan, end))
+fn is_power_strip(row: Row, switch: Str) -> Bool {
+  cables = row.plan.wiring.cables + row.seen.cables
+  own = cables.flat_map(it => [it.a, it.b]).filter(end => end.switch == switch)
+  not row.plan.core.has(switch) and not own.is_empty() and own.all(end => is_mgmt(row.plan, end))
 }
 
 pub fn Floor.layout(self) -> List<List<Port>> { @cords.map(cord => cord.sorted()).sorted() }

@@ -1,12 +1,12 @@
 // Someone who has only the checklist's words, and does just what they say. The test fails at a
 // sentence that they don't know, or that isn't true of the room. They never see a `Step`.
-import ../rules/cables { Cable, Port }
+import ../rules/cables { Port }
 import ../rules/helpers { port_of }
-import ../rules/plan { Plan }
+import ../rules/random_rows { Row }
 import ./floor { Floor }
 
 pub type Technician {
-  plan: Plan,
+  row: Row,
   pub readonly floor: Floor,
   // For each cable with an end out: the port that still holds it, and the port that it left.
   in_hand: Map<Port, Port> = Map(),
@@ -14,11 +14,9 @@ pub type Technician {
   borrowed: Set<Port> = Set(),
 }
 
-pub fn Technician.new(plan: Plan, cables: [Cable]) -> Technician {
-  Technician { plan, floor: Floor(cables) }
-}
+pub fn Technician.new(row: Row) -> Technician { Technician { row, floor: Floor(row.seen.cables) } }
 
-pub fn Technician.connected(self) -> Set<Text> { @floor.connected(@plan) }
+pub fn Technician.connected(self) -> Set<Text> { @floor.connected(@row) }
 
 pub fn Technician.has_tidied_up(self) -> Bool { @in_hand.is_empty() and @borrowed.is_empty() }
 
@@ -66,15 +64,15 @@ fn Technician.push_end(edit self, near: Port, from: Port, far: Port) {
 }
 
 fn Technician.borrow(edit self, spare: Port) {
-  expect @plan.spares.has(spare) and @borrowed.add(spare)
-  expect @plan.wiring.cables.all(cable => cable.a != spare and cable.b != spare)
+  expect @row.plan.spares.has(spare) and @borrowed.add(spare)
+  expect @row.plan.wiring.cables.all(cable => cable.a != spare and cable.b != spare)
 }
 
 // Reads "a:1 (R0)", which has to send them to the right rack.
 fn Technician.locate(self, place: Str) -> Port {
   (label, rack) = place.cut(' ')
   end = port_of(label)
-  expect rack.map(it => Text(it)) == @plan.racks.get(end.switch).map(name => "({name})")
+  expect rack.map(it => Text(it)) == @row.plan.racks.get(end.switch).map(name => "({name})")
   end
 }
 
