@@ -24,9 +24,12 @@ pub live undecided = @current.marked(none, @surveyed.findings)
 pub live order = @surveyed.checklist_for(@repairs)
 pub live step_count = @order.work.chores.size
 pub live steps_done = min(@current.steps_done, @step_count)
-pub live is_stale = has_stale_ticks(@current, @surveyed)
 pub live has_loose_end = not stage_now(@current, @order).loose.is_empty()
 pub live carried_on = carry_on(@current, @order)
+
+// This stands between the job and the check, so that a tick doesn't make it be done again.
+live edition = @current.edition()
+pub live is_stale = @is_locked and has_stale_ticks(@edition, @report_text, @surveyed, @order)
 
 pub fn set_plan(text: Str) { @saved.change(it => it.set_plan(text)) }
 

@@ -1,24 +1,28 @@
 // A job saves only how many steps are ticked. If an earlier edition of the page made other steps
 // from the same texts, the ticks would pass to steps that nobody has done.
+import ../compare/findings { Finding }
 import ../reading/lines { is_headings, meaningful_lines }
 import ../reading/lldp { switch_in_prompt }
-import ../rules/cables { Port }
-import ./job { Job }
+import ../repair/checklist { Checklist }
+import ../repair/planner { make_repairs }
+import ../repair/work { Work }
+import ../rules/cables { Port, Wiring }
+import ../rules/plan { Plan }
+import ../rules/steps { Step }
 import ./survey { Survey }
 
-pub fn has_stale_ticks(job: Job, survey: Survey) -> Bool {
-  if not job.is_under_way() { return false }
-
+// `edition` is the one that a job's ticks were made in, and `list` is that job's checklist today.
+pub fn has_stale_ticks(edition: Size, report_text: Str, survey: Survey, list: Checklist) -> Bool {
   // The texts could be read when the first step was ticked, and have been locked since.
   if not survey.is_complete() { return true }
-  if job.edition() >= 3 { return false }
-  if has_newer_management_port(survey) { return true }
-  if job.edition() < 1 and has_management_port(survey) { return true }
-  if job.edition() >= 2 { return false }
+  if edition >= 3 { return false }
+  if has_newer_management_port(survey) or had_other_steps(survey, list) { return true }
+  if edition < 1 and has_management_port(survey) { return true }
+  if edition >= 2 { return false }
   has_unplanned_role(survey)
-    or has_unusual_prompt(job.report_text)
+    or has_unusual_prompt(report_text)
     or has_respelled_port(survey)
-    or has_tangle_put_off(job, survey)
+    or has_tangle_put_off(list)
 }
 
 fn ports_in(survey: Survey) -> List<Port> {
@@ -35,6 +39,20 @@ fn has_management_port(survey: Survey) -> Bool {
 // others couldn't be read, so it has no ticks.
 fn has_newer_management_port(survey: Survey) -> Bool {
   ports_in(survey).any(end => end.has_management_name() and not end.name.starts_with("Mgmt"))
+}
+
+// Before edition 3, the report had no say in the devices' roles. That seldom changes the steps, so
+// they're made again as they were then.
+fn had_other_steps(survey: Survey, list: Checklist) -> Bool {
+  today = list.work.sequence
+  survey.plan.roles(Wiring()) != today.roles
+    and steps_in_edition_2(survey.plan, survey.seen, list.repairs) != today.steps
+}
+
+fn steps_in_edition_2(plan: Plan, seen: Wiring, repairs: [Finding]) -> List<Step> {
+  var work = Work(plan.roles(Wiring()), seen)
+  _ = make_repairs(edit work, repairs, plan.usable_spares())
+  work.sequence.steps
 }
 
 // Before edition 2, a device that only the report had was never core or a host.
@@ -58,7 +76,6 @@ fn has_respelled_port(survey: Survey) -> Bool {
 
 // Before edition 2, a dead end was tried with the other repairs, and could change how two were
 // made.
-fn has_tangle_put_off(job: Job, survey: Survey) -> Bool {
-  list = survey.checklist_for(job.marked(:repair, survey.findings))
+fn has_tangle_put_off(list: Checklist) -> Bool {
   list.repairs.size > 2 and list.downtime.any(it => list.repairs[it.repair].changes.size > 1)
 }

@@ -63,7 +63,7 @@ pub fn Survey.count_as_planned(self) -> Int { @plan.wiring.cables.count(cable =>
 pub fn Survey.checklist_for(self, marked: [Finding]) -> Checklist {
   claim result.repairs == @findings.filter(finding => marked.has(finding))
   claim result.work.sequence.start == @seen.cables
-  claim identical(result.work.sequence.roles, @plan.roles())
+  claim identical(result.work.sequence.roles, @plan.roles(@seen))
 
   make_checklist(@plan, @seen, @findings.filter(finding => marked.has(finding)))
 }

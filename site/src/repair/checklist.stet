@@ -48,9 +48,9 @@ pub fn make_checklist(plan: Plan, seen: Wiring, repairs: [Finding]) -> Checklist
 
   // The sequence's rules are about this report, and this plan's core and hosts.
   claim result.work.sequence.start == seen.cables
-  claim identical(result.work.sequence.roles, plan.roles())
+  claim identical(result.work.sequence.roles, plan.roles(seen))
 
-  var work = Work(plan.roles(), seen)
+  var work = Work(plan.roles(seen), seen)
   spares = plan.usable_spares()
   put_off = make_repairs(edit work, repairs, spares)
   proof every_spot_is_settled(work, repairs, put_off, spares)

@@ -21,22 +21,23 @@ pub fn Plan.is_management(self, end: Port) -> Bool {
   end.has_management_name() or @management_ports.has(end)
 }
 
-// A device whose planned cables are all in its management ports is a host without being listed.
-pub fn Plan.roles(self) -> Roles {
-  spec planned = @wiring.cables.flat_map(cable => [cable.a, cable.b])
+// A device whose cables, planned and seen, are all in its management ports is a host without being
+// listed.
+pub fn Plan.roles(self, seen: Wiring) -> Roles {
+  spec cabled = (@wiring.cables + seen.cables).flat_map(cable => [cable.a, cable.b])
   claim result.core == @core and result.management_ports == @management_ports
   claim every device: Text {
     result.management_only.has(device)
       == (not @core.has(device)
-        and planned.any(end => end.switch == device)
-        and planned.all(end => end.switch != device or @is_management(end)))
+        and cabled.any(end => end.switch == device)
+        and cabled.all(end => end.switch != device or @is_management(end)))
   }
 
   claim every device: Text {
     result.hosts.has(device) == (@hosts.has(device) or result.management_only.has(device))
   }
 
-  ends = @wiring.cables.flat_map(cable => [cable.a, cable.b])
+  ends = (@wiring.cables + seen.cables).flat_map(cable => [cable.a, cable.b])
   with_data_port = Set.of(ends.filter(end => not @is_management(end)).map(end => end.switch))
   management_only = Set.of(ends.map(end => end.switch))
     .filter(device => not with_data_port.has(device) and not @core.has(device))

@@ -12,7 +12,8 @@ pub view DecideScreen() {
   live findings = state.surveyed.findings
   live open = state.repairs + state.undecided
   live lit = @findings.filter(it => it.id() == @pointed).flat_map(it => it.planned() + it.seen())
-  live shown = Scene(state.surveyed.plan.roles(), state.surveyed.seen.cables, @open, @lit)
+  live roles = state.surveyed.plan.roles(state.surveyed.seen)
+  live shown = Scene(@roles, state.surveyed.seen.cables, @open, @lit)
 
   if state.current.is_example() and not state.is_locked {
     <div class="notice">

@@ -136,8 +136,8 @@ view Guide() {
       <dd>
         "A cable in a management port (Management, Mgmt, Ma, MgmtEth, fxp, me, bmc, ipmi, ilo or "
         "idrac, and then a number) is no path to the core. The exception is a device such as a "
-        "power strip, whose planned cables are all in its management ports. It counts as a host, "
-        "and those cables do connect it."
+        "power strip, whose cables in the plan and the report are all in its management ports. It "
+        "counts as a host, and those cables do connect it."
       </dd>
     </dl>
     <h3>"The plan also describes the row"</h3>
