@@ -1,4 +1,4 @@
-import test_tabs { css, open_tab, role }
+import test_tabs { BrowserTab, css, open_tab, role }
 import ./visits { open_checklist, open_job, open_repairs, tick_through }
 
 with test_tabs
@@ -228,4 +228,64 @@ test "the screen and the copy name every device that the steps take to be cut of
   tab.click("Copy")
   expect tab.copied()?.contains(warning) == true
   expect tab.texts(css(".caution")) == [warning]
+}
+
+const two_leaves = "core: s1\nhost:\ns1:Eth1 la:Eth49\ns1:Eth2 lb:Eth49"
+
+// The page's Repair screen, with just one difference marked.
+fn open_one_repair(plan: Str, report: Str, headline: Str) -> BrowserTab {
+  tab = open_job(plan, report)
+  tab.click("Repair: {headline}")
+  tab.click("Repair")
+  tab
+}
+
+fn open_with_localhost(notes: Str) -> BrowserTab {
+  report = "s1:Eth3 la:Eth49\ns1:Eth2 lb:Eth49\nla:Eth1 localhost:eno1\nlb:Eth1 localhost:eno2"
+  open_one_repair(
+    "{notes}\n{two_leaves}",
+    report,
+    "The cable from la:Eth49 is in s1:Eth3, not Eth1",
+  )
+}
+
+test "an unplanned server doesn't stand in for a leaf's only uplink" {
+  tab = open_with_localhost("")
+  expect tab.texts(css(".step .order")).is_empty()
+  expect tab.texts(css(".caution"))
+    == ["1 repair needs downtime", "Left as found: 2 undecided differences."]
+  expect tab.texts(css(".reason"))[0].starts_with("This takes down la for a moment")
+}
+
+test "a device that a rack line names in full is planned, and passes traffic" {
+  expect open_with_localhost("rack T: localhost").texts(css(".step .order"))
+    == ["Unplug s1:Eth3", "Plug into s1:Eth1"]
+}
+
+fn open_behind_tmp(notes: Str) -> BrowserTab {
+  report = "s1:Eth2 lb:Eth49\nlb:Eth1 tmp:Eth1\ntmp:Eth2 la:Eth1"
+  open_one_repair("{notes}\n{two_leaves}", report, "No link is seen between la:Eth49 and s1:Eth1")
+}
+
+test "there's no checklist while a leaf hangs from a device that may be a switch" {
+  tab = open_behind_tmp("")
+  expect tab.count(css(".step")) == 0 and not tab.is_visible("Copy")
+  expect tab.texts(css(".doubtful li")) == ["tmp"]
+  expect tab.screen().contains("in a rack") and tab.screen().contains("“host:” line")
+
+  tab.click("Decide")
+  tab.click("Accept: The plan has no cable between lb:Eth1 and tmp:Eth1")
+  tab.click("Record")
+  expect tab.is_visible("Your plan, with 1 accepted difference written in.")
+  expect tab.texts(css("[aria-label=Cables] tbody td:last-child"))
+    == ["To repair", "Undecided", "Accepted", "As planned"]
+}
+
+test "the checklist is made once the plan says what that device is" {
+  (notes, cut_off) = each(("rack T: tmp", false), ("rack T: tmp\nhost: tmp", true))
+  tab = open_behind_tmp(notes)
+  expect tab.texts(css(".step .order")) == ["Run a cable from la:Eth49 to s1:Eth1"]
+  expect tab.is_visible("Copy") and tab.count(css(".doubtful")) == 0
+  expect tab.texts(css(".caution")).filter(it => it.starts_with("Already"))
+    == if cut_off { ["Already cut off in the report: la."] } else { List<Text>() }
 }
