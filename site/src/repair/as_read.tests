@@ -4,7 +4,7 @@ import ../job/survey { Survey }
 import ../rules/plan { Plan }
 import ../rules/random_rows { Row, racked_row, row_named_by_role }
 import ./checklist { make_checklist }
-import ./floor { Floor }
+import ./floor { Floor, connected_through, doubtful_in }
 import ./instructions { as_text }
 import ./technician { Technician, blanks }
 
@@ -152,7 +152,15 @@ test "a technician who follows the copy keeps the rules, and makes the marked re
 
 test "the rules are kept where patterns give the roles, whichever text has a device" {
   set_time_limit(120s)
-  row = row_named_by_role(each(-1500..2000))
+  var row = row_named_by_role(each(-1500..2000))
+  doubtful = doubtful_in(row)
+  if connected_through(row, doubtful) != connected_through(row, Set()) {
+    unsure = Survey(row.plan_text_by_patterns(), row.report_text())
+    list = unsure.checklist_for(unsure.findings)
+    expect list.work.chores.is_empty() and list.downtime.is_empty()
+    row = row.with_planned(doubtful)
+  }
+
   survey = Survey(row.plan_text_by_patterns(), row.report_text())
   expect survey.plan_problems.is_empty() and survey.report_problems.is_empty()
   copied = as_text(survey.plan, survey.checklist_for(survey.findings), 0)

@@ -37,11 +37,30 @@ pub fn Floor.connected(self, row: Row) -> Set<Text> {
 }
 
 fn Floor.visit(self, row: Row, switch: Str, edit found: Set<Text>) {
-  if not found.add(switch) or row.plan.hosts.has(switch) or is_power_strip(row, switch) { return }
+  if not found.add(switch) or is_host(row, switch) { return }
   for cord in @cords.filter(it => it.any(end => end.switch == switch)) {
     if cord.any(end => is_mgmt(row.plan, end) and not is_power_strip(row, end.switch)) { continue }
     for end in cord { @visit(row, end.switch, edit found) }
   }
+}
+
+fn is_host(row: Row, switch: Str) -> Bool {
+  row.plan.hosts.has(switch) or is_power_strip(row, switch) or doubtful_in(row).has(switch)
+}
+
+// The devices that only the report has, and that nothing else gives a role.
+pub fn doubtful_in(row: Row) -> Set<Text> {
+  Set.of(row.seen.cables.flat_map(it => [it.a.switch, it.b.switch])).filter(switch => {
+    is_planned = row.plan.racks.has(switch)
+      or row.plan.wiring.cables.any(it => it.a.switch == switch or it.b.switch == switch)
+    has_role = row.plan.core.has(switch) or row.plan.hosts.has(switch)
+    not is_planned and not has_role and not is_power_strip(row, switch)
+  })
+}
+
+// What's connected in the report, if these doubtful devices turn out to be switches.
+pub fn connected_through(row: Row, switches: Set<Text>) -> Set<Text> {
+  Floor(row.seen.cables).connected(row.with_planned(switches))
 }
 
 const management_kinds: List<Text> = ["Mgmt", "fxp", "me", "mgmteth", "bmc", "ipmi", "ilo", "idrac"]

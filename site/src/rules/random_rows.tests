@@ -153,10 +153,17 @@ fn role_name(plan: Plan, name: Str) -> Text {
   if plan.hosts.has(name) { "srv-{name}" } else { "leaf-{name}" }
 }
 
+pub fn Row.with_planned(self, devices: Set<Text>) -> Row {
+  var row = copy self
+  for device in devices { row.plan.racks[device] = "Z" }
+  row
+}
+
 // A pattern has to match something in the plan, so there's an idle device of each role.
 pub fn Row.plan_text_by_patterns(self) -> Text {
   managed = if @plan.management_ports.is_empty() { "" } else { "management: *:{listed_kind}1-5\n" }
-  "core: spine-*\nhost: srv-*\n{managed}rack Z: spine-z srv-z\n{listed(@plan.wiring)}"
+  racked = @plan.racks.keys().join(" ")
+  "core: spine-*\nhost: srv-*\n{managed}rack Z: {racked}\n{listed(@plan.wiring)}"
 }
 
 pub fn Row.plan_text(self) -> Text {
