@@ -132,5 +132,5 @@ test "a saved job's ticks and decisions still mean the same steps" {
     add_to_fingerprint(edit fingerprint, list.repairs, list.work.sequence.steps)
   }
 
-  expect fingerprint == 2_858_810_770
+  expect fingerprint == 2_574_096_159
 }

@@ -34,10 +34,11 @@ pub fn schedule_of(job: Job, survey: Survey, list: Checklist) -> List<Entry> {
 }
 
 fn status_of(finding: Finding, job: Job, list: Checklist) -> Str {
-  repair = list.repairs.find(finding) else {
-    return if job.decision_on(finding) == :accept { "Accepted" } else { "Undecided" }
-  }
+  decision = job.decision_on(finding) else return "Undecided"
+  if decision == :accept { return "Accepted" }
 
+  // While a device is in doubt, the checklist has none of the repairs.
+  repair = list.repairs.find(finding) else return "To repair"
   last_step =
     list.work.chores.find_last_where(chore => chore.repair == repair) else return "Needs downtime"
   if last_step < job.steps_done { "Repaired" } else { "To repair" }

@@ -44,6 +44,9 @@ fn has_newer_management_port(survey: Survey) -> Bool {
 // Before edition 3, the report had no say in the devices' roles. That seldom changes the steps, so
 // they're made again as they were then.
 fn had_other_steps(survey: Survey, list: Checklist) -> Bool {
+  // There's no checklist now, so the ticks are for no steps at all.
+  if not survey.doubts().is_empty() { return true }
+
   today = list.work.sequence
   survey.plan.roles(Wiring()) != today.roles
     and steps_in_edition_2(survey.plan, survey.seen, list.repairs) != today.steps

@@ -57,6 +57,15 @@ test "ticks are stale if their steps were made when power strips were found from
   expect stale_editions(planned, "{report}\npdu:Ma1 h:Eth2") == [0]
 }
 
+test "ticks are stale if their steps were made when an unplanned device passed traffic" {
+  (uplink, misplaced) = ("s:Eth7 b:Eth1", "s:Eth8 b:Eth1")
+  bridge = "t:Eth5 localhost:eno1\nb:Eth2 localhost:eno2"
+  expect stale_editions("{planned}\n{uplink}", "{report}\n{misplaced}\n{bridge}") == [0, 1, 2]
+
+  // Now b is cut off unless localhost is a switch, so there's no checklist.
+  expect stale_editions("{planned}\n{uplink}", "{report}\n{bridge}") == [0, 1, 2]
+}
+
 test "ticks are stale if a line can no longer be read" {
   expect stale_editions(planned, "{report}\nnonsense") == [0, 1, 2, 3]
 }

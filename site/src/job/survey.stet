@@ -7,7 +7,9 @@ import ../reading/lines { Problem }
 import ../reading/plan_text { read_plan }
 import ../reading/report { read_report }
 import ../repair/checklist { Checklist, make_checklist }
+import ../repair/work { Work }
 import ../rules/cables { Wiring }
+import ../rules/doubts { doubts_that_matter, is_in_doubt }
 import ../rules/plan { Plan }
 
 pub type Survey {
@@ -59,11 +61,23 @@ pub fn Survey.is_complete(self) -> Bool {
 
 pub fn Survey.count_as_planned(self) -> Int { @plan.wiring.cables.count(cable => @seen.has(cable)) }
 
+// The unplanned devices that the plan has to explain before there can be a checklist.
+pub fn Survey.doubts(self) -> List<Text> { doubts_that_matter(@plan.roles(@seen), @seen.cables) }
+
 // A checklist is made only from the survey's own findings, which are known to be independent.
 pub fn Survey.checklist_for(self, marked: [Finding]) -> Checklist {
-  claim result.repairs == @findings.filter(finding => marked.has(finding))
+  claim if is_in_doubt(@plan.roles(@seen), @seen.cables) {
+    result.work.chores.is_empty() and result.downtime.is_empty()
+  } else {
+    result.repairs == @findings.filter(finding => marked.has(finding))
+  }
+
   claim result.work.sequence.start == @seen.cables
   claim identical(result.work.sequence.roles, @plan.roles(@seen))
+
+  if not @doubts().is_empty() {
+    return Checklist { repairs: [], work: Work(@plan.roles(@seen), @seen), downtime: [] }
+  }
 
   make_checklist(@plan, @seen, @findings.filter(finding => marked.has(finding)))
 }

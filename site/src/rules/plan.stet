@@ -21,32 +21,61 @@ pub fn Plan.is_management(self, end: Port) -> Bool {
   end.has_management_name() or @management_ports.has(end)
 }
 
-// A device whose cables, planned and seen, are all in its management ports is a host without being
-// listed.
+// Power strips, and devices that only the report has, are hosts without being listed.
 pub fn Plan.roles(self, seen: Wiring) -> Roles {
-  spec cabled = (@wiring.cables + seen.cables).flat_map(cable => [cable.a, cable.b])
   claim result.core == @core and result.management_ports == @management_ports
+  claim result.management_only == @power_strips(seen)
   claim every device: Text {
-    result.management_only.has(device)
+    result.hosts.has(device)
+      == (@hosts.has(device)
+        or result.management_only.has(device)
+        or (@unplanned(seen).has(device) and not @core.has(device)))
+  }
+
+  claim every device: Text {
+    result.doubtful.has(device)
+      == (result.hosts.has(device)
+        and not (@hosts.has(device) or result.management_only.has(device)))
+  }
+
+  management_only = @power_strips(seen)
+  sure_hosts = @hosts.union(management_only)
+  doubtful = @unplanned(seen).filter(device => not sure_hosts.has(device) and not @core.has(device))
+  Roles {
+    core: @core,
+    hosts: sure_hosts.union(doubtful),
+    management_only,
+    doubtful,
+    management_ports: @management_ports,
+  }
+}
+
+fn Plan.power_strips(self, seen: Wiring) -> Set<Text> {
+  spec cabled = (@wiring.cables + seen.cables).flat_map(cable => [cable.a, cable.b])
+  claim every device: Text {
+    result.has(device)
       == (not @core.has(device)
         and cabled.any(end => end.switch == device)
         and cabled.all(end => end.switch != device or @is_management(end)))
   }
 
-  claim every device: Text {
-    result.hosts.has(device) == (@hosts.has(device) or result.management_only.has(device))
-  }
-
   ends = (@wiring.cables + seen.cables).flat_map(cable => [cable.a, cable.b])
   with_data_port = Set.of(ends.filter(end => not @is_management(end)).map(end => end.switch))
-  management_only = Set.of(ends.map(end => end.switch))
+  Set.of(ends.map(end => end.switch))
     .filter(device => not with_data_port.has(device) and not @core.has(device))
-  Roles {
-    core: @core,
-    hosts: management_only.union(@hosts),
-    management_only,
-    management_ports: @management_ports,
+}
+
+fn Plan.unplanned(self, seen: Wiring) -> Set<Text> {
+  claim every device: Text {
+    result.has(device)
+      == (has_device(seen, device) and not has_device(@wiring, device) and not @racks.has(device))
   }
+
+  seen.switches().difference(@switches())
+}
+
+spec fn has_device(wiring: Wiring, device: Text) -> Bool {
+  wiring.cables.any(cable => cable.a.switch == device or cable.b.switch == device)
 }
 
 // A switch that the plan puts in no rack is treated as a rack of its own.

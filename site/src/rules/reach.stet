@@ -62,7 +62,7 @@ pub fn connected_switches(roles: Roles, cables: [Cable]) -> Set<Text> {
       if has_a == reached.has(cable.b.switch) { continue }
 
       (from, to) = if has_a { (cable.a, cable.b) } else { (cable.b, cable.a) }
-      if roles.can_feed(from) and roles.can_be_fed(to) {
+      if roles.can_link(from, to) {
         reached.add(to.switch)
         has_grown = true
       }

@@ -8,8 +8,15 @@ pub data Roles {
   hosts: Set<Text> = Set(),
   // The hosts, such as power strips, that a cable in a management port does connect.
   management_only: Set<Text> = Set(),
+  // The hosts that may really be switches, since the plan says nothing of them.
+  doubtful: Set<Text> = Set(),
   // The ports that are management ports, whatever their names.
   management_ports: Set<Port> = Set(),
+}
+
+// The roles if these hosts passed traffic after all.
+pub fn Roles.trusting(self, devices: Set<Text>) -> Roles {
+  Roles { ..self, hosts: @hosts.difference(devices) }
 }
 
 fn Roles.is_management(self, end: Port) -> Bool {
@@ -25,3 +32,6 @@ pub fn Roles.can_feed(self, end: Port) -> Bool {
 pub fn Roles.can_be_fed(self, end: Port) -> Bool {
   not @is_management(end) or @management_only.has(end.switch)
 }
+
+// Whether a cable between these ports lets the first one's device connect the other's.
+pub fn Roles.can_link(self, from: Port, to: Port) -> Bool { @can_feed(from) and @can_be_fed(to) }

@@ -147,7 +147,8 @@ view Guide() {
       <dt>"host: srv-* nas-1"</dt>
       <dd>
         "Servers, and others that pass no traffic. Each is kept connected, but no path goes "
-        "through it. A server that isn't listed is taken to pass traffic."
+        "through it. A planned server that isn't listed is taken to pass traffic. A device that "
+        "only the report has is taken for a host, unless a core pattern covers it."
       </dd>
       <dt>"management: leaf-*:em0"</dt>
       <dd>"More management ports."</dd>

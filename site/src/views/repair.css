@@ -8,3 +8,15 @@ progress { width: 100% }
 
 .caution.outage { border-color: var(--destructive) }
 .outage button { color: var(--destructive) }
+
+.doubtful ul {
+  display: flex;
+  flex-wrap: wrap;
+  justify-content: center;
+  gap: 0.25rem 1.25rem;
+  margin: 0;
+  padding: 0;
+  list-style: none;
+  font-size: 1rem;
+  color: var(--primary-text);
+}

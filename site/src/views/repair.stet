@@ -14,6 +14,8 @@ pub view RepairScreen() {
   }
   if state.surveyed.plan.core.is_empty() {
     <CorePicker/>
+  } else if not state.doubts.is_empty() {
+    <Doubts/>
   } else if state.repairs.is_empty() {
     <div class="empty">
       <h2>"Nothing is marked for repair"</h2>
@@ -31,6 +33,21 @@ pub view RepairScreen() {
       </section>
     </div>
   }
+}
+
+view Doubts() {
+  <div class="empty doubtful">
+    <h2>"Are these switches or servers?"</h2>
+    <ul class="port-name">
+      for device in state.doubts { <li>{device}</li> }
+    </ul>
+    <p>
+      "They're only in the report, and some devices have no way to the core but through them. "
+      "So there's no checklist yet. In the plan, put each in a rack by its full name, and on a "
+      "“host:” line too if it's a server."
+    </p>
+    <button class="primary" on.click={screens.show(:paste)}>"Go to the plan"</button>
+  </div>
 }
 
 view Summary() {

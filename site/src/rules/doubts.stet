@@ -1,0 +1,85 @@
+// A device that the plan says nothing of is taken for a host. If it's really a switch, those behind
+// it are working, though they count as cut off, and no step would protect them.
+import ./cables { Cable, Port }
+import ./reach { connected_switches, fences_in, is_cut_off }
+import ./roles { Roles }
+
+// Whether a device is cut off, but would be connected if the doubtful ones passed traffic.
+pub spec fn is_in_doubt(roles: Roles, cables: [Cable]) -> Bool {
+  any device: Text {
+    is_cut_off(device, roles, cables)
+      and not is_cut_off(device, roles.trusting(roles.doubtful), cables)
+  }
+}
+
+// Going out from the core, the doubtful devices that lead to one that hasn't been reached yet.
+pub fn doubts_that_matter(roles: Roles, cables: [Cable]) -> List<Text> {
+  claim result.is_empty() == not is_in_doubt(roles, cables)
+  claim every device in result { roles.doubtful.has(device) }
+
+  var found = Set<Text>()
+  loop {
+    invariant roles.doubtful.has_all(found)
+    invariant found.is_empty() or is_in_doubt(roles, cables)
+
+    gates = next_gates(roles, found, cables)
+    if gates.is_empty() {
+      proof trust_connects_more(roles, found, cables)
+      return found.keys().sorted()
+    }
+
+    found.extend(gates)
+  }
+}
+
+// The doubtful devices that paths stop at, though they go through the trusted ones.
+fn next_gates(roles: Roles, trusted: Set<Text>, cables: [Cable]) -> List<Text> {
+  proved require roles.doubtful.has_all(trusted)
+  claim every device in result { roles.doubtful.has(device) and is_in_doubt(roles, cables) }
+  claim if result.is_empty() {
+    cuts_off_all_of(roles.trusting(roles.doubtful), roles.trusting(trusted), cables)
+  }
+
+  hopeful = roles.trusting(roles.doubtful)
+  connected = connected_switches(roles.trusting(trusted), cables)
+  proof trust_connects_more(roles, trusted, cables)
+  var gates = List<Text>()
+  for at, cable in cables {
+    invariant every device in gates { roles.doubtful.has(device) and is_in_doubt(roles, cables) }
+    invariant not gates.is_empty() or fences_in(connected, hopeful, cables[..at])
+
+    has_a = connected.has(cable.a.switch)
+    if has_a == connected.has(cable.b.switch) { continue }
+
+    (from, to) = if has_a { (cable.a, cable.b) } else { (cable.b, cable.a) }
+    if hopeful.can_link(from, to) {
+      proof path_goes_on(hopeful, cables, cable, from, to)
+      proof path_goes_on(roles.trusting(trusted), cables, cable, from, to)
+      prove is_cut_off(to.switch, roles, cables) and not is_cut_off(to.switch, hopeful, cables)
+      gates.push(from.switch)
+    }
+  }
+
+  gates
+}
+
+// Whether `roles` leaves cut off every device that `other` does.
+spec fn cuts_off_all_of(roles: Roles, other: Roles, cables: [Cable]) -> Bool {
+  every device: Text {
+    if is_cut_off(device, other, cables) { is_cut_off(device, roles, cables) }
+  }
+}
+
+proof fn trust_connects_more(roles: Roles, trusted: Set<Text>, cables: [Cable]) {
+  require roles.doubtful.has_all(trusted)
+  claim cuts_off_all_of(roles, roles.trusting(trusted), cables)
+  claim cuts_off_all_of(roles.trusting(trusted), roles.trusting(roles.doubtful), cables)
+  claim if trusted.is_empty() { cuts_off_all_of(roles.trusting(trusted), roles, cables) }
+}
+
+proof fn path_goes_on(roles: Roles, cables: [Cable], cable: Cable, from: Port, to: Port) {
+  require cables.has(cable) and cable.has(from) and to == cable.other_end(from)
+  claim if roles.can_link(from, to) and is_cut_off(to.switch, roles, cables) {
+    is_cut_off(from.switch, roles, cables)
+  }
+}
