@@ -175,3 +175,14 @@ test "a server's console doesn't stand in for its only data cable" {
     "Remove the temporary cable between la:Eth9 and srv:eno2",
   ]
 }
+
+fn with_oob_beside_uplink(notes: Str) -> List<Text> {
+  cables = "s1:Eth1 la:Eth49\nla:Eth48 oob:Eth49\npdu:mgmt0 oob:Eth2"
+  outcome("{notes}\nhost:\n{cables}", cables.replace("s1:Eth1", "s1:Eth3"))
+}
+
+test "a management switch doesn't stand in for a leaf's only uplink, once it's listed" {
+  expect with_oob_beside_uplink("core: s1 oob") == ["Unplug s1:Eth3", "Plug into s1:Eth1"]
+  expect with_oob_beside_uplink("core: s1 oob\nmanagement: oob") == ["Downtime for la"]
+  expect with_oob_beside_uplink("core: s1\nmanagement: oob") == ["Downtime for la oob pdu"]
+}

@@ -180,6 +180,16 @@ test "a leaf with only its management cable is shown as cut off, until it gets i
   expect tab.texts(css(".health")) == ["cut off", "connected", "cut off"]
 }
 
+test "a leaf that hangs from management switches is shown as cut off, until it gets its uplink" {
+  cables = "s1:Eth1 oob-1:Eth49\noob-1:Eth48 oob-2:Eth49\noob-2:Eth1 pdu:mgmt0\noob-2:Eth2 la:Eth1"
+  tab = open_repairs("core: s1\nhost:\nmanagement: oob-*\n{cables}\ns1:Eth2 la:Eth49", cables)
+  expect tab.texts(css(".switch.off text")) == ["la"]
+  expect tab.texts(css(".caution")) == ["Already cut off in the report: la."]
+  expect tab.texts(css(".step .order")) == ["Run a cable from la:Eth49 to s1:Eth2"]
+  tab.click("Step 1")
+  expect tab.texts(css(".health")) == ["connected", "connected", "connected", "connected"]
+}
+
 test "a power strip isn't shown as cut off" {
   tab = open_repairs(
     "core: s1 oob\ns1:Eth1 la:Eth49\nla:Ma1 oob:Eth1\npdu:mgmt0 oob:Eth2",
