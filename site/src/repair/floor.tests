@@ -40,7 +40,13 @@ fn Floor.visit(self, row: Row, switch: Str, edit found: Set<Text>) {
   if not found.add(switch) or is_host(row, switch) { return }
   for cord in @cords.filter(it => it.any(end => end.switch == switch)) {
     if cord.any(end => is_mgmt(row.plan, end) and not is_power_strip(row, end.switch)) { continue }
-    for end in cord { @visit(row, end.switch, edit found) }
+    for end in cord {
+      is_for_management =
+        row.plan.management_switches.has(end.switch) or is_power_strip(row, end.switch)
+      if is_for_management or not row.plan.management_switches.has(switch) {
+        @visit(row, end.switch, edit found)
+      }
+    }
   }
 }
 

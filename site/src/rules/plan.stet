@@ -9,6 +9,7 @@ pub data Plan {
   // The devices that the plan lists as hosts.
   hosts: Set<Text> = Set(),
   has_host_line: Bool = false,
+  management_switches: Set<Text> = Set(),
   // The ports that the plan lists as management ports. Others are known by their spelling.
   management_ports: Set<Port> = Set(),
   // The rack that each switch stands in.

@@ -74,7 +74,7 @@ fn mixed_row(seed: Int, kinds: [Text] = ["Mgmt"]) -> Row {
 const listed_kind = "em"
 
 // The same row, with management ports of every spelling, and some that only look like them. The
-// plan lists most of those of one kind.
+// plan lists most of those of one kind. Any device may be listed as a management switch too.
 fn managed_row(seed: Int) -> Row {
   kinds: List<Text> = [
     "Mgmt",
@@ -99,6 +99,7 @@ fn managed_row(seed: Int) -> Row {
     }
   }
 
+  row.plan.management_switches = Set.of(switches.filter(_ => rng.below(3) == 0))
   row
 }
 
@@ -141,16 +142,18 @@ pub fn row_named_by_role(number: Int) -> Row {
     wiring: relaid(plan.wiring, renamed),
     core: plan.core.map(name => role_name(plan, name)) + ["spine-z"],
     hosts: Set.of(plan.hosts.map(name => role_name(plan, name)) + ["srv-z"]),
+    management_switches: Set.of(plan.management_switches.map(name => role_name(plan, name)) + ["z-oob"]),
     management_ports: Set.of(renamed.values().filter(end => end.name.starts_with(listed_kind))),
-    racks: Map.of(["spine-z", "srv-z"], name => (Text(name), Text("Z"))),
+    racks: Map.of(["spine-z", "srv-z", "z-oob"], name => (Text(name), Text("Z"))),
   }
 
   Row { plan: named, seen: relaid(seen, renamed) }
 }
 
 fn role_name(plan: Plan, name: Str) -> Text {
-  if plan.core.has(name) { return "spine-{name}" }
-  if plan.hosts.has(name) { "srv-{name}" } else { "leaf-{name}" }
+  ending = if plan.management_switches.has(name) { "{name}-oob" } else { name }
+  if plan.core.has(name) { return "spine-{ending}" }
+  if plan.hosts.has(name) { "srv-{ending}" } else { "leaf-{ending}" }
 }
 
 pub fn Row.with_planned(self, devices: Set<Text>) -> Row {
@@ -161,19 +164,17 @@ pub fn Row.with_planned(self, devices: Set<Text>) -> Row {
 
 // A pattern has to match something in the plan, so there's an idle device of each role.
 pub fn Row.plan_text_by_patterns(self) -> Text {
-  managed = if @plan.management_ports.is_empty() { "" } else { "management: *:{listed_kind}1-5\n" }
+  managed = "management: *-oob *:{listed_kind}1-5"
   racked = @plan.racks.keys().join(" ")
-  "core: spine-*\nhost: srv-*\n{managed}rack Z: {racked}\n{listed(@plan.wiring)}"
+  "core: spine-*\nhost: srv-*\n{managed}\nrack Z: {racked}\n{listed(@plan.wiring)}"
 }
 
 pub fn Row.plan_text(self) -> Text {
   var text = "core: {@plan.core.join(" ")}\nhost: {@plan.hosts.keys().join(" ")}\n"
   for switch, rack in @plan.racks { text.add("rack {rack}: {switch}\n") }
   text.add("spare: {spelled(@plan.spares)}\n")
-  if not @plan.management_ports.is_empty() {
-    text.add("management: {spelled(@plan.management_ports)}\n")
-  }
-
+  text.add("management: {@plan.management_switches.keys().join(" ")}\n")
+  text.add("management: {spelled(@plan.management_ports)}\n")
   for group in @plan.equivalents { text.add("equivalent: {spelled(group)}\n") }
   text + listed(@plan.wiring)
 }
