@@ -126,11 +126,11 @@ pub fn add_to_fingerprint(edit fingerprint: u32, repairs: [Finding], steps: [Ste
 test "a saved job's ticks and decisions still mean the same steps" {
   set_time_limit(120s)
   var fingerprint: u32 = 0
-  for number in 0..3000 {
+  for number in -1500..3000 {
     row = any_row(number)
     list = make_checklist(row.plan, row.seen, find_all(row.plan, row.seen))
     add_to_fingerprint(edit fingerprint, list.repairs, list.work.sequence.steps)
   }
 
-  expect fingerprint == 2_574_096_159
+  expect fingerprint == 2_915_143_145
 }

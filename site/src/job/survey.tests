@@ -44,3 +44,12 @@ test "whatever slip is made at every server, the checklist takes seconds" {
   list = repair_habit(habit, 2, notes)
   expect list.repairs.size > 100 and not list.downtime.is_empty()
 }
+
+test "spare ports on management switches, which can't feed a server, don't slow the checklist" {
+  set_time_limit(120s)
+  habit = each(Habit.crossed_cards, Habit.crossed_console, Habit.shifted, Habit.crossed_neighbors)
+  list = repair_habit(habit, 2, "host: srv-*\nmanagement: oob-*\nspare: oob-*:Eth60 srv-*:eno3")
+
+  // A server whose console is crossed has a second leaf, or else is cut off already.
+  expect list.repairs.size > 100 and list.downtime.is_empty() == (habit == :crossed_console)
+}

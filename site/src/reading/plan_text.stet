@@ -98,7 +98,13 @@ fn apply_note(edit plan: Plan, note: Note, unplanned: [Text]) {
       }
     }
     :host => for word in note.words { add_hosts(edit plan, devices_named(word, known, unplanned)) }
-    :management => plan.management_ports.extend(ports_named(note.words, known, unplanned))
+    :management => for word in note.words {
+      if word.has(':') {
+        plan.management_ports.extend(ports_named([word], known, unplanned))
+      } else {
+        plan.management_switches.extend(devices_named(word, known, unplanned))
+      }
+    }
     :spare => plan.spares.extend(ports_named(note.words, known))
     :equivalent => plan.equivalents.push(Set.of(ports_named(note.words, known)))
   }

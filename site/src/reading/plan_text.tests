@@ -58,6 +58,16 @@ test "a management port is checked like a spare port" {
   expect problems_in("\nmanagement: {word}").map(it => it[..2]) == ["2:"]
 }
 
+test "management switches are named as the core is, and may share a line with ports" {
+  notes = "core: spine\nhost: leaf-1\nmanagement: Leaf-* spine:em0, spine"
+  reading = read_plan("{notes}\n{uplinks}", unplanned: ["leaf-3", "other"])
+  expect reading.problems.is_empty()
+  expect reading.plan.management_switches.keys() == ["leaf-1", "leaf-2", "leaf-3", "spine"]
+  expect reading.plan.management_ports.keys() == [port_of("spine:em0")]
+  expect problems_in("\nmanagement: lz")
+    == ["2: No cable or rack in the plan has a switch named “lz”."]
+}
+
 test "a port that the plan uses isn't spare" {
   spares = plan_with("spare: spine:2-3 leaf-*:Ethernet52").usable_spares()
   expect spares.map(spare => spare.label()) == ["spine:3", "leaf-1:Eth52", "leaf-2:Eth52"]

@@ -35,6 +35,12 @@ test "a device that loses its last cable is struck from the lines that name it" 
   ]
 }
 
+test "a management line is kept, without the devices that are gone" {
+  plan = "management: oob pdu:em0 a:em0\nmanagement: b\ns:1 a:1\ns:2 b:1\noob:1 pdu:em0\n"
+  expect accept_all(plan, "s:1 a:1\ns:2 b:1").lines()[..2]
+    == ["management: a:em0  # Dropped: oob pdu:em0", "management: b"]
+}
+
 test "a spreadsheet's line endings are kept" {
   expect accept_all("s,1,a,1\r\ns,2,b,1\r\n", "s:1 a:1\ns:3 b:1") == "s,1,a,1\r\ns,3,b,1\r\n"
 }
@@ -57,7 +63,7 @@ fn annotated(plan: Plan, star: Str, ending: Str) -> Text {
   for at, name in plan.switches().keys() {
     text.add("{if plan.core.has(name) { "core" } else { "host" }}: {name}{star}{ending}")
     text.add("spare: {name}{star}:8{ending}equivalent: {name}:8-9 # uplinks{ending}")
-    text.add("management: {name}{star}:em0{ending}")
+    text.add("management: {name}{star}:em0 {name}{star}{ending}")
     if at % 3 == 0 { text.add("rack R: {name}{star}{ending}") }
   }
 
@@ -78,6 +84,7 @@ test "the new plan can be read, and keeps all that it said of the devices that a
   expect after.plan.hosts == before.hosts.filter(name => left.has(name))
   expect after.plan.spares == before.spares.filter(end => left.has(end.switch))
   expect after.plan.management_ports == before.management_ports.filter(end => left.has(end.switch))
+  expect after.plan.management_switches == before.management_switches.filter(name => left.has(name))
   expect after.plan.racks.keys() == before.racks.keys().filter(name => left.has(name))
 
   // A line that's about none of the accepted cables' devices is kept to the byte.

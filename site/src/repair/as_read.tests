@@ -74,6 +74,7 @@ table Sentence    | pattern: Str {
 const advice: List<Text> = [
   "A free spare port on each side of the break would allow a temporary link.",
   "It can't lead through a host or a management port.",
+  "A management switch can connect only a power strip or another of its kind.",
 ]
 
 fn read_reason(plan: Plan, reason: Str) -> Warning {

@@ -21,8 +21,9 @@ pub fn is_dead_end(finding: Finding, row: Sequence, agenda: Agenda, spares: [Por
 }
 
 fn can_take_extra_cable(device: Str, roles: Roles, spares: [Port]) -> Bool {
-  spares.any(spare => spare.switch == device and roles.can_be_fed(spare))
-    and spares.any(spare => spare.switch != device and roles.can_feed(spare))
+  spares.any(spare => spare.switch == device and roles.can_be_fed(spare)) and spares.any(spare => {
+    spare.switch != device and roles.can_feed(spare) and roles.passes_on(spare.switch, device)
+  })
 }
 
 // Whether another cable could connect a device while one of its `feeds` is still in.
@@ -46,8 +47,8 @@ fn can_hand_over(
 }
 
 fn could_feed(cable: Cable, device: Str, roles: Roles) -> Bool {
-  (cable.a.switch == device and roles.can_be_fed(cable.a) and roles.can_feed(cable.b))
-    or (cable.b.switch == device and roles.can_be_fed(cable.b) and roles.can_feed(cable.a))
+  (cable.a.switch == device and roles.can_link(cable.b, cable.a))
+    or (cable.b.switch == device and roles.can_link(cable.a, cable.b))
 }
 
 fn can_park(plug: Step, spares: [Port]) -> Bool {

@@ -12,28 +12,32 @@ pub type Way = directly | parking | extra_cable
 pub data Means { spares: List<Port>, way: Way }
 
 // What an unplug would cut off. A temporary link has to cross from its inner side to its outer.
-data Gap { staying: Set<Text>, cuts_off_switch: Bool }
+data Gap { staying: Set<Text>, cuts_off_switch: Bool, cuts_off_data_switch: Bool }
 
 fn Gap.new(row: Sequence, step: Step) -> Gap {
   staying = connected_switches(row.roles, apply(row.links, step))
-  cuts_off_switch =
-    row.connected.any(name => not staying.has(name) and not row.roles.hosts.has(name))
-  Gap { staying, cuts_off_switch }
+  switches = row.connected.filter(name => not staying.has(name) and not row.roles.hosts.has(name))
+  Gap {
+    staying,
+    cuts_off_switch: not switches.is_empty(),
+    cuts_off_data_switch: not row.roles.management_switches.has_all(switches),
+  }
 }
 
-fn Gap.is_inner(self, roles: Roles, end: Port) -> Bool {
-  @staying.has(end.switch) and roles.can_feed(end)
-}
-
-// A link to a host saves that host alone, which isn't enough if its switch would go down too.
+// A link to a host saves that host alone, which isn't enough if its switch would go down too. Nor
+// does one to a management switch save the switch that it hangs from.
 fn Gap.is_outer(self, roles: Roles, end: Port) -> Bool {
   is_enough = not (@cuts_off_switch and roles.hosts.has(end.switch))
+    and not (@cuts_off_data_switch and roles.management_switches.has(end.switch))
   not @staying.has(end.switch) and roles.can_be_fed(end) and is_enough
 }
 
+fn Gap.is_bridged(self, roles: Roles, inner: Port, outer: Port) -> Bool {
+  @staying.has(inner.switch) and @is_outer(roles, outer) and roles.can_link(inner, outer)
+}
+
 fn Gap.is_crossed_by(self, roles: Roles, one: Port, other: Port) -> Bool {
-  (@is_inner(roles, one) and @is_outer(roles, other))
-    or (@is_inner(roles, other) and @is_outer(roles, one))
+  @is_bridged(roles, one, other) or @is_bridged(roles, other, one)
 }
 
 // Gives the step that makes the link. It's counted as part of the repair that will undo it.
@@ -76,8 +80,8 @@ fn parked(row: Sequence, agenda: Agenda, free: [Port], gap: Gap) -> Chore? {
 fn extra_cable(row: Sequence, blocked: Chore, free: [Port], gap: Gap) -> Chore? {
   beside = [blocked.step.cable.a.switch, blocked.step.cable.b.switch]
   best_first = free.sorted_by(it => (not beside.has(it.switch), not row.roles.core.has(it.switch)))
-  inner = try best_first.first_where(spare => gap.is_inner(row.roles, spare))
   outer = try best_first.first_where(spare => gap.is_outer(row.roles, spare))
+  inner = try best_first.first_where(spare => gap.is_bridged(row.roles, spare, outer))
   step = Step.whole(:plug, try Cable.between(inner, outer))
   Chore { repair: blocked.repair, step, is_temporary: true }
 }

@@ -195,9 +195,16 @@ fn apart_from(switches: [Text], others: [Text]) -> List<Text> {
 }
 
 fn advice(plan: Plan) -> Text {
-  has_dead_end = plan.spares.any(spare => plan.is_management(spare) or plan.hosts.has(spare.switch))
-  caveat = if has_dead_end { " It can't lead through a host or a management port." } else { "" }
-  "A free spare port on each side of the break would allow a temporary link.{caveat}"
+  var text = "A free spare port on each side of the break would allow a temporary link."
+  if plan.spares.any(spare => plan.is_management(spare) or plan.hosts.has(spare.switch)) {
+    text.add(" It can't lead through a host or a management port.")
+  }
+
+  if plan.spares.any(spare => plan.management_switches.has(spare.switch)) {
+    text.add(" A management switch can connect only a power strip or another of its kind.")
+  }
+
+  text
 }
 
 // A server is never known by its name, so the checklist says what it takes for granted.

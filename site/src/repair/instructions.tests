@@ -60,6 +60,13 @@ test "downtime says why a spare port on a host, or a management port, was no hel
   }
 }
 
+test "downtime says why a spare port on a management switch was no help" {
+  plan = "core: s o\nhost:\nmanagement: o\nspare: a:9 o:9\ns:1 a:1\ns:2 o:1"
+  expect text_for(plan, "s:3 a:1\ns:2 o:1")[7].ends_with(
+    "a temporary link. A management switch can connect only a power strip or another of its kind."
+  )
+}
+
 test "an end that was parked is known by the spare port" {
   text = text_for("core: s t\nspare: a:9\ns:1 a:1\nt:1 a:2", "s:1 a:2\nt:1 a:1")
   expect text[6].starts_with(

@@ -186,3 +186,19 @@ test "a management switch doesn't stand in for a leaf's only uplink, once it's l
   expect with_oob_beside_uplink("core: s1 oob\nmanagement: oob") == ["Downtime for la"]
   expect with_oob_beside_uplink("core: s1\nmanagement: oob") == ["Downtime for la oob pdu"]
 }
+
+test "a temporary link for a leaf is run neither to a management switch nor from one" {
+  notes = "core: s1 oob-2\nmanagement: oob*\nrack R: oob-2 s2\nspare: oob-2:Eth9 oob:Eth9 la:Eth52"
+  expect with_oob_beside_uplink(notes) == ["Downtime for la oob pdu"]
+  expect with_oob_beside_uplink("{notes} s2:Eth9\ncore: s2")[0]
+    == "Run a temporary cable from la:Eth52 to s2:Eth9 (R)"
+}
+
+test "a management switch is kept connected, by a temporary link from any switch" {
+  cables = "s1:Eth1 oob-1:Eth49\ns1:Eth2 oob-2:Eth49\noob-1:Eth1 pdu:mgmt0"
+  (plan, report) = ("core: s1\nmanagement: oob-*\n{cables}", cables.replace("s1:Eth1", "s1:Eth3"))
+  expect outcome(plan, report) == ["Downtime for oob-1 pdu"]
+  other = each("oob-2:Eth9", "s1:Eth9")
+  expect outcome("spare: oob-1:Eth9 {other}\n{plan}", report)[0]
+    == "Run a temporary cable from oob-1:Eth9 to {other}"
+}

@@ -25,6 +25,7 @@ pub fn Plan.is_management(self, end: Port) -> Bool {
 // Power strips, and devices that only the report has, are hosts without being listed.
 pub fn Plan.roles(self, seen: Wiring) -> Roles {
   claim result.core == @core and result.management_ports == @management_ports
+  claim result.management_switches == @management_switches
   claim result.management_only == @power_strips(seen)
   claim every device: Text {
     result.hosts.has(device)
@@ -47,6 +48,7 @@ pub fn Plan.roles(self, seen: Wiring) -> Roles {
     hosts: sure_hosts.union(doubtful),
     management_only,
     doubtful,
+    management_switches: @management_switches,
     management_ports: @management_ports,
   }
 }

@@ -142,7 +142,9 @@ pub fn row_named_by_role(number: Int) -> Row {
     wiring: relaid(plan.wiring, renamed),
     core: plan.core.map(name => role_name(plan, name)) + ["spine-z"],
     hosts: Set.of(plan.hosts.map(name => role_name(plan, name)) + ["srv-z"]),
-    management_switches: Set.of(plan.management_switches.map(name => role_name(plan, name)) + ["z-oob"]),
+    management_switches: Set.of(
+      plan.management_switches.map(name => role_name(plan, name)) + ["z-oob"]
+    ),
     management_ports: Set.of(renamed.values().filter(end => end.name.starts_with(listed_kind))),
     racks: Map.of(["spine-z", "srv-z", "z-oob"], name => (Text(name), Text("Z"))),
   }

@@ -9,7 +9,9 @@ spec fn is_for_data(roles: Roles, end: Port) -> Bool {
 // Whether a path from the core can go on by a cable from one port to another.
 spec fn leads(roles: Roles, from: Port, to: Port) -> Bool {
   if roles.hosts.has(from.switch) or not is_for_data(roles, from) { return false }
-  is_for_data(roles, to) or roles.management_only.has(to.switch)
+  if roles.management_only.has(to.switch) { return true }
+  is_for_data(roles, to)
+    and (roles.management_switches.has(to.switch) or not roles.management_switches.has(from.switch))
 }
 
 spec fn leads_out(side: Set<Text>, roles: Roles, from: Port, to: Port) -> Bool {
@@ -35,12 +37,14 @@ spec fn is_uplink(cable: Cable, switch: Text, roles: Roles) -> Bool {
     and is_for_data(roles, cable.a)
     and is_for_data(roles, cable.b)
     and not roles.hosts.has(neighbor)
+    and (roles.management_switches.has(switch) or not roles.management_switches.has(neighbor))
 }
 
 pub fn connected_switches(roles: Roles, cables: [Cable]) -> Set<Text> {
   claim every switch: Text { result.has(switch) == not is_cut_off(switch, roles, cables) }
 
-  // A leaf that's left with only management cables and servers never counts as connected.
+  // A leaf that's left with only management cables, management switches and servers never counts as
+  // connected.
   claim every switch in result {
     roles.core.has(switch)
       or roles.management_only.has(switch)

@@ -29,6 +29,18 @@ test "a power strip's own management port connects it, but not its neighbor's" {
   expect reached.keys().sorted() == ["p", "s"]
 }
 
+test "a path goes on from a management switch only to a power strip or another of its kind" {
+  roles = Roles {
+    core: ["o"],
+    hosts: Set.of(["h", "p", "r"]),
+    management_only: Set.of(["p"]),
+    management_switches: Set.of(["o", "q", "r", "t"]),
+  }
+
+  cables = wiring_of(["o:1 q:1", "q:2 p:Mgmt0", "q:3 a:1", "q:4 h:1", "q:5 r:1", "r:2 t:1"]).cables
+  expect connected_switches(roles, cables).keys().sorted() == ["o", "p", "q", "r"]
+}
+
 test "any core switch will do" {
   expect connected(["s", "t"], ["a:1 s:1", "b:1 t:1"]) == ["a", "b", "s", "t"]
   expect connected([], ["a:1 s:1"]).is_empty()

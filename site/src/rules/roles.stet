@@ -10,6 +10,8 @@ pub data Roles {
   management_only: Set<Text> = Set(),
   // The hosts that may really be switches, since the plan says nothing of them.
   doubtful: Set<Text> = Set(),
+  // A path goes on from one of these only to another, or to a power strip.
+  management_switches: Set<Text> = Set(),
   // The ports that are management ports, whatever their names.
   management_ports: Set<Port> = Set(),
 }
@@ -33,5 +35,12 @@ pub fn Roles.can_be_fed(self, end: Port) -> Bool {
   not @is_management(end) or @management_only.has(end.switch)
 }
 
+// Whether a path may go on from one device to the other, whichever ports it uses.
+pub fn Roles.passes_on(self, from: Str, to: Str) -> Bool {
+  not @management_switches.has(from) or @management_switches.has(to) or @management_only.has(to)
+}
+
 // Whether a cable between these ports lets the first one's device connect the other's.
-pub fn Roles.can_link(self, from: Port, to: Port) -> Bool { @can_feed(from) and @can_be_fed(to) }
+pub fn Roles.can_link(self, from: Port, to: Port) -> Bool {
+  @can_feed(from) and @can_be_fed(to) and @passes_on(from.switch, to.switch)
+}

@@ -150,8 +150,11 @@ view Guide() {
         "through it. A planned server that isn't listed is taken to pass traffic. A device that "
         "only the report has is taken for a host, unless a core pattern covers it."
       </dd>
-      <dt>"management: leaf-*:em0"</dt>
-      <dd>"More management ports."</dd>
+      <dt>"management: oob-* leaf-*:em0"</dt>
+      <dd>
+        "Management switches, and more management ports. A path goes on from a management switch "
+        "only to a power strip or another of its kind. One that isn't listed passes traffic."
+      </dd>
       <dt>"rack A1: leaf-a1 kvm-a1"</dt>
       <dd>"A switch that's in no rack counts as a rack of its own."</dd>
       <dt>"spare: spine-1:Eth11-12"</dt>

@@ -49,8 +49,9 @@ test "a file can be opened in place of pasting" {
   expect tab.value("The report") == "s,1,a,1" and tab.value("The plan").starts_with("# Row A")
 }
 
-test "the guide explains hosts and management ports" {
+test "the guide explains hosts, management ports and the management line" {
   guide = open_on("Paste").texts(css(".guide dd"))
   expect guide.any(it => it.contains("no path goes through it"))
   expect guide.any(it => it.starts_with("A cable in a management port"))
+  expect guide.any(it => it.starts_with("Management switches, and more management ports."))
 }
