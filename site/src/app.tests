@@ -57,6 +57,25 @@ test "an older job's ticks don't pass to the steps that its management cables no
   expect tab.is_visible("1 of 4 steps done")
 }
 
+const lost_job = "Your saved job couldn't be read."
+
+fn open_saved(text: Str) -> BrowserTab {
+  tab = open_tab("/")
+  tab.store(:local, "cables-job", text)
+  tab.reload()
+  tab
+}
+
+test "the page says that a saved job couldn't be read, until there's a new job" {
+  expect not open_tab("/").is_visible(lost_job)
+  tab = open_saved(`{"plan_text": 5`)
+  expect tab.is_visible("7 differences") and tab.is_visible(lost_job)
+  tab.click("New job")
+  expect not tab.is_visible(lost_job)
+  tab.reload()
+  expect not tab.is_visible(lost_job)
+}
+
 test "a row of 720 cables, with 440 of them wrong, gets its checklist" {
   set_time_limit(120s)
   tab = open_tab("/")
