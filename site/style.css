@@ -57,6 +57,8 @@
   & > p { flex: 1 1 18rem }
 }
 
+.notice.lost { background: color-mix(in srgb, var(--destructive) 12%, transparent) }
+
 .workbench {
   display: grid;
   grid-template-columns: minmax(0, 1fr) minmax(23rem, 30rem);

@@ -14,6 +14,7 @@ view Page() {
   <div class="app">
     <Header/>
     <main>
+      if state.is_job_lost { <LostJob/> }
       <tabs.Panel id="screens">
         if state.is_locked and not state.is_stale and screens.shown is :paste | :decide {
           <Locked/>
@@ -61,6 +62,13 @@ view Header() {
       </button>
     </div>
   </header>
+}
+
+view LostJob() {
+  <div class="notice lost" role="alert">
+    <Icon name={icons.triangle_alert}/>
+    <p><strong>"Your saved job couldn't be read."</strong>" The example is shown in its place."</p>
+  </div>
 }
 
 view NothingYet() {

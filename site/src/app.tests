@@ -70,6 +70,8 @@ test "the page says that a saved job couldn't be read, until there's a new job" 
   expect not open_tab("/").is_visible(lost_job)
   tab = open_saved(`{"plan_text": 5`)
   expect tab.is_visible("7 differences") and tab.is_visible(lost_job)
+  tab.reload()
+  expect tab.is_visible(lost_job)
   tab.click("New job")
   expect not tab.is_visible(lost_job)
   tab.reload()
@@ -79,25 +81,28 @@ test "the page says that a saved job couldn't be read, until there's a new job" 
 test "however a saved job is damaged, every screen says so until the example is changed" {
   set_time_limit(120s)
   whole = json.encode(Job(plan_text: "s:1 a:1", report_text: "s:2 a:1"))
-  expect not open_saved(whole).is_visible(lost_job)
+  tab = open_saved(whole)
+  expect not tab.is_visible(lost_job)
 
-  damaged = each(
+  damaged_texts: List<Text> = [
     "",
     "null",
     whole[..whole.size - 1],
     whole.replace(`"steps_done":0`, `"steps_done":-1`),
     whole.replace(`"decisions":{}`, `"decisions":{"a":"postpone"}`),
-  )
-  tab = open_saved(damaged)
-  for screen in ["Paste", "Repair", "Record", "Decide"] {
-    tab.click(screen)
-    expect tab.is_visible(lost_job)
-  }
+  ]
+  for damaged in damaged_texts {
+    tab.store(:local, "cables-job", damaged)
+    tab.reload()
+    for screen in ["Paste", "Repair", "Record", "Decide"] {
+      tab.click(screen)
+      expect tab.is_visible(lost_job)
+    }
 
-  tab.reload()
-  expect tab.is_visible(lost_job) and tab.stored(:local, "cables-job") == damaged
-  tab.click("Accept the harmless, repair the rest")
-  expect not tab.is_visible(lost_job)
+    expect tab.stored(:local, "cables-job") == damaged
+    tab.click("Accept the harmless, repair the rest")
+    expect not tab.is_visible(lost_job)
+  }
 }
 
 test "a row of 720 cables, with 440 of them wrong, gets its checklist" {

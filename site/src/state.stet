@@ -12,6 +12,9 @@ live saved = storage.slot("cables-job", Job.example())
 pub live current = @saved.value
 pub live is_locked = @current.is_under_way()
 
+// The example stands in for a job that can't be read, until the next save.
+pub live is_job_lost = @saved.is_unreadable
+
 // These stand between the job and the survey, so that a decision doesn't make the texts be reread.
 live plan_text = @current.plan_text
 live report_text = @current.report_text
