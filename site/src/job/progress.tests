@@ -33,6 +33,18 @@ test "a temporary link that's still in is marked for repair" {
 
 test "a job can't be restarted while an end is hanging" { expect decisions_after(2) is none }
 
+test "a job can't be restarted while a temporary cable would hide that a device is a power strip" {
+  plan = "core: s\nspare: s:9 pdu:Eth1\ns:1 pdu:mgmt0"
+  var job = Job(plan_text: plan, report_text: "s:2 pdu:mgmt0")
+  survey = Survey(job.plan_text, job.report_text)
+  job.decide(survey.findings[0].id(), :repair)
+  list = survey.checklist_for(survey.findings)
+  for step, can_be_kept in [false, false, false, true] {
+    job.set_ticked(step, true)
+    expect (carry_on(job, list) is not none) == can_be_kept
+  }
+}
+
 // A random row, with most of its differences marked for repair, and some accepted or left alone.
 pub fn decided_job(number: Int) -> Job {
   row = racked_row(number)
