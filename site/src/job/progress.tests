@@ -2,7 +2,7 @@ import random
 import ../compare/findings { find_all }
 import ../repair/checklist { make_checklist }
 import ../repair/floor { Floor }
-import ../rules/random_rows { any_row, racked_row }
+import ../rules/random_rows { Row, any_row, racked_row }
 import ./job { Decision }
 
 // The only uplink of a is in the wrong port, and the cable to b is unplanned.
@@ -86,6 +86,22 @@ test "carrying on from any tick starts from the row as it stands, and repairs no
     expect in_repair.has_all(cables_marked(next, :repair))
     expect cables_marked(job, :accept).has_all(cables_marked(next, :accept))
     expect not cables_marked(next, none).has_any(in_repair)
+  }
+}
+
+test "carrying on doesn't make a device count as cut off in the finished row" {
+  set_time_limit(120s)
+  row = racked_row(each(-1500..0))
+  var job = Job(plan_text: row.plan_text(), report_text: row.report_text())
+  survey = Survey(job.plan_text, job.report_text)
+  for finding in survey.findings { job.decide(finding.id(), :repair) }
+  list = survey.checklist_for(survey.findings)
+  finished = Floor(list.work.sequence.links)
+  for at in 0..list.work.chores.size {
+    job.set_ticked(Size(at), true)
+    next = carry_on(job, list) else continue
+    carried = Row { ..row, seen: Survey(next.plan_text, next.report_text).seen }
+    expect finished.connected(carried).has_all(finished.connected(row))
   }
 }
 
