@@ -45,6 +45,13 @@ pub fn carry_on(job: Job, list: Checklist) -> Job? {
   (done, stage) = (ticked(job, list), stage_now(job, list))
   if not stage.loose.is_empty() { return none }
 
+  // A temporary link into a power strip's data port would make it no strip in the new report.
+  roles = list.work.sequence.roles
+  ends = stage.links.flat_map(link => [link.a, link.b])
+  if ends.any(end => roles.management_only.has(end.switch) and not roles.is_management(end)) {
+    return none
+  }
+
   heading = "# Worked out from the ticked steps. Paste a fresh report to confirm it."
   links = stage.links.map(link => link.label()).join("\n")
   var next = Job(plan_text: job.plan_text, report_text: "{heading}\n{links}\n")

@@ -21,7 +21,7 @@ pub fn Roles.trusting(self, devices: Set<Text>) -> Roles {
   Roles { ..self, hosts: @hosts.difference(devices) }
 }
 
-fn Roles.is_management(self, end: Port) -> Bool {
+pub fn Roles.is_management(self, end: Port) -> Bool {
   end.has_management_name() or @management_ports.has(end)
 }
 
