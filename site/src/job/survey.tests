@@ -53,3 +53,13 @@ test "spare ports on management switches, which can't feed a server, don't slow 
   // A server whose console is crossed has a second leaf, or else is cut off already.
   expect list.repairs.size > 100 and list.downtime.is_empty() == (habit == :crossed_console)
 }
+
+test "of 400 unplanned servers, only those on a leaf with no uplink are asked about" {
+  set_time_limit(60s)
+  cables = served_row(:none_at_all).lines()
+  uplinks = cables.filter(line => line.starts_with("spine")).join("\n")
+  report = cables.filter(line => not line.contains(" la-3:")).join("\n")
+  survey = Survey("core: spine-*\n{uplinks}", report)
+  expect survey.doubts() == List.filled_by(40, slot => "srv-3-{slot}").sorted()
+  expect Survey("core: spine-*\n{uplinks}", cables.join("\n")).doubts().is_empty()
+}

@@ -180,6 +180,13 @@ test "a leaf with only its management cable is shown as cut off, until it gets i
   expect tab.texts(css(".health")) == ["cut off", "connected", "cut off"]
 }
 
+test "a management switch that's core keeps its power strips connected, and no leaf" {
+  cables = "la:Eth48 oob:Eth49\npdu:mgmt0 oob:Eth2\nla:Eth49 s1:"
+  tab = open_repairs("core: s1 oob\nhost:\nmanagement: oob\n{cables}Eth1", "{cables}Eth3")
+  expect tab.texts(css(".caution")) == ["1 repair needs downtime"] and tab.count(css(".step")) == 0
+  expect tab.texts(css(".reason"))[0].starts_with("This takes down la for a moment")
+}
+
 test "a leaf that hangs from management switches is shown as cut off, until it gets its uplink" {
   cables = "s1:Eth1 oob-1:Eth49\noob-1:Eth48 oob-2:Eth49\noob-2:Eth1 pdu:mgmt0\noob-2:Eth2 la:Eth1"
   tab = open_repairs("core: s1\nhost:\nmanagement: oob-*\n{cables}\ns1:Eth2 la:Eth49", cables)
