@@ -11,30 +11,10 @@ It's written in Stet, whose pages are experimental. This one has been tried only
     stet prove          # proves the claims
     stet release        # writes the site to site/dist
 
-## Questions for the owner
-
-In the first four, the checklist can take a working device down and call the step safe.
-
-1. **Should more ports count as management ports?** A cable in fxp0, em0 or MgmtEth0/0 counts as a
-   path, so a leaf's only uplink can be pulled. They could be added, or a plan could list them,
-   since em0 is a data port on some servers.
-2. **Should an unplanned device pass traffic?** One that no `host:` pattern covers does, such as a
-   new server that reports as localhost, and a `host:` line silences the warning. It could be taken
-   for a host instead, which would leave the racks behind an unplanned switch unprotected.
-3. **Should a management switch need to be named as core?** Once it is, any data cable from it to a
-   leaf counts as that leaf's uplink. It could have a line of its own, and connect only power
-   strips.
-4. **Should the report help to find power strips?** An unplanned one counts as cut off, so its cable
-   can be pulled. And a switch whose only planned cable is for management counts as one, so an
-   unplanned uplink can be pulled from it.
-5. **Should downtime be safe to do in any order?** What it takes down is given for doing a repair
-   first, or from the top down. The page could give the worst case too, which would name more.
-6. **Should a bundle be split for downtime?** One cable that can't be moved safely puts off the
-   whole bundle, even cables that share no port with it.
-
 ## Using it
 
-The page opens on an example row. Press **New job** for your own.
+The page opens on an example row. Press **New job** for your own. If the saved job can't be read,
+the example opens in its place, and the page says so until you start a job or change the example.
 
 1. **Paste** the plan and the report.
 2. **Decide** on each difference: accept it into the plan, or mark it for repair. The kinds are an
@@ -48,7 +28,8 @@ A plan looks like this:
 
     core: spine-1 spine-2               # what a rack has to stay connected to
     host: srv-* nas-1                   # servers, which pass no traffic
-    rack A1: leaf-a1 kvm-a1 srv-1 nas-1
+    management: oob-a1 leaf-*:em0       # management switches, and more management ports
+    rack A1: leaf-a1 kvm-a1 oob-a1 srv-1 nas-1
     spare: spine-*:Eth11-12 kvm-a1:Eth2 # ports that may carry a temporary link
     equivalent: leaf-*:Eth49-52         # on each switch, any of these will do
 
@@ -82,24 +63,46 @@ A device is connected while it has a path of cables to any core switch. The step
 links, the downtime, "Already cut off in the report" and the picture all use this one meaning.
 
 - **A cable with an end in a management port is no part of a path.** Those are the ports that are
-  spelled Management, Mgmt or Ma and then a number, in any case.
+  spelled Management, Mgmt, Ma, MgmtEth, fxp, me, bmc, ipmi, ilo or idrac and then a number, in any
+  case. The first three are one port, and each of the others is a port of its own. `management:`
+  lines list more, which are written and checked like spare ports.
 - **A path may end at a host, but never passes through one.** `host:` lines name the hosts, with the
-  same patterns as `core:` lines. Naming a device as both is a problem on the host line. On both
-  lines, a pattern also covers devices that only the report has.
-- **A power strip is the exception.** If a device isn't core, has planned cables, and has them all
-  in its own management ports, it's a host without being listed, and cables in its management ports
-  do connect it. The other end still can't be in a management port.
+  same patterns as `core:` lines. Naming a device as both is a problem on the host line.
+- **A device that only the report has is a host,** unless a `core:` pattern covers it. Naming it in
+  full on a rack line makes it a planned device. Patterns on `core:`, `host:` and `management:`
+  lines cover such devices, including the patterns for management ports.
+- **A path goes on from a management switch only to a power strip or another management switch.** A
+  word with no colon on a `management:` line names them, with the same patterns. Each is kept
+  connected like any device. It may be core too, and is then always connected. If it's a host, it
+  passes nothing.
+- **A power strip is connected by its management ports.** That's a device that isn't core, has a
+  cable in either text, and has all its cables, in both texts, in its own management ports. It's a
+  host without being listed. The other end of its cable still can't be in a management port.
+
+A device that only the report has may really be a switch. It's **doubtful** if it isn't a power
+strip and no `core:` or `host:` pattern covers it. There's no checklist while any device is cut off
+in the report, but would be connected if the doubtful ones passed traffic. Going out from the core,
+the Repair screen names each doubtful device that leads to one that hasn't been reached yet. Put
+those in a rack, and on a `host:` line if they're servers, and the page may then ask about others
+behind them. Differences can still be decided and recorded, and a marked one stands as "To repair".
 
 Management cables and hosts' cables are compared, decided and repaired like any others, and fill
 their ports. The meaning has these limits:
 
-- A server that isn't listed counts as passing traffic, since nothing is guessed from a name. The
-  Repair screen and the copied checklist say so until the plan has a `host:` line. An empty one will
-  do, for a row with no servers.
-- A management switch with no uplink in the report shows as cut off, unless it's named as core.
+- A planned server that isn't listed counts as passing traffic, since nothing is guessed from a
+  name. The Repair screen and the copied checklist say so until the plan has a `host:` line. An
+  empty one will do, for a row with no servers. Accepting an unplanned server's cable makes it a
+  planned one in the updated plan, so list it there.
+- A management switch that isn't listed passes traffic, with no warning. So does a management port
+  with another name, such as em0, that isn't listed.
+- A management switch with no uplink in the report shows as cut off, unless it's named as core too.
   While it's cut off, so are the power strips behind it, and the steps don't protect them.
-- A management port with another name, such as fxp0, em0 or MgmtEth0, counts as an ordinary port.
-- Power strips are found in the plan as it was pasted, without the differences that were accepted.
+- A management switch that only the report has is a doubtful host, until it's in a rack.
+- Doubts are about the report. If a step connects a doubtful device that was cut off, later steps
+  don't protect what's behind it.
+- Power strips are found in the texts as they were pasted, whatever was decided. A strip with a
+  cable in another port by mistake isn't one, and a switch or a server that has only management
+  cables in both texts is.
 - The steps don't protect a device that's already cut off. The Repair screen and the copy name
   those, and a long list of them may mean that the report spells the core differently.
 - Each core switch is taken to have its own way out. The page knows nothing of VLANs, routing or
@@ -113,8 +116,9 @@ their ports. The meaning has these limits:
   another needs. If one cable of a bundle can't be moved safely, the whole bundle needs downtime.
 - Steps are ticked in order, and the first tick locks the plan, the report and the decisions. To
   unlock them, untick everything, or keep the work, which rewrites the report to match the ticks.
-  The work can't be kept while an end is loose, or while a temporary link would be taken for part of
-  a difference that isn't being repaired, and so be left in.
+  The work can't be kept while an end is loose, or while a temporary link would be left in. That's
+  when it would be taken for part of a difference that isn't being repaired, or is in a power
+  strip's data port.
 - Keeping the work keeps each cable's decision. But if a repair leaves two neighbors looking like
   one bundle, and they were decided differently, that bundle has to be decided again.
 - A job that was ticked on an earlier version of the page asks for a fresh report if its ticks may
@@ -142,11 +146,20 @@ proof says nothing about a call that panics or never ends.
   defined apart from the code that searches for paths, and that search is proved to agree with it
   exactly.
 - Apart from the core and power strips, a device counts as connected only if it has a cable with
-  neither end in a management port, to another device that isn't a host.
+  neither end in a management port, to another device that isn't a host. That one can be a
+  management switch only if both are.
 - A step is refused only if it would cut off a device, or `is_possible` says that its ports don't
   allow it. That `is_possible` isn't too strict is only tested.
-- The checklist's steps are the ones that passed, starting from the report's cables and the plan's
-  core and hosts. The hosts are exactly those that the plan lists, and its power strips.
+- The checklist's steps are the ones that passed, starting from the report's cables, and the plan's
+  core, management switches and listed management ports. The hosts are exactly those that the plan
+  lists, the power strips, and the devices that only the report has and that aren't core.
+
+**Doubtful devices** (rules/doubts.stet, and `checklist_for` in job/survey.stet)
+
+- If a device is cut off in the report, but would be connected if the doubtful ones passed traffic,
+  there are no steps and no downtime. Otherwise the checklist is for all the marked differences.
+- Devices are named in just that case, and each is doubtful. That they're the ones that matter is
+  only tested.
 
 **What the checklist comes to** (`make_checklist`, in repair/checklist.stet)
 
@@ -178,30 +191,32 @@ takes only the next tick and refuses edits and decisions while it has any.
 
 ## What's only tested
 
-- Reading the texts, including that two spellings of a port are the same port, which ports are
-  management ports, and which devices a `core:` or `host:` line names.
+- Reading the texts, including that two spellings of a port are the same port, which spellings are
+  management ports, and which devices and ports a `core:`, `host:` or `management:` line names.
 - Which cables are paired and grouped as one difference, what kind it is, and its heading. So are
   picking out the differences that were marked, and writing accepted ones into the plan.
 - Putting the words on the screen and in the copy. A model technician, who has only the words, acts
-  out the copies of 5,000 random rows, from their pasted texts, and the screens of 42. It checks
+  out the copies of 8,000 random rows, from their pasted texts, and the screens of 62. It checks
   both rules, each loose end, the spare ports, what's said to be cut off already, what each downtime
-  is said to take down, and the final cables. Half of the rows are drawn with hosts and management
-  ports.
-- That the planner finds an order when there is one. On 3,000 rows, no order of a small
+  is said to take down, and the final cables. Most of the rows are drawn with hosts and management
+  ports, and over a third with management switches too.
+- That the planner finds an order when there is one. On 4,500 rows, no order of a small
   repair's own steps does better. But the planner isn't exhaustive, and on other rows it can list as
   downtime a tangle that has a safe order.
 - Keeping the work, each cable's status in the record, and what the picture shows as connected. Each
-  is compared with a model of the room at every step of 1,000 rows.
-- That saved ticks still mean the same steps. A test fails if the steps of 3,000 rows change.
+  is compared with a model of the room at every step of 1,000 rows or more.
+- That saved ticks still mean the same steps. A test fails if the steps of 4,500 rows change, and
+  another if the last edition's steps, which an older job's are compared with, can't be made again.
 - Speed. The largest rows in the tests have 400 servers, with the same slip at each, and a checklist
-  for one takes a second or two. With 800 it took about four.
+  for one takes a second or two. With 800 it took about four. Other huge tangles can take far
+  longer, such as 400 crossed servers that each have a spare management port.
 - The rest of what the page says and draws, on examples.
 
 ## The code
 
 | In site/src | |
 |-|-|
-| rules/ | Cables, devices' roles, paths to the core, steps, and the proved sequence |
+| rules/ | Cables, devices' roles, paths to the core, doubts, steps, and the proved sequence |
 | reading/ | From text to cables, and back to an updated plan |
 | compare/ | From two sets of cables to named differences |
 | repair/ | The planner, downtime, and the checklist's words |
