@@ -19,6 +19,7 @@ pub fn doubts_that_matter(roles: Roles, cables: [Cable]) -> List<Text> {
 
   var found = Set<Text>()
   loop {
+    // Only doubtful devices are trusted, so no more is reached than if all of them were.
     invariant roles.doubtful.has_all(found)
     invariant found.is_empty() or is_in_doubt(roles, cables)
 
