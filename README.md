@@ -38,9 +38,10 @@ A plan looks like this:
     leaf-a1:Eth48 kvm-a1:Eth1
 
 The report has cables in the same forms, or the tables that `show lldp neighbors` prints, each under
-its switch's prompt. That reader is modeled on Arista's and Cisco's columns, and hasn't been tried
-on a real switch. Outside those tables, a line that mentions a port or an interface, and has no
-digit or colon, is skipped as a row of headings.
+its switch's prompt. That reader is modeled on Arista's, Cisco's and Junos's columns, and hasn't been
+tried on a real switch. It skips lines like `{master:0}`, and reads a Cisco row whose neighbor's
+name stands alone, with the rest on the next line. Outside those tables, a line that mentions a port
+or an interface, and has no digit or colon, is skipped as a row of headings.
 
 Arista's and Cisco's long and short names for a port, such as FastEthernet0/9 and Fa0/9, are the
 same port. Spell any other kind alike in both texts, or it passes for two ports.
@@ -107,6 +108,38 @@ their ports. The meaning has these limits:
   those, and a long list of them may mean that the report spells the core differently.
 - Each core switch is taken to have its own way out. The page knows nothing of VLANs, routing or
   capacity, or of a cable that the report leaves out.
+
+### Addresses
+
+In a table, a neighbor's port may be a MAC address, written with dots, colons or dashes. If another
+line names that port, the name is used. Otherwise the port is **assumed** to be one of the
+neighbor's planned ports that the report hasn't filled, in three rounds over all the rows:
+
+1. the one planned to this very port;
+2. the only one planned to this switch;
+3. the only one left.
+
+A row that gets none is a problem, which asks for the port to be written in. So are two rows that
+would get the same port. For a neighbor with no planned cable, the address is the port's name.
+Record marks assumed ports.
+
+- **A cable swapped between a server's own ports goes unnoticed** when its ports are assumed.
+
+### Unchecked cables
+
+When the report has a table, a planned cable is **unchecked** if neither of its devices has one, and
+the report has nothing in either of its ports. A prompt with no rows is an empty table. An unchecked
+cable is no difference, isn't counted as in place, gets no step, and stays in the updated plan.
+Decide, Repair and the copied checklist count these cables, and name the devices, other than hosts,
+whose tables would check them.
+
+- **An unchecked cable is never relied on as a path.** A device that's cut off without them, but
+  connected with them, is **not known**.
+- **No numbered step cuts off a connected device, whichever of them are really there.** A repair
+  whose steps are safe by the seen cables, but would cut off a device if some unchecked cables are
+  there, **waits**. It has no steps, and is listed apart from downtime, with the devices at risk.
+- A downtime also names the devices that are not known and could go down with it.
+- Keeping the work leaves unchecked cables unchecked, and assumed ports assumed.
 
 ### What else was decided
 
