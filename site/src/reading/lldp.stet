@@ -1,13 +1,15 @@
-// Reads what `show lldp neighbors` prints, in the two usual orders of its columns. The table
+// Reads what `show lldp neighbors` prints, in Arista's, Cisco's or Junos's columns. The table
 // doesn't name its own switch, so that comes from the prompt above it.
 import ../rules/cables { Port }
 import ./lines { Unreadable, is_headings, port_at, words_of }
+import ./names { split_number }
 
 const filler: List<Text> = [
   "(", "---", "capability codes", "last table change", "number of table", "total entries",
 ]
 
 const capability_codes = ascii_set("BCOPRSTW")
+const address_bytes = ascii_set("0123456789abcdefABCDEF.:-")
 
 // Gives "leaf-a1" for "leaf-a1# show lldp neighbors", and for "admin@leaf-a1(config)>".
 pub fn switch_in_prompt(line: Str) -> Str? {
@@ -16,6 +18,22 @@ pub fn switch_in_prompt(line: Str) -> Str? {
   name = (prompt.cut('@').1 else prompt).cut('(').0
   is_name = not name.is_empty() and words_of(prompt) == [prompt] and not prompt.has(':')
   if is_name and (command.is_empty() or command.starts_with("sh")) { name } else { none }
+}
+
+// Junos prints a line such as "{master:0}" above each prompt.
+pub fn is_banner(line: Str) -> Bool {
+  line.starts_with("\{") and line.ends_with("}") and words_of(line).size == 1
+}
+
+// Cisco gives a long name a line of its own, and puts the rest of its row on the next.
+pub fn is_wrapped_row(first: Str, rest: Str) -> Bool {
+  words_of(first).size == 1
+    and not is_filler(first)
+    and cisco_columns(words_of("{first} {rest}")) is not none
+}
+
+fn is_filler(line: Str) -> Bool {
+  is_banner(line) or filler.any(start => line.lower_ascii().starts_with(start))
 }
 
 // The table under a prompt.
@@ -31,27 +49,52 @@ pub fn table_begun_by(line: Str, current: Table?) -> Table? {
 // Returns none for a line that has no link. Only known lines are skipped, since any other might be
 // a link, or the next switch's prompt.
 pub fn Table.read_line(edit self, line: Str) -> (Port, Port)? {
-  if filler.any(start => line.lower_ascii().starts_with(start)) { return none }
+  if is_filler(line) { return none }
   is_first = not replace(edit @has_begun, true)
-  if not is_headings(line) { return read_row(@switch, line) }
+
+  // A lone word, such as "transport", is the name from a row that was cut short.
+  if not is_headings(line) or words_of(line).size == 1 { return read_row(@switch, line) }
   if is_first { return none }
   fail Unreadable { message: "Each table needs its own prompt, such as leaf-a1# above it." }
 }
 
-// The column of seconds tells the two orders apart.
+data Columns { local: Text, neighbor: Text, remote: Text }
+
 fn read_row(switch: Str, line: Str) -> (Port, Port) {
   words = words_of(line)
-  match words {
-    [_, _] => lines.read_ends(line)
-    [local, neighbor, remote, seconds] if is_number(seconds) and not is_number(remote) =>
-      (port_at(switch, local), port_at(neighbor, remote))
-    [neighbor, local, seconds, remote] if is_number(seconds) and not is_number(remote) =>
-      (port_at(switch, local), port_at(neighbor, remote))
-    [neighbor, local, seconds, _, .., remote]
-      if is_number(seconds) and words[3..words.size - 1].all(is_capability) =>
-        (port_at(switch, local), port_at(neighbor, remote))
-    else => fail Unreadable { message: "This isn't a row of {switch}'s table of neighbors." }
-  }
+  if words.size == 2 { return lines.read_ends(line) }
+
+  row = junos_columns(line)
+    else arista_columns(words)
+    else cisco_columns(words)
+    else fail Unreadable { message: "This isn't a row of {switch}'s table of neighbors." }
+  (port_at(switch, row.local), port_at(row.neighbor, row.remote))
+}
+
+// The column of seconds tells Arista's order from Cisco's.
+fn arista_columns(words: [Text]) -> Columns? {
+  [local, neighbor, remote, seconds] = words else return none
+  if is_number(seconds) and not is_number(remote) { Columns { local, neighbor, remote } } else { none }
+}
+
+fn cisco_columns(words: [Text]) -> Columns? {
+  [neighbor, local, seconds, .., remote] = words else return none
+  capabilities = words[3..words.size - 1]
+  if not is_number(seconds) or not capabilities.all(is_capability) { return none }
+  if capabilities.is_empty() and is_number(remote) { return none }
+  Columns { local, neighbor, remote }
+}
+
+// Another maker's row has five words too if a port has a space in it, but it has no parent. If it
+// has a dash typed into it, its third word is no address.
+fn junos_columns(line: Str) -> Columns? {
+  [local, parent, chassis, remote, neighbor] = line.words().list() else return none
+  if parent != "-" and split_number(parent) is not some(("ae" | "reth", _)) { return none }
+
+  words = words_of(line)
+  could_be_other = (arista_columns(words) else cisco_columns(words)) is not none
+  has_address = chassis.size >= "0.0.0.0".size and chassis.bytes.all(it => address_bytes.has(it))
+  if has_address or not could_be_other { Columns { local, neighbor, remote } } else { none }
 }
 
 fn is_number(word: Str) -> Bool { word.parse_digits(10) is not none }

@@ -125,3 +125,43 @@ test "a table is read as the links that it was printed from, or else is a proble
     expect report.wiring.cables == [cable_of("a:Eth1 s:Eth1"), cable_of("{name}:Eth2 s:Eth2")]
   }
 }
+
+test "Junos's five columns are read, whatever the parent, and its banners are skipped" {
+  text = """
+    \{master:0}
+    admin@leaf> show lldp neighbors
+    Local Interface  Parent Interface  Chassis Id         Port info  System Name
+    et-0/0/48        -                 00:11:22:33:44:01  Ethernet1  spine.dc
+    xe-0/0/1         ae0               3c:ec:ef:12:34:a1  eno1       srv
+    ge-0/0/2         -                 10.0.0.7           24         kvm
+
+    \{primary:node0}
+    admin@leaf>
+    \{master:0}
+    """
+  expect cables_in(text)
+    == ["leaf:et-0/0/48 spine.dc:Eth1", "leaf:xe-0/0/1 srv:eno1", "kvm:24 leaf:ge-0/0/2"]
+}
+
+test "another maker's row with a dash in it isn't taken for Junos's" {
+  expect cables_in("leaf#\n{each("Et49 - s1 Et1 120", "s1 - Et49 120 Et1")}")
+    == ["leaf:Eth49 s1:Eth1"]
+}
+
+test "a Junos row with a column missing, or a space in one, is a problem" {
+  row = each("Et1 - 00:11:22:33:44:01 Et2", "Et1 - 00:11:22:33:44:01 Port 2 b")
+  expect problems_in("a>\n{row}") == ["2: This isn't a row of a's table of neighbors."]
+}
+
+test "a Cisco row may have its neighbor's name on a line of its own" {
+  (name, rest) = (each("spine.dc.example", "transport"), each("Et5 120 B,R Et2", "Et5 120 Et2"))
+  neighbor = name.replace(".example", "")
+  expect cables_in("leaf#\n{name}\n      {rest}\nb Et6 120 B Et1")
+    == ["leaf:Eth5 {neighbor}:Eth2", "b:Eth1 leaf:Eth6"]
+}
+
+test "either half of a wrapped row is a problem without the other" {
+  half = each("spine.dc.example", "transport", "Et5 120 B,R Et2")
+  next = each("", "b#\nEt1 c Et1 120", "b Et6 120 B Et1", "Et6 b Et1 120", "Total entries: 1")
+  expect problems_in("a#\n{half}\n{next}") == ["2: This isn't a row of a's table of neighbors."]
+}
