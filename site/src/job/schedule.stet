@@ -3,6 +3,7 @@ import fields
 import ../compare/findings { Finding }
 import ../compare/wording { kind_label, kind_of_change }
 import ../repair/checklist { Checklist }
+import ../rules/cables { Cable }
 import ./job { Job }
 import ./survey { Survey }
 
@@ -18,7 +19,7 @@ pub fn schedule_of(job: Job, survey: Survey, list: Checklist) -> List<Entry> {
     for change in finding.changes {
       entries.push(Entry {
         planned: change.planned()?.label() else nothing,
-        seen: change.seen()?.label() else nothing,
+        seen: change.seen().map(cable => as_reported(cable, survey)) else nothing,
         difference: kind_label(kind_of_change(finding, change)),
         status,
       })
@@ -26,11 +27,17 @@ pub fn schedule_of(job: Job, survey: Survey, list: Checklist) -> List<Entry> {
   }
 
   for cable in survey.plan.wiring.cables.filter(cable => survey.seen.has(cable)) {
-    label = cable.label()
-    entries.push(Entry { planned: label, seen: label, difference: nothing, status: "As planned" })
+    (planned, seen) = (cable.label(), as_reported(cable, survey))
+    entries.push(Entry { planned, seen, difference: nothing, status: "As planned" })
   }
 
   entries
+}
+
+fn as_reported(cable: Cable, survey: Survey) -> Text {
+  [cable.a, cable.b]
+    .map(end => if survey.assumed.has(end) { "{end.label()} (assumed)" } else { end.label() })
+    .join(" ")
 }
 
 fn status_of(finding: Finding, job: Job, list: Checklist) -> Str {

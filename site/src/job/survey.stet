@@ -8,13 +8,15 @@ import ../reading/plan_text { read_plan }
 import ../reading/report { read_report }
 import ../repair/checklist { Checklist, make_checklist }
 import ../repair/work { Work }
-import ../rules/cables { Wiring }
+import ../rules/cables { Port, Wiring }
 import ../rules/doubts { doubts_that_matter, is_in_doubt }
 import ../rules/plan { Plan }
 
 pub type Survey {
   pub readonly plan: Plan,
   pub readonly seen: Wiring,
+  // The ports of seen cables that the report doesn't name.
+  pub readonly assumed: Set<Port>,
   pub readonly plan_problems: List<Problem>,
   pub readonly report_problems: List<Problem>,
   pub readonly findings: List<Finding> = [],
@@ -31,12 +33,14 @@ pub fn Survey.new(plan_text: Str, report_text: Str) -> Survey {
   claim share_no_port(result.findings)
 
   // The report needs the plan's names, and the plan's patterns need the report's devices.
-  planned = read_plan(plan_text).plan.switches()
+  planned = read_plan(plan_text).plan
   report = read_report(report_text, planned)
-  reading = read_plan(plan_text, unplanned: report.wiring.switches().difference(planned).keys())
+  unplanned = report.wiring.switches().difference(planned.switches())
+  reading = read_plan(plan_text, unplanned: unplanned.keys())
   var survey = Survey {
     plan: reading.plan,
     seen: report.wiring,
+    assumed: report.assumed,
     plan_problems: reading.problems,
     report_problems: report.problems,
   }

@@ -9,6 +9,16 @@ pub data Unreadable { message: Text }
 
 pub data Line { number: Size, text: Text }
 
+// How a line of the report gives the neighbor's port.
+pub type Naming = name | address
+
+// A link as one line of the report has it.
+pub data Sighting { near: Port, far: Port, naming: Naming = :name }
+
+pub fn Sighting.outward(self) -> (Text, Text) { (@near.switch, @far.switch) }
+
+pub fn Sighting.inward(self) -> (Text, Text) { (@far.switch, @near.switch) }
+
 const arrows: List<Text> = ["-", "--", "->", "<-", "<->", "=>", "→", "↔"]
 
 // Splits a line at its comment. A `#` inside a word, as in a switch's prompt, doesn't start one.
@@ -56,6 +66,11 @@ pub fn read_ends(line: Str) -> (Port, Port) {
     [switch, name, other, other_name] => (port_at(switch, name), port_at(other, other_name))
     else => fail Unreadable { message: "A cable is two ports, as in spine-1:Eth1 leaf-a1:Eth49." }
   }
+}
+
+pub fn read_sighting(line: Str) -> Sighting {
+  (near, far) = read_ends(line)
+  Sighting { near, far }
 }
 
 fn joined_port(word: Str) -> Port {

@@ -1,8 +1,7 @@
 // Reads what `show lldp neighbors` prints, in Arista's, Cisco's or Junos's columns. The table
 // doesn't name its own switch, so that comes from the prompt above it.
-import ../rules/cables { Port }
-import ./lines { Unreadable, is_headings, port_at, words_of }
-import ./names { split_number }
+import ./lines { Sighting, Unreadable, is_headings, port_at, words_of }
+import ./names { is_address, split_number }
 
 const filler: List<Text> = [
   "(", "---", "capability codes", "last table change", "number of table", "total entries",
@@ -48,7 +47,7 @@ pub fn table_begun_by(line: Str, current: Table?) -> Table? {
 
 // Returns none for a line that has no link. Only known lines are skipped, since any other might be
 // a link, or the next switch's prompt.
-pub fn Table.read_line(edit self, line: Str) -> (Port, Port)? {
+pub fn Table.read_line(edit self, line: Str) -> Sighting? {
   if is_filler(line) { return none }
   is_first = not replace(edit @has_begun, true)
 
@@ -60,15 +59,19 @@ pub fn Table.read_line(edit self, line: Str) -> (Port, Port)? {
 
 data Columns { local: Text, neighbor: Text, remote: Text }
 
-fn read_row(switch: Str, line: Str) -> (Port, Port) {
+fn read_row(switch: Str, line: Str) -> Sighting {
   words = words_of(line)
-  if words.size == 2 { return lines.read_ends(line) }
+  if words.size == 2 { return lines.read_sighting(line) }
 
   row = junos_columns(line)
     else arista_columns(words)
     else cisco_columns(words)
     else fail Unreadable { message: "This isn't a row of {switch}'s table of neighbors." }
-  (port_at(switch, row.local), port_at(row.neighbor, row.remote))
+  Sighting {
+    near: port_at(switch, row.local),
+    far: port_at(row.neighbor, row.remote),
+    naming: if is_address(row.remote) { :address } else { :name },
+  }
 }
 
 // The column of seconds tells Arista's order from Cisco's.

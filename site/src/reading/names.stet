@@ -25,13 +25,24 @@ table short_form(kind: Str) -> Str {
 
 pub fn switch_name(text: Str) -> Text { text.lower_ascii() }
 
-// Returns none unless the port has a number, which keeps prose from being read as cables.
+// Returns none unless the port has a number or is an address, which keeps prose from being read as
+// cables.
 pub fn read_port(switch: Str, name: Str) -> Port? {
   if switch.is_empty() or switch.has(':') { return none }
-  first_digit = try name.bytes.find_where(byte => byte.is_digit())
+  first_digit = name.bytes.find_where(byte => byte.is_digit())
+    else if is_address(name) { name.size } else { return none }
   lower = name.lower_ascii()
   kind = short_form(lower[..first_digit])
   Port { switch: switch_name(switch), name: kind + without_leading_zeros(lower[first_digit..]) }
+}
+
+// Whether a word is a MAC address, as in 3cec.ef12.34a1, 3c:ec:ef:12:34:a1 or 3c-ec-ef-12-34-a1.
+pub fn is_address(word: Str) -> Bool {
+  ".:-".bytes.any(separator => {
+    groups = word.split(separator).list()
+    groups.size is 2 | 3 | 6
+      and groups.all(it => it.size * groups.size == 12 and it.parse_digits(16) is not none)
+  })
 }
 
 fn without_leading_zeros(text: Str) -> Text {

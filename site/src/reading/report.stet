@@ -1,13 +1,23 @@
 // Reads the links that the switches see.
 import ../rules/cables { Port, Wiring }
-import ./lines { Line, Listing, Problem, is_headings, meaningful_lines, read_ends }
+import ../rules/plan { Plan }
+import ./addresses { Answer, name_ports }
+import ./lines { Line, Listing, Problem, Sighting, Unreadable, is_headings, meaningful_lines }
 import ./lldp
 
-pub data Report { wiring: Wiring, problems: List<Problem> }
+pub data Report { wiring: Wiring, assumed: Set<Port>, problems: List<Problem> }
+
+// What the lines say, each by itself. Sightings are kept by their lines' numbers.
+data Draft { sightings: Map<Size, Sighting> = Map(), problems: List<Problem> = [] }
+
+pub fn read_report(text: Str, plan: Plan) -> Report {
+  draft = read_lines(text, plan.switches())
+  draft.finish(name_ports(Set.of(draft.sightings.values()), plan.wiring))
+}
 
 // `switches` are the plan's names for the switches.
-pub fn read_report(text: Str, switches: Set<Text>) -> Report {
-  var listing = Listing(), problems = List<Problem>()
+fn read_lines(text: Str, switches: Set<Text>) -> Draft {
+  var draft = Draft {}
   var neighbors: lldp.Table? = none
   for line in whole_lines(text) {
     if lldp.table_begun_by(line.text, neighbors) is some(next) {
@@ -17,19 +27,44 @@ pub fn read_report(text: Str, switches: Set<Text>) -> Report {
 
     if neighbors is none and is_headings(line.text) { continue }
     {
-      (one, other) = if edit neighbors is some(current) {
+      var row = if edit neighbors is some(current) {
         current.read_line(line.text) else continue
       } else {
-        read_ends(line.text)
+        lines.read_sighting(line.text)
       }
 
-      listing.add(as_planned(one, switches), as_planned(other, switches), line.number)
+      row.near.switch = as_planned(row.near.switch, switches)
+      row.far.switch = as_planned(row.far.switch, switches)
+      draft.sightings[line.number] = row
     } catch e {
-      problems.push(Problem { line: line.number, message: e.message })
+      draft.problems.push(Problem { line: line.number, message: e.message })
     }
   }
 
-  Report { wiring: listing.wiring, problems }
+  draft
+}
+
+fn Draft.finish(self, answers: Map<Sighting, Answer>) -> Report {
+  var listing = Listing(), assumed = Set<Port>(), problems = @problems
+  for line, row in @sightings {
+    answer = answers.get(row) else Answer.named(row.far)
+    if answer is :assumed(far) { assumed.add(far) }
+    listing.add(row.near, far_port(row, answer), line) catch e {
+      problems.push(Problem { line, message: e.message })
+    }
+  }
+
+  Report { wiring: listing.wiring, assumed, problems: problems.sorted_by(problem => problem.line) }
+}
+
+fn far_port(row: Sighting, answer: Answer) -> Port {
+  trouble = match answer {
+    :named(far) | :assumed(far) => return far
+    :nameless => "The plan doesn't tell which of {row.far.switch}'s ports this is."
+    :contested(far) => "This row and another would both be {far.label()}."
+  }
+
+  fail Unreadable { message: "{trouble} Write the port in, in place of its address." }
 }
 
 // Joins each row that a table has wrapped, under the number of the line that has its ports. The
@@ -55,11 +90,8 @@ fn whole_lines(text: Str) -> List<Line> {
 }
 
 // A switch often reports its neighbor with a domain that the plan leaves off, or the reverse.
-fn as_planned(end: Port, switches: Set<Text>) -> Port {
-  if switches.has(end.switch) { return end }
-  alike = switches.filter(name => {
-    end.switch.starts_with("{name}.") or name.starts_with("{end.switch}.")
-  })
-
-  if alike.size == 1 { Port { ..end, switch: alike.key_at(0) } } else { end }
+fn as_planned(switch: Str, switches: Set<Text>) -> Text {
+  if switches.has(switch) { return switch }
+  alike = switches.filter(name => switch.starts_with("{name}.") or name.starts_with("{switch}."))
+  if alike.size == 1 { alike.key_at(0) } else { switch }
 }

@@ -1,13 +1,15 @@
 import ../rules/helpers { cable_of }
 
+fn plan_with(switches: [Text]) -> Plan { Plan { racks: Map.of(switches, name => (name, name)) } }
+
 fn cables_in(text: Str) -> List<Text> {
-  report = read_report(text, Set.of(["leaf", "spine.dc"]))
+  report = read_report(text, plan_with(["leaf", "spine.dc"]))
   expect report.problems.is_empty()
   report.wiring.cables.map(cable => cable.label())
 }
 
 fn problems_in(text: Str) -> List<Text> {
-  read_report(text, Set()).problems.map(problem => "{problem.line}: {problem.message}")
+  read_report(text, Plan {}).problems.map(problem => "{problem.line}: {problem.message}")
 }
 
 test "a cable can be written in any of the usual ways" {
@@ -37,7 +39,7 @@ test "each line that can't be true is a problem" {
   ]
 }
 
-test "no text makes the reader panic" (text: Text) { _ = read_report(text, Set()) }
+test "no text makes the reader panic" (text: Text) { _ = read_report(text, Plan {}) }
 
 test "tables of neighbors are read under their prompts, in either order of columns" {
   text = """
@@ -119,7 +121,7 @@ test "a table is read as the links that it was printed from, or else is a proble
   (label, remote) = (each(prompts + other_labels), each("Ethernet2", "Ethernet 2"))
   text = "a#\n{table_of(is_arista, "Et1", "Et1")}{each("", "a#\n")}"
     + "{label.replace("_", name)}\n{table_of(is_arista, "Et2", remote)}"
-  report = read_report(text, Set.of(["a", "s", name]))
+  report = read_report(text, plan_with(["a", "s", name]))
   if prompts.has(label) and not remote.has(' ') { expect report.problems.is_empty() }
   if report.problems.is_empty() {
     expect report.wiring.cables == [cable_of("a:Eth1 s:Eth1"), cable_of("{name}:Eth2 s:Eth2")]

@@ -5,7 +5,8 @@ import ./plan_text { read_plan }
 import ./report { read_report }
 
 fn accept_all(plan_text: Str, report_text: Str) -> Text {
-  found = find_all(read_plan(plan_text).plan, read_report(report_text, Set()).wiring)
+  plan = read_plan(plan_text).plan
+  found = find_all(plan, read_report(report_text, plan).wiring)
   revise(plan_text, found.flat_map(finding => finding.changes))
 }
 

@@ -1,4 +1,5 @@
 import test_tabs { css }
+import ../job/real_tables { mixed_tables, small_plan }
 import ./visits { open_checklist, open_job, tick_through }
 
 with test_tabs
@@ -43,4 +44,11 @@ test "a cable counts as repaired once all of its repair's steps are ticked" {
     "To repair", "To repair", "To repair", "Accepted",
     "As planned", "As planned", "As planned", "As planned", "As planned",
   ]
+}
+
+test "the record marks the ports that were assumed" {
+  tab = open_job(small_plan, mixed_tables)
+  tab.click("Record")
+  expect tab.texts(css("[aria-label=Cables] tbody td:nth-child(2)"))[4..]
+    == ["la:Eth1 srv1:eno1 (assumed)", "lb:Eth1 srv1:eno2 (assumed)", "la:Eth2 srv2:eno1"]
 }

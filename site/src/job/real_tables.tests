@@ -1,0 +1,30 @@
+// Plans and incomplete reports that several tests share. A slash separates lines.
+
+pub fn pasted(text: Str) -> Text { text.replace(" / ", "\n") }
+
+pub const small_plan = pasted(
+  "core: s1 s2 / host: srv* / s1:Eth1 la:Eth49 / s2:Eth1 la:Eth50 / s1:Eth2 lb:Eth49 / "
+    + "s2:Eth2 lb:Eth50 / la:Eth1 srv1:eno1 / lb:Eth1 srv1:eno2 / la:Eth2 srv2:eno1"
+)
+
+// The row is as planned, and is reported by a Junos switch and a Cisco one.
+pub const mixed_tables = pasted(
+  "admin@la> show lldp neighbors / "
+    + "Local Interface  Parent Interface  Chassis Id  Port info  System Name / "
+    + "Eth49 - 00:11:22:33:44:01 Eth1 s1 / Eth50 - 00:11:22:33:44:02 Eth1 s2 / "
+    + "Eth1 ae0 3c:ec:ef:12:34:a1 3c:ec:ef:12:34:a1 srv1 / Eth2 - 3c:ec:ef:12:34:a3 eno1 srv2 / "
+    + "\{master:0} / lb# show lldp neighbors / s1 Eth49 120 BR Ethernet2 / "
+    + "s2.a.very.long.domain.example / Eth50 120 BR Ethernet2 / srv1 Eth1 120 S 3cec.ef12.34a2"
+)
+
+pub const crossed_servers = pasted(
+  "la# / Et49 s1 Et1 120 / Et50 s2 Et1 120 / Et1 srv2 3cec.ef12.34a3 120 / "
+    + "Et2 srv1 3cec.ef12.34a1 120 / lb# / Et49 s1 Et2 120 / Et50 s2 Et2 120 / "
+    + "Et1 srv1 3cec.ef12.34a2 120"
+)
+
+pub const server_on_wrong_leaf = pasted(
+  "la# / Et49 s1 Et1 120 / Et50 s2 Et1 120 / Et1 srv1 3cec.ef12.34a1 120 / lb# / "
+    + "Et49 s1 Et2 120 / Et50 s2 Et2 120 / Et1 srv1 3cec.ef12.34a2 120 / "
+    + "Et2 srv2 3cec.ef12.34a3 120 / Et5 new 3cec.ef12.34a9 120"
+)
