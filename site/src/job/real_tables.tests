@@ -28,3 +28,8 @@ pub const server_on_wrong_leaf = pasted(
     + "Et49 s1 Et2 120 / Et50 s2 Et2 120 / Et1 srv1 3cec.ef12.34a2 120 / "
     + "Et2 srv2 3cec.ef12.34a3 120 / Et5 new 3cec.ef12.34a9 120"
 )
+
+// Only the spines report, and lb's uplink to s1 is in the wrong port.
+pub const spines_only = pasted(
+  "s1# / Et1 la Et49 120 / Et3 lb Et49 120 / s2# / Et1 la Et50 120 / Et2 lb Et50 120"
+)

@@ -31,6 +31,11 @@ pub fn schedule_of(job: Job, survey: Survey, list: Checklist) -> List<Entry> {
     entries.push(Entry { planned, seen, difference: nothing, status: "As planned" })
   }
 
+  for cable in survey.unchecked {
+    planned = cable.label()
+    entries.push(Entry { planned, seen: nothing, difference: nothing, status: "Not checked" })
+  }
+
   entries
 }
 

@@ -1,4 +1,5 @@
 // All that follows from the two pasted texts.
+import ../compare/changes { times_planned }
 import ../compare/findings {
   Finding, are_independent, cover_the_differences, find_all, findings_are_independent,
   share_no_port,
@@ -8,29 +9,49 @@ import ../reading/plan_text { read_plan }
 import ../reading/report { read_report }
 import ../repair/checklist { Checklist, make_checklist }
 import ../repair/work { Work }
-import ../rules/cables { Port, Wiring }
+import ../rules/cables { Cable, Port, Wiring }
 import ../rules/doubts { doubts_that_matter, is_in_doubt }
 import ../rules/plan { Plan }
+import ../rules/unchecked { is_unchecked, unchecked_cables }
 
 pub type Survey {
   pub readonly plan: Plan,
   pub readonly seen: Wiring,
   // The ports of seen cables that the report doesn't name.
   pub readonly assumed: Set<Port>,
+  // The devices whose tables the report has.
+  pub readonly tabled: Set<Text>,
+  pub readonly unchecked: List<Cable>,
   pub readonly plan_problems: List<Problem>,
   pub readonly report_problems: List<Problem>,
   pub readonly findings: List<Finding> = [],
 }
   claim are_independent(@findings, @seen.cables)
+  claim every cable: Cable {
+    @unchecked.has(cable) == is_unchecked(cable, @plan.wiring, @seen, @tabled)
+  }
 
 pub fn Survey.new(plan_text: Str, report_text: Str) -> Survey {
   claim if result.is_complete() {
-    cover_the_differences(result.findings, result.plan.wiring, result.seen)
+    cover_the_differences(
+      result.findings,
+      result.plan.wiring.without(result.unchecked),
+      result.seen,
+    )
   } else {
     result.findings.is_empty()
   }
 
   claim share_no_port(result.findings)
+
+  // Each planned cable is exactly one of these: in place, in a difference, or unchecked.
+  claim if result.is_complete() {
+    every cable in result.plan.wiring.cables {
+      in_place = if result.seen.cables.has(cable) { 1 } else { 0 }
+      differing = result.findings.sum(finding => times_planned(finding.changes, cable))
+      in_place + differing + (if result.unchecked.has(cable) { 1 } else { 0 }) == 1
+    }
+  }
 
   // The report needs the plan's names, and the plan's patterns need the report's devices.
   planned = read_plan(plan_text).plan
@@ -41,13 +62,16 @@ pub fn Survey.new(plan_text: Str, report_text: Str) -> Survey {
     plan: reading.plan,
     seen: report.wiring,
     assumed: report.assumed,
+    tabled: report.tabled,
+    unchecked: unchecked_cables(reading.plan.wiring, report.wiring, report.tabled),
     plan_problems: reading.problems,
     report_problems: report.problems,
   }
 
   if survey.is_complete() {
-    found = find_all(survey.plan, survey.seen)
-    proof findings_are_independent(found, survey.plan.wiring, survey.seen)
+    checked = Plan { ..survey.plan, wiring: survey.plan.wiring.without(survey.unchecked) }
+    found = find_all(checked, survey.seen)
+    proof findings_are_independent(found, checked.wiring, survey.seen)
     survey.findings = found
   }
 
@@ -60,7 +84,7 @@ pub fn Survey.is_complete(self) -> Bool {
   @plan_problems.is_empty()
     and @report_problems.is_empty()
     and not @plan.wiring.cables.is_empty()
-    and not @seen.cables.is_empty()
+    and not (@seen.cables.is_empty() and @tabled.is_empty())
 }
 
 pub fn Survey.count_as_planned(self) -> Int { @plan.wiring.cables.count(cable => @seen.has(cable)) }

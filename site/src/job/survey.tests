@@ -1,5 +1,6 @@
 import ./job { Job }
 import ./large_row { Habit, served_row }
+import ./real_tables { pasted, small_plan, spines_only }
 
 test "the example has one of everything" {
   survey = Survey(Job.example().plan_text, Job.example().report_text)
@@ -62,4 +63,40 @@ test "of 400 unplanned servers, only those on a leaf with no uplink are asked ab
   survey = Survey("core: spine-*\n{uplinks}", report)
   expect survey.doubts() == List.filled_by(40, slot => "srv-3-{slot}").sorted()
   expect Survey("core: spine-*\n{uplinks}", cables.join("\n")).doubts().is_empty()
+}
+
+// The planned cables of each difference, and then those that are unchecked.
+fn standing(report: Str) -> List<Text> {
+  survey = Survey(small_plan, pasted(report))
+  expect survey.is_complete()
+  survey.findings.flat_map(it => it.planned().map(cable => "{it.kind.name} {cable.label()}"))
+    + survey.unchecked.map(cable => "unchecked {cable.label()}")
+}
+
+test "a cable is unchecked if neither of its devices has a table" {
+  expect standing(spines_only) == [
+    "misplaced lb:Eth49 s1:Eth2",
+    "unchecked la:Eth1 srv1:eno1",
+    "unchecked lb:Eth1 srv1:eno2",
+    "unchecked la:Eth2 srv2:eno1",
+  ]
+  expect Survey(small_plan, spines_only).count_as_planned() == 3
+}
+
+test "a prompt with no rows is an empty table, however it spells its switch" {
+  expect standing("{spines_only} / {each("la#", "LA.dc.example(config)# sh lldp nei")}")[1..]
+    == ["missing la:Eth1 srv1:eno1", "missing la:Eth2 srv2:eno1", "unchecked lb:Eth1 srv1:eno2"]
+  expect standing("srv2#").map(it => Text(it.cut(' ').0))
+    == ["missing"] + List.filled(6, Text("unchecked"))
+}
+
+test "a cable isn't unchecked if the report has something in one of its ports" {
+  expect standing("la:Eth1 srv1:eno1 / {spines_only} / Et9 la Et2 120").sorted()
+    == ["misplaced la:Eth2 srv2:eno1", "misplaced lb:Eth49 s1:Eth2", "unchecked lb:Eth1 srv1:eno2"]
+}
+
+test "nothing is unchecked in a report with no tables" {
+  links = "s1:Eth1 la:Eth49 / s1:Eth3 lb:Eth49 / s2:Eth1 la:Eth50 / s2:Eth2 lb:Eth50"
+  expect standing(links)[1..]
+    == ["missing la:Eth1 srv1:eno1", "missing la:Eth2 srv2:eno1", "missing lb:Eth1 srv1:eno2"]
 }

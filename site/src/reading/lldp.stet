@@ -36,7 +36,7 @@ fn is_filler(line: Str) -> Bool {
 }
 
 // The table under a prompt.
-pub type Table { switch: Text, has_begun: Bool = false }
+pub type Table { pub readonly switch: Text, has_begun: Bool = false }
 
 // A switch prints its prompt again after a table, and that doesn't begin another.
 pub fn table_begun_by(line: Str, current: Table?) -> Table? {

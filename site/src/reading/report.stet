@@ -4,11 +4,13 @@ import ../rules/plan { Plan }
 import ./addresses { Answer, name_ports }
 import ./lines { Line, Listing, Problem, Sighting, Unreadable, is_headings, meaningful_lines }
 import ./lldp
+import ./names { switch_name }
 
-pub data Report { wiring: Wiring, assumed: Set<Port>, problems: List<Problem> }
+// `tabled` are the devices that have a prompt, with or without any rows under it.
+pub data Report { wiring: Wiring, assumed: Set<Port>, tabled: Set<Text>, problems: List<Problem> }
 
 // What the lines say, each by itself. Sightings are kept by their lines' numbers.
-data Draft { sightings: Map<Size, Sighting> = Map(), problems: List<Problem> = [] }
+data Draft { sightings: Map<Size, Sighting> = Map(), tabled: Set<Text> = Set(), problems: List<Problem> = [] }
 
 pub fn read_report(text: Str, plan: Plan) -> Report {
   draft = read_lines(text, plan.switches())
@@ -21,6 +23,7 @@ fn read_lines(text: Str, switches: Set<Text>) -> Draft {
   var neighbors: lldp.Table? = none
   for line in whole_lines(text) {
     if lldp.table_begun_by(line.text, neighbors) is some(next) {
+      draft.tabled.add(as_planned(switch_name(next.switch), switches))
       neighbors = next
       continue
     }
@@ -54,7 +57,7 @@ fn Draft.finish(self, answers: Map<Sighting, Answer>) -> Report {
     }
   }
 
-  Report { wiring: listing.wiring, assumed, problems: problems.sorted_by(problem => problem.line) }
+  Report { wiring: listing.wiring, assumed, tabled: @tabled, problems: problems.sorted_by(problem => problem.line) }
 }
 
 fn far_port(row: Sighting, answer: Answer) -> Port {

@@ -62,3 +62,12 @@ pub fn Wiring.add(edit self, cable: Cable) -> Bool {
   @by_port[cable.b] = cable
   true
 }
+
+pub fn Wiring.without(self, left_out: [Cable]) -> Wiring {
+  claim every cable: Cable { result.cables.has(cable) == (@cables.has(cable) and not left_out.has(cable)) }
+
+  gone = Set.of(left_out)
+  var by_port = @by_port
+  by_port.retain((_, cable) => not gone.has(cable))
+  Wiring { cables: @cables.filter(cable => not gone.has(cable)), by_port }
+}

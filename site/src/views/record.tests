@@ -1,5 +1,5 @@
 import test_tabs { css }
-import ../job/real_tables { mixed_tables, small_plan }
+import ../job/real_tables { mixed_tables, small_plan, spines_only }
 import ./visits { open_checklist, open_job, tick_through }
 
 with test_tabs
@@ -51,4 +51,16 @@ test "the record marks the ports that were assumed" {
   tab.click("Record")
   expect tab.texts(css("[aria-label=Cables] tbody td:nth-child(2)"))[4..]
     == ["la:Eth1 srv1:eno1 (assumed)", "lb:Eth1 srv1:eno2 (assumed)", "la:Eth2 srv2:eno1"]
+}
+
+test "an unchecked cable is called that, and stays in the updated plan" {
+  tab = open_job(small_plan, spines_only)
+  tab.click("Accept: The cable from lb:Eth49 is in s1:Eth3, not Eth2")
+  tab.click("Record")
+  expect tab.texts(css("[aria-label=Cables] tbody td:last-child")) == [
+    "Accepted", "As planned", "As planned", "As planned", "Not checked", "Not checked",
+    "Not checked",
+  ]
+  tab.click("Copy")
+  expect tab.copied() == small_plan.replace("s1:Eth2", "s1:Eth3") + "\n"
 }
