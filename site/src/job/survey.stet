@@ -100,12 +100,12 @@ pub fn Survey.checklist_for(self, marked: [Finding]) -> Checklist {
     result.repairs == @findings.filter(finding => marked.has(finding))
   }
 
-  claim result.work.sequence.start == @seen.cables
+  claim result.work.sequence.start == @seen.cables and result.work.sequence.unchecked == @unchecked
   claim identical(result.work.sequence.roles, @plan.roles(@seen))
 
   if not @doubts().is_empty() {
-    return Checklist { repairs: [], work: Work(@plan.roles(@seen), @seen), downtime: [] }
+    return Checklist { repairs: [], work: Work(@plan.roles(@seen), @seen, @unchecked), downtime: [] }
   }
 
-  make_checklist(@plan, @seen, @findings.filter(finding => marked.has(finding)))
+  make_checklist(@plan, @seen, @findings.filter(finding => marked.has(finding)), @unchecked)
 }

@@ -12,7 +12,7 @@ part proofs/checklist
 
 pub data Checklist { repairs: List<Finding>, work: Work, downtime: List<Downtime> }
 
-pub fn make_checklist(plan: Plan, seen: Wiring, repairs: [Finding]) -> Checklist {
+pub fn make_checklist(plan: Plan, seen: Wiring, repairs: [Finding], unchecked: [Cable] = []) -> Checklist {
   proved require are_independent(repairs, seen.cables)
   spec row = result.work.sequence
   claim result.repairs == repairs
@@ -47,10 +47,10 @@ pub fn make_checklist(plan: Plan, seen: Wiring, repairs: [Finding]) -> Checklist
   claim every chore in result.work.chores { serves(chore, repairs, plan.usable_spares()) }
 
   // The sequence's rules are about this report, and this plan's core and hosts.
-  claim result.work.sequence.start == seen.cables
+  claim result.work.sequence.start == seen.cables and row.unchecked == unchecked
   claim identical(result.work.sequence.roles, plan.roles(seen))
 
-  var work = Work(plan.roles(seen), seen)
+  var work = Work(plan.roles(seen), seen, unchecked)
   spares = plan.usable_spares()
   put_off = make_repairs(edit work, repairs, spares)
   proof every_spot_is_settled(work, repairs, put_off, spares)

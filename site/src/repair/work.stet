@@ -1,6 +1,6 @@
 // A checklist in the making. Every step goes through `Sequence.take_step`, so a mistake here could
 // miss a safe order, but couldn't produce an unsafe one.
-import ../rules/cables { Port, Wiring }
+import ../rules/cables { Cable, Port, Wiring }
 import ../rules/roles { Roles }
 import ../rules/sequence { Sequence }
 import ../rules/spots { Spot, net_effect }
@@ -11,12 +11,12 @@ import ./detours { Means, find_detour }
 pub type Work { pub readonly sequence: Sequence, pub readonly chores: List<Chore> }
   claim @chores.map(chore => chore.step) == @sequence.steps
 
-pub fn Work.new(roles: Roles, seen: Wiring) -> Work {
-  Work { sequence: Sequence(roles, seen), chores: [] }
+pub fn Work.new(roles: Roles, seen: Wiring, unchecked: [Cable] = []) -> Work {
+  Work { sequence: Sequence(roles, seen, unchecked), chores: [] }
 }
 
 pub spec fn Work.begins_like(self, other: Work) -> Bool {
-  @sequence.start == other.sequence.start and identical(@sequence.roles, other.sequence.roles)
+  @sequence.start == other.sequence.start and identical(@sequence.roles, other.sequence.roles) and @sequence.unchecked == other.sequence.unchecked
 }
 
 // Whether a chore is on the agenda, or is a temporary link for a repair that is.

@@ -158,6 +158,45 @@ fn role_name(plan: Plan, name: Str) -> Text {
   if plan.hosts.has(name) { "srv-{ending}" } else { "leaf-{ending}" }
 }
 
+// The same row, as the tables of a few of its devices show it. A few more links are typed in.
+pub data Glimpse { row: Row, tabled: Set<Text>, unchecked: List<Cable> }
+
+pub fn glimpse_of(number: Int) -> Glimpse {
+  Row { plan, seen: whole } = racked_row(number)
+  var rng = random.new(number + 3_000_000), seen = Wiring()
+  tabled = Set.of(List.filled_by(1 + rng.below(2), _ => switches[rng.below(switches.size)]))
+  for cable in whole.cables {
+    if tabled.has(cable.a.switch) or tabled.has(cable.b.switch) or rng.below(4) == 0 {
+      lay(edit seen, cable.a, cable.b)
+    }
+  }
+
+  filled = seen.cables.flat_map(cable => [cable.a, cable.b])
+  unchecked = plan.wiring.cables
+    .filter(it => not tabled.has(it.a.switch) and not tabled.has(it.b.switch))
+    .filter(it => not filled.has(it.a) and not filled.has(it.b))
+  Glimpse { row: Row { plan, seen }, tabled, unchecked }
+}
+
+pub fn Glimpse.report_text(self) -> Text {
+  typed = @row.seen.cables.filter(it => not @tabled.has(it.a.switch) and not @tabled.has(it.b.switch))
+  var text = typed.map(cable => "{cable.label()}\n").join("")
+  for switch in @tabled {
+    text.add("admin@{switch}> show lldp neighbors\n")
+    for (near, far) in @row.seen.cables.flat_map(it => [(it.a, it.b), (it.b, it.a)]) {
+      if near.switch == switch { text.add("{near.name} - 10.0.0.1 {far.name} {far.switch}\n") }
+    }
+  }
+
+  text
+}
+
+// Every choice of these cables.
+pub fn choices_of(cables: [Cable]) -> List<List<Cable>> {
+  first = cables.first() else return [[]]
+  choices_of(cables[1..]).flat_map(rest => [rest, rest + [first]])
+}
+
 pub fn Row.with_planned(self, devices: Set<Text>) -> Row {
   var row = copy self
   for device in devices { row.plan.racks[device] = "Z" }

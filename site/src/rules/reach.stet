@@ -31,6 +31,12 @@ pub spec fn is_cut_off(switch: Text, roles: Roles, cables: [Cable]) -> Bool {
   any side: Set<Text> { fences_in(side, roles, cables) and not side.has(switch) }
 }
 
+pub spec fn cuts_nothing_off(roles: Roles, before: [Cable], after: [Cable]) -> Bool {
+  every switch: Text {
+    if is_cut_off(switch, roles, after) { is_cut_off(switch, roles, before) }
+  }
+}
+
 spec fn is_uplink(cable: Cable, switch: Text, roles: Roles) -> Bool {
   neighbor = if cable.a.switch == switch { cable.b.switch } else { cable.a.switch }
   (cable.a.switch == switch) != (cable.b.switch == switch)

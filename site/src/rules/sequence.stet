@@ -1,6 +1,7 @@
 // A list of steps that keeps both rules. The planner may propose any step, and `take_step` decides.
 import ./cables { Cable, Port, Wiring }
-import ./reach { connected_switches, is_cut_off }
+import ./reach { connected_switches, cuts_nothing_off, is_cut_off }
+import ./risks { could_be_needed, risks_nothing }
 import ./roles { Roles }
 import ./spots { Spot, held_by, net_effect }
 import ./steps { Step, have_ends_in_hand, links_after, plugs_in, pulled_from }
@@ -8,6 +9,8 @@ import ./steps { Step, have_ends_in_hand, links_after, plugs_in, pulled_from }
 pub type Sequence {
   pub readonly roles: Roles,
   pub readonly start: List<Cable>,
+  // These may be there too, though none is ever relied on.
+  pub readonly unchecked: List<Cable>,
   pub readonly steps: List<Step>,
   // The rest describe the row after the last step.
   pub readonly links: List<Cable>,
@@ -24,6 +27,15 @@ pub type Sequence {
       @roles,
       links_after(@start, @steps[..done]),
       links_after(@start, @steps[..done + 1]),
+    )
+  }
+  // Nor does it with any of the unchecked cables there.
+  claim every done in 0..@steps.size {
+    risks_nothing(
+      @roles,
+      links_after(@start, @steps[..done]),
+      links_after(@start, @steps[..done + 1]),
+      @unchecked,
     )
   }
   claim have_ends_in_hand(@steps)
@@ -47,14 +59,9 @@ pub type Sequence {
     every other in @links { one == other or not (other.has(one.a) or other.has(one.b)) }
   }
 
-spec fn cuts_nothing_off(roles: Roles, before: [Cable], after: [Cable]) -> Bool {
-  every switch: Text {
-    if is_cut_off(switch, roles, after) { is_cut_off(switch, roles, before) }
-  }
-}
-
-pub fn Sequence.new(roles: Roles, wiring: Wiring) -> Sequence {
+pub fn Sequence.new(roles: Roles, wiring: Wiring, unchecked: [Cable] = []) -> Sequence {
   claim identical(result.roles, roles) and result.start == wiring.cables and result.steps.is_empty()
+  claim result.unchecked == unchecked
 
   var filled = Set<Port>()
   for cable in wiring.cables {
@@ -63,7 +70,15 @@ pub fn Sequence.new(roles: Roles, wiring: Wiring) -> Sequence {
   }
 
   connected = connected_switches(roles, wiring.cables)
-  Sequence { roles, start: wiring.cables, steps: [], links: wiring.cables, filled, connected }
+  Sequence {
+    roles,
+    start: wiring.cables,
+    unchecked,
+    steps: [],
+    links: wiring.cables,
+    filled,
+    connected,
+  }
 }
 
 // Whether a port holds a cable whose other end is in the technician's hand.
@@ -82,17 +97,24 @@ fn Sequence.is_possible(self, step: Step) -> Bool {
   if step.ends == :both { not @filled.has(step.far()) } else { @is_loose(step.far()) }
 }
 
-// Adds the step, unless it can't be done or would cut off a switch.
+// Adds the step, unless it can't be done or could cut off a switch.
 pub fn Sequence.take_step(edit self, step: Step) -> Bool {
-  spec is_safe = cuts_nothing_off(old @roles, old @links, links_after(old @links, [step]))
+  spec after = links_after(old @links, [step])
+  spec is_safe = cuts_nothing_off(old @roles, old @links, after)
+    and risks_nothing(old @roles, old @links, after, old @unchecked)
   claim result == ((old self).is_possible(step) and is_safe)
   claim if result { @steps == old @steps + [step] } else { identical(self, old self) }
-  claim identical(@roles, old @roles) and @start == old @start
+  claim identical(@roles, old @roles) and @start == old @start and @unchecked == old @unchecked
 
   if not @is_possible(step) { return false }
   links = apply(@links, step)
   connected = connected_switches(@roles, links)
   if not connected.has_all(@connected) { return false }
+  if step.verb == :unplug
+      and not @unchecked.is_empty()
+      and could_be_needed(step.cable, @roles, links, @unchecked, connected) {
+    return false
+  }
 
   mark_ports(edit @filled, step)
   @links = links

@@ -1,0 +1,62 @@
+// What could be cut off, given that any of the unchecked cables may be there. There are too many
+// choices of them to try, so the one that's worst for a device is worked out.
+import ./cables { Cable, Port }
+import ./reach { connected_switches, cuts_nothing_off, fences_in, is_cut_off }
+import ./roles { Roles }
+
+pub spec fn are_among(there: [Cable], unchecked: [Cable]) -> Bool {
+  every cable in there { unchecked.has(cable) }
+}
+
+// Whether nothing is cut off, whichever of the unchecked cables are there.
+pub spec fn risks_nothing(roles: Roles, before: [Cable], after: [Cable], unchecked: [Cable]) -> Bool {
+  every there: List<Cable> {
+    if are_among(there, unchecked) { cuts_nothing_off(roles, before + there, after + there) }
+  }
+}
+
+// Whether some of the unchecked cables could connect `fed`, and leave the `starved` devices cut off.
+pub fn could_part(roles: Roles, links: [Cable], unchecked: [Cable], fed: Text, starved: [Text]) -> Bool {
+  // If any of these were connected, a starved device would be too. So the best hope is to have
+  // every unchecked cable but theirs.
+  avoided = upstream_of(starved, roles, links)
+  there = unchecked.filter(it => not avoided.has(it.a.switch) and not avoided.has(it.b.switch))
+  connected = connected_switches(roles, links + there)
+  connected.has(fed) and not starved.any(device => connected.has(device))
+}
+
+// The devices that have a path to any of these, by the links alone.
+fn upstream_of(devices: [Text], roles: Roles, links: [Cable]) -> Set<Text> {
+  var found = Set.of(devices)
+  loop {
+    var has_grown = false
+    for cable in links {
+      has_a = found.has(cable.a.switch)
+      if has_a == found.has(cable.b.switch) { continue }
+
+      (from, to) = if has_a { (cable.b, cable.a) } else { (cable.a, cable.b) }
+      if roles.can_link(from, to) {
+        found.add(from.switch)
+        has_grown = true
+      }
+    }
+
+    if not has_grown { return found }
+  }
+}
+
+// Whether a device could need the cable that's been `pulled`. `links` are those that are left, and
+// they alone connect the `connected` devices.
+pub fn could_be_needed(
+  pulled: Cable,
+  roles: Roles,
+  links: [Cable],
+  unchecked: [Cable],
+  connected: Set<Text>,
+) -> Bool {
+  [(pulled.a, pulled.b), (pulled.b, pulled.a)].any(((from, to)) => {
+    not connected.has(to.switch)
+      and roles.can_link(from, to)
+      and could_part(roles, links, unchecked, from.switch, [to.switch])
+  })
+}
