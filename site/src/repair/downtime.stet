@@ -2,6 +2,7 @@
 import ../compare/findings { Finding }
 import ../rules/cables { Cable, Port }
 import ../rules/reach { connected_switches, is_cut_off }
+import ../rules/risks { at_risk, not_known }
 import ../rules/roles { Roles }
 import ../rules/sequence { Sequence, apply }
 import ../rules/spots { Spot, net_effect }
@@ -10,8 +11,9 @@ import ../rules/steps {
 }
 import ./agenda { Agenda, leaving, touching }
 
-// The switches that go down during some steps, and those of them that don't come back.
-pub data Loss { interrupted: List<Text>, stranded: List<Text> }
+// The switches that go down during some steps, and those of them that don't come back. The
+// `endangered` ones are not known, and could go down too.
+pub data Loss { interrupted: List<Text>, stranded: List<Text>, endangered: List<Text> }
 
 pub spec fn goes_down(switch: Text, roles: Roles, links: [Cable], order: [Step]) -> Bool {
   any done in 1..=order.size { is_cut_off(switch, roles, links_after(links, order[..done])) }
@@ -77,8 +79,8 @@ pub fn list_downtime(repairs: [Finding], put_off: [Size], end: Sequence) -> List
 
     order = steps_for_downtime(repairs[repair])
     var untouched = Room { links: end.links, connected: end.connected }
-    alone = untouched.undergo(end.roles, order)
-    in_turn = room.undergo(end.roles, order)
+    alone = untouched.undergo(end.roles, end.unchecked, order)
+    in_turn = room.undergo(end.roles, end.unchecked, order)
     proof one_after_another(end.links, steps_in(windows), order)
     windows.push(Downtime { repair, steps: order, alone, in_turn })
   }
@@ -135,12 +137,13 @@ fn steps_for_downtime(finding: Finding) -> List<Step> {
   order
 }
 
-fn Room.undergo(edit self, roles: Roles, order: [Step]) -> Loss {
+fn Room.undergo(edit self, roles: Roles, unchecked: [Cable], order: [Step]) -> Loss {
   proved require @is_known(roles)
   claim result.is_from(roles, old @links, order)
   claim @is_known(roles) and @links == links_after(old @links, order)
 
   before = copy @connected
+  endangered = endangered_by(order, roles, @links, unchecked)
   var interrupted = Set<Text>(), down = Set<Text>()
   for at, step in order {
     invariant @is_known(roles) and @links == links_after(old @links, order[..at])
@@ -161,7 +164,20 @@ fn Room.undergo(edit self, roles: Roles, order: [Step]) -> Loss {
     proof goes_down_by_one_more(roles, old @links, order, at)
   }
 
-  Loss { interrupted: interrupted.keys().sorted(), stranded: down.keys().sorted() }
+  Loss { interrupted: interrupted.keys().sorted(), stranded: down.keys().sorted(), endangered }
+}
+
+fn endangered_by(order: [Step], roles: Roles, start: [Cable], unchecked: [Cable]) -> List<Text> {
+  unsure = not_known(roles, start, unchecked)
+  if unsure.is_empty() { return [] }
+
+  var links: List<Cable> = start, found = Set<Text>()
+  for step in order {
+    links = apply(links, step)
+    if step.verb == :unplug { found.add_all(at_risk(roles, start, links, unchecked)) }
+  }
+
+  found.intersection(unsure).keys().sorted()
 }
 
 proof fn goes_down_by_one_more(roles: Roles, links: [Cable], order: [Step], at: Int) {

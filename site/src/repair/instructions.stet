@@ -1,9 +1,12 @@
 // A checklist, in a technician's words.
+import extra/text_order
 import ../compare/findings { Finding }
 import ../compare/wording
-import ../rules/cables { Port }
+import ../rules/cables { Cable, Port }
 import ../rules/plan { Plan }
 import ../rules/reach { connected_switches }
+import ../rules/risks { not_known }
+import ../rules/roles { Roles }
 import ../rules/steps { Step, has_end_in_hand, pulled_from }
 import ./checklist { Checklist }
 import ./downtime { Downtime }
@@ -153,12 +156,16 @@ table Clause       | before: Str                                        | after:
   interrupts_too   | " It also takes down "                             | " for a moment."
   strands_later    | " After the repairs above it, it also leaves "     | " with no path to the core."
   interrupts_later | " After the repairs above it, it also takes down " | " for a moment."
+  endangers        | " Not known, and could go down with it: "          | "."
+  endangers_later  | " After the repairs above it, "                    | " could go down with it too."
 }
 
 pub fn reason_for(plan: Plan, window: Downtime) -> Text {
   // No device goes down without being named.
   claim every loss in [window.alone, window.in_turn] {
-    mentions(result, loss.interrupted) and mentions(result, loss.stranded)
+    mentions(result, loss.interrupted)
+      and mentions(result, loss.stranded)
+      and mentions(result, loss.endangered)
   }
 
   (alone, in_turn) = (window.alone, window.in_turn)
@@ -172,10 +179,18 @@ pub fn reason_for(plan: Plan, window: Downtime) -> Text {
     say(edit text, plan, :interrupts_too, passing)
   }
 
+  say(edit text, plan, :endangers, alone.endangered)
+
   // Usually nothing is worse for coming after other repairs.
   passing_later = apart_from(in_turn.interrupted, in_turn.stranded)
   say(edit text, plan, :strands_later, apart_from(in_turn.stranded, alone.stranded))
   say(edit text, plan, :interrupts_later, apart_from(passing_later, alone.interrupted))
+  say(
+    edit text,
+    plan,
+    :endangers_later,
+    apart_from(apart_from(in_turn.endangered, alone.endangered), alone.interrupted),
+  )
   text
 }
 
@@ -217,9 +232,30 @@ pub fn server_warning(plan: Plan) -> Str? {
 pub fn cut_off_warning(plan: Plan, list: Checklist) -> Text? {
   row = list.work.sequence
   reported = Set.of(row.start.flat_map(cable => [cable.a.switch, cable.b.switch]))
-  dark = plan.switches().union(reported).difference(connected_switches(row.roles, row.start))
+  dark = plan.switches()
+    .union(reported)
+    .difference(connected_switches(row.roles, row.start + row.unchecked))
   if dark.is_empty() { return none }
   "Already cut off in the report: {name_switches(plan, dark.keys())}."
+}
+
+pub fn not_known_warning(plan: Plan, list: Checklist) -> Text? {
+  row = list.work.sequence
+  unsure = not_known(row.roles, row.start, row.unchecked)
+  if unsure.is_empty() { return none }
+  "Whether these are connected is not known: {name_switches(plan, unsure.keys().sorted())}."
+}
+
+pub fn unchecked_warning(roles: Roles, unchecked: [Cable]) -> Text? {
+  if unchecked.is_empty() { return none }
+  count = "Not checked: {unchecked.size.with_noun("planned cable", "planned cables")}."
+  var switches = Set.of(unchecked.flat_map(cable => [cable.a.switch, cable.b.switch]))
+    .difference(roles.hosts)
+    .into_list()
+  if switches.is_empty() { return count }
+
+  text_order.sort_by(edit switches, name => name)
+  "{count} Paste the {if switches.size == 1 { "table" } else { "tables" }} of {switches.join(", ")}."
 }
 
 // A run of steps that are for one repair. `steps` are positions in the checklist.
@@ -257,8 +293,14 @@ pub fn sections_of(list: Checklist) -> List<Section> {
 // The whole checklist, to paste into a ticket.
 pub fn as_text(plan: Plan, list: Checklist, steps_done: Size) -> Text {
   var text = "REPAIR CHECKLIST\nDo the steps in order.\n"
-  if server_warning(plan) is some(warning) { text.add("{warning}\n") }
-  if cut_off_warning(plan, list) is some(warning) { text.add("{warning}\n") }
+  warnings: List<Text?> = [
+    server_warning(plan).map(warning => Text(warning)),
+    unchecked_warning(list.work.sequence.roles, list.work.sequence.unchecked),
+    cut_off_warning(plan, list),
+    not_known_warning(plan, list),
+  ]
+
+  for warning in warnings.filter_map(it => it) { text.add("{warning}\n") }
   for section in sections_of(list) {
     text.add("\n{wording.headline(section.finding)}\n")
     for at in section.steps {

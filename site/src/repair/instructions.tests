@@ -1,9 +1,10 @@
+import ../job/real_tables { lopsided_plan, one_spine, small_plan, spines_only }
 import ../job/survey { Survey }
 import ./checklist { make_checklist }
 
 fn text_for(plan_text: Str, report_text: Str, steps_done: Size = 0) -> List<Text> {
   survey = Survey(plan_text, report_text)
-  list = make_checklist(survey.plan, survey.seen, survey.findings)
+  list = make_checklist(survey.plan, survey.seen, survey.findings, survey.unchecked)
   as_text(survey.plan, list, steps_done).lines().map(line => Text(line))
 }
 
@@ -82,4 +83,27 @@ test "a checklist says that servers are taken to pass traffic, until the plan ha
   for line in ["host: srv", "host:"] {
     expect not text_for("{line}\n{plan}", "s:3 srv:1").has(warning)
   }
+}
+
+test "a checklist counts the unchecked cables, and tells what's not known from what's cut off" {
+  expect text_for(small_plan, spines_only)[2..5] == [
+    "Not checked: 3 planned cables. Paste the tables of la, lb.",
+    "Whether these are connected is not known: srv1, srv2.",
+    "",
+  ]
+  expect text_for(small_plan, "{spines_only}\nla#")[2..5] == [
+    "Not checked: 1 planned cable. Paste the table of lb.",
+    "Already cut off in the report: srv2.",
+    "Whether these are connected is not known: srv1.",
+  ]
+  expect text_for("core: s\nhost: g h\ns:1 g:1\ng:2 h:1", "s#")[2]
+    == "Not checked: 1 planned cable."
+}
+
+test "a downtime names the devices that are not known and could go down with it, and no others" {
+  text = text_for(lopsided_plan, one_spine)
+  expect text[2] == "Not checked: 3 planned cables. Paste the tables of la, lb, s2."
+  expect text[5] == "NEEDS DOWNTIME"
+  expect text[9].starts_with("This takes down la for a moment")
+  expect text[9].ends_with("a temporary link. Not known, and could go down with it: srv1.")
 }

@@ -60,3 +60,55 @@ pub fn could_be_needed(
       and could_part(roles, links, unchecked, from.switch, [to.switch])
   })
 }
+
+// The devices that are cut off without the unchecked cables, but connected with them.
+pub fn not_known(roles: Roles, links: [Cable], unchecked: [Cable]) -> Set<Text> {
+  claim every device: Text {
+    result.has(device)
+      == (is_cut_off(device, roles, links) and not is_cut_off(device, roles, links + unchecked))
+  }
+
+  if unchecked.is_empty() { return Set() }
+  connected_switches(roles, links + unchecked).difference(connected_switches(roles, links))
+}
+
+// The devices that some of the unchecked cables could connect `before`, and not `after`.
+pub fn at_risk(roles: Roles, before: [Cable], after: [Cable], unchecked: [Cable]) -> Set<Text> {
+  (kept, connected) = (Set.of(after), connected_switches(roles, after))
+  var found = Set<Text>()
+  for pulled in before.filter(cable => not kept.has(cable)) {
+    for (from, to) in [(pulled.a, pulled.b), (pulled.b, pulled.a)] {
+      if connected.has(to.switch) or not roles.can_link(from, to) { continue }
+      is_surely_fed = connected.has(from.switch)
+      if not is_surely_fed and not could_part(roles, after, unchecked, from.switch, [to.switch]) { continue }
+
+      // The loss spreads to any device that can be down while the near side of the break is up. Most
+      // are hosts with only unchecked cables, which needs no search.
+      found.add_all(spread(to.switch, roles, before + unchecked, device => {
+        if connected.has(device) { return false }
+        is_surely_fed
+          or (roles.hosts.has(device) and not after.any(it => it.a.switch == device or it.b.switch == device))
+          or could_part(roles, after, unchecked, from.switch, [to.switch, device])
+      }))
+    }
+  }
+
+  found
+}
+
+// The devices that paths from `start` lead to, if they keep to those that `may_enter` allows.
+fn spread(start: Text, roles: Roles, cables: [Cable], may_enter: fn(Text) -> Bool) -> Set<Text> {
+  var entered = Set.of([start]), tried = Set.of([start])
+  loop {
+    count = entered.size
+    for cable in cables {
+      has_a = entered.has(cable.a.switch)
+      if has_a == entered.has(cable.b.switch) { continue }
+
+      (from, to) = if has_a { (cable.a, cable.b) } else { (cable.b, cable.a) }
+      if roles.can_link(from, to) and tried.add(to.switch) and may_enter(to.switch) { entered.add(to.switch) }
+    }
+
+    if entered.size == count { return entered }
+  }
+}
