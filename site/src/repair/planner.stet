@@ -28,16 +28,16 @@ pub spec fn serves(chore: Chore, repairs: [Finding], spares: [Port]) -> Bool {
     }
 }
 
-// The steps so far, and the repairs that are waiting, add up to all of the repairs.
-pub spec fn is_on_track(work: Work, repairs: [Finding], waiting: [Size], spares: [Port]) -> Bool {
-  are_places(waiting, repairs)
-    and every repair: Size { waiting.count_of(repair) <= 1 }
+// The steps so far, and the repairs that are pending, add up to all of the repairs.
+pub spec fn is_on_track(work: Work, repairs: [Finding], pending: [Size], spares: [Port]) -> Bool {
+  are_places(pending, repairs)
+    and every repair: Size { pending.count_of(repair) <= 1 }
     and every spot: Spot {
-      net_effect(work.sequence.steps, spot) + effect_of_all(waiting, repairs, spot)
+      net_effect(work.sequence.steps, spot) + effect_of_all(pending, repairs, spot)
         == repairs.sum(it => it.effect(spot))
     }
     and every chore in work.chores {
-      serves(chore, repairs, spares) and not waiting.has(chore.repair)
+      serves(chore, repairs, spares) and not pending.has(chore.repair)
     }
 }
 
@@ -46,29 +46,29 @@ pub fn make_repairs(edit work: Work, repairs: [Finding], spares: [Port]) -> List
   proved require work.chores.is_empty()
   claim is_on_track(work, repairs, result, spares) and work.begins_like(old work)
 
-  var waiting = first_order(repairs, work.sequence)
+  var pending = first_order(repairs, work.sequence)
 
   // One repair can give a rack the second uplink that another needs. So after any success, the
   // simplest way is tried again first.
-  while make_any(edit work, repairs, edit waiting, spares) {
-    invariant is_on_track(work, repairs, waiting, spares) and work.begins_like(old work)
+  while make_any(edit work, repairs, edit pending, spares) {
+    invariant is_on_track(work, repairs, pending, spares) and work.begins_like(old work)
   }
 
-  waiting.sorted()
+  pending.sorted()
 }
 
-// Makes some of the waiting repairs, in the simplest way that works for any.
-fn make_any(edit work: Work, repairs: [Finding], edit waiting: List<Size>, spares: [Port]) -> Bool {
-  proved require is_on_track(work, repairs, waiting, spares)
-  claim is_on_track(work, repairs, waiting, spares) and work.begins_like(old work)
+// Makes some of the pending repairs, in the simplest way that works for any.
+fn make_any(edit work: Work, repairs: [Finding], edit pending: List<Size>, spares: [Port]) -> Bool {
+  proved require is_on_track(work, repairs, pending, spares)
+  claim is_on_track(work, repairs, pending, spares) and work.begins_like(old work)
 
   // Parking is less work than an extra cable, but a parked cable may become one that can't be
   // unplugged in its turn.
   by_extra_cable = Means { spares, way: :extra_cable }
-  one_by_one(edit work, repairs, edit waiting, Means { spares, way: :directly })
-    or one_by_one(edit work, repairs, edit waiting, Means { spares, way: :parking })
-    or one_by_one(edit work, repairs, edit waiting, by_extra_cable)
-    or together(edit work, repairs, edit waiting, by_extra_cable)
+  one_by_one(edit work, repairs, edit pending, Means { spares, way: :directly })
+    or one_by_one(edit work, repairs, edit pending, Means { spares, way: :parking })
+    or one_by_one(edit work, repairs, edit pending, by_extra_cable)
+    or together(edit work, repairs, edit pending, by_extra_cable)
 }
 
 // Repairs at switches that are cut off go first, before another repair connects them.
@@ -84,43 +84,43 @@ fn first_order(repairs: [Finding], start: Sequence) -> List<Size> {
   })
 }
 
-// Makes each waiting repair that can be made by itself, and says whether there were any.
-fn one_by_one(edit work: Work, repairs: [Finding], edit waiting: List<Size>, means: Means) -> Bool {
-  proved require is_on_track(work, repairs, waiting, means.spares)
-  claim is_on_track(work, repairs, waiting, means.spares) and work.begins_like(old work)
+// Makes each pending repair that can be made by itself, and says whether there were any.
+fn one_by_one(edit work: Work, repairs: [Finding], edit pending: List<Size>, means: Means) -> Bool {
+  proved require is_on_track(work, repairs, pending, means.spares)
+  claim is_on_track(work, repairs, pending, means.spares) and work.begins_like(old work)
 
-  count = waiting.size
+  count = pending.size
   var at = 0
-  while at < waiting.size {
-    invariant is_on_track(work, repairs, waiting, means.spares) and work.begins_like(old work)
+  while at < pending.size {
+    invariant is_on_track(work, repairs, pending, means.spares) and work.begins_like(old work)
 
-    if attempt(edit work, repairs, [waiting[at]], means).is_empty() {
-      _ = waiting.remove(at)
+    if attempt(edit work, repairs, [pending[at]], means).is_empty() {
+      _ = pending.remove(at)
     } else {
       at += 1
     }
   }
 
-  waiting.size < count
+  pending.size < count
 }
 
 // Two repairs may each need the other, as when each takes out the path that the other puts back.
-fn together(edit work: Work, repairs: [Finding], edit waiting: List<Size>, means: Means) -> Bool {
-  proved require is_on_track(work, repairs, waiting, means.spares)
-  claim is_on_track(work, repairs, waiting, means.spares) and work.begins_like(old work)
+fn together(edit work: Work, repairs: [Finding], edit pending: List<Size>, means: Means) -> Bool {
+  proved require is_on_track(work, repairs, pending, means.spares)
+  claim is_on_track(work, repairs, pending, means.spares) and work.begins_like(old work)
 
-  var group = copy waiting
+  var group = copy pending
   while group.size > 1 {
-    invariant identical(work, old work) and waiting == old waiting
+    invariant identical(work, old work) and pending == old pending
 
-    // The group only shrinks, so each of its repairs is still waiting, and is made just once.
-    invariant every repair in group { waiting.has(repair) }
+    // The group only shrinks, so each of its repairs is still pending, and is made just once.
+    invariant every repair in group { pending.has(repair) }
     invariant every repair: Size { group.count_of(repair) <= 1 }
 
     unfinished = attempt(edit work, repairs, group, means)
     if unfinished.is_empty() {
-      prove is_permutation(waiting.filter(repair => not group.has(repair)) + group, waiting)
-      waiting.retain(repair => not group.has(repair))
+      prove is_permutation(pending.filter(repair => not group.has(repair)) + group, pending)
+      pending.retain(repair => not group.has(repair))
       return true
     }
 
