@@ -40,3 +40,10 @@ pub const lopsided_plan = pasted(
 )
 
 pub const one_spine = pasted("s1# / Et3 la Et49 120 / Et2 lb Et49 120")
+
+pub const three_tiers = pasted(
+  "core: c1 / host: / c1:Eth1 s1:Eth49 / s1:Eth1 la:Eth49 / c1:Eth2 lb:Eth49 / c1:Eth3 lb:Eth50"
+)
+
+// Each leaf has an uplink in the wrong port, and nothing shows whether s1 reaches the core.
+pub const leaves_only = pasted("la# / Et49 s1 Et2 120 / lb# / Et49 c1 Et2 120 / Et50 c1 Et4 120")

@@ -51,6 +51,7 @@ fn status_of(finding: Finding, job: Job, list: Checklist) -> Str {
 
   // While a device is in doubt, the checklist has none of the repairs.
   repair = list.repairs.find(finding) else return "To repair"
+  if list.waiting.any(wait => wait.repair == repair) { return "Waiting" }
   last_step =
     list.work.chores.find_last_where(chore => chore.repair == repair) else return "Needs downtime"
   if last_step < job.steps_done { "Repaired" } else { "To repair" }

@@ -104,7 +104,7 @@ pub fn Survey.checklist_for(self, marked: [Finding]) -> Checklist {
   claim identical(result.work.sequence.roles, @plan.roles(@seen))
 
   if not @doubts().is_empty() {
-    return Checklist { repairs: [], work: Work(@plan.roles(@seen), @seen, @unchecked), downtime: [] }
+    return Checklist { repairs: [], work: Work(@plan.roles(@seen), @seen, @unchecked), downtime: [], waiting: [] }
   }
 
   make_checklist(@plan, @seen, @findings.filter(finding => marked.has(finding)), @unchecked)

@@ -6,19 +6,20 @@ import ../rules/spots { Spot, held_by, net_effect, socket_holds_its_plugs }
 import ../rules/steps { Step, keeps_to_one_plug, plugs_in }
 import ./downtime { Downtime, has_true_losses, is_in_bounds, list_downtime, makes_repair, steps_in }
 import ./planner { effect_of_all, is_on_track, make_repairs, serves }
+import ./waiting { Wait, find_risks }
 import ./work { Work }
 
 part proofs/checklist
 
-pub data Checklist { repairs: List<Finding>, work: Work, downtime: List<Downtime> }
+pub data Checklist { repairs: List<Finding>, work: Work, downtime: List<Downtime>, waiting: List<Wait> }
 
 pub fn make_checklist(plan: Plan, seen: Wiring, repairs: [Finding], unchecked: [Cable] = []) -> Checklist {
   proved require are_independent(repairs, seen.cables)
   spec row = result.work.sequence
   claim result.repairs == repairs
 
-  // Each repair is finished, or else is listed as needing downtime, and nothing else has changed.
-  // So every temporary link has come out again.
+  // Each repair is finished, or else is listed as waiting or as needing downtime, and nothing else
+  // has changed. So every temporary link has come out again.
   claim every cable: Cable {
     row.links.has(cable)
       == (result.puts_in(cable) or (seen.cables.has(cable) and not result.takes_out(cable)))
@@ -32,6 +33,17 @@ pub fn make_checklist(plan: Plan, seen: Wiring, repairs: [Finding], unchecked: [
       and result.downtime.count(other => other.repair == window.repair) == 1
       and result.work.chores.all(chore => chore.repair != window.repair)
   }
+
+  // So is one that waits, which has a device at risk, and isn't listed as needing downtime.
+  claim every wait in result.waiting {
+    wait.repair < repairs.size
+      and result.waiting.count(other => other.repair == wait.repair) == 1
+      and result.work.chores.all(chore => chore.repair != wait.repair)
+      and result.downtime.all(window => window.repair != wait.repair)
+      and not wait.at_risk.is_empty()
+  }
+
+  claim if unchecked.is_empty() { result.waiting.is_empty() }
 
   // No port ever holds two cables during downtime either, whichever repairs are made, in any order.
   claim every window in result.downtime { makes_repair(window.steps, repairs[window.repair]) }
@@ -54,15 +66,18 @@ pub fn make_checklist(plan: Plan, seen: Wiring, repairs: [Finding], unchecked: [
   spares = plan.usable_spares()
   put_off = make_repairs(edit work, repairs, spares)
   proof every_spot_is_settled(work, repairs, put_off, spares)
-  list = Checklist { repairs, work, downtime: list_downtime(repairs, put_off, work.sequence) }
+  risks = find_risks(repairs, put_off, work.sequence, spares)
+  waiting = put_off.filter(repair => risks.has(repair)).map(repair => Wait { repair, at_risk: risks[repair] })
+  outages = put_off.filter(repair => not risks.has(repair))
+  list = Checklist { repairs, work, downtime: list_downtime(repairs, outages, work.sequence), waiting }
   prove every at in 0..repairs.size { list.is_put_off(at) == put_off.has(Size(at)) }
   prove list.is_settled()
   proof leaves_the_right_cables(list)
 
   // No repair is put off twice.
-  prove every at, window in list.downtime { window.repair == put_off[at] }
-  prove every later in 0..put_off.size {
-    every at in 0..later { put_off[at] != put_off[later] }
+  prove every at, window in list.downtime { window.repair == outages[at] }
+  prove every later in 0..outages.size {
+    every at in 0..later { outages[at] != outages[later] }
   }
 
   prove list.lists(list.downtime)
@@ -79,7 +94,7 @@ pub fn make_checklist(plan: Plan, seen: Wiring, repairs: [Finding], unchecked: [
 }
 
 pub spec fn Checklist.is_put_off(self, repair: Int) -> Bool {
-  @downtime.any(window => window.repair == repair)
+  @downtime.any(window => window.repair == repair) or @waiting.any(wait => wait.repair == repair)
 }
 
 // Whether these are some of the repairs that need downtime, with none of them twice.

@@ -10,6 +10,7 @@ import ../rules/roles { Roles }
 import ../rules/steps { Step, has_end_in_hand, pulled_from }
 import ./checklist { Checklist }
 import ./downtime { Downtime }
+import ./waiting { Wait }
 
 part proofs/instructions
 
@@ -194,6 +195,14 @@ pub fn reason_for(plan: Plan, window: Downtime) -> Text {
   text
 }
 
+pub const waiting_advice = "These are safe by the cables that were seen, but not if some unchecked ones are there. Paste more tables first."
+
+pub fn reason_to_wait(plan: Plan, wait: Wait) -> Text {
+  claim mentions(result, wait.at_risk)
+
+  "At risk: {name_switches(plan, wait.at_risk)}."
+}
+
 // Adds a sentence about some switches, if there are any.
 fn say(edit text: Text, plan: Plan, clause: Clause, switches: [Text]) {
   claim mentions(text, switches)
@@ -309,6 +318,11 @@ pub fn as_text(plan: Plan, list: Checklist, steps_done: Size) -> Text {
         "[{if at < steps_done { "x" } else { " " }}] {at + 1}. {words.order}. {words.detail}\n"
       )
     }
+  }
+
+  if not list.waiting.is_empty() { text.add("\nWAITING\n{waiting_advice}\n") }
+  for wait in list.waiting {
+    text.add("\n{wording.headline(list.repairs[wait.repair])}\n{reason_to_wait(plan, wait)}\n")
   }
 
   if not list.downtime.is_empty() {

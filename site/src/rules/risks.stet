@@ -9,14 +9,26 @@ pub spec fn are_among(there: [Cable], unchecked: [Cable]) -> Bool {
 }
 
 // Whether nothing is cut off, whichever of the unchecked cables are there.
-pub spec fn risks_nothing(roles: Roles, before: [Cable], after: [Cable], unchecked: [Cable]) -> Bool {
+pub spec fn risks_nothing(
+  roles: Roles,
+  before: [Cable],
+  after: [Cable],
+  unchecked: [Cable],
+) -> Bool {
   every there: List<Cable> {
     if are_among(there, unchecked) { cuts_nothing_off(roles, before + there, after + there) }
   }
 }
 
-// Whether some of the unchecked cables could connect `fed`, and leave the `starved` devices cut off.
-pub fn could_part(roles: Roles, links: [Cable], unchecked: [Cable], fed: Text, starved: [Text]) -> Bool {
+// Whether some of the unchecked cables could connect `fed`, and leave the `starved` devices cut
+// off.
+pub fn could_part(
+  roles: Roles,
+  links: [Cable],
+  unchecked: [Cable],
+  fed: Text,
+  starved: [Text],
+) -> Bool {
   // If any of these were connected, a starved device would be too. So the best hope is to have
   // every unchecked cable but theirs.
   avoided = upstream_of(starved, roles, links)
@@ -80,14 +92,17 @@ pub fn at_risk(roles: Roles, before: [Cable], after: [Cable], unchecked: [Cable]
     for (from, to) in [(pulled.a, pulled.b), (pulled.b, pulled.a)] {
       if connected.has(to.switch) or not roles.can_link(from, to) { continue }
       is_surely_fed = connected.has(from.switch)
-      if not is_surely_fed and not could_part(roles, after, unchecked, from.switch, [to.switch]) { continue }
+      if not is_surely_fed and not could_part(roles, after, unchecked, from.switch, [to.switch]) {
+        continue
+      }
 
-      // The loss spreads to any device that can be down while the near side of the break is up. Most
-      // are hosts with only unchecked cables, which needs no search.
+      // The loss spreads to any device that can be down while the near side of the break is up.
+      // Most are hosts with only unchecked cables, which needs no search.
       found.add_all(spread(to.switch, roles, before + unchecked, device => {
         if connected.has(device) { return false }
         is_surely_fed
-          or (roles.hosts.has(device) and not after.any(it => it.a.switch == device or it.b.switch == device))
+          or (roles.hosts.has(device)
+            and not after.any(it => it.a.switch == device or it.b.switch == device))
           or could_part(roles, after, unchecked, from.switch, [to.switch, device])
       }))
     }
@@ -106,7 +121,9 @@ fn spread(start: Text, roles: Roles, cables: [Cable], may_enter: fn(Text) -> Boo
       if has_a == entered.has(cable.b.switch) { continue }
 
       (from, to) = if has_a { (cable.a, cable.b) } else { (cable.b, cable.a) }
-      if roles.can_link(from, to) and tried.add(to.switch) and may_enter(to.switch) { entered.add(to.switch) }
+      if roles.can_link(from, to) and tried.add(to.switch) and may_enter(to.switch) {
+        entered.add(to.switch)
+      }
     }
 
     if entered.size == count { return entered }
