@@ -1,26 +1,42 @@
 // Random rows, from the pasted texts to the words that a technician reads and acts on.
 import ../compare/findings { Finding }
+import ../compare/wording { headline }
 import ../job/survey { Survey }
+import ../rules/cables { Cable }
 import ../rules/plan { Plan }
-import ../rules/random_rows { Row, racked_row, row_named_by_role }
+import ../rules/random_rows { Row, choices_of, glimpse_of, racked_row, row_named_by_role }
 import ./checklist { make_checklist }
 import ./floor { Floor, connected_through, doubtful_in }
 import ./instructions { as_text }
 import ./technician { Technician, blanks }
 
 // A checklist as it's read, from the screen or from the copy.
-pub data Sheet { cut_off: Text? = none, steps: List<Text> = [], outages: List<Outage> = [] }
+pub data Sheet {
+  cut_off: Text? = none,
+  not_known: Text? = none,
+  steps: List<Text> = [],
+  waiting: List<Text> = [],
+  outages: List<Outage> = [],
+}
+
 pub data Outage { reason: Text, steps: List<Text> }
 
 // A blank line begins each repair, and its first line is a heading.
 pub fn read_copy(text: Str) -> Sheet {
   var sheet = Sheet { cut_off: cut_off_in(text.lines().map(line => Text(line))) }
-  var is_downtime = false
+  sheet.not_known = text.lines()
+    .filter_map(it => blanks("Whether these are connected is not known: _.", it))
+    .first()
+    .map(it => it[0])
+  var heading = ""
   for paragraph in text.split_text("\n\n").list()[1..] {
     lines = paragraph.lines()
-    if lines[0] == "NEEDS DOWNTIME" {
-      is_downtime = true
-    } else if is_downtime {
+    if lines[0] is "WAITING" | "NEEDS DOWNTIME" {
+      heading = lines[0]
+    } else if heading == "WAITING" {
+      expect lines.size == 2 and blanks("At risk: _.", lines[1]) is not none
+      sheet.waiting.push(lines[0])
+    } else if heading == "NEEDS DOWNTIME" {
       steps = lines[2..].map(line => after("- ", line))
       sheet.outages.push(Outage { reason: lines[1], steps })
     } else {
@@ -45,8 +61,9 @@ fn after(mark: Str, line: Str) -> Text {
   line.strip_prefix(mark) else panic("“{line}” should begin with “{mark}”")
 }
 
-// The devices that go down and come back, and those that stay down.
-data Harm { briefly: Set<Text> = Set(), for_good: Set<Text> = Set() }
+// The devices that go down and come back, those that stay down, and those that are not known and
+// may go down.
+data Harm { briefly: Set<Text> = Set(), for_good: Set<Text> = Set(), perhaps: Set<Text> = Set() }
 
 fn harm_done(edit technician: Technician, steps: [Text]) -> Harm {
   before = technician.connected()
@@ -60,6 +77,15 @@ fn harm_done(edit technician: Technician, steps: [Text]) -> Harm {
   Harm { briefly: down.difference(for_good), for_good }
 }
 
+// There's a technician for each choice of the unchecked cables, and the first has none of them.
+fn harm_in_any_room(edit technicians: List<Technician>, steps: [Text]) -> Harm {
+  known = technicians[0].connected()
+  var harms = List<Harm>()
+  for edit technician in technicians { harms.push(harm_done(edit technician, steps)) }
+  down = Set.of(harms.flat_map(harm => harm.briefly.keys() + harm.for_good.keys()))
+  Harm { ..harms[0], perhaps: down.difference(known) }
+}
+
 // What a repair is said to do straight after the checklist, and what more it does in its turn.
 data Warning { alone: Harm = Harm {}, more: Harm = Harm {} }
 
@@ -69,6 +95,8 @@ table Sentence    | pattern: Str {
   interrupts_too  | "It also takes down _ for a moment."
   strands_more    | "After the repairs above it, it also leaves _ with no path to the core."
   interrupts_more | "After the repairs above it, it also takes down _ for a moment."
+  endangers       | "Not known, and could go down with it: _."
+  endangers_more  | "After the repairs above it, _ could go down with it too."
 }
 
 const advice: List<Text> = [
@@ -88,6 +116,8 @@ fn read_reason(plan: Plan, reason: Str) -> Warning {
       :interrupts | :interrupts_too => warning.alone.briefly = devices
       :strands_more => warning.more.for_good = devices
       :interrupts_more => warning.more.briefly = devices
+      :endangers => warning.alone.perhaps = devices
+      :endangers_more => warning.more.perhaps = devices
     }
   }
 
@@ -107,37 +137,49 @@ fn devices_in(plan: Plan, phrase: Str) -> Set<Text> {
   devices
 }
 
-// Follows a whole sheet, which should make just these repairs.
-pub fn act_out(row: Row, repairs: [Finding], sheet: Sheet) {
-  var technician = Technician(row)
+fn devices_said(plan: Plan, phrase: Text?) -> Set<Text> {
+  phrase.map(it => devices_in(plan, it)) else Set()
+}
+
+// Follows a whole sheet, which should make just these repairs, but for any that it says wait. It's
+// followed once for each choice of the unchecked cables.
+pub fn act_out(row: Row, repairs: [Finding], sheet: Sheet, unchecked: [Cable] = []) {
+  var technicians = choices_of(unchecked).map(there => Technician(row, there))
   ends = (row.plan.wiring.cables + row.seen.cables).flat_map(cable => [cable.a, cable.b])
   devices = Set.of(row.plan.racks.keys() + ends.map(end => end.switch))
-  said = if sheet.cut_off is some(phrase) { devices_in(row.plan, phrase) } else { Set<Text>() }
-  expect said == devices.difference(technician.connected())
+  maybe_up = Set.of(technicians.flat_map(it => it.connected().keys()))
+  expect devices_said(row.plan, sheet.cut_off) == devices.difference(maybe_up)
+  expect devices_said(row.plan, sheet.not_known) == maybe_up.difference(technicians[0].connected())
 
-  for words in sheet.steps {
-    before = technician.connected()
-    technician.follow(words)
-    expect technician.connected().has_all(before)
-  }
-
-  expect technician.has_tidied_up()
-  finished = copy technician
-  for outage in sheet.outages {
-    var first = copy finished
-    alone = harm_done(edit first, outage.steps)
-    in_turn = harm_done(edit technician, outage.steps)
-    more = Harm {
-      briefly: in_turn.briefly.difference(alone.briefly).difference(alone.for_good),
-      for_good: in_turn.for_good.difference(alone.for_good),
+  for edit technician in technicians {
+    for words in sheet.steps {
+      before = technician.connected()
+      technician.follow(words)
+      expect technician.connected().has_all(before)
     }
 
-    expect read_reason(row.plan, outage.reason) == Warning { alone, more }
     expect technician.has_tidied_up()
   }
 
-  kept = row.seen.cables.filter(cable => not repairs.any(it => it.seen().has(cable)))
-  expect technician.floor.layout() == Floor(kept + repairs.flat_map(it => it.planned())).layout()
+  finished = copy technicians
+  for outage in sheet.outages {
+    var first = copy finished
+    alone = harm_in_any_room(edit first, outage.steps)
+    in_turn = harm_in_any_room(edit technicians, outage.steps)
+    down_alone = alone.briefly.union(alone.for_good)
+    more = Harm {
+      briefly: in_turn.briefly.difference(down_alone),
+      for_good: in_turn.for_good.difference(alone.for_good),
+      perhaps: in_turn.perhaps.difference(down_alone).difference(alone.perhaps),
+    }
+
+    expect read_reason(row.plan, outage.reason) == Warning { alone, more }
+    expect technicians[0].has_tidied_up()
+  }
+
+  made = repairs.filter(it => not sheet.waiting.has(headline(it)))
+  kept = row.seen.cables.filter(cable => not made.any(it => it.seen().has(cable)))
+  expect technicians[0].floor.layout() == Floor(kept + made.flat_map(it => it.planned())).layout()
 }
 
 test "a technician who follows the copy keeps the rules, and makes the marked repairs" {
@@ -166,4 +208,14 @@ test "the rules are kept where patterns give the roles, whichever text has a dev
   expect survey.plan_problems.is_empty() and survey.report_problems.is_empty()
   copied = as_text(survey.plan, survey.checklist_for(survey.findings), 0)
   act_out(row, survey.findings, read_copy(copied))
+}
+
+test "with a few devices' tables, the copy is safe and true whichever unchecked cables are there" {
+  set_time_limit(120s)
+  glimpse = glimpse_of(each(-1000..2000))
+  survey = Survey(glimpse.row.plan_text(), glimpse.report_text())
+  expect survey.plan_problems.is_empty() and survey.report_problems.is_empty()
+  expect survey.unchecked == glimpse.unchecked
+  copied = as_text(survey.plan, survey.checklist_for(survey.findings), 0)
+  act_out(glimpse.row, survey.findings, read_copy(copied), glimpse.unchecked)
 }

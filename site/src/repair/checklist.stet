@@ -11,9 +11,19 @@ import ./work { Work }
 
 part proofs/checklist
 
-pub data Checklist { repairs: List<Finding>, work: Work, downtime: List<Downtime>, waiting: List<Wait> }
+pub data Checklist {
+  repairs: List<Finding>,
+  work: Work,
+  downtime: List<Downtime>,
+  waiting: List<Wait>,
+}
 
-pub fn make_checklist(plan: Plan, seen: Wiring, repairs: [Finding], unchecked: [Cable] = []) -> Checklist {
+pub fn make_checklist(
+  plan: Plan,
+  seen: Wiring,
+  repairs: [Finding],
+  unchecked: [Cable] = [],
+) -> Checklist {
   proved require are_independent(repairs, seen.cables)
   spec row = result.work.sequence
   claim result.repairs == repairs
@@ -67,9 +77,17 @@ pub fn make_checklist(plan: Plan, seen: Wiring, repairs: [Finding], unchecked: [
   put_off = make_repairs(edit work, repairs, spares)
   proof every_spot_is_settled(work, repairs, put_off, spares)
   risks = find_risks(repairs, put_off, work.sequence, spares)
-  waiting = put_off.filter(repair => risks.has(repair)).map(repair => Wait { repair, at_risk: risks[repair] })
+  waiting = put_off
+    .filter(repair => risks.has(repair))
+    .map(repair => Wait { repair, at_risk: risks[repair] })
   outages = put_off.filter(repair => not risks.has(repair))
-  list = Checklist { repairs, work, downtime: list_downtime(repairs, outages, work.sequence), waiting }
+  list = Checklist {
+    repairs,
+    work,
+    downtime: list_downtime(repairs, outages, work.sequence),
+    waiting,
+  }
+
   prove every at in 0..repairs.size { list.is_put_off(at) == put_off.has(Size(at)) }
   prove list.is_settled()
   proof leaves_the_right_cables(list)

@@ -1,6 +1,7 @@
 import ../compare/findings { find_all }
+import ../job/survey { Survey }
 import ../rules/helpers { port_of, wiring_of }
-import ../rules/random_rows { any_row }
+import ../rules/random_rows { any_row, glimpse_of }
 import ../rules/sequence { Sequence }
 import ./floor { Floor }
 
@@ -159,6 +160,26 @@ test "a repair isn't put off if some order of its own steps is safe" {
   for window in list.downtime {
     if window.steps.size <= 8 { expect not has_safe_order(list.work.sequence, window.steps) }
   }
+}
+
+test "with unchecked cables, a repair needs downtime only if it isn't safe by the seen ones" {
+  set_time_limit(120s)
+  var waits = 0, outages = 0
+  for number in -1000..2000 {
+    glimpse = glimpse_of(number)
+    survey = Survey(glimpse.row.plan_text(), glimpse.report_text())
+    list = survey.checklist_for(survey.findings)
+    var seen = Wiring()
+    for link in list.work.sequence.links { expect seen.add(link) }
+    for window in list.downtime.filter(it => it.steps.size <= 8) {
+      expect not has_safe_order(Sequence(list.work.sequence.roles, seen), window.steps)
+    }
+
+    waits += list.waiting.size
+    outages += list.downtime.size
+  }
+
+  expect waits > 100 and outages > 100
 }
 
 test "a repair isn't given up because another is a dead end at one of its switches" {

@@ -1,6 +1,6 @@
 // Someone who has only the checklist's words, and does just what they say. The test fails at a
 // sentence that they don't know, or that isn't true of the room. They never see a `Step`.
-import ../rules/cables { Port }
+import ../rules/cables { Cable, Port }
 import ../rules/helpers { port_of }
 import ../rules/random_rows { Row }
 import ./floor { Floor }
@@ -14,7 +14,8 @@ pub type Technician {
   borrowed: Set<Port> = Set(),
 }
 
-pub fn Technician.new(row: Row) -> Technician { Technician { row, floor: Floor(row.seen.cables) } }
+// The `unseen` cables are in the room too, though the report doesn't have them.
+pub fn Technician.new(row: Row, unseen: [Cable] = []) -> Technician { Technician { row, floor: Floor(row.seen.cables + unseen) } }
 
 pub fn Technician.connected(self) -> Set<Text> { @floor.connected(@row) }
 

@@ -164,9 +164,14 @@ pub data Glimpse { row: Row, tabled: Set<Text>, unchecked: List<Cable> }
 pub fn glimpse_of(number: Int) -> Glimpse {
   Row { plan, seen: whole } = racked_row(number)
   var rng = random.new(number + 3_000_000), seen = Wiring()
-  tabled = Set.of(List.filled_by(1 + rng.below(2), _ => switches[rng.below(switches.size)]))
+
+  // A link to the core leaves little that's not known, so those are rarer.
+  var tabled = Set.of([switches[2 + rng.below(2)]])
+  if rng.below(3) == 0 { tabled.add(switches[rng.below(switches.size)]) }
   for cable in whole.cables {
-    if tabled.has(cable.a.switch) or tabled.has(cable.b.switch) or rng.below(4) == 0 {
+    ends = [cable.a.switch, cable.b.switch]
+    is_typed = rng.below(8) < if ends.any(it => plan.core.has(it)) { 1 } else { 5 }
+    if is_typed or ends.any(it => tabled.has(it)) {
       lay(edit seen, cable.a, cable.b)
     }
   }
