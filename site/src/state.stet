@@ -24,6 +24,7 @@ pub live accepted = @current.marked(:accept, @surveyed.findings)
 pub live repairs = @current.marked(:repair, @surveyed.findings)
 pub live undecided = @current.marked(none, @surveyed.findings)
 
+pub live roles = @surveyed.plan.roles(@surveyed.seen)
 pub live doubts = @surveyed.doubts()
 pub live order = @surveyed.checklist_for(@repairs)
 pub live step_count = @order.work.chores.size

@@ -5,21 +5,34 @@ import ../job/progress { stage_after }
 import ../repair/work { Work }
 import ../rules/cables { Cable, Port }
 import ../rules/reach { connected_switches }
+import ../rules/risks { not_known }
 import ../rules/roles { Roles }
 import ./layout { Rack }
 
 // An `absent` cable is in the plan, but isn't plugged in. A `proposed` one is about to be
 // `temporary`.
-pub type Presence = present | absent | temporary | proposed
+pub type Presence = present | absent | temporary | proposed | unchecked
 
 // A cable that's as it should be has no kind.
 pub data Wire { cable: Cable, presence: Presence, kind: Kind? = none, is_lit: Bool = false }
 
-pub data Scene { wires: List<Wire>, connected: Set<Text>, loose: List<Port> = [] }
+pub data Scene {
+  wires: List<Wire>,
+  connected: Set<Text>,
+  not_known: Set<Text>,
+  loose: List<Port> = [],
+}
 
 // Draws `links`, and whatever the open findings still lack. Cables in `lit` stand out.
-pub fn Scene.new(roles: Roles, links: [Cable], open: [Finding], lit: [Cable]) -> Scene {
+pub fn Scene.new(
+  roles: Roles,
+  links: [Cable],
+  unchecked: [Cable],
+  open: [Finding],
+  lit: [Cable],
+) -> Scene {
   var wires = Map.of(links, cable => (cable, Wire { cable, presence: :present }))
+  for cable in unchecked { wires[cable] = Wire { cable, presence: :unchecked } }
   for finding in open {
     for change in finding.changes {
       kind = kind_of_change(finding, change)
@@ -36,8 +49,10 @@ pub fn Scene.new(roles: Roles, links: [Cable], open: [Finding], lit: [Cable]) ->
 
   // What matters most is drawn last, on top.
   Scene {
-    wires: wires.values().sorted_by(it => (it.is_lit, it.kind is not none, it.presence != :absent)),
+    wires: wires.values()
+      .sorted_by(it => (it.is_lit, it.kind is not none, it.presence is not :absent | :unchecked)),
     connected: connected_switches(roles, links),
+    not_known: not_known(roles, links, unchecked),
   }
 }
 
@@ -46,7 +61,8 @@ pub fn Scene.partway(work: Work, done: Size, open: [Finding]) -> Scene {
   stage = stage_after(work.sequence.start, work.sequence.steps[..done])
   next = work.chores.get(done)
   lit = [next?.step.cable].filter_map(cable => cable)
-  var scene = Scene { ..Scene(work.sequence.roles, stage.links, open, lit), loose: stage.loose }
+  var scene = Scene(work.sequence.roles, stage.links, work.sequence.unchecked, open, lit)
+  scene.loose = stage.loose
 
   temporary = work.chores[..done].filter(it => it.is_temporary).map(it => it.step.cable)
   for edit wire in scene.wires {
@@ -65,11 +81,26 @@ pub table Health | label: Str {
   up             | "connected"
   partial        | "partly cut off"
   down           | "cut off"
+  partly_unsure  | "partly not known"
+  unsure         | "not known"
 }
 
 pub fn Scene.health_of(self, rack: Rack) -> Health {
   up = rack.switches.count(switch => @connected.has(switch.name))
-  if up == rack.switches.size { :up } else if up > 0 { :partial } else { :down }
+  unsure = rack.switches.count(switch => @not_known.has(switch.name))
+  if up == rack.switches.size { return :up }
+  if up + unsure == 0 { return :down }
+  if up + unsure < rack.switches.size {
+    :partial
+  } else if up > 0 {
+    :partly_unsure
+  } else {
+    :unsure
+  }
+}
+
+pub fn Scene.health_of_device(self, name: Str) -> Health {
+  if @connected.has(name) { :up } else if @not_known.has(name) { :unsure } else { :down }
 }
 
 // The wire that colors each port: the one that's in it, or else the one that should be.

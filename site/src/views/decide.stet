@@ -3,6 +3,7 @@ import icons { Icon }
 import ../drawing/scene { Scene }
 import ../state
 import ./finding_card { FindingCard }
+import ./parts { UncheckedNotice }
 import ./row_map { Legend, RowMap }
 import ./screens
 
@@ -12,8 +13,7 @@ pub view DecideScreen() {
   live findings = state.surveyed.findings
   live open = state.repairs + state.undecided
   live lit = @findings.filter(it => it.id() == @pointed).flat_map(it => it.planned() + it.seen())
-  live roles = state.surveyed.plan.roles(state.surveyed.seen)
-  live shown = Scene(@roles, state.surveyed.seen.cables, @open, @lit)
+  live shown = Scene(state.roles, state.surveyed.seen.cables, state.surveyed.unchecked, @open, @lit)
 
   if state.current.is_example() and not state.is_locked {
     <div class="notice">
@@ -24,6 +24,7 @@ pub view DecideScreen() {
       </p>
     </div>
   }
+  <UncheckedNotice/>
   <div class="workbench">
     <RowMap scene={@shown}><Legend/></RowMap>
     <section class="side" aria-label="Differences">
@@ -50,8 +51,10 @@ view Summary() {
   <header class="summary">
     <hgroup>
       <h2>
-        if @total == 0 {
+        if @total == 0 and state.surveyed.unchecked.is_empty() {
           "The row matches the plan"
+        } else if @total == 0 {
+          "No differences in what was checked"
         } else {
           {@total.with_noun("difference", "differences")}
         }

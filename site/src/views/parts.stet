@@ -2,12 +2,20 @@
 import browser
 import icons { Icon }
 import widgets/toasts
+import ../repair/instructions { unchecked_warning }
+import ../state
 
 // A browser would break "leaf-a1:Eth49" at its hyphen, which makes a port easy to misread.
 pub view Sentence(text: Str) {
   for at, word in text.words().list() key at {
     if at > 0 { " " }
     if word.has(':') { <span class="whole">{word}</span> } else { {word} }
+  }
+}
+
+pub view UncheckedNotice() {
+  if unchecked_warning(state.roles, state.surveyed.unchecked) is some(warning) {
+    <div class="notice not-checked"><Icon name={icons.eye_off}/><p><Sentence text={warning}/></p></div>
   }
 }
 

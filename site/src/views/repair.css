@@ -9,6 +9,11 @@ progress { width: 100% }
 .caution.outage { border-color: var(--destructive) }
 .outage button { color: var(--destructive) }
 
+/* One rack's tables leave hundreds of devices not known, which would push the steps off the screen. */
+@media screen {
+  .caution.long { max-height: 5lh; overflow-y: auto }
+}
+
 .doubtful ul {
   display: flex;
   flex-wrap: wrap;

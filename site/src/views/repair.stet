@@ -1,17 +1,18 @@
 // The screen with the checklist.
 import icons { Icon }
-import ../repair/instructions { as_text, cut_off_warning, server_warning }
+import ../repair/instructions { as_text, cut_off_warning, not_known_warning, server_warning }
 import ../state
 import ./core_picker { CorePicker }
-import ./parts { ExportButtons }
+import ./parts { ExportButtons, UncheckedNotice }
 import ./rehearsal { Rehearsal }
 import ./screens
-import ./step_list { DowntimeList, StepList }
+import ./step_list { DowntimeList, StepList, WaitingList }
 
 pub view RepairScreen() {
   if server_warning(state.surveyed.plan) is some(warning) {
     <div class="notice servers"><Icon name={icons.server}/><p>{warning}</p></div>
   }
+  <UncheckedNotice/>
   if state.surveyed.plan.core.is_empty() {
     <CorePicker/>
   } else if not state.doubts.is_empty() {
@@ -29,6 +30,7 @@ pub view RepairScreen() {
         <Summary/>
         <StepList/>
         if state.steps_done > 0 and state.steps_done == state.step_count { <Finished/> }
+        if not state.order.waiting.is_empty() { <WaitingList/> }
         if not state.order.downtime.is_empty() { <DowntimeList/> }
       </section>
     </div>
@@ -53,6 +55,7 @@ view Doubts() {
 view Summary() {
   live plan = state.surveyed.plan
   live put_off = state.order.downtime.size
+  live waiting = state.order.waiting.size
   live borrowed = state.order.work.chores.count(it => it.is_temporary and it.step.verb == :plug)
 
   <header class="summary">
@@ -65,7 +68,7 @@ view Summary() {
         }
       </h2>
       <p class="muted tally">
-        "{(state.repairs.size - @put_off).with_noun("safe repair", "safe repairs")}, "
+        "{(state.repairs.size - @put_off - @waiting).with_noun("safe repair", "safe repairs")}, "
         "{@borrowed.with_noun("temporary link", "temporary links")}."
         if state.step_count > 0 { " Do the steps in order, and no connected rack goes down." }
       </p>
@@ -85,6 +88,13 @@ view Summary() {
       />
       <button class="small" on.click={Window.print()}><Icon name={icons.printer}/>"Print"</button>
     </div>
+    if @waiting > 0 {
+      <p class="caution">
+        <button class="link" on.click={Window.scroll_into_view("waiting")}>
+          {@waiting.with_noun("repair waits", "repairs wait")}
+        </button>
+      </p>
+    }
     if @put_off > 0 {
       <p class="caution outage">
         <button class="link" on.click={Window.scroll_into_view("downtime")}>
@@ -93,6 +103,7 @@ view Summary() {
       </p>
     }
     if cut_off_warning(@plan, state.order) is some(warning) { <p class="caution">{warning}</p> }
+    if not_known_warning(@plan, state.order) is some(warning) { <p class="caution long">{warning}</p> }
     if not state.undecided.is_empty() {
       <p class="caution">
         "Left as found: {state.undecided.size.with_noun("undecided difference", "undecided differences")}."

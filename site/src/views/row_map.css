@@ -4,6 +4,7 @@
   --down: #ff6b6b;
   --spare: #2ee6d6;
   --plain: #66788c;
+  --unsure: #b9a88a;
   position: sticky;
   top: 1rem;
   margin: 0;
@@ -25,6 +26,7 @@ figcaption { display: grid; grid-template-columns: minmax(0, 1fr); gap: 0.6rem; 
 .rack { --health: #445365 }
 .health-up { --health: var(--up) }
 .health-partial { --health: #fadb4e }
+.health-unsure, .health-partly_unsure { --health: var(--unsure) }
 .health-down { --health: var(--down) }
 .health-down .lamp { fill: #2b3644 }
 .health-down .frame { stroke: #7d3a42 }
@@ -34,15 +36,18 @@ figcaption { display: grid; grid-template-columns: minmax(0, 1fr); gap: 0.6rem; 
 .switch rect { fill: #273545; stroke: #44566b }
 .switch circle { fill: var(--up); transition: fill 0.4s }
 .switch.off circle { fill: var(--down) }
+.switch.unsure circle { fill: transparent; stroke: var(--unsure) }
 .no-core .switch circle { fill: #445365 }
 
 .kind-none { --kind: var(--plain) }
 .temporary, .proposed { --kind: var(--spare) }
+.unchecked { --kind: var(--unsure) }
 
 .jack rect { fill: #0a0f15; stroke: #44566b; transition: fill 0.3s, stroke 0.3s }
 .jack text { fill: #8c9db0; text-anchor: middle }
 .jack.spare rect { stroke: var(--spare); stroke-opacity: 0.6 }
 .jack:is(.absent, .proposed) rect { stroke: var(--kind); stroke-dasharray: 3 2 }
+.jack.unchecked rect { stroke: var(--kind); stroke-dasharray: 1 2 }
 .jack:is(.present, .temporary) rect { fill: var(--kind); stroke: var(--kind) }
 .jack:is(.present, .temporary) text { fill: #0a0f15; font-weight: 700 }
 .jack.present.kind-none rect { fill: #55677b }
@@ -51,6 +56,7 @@ figcaption { display: grid; grid-template-columns: minmax(0, 1fr); gap: 0.6rem; 
 .cord { fill: none; stroke: var(--kind); stroke-width: 2.6; transition: opacity 0.2s, stroke 0.3s }
 .cord.present.kind-none { stroke-width: 1.8 }
 .cord:is(.absent, .proposed) { stroke-width: 1.3; stroke-dasharray: 4 5; opacity: 0.75 }
+.cord.unchecked { stroke-width: 1.8; stroke-dasharray: 0 6; stroke-linecap: round }
 .has-focus .cord:not(.lit, .temporary) { opacity: 0.5 }
 .cord.lit { vector-effect: non-scaling-stroke; stroke-width: 3.5; filter: drop-shadow(0 0 5px var(--kind)) }
 .cord.lit:is(.absent, .proposed) { stroke-width: 2.6; opacity: 1 }
@@ -69,6 +75,7 @@ figcaption { display: grid; grid-template-columns: minmax(0, 1fr); gap: 0.6rem; 
 .key-right { border-top: 2px solid var(--plain) }
 .key-wrong { height: 3px; background: linear-gradient(90deg, #b79cff, #ff7d95, #ffa057) }
 .key-absent { border-top: 2px dashed #a9b8c7 }
+.key-unchecked { border-top: 3px dotted var(--unsure) }
 .legend .key-spare { width: 0.85rem; height: 0.85rem; border: 1px solid var(--spare); border-radius: 3px }
 
 @media (width < 960px) {

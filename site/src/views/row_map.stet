@@ -23,11 +23,14 @@ pub view RowMap(scene: Scene, children: view()) {
         aria-label="Racks and cables"
         class.no-core={not @has_core}
       >
-        for chassis in @picture.core { <Switch chassis={chassis} is_up={true}/> }
+        for chassis in @picture.core { <Switch chassis={chassis} health={:up}/> }
         for at, rack in @picture.racks key at {
           <Cabinet rack={rack} health={if @has_core { scene.health_of(rack) } else { none }}/>
           for chassis in rack.switches {
-            <Switch chassis={chassis} is_up={not @has_core or scene.connected.has(chassis.name)}/>
+            <Switch
+              chassis={chassis}
+              health={if @has_core { scene.health_of_device(chassis.name) } else { none }}
+            />
           }
         }
         for end, socket in @picture.sockets key end.label() {
@@ -57,10 +60,11 @@ view Cabinet(rack: Rack, health: Health?) {
   </g>
 }
 
-view Switch(chassis: Chassis, is_up: Bool) {
+view Switch(chassis: Chassis, health: Health?) {
   live area = chassis.area
 
-  <g class="switch" class.off={not is_up}>
+  <g class="switch" class.off={health == :down} class.unsure={health == :unsure}>
+    if health is some(known) { <title>"{chassis.name} is {known.label}"</title> }
     <rect x={@area.x} y={@area.y} width={@area.width} height={@area.height} rx="4"/>
     <text x={@area.x + 8} y={chassis.name_y}>{chassis.name}</text>
     <circle cx={@area.x + @area.width - 10} cy={chassis.name_y - 4} r="3"/>
@@ -105,6 +109,9 @@ pub view Legend() {
     <li><i class="key-right"></i>"As planned"</li>
     <li><i class="key-wrong"></i>"Plugged in, but differs"</li>
     <li><i class="key-absent"></i>"Planned, but not there"</li>
+    if not state.surveyed.unchecked.is_empty() {
+      <li><i class="key-unchecked"></i>"Not checked"</li>
+    }
     <li><i class="key-spare"></i>"Spare port or temporary link"</li>
   </ul>
 }

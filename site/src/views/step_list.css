@@ -33,7 +33,9 @@ small { display: block; font-size: 0.83rem; font-weight: 400; color: var(--muted
 .temporary .order { color: var(--primary-text) }
 .done .order { font-weight: 400; text-decoration: line-through; color: var(--muted-foreground) }
 
-.downtime { display: grid; grid-template-columns: minmax(0, 1fr); gap: 0.6rem; margin-top: 0.75rem }
-.downtime h2 { display: flex; align-items: center; gap: 0.5rem; font-size: 1.1rem; color: var(--destructive) }
+.downtime, .waiting { display: grid; grid-template-columns: minmax(0, 1fr); gap: 0.6rem; margin-top: 0.75rem }
+h2 { display: flex; align-items: center; gap: 0.5rem; font-size: 1.1rem }
+.downtime h2 { color: var(--destructive) }
+.risk { padding: 0.6rem 0.9rem; background: var(--muted) }
 .reason { padding: 0.6rem 0.9rem; background: color-mix(in srgb, var(--destructive) 9%, transparent) }
 .window li { padding: 0.55rem 0.9rem; border-top: 1px solid var(--border) }

@@ -1,9 +1,9 @@
-// The steps to tick off, and the repairs that have to wait for downtime.
+// The steps to tick off, and the repairs that wait or need downtime.
 import icons { Icon }
 import ../compare/findings { Finding }
 import ../compare/wording
 import ../repair/downtime { Downtime }
-import ../repair/instructions { instruction_at, instructions_during, reason_for, sections_of }
+import ../repair/instructions { instruction_at, instructions_during, reason_for, reason_to_wait, sections_of, waiting_advice }
 import ../state
 import ./parts { Sentence }
 
@@ -50,6 +50,21 @@ view StepRow(step: Size) {
       </span>
     </label>
   </li>
+}
+
+pub view WaitingList() {
+  <section class="waiting" aria-labelledby="waiting">
+    <h2 id="waiting"><Icon name={icons.hourglass}/>"Waiting"</h2>
+    <p class="muted">{waiting_advice}</p>
+    for wait in state.order.waiting key wait.repair {
+      finding = state.order.repairs.get(wait.repair) else continue
+
+      <section class="job kind-{finding.kind.name}">
+        <Heading finding={finding}/>
+        <p class="risk">{reason_to_wait(state.surveyed.plan, wait)}</p>
+      </section>
+    }
+  </section>
 }
 
 pub view DowntimeList() {

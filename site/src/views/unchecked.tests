@@ -1,0 +1,62 @@
+// What each screen says when the report leaves cables unchecked.
+import test_tabs { css }
+import ../job/real_tables {
+  leaves_only, lopsided_plan, one_spine, small_plan, spines_only, three_tiers,
+}
+import ./visits { open_job, open_repairs }
+
+with test_tabs
+
+const three_unchecked = "Not checked: 3 planned cables. Paste the tables of la, lb."
+
+test "Decide and Repair count the unchecked cables, and call their servers not known" {
+  tab = open_repairs(small_plan, spines_only)
+  expect tab.texts(css(".step .order")) == ["Unplug s1:Eth3", "Plug into s1:Eth2"]
+  expect tab.texts(css(".caution")) == ["Whether these are connected is not known: srv1, srv2."]
+  for screen in ["Repair", "Decide"] {
+    tab.click(screen)
+    expect tab.texts(css(".not-checked")) == [three_unchecked]
+    expect tab.texts(css(".health")) == ["connected", "connected", "not known", "not known"]
+    expect tab.count(css(".cord.unchecked")) == 3 and tab.is_visible("Not checked")
+  }
+
+  expect tab.is_visible("In place: 3 of 7 planned cables. 0 accepted, 1 to repair, 0 undecided.")
+}
+
+test "the picture tells a device that's not known from one that's cut off, in any rack" {
+  (racked, health) = each(("srv1 srv2", "partly cut off"), ("srv1 lb", "partly not known"))
+  tab = open_job("rack A: {racked}\n{small_plan}", "{spines_only}\nla#")
+  expect tab.texts(css(".switch.unsure text")) == ["srv1"]
+  expect tab.texts(css(".switch.off text")) == ["srv2"]
+  expect tab.texts(css(".health"))[0] == health
+}
+
+test "a row isn't said to match the plan while some of it is unchecked" {
+  tab = open_job(small_plan, spines_only.replace("Et3", "Et2"))
+  expect tab.texts(css(".summary h2")) == ["No differences in what was checked"]
+  tab.click("Repair")
+  expect tab.texts(css(".not-checked")) == [three_unchecked]
+}
+
+test "an unchecked uplink is no way round" {
+  tab = open_repairs(lopsided_plan, one_spine)
+  expect tab.count(css(".step")) == 0 and tab.count(css(".reason")) == 1
+  expect tab.texts(css(".reason"))[0].ends_with("Not known, and could go down with it: srv1.")
+}
+
+test "a repair that waits is listed apart, in the copy and the record too" {
+  tab = open_repairs(three_tiers, leaves_only)
+  headline = "The cable from la:Eth49 is in s1:Eth2, not Eth1"
+  expect tab.texts(css(".not-checked"))
+    == ["Not checked: 1 planned cable. Paste the tables of c1, s1."]
+  expect tab.texts(css(".caution"))
+    == ["1 repair waits", "Whether these are connected is not known: la, s1."]
+  expect tab.texts(css(".tally"))[0].starts_with("1 safe repair,")
+  expect tab.texts(css(".waiting h3, .risk")) == [headline, "At risk: la."]
+  expect tab.count(css(".step")) == 2 and tab.count(css(".downtime")) == 0
+  tab.click("Copy")
+  expect tab.copied()?.ends_with("Paste more tables first.\n\n{headline}\nAt risk: la.\n") == true
+  tab.click("Record")
+  expect tab.texts(css("[aria-label=Cables] tbody td:last-child"))
+    == ["To repair", "Waiting", "As planned", "Not checked"]
+}
