@@ -3,6 +3,7 @@ import widgets/dialog
 import widgets/tabs
 import widgets/toasts
 import ./job/job { Job }
+import ./job/progress { has_temporary_link }
 import ./state
 import ./views/decide { DecideScreen }
 import ./views/paste { PasteScreen }
@@ -111,8 +112,10 @@ view Locked() {
       "the report has it, so the job is locked."
       if state.has_loose_end {
         " To carry on from here, do steps until no end is loose."
-      } else if state.carried_on is none {
+      } else if state.carried_on is none and has_temporary_link(state.current, state.order) {
         " To carry on from here, do steps until the temporary link is out."
+      } else if state.carried_on is none {
+        " To carry on from here, do steps until this repair is finished."
       }
     </p>
     <button

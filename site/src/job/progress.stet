@@ -1,5 +1,6 @@
 // The row as it stands partway through a checklist.
 import ../compare/findings { Finding }
+import ../reading/report { write_report }
 import ../repair/agenda { Chore }
 import ../repair/checklist { Checklist }
 import ../rules/cables { Cable, Port }
@@ -37,6 +38,11 @@ pub fn stage_now(job: Job, list: Checklist) -> Stage {
   stage_after(list.work.sequence.start, ticked(job, list).map(chore => chore.step))
 }
 
+pub fn has_temporary_link(job: Job, list: Checklist) -> Bool {
+  temporary = ticked(job, list).filter(chore => chore.is_temporary)
+  temporary.count(it => it.step.verb == :plug) > temporary.count(it => it.step.verb == :unplug)
+}
+
 // A new job that starts from where the ticked steps left the row, so that it can be changed again.
 // Returns none while an end is hanging, since a report has no way to say that its port is taken.
 // Nor can it say that a link is temporary, so there's none if that would be lost from the
@@ -53,16 +59,22 @@ pub fn carry_on(job: Job, list: Checklist) -> Job? {
   }
 
   heading = "# Worked out from the ticked steps. Paste a fresh report to confirm it."
-  links = stage.links.map(link => link.label()).join("\n")
-  var next = Job(plan_text: job.plan_text, report_text: "{heading}\n{links}\n")
+  survey = Survey(job.plan_text, job.report_text)
+  links = write_report(stage.links, survey.assumed, survey.tabled)
+  var next = Job(plan_text: job.plan_text, report_text: "{heading}\n{links}")
+
+  // Partway through a repair, a cable that's known to be missing may have nothing left in its
+  // ports.
+  resurveyed = Survey(next.plan_text, next.report_text)
+  if resurveyed.unchecked != survey.unchecked { return none }
 
   // Decisions go by cable, since a repair can leave its neighbors grouped another way. What's left
   // of a repair is still to be repaired, and so is a temporary link.
-  accepted = cables_in(job.marked(:accept, Survey(job.plan_text, job.report_text).findings))
+  accepted = cables_in(job.marked(:accept, survey.findings))
   var in_repair = cables_in(list.repairs)
   in_repair.extend(done.map(chore => chore.step.cable))
   temporary = Set.of(done.filter(chore => chore.is_temporary).map(chore => chore.step.cable))
-  for finding in Survey(next.plan_text, next.report_text).findings {
+  for finding in resurveyed.findings {
     involved = cables_in([finding])
     if in_repair.has_all(involved) {
       next.decide(finding.id(), :repair)

@@ -2,8 +2,9 @@ import random
 import ../compare/findings { find_all }
 import ../repair/checklist { make_checklist }
 import ../repair/floor { Floor }
-import ../rules/random_rows { Row, any_row, racked_row }
+import ../rules/random_rows { Row, any_row, glimpse_of, racked_row }
 import ./job { Decision }
+import ./real_tables { pasted }
 
 // The only uplink of a is in the wrong port, and the cable to b is unplanned.
 fn job_after(ticks: Size) -> (Job, Checklist) {
@@ -139,6 +140,47 @@ test "carrying on keeps each cable's decision, unless it's now bound up with a d
         }
       }
     }
+  }
+}
+
+test "carrying on keeps the same cables unchecked, and can be done after any whole repair" {
+  set_time_limit(120s)
+  glimpse = glimpse_of(each(-500..1500))
+  var job = Job(plan_text: glimpse.row.plan_text(), report_text: glimpse.report_text())
+  survey = Survey(job.plan_text, job.report_text)
+  list = survey.checklist_for(survey.findings)
+  var floor = Floor(survey.seen.cables), begun = Set<Size>()
+  for at, chore in list.work.chores {
+    job.set_ticked(at, true)
+    floor.act(chore.step)
+    begun.add(chore.repair)
+    next = carry_on(job, list) else {
+      expect list.work.chores[at + 1..].any(later => begun.has(later.repair))
+      continue
+    }
+
+    resurveyed = Survey(next.plan_text, next.report_text)
+    expect resurveyed.is_complete() and resurveyed.unchecked == glimpse.unchecked
+    expect Floor(resurveyed.seen.cables).layout() == floor.layout()
+  }
+}
+
+test "carrying on keeps ports assumed, until a table names them" {
+  plan = pasted("core: a b / host: h / a:e1 h:e1 / b:e1 h:e2")
+  address = "3cec.ef12.34a1 120"
+  var job = Job(plan_text: plan, report_text: pasted("a# / e5 h {address} / b# / e1 h {address}"))
+  survey = Survey(job.plan_text, job.report_text)
+  for step in [0, 1] { job.set_ticked(Size(step), true) }
+  kept = carry_on(job, survey.checklist_for(survey.findings))?.report_text else ""
+  for (more, assumed, differences) in [
+    ("", "h:e1 h:e2", 0),
+    ("a# / e1 h 3cec.ef12.34a1 120", "h:e1 h:e2", 0),
+    ("h# / e1 a e1 120", "h:e2", 0),
+    ("h# / e2 a e1 120 / e1 b e1 120", "", 1),
+  ] {
+    next = Survey(plan, kept + pasted(more))
+    expect next.is_complete() and next.findings.size == differences
+    expect next.assumed.map(end => end.label()).sorted().join(" ") == assumed
   }
 }
 

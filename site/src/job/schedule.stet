@@ -2,6 +2,7 @@
 import fields
 import ../compare/findings { Finding }
 import ../compare/wording { kind_label, kind_of_change }
+import ../reading/lines { assumed_mark }
 import ../repair/checklist { Checklist }
 import ../rules/cables { Cable }
 import ./job { Job }
@@ -41,7 +42,7 @@ pub fn schedule_of(job: Job, survey: Survey, list: Checklist) -> List<Entry> {
 
 fn as_reported(cable: Cable, survey: Survey) -> Text {
   [cable.a, cable.b]
-    .map(end => if survey.assumed.has(end) { "{end.label()} (assumed)" } else { end.label() })
+    .map(end => if survey.assumed.has(end) { end.label() + assumed_mark } else { end.label() })
     .join(" ")
 }
 

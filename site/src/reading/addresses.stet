@@ -11,7 +11,7 @@ type Round = planned_to_port | planned_to_switch | only_one_left
 // Gives the far port of each sighting that doesn't name it.
 pub fn name_ports(sightings: Set<Sighting>, planned: Wiring) -> Map<Sighting, Answer> {
   rows = sightings.keys().filter(row => row.naming != :name)
-  far_ends = known_links(sightings, planned)
+  far_ends = known_links(sightings.filter(row => row.naming != :assumption), planned)
   var answers = Map<Sighting, Answer>()
   for row in rows {
     far = far_ends.get(row.near) else continue
@@ -21,6 +21,13 @@ pub fn name_ports(sightings: Set<Sighting>, planned: Wiring) -> Map<Sighting, An
   }
 
   var filled = Set.of(far_ends.keys() + rows.map(row => row.near))
+  kept = Map.of(rows.filter(row => row.naming == :assumption), row => (row.near, row.far))
+  for row in rows.filter(it => not answers.has(it)) {
+    far = if row.naming == :assumption { row.far } else { kept.get(row.near) else continue }
+    if far.switch == row.far.switch { answers[row] = :assumed(far) }
+    filled.add(far)
+  }
+
   for round in Round.all {
     open = rows.filter(row => not answers.has(row))
     takers = choices(round, open, filled, planned)

@@ -9,8 +9,11 @@ pub data Unreadable { message: Text }
 
 pub data Line { number: Size, text: Text }
 
-// How a line of the report gives the neighbor's port.
-pub type Naming = name | address
+// How a line of the report gives the neighbor's port. Keeping the work writes each assumption down,
+// since an address might be read another way once cables have moved.
+pub type Naming = name | address | assumption
+
+pub const assumed_mark = " (assumed)"
 
 // A link as one line of the report has it.
 pub data Sighting { near: Port, far: Port, naming: Naming = :name }
@@ -69,8 +72,9 @@ pub fn read_ends(line: Str) -> (Port, Port) {
 }
 
 pub fn read_sighting(line: Str) -> Sighting {
-  (near, far) = read_ends(line)
-  Sighting { near, far }
+  marked = line.strip_suffix(assumed_mark)
+  (near, far) = read_ends(marked else line)
+  Sighting { near, far, naming: if marked is none { :name } else { :assumption } }
 }
 
 fn joined_port(word: Str) -> Port {

@@ -1,5 +1,5 @@
 // Reads the links that the switches see.
-import ../rules/cables { Port, Wiring }
+import ../rules/cables { Cable, Port, Wiring }
 import ../rules/plan { Plan }
 import ./addresses { Answer, name_ports }
 import ./lines { Line, Listing, Problem, Sighting, Unreadable, is_headings, meaningful_lines }
@@ -15,6 +15,20 @@ data Draft { sightings: Map<Size, Sighting> = Map(), tabled: Set<Text> = Set(), 
 pub fn read_report(text: Str, plan: Plan) -> Report {
   draft = read_lines(text, plan.switches())
   draft.finish(name_ports(Set.of(draft.sightings.values()), plan.wiring))
+}
+
+// A text that reads back as these links, with the same ports assumed and the same tables.
+pub fn write_report(links: [Cable], assumed: Set<Port>, tabled: Set<Text>) -> Text {
+  var text = ""
+  for link in links {
+    unsure = [link.a, link.b].filter(end => assumed.has(end))
+    if unsure.is_empty() { text.add("{link.label()}\n") }
+    for end in unsure { text.add("{link.other_end(end).label()} {end.label()}{lines.assumed_mark}\n") }
+  }
+
+  if not tabled.is_empty() { text.add("# These gave tables, so all of their links are above.\n") }
+  for switch in tabled { text.add("{switch}#\n") }
+  text
 }
 
 // `switches` are the plan's names for the switches.

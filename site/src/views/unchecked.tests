@@ -1,9 +1,9 @@
 // What each screen says when the report leaves cables unchecked.
 import test_tabs { css }
 import ../job/real_tables {
-  leaves_only, lopsided_plan, one_spine, small_plan, spines_only, three_tiers,
+  leaves_only, lopsided_plan, one_spine, pasted, small_plan, spines_only, three_tiers,
 }
-import ./visits { open_job, open_repairs }
+import ./visits { open_job, open_repairs, tick_through }
 
 with test_tabs
 
@@ -59,4 +59,24 @@ test "a repair that waits is listed apart, in the copy and the record too" {
   tab.click("Record")
   expect tab.texts(css("[aria-label=Cables] tbody td:last-child"))
     == ["To repair", "Waiting", "As planned", "Not checked"]
+}
+
+test "keeping the work leaves the unchecked cables unchecked" {
+  tab = open_repairs(small_plan, spines_only)
+  tick_through(tab, 1, 2)
+  tab.click("Decide")
+  tab.click("Keep the work and unlock")
+  tab.click("Carry on")
+  expect tab.count(css(".finding")) == 0 and tab.is_visible("In place: 4 of 7 planned cables.")
+  expect tab.texts(css(".not-checked")) == [three_unchecked]
+}
+
+test "work isn't kept while a cable that's known to be missing would pass for unchecked" {
+  tab = open_repairs(pasted("core: a b c / host: / c:1 a:2 / b:1 a:3"), pasted("c:1 a:3 / c#"))
+  expect tab.texts(css(".step .order"))
+    == ["Unplug a:3", "Plug into a:2", "Run a cable from a:3 to b:1"]
+  tick_through(tab, 1, 2)
+  tab.click("Decide")
+  expect tab.is_disabled("Keep the work and unlock")
+  expect tab.screen().contains("do steps until this repair is finished.")
 }
