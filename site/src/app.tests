@@ -1,7 +1,8 @@
 import json
 import test_tabs { BrowserTab, css, open_tab }
 import ./job/large_row { large_row }
-import ./views/visits { open_checklist, open_job }
+import ./job/real_tables { leaves_only, three_tiers }
+import ./views/visits { open_checklist, open_job, tick_through }
 
 with test_tabs
 
@@ -64,6 +65,36 @@ fn open_saved(text: Str) -> BrowserTab {
   tab.store(:local, "cables-job", text)
   tab.reload()
   tab
+}
+
+test "a tick for pulling an uplink that now waits doesn't pass to another repair" {
+  decisions = `{"la:Eth49 s1:Eth1 => la:Eth49 s1:Eth2":"repair","c1:Eth3 lb:Eth50 => c1:Eth4 lb:Eth50":"repair"}`
+  tab = open_saved(
+    `{"plan_text":`
+      + json.encode(three_tiers)
+      + `,"report_text":`
+      + json.encode(leaves_only)
+      + `,"decisions":`
+      + decisions
+      + `,"steps_done":1,"has_current_ticks":true,"ticked_edition":3}`
+  )
+
+  expect tab.texts(css("main h2")) == ["This job needs a fresh report"]
+  expect tab.count(css(".step")) == 0
+  tab.click("Untick, and go to the report")
+  expect tab.value("The plan") == three_tiers
+  tab.click("Repair")
+  expect tab.is_visible("0 of 2 steps done")
+}
+
+test "the example keeps the ticks that the last edition saved" {
+  tab = open_checklist()
+  tick_through(tab, 1, 3)
+  saved = tab.stored(:local, "cables-job") else ""
+  expect saved.contains(`"ticked_edition":4`)
+  tab.store(:local, "cables-job", saved.replace(`"ticked_edition":4`, `"ticked_edition":3`))
+  tab.reload()
+  expect tab.is_visible("3 of 18 steps done")
 }
 
 test "the page says that a saved job couldn't be read, until there's a new job" {

@@ -33,8 +33,8 @@ pub live has_loose_end = not stage_now(@current, @order).loose.is_empty()
 pub live carried_on = carry_on(@current, @order)
 
 // This stands between the job and the check, so that a tick doesn't make it be done again.
-live edition = @current.edition()
-pub live is_stale = @is_locked and has_stale_ticks(@edition, @report_text, @surveyed, @order)
+live unticked = @current.unticked()
+pub live is_stale = @is_locked and has_stale_ticks(@unticked, @surveyed, @order)
 
 pub fn set_plan(text: Str) { @saved.change(it => it.set_plan(text)) }
 

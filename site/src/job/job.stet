@@ -22,7 +22,7 @@ pub type Job {
 pub Job is Json
 
 // This goes up whenever the same texts and decisions may give other steps than they did.
-const current_edition = 3
+const current_edition = 4
 
 // The edition of the page that made the checklist which is being ticked.
 pub fn Job.edition(self) -> Size {
@@ -101,5 +101,7 @@ pub fn Job.set_ticked(edit self, step: Size, is_ticked: Bool) {
 
   if not is_ticked and step + 1 == @steps_done { @steps_done -= 1 }
 }
+
+pub fn Job.unticked(self) -> Job { Job { ..self, steps_done: 0 } }
 
 pub fn Job.untick_all(edit self) { @steps_done = 0 }

@@ -2,25 +2,44 @@
 // from the same texts, the ticks would pass to steps that nobody has done.
 import ../compare/findings { Finding }
 import ../reading/lines { is_headings, meaningful_lines }
-import ../reading/lldp { switch_in_prompt }
+import ../reading/lldp { is_junos_row, switch_in_prompt }
+import ../reading/report { links_in_edition_3, write_report }
 import ../repair/checklist { Checklist }
 import ../repair/planner { make_repairs }
 import ../repair/work { Work }
 import ../rules/cables { Port, Wiring }
 import ../rules/plan { Plan }
 import ../rules/steps { Step }
+import ./job { Job }
 import ./survey { Survey }
 
-// `edition` is the one that a job's ticks were made in, and `list` is that job's checklist today.
-pub fn has_stale_ticks(edition: Size, report_text: Str, survey: Survey, list: Checklist) -> Bool {
+// `survey` and `list` are what the job comes to today.
+pub fn has_stale_ticks(job: Job, survey: Survey, list: Checklist) -> Bool {
   // The texts could be read when the first step was ticked, and have been locked since.
   if not survey.is_complete() { return true }
+  if job.edition() >= 4 { return false }
+  if survey.tabled.is_empty() { return was_stale_in_edition_3(job, survey, list) }
+
+  // If an earlier edition read a row of Junos's at all, it took it for another maker's.
+  if meaningful_lines(job.report_text).any(line => is_junos_row(line.text)) { return true }
+
+  // A report with no tables gets the same steps as it did, so the old ones can be made again.
+  links = links_in_edition_3(job.report_text, survey.plan)
+  earlier = Survey(job.plan_text, write_report(links, Set(), Set()))
+  earlier_list = earlier.checklist_for(job.marked(:repair, earlier.findings))
+  list.work.chores.is_empty()
+    or earlier_list.work.sequence.steps != list.work.sequence.steps
+    or was_stale_in_edition_3(job, earlier, earlier_list)
+}
+
+fn was_stale_in_edition_3(job: Job, survey: Survey, list: Checklist) -> Bool {
+  edition = job.edition()
   if edition >= 3 { return false }
   if has_newer_management_port(survey) or had_other_steps(survey, list) { return true }
   if edition < 1 and has_management_port(survey) { return true }
   if edition >= 2 { return false }
   has_unplanned_role(survey)
-    or has_unusual_prompt(report_text)
+    or has_unusual_prompt(job.report_text)
     or has_respelled_port(survey)
     or has_tangle_put_off(list)
 }

@@ -3,12 +3,15 @@ import ../compare/findings { find_all }
 import ../rules/random_rows { any_row }
 import ./job { Job }
 import ./progress { add_to_fingerprint }
+import ./real_tables { leaves_only, small_plan, spines_only, three_tiers }
 
 // A job as an edition of the page saved it, with every difference marked and one step ticked.
-fn is_stale(edition: Int, plan_text: Str, report_text: Str) -> Bool {
+// `also_marked` are the ids of differences that only that edition found.
+fn is_stale(edition: Int, plan_text: Str, report_text: Str, also_marked: [Str] = []) -> Bool {
   survey = Survey(plan_text, report_text)
   var job = Job(plan_text: plan_text, report_text: report_text)
   for finding in survey.findings { job.decide(finding.id(), :repair) }
+  for id in also_marked { job.decide(id, :repair) }
   job.set_ticked(0, true)
 
   marks = [
@@ -16,81 +19,103 @@ fn is_stale(edition: Int, plan_text: Str, report_text: Str) -> Bool {
     `,"has_current_ticks":true`,
     `,"has_current_ticks":true,"ticked_edition":2`,
     `,"has_current_ticks":true,"ticked_edition":3`,
+    `,"has_current_ticks":true,"ticked_edition":4`,
   ]
 
-  expect json.encode(job).ends_with(marks[3] + "}")
-  saved = json.try_decode<Job>(json.encode(job).replace(marks[3], marks[edition]))
+  expect json.encode(job).ends_with(marks[4] + "}")
+  saved = json.try_decode<Job>(json.encode(job).replace(marks[4], marks[edition]))
     else panic("an older job can still be read")
   list = survey.checklist_for(saved.marked(:repair, survey.findings))
-  has_stale_ticks(saved.edition(), saved.report_text, survey, list)
+  has_stale_ticks(saved, survey, list)
 }
 
 fn stale_editions(plan_text: Str, report_text: Str) -> List<Int> {
-  [0, 1, 2, 3].filter(edition => is_stale(edition, plan_text, report_text))
+  [0, 1, 2, 3, 4].filter(edition => is_stale(edition, plan_text, report_text))
 }
 
 const planned = "core: s* t\nhost: h*\ns:Eth1 a:Eth1\nt:Eth1 a:Eth2\na:Eth3 h:Eth1"
-const report = "s:Eth2 a:Eth1\nt:Eth1 a:Eth2\na:Eth3 h:Eth1"
+const reported = "s:Eth2 a:Eth1\nt:Eth1 a:Eth2\na:Eth3 h:Eth1"
 
 test "ticks are kept where no edition had other steps" {
-  expect stale_editions(planned, report).is_empty()
+  expect stale_editions(planned, reported).is_empty()
   expect stale_editions(Job.example().plan_text, Job.example().report_text).is_empty()
 }
 
 test "ticks are stale if they were made when a management cable was a path" {
-  expect stale_editions(planned, "{report}\na:Ma1 t:Eth5") == [0]
+  expect stale_editions(planned, "{reported}\na:Ma1 t:Eth5") == [0]
 }
 
 test "ticks are stale if they were made when another maker's management port was a path" {
   name = each("fxp0", "ME0", "MgmtEth0/0", "bmc0", "ipmi1", "iLO5", "iDRAC9")
-  expect stale_editions(planned, "{report}\na:{name} t:Eth5") == [0, 1, 2]
-  expect stale_editions("spare: a:{name}\n{planned}", report) == [0, 1, 2]
-  expect stale_editions(planned, "{report}\na:em0 t:Eth5").is_empty()
+  expect stale_editions(planned, "{reported}\na:{name} t:Eth5") == [0, 1, 2]
+  expect stale_editions("spare: a:{name}\n{planned}", reported) == [0, 1, 2]
+  expect stale_editions(planned, "{reported}\na:em0 t:Eth5").is_empty()
 }
 
 test "ticks are stale if their steps were made when power strips were found from the plan alone" {
-  expect stale_editions(planned, "{report}\npdu:Ma1 t:Eth5") == [0, 1, 2]
+  expect stale_editions(planned, "{reported}\npdu:Ma1 t:Eth5") == [0, 1, 2]
   console = "b:Ma1 t:Eth5"
-  expect stale_editions("{planned}\n{console}", "{report}\n{console}\nb:Eth1 s:Eth5") == [0, 1, 2]
+  expect stale_editions("{planned}\n{console}", "{reported}\n{console}\nb:Eth1 s:Eth5") == [0, 1, 2]
 
   // A strip that's cut off anyway loses its cable by the same step as before.
-  expect stale_editions(planned, "{report}\npdu:Ma1 h:Eth2") == [0]
+  expect stale_editions(planned, "{reported}\npdu:Ma1 h:Eth2") == [0]
 }
 
 test "ticks are stale if their steps were made when an unplanned device passed traffic" {
   (uplink, misplaced) = ("s:Eth7 b:Eth1", "s:Eth8 b:Eth1")
   bridge = "t:Eth5 localhost:eno1\nb:Eth2 localhost:eno2"
-  expect stale_editions("{planned}\n{uplink}", "{report}\n{misplaced}\n{bridge}") == [0, 1, 2]
+  expect stale_editions("{planned}\n{uplink}", "{reported}\n{misplaced}\n{bridge}") == [0, 1, 2]
 
   // Now b is cut off unless localhost is a switch, so there's no checklist.
-  expect stale_editions("{planned}\n{uplink}", "{report}\n{bridge}") == [0, 1, 2]
+  expect stale_editions("{planned}\n{uplink}", "{reported}\n{bridge}") == [0, 1, 2]
 }
 
 test "ticks are stale if a line can no longer be read" {
-  expect stale_editions(planned, "{report}\nnonsense") == [0, 1, 2, 3]
+  expect stale_editions(planned, "{reported}\nnonsense") == [0, 1, 2, 3, 4]
 }
 
 test "ticks are stale if they were made when a pattern missed an unplanned device" {
-  expect stale_editions(planned, "{report}\na:Eth4 {each("h2", "s2")}:Eth1") == [0, 1]
-  expect stale_editions(planned, "{report}\na:Eth4 other:Eth1").is_empty()
+  expect stale_editions(planned, "{reported}\na:Eth4 {each("h2", "s2")}:Eth1") == [0, 1]
+  expect stale_editions(planned, "{reported}\na:Eth4 other:Eth1").is_empty()
 }
 
 test "ticks are stale if they were made when a prompt was misread" {
   row = "Et5 b Et1 120"
-  expect stale_editions(planned, "{report}\n{each("a(config)", "me@a", "transport")}#\n{row}")
+  expect stale_editions(planned, "{reported}\n{each("a(config)", "me@a", "transport")}#\n{row}")
     == [0, 1]
-  expect stale_editions(planned, "{report}\na# show lldp neighbors\n{row}").is_empty()
+  expect stale_editions(planned, "{reported}\na# show lldp neighbors\n{row}").is_empty()
 }
 
 test "ticks are stale if they were made when two spellings of a port weren't known for one" {
   name = each("Ten", "TF", "FastEthernet", "TwoGigabitEthernet", "FiftyGigE", "Fou")
-  expect stale_editions(planned, "{report}\na:{name}1 t:Eth5") == [0, 1]
+  expect stale_editions(planned, "{reported}\na:{name}1 t:Eth5") == [0, 1]
 }
 
 test "ticks are stale if a dead end may have been tried with two other repairs" {
   (straight, crossed) = ("b:Eth1 s:Eth7\nb:Eth2 t:Eth7", "b:Eth2 s:Eth7\nb:Eth1 t:Eth7")
-  expect stale_editions("{planned}\n{straight}", "{report}\n{crossed}").is_empty()
-  expect stale_editions("{planned}\n{straight}\ns:Eth8 c:Eth1", "{report}\n{crossed}") == [0, 1]
+  expect stale_editions("{planned}\n{straight}", "{reported}\n{crossed}").is_empty()
+  expect stale_editions("{planned}\n{straight}\ns:Eth8 c:Eth1", "{reported}\n{crossed}") == [0, 1]
+}
+
+test "ticks are stale if they were for a repair that now waits" {
+  expect stale_editions(three_tiers, leaves_only) == [0, 1, 2, 3]
+}
+
+test "with tables, ticks are kept unless there were steps for a cable that's now unchecked" {
+  expect stale_editions(small_plan, spines_only).is_empty()
+  expect is_stale(3, small_plan, spines_only, also_marked: ["la:Eth2 srv2:eno1 => "])
+}
+
+test "with addresses, ticks are kept unless there were steps for a port that's now assumed" {
+  with_address = "{spines_only}\nlb#\nEt1 srv1 3cec.ef12.34a2 120\nla:Eth1 srv1:eno1"
+  expect not is_stale(3, small_plan, with_address)
+  expect is_stale(3, small_plan, with_address, also_marked: [
+    "lb:Eth1 srv1:eno2 => lb:Eth1 srv1:3cec.ef12.34a2",
+  ])
+}
+
+test "ticks are stale if they were made when a row of Junos's passed for Cisco's" {
+  expect stale_editions(planned, "{reported}\na>\nEth9 - 10.0.0.7 24 kvm1") == [0, 1, 2, 3]
 }
 
 // The number is the one that edition 2 itself gave. If this test fails, its steps can't be made

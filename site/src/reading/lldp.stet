@@ -100,6 +100,8 @@ fn junos_columns(line: Str) -> Columns? {
   if has_address or not could_be_other { Columns { local, neighbor, remote } } else { none }
 }
 
+pub fn is_junos_row(line: Str) -> Bool { junos_columns(line) is not none }
+
 fn is_number(word: Str) -> Bool { word.parse_digits(10) is not none }
 
 // Any other word in this column may be the start of a port's name.

@@ -17,6 +17,11 @@ pub fn read_report(text: Str, plan: Plan) -> Report {
   draft.finish(name_ports(Set.of(draft.sightings.values()), plan.wiring))
 }
 
+// Up to edition 3, an address was a port's name.
+pub fn links_in_edition_3(text: Str, plan: Plan) -> List<Cable> {
+  read_lines(text, plan.switches()).finish(Map()).wiring.cables
+}
+
 // A text that reads back as these links, with the same ports assumed and the same tables.
 pub fn write_report(links: [Cable], assumed: Set<Port>, tabled: Set<Text>) -> Text {
   var text = ""
