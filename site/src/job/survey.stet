@@ -10,7 +10,7 @@ import ../reading/report { read_report }
 import ../repair/checklist { Checklist, make_checklist }
 import ../repair/work { Work }
 import ../rules/cables { Cable, Port, Wiring }
-import ../rules/doubts { doubts_that_matter, is_in_doubt }
+import ../rules/doubts { doubts_behind, doubts_that_matter, is_in_doubt }
 import ../rules/plan { Plan }
 import ../rules/unchecked { is_unchecked, unchecked_cables }
 
@@ -90,7 +90,11 @@ pub fn Survey.is_complete(self) -> Bool {
 pub fn Survey.count_as_planned(self) -> Int { @plan.wiring.cables.count(cable => @seen.has(cable)) }
 
 // The unplanned devices that the plan has to explain before there can be a checklist.
-pub fn Survey.doubts(self) -> List<Text> { doubts_that_matter(@plan.roles(@seen), @seen.cables) }
+pub fn Survey.doubts(self) -> List<Text> {
+  roles = @plan.roles(@seen)
+  in_report = doubts_that_matter(roles, @seen.cables)
+  if in_report.is_empty() { doubts_behind(@unchecked, roles, @seen.cables) } else { in_report }
+}
 
 // A checklist is made only from the survey's own findings, which are known to be independent.
 pub fn Survey.checklist_for(self, marked: [Finding]) -> Checklist {
@@ -104,7 +108,12 @@ pub fn Survey.checklist_for(self, marked: [Finding]) -> Checklist {
   claim identical(result.work.sequence.roles, @plan.roles(@seen))
 
   if not @doubts().is_empty() {
-    return Checklist { repairs: [], work: Work(@plan.roles(@seen), @seen, @unchecked), downtime: [], waiting: [] }
+    return Checklist {
+      repairs: [],
+      work: Work(@plan.roles(@seen), @seen, @unchecked),
+      downtime: [],
+      waiting: [],
+    }
   }
 
   make_checklist(@plan, @seen, @findings.filter(finding => marked.has(finding)), @unchecked)

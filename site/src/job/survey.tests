@@ -100,3 +100,11 @@ test "nothing is unchecked in a report with no tables" {
   expect standing(links)[1..]
     == ["missing la:Eth1 srv1:eno1", "missing la:Eth2 srv2:eno1", "missing lb:Eth1 srv1:eno2"]
 }
+
+test "a device is asked about if it may be a leaf's only way to an unchecked uplink" {
+  plan = pasted("core: c1 / host: / c1:Eth1 s1:Eth49 / s1:Eth1 la:Eth49")
+  report = pasted("tmp# / Et1 s1 Et7 120 / Et2 la Et1 120 / la:Eth49 pc:eno1")
+  survey = Survey(plan, report)
+  expect survey.doubts() == ["tmp"] and survey.checklist_for(survey.findings).repairs.is_empty()
+  expect Survey("rack T: tmp\n{plan}", report).doubts().is_empty()
+}

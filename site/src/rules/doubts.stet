@@ -2,6 +2,7 @@
 // it are working, though they count as cut off, and no step would protect them.
 import ./cables { Cable, Port }
 import ./reach { connected_switches, fences_in, is_cut_off }
+import ./risks { could_part }
 import ./roles { Roles }
 
 // Whether a device is cut off, but would be connected if the doubtful ones passed traffic.
@@ -31,6 +32,28 @@ pub fn doubts_that_matter(roles: Roles, cables: [Cable]) -> List<Text> {
 
     found.extend(gates)
   }
+}
+
+// The doubtful devices that would be another's only way to the core, if some of the unchecked
+// cables were there.
+pub fn doubts_behind(unchecked: [Cable], roles: Roles, cables: [Cable]) -> List<Text> {
+  claim every device in result { roles.doubtful.has(device) }
+  claim if unchecked.is_empty() { result.is_empty() }
+
+  if unchecked.is_empty() { return [] }
+  hopeful = roles.trusting(roles.doubtful)
+  var gates = Set<Text>()
+  for cable in cables {
+    for (from, to) in [(cable.a, cable.b), (cable.b, cable.a)] {
+      if roles.doubtful.has(from.switch)
+          and hopeful.can_link(from, to)
+          and could_part(roles, cables, unchecked, from.switch, [to.switch]) {
+        gates.add(from.switch)
+      }
+    }
+  }
+
+  gates.keys().sorted()
 }
 
 // The doubtful devices that paths stop at, though they go through the trusted ones.

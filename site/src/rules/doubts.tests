@@ -1,7 +1,7 @@
-import ../repair/floor { connected_through, doubtful_in }
+import ../repair/floor { Floor, connected_through, doubtful_in }
 import ./helpers { wiring_of }
 import ./plan { Plan }
-import ./random_rows { Row, any_row }
+import ./random_rows { Row, any_row, choices_of, glimpse_of }
 
 // The plan has the core s and the switches a and b, and lists h as a host.
 fn doubts_in(report: [Str]) -> List<Text> {
@@ -47,4 +47,28 @@ test "each device that's named matters, and together they connect all that the d
   named = doubts_that_matter(row.plan.roles(seen), seen.cables)
   expect named.all(device => doubtful.has(device) and matters(row, device, [], doubtful.keys()))
   expect connected_through(row, Set.of(named)) == connected_through(row, doubtful)
+}
+
+test "with unchecked cables, a device is named just if there's a doubt with some choice of them" {
+  set_time_limit(120s)
+  var named = 0
+  for number in -1000..2000 {
+    glimpse = glimpse_of(number)
+    if glimpse.unchecked.is_empty() { continue }
+
+    // With only the unchecked cables left in the plan, most other devices are doubtful.
+    (whole, seen) = (glimpse.row.plan, glimpse.row.seen)
+    wiring = whole.wiring.without(whole.wiring.without(glimpse.unchecked).cables)
+    row = Row { plan: Plan { ..whole, wiring, racks: Map() }, seen }
+    has_doubt = choices_of(glimpse.unchecked).any(there => {
+      room = Floor(seen.cables + there)
+      room.connected(row) != room.connected(row.with_planned(doubtful_in(row)))
+    })
+
+    expect doubts_behind(glimpse.unchecked, row.plan.roles(seen), seen.cables).is_empty()
+      != has_doubt
+    if has_doubt { named += 1 }
+  }
+
+  expect named > 100
 }

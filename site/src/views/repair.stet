@@ -44,7 +44,7 @@ view Doubts() {
       for device in state.doubts { <li>{device}</li> }
     </ul>
     <p>
-      "They're only in the report, and some devices have no way to the core but through them. "
+      "They're only in the report, and some devices may have no way to the core but through them. "
       "So there's no checklist yet. In the plan, put each in a rack by its full name, and on a "
       "“host:” line too if it's a server."
     </p>
