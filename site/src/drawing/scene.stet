@@ -7,6 +7,7 @@ import ../rules/cables { Cable, Port }
 import ../rules/reach { connected_switches }
 import ../rules/risks { not_known }
 import ../rules/roles { Roles }
+import ../rules/steps { Step }
 import ./layout { Rack }
 
 // An `absent` cable is in the plan, but isn't plugged in. A `proposed` one is about to be
@@ -21,6 +22,7 @@ pub data Scene {
   connected: Set<Text>,
   not_known: Set<Text>,
   loose: List<Port> = [],
+  next_step: Step? = none,
 }
 
 // Draws `links`, and whatever the open findings still lack. Cables in `lit` stand out.
@@ -63,6 +65,7 @@ pub fn Scene.partway(work: Work, done: Size, open: [Finding]) -> Scene {
   lit = [next?.step.cable].filter_map(cable => cable)
   var scene = Scene(work.sequence.roles, stage.links, work.sequence.unchecked, open, lit)
   scene.loose = stage.loose
+  scene.next_step = next?.step
 
   temporary = work.chores[..done].filter(it => it.is_temporary).map(it => it.step.cable)
   for edit wire in scene.wires {

@@ -53,6 +53,11 @@ figcaption { display: grid; grid-template-columns: minmax(0, 1fr); gap: 0.6rem; 
 .jack.present.kind-none rect { fill: #55677b }
 .jack.present.kind-none text { fill: #f2f6fa; font-weight: 400 }
 
+.callout rect { fill: #0a0f15; stroke: #eef4f9; stroke-width: 1.5 }
+.callout text { fill: #eef4f9; font-weight: 700; text-anchor: middle }
+.callout.handled rect { fill: #eef4f9; filter: drop-shadow(0 0 4px #eef4f9) }
+.callout.handled text { fill: #0a0f15 }
+
 .cord { fill: none; stroke: var(--kind); stroke-width: 2.6; transition: opacity 0.2s, stroke 0.3s }
 .cord.present.kind-none { stroke-width: 1.8 }
 .cord:is(.absent, .proposed) { stroke-width: 1.3; stroke-dasharray: 4 5; opacity: 0.75 }
@@ -60,6 +65,10 @@ figcaption { display: grid; grid-template-columns: minmax(0, 1fr); gap: 0.6rem; 
 .has-focus .cord:not(.lit, .temporary) { opacity: 0.5 }
 .cord.lit { vector-effect: non-scaling-stroke; stroke-width: 3.5; filter: drop-shadow(0 0 5px var(--kind)) }
 .cord.lit:is(.absent, .proposed) { stroke-width: 2.6; opacity: 1 }
+
+/* Zooming does scale such a stroke, until it hides the ports beside it. */
+.close-up .cord.lit { vector-effect: none }
+
 .loose path { fill: none; stroke: var(--kind); stroke-width: 2.6 }
 .loose rect { fill: #eef4f9 }
 

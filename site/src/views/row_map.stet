@@ -1,5 +1,7 @@
 // The picture of the row, with its racks, switches and cables.
-import extra/zoomable { Zoomable }
+import browser
+import extra/zoomable { Zoom, Zoomable }
+import ../drawing/close_up { Frame, zoom_to }
 import ../drawing/layout { Chassis, Rack, Socket, lay_out }
 import ../drawing/scene { Health, Scene, Wire }
 import ../rules/cables { Port }
@@ -14,14 +16,36 @@ live spares = Set.of(state.surveyed.plan.usable_spares())
 pub view RowMap(scene: Scene, children: view()) {
   live by_port = scene.by_port()
   live has_core = not state.surveyed.plan.core.is_empty()
+  live next_step = scene.next_step
+  var zoom = Zoom()
+  var frame: Frame? = none
+  live most_zoom = max(16.0, 2.0 * (@frame?.reading_scale(@picture) else 1.0))
+
+  fn measure(element: Element) {
+    ResizeObserver(entries => {
+      box = entries[0].content_rect
+      footer = F64(element.client_height) - box.height
+
+      // The picture has no size while the checklist is being printed.
+      if box.width > 0.0 and box.height > 0.0 { @frame = Frame { width: box.width, height: box.height, footer } }
+    }).observe(element)
+  }
+
+  task follow_step {
+    restart on @next_step, @frame
+
+    if @next_step is some(step) and @frame is some(frame) { @zoom = zoom_to(@picture, frame, step) }
+  }
 
   <figure class="map dark screen-only" class.has-focus={scene.wires.any(wire => wire.is_lit)}>
-    <Zoomable label="The row" most={16.0}>
+    <Zoomable label="The row" zoom={edit @zoom} most={@most_zoom}>
       <svg
         viewBox="0 0 {@picture.width} {@picture.height}"
         role="img"
         aria-label="Racks and cables"
         class.no-core={not @has_core}
+        class.close-up={@zoom.scale >= 2.0}
+        on.mount={measure(element)}
       >
         for chassis in @picture.core { <Switch chassis={chassis} health={:up}/> }
         for at, rack in @picture.racks key at {
@@ -38,6 +62,12 @@ pub view RowMap(scene: Scene, children: view()) {
         }
         for wire in scene.wires key wire.cable.label() { <Cord wire={wire}/> }
         for end in scene.loose key end.label() { <LooseEnd end={end} wire={@by_port.get(end)}/> }
+        // These are drawn again on top, since a rack's cables would hide their numbers.
+        if @next_step is some(step) {
+          for end in [step.near(), step.far()] key end.label() {
+            <Callout end={end} is_handled={step.handles(end)}/>
+          }
+        }
       </svg>
     </Zoomable>
     <figcaption>children()</figcaption>
@@ -81,6 +111,17 @@ view Jack(end: Port, socket: Socket, wire: Wire?) {
     <title>{end.label()}</title>
     <rect x={@area.x} y={@area.y} width={@area.width} height={@area.height} rx="3"/>
     <text x={@area.center()} y={@area.y + 14}>{socket.label}</text>
+  </g>
+}
+
+view Callout(end: Port, is_handled: Bool) {
+  socket = @picture.sockets.get(end) else return
+  area = socket.area
+
+  <g class="callout" class.handled={is_handled} data-port={end.label()}>
+    <title>{end.label()}</title>
+    <rect x={area.x} y={area.y} width={area.width} height={area.height} rx="3"/>
+    <text x={area.center()} y={area.y + 14}>{socket.label}</text>
   </g>
 }
 
