@@ -63,3 +63,13 @@ test "a row with no differences says so" {
   tab = open_job("s:1 a:1", "a:1 s:1")
   expect tab.is_visible("The row matches the plan")
 }
+
+test "a heading keeps a device's name on one line, at any width" {
+  set_time_limit(120s)
+  name = "spine-east-row-1"
+  tab = open_job("{name}:1 a:1\n{name}:2 b:1", "{name}:2 a:1\n{name}:3 b:1")
+  for width in 320..480 by 40 {
+    tab.resize(width, 800)
+    expect tab.bounding_box(css("h3 span", text: name)).height < 30.0
+  }
+}

@@ -5,11 +5,11 @@ import widgets/toasts
 import ../repair/instructions { unchecked_warning }
 import ../state
 
-// A browser would break "leaf-a1:Eth49" at its hyphen, which makes a port easy to misread.
+// A browser would break "leaf-a1" or "leaf-a1:Eth49" at its hyphen, which makes it easy to misread.
 pub view Sentence(text: Str) {
   for at, word in text.words().list() key at {
     if at > 0 { " " }
-    if word.has(':') { <span class="whole">{word}</span> } else { {word} }
+    if word.has(':') or word.has('-') { <span class="whole">{word}</span> } else { {word} }
   }
 }
 

@@ -3,6 +3,7 @@ import icons { Icon }
 import ../drawing/scene { Scene }
 import ../repair/instructions { instruction_at }
 import ../state
+import ./parts { Sentence }
 import ./row_map { Legend, RowMap }
 
 const time_per_step = 1100ms
@@ -80,7 +81,8 @@ view Caption(position: Size) {
     </span>
     if position < state.step_count {
       <span class="what">
-        "Next is step {position + 1}: {instruction_at(state.surveyed.plan, state.order, position).order}"
+        "Next is step {position + 1}: "
+        <Sentence text={instruction_at(state.surveyed.plan, state.order, position).order}/>
       </span>
     } else {
       <span class="what">"The checklist is finished"</span>

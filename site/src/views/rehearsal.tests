@@ -12,7 +12,7 @@ test "the picture follows the ticks, with the next cable lit and a loose end han
   tab = open_checklist()
   expect tab.attribute(css(".cord.present.lit"), "data-cable") == "leaf-a3:Eth49 spine-1:Eth4"
   tab.click("Step 1")
-  expect tab.texts(css(".caption span")) == ["Now", "Next is step 2: Plug into spine-1:Eth3"]
+  expect tab.texts(css(".caption > span")) == ["Now", "Next is step 2: Plug into spine-1:Eth3"]
   expect tab.attribute(css(".cord.absent.lit"), "data-cable") == "leaf-a3:Eth49 spine-1:Eth3"
   expect tab.attribute(css(".loose"), "data-port") == "leaf-a3:Eth49"
 }
@@ -40,7 +40,7 @@ test "a rehearsal plays to the end and ticks nothing, and a tick interrupts it" 
   tab = open_checklist()
   tab.click("Rehearse")
   wait(25s)
-  expect tab.texts(css(".caption span")) == ["Rehearsal", "The checklist is finished"]
+  expect tab.texts(css(".caption > span")) == ["Rehearsal", "The checklist is finished"]
   expect tab.is_visible("0 of 18 steps done")
   tab.click("Rehearse")
   wait(4s)

@@ -11,7 +11,7 @@ progress { width: 100% }
 
 /* One rack's tables leave hundreds of devices not known, which would push the steps off the screen. */
 @media screen {
-  .caution.long { max-height: 5lh; overflow-y: auto }
+  .caution.long { max-height: 4.5lh; overflow-y: auto }
 }
 
 .doubtful ul {

@@ -3,7 +3,7 @@ import icons { Icon }
 import ../repair/instructions { as_text, cut_off_warning, not_known_warning, server_warning }
 import ../state
 import ./core_picker { CorePicker }
-import ./parts { ExportButtons, UncheckedNotice }
+import ./parts { ExportButtons, Sentence, UncheckedNotice }
 import ./rehearsal { Rehearsal }
 import ./screens
 import ./step_list { DowntimeList, StepList, WaitingList }
@@ -103,7 +103,7 @@ view Summary() {
       </p>
     }
     if cut_off_warning(@plan, state.order) is some(warning) { <p class="caution">{warning}</p> }
-    if not_known_warning(@plan, state.order) is some(warning) { <p class="caution long">{warning}</p> }
+    if not_known_warning(@plan, state.order) is some(warning) { <p class="caution long"><Sentence text={warning}/></p> }
     if not state.undecided.is_empty() {
       <p class="caution">
         "Left as found: {state.undecided.size.with_noun("undecided difference", "undecided differences")}."
