@@ -131,7 +131,22 @@ view Guide() {
         "switch, port. Ethernet1, Eth1 and et1 are the same port, and # starts a comment."
       </dd>
       <dt>"leaf-a1# show lldp neighbors"</dt>
-      <dd>"The report can be the switches' own tables, each under its prompt."</dd>
+      <dd>
+        "The report can be the switches' own tables, each under its prompt: Arista's, Cisco's, or "
+        "Junos's five columns. A long name in Cisco's may stand alone, with the rest of its row on "
+        "the next line."
+      </dd>
+      <dt>"Et1 srv-1 3cec.ef12.34a1 120"</dt>
+      <dd>
+        "In a table, a neighbor's port may be a MAC address. Unless another row names that port, "
+        "it's assumed from the plan and marked “(assumed)”, so a cable swapped between a server's "
+        "own ports goes unnoticed."
+      </dd>
+      <dt>"leaf-a2#"</dt>
+      <dd>
+        "You needn't paste every table. A planned cable is not checked if neither of its devices "
+        "has one, and nothing is reported in its ports. A prompt with no rows is an empty table."
+      </dd>
       <dt>"leaf-a1:Ma1 oob:Eth1"</dt>
       <dd>
         "A cable in a management port (Management, Mgmt, Ma, MgmtEth, fxp, me, bmc, ipmi, ilo or "

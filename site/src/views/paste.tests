@@ -55,3 +55,10 @@ test "the guide explains hosts, management ports and the management line" {
   expect guide.any(it => it.starts_with("A cable in a management port"))
   expect guide.any(it => it.starts_with("Management switches, and more management ports."))
 }
+
+test "the guide explains the tables, addresses and unchecked cables" {
+  guide = open_on("Paste").texts(css(".guide dd")).join(" ")
+  for words in ["Junos's five columns", "may stand alone", "MAC address", "is an empty table"] {
+    expect guide.contains(words)
+  }
+}
