@@ -1,5 +1,5 @@
 import ./job { Job }
-import ./large_row { Habit, served_row }
+import ./large_row { Habit, rack_tables, served_row, twelve_racks }
 import ./real_tables { pasted, small_plan, spines_only }
 
 test "the example has one of everything" {
@@ -107,4 +107,22 @@ test "a device is asked about if it may be a leaf's only way to an unchecked upl
   survey = Survey(plan, report)
   expect survey.doubts() == ["tmp"] and survey.checklist_for(survey.findings).repairs.is_empty()
   expect Survey("rack T: tmp\n{plan}", report).doubts().is_empty()
+}
+
+test "528 cables that are as planned have no differences, from all the tables or one rack's" {
+  whole = Survey(twelve_racks(), List.filled_by(12, at => rack_tables(at + 1)).join(""))
+  expect whole.findings.is_empty() and whole.count_as_planned() == 528 and whole.assumed.size == 480
+  part = Survey(twelve_racks(), rack_tables(5))
+  expect part.findings.is_empty() and part.count_as_planned() == 44 and part.unchecked.size == 484
+}
+
+test "with 400 servers that are not known, what needed downtime waits, and is found in seconds" {
+  set_time_limit(120s)
+  habit = each(Habit.crossed_cards, Habit.crossed_console, Habit.shifted, Habit.crossed_neighbors)
+  notes = "host: srv-*\nrack Z: idle\nspare: spine-*:Eth90 l*:Eth60"
+  top = "core: c\nc:Eth1 spine-0:Eth99\nc:Eth2 spine-1:Eth99"
+  survey = Survey("{top}\n{notes}\n{served_row(:none_at_all, 2)}", "{served_row(habit, 2)}idle#")
+  list = survey.checklist_for(survey.findings)
+  expect survey.unchecked.size == 2 and list.downtime.is_empty()
+  expect list.waiting.size == repair_habit(habit, 2, notes).downtime.size
 }

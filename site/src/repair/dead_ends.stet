@@ -2,6 +2,7 @@
 // mistake here could put a repair off, but couldn't make a step unsafe.
 import ../compare/findings { Finding }
 import ../rules/cables { Cable, Port }
+import ../rules/reach { connected_switches }
 import ../rules/roles { Roles }
 import ../rules/sequence { Sequence }
 import ../rules/steps { Step }
@@ -12,12 +13,19 @@ pub fn is_dead_end(finding: Finding, row: Sequence, agenda: Agenda, spares: [Por
   taken_out = finding.seen()
   Set.of(taken_out.flat_map(cable => [cable.a.switch, cable.b.switch])).any(device => {
     feeds = row.links.filter(link => could_feed(link, device, row.roles))
-    row.connected.has(device)
-      and not row.roles.core.has(device)
+    not row.roles.core.has(device)
       and feeds.all(link => taken_out.has(link))
       and not can_take_extra_cable(device, row.roles, spares)
       and not can_hand_over(device, feeds, row.roles, agenda, spares)
+      and could_depend_on_links(device, row)
   })
+}
+
+// Whether a device could be connected without any unchecked cable of its own.
+fn could_depend_on_links(device: Str, row: Sequence) -> Bool {
+  if row.connected.has(device) { return true }
+  others = row.unchecked.filter(it => it.a.switch != device and it.b.switch != device)
+  not others.is_empty() and connected_switches(row.roles, row.links + others).has(device)
 }
 
 fn can_take_extra_cable(device: Str, roles: Roles, spares: [Port]) -> Bool {

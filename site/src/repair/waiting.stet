@@ -1,7 +1,7 @@
 // Tells the repairs that only the unchecked cables hold up from those that need downtime, by trying
 // them again without those. Neither kind gets a numbered step.
 import ../compare/findings { Finding }
-import ../rules/cables { Port, Wiring }
+import ../rules/cables { Cable, Port, Wiring }
 import ../rules/risks { at_risk }
 import ../rules/sequence { Sequence, apply }
 import ./planner { make_repairs }
@@ -26,13 +26,19 @@ pub fn find_risks(
   var risks = Map<Size, List<Text>>()
   if end.unchecked.is_empty() or suspects.is_empty() { return risks }
 
+  var seen = Wiring()
+  for link in end.links { _ = seen.add(link) }
+  start = Work(end.roles, seen)
   for repair in suspects {
-    try_by_seen_cables(edit risks, repairs, [repair], end, spares)
+    try_by_seen_cables(edit risks, repairs, [repair], start, end.unchecked, spares)
   }
 
   // Two repairs may each need the other.
   rest = put_off.filter(repair => not risks.has(repair))
-  if rest.size > 1 { try_by_seen_cables(edit risks, repairs, rest, end, spares) }
+  if rest.size > 1 {
+    try_by_seen_cables(edit risks, repairs, rest, start, end.unchecked, spares)
+  }
+
   risks
 }
 
@@ -40,23 +46,22 @@ fn try_by_seen_cables(
   edit risks: Map<Size, List<Text>>,
   repairs: [Finding],
   chosen: [Size],
-  end: Sequence,
+  start: Work,
+  unchecked: [Cable],
   spares: [Port],
 ) {
   claim every repair, devices in risks {
     (old risks).get(repair) == devices or not devices.is_empty()
   }
 
-  var seen = Wiring()
-  for link in end.links { _ = seen.add(link) }
-  var trial = Work(end.roles, seen)
+  var trial = copy start
   unmade = make_repairs(edit trial, chosen.map(repair => repairs[repair]), spares)
 
-  var links = end.links, devices = Set<Text>()
+  var links = start.sequence.links, devices = Set<Text>()
   for step in trial.sequence.steps {
     after = apply(links, step)
     if step.verb == :unplug {
-      devices.add_all(at_risk(end.roles, links, after, end.unchecked))
+      devices.add_all(at_risk(start.sequence.roles, links, after, unchecked))
     }
 
     links = after
