@@ -27,12 +27,20 @@ pub fn zoom_to(layout: Layout, frame: Frame, step: Step) -> Zoom {
   (far_x, far_y) = middle_of(layout.sockets[step.far()].area)
   has_room = (far_x - near_x).abs() * easily_read < frame.width * 0.75
     and (far_y - near_y).abs() * easily_read < frame.height * 0.75
-  (x, y) = if has_room { ((near_x + far_x) / 2.0, (near_y + far_y) / 2.0) } else { (near_x, near_y) }
+  (x, y) = if has_room {
+    ((near_x + far_x) / 2.0, (near_y + far_y) / 2.0)
+  } else {
+    (near_x, near_y)
+  }
 
   // The picture is centered in its box, with room to spare one way or the other.
   left = frame.width / 2.0 + (x - F64(layout.width) / 2.0) * fit
   top = frame.height / 2.0 + (y - F64(layout.height) / 2.0) * fit
-  Zoom(scale: frame.reading_scale(layout), x: left / frame.width, y: top / (frame.height + frame.footer))
+  Zoom(
+    scale: frame.reading_scale(layout),
+    x: left / frame.width,
+    y: top / (frame.height + frame.footer),
+  )
 }
 
 fn middle_of(area: Area) -> (F64, F64) { (F64(area.center()), F64(area.y + area.height / 2)) }

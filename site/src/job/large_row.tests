@@ -72,8 +72,13 @@ pub fn twelve_racks() -> Text {
   for rack in 1..=12 {
     text.add("rack R{rack}: *-r{rack}\n")
     for side, leaf in ["leaf-a-r{rack}", "leaf-b-r{rack}"] {
-      for spine in 1..=2 { text.add("spine-{spine}:Eth{rack * 2 + side} {leaf}:Eth{48 + spine}\n") }
-      for slot in 1..=20 { text.add("{leaf}:Eth{slot} srv-{slot}-r{rack}:eno{side + 1}\n") }
+      for spine in 1..=2 {
+        text.add("spine-{spine}:Eth{rack * 2 + side} {leaf}:Eth{48 + spine}\n")
+      }
+
+      for slot in 1..=20 {
+        text.add("{leaf}:Eth{slot} srv-{slot}-r{rack}:eno{side + 1}\n")
+      }
     }
   }
 
@@ -86,7 +91,10 @@ pub fn rack_tables(rack: Int, crossed: Int = 0, miswired: Int = 1) -> Text {
   var text = ""
   for side, leaf in ["leaf-a-r{rack}", "leaf-b-r{rack}"] {
     text.add("{leaf}# show lldp neighbors\n")
-    for spine in 1..=2 { text.add("Et{48 + spine} spine-{spine} Et{rack * 2 + side} 120\n") }
+    for spine in 1..=2 {
+      text.add("Et{48 + spine} spine-{spine} Et{rack * 2 + side} 120\n")
+    }
+
     for slot in 1..=20 {
       server = if side < miswired and slot <= crossed { ((slot - 1) ^ 1) + 1 } else { slot }
       address = "3ce{side}.{rack.zero_pad(4)}.{server.zero_pad(4)}"

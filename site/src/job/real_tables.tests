@@ -30,9 +30,8 @@ pub const server_on_wrong_leaf = pasted(
 )
 
 // Only the spines report, and lb's uplink to s1 is in the wrong port.
-pub const spines_only = pasted(
-  "s1# / Et1 la Et49 120 / Et3 lb Et49 120 / s2# / Et1 la Et50 120 / Et2 lb Et50 120"
-)
+pub const spines_only =
+  pasted("s1# / Et1 la Et49 120 / Et3 lb Et49 120 / s2# / Et1 la Et50 120 / Et2 lb Et50 120")
 
 pub const lopsided_plan = pasted(
   "core: s1 s2 / host: srv* / s1:Eth1 la:Eth49 / s2:Eth1 la:Eth50 / s1:Eth2 lb:Eth49 / "

@@ -1,8 +1,8 @@
 // All that follows from the two pasted texts.
-import ../compare/changes { times_planned }
+import ../compare/changes { times_planned, uses_port }
 import ../compare/findings {
   Finding, are_independent, cover_the_differences, find_all, findings_are_independent,
-  share_no_port,
+  findings_avoid_empty_port, share_no_port,
 }
 import ../reading/lines { Problem }
 import ../reading/plan_text { read_plan }
@@ -10,7 +10,7 @@ import ../reading/report { read_report }
 import ../repair/checklist { Checklist, make_checklist }
 import ../repair/work { Work }
 import ../rules/cables { Cable, Port, Wiring }
-import ../rules/doubts { doubts_behind, doubts_that_matter, is_in_doubt }
+import ../rules/doubts { could_be_in_doubt, doubts_behind, doubts_that_matter, is_in_doubt }
 import ../rules/plan { Plan }
 import ../rules/unchecked { is_unchecked, unchecked_cables }
 
@@ -30,6 +30,13 @@ pub type Survey {
   claim every cable: Cable {
     @unchecked.has(cable) == is_unchecked(cable, @plan.wiring, @seen, @tabled)
   }
+  claim avoid_ports_of(@findings, @unchecked)
+
+spec fn avoid_ports_of(found: [Finding], cables: [Cable]) -> Bool {
+  every end: Port {
+    if cables.any(cable => cable.has(end)) { not found.any(it => uses_port(it.changes, end)) }
+  }
+}
 
 pub fn Survey.new(plan_text: Str, report_text: Str) -> Survey {
   claim if result.is_complete() {
@@ -72,10 +79,38 @@ pub fn Survey.new(plan_text: Str, report_text: Str) -> Survey {
     checked = Plan { ..survey.plan, wiring: survey.plan.wiring.without(survey.unchecked) }
     found = find_all(checked, survey.seen)
     proof findings_are_independent(found, checked.wiring, survey.seen)
+    proof findings_avoid_unchecked(
+      found, survey.plan.wiring, checked.wiring, survey.seen, survey.unchecked,
+    )
     survey.findings = found
   }
 
   survey
+}
+
+proof fn findings_avoid_unchecked(
+  found: [Finding],
+  planned: Wiring,
+  checked: Wiring,
+  seen: Wiring,
+  unchecked: [Cable],
+) {
+  require cover_the_differences(found, checked, seen)
+  require every cable in checked.cables { planned.cables.has(cable) and not unchecked.has(cable) }
+  require every cable in unchecked {
+    planned.cables.has(cable) and not seen.cables.any(it => it.has(cable.a) or it.has(cable.b))
+  }
+
+  claim avoid_ports_of(found, unchecked)
+
+  prove every cable in unchecked {
+    every end: Port {
+      if cable.has(end) { not found.any(it => uses_port(it.changes, end)) }
+    }
+  } by {
+    prove every other in planned.cables { other.has(end) == (other == cable) }
+    findings_avoid_empty_port(found, checked, seen, end)
+  }
 }
 
 // A line that couldn't be read may be the one that says a port is taken, so nothing is compared
@@ -102,6 +137,13 @@ pub fn Survey.checklist_for(self, marked: [Finding]) -> Checklist {
     result.work.chores.is_empty() and result.downtime.is_empty()
   } else {
     result.repairs == @findings.filter(finding => marked.has(finding))
+      or (result.repairs.is_empty()
+        and could_be_in_doubt(@plan.roles(@seen), @seen.cables, @unchecked))
+  }
+
+  // An unchecked cable gets no step, and nothing is ever plugged into one of its ports.
+  claim every cable in @unchecked {
+    result.leaves_alone(cable.a) and result.leaves_alone(cable.b)
   }
 
   claim result.work.sequence.start == @seen.cables and result.work.sequence.unchecked == @unchecked

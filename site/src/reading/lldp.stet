@@ -77,7 +77,11 @@ fn read_row(switch: Str, line: Str) -> Sighting {
 // The column of seconds tells Arista's order from Cisco's.
 fn arista_columns(words: [Text]) -> Columns? {
   [local, neighbor, remote, seconds] = words else return none
-  if is_number(seconds) and not is_number(remote) { Columns { local, neighbor, remote } } else { none }
+  if is_number(seconds) and not is_number(remote) {
+    Columns { local, neighbor, remote }
+  } else {
+    none
+  }
 }
 
 fn cisco_columns(words: [Text]) -> Columns? {

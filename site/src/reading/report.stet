@@ -10,7 +10,11 @@ import ./names { switch_name }
 pub data Report { wiring: Wiring, assumed: Set<Port>, tabled: Set<Text>, problems: List<Problem> }
 
 // What the lines say, each by itself. Sightings are kept by their lines' numbers.
-data Draft { sightings: Map<Size, Sighting> = Map(), tabled: Set<Text> = Set(), problems: List<Problem> = [] }
+data Draft {
+  sightings: Map<Size, Sighting> = Map(),
+  tabled: Set<Text> = Set(),
+  problems: List<Problem> = [],
+}
 
 pub fn read_report(text: Str, plan: Plan) -> Report {
   draft = read_lines(text, plan.switches())
@@ -28,10 +32,15 @@ pub fn write_report(links: [Cable], assumed: Set<Port>, tabled: Set<Text>) -> Te
   for link in links {
     unsure = [link.a, link.b].filter(end => assumed.has(end))
     if unsure.is_empty() { text.add("{link.label()}\n") }
-    for end in unsure { text.add("{link.other_end(end).label()} {end.label()}{lines.assumed_mark}\n") }
+    for end in unsure {
+      text.add("{link.other_end(end).label()} {end.label()}{lines.assumed_mark}\n")
+    }
   }
 
-  if not tabled.is_empty() { text.add("# These gave tables, so all of their links are above.\n") }
+  if not tabled.is_empty() {
+    text.add("# These gave tables, so all of their links are above.\n")
+  }
+
   for switch in tabled { text.add("{switch}#\n") }
   text
 }
@@ -76,7 +85,12 @@ fn Draft.finish(self, answers: Map<Sighting, Answer>) -> Report {
     }
   }
 
-  Report { wiring: listing.wiring, assumed, tabled: @tabled, problems: problems.sorted_by(problem => problem.line) }
+  Report {
+    wiring: listing.wiring,
+    assumed,
+    tabled: @tabled,
+    problems: problems.sorted_by(problem => problem.line),
+  }
 }
 
 fn far_port(row: Sighting, answer: Answer) -> Port {

@@ -1,4 +1,5 @@
 // The safe steps and the downtime for some repairs, and what the two come to.
+import ../compare/changes { uses_port }
 import ../compare/findings { Finding, are_independent }
 import ../rules/cables { Cable, Port, Wiring }
 import ../rules/plan { Plan }
@@ -62,6 +63,14 @@ pub fn make_checklist(
     if result.lists(chosen) { keeps_to_one_plug(seen.cables, row.steps + steps_in(chosen)) }
   }
 
+  // Nor does one that an unchecked cable may be in, since no step handles such a port.
+  claim every end: Port {
+    if plan.wiring.cables.any(cable => cable.has(end))
+        and not repairs.any(it => uses_port(it.changes, end)) {
+      result.leaves_alone(end)
+    }
+  }
+
   // What each is said to take down is just what it does, whether it's made first or in its turn.
   claim has_true_losses(result.downtime, row)
 
@@ -108,11 +117,24 @@ pub fn make_checklist(
     downtime_keeps_to_one_plug(list, chosen)
   }
 
+  prove every end: Port {
+    if not spares.has(end) and not repairs.any(it => uses_port(it.changes, end)) {
+      list.leaves_alone(end)
+    }
+  } by {
+    keeps_to_its_own_ports(list, spares, end)
+  }
+
   list
 }
 
 pub spec fn Checklist.is_put_off(self, repair: Int) -> Bool {
   @downtime.any(window => window.repair == repair) or @waiting.any(wait => wait.repair == repair)
+}
+
+pub spec fn Checklist.leaves_alone(self, end: Port) -> Bool {
+  every chore in @work.chores { not chore.step.handles(end) }
+    and every window in @downtime { window.steps.all(step => not step.handles(end)) }
 }
 
 // Whether these are some of the repairs that need downtime, with none of them twice.

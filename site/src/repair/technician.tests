@@ -15,7 +15,9 @@ pub type Technician {
 }
 
 // The `unseen` cables are in the room too, though the report doesn't have them.
-pub fn Technician.new(row: Row, unseen: [Cable] = []) -> Technician { Technician { row, floor: Floor(row.seen.cables + unseen) } }
+pub fn Technician.new(row: Row, unseen: [Cable] = []) -> Technician {
+  Technician { row, floor: Floor(row.seen.cables + unseen) }
+}
 
 pub fn Technician.connected(self) -> Set<Text> { @floor.connected(@row) }
 

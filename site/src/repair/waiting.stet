@@ -50,6 +50,7 @@ fn try_by_seen_cables(
   unchecked: [Cable],
   spares: [Port],
 ) {
+  proved require start.chores.is_empty()
   claim every repair, devices in risks {
     (old risks).get(repair) == devices or not devices.is_empty()
   }

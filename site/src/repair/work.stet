@@ -16,7 +16,9 @@ pub fn Work.new(roles: Roles, seen: Wiring, unchecked: [Cable] = []) -> Work {
 }
 
 pub spec fn Work.begins_like(self, other: Work) -> Bool {
-  @sequence.start == other.sequence.start and identical(@sequence.roles, other.sequence.roles) and @sequence.unchecked == other.sequence.unchecked
+  @sequence.start == other.sequence.start
+    and identical(@sequence.roles, other.sequence.roles)
+    and @sequence.unchecked == other.sequence.unchecked
 }
 
 // Whether a chore is on the agenda, or is a temporary link for a repair that is.

@@ -64,10 +64,23 @@ pub fn Wiring.add(edit self, cable: Cable) -> Bool {
 }
 
 pub fn Wiring.without(self, left_out: [Cable]) -> Wiring {
-  claim every cable: Cable { result.cables.has(cable) == (@cables.has(cable) and not left_out.has(cable)) }
+  claim every cable: Cable {
+    result.cables.has(cable) == (@cables.has(cable) and not left_out.has(cable))
+  }
 
   gone = Set.of(left_out)
-  var by_port = @by_port
-  by_port.retain((_, cable) => not gone.has(cable))
-  Wiring { cables: @cables.filter(cable => not gone.has(cable)), by_port }
+  var kept = Wiring()
+  for at, cable in @cables {
+    invariant every other: Cable {
+      kept.cables.has(other) == (@cables[..at].has(other) and not gone.has(other))
+    }
+
+    prove every other in @cables {
+      other == cable or not (other.has(cable.a) or other.has(cable.b))
+    }
+
+    if not gone.has(cable) { _ = kept.add(cable) }
+  }
+
+  kept
 }

@@ -1,8 +1,8 @@
 // A device that the plan says nothing of is taken for a host. If it's really a switch, those behind
 // it are working, though they count as cut off, and no step would protect them.
 import ./cables { Cable, Port }
-import ./reach { connected_switches, fences_in, is_cut_off }
-import ./risks { could_part }
+import ./reach { connected_switches, fences_in, is_cut_off, side_of }
+import ./risks { are_among, are_parted, could_part }
 import ./roles { Roles }
 
 // Whether a device is cut off, but would be connected if the doubtful ones passed traffic.
@@ -10,6 +10,12 @@ pub spec fn is_in_doubt(roles: Roles, cables: [Cable]) -> Bool {
   any device: Text {
     is_cut_off(device, roles, cables)
       and not is_cut_off(device, roles.trusting(roles.doubtful), cables)
+  }
+}
+
+pub spec fn could_be_in_doubt(roles: Roles, cables: [Cable], unchecked: [Cable]) -> Bool {
+  any there: List<Cable> {
+    are_among(there, unchecked) and is_in_doubt(roles, cables + there)
   }
 }
 
@@ -38,18 +44,34 @@ pub fn doubts_that_matter(roles: Roles, cables: [Cable]) -> List<Text> {
 // cables were there.
 pub fn doubts_behind(unchecked: [Cable], roles: Roles, cables: [Cable]) -> List<Text> {
   claim every device in result { roles.doubtful.has(device) }
-  claim if unchecked.is_empty() { result.is_empty() }
+  claim result.is_empty() or could_be_in_doubt(roles, cables, unchecked)
 
   if unchecked.is_empty() { return [] }
   hopeful = roles.trusting(roles.doubtful)
   var gates = Set<Text>()
   for cable in cables {
-    for (from, to) in [(cable.a, cable.b), (cable.b, cable.a)] {
-      if roles.doubtful.has(from.switch)
-          and hopeful.can_link(from, to)
-          and could_part(roles, cables, unchecked, from.switch, [to.switch]) {
-        gates.add(from.switch)
+    invariant every device in gates {
+      roles.doubtful.has(device) and could_be_in_doubt(roles, cables, unchecked)
+    }
+
+    for from in [cable.a, cable.b] {
+      invariant every device in gates {
+        roles.doubtful.has(device) and could_be_in_doubt(roles, cables, unchecked)
       }
+
+      to = cable.other_end(from)
+      if not roles.doubtful.has(from.switch) or not hopeful.can_link(from, to) { continue }
+      prove every there: List<Cable> {
+        if are_parted(roles, cables + there, from.switch, [to.switch]) {
+          is_in_doubt(roles, cables + there)
+        }
+      } by {
+        trust_connects_more(roles, roles.doubtful, cables + there)
+        path_goes_on(hopeful, cables + there, cable, from, to)
+        prove is_cut_off(to.switch, roles, cables + there)
+      }
+
+      if could_part(roles, cables, unchecked, from.switch, [to.switch]) { gates.add(from.switch) }
     }
   }
 
@@ -70,7 +92,7 @@ fn next_gates(roles: Roles, trusted: Set<Text>, cables: [Cable]) -> List<Text> {
   var gates = List<Text>()
   for at, cable in cables {
     invariant every device in gates { roles.doubtful.has(device) and is_in_doubt(roles, cables) }
-    invariant not gates.is_empty() or fences_in(connected, hopeful, cables[..at])
+    invariant not gates.is_empty() or fences_in(side_of(connected), hopeful, cables[..at])
 
     has_a = connected.has(cable.a.switch)
     if has_a == connected.has(cable.b.switch) { continue }

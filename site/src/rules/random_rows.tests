@@ -171,9 +171,7 @@ pub fn glimpse_of(number: Int) -> Glimpse {
   for cable in whole.cables {
     ends = [cable.a.switch, cable.b.switch]
     is_typed = rng.below(8) < if ends.any(it => plan.core.has(it)) { 1 } else { 5 }
-    if is_typed or ends.any(it => tabled.has(it)) {
-      lay(edit seen, cable.a, cable.b)
-    }
+    if is_typed or ends.any(it => tabled.has(it)) { lay(edit seen, cable.a, cable.b) }
   }
 
   filled = seen.cables.flat_map(cable => [cable.a, cable.b])
@@ -184,7 +182,8 @@ pub fn glimpse_of(number: Int) -> Glimpse {
 }
 
 pub fn Glimpse.report_text(self) -> Text {
-  typed = @row.seen.cables.filter(it => not @tabled.has(it.a.switch) and not @tabled.has(it.b.switch))
+  typed =
+    @row.seen.cables.filter(it => not @tabled.has(it.a.switch) and not @tabled.has(it.b.switch))
   var text = typed.map(cable => "{cable.label()}\n").join("")
   for switch in @tabled {
     text.add("admin@{switch}> show lldp neighbors\n")

@@ -14,12 +14,18 @@ spec fn leads(roles: Roles, from: Port, to: Port) -> Bool {
     and (roles.management_switches.has(to.switch) or not roles.management_switches.has(from.switch))
 }
 
-spec fn leads_out(side: Set<Text>, roles: Roles, from: Port, to: Port) -> Bool {
+spec fn leads_out(side: SpecSet<Text>, roles: Roles, from: Port, to: Port) -> Bool {
   side.has(from.switch) and not side.has(to.switch) and leads(roles, from, to)
 }
 
+pub spec fn side_of(devices: Set<Text>) -> SpecSet<Text> {
+  claim every device: Text { result.has(device) == devices.has(device) }
+
+  SpecSet.of(devices.keys())
+}
+
 // Whether `side` has all of the core, and no cable leads out of it.
-pub spec fn fences_in(side: Set<Text>, roles: Roles, cables: [Cable]) -> Bool {
+pub spec fn fences_in(side: SpecSet<Text>, roles: Roles, cables: [Cable]) -> Bool {
   roles.core.all(name => side.has(name)) and cables.all(cable => {
     not leads_out(side, roles, cable.a, cable.b) and not leads_out(side, roles, cable.b, cable.a)
   })
@@ -28,7 +34,7 @@ pub spec fn fences_in(side: Set<Text>, roles: Roles, cables: [Cable]) -> Bool {
 // This is what "cut off" means in every claim: a line can be drawn between the switch and the core
 // that no cable leads across.
 pub spec fn is_cut_off(switch: Text, roles: Roles, cables: [Cable]) -> Bool {
-  any side: Set<Text> { fences_in(side, roles, cables) and not side.has(switch) }
+  any side: SpecSet<Text> { fences_in(side, roles, cables) and not side.has(switch) }
 }
 
 pub spec fn cuts_nothing_off(roles: Roles, before: [Cable], after: [Cable]) -> Bool {
@@ -66,7 +72,7 @@ pub fn connected_switches(roles: Roles, cables: [Cable]) -> Set<Text> {
     for at, cable in cables {
       invariant roles.core.all(name => reached.has(name))
       invariant every switch in reached { not is_cut_off(switch, roles, cables) }
-      invariant has_grown or fences_in(reached, roles, cables[..at])
+      invariant has_grown or fences_in(side_of(reached), roles, cables[..at])
 
       has_a = reached.has(cable.a.switch)
       if has_a == reached.has(cable.b.switch) { continue }

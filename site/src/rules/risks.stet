@@ -1,8 +1,10 @@
 // What could be cut off, given that any of the unchecked cables may be there. There are too many
 // choices of them to try, so the one that's worst for a device is worked out.
 import ./cables { Cable, Port }
-import ./reach { connected_switches, cuts_nothing_off, fences_in, is_cut_off }
+import ./reach { connected_switches, cuts_nothing_off, fences_in, is_cut_off, side_of }
 import ./roles { Roles }
+
+part proofs/risks
 
 pub spec fn are_among(there: [Cable], unchecked: [Cable]) -> Bool {
   every cable in there { unchecked.has(cable) }
@@ -15,8 +17,16 @@ pub spec fn risks_nothing(
   after: [Cable],
   unchecked: [Cable],
 ) -> Bool {
+  opaque
   every there: List<Cable> {
     if are_among(there, unchecked) { cuts_nothing_off(roles, before + there, after + there) }
+  }
+}
+
+// Whether `fed` is connected, and the `starved` devices are all cut off.
+pub spec fn are_parted(roles: Roles, cables: [Cable], fed: Text, starved: [Text]) -> Bool {
+  not is_cut_off(fed, roles, cables) and any side: SpecSet<Text> {
+    fences_in(side, roles, cables) and every device in starved { not side.has(device) }
   }
 }
 
@@ -29,20 +39,51 @@ pub fn could_part(
   fed: Text,
   starved: [Text],
 ) -> Bool {
+  claim result == any there: List<Cable> {
+    are_among(there, unchecked) and are_parted(roles, links + there, fed, starved)
+  }
+
   // If any of these were connected, a starved device would be too. So the best hope is to have
   // every unchecked cable but theirs.
   avoided = upstream_of(starved, roles, links)
-  there = unchecked.filter(it => not avoided.has(it.a.switch) and not avoided.has(it.b.switch))
-  connected = connected_switches(roles, links + there)
+  hoped_for = unchecked.filter(it => not avoided.has(it.a.switch) and not avoided.has(it.b.switch))
+  spec best = hoped_for
+  connected = connected_switches(roles, links + hoped_for)
+  prove fences_in(side_of(connected), roles, links + best) and are_among(best, unchecked)
+  prove every there: List<Cable> {
+    every side: SpecSet<Text> {
+      if are_among(there, unchecked)
+          and fences_in(side, roles, links + there)
+          and every device in starved { not side.has(device) } {
+        not connected.has_any(avoided)
+          and (connected.has(fed) or is_cut_off(fed, roles, links + there))
+      }
+    }
+  } by {
+    prove fences_in(side, roles, links)
+    best_keeps_out(roles, links, best, avoided, connected)
+    best_reaches_most(roles, links, best, connected, there, side, fed)
+  }
+
   connected.has(fed) and not starved.any(device => connected.has(device))
 }
 
 // The devices that have a path to any of these, by the links alone.
 fn upstream_of(devices: [Text], roles: Roles, links: [Cable]) -> Set<Text> {
+  claim every device in devices { result.has(device) }
+  claim has_no_way_in(result, roles, links) and are_upstream(result, devices, roles, links)
+
   var found = Set.of(devices)
   loop {
+    invariant every device in devices { found.has(device) }
+    invariant are_upstream(found, devices, roles, links)
+
     var has_grown = false
-    for cable in links {
+    for at, cable in links {
+      invariant every device in devices { found.has(device) }
+      invariant are_upstream(found, devices, roles, links)
+      invariant has_grown or has_no_way_in(found, roles, links[..at])
+
       has_a = found.has(cable.a.switch)
       if has_a == found.has(cable.b.switch) { continue }
 
@@ -66,11 +107,31 @@ pub fn could_be_needed(
   unchecked: [Cable],
   connected: Set<Text>,
 ) -> Bool {
-  [(pulled.a, pulled.b), (pulled.b, pulled.a)].any(((from, to)) => {
-    not connected.has(to.switch)
-      and roles.can_link(from, to)
-      and could_part(roles, links, unchecked, from.switch, [to.switch])
-  })
+  proved require every device in connected { not is_cut_off(device, roles, links) }
+  claim result == any there: List<Cable> {
+    are_among(there, unchecked) and is_needed(pulled, roles, links + there)
+  }
+
+  could_lead_out(pulled.a, pulled.b, roles, links, unchecked, connected)
+    or could_lead_out(pulled.b, pulled.a, roles, links, unchecked, connected)
+}
+
+fn could_lead_out(
+  from: Port,
+  to: Port,
+  roles: Roles,
+  links: [Cable],
+  unchecked: [Cable],
+  connected: Set<Text>,
+) -> Bool {
+  proved require every device in connected { not is_cut_off(device, roles, links) }
+  claim result == any there: List<Cable> {
+    are_among(there, unchecked) and would_lead_out(from, to, roles, links + there)
+  }
+
+  not connected.has(to.switch)
+    and roles.can_link(from, to)
+    and could_part(roles, links, unchecked, from.switch, [to.switch])
 }
 
 // The devices that are cut off without the unchecked cables, but connected with them.

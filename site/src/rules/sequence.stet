@@ -1,7 +1,7 @@
 // A list of steps that keeps both rules. The planner may propose any step, and `take_step` decides.
 import ./cables { Cable, Port, Wiring }
 import ./reach { connected_switches, cuts_nothing_off, is_cut_off }
-import ./risks { could_be_needed, risks_nothing }
+import ./risks { could_be_needed, has_no_risk, pulling_risks_nothing_unless_needed, risks_nothing }
 import ./roles { Roles }
 import ./spots { Spot, held_by, net_effect }
 import ./steps { Step, have_ends_in_hand, links_after, plugs_in, pulled_from }
@@ -110,17 +110,30 @@ pub fn Sequence.take_step(edit self, step: Step) -> Bool {
   links = apply(@links, step)
   connected = connected_switches(@roles, links)
   if not connected.has_all(@connected) { return false }
-  if step.verb == :unplug
-      and not @unchecked.is_empty()
-      and could_be_needed(step.cable, @roles, links, @unchecked, connected) {
-    return false
-  }
+  if @is_risky(step, links, connected) { return false }
 
   mark_ports(edit @filled, step)
   @links = links
   @connected = connected
   @steps.push(step)
   true
+}
+
+// Whether a step that's safe by the seen cables isn't with some of the unchecked ones. `links` and
+// `connected` are as it would leave them.
+fn Sequence.is_risky(self, step: Step, links: [Cable], connected: Set<Text>) -> Bool {
+  proved require links == links_after(@links, [step]) and cuts_nothing_off(@roles, @links, links)
+  proved require @is_possible(step)
+  proved require every switch in connected { not is_cut_off(switch, @roles, links) }
+  claim result == not risks_nothing(@roles, @links, links, @unchecked)
+
+  if step.verb == :plug or @unchecked.is_empty() {
+    proof has_no_risk(@roles, @links, links, @unchecked)
+    return false
+  }
+
+  proof pulling_risks_nothing_unless_needed(step.cable, @roles, @links, links, @unchecked)
+  could_be_needed(step.cable, @roles, links, @unchecked, connected)
 }
 
 // The links that are up after one more step.

@@ -10,7 +10,9 @@ pub spec fn is_unchecked(cable: Cable, planned: Wiring, seen: Wiring, tabled: Se
 }
 
 pub fn unchecked_cables(planned: Wiring, seen: Wiring, tabled: Set<Text>) -> List<Cable> {
-  claim every cable: Cable { result.has(cable) == is_unchecked(cable, planned, seen, tabled) }
+  claim every cable: Cable {
+    result.has(cable) == is_unchecked(cable, planned, seen, tabled)
+  }
 
   if tabled.is_empty() { return [] }
   planned.cables.filter(cable => {

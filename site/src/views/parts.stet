@@ -15,7 +15,9 @@ pub view Sentence(text: Str) {
 
 pub view UncheckedNotice() {
   if unchecked_warning(state.roles, state.surveyed.unchecked) is some(warning) {
-    <div class="notice not-checked"><Icon name={icons.eye_off}/><p><Sentence text={warning}/></p></div>
+    <div class="notice not-checked">
+      <Icon name={icons.eye_off}/><p><Sentence text={warning}/></p>
+    </div>
   }
 }
 

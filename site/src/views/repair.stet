@@ -103,7 +103,9 @@ view Summary() {
       </p>
     }
     if cut_off_warning(@plan, state.order) is some(warning) { <p class="caution">{warning}</p> }
-    if not_known_warning(@plan, state.order) is some(warning) { <p class="caution long"><Sentence text={warning}/></p> }
+    if not_known_warning(@plan, state.order) is some(warning) {
+      <p class="caution long"><Sentence text={warning}/></p>
+    }
     if not state.undecided.is_empty() {
       <p class="caution">
         "Left as found: {state.undecided.size.with_noun("undecided difference", "undecided differences")}."

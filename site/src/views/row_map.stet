@@ -27,7 +27,9 @@ pub view RowMap(scene: Scene, children: view()) {
       footer = F64(element.client_height) - box.height
 
       // The picture has no size while the checklist is being printed.
-      if box.width > 0.0 and box.height > 0.0 { @frame = Frame { width: box.width, height: box.height, footer } }
+      if box.width > 0.0 and box.height > 0.0 {
+        @frame = Frame { width: box.width, height: box.height, footer }
+      }
     }).observe(element)
   }
 

@@ -3,7 +3,9 @@ import icons { Icon }
 import ../compare/findings { Finding }
 import ../compare/wording
 import ../repair/downtime { Downtime }
-import ../repair/instructions { instruction_at, instructions_during, reason_for, reason_to_wait, sections_of, waiting_advice }
+import ../repair/instructions {
+  instruction_at, instructions_during, reason_for, reason_to_wait, sections_of, waiting_advice,
+}
 import ../state
 import ./parts { Sentence }
 

@@ -23,6 +23,23 @@ pub proof fn findings_are_independent(found: [Finding], planned: Wiring, seen: W
   }
 }
 
+pub proof fn findings_avoid_empty_port(found: [Finding], planned: Wiring, seen: Wiring, end: Port) {
+  require cover_the_differences(found, planned, seen)
+  require not planned.cables.any(it => it.has(end)) and not seen.cables.any(it => it.has(end))
+  claim not found.any(it => uses_port(it.changes, end))
+
+  prove every at in 0..found.size { not uses_port(found[at].changes, end) } by {
+    has_its_share(found, planned, seen, at)
+    prove every change in found[at].changes {
+      if change.planned() is some(cable) { planned.cables.has(cable) }
+    }
+
+    prove every change in found[at].changes {
+      if change.seen() is some(cable) { seen.cables.has(cable) }
+    }
+  }
+}
+
 spec fn port_at(spot: Spot) -> Port {
   match spot {
     :link(cable) => cable.a

@@ -216,3 +216,32 @@ proof fn one_more_repair(start: [Cable], so_far: [Step], order: [Step], repair: 
 
   prove every done in 0..=so_far.size { (so_far + order)[..done] == so_far[..done] }
 }
+
+proof fn keeps_to_its_own_ports(list: Checklist, spares: [Port], end: Port) {
+  require every chore in list.work.chores { serves(chore, list.repairs, spares) }
+  require every window in list.downtime {
+    window.repair < list.repairs.size and makes_repair(window.steps, list.repairs[window.repair])
+  }
+
+  require not spares.has(end) and not list.repairs.any(it => uses_port(it.changes, end))
+  claim list.leaves_alone(end)
+
+  prove every window in list.downtime {
+    every at in 0..window.steps.size { not window.steps[at].handles(end) }
+  } by {
+    stays_off(window.steps, list.repairs[window.repair], at, end)
+  }
+}
+
+// A repair's steps add up to nothing at another's port, both before this one and after it.
+proof fn stays_off(order: [Step], repair: Finding, at: Int, end: Port) {
+  require makes_repair(order, repair)
+    and not uses_port(repair.changes, end)
+    and 0 <= at < order.size
+  claim not order[at].handles(end)
+
+  prove repair.before(:socket(end)) == 0 and repair.after(:socket(end)) == 0
+  prove is_in_bounds(order[..at], repair) and is_in_bounds(order[..at + 1], repair)
+  prove net_effect(order[..at], :socket(end)) == 0
+    and net_effect(order[..at + 1], :socket(end)) == 0
+}
