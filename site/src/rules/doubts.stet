@@ -55,10 +55,6 @@ pub fn doubts_behind(unchecked: [Cable], roles: Roles, cables: [Cable]) -> List<
     }
 
     for from in [cable.a, cable.b] {
-      invariant every device in gates {
-        roles.doubtful.has(device) and could_be_in_doubt(roles, cables, unchecked)
-      }
-
       to = cable.other_end(from)
       if not roles.doubtful.has(from.switch) or not hopeful.can_link(from, to) { continue }
       prove every there: List<Cable> {

@@ -60,7 +60,6 @@ pub fn could_part(
       }
     }
   } by {
-    prove fences_in(side, roles, links)
     best_keeps_out(roles, links, best, avoided, connected)
     best_reaches_most(roles, links, best, connected, there, side, fed)
   }

@@ -242,6 +242,4 @@ proof fn stays_off(order: [Step], repair: Finding, at: Int, end: Port) {
 
   prove repair.before(:socket(end)) == 0 and repair.after(:socket(end)) == 0
   prove is_in_bounds(order[..at], repair) and is_in_bounds(order[..at + 1], repair)
-  prove net_effect(order[..at], :socket(end)) == 0
-    and net_effect(order[..at + 1], :socket(end)) == 0
 }

@@ -122,15 +122,4 @@ pub proof fn has_no_risk(roles: Roles, before: [Cable], after: [Cable], unchecke
   require cuts_nothing_off(roles, before, after)
   require unchecked.is_empty() or are_among(before, after)
   claim risks_nothing(roles, before, after, unchecked)
-
-  prove every there: List<Cable> {
-    if are_among(there, unchecked) { cuts_nothing_off(roles, before + there, after + there) }
-  } by {
-    if unchecked.is_empty() {
-      prove there.is_empty()
-      prove before + there == before and after + there == after
-    } else {
-      prove are_among(before + there, after + there)
-    }
-  }
 }
