@@ -21,6 +21,7 @@ the example opens in its place, and the page says so until you start a job or ch
    equivalent port, a crossed pair, a shifted bundle, a wrong port, a missing cable and an
    unplanned cable.
 3. **Repair** by ticking off the checklist, which you can first rehearse on the picture of the row.
+   The picture follows the next step, close enough to read its port. **Show all** shows the row.
 4. **Record** the result: your plan with the accepted differences written in, and where each cable
    stands.
 
@@ -123,7 +124,15 @@ A row that gets none is a problem, which asks for the port to be written in. So 
 would get the same port. For a neighbor with no planned cable, the address is the port's name.
 Record marks assumed ports.
 
-- **A cable swapped between a server's own ports goes unnoticed** when its ports are assumed.
+- **A cable swapped between a server's own ports goes unnoticed** when its ports are assumed. So does
+  one that's in a port the plan doesn't have, even a spare or a management port. The steps take an
+  assumed port for a real one. The server's own table settles it.
+- If two devices' tables give each other's addresses, the rounds choose among the ports that the
+  other's rows are in. With one such row on each side, each names the other's port.
+- A port that the plan itself calls by that address, in the same spelling, is that port, and isn't
+  assumed. A row that's pasted twice counts once.
+- Keeping the work writes an assumed port as `leaf-a1:Eth1 srv-1:eno1 (assumed)`. A line that names
+  the port overrules that.
 
 ### Unchecked cables
 
@@ -141,6 +150,20 @@ whose tables would check them.
 - A downtime also names the devices that are not known and could go down with it.
 - Keeping the work leaves unchecked cables unchecked, and assumed ports assumed.
 
+These rules have limits:
+
+- An unchecked cable is taken to be where the plan has it, or not there at all. The page knows
+  nothing of one that's plugged in elsewhere, so on a device with no table, a port that a step needs
+  may turn out to be taken.
+- A table is taken to be whole. One that's cut short makes its device's other cables missing.
+- Whether a repair waits is judged from the end of the checklist. So it needs downtime if the other
+  repairs connect its device for sure, or if it's only made safe by one that waits.
+- No temporary link is run to a device that's not known.
+- Repairs that each need the other wait together, and share one list of the devices at risk. In rare
+  tangles, that list or a downtime's names a device that wouldn't be lost.
+- There's no checklist while a doubtful device would be another's only way to the core with some of
+  the unchecked cables there, just as if the report had shown them.
+
 ### What else was decided
 
 - Nothing is guessed. There's no checklist until the core is named, and only ports that the plan
@@ -151,7 +174,8 @@ whose tables would check them.
   unlock them, untick everything, or keep the work, which rewrites the report to match the ticks.
   The work can't be kept while an end is loose, or while a temporary link would be left in. That's
   when it would be taken for part of a difference that isn't being repaired, or is in a power
-  strip's data port.
+  strip's data port. Nor can it be kept partway through a repair, if a cable that's known to be
+  missing would then pass for unchecked.
 - Keeping the work keeps each cable's decision. But if a repair leaves two neighbors looking like
   one bundle, and they were decided differently, that bundle has to be decided again.
 - A job that was ticked on an earlier version of the page asks for a fresh report if its ticks may
@@ -166,23 +190,27 @@ whose tables would check them.
 These hold for any plan and report, as they were read, and any choice of differences to repair. A
 proof says nothing about a call that panics or never ends.
 
-**The differences** (`find_all`, in compare/findings.stet)
+**The differences** (`Survey.new`, in job/survey.stet)
 
-- Each cable that's only in the plan, or only in the report, is in exactly one difference, and no
-  other cable is in any. No two differences share a port.
+- Each cable that's only in the report, or is only in the plan and isn't unchecked, is in exactly
+  one difference, and no other cable is in any. No two differences share a port.
+- The unchecked cables are exactly those that the rule above gives, and every planned cable is
+  exactly one of these: in place, in a difference, or unchecked.
 
 **The numbered steps** (rules/sequence.stet). The planner only proposes steps, and each has to pass
 `Sequence.take_step`.
 
 - After each step, every port holds one plug or none.
-- No step cuts off a device that was connected before it, in the meaning above. Being cut off is
-  defined apart from the code that searches for paths, and that search is proved to agree with it
-  exactly.
+- No step cuts off a device that was connected before it, in the meaning above, whichever of the
+  unchecked cables are there. Being cut off is defined apart from the code that searches for paths,
+  and that search is proved to agree with it exactly.
+- No step, numbered or for downtime, handles either port of an unchecked cable.
 - Apart from the core and power strips, a device counts as connected only if it has a cable with
   neither end in a management port, to another device that isn't a host. That one can be a
   management switch only if both are.
-- A step is refused only if it would cut off a device, or `is_possible` says that its ports don't
-  allow it. That `is_possible` isn't too strict is only tested.
+- A step is refused only if it would cut off a device with some choice of the unchecked cables, or
+  `is_possible` says that its ports don't allow it. That `is_possible` isn't too strict is only
+  tested.
 - The checklist's steps are the ones that passed, starting from the report's cables, and the plan's
   core, management switches and listed management ports. The hosts are exactly those that the plan
   lists, the power strips, and the devices that only the report has and that aren't core.
@@ -190,14 +218,17 @@ proof says nothing about a call that panics or never ends.
 **Doubtful devices** (rules/doubts.stet, and `checklist_for` in job/survey.stet)
 
 - If a device is cut off in the report, but would be connected if the doubtful ones passed traffic,
-  there are no steps and no downtime. Otherwise the checklist is for all the marked differences.
-- Devices are named in just that case, and each is doubtful. That they're the ones that matter is
-  only tested.
+  there are no steps and no downtime. If that isn't so with any choice of the unchecked cables, the
+  checklist is for all the marked differences. That there's none when it's so only with some of
+  them there is only tested.
+- Devices are named just when there's no checklist, and each is doubtful. That they're the ones that
+  matter is only tested.
 
 **What the checklist comes to** (`make_checklist`, in repair/checklist.stet)
 
-- Each repair is finished, or else is listed once as needing downtime and has no numbered step.
-  Putting off every repair would meet this, so finding an order is only tested.
+- Each repair is finished, or else is listed once, as waiting or as needing downtime, and has no
+  numbered step. One waits only if a cable is unchecked, and it lists at least one device. Putting
+  off every repair would meet this, so finding an order is only tested.
 - After the last step, the cables are exactly the report's with the finished repairs made. So every
   temporary link is out again. No end is left loose.
 - Each step plugs in a planned cable of its repair, unplugs a seen one, or is marked as temporary. A
@@ -208,7 +239,7 @@ proof says nothing about a call that panics or never ends.
 - Every port holds one plug or none after each downtime step as well, whichever of those repairs are
   made after the checklist, and in any order. Each one's steps make just that repair.
 - The devices that a repair is recorded as taking down, and as stranding, are exactly those that its
-  steps do, both if it's made first and if it's made after those above it.
+  steps do by the seen cables, both if it's made first and if it's made after those above it.
 
 **The words** (repair/instructions.stet)
 
@@ -225,7 +256,8 @@ takes only the next tick and refuses edits and decisions while it has any.
 ## What's only tested
 
 - Reading the texts, including that two spellings of a port are the same port, which spellings are
-  management ports, and which devices and ports a `core:`, `host:` or `management:` line names.
+  management ports, and which devices and ports a `core:`, `host:` or `management:` line names. So
+  are which devices have tables, and which port an address stands for.
 - Which cables are paired and grouped as one difference, what kind it is, and its heading. So are
   picking out the differences that were marked, and writing accepted ones into the plan.
 - Putting the words on the screen and in the copy. A model technician, who has only the words, acts
@@ -233,13 +265,16 @@ takes only the next tick and refuses edits and decisions while it has any.
   both rules, each loose end, the spare ports, what's said to be cut off already, what each downtime
   is said to take down, and the final cables. Most of the rows are drawn with hosts and management
   ports, and over a third with management switches too.
+- Whether a repair waits or needs downtime, and which devices are said to be not known, to be at
+  risk, or to be able to go down with a downtime. These are checked on 3,000 more rows, which have
+  only a few tables, against every choice of their unchecked cables.
 - That the planner finds an order when there is one. On 4,500 rows, no order of a small
   repair's own steps does better. But the planner isn't exhaustive, and on other rows it can list as
   downtime a tangle that has a safe order.
 - Keeping the work, each cable's status in the record, and what the picture shows as connected. Each
   is compared with a model of the room at every step of 1,000 rows or more.
 - That saved ticks still mean the same steps. A test fails if the steps of 4,500 rows change, and
-  another if the last edition's steps, which an older job's are compared with, can't be made again.
+  another if edition 2's steps, which an older job's are compared with, can't be made again.
 - Speed. The largest rows in the tests have 400 servers, with the same slip at each, and a checklist
   for one takes a second or two. With 800 it took about four. Other huge tangles can take far
   longer, such as 400 crossed servers that each have a spare management port.
@@ -249,10 +284,10 @@ takes only the next tick and refuses edits and decisions while it has any.
 
 | In site/src | |
 |-|-|
-| rules/ | Cables, devices' roles, paths to the core, doubts, steps, and the proved sequence |
+| rules/ | Cables, devices' roles, paths, doubts, unchecked cables and their risks, and the proved sequence |
 | reading/ | From text to cables, and back to an updated plan |
 | compare/ | From two sets of cables to named differences |
-| repair/ | The planner, downtime, and the checklist's words |
+| repair/ | The planner, waiting, downtime, and the checklist's words |
 | job/ | What's saved, and what follows from it |
 | drawing/ | The geometry of the pictures |
 | compare/proofs/, repair/proofs/ | The lemmas behind a file's claims |
