@@ -221,8 +221,8 @@ proof says nothing about a call that panics or never ends.
   there are no steps and no downtime. If that isn't so with any choice of the unchecked cables, the
   checklist is for all the marked differences. That there's none when it's so only with some of
   them there is only tested.
-- Devices are named just when there's no checklist, and each is doubtful. That they're the ones that
-  matter is only tested.
+- Devices are named in the first case and not in the second, and each is doubtful. That they're the
+  ones that matter is only tested.
 
 **What the checklist comes to** (`make_checklist`, in repair/checklist.stet)
 
@@ -267,7 +267,8 @@ takes only the next tick and refuses edits and decisions while it has any.
   ports, and over a third with management switches too.
 - Whether a repair waits or needs downtime, and which devices are said to be not known, to be at
   risk, or to be able to go down with a downtime. These are checked on 3,000 more rows, which have
-  only a few tables, against every choice of their unchecked cables.
+  only a few tables, against every choice of their unchecked cables. For the devices at risk, that
+  covers just the repairs that move one cable.
 - That the planner finds an order when there is one. On 4,500 rows, no order of a small
   repair's own steps does better. But the planner isn't exhaustive, and on other rows it can list as
   downtime a tangle that has a safe order.

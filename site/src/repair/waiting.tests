@@ -1,5 +1,7 @@
 import ../job/real_tables { leaves_only, pasted, three_tiers }
 import ../job/survey { Survey }
+import ../rules/random_rows { choices_of, glimpse_of }
+import ./floor { Floor }
 import ./instructions { instruction_at }
 
 // The numbered steps, then what each waiting repair risks, and then what each downtime takes down.
@@ -33,4 +35,30 @@ test "a repair that's only made safe by one that waits needs downtime" {
   // The first moves x's only cable to a, and so gives a the second uplink that the other needs.
   plan = "core: s / s:1 t:1 / t:2 a:1 / s:2 a:2 / rack R: x"
   expect outcome(plan, "t:2 x:1 / s:3 a:2 / a#") == ["Waits for x", "Downtime for a"]
+}
+
+test "a cable that waits to be moved lists just the devices that pulling it could cut off" {
+  set_time_limit(120s)
+  var count = 0
+  for number in -1000..2000 {
+    glimpse = glimpse_of(number)
+    survey = Survey(glimpse.row.plan_text(), glimpse.report_text())
+    list = survey.checklist_for(survey.findings)
+    links = list.work.sequence.links
+    for wait in list.waiting {
+      [change] = list.repairs[wait.repair].changes else continue
+      if change.as_move() is none { continue }
+
+      left = links.filter(link => link != change.seen())
+      lost = choices_of(glimpse.unchecked).flat_map(there => {
+        before = Floor(links + there).connected(glimpse.row)
+        before.difference(Floor(left + there).connected(glimpse.row)).keys()
+      })
+
+      expect Set.of(wait.at_risk) == Set.of(lost)
+      count += 1
+    }
+  }
+
+  expect count > 10
 }
