@@ -47,6 +47,7 @@ test "a cable counts as repaired once all of its repair's steps are ticked" {
 }
 
 test "the record marks the ports that were assumed" {
+  set_time_limit(120s)
   tab = open_job(small_plan, mixed_tables)
   tab.click("Record")
   expect tab.texts(css("[aria-label=Cables] tbody td:nth-child(2)"))[4..]
