@@ -39,10 +39,10 @@ A plan looks like this:
     leaf-a1:Eth48 kvm-a1:Eth1
 
 The report has cables in the same forms, or the tables that `show lldp neighbors` prints, each under
-its switch's prompt. That reader is modeled on Arista's, Cisco's and Junos's columns, and hasn't been
-tried on a real switch. It skips lines like `{master:0}`, and reads a Cisco row whose neighbor's
-name stands alone, with the rest on the next line. Outside those tables, a line that mentions a port
-or an interface, and has no digit or colon, is skipped as a row of headings.
+its switch's prompt. That reader is modeled on Arista's, Cisco's and Junos's columns, and hasn't
+been tried on a real switch. It skips lines like `{master:0}`, and reads a Cisco row whose
+neighbor's name stands alone, with the rest on the next line. Outside those tables, a line that
+mentions a port or an interface, and has no digit or colon, is skipped as a row of headings.
 
 Arista's and Cisco's long and short names for a port, such as FastEthernet0/9 and Fa0/9, are the
 same port. Spell any other kind alike in both texts, or it passes for two ports.
@@ -124,8 +124,8 @@ A row that gets none is a problem, which asks for the port to be written in. So 
 would get the same port. For a neighbor with no planned cable, the address is the port's name.
 Record marks assumed ports.
 
-- **A cable swapped between a server's own ports goes unnoticed** when its ports are assumed. So does
-  one that's in a port the plan doesn't have, even a spare or a management port. The steps take an
+- **A cable swapped between a server's own ports goes unnoticed** when its ports are assumed. So
+  does one that's in another of its ports, even a spare or a management port. The steps take an
   assumed port for a real one. The server's own table settles it.
 - If two devices' tables give each other's addresses, the rounds choose among the ports that the
   other's rows are in. With one such row on each side, each names the other's port.
@@ -285,7 +285,7 @@ takes only the next tick and refuses edits and decisions while it has any.
 
 | In site/src | |
 |-|-|
-| rules/ | Cables, devices' roles, paths, doubts, unchecked cables and their risks, and the proved sequence |
+| rules/ | Cables, devices' roles, paths, doubts, unchecked cables, steps, and the proved sequence |
 | reading/ | From text to cables, and back to an updated plan |
 | compare/ | From two sets of cables to named differences |
 | repair/ | The planner, waiting, downtime, and the checklist's words |

@@ -68,7 +68,8 @@ fn open_saved(text: Str) -> BrowserTab {
 }
 
 test "a tick for pulling an uplink that now waits doesn't pass to another repair" {
-  decisions = `{"la:Eth49 s1:Eth1 => la:Eth49 s1:Eth2":"repair","c1:Eth3 lb:Eth50 => c1:Eth4 lb:Eth50":"repair"}`
+  decisions = `{"la:Eth49 s1:Eth1 => la:Eth49 s1:Eth2":"repair",`
+    + `"c1:Eth3 lb:Eth50 => c1:Eth4 lb:Eth50":"repair"}`
   tab = open_saved(
     `{"plan_text":`
       + json.encode(three_tiers)

@@ -195,7 +195,8 @@ pub fn reason_for(plan: Plan, window: Downtime) -> Text {
   text
 }
 
-pub const waiting_advice = "These are safe by the cables that were seen, but not if some unchecked ones are there. Paste more tables first."
+pub const waiting_advice = "These are safe by the cables that were seen, but not if some "
+  + "unchecked ones are there. Paste more tables first."
 
 pub fn reason_to_wait(plan: Plan, wait: Wait) -> Text {
   claim mentions(result, wait.at_risk)
@@ -264,7 +265,8 @@ pub fn unchecked_warning(roles: Roles, unchecked: [Cable]) -> Text? {
   if switches.is_empty() { return count }
 
   text_order.sort_by(edit switches, name => name)
-  "{count} Paste the {if switches.size == 1 { "table" } else { "tables" }} of {switches.join(", ")}."
+  tables = if switches.size == 1 { "table" } else { "tables" }
+  "{count} Paste the {tables} of {switches.join(", ")}."
 }
 
 // A run of steps that are for one repair. `steps` are positions in the checklist.
