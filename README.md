@@ -22,6 +22,7 @@ the example opens in its place, and the page says so until you start a job or ch
    unplanned cable.
 3. **Repair** by ticking off the checklist, which you can first rehearse on the picture of the row.
    The picture follows the next step, close enough to read its port. **Show all** shows the row.
+   **Skip** a repair that you can't make today.
 4. **Record** the result: your plan with the accepted differences written in, and where each cable
    stands.
 
@@ -143,7 +144,8 @@ Decide, Repair and the copied checklist count these cables, and name the devices
 whose tables would check them.
 
 - **An unchecked cable is never relied on as a path.** A device that's cut off without them, but
-  connected with them, is **not known**.
+  connected with them, is **not known**. The sentence that lists these names just the rack when all
+  its devices are not known. Racks and names are in number order, with devices in no rack last.
 - **No numbered step cuts off a connected device, whichever of them are really there.** A repair
   whose steps are safe by the seen cables, but would cut off a device if some unchecked cables are
   there, **waits**. It has no steps, and is listed apart from downtime, with the devices at risk.
@@ -163,6 +165,31 @@ These rules have limits:
   tangles, that list or a downtime's names a device that wouldn't be lost.
 - There's no checklist while a doubtful device would be another's only way to the core with some of
   the unchecked cables there, just as if the report had shown them.
+
+### Skipping a repair
+
+On Repair, each repair that has numbered steps, none of them ticked, has a **Skip** button. It works
+while the job is locked too.
+
+- **A skipped repair has no steps.** Repair and the copied checklist list it under "Skipped", Record
+  calls it "Skipped", and the picture shows its cables as reported. It's still marked for repair,
+  but isn't counted as a safe one. **Put back** returns it, somewhere after the ticked steps.
+- **Ticked steps stay ticked, with their numbers.** The rest are worked out again from there, under
+  the same rules. So a repair that relied on the skipped one may move, get a temporary link, wait,
+  or need downtime. So may one that's put back, if the steps done meanwhile have made it unsafe.
+- **Skipping and putting back never change the plan, the report or a decision.**
+- A skip lasts through reloading, unticking and keeping the work. It ends when that difference's
+  decision is changed, or when the texts can be compared and no longer have that difference.
+- With nothing skipped, a job has the steps that it would have had anyway, unless its ticked steps
+  aren't the first of those. Then it goes back to them once the others are unticked.
+
+These rules have limits:
+
+- Two repairs may each need the other, and have their steps mixed. Once one is begun, the other
+  can't be skipped unless a safe way is found to finish the first without it. The page says so, and
+  changes nothing. Otherwise an end would be left loose, or a temporary link left in.
+- If keeping the work leaves a skipped repair looking like one bundle with another that's marked for
+  repair, that bundle is skipped.
 
 ### What else was decided
 
