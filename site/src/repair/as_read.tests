@@ -124,21 +124,33 @@ fn read_reason(plan: Plan, reason: Str) -> Warning {
   warning
 }
 
-// Reads "a, b in rack R0 and c", which has to put each device in its own rack.
-fn devices_in(plan: Plan, phrase: Str) -> Set<Text> {
+// Reads "a, b in rack R0 and c", which has to put each device in its own rack. A phrase that
+// `is_brief` has to say just "rack R0" for all of a rack's devices.
+fn devices_in(plan: Plan, phrase: Str, is_brief: Bool = false) -> Set<Text> {
   var devices = Set<Text>()
   for group in phrase.split_text(" and ") {
+    if is_brief and group.strip_prefix("rack ") is some(whole) {
+      for name in held_in(plan, whole) { expect devices.add(name) }
+      continue
+    }
+
     (names, rack) = group.cut_text(" in rack ")
     for name in names.split_text(", ") {
       expect devices.add(name) and plan.racks.get(name) == rack.map(it => Text(it))
     }
+
+    if is_brief and rack is some(partial) { expect not devices.has_all(held_in(plan, partial)) }
   }
 
   devices
 }
 
-fn devices_said(plan: Plan, phrase: Text?) -> Set<Text> {
-  phrase.map(it => devices_in(plan, it)) else Set()
+fn held_in(plan: Plan, rack: Str) -> Set<Text> {
+  Set.of(plan.racks.keys().filter(name => plan.racks[name] == rack))
+}
+
+fn devices_said(plan: Plan, phrase: Text?, is_brief: Bool = false) -> Set<Text> {
+  phrase.map(it => devices_in(plan, it, is_brief)) else Set()
 }
 
 // Follows a whole sheet, which should make just these repairs, but for any that it says wait. It's
@@ -149,7 +161,8 @@ pub fn act_out(row: Row, repairs: [Finding], sheet: Sheet, unchecked: [Cable] = 
   devices = Set.of(row.plan.racks.keys() + ends.map(end => end.switch))
   maybe_up = Set.of(technicians.flat_map(it => it.connected().keys()))
   expect devices_said(row.plan, sheet.cut_off) == devices.difference(maybe_up)
-  expect devices_said(row.plan, sheet.not_known) == maybe_up.difference(technicians[0].connected())
+  expect devices_said(row.plan, sheet.not_known, is_brief: true)
+    == maybe_up.difference(technicians[0].connected())
 
   for edit technician in technicians {
     for words in sheet.steps {

@@ -253,7 +253,24 @@ pub fn not_known_warning(plan: Plan, list: Checklist) -> Text? {
   row = list.work.sequence
   unsure = not_known(row.roles, row.start, row.unchecked)
   if unsure.is_empty() { return none }
-  "Whether these are connected is not known: {name_switches(plan, unsure.keys().sorted())}."
+  "Whether these are connected is not known: {name_briefly(plan, unsure)}."
+}
+
+// Gives "srv1 in rack R1 and rack R2", if these are all of R2's devices but not all of R1's.
+fn name_briefly(plan: Plan, devices: Set<Text>) -> Text {
+  partial = Set.of(plan.racks.keys().filter(it => not devices.has(it)).map(it => plan.racks[it]))
+  in_order = devices.keys().sorted_by(device => {
+    rack = plan.racks.get(device)
+    (rack is none, text_order.sort_key(rack else ""), text_order.sort_key(device))
+  })
+
+  in_order
+    .group_by(device => copy plan.racks.get(device))
+    .map((rack, held) => match rack {
+      some(name) if not partial.has(name) => "rack {name}"
+      else => name_in_rack(rack, held)
+    })
+    .join(" and ")
 }
 
 pub fn unchecked_warning(roles: Roles, unchecked: [Cable]) -> Text? {

@@ -1,4 +1,5 @@
-import ../job/real_tables { lopsided_plan, one_spine, small_plan, spines_only }
+import ../job/large_row { rack_tables, twelve_racks }
+import ../job/real_tables { lopsided_plan, one_spine, pasted, small_plan, spines_only }
 import ../job/survey { Survey }
 import ./checklist { make_checklist }
 
@@ -98,6 +99,21 @@ test "a checklist counts the unchecked cables, and tells what's not known from w
   ]
   expect text_for("core: s\nhost: g h\ns:1 g:1\ng:2 h:1", "s#")[2]
     == "Not checked: 1 planned cable."
+}
+
+test "with one rack's tables, the other eleven are named as not known, and none of their devices" {
+  racks = [1, 2, 3, 4, 6, 7, 8, 9, 10, 11, 12].map(rack => "rack R{rack}").join(" and ")
+  expect text_for(twelve_racks(), rack_tables(5))[3]
+    == "Whether these are connected is not known: {racks}."
+}
+
+test "devices that are not known are in number order, by rack, and those in no rack come last" {
+  // In R10, a9 is cut off, and in R9, s is connected.
+  racks = "rack R10: a10 a2 a9 / rack R9: s b1 / rack R2: c1"
+  cables = "s:1 a10:1 / s:2 a2:1 / s:3 b1:1 / s:4 c1:1 / s:5 a11:1 / s:6 a3:1"
+  expect text_for(pasted("core: s / host: / {racks} / {cables}"), "a9#")[4]
+    == "Whether these are connected is not known: "
+      + "rack R2 and b1 in rack R9 and a2, a10 in rack R10 and a3, a11."
 }
 
 test "a downtime names the devices that are not known and could go down with it, and no others" {

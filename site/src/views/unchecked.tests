@@ -61,6 +61,19 @@ test "a repair that waits is listed apart, in the copy and the record too" {
     == ["To repair", "Waiting", "As planned", "Not checked"]
 }
 
+test "a rack is named alone if all of it is not known, but a device at risk is still named" {
+  plan = "core: s1 / host: srv* / rack R1: la srv1 / rack R2: lb srv2 / rack R10: lc srv3 / "
+    + "s1:Eth1 la:Eth49 / s1:Eth2 lb:Eth49 / s1:Eth3 lc:Eth49 / "
+    + "la:Eth1 srv1:eno1 / lb:Eth1 srv2:eno1 / lc:Eth1 srv3:eno1"
+  tab = open_repairs(pasted(plan), pasted("s1:Eth1 la:Eth49 / srv2# / eno1 lb Et2 120"))
+  expect tab.texts(css(".caution")) == [
+    "1 repair waits",
+    "Whether these are connected is not known: srv1 in rack R1 and rack R2 and rack R10.",
+  ]
+  expect tab.texts(css(".risk")) == ["At risk: srv2 in rack R2."]
+  expect tab.count(css(".job button")) == 0
+}
+
 test "keeping the work leaves the unchecked cables unchecked" {
   tab = open_repairs(small_plan, spines_only)
   tick_through(tab, 1, 2)
