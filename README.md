@@ -244,10 +244,9 @@ proof says nothing about a call that panics or never ends.
 
 **Doubtful devices** (rules/doubts.stet, and `checklist_for` in job/survey.stet)
 
-- If a device is cut off in the report, but would be connected if the doubtful ones passed traffic,
-  there are no steps and no downtime. If that isn't so with any choice of the unchecked cables, the
-  checklist is for all the marked differences. That there's none when it's so only with some of
-  them there is only tested.
+- If, with some choice of the unchecked cables or with none, a device is cut off but would be
+  connected if the doubtful ones passed traffic, there are no steps, no waiting and no downtime.
+  Otherwise the checklist is for all the marked differences.
 - Devices are named in the first case and not in the second, and each is doubtful. That they're the
   ones that matter is only tested.
 

@@ -10,7 +10,7 @@ import ../reading/report { read_report }
 import ../repair/checklist { Checklist, make_checklist }
 import ../repair/work { Work }
 import ../rules/cables { Cable, Port, Wiring }
-import ../rules/doubts { could_be_in_doubt, doubts_behind, doubts_that_matter, is_in_doubt }
+import ../rules/doubts { could_be_in_doubt, doubts_behind, doubts_that_matter }
 import ../rules/plan { Plan }
 import ../rules/unchecked { is_unchecked, unchecked_cables }
 
@@ -126,6 +126,9 @@ pub fn Survey.count_as_planned(self) -> Int { @plan.wiring.cables.count(cable =>
 
 // The unplanned devices that the plan has to explain before there can be a checklist.
 pub fn Survey.doubts(self) -> List<Text> {
+  claim result.is_empty() == not could_be_in_doubt(@plan.roles(@seen), @seen.cables, @unchecked)
+  claim every device in result { @plan.roles(@seen).doubtful.has(device) }
+
   roles = @plan.roles(@seen)
   in_report = doubts_that_matter(roles, @seen.cables)
   if in_report.is_empty() { doubts_behind(@unchecked, roles, @seen.cables) } else { in_report }
@@ -133,12 +136,10 @@ pub fn Survey.doubts(self) -> List<Text> {
 
 // A checklist is made only from the survey's own findings, which are known to be independent.
 pub fn Survey.checklist_for(self, marked: [Finding]) -> Checklist {
-  claim if is_in_doubt(@plan.roles(@seen), @seen.cables) {
-    result.work.chores.is_empty() and result.downtime.is_empty()
+  claim if could_be_in_doubt(@plan.roles(@seen), @seen.cables, @unchecked) {
+    result.work.chores.is_empty() and result.downtime.is_empty() and result.waiting.is_empty()
   } else {
     result.repairs == @findings.filter(finding => marked.has(finding))
-      or (result.repairs.is_empty()
-        and could_be_in_doubt(@plan.roles(@seen), @seen.cables, @unchecked))
   }
 
   // An unchecked cable gets no step, and nothing is ever plugged into one of its ports.

@@ -14,6 +14,10 @@ pub spec fn is_in_doubt(roles: Roles, cables: [Cable]) -> Bool {
 }
 
 pub spec fn could_be_in_doubt(roles: Roles, cables: [Cable], unchecked: [Cable]) -> Bool {
+  claim if is_in_doubt(roles, cables) { result }
+
+  prove are_among([], unchecked) and cables + [] == cables
+
   any there: List<Cable> {
     are_among(there, unchecked) and is_in_doubt(roles, cables + there)
   }
@@ -43,35 +47,109 @@ pub fn doubts_that_matter(roles: Roles, cables: [Cable]) -> List<Text> {
 // The doubtful devices that would be another's only way to the core, if some of the unchecked
 // cables were there.
 pub fn doubts_behind(unchecked: [Cable], roles: Roles, cables: [Cable]) -> List<Text> {
+  proved require avoid_doubtful(unchecked, roles)
   claim every device in result { roles.doubtful.has(device) }
-  claim result.is_empty() or could_be_in_doubt(roles, cables, unchecked)
 
-  if unchecked.is_empty() { return [] }
-  hopeful = roles.trusting(roles.doubtful)
+  // If the report has no doubt of its own, there are some just if there could be one.
+  claim (result.is_empty() and not is_in_doubt(roles, cables))
+    == not could_be_in_doubt(roles, cables, unchecked)
+
+  if unchecked.is_empty() {
+    prove every there: List<Cable> { not are_among(there, unchecked) or cables + there == cables }
+
+    return []
+  }
+
   var gates = Set<Text>()
-  for cable in cables {
+  for at, cable in cables {
     invariant every device in gates {
       roles.doubtful.has(device) and could_be_in_doubt(roles, cables, unchecked)
     }
 
-    for from in [cable.a, cable.b] {
-      to = cable.other_end(from)
-      if not roles.doubtful.has(from.switch) or not hopeful.can_link(from, to) { continue }
-      prove every there: List<Cable> {
-        if are_parted(roles, cables + there, from.switch, [to.switch]) {
-          is_in_doubt(roles, cables + there)
-        }
-      } by {
-        trust_connects_more(roles, roles.doubtful, cables + there)
-        path_goes_on(hopeful, cables + there, cable, from, to)
-        prove is_cut_off(to.switch, roles, cables + there)
-      }
-
-      if could_part(roles, cables, unchecked, from.switch, [to.switch]) { gates.add(from.switch) }
+    invariant not gates.is_empty() or every there: List<Cable> {
+      if are_among(there, unchecked) { have_no_gate(cables[..at], roles, cables + there) }
     }
+
+    if could_be_gate(cable, cable.a, roles, cables, unchecked) { gates.add(cable.a.switch) }
+    if could_be_gate(cable, cable.b, roles, cables, unchecked) { gates.add(cable.b.switch) }
+  }
+
+  prove every there: List<Cable> {
+    if gates.is_empty() and are_among(there, unchecked) { not is_in_doubt(roles, cables + there) }
+  } by {
+    doubt_needs_gate(roles, cables, there)
   }
 
   gates.keys().sorted()
+}
+
+fn could_be_gate(
+  cable: Cable,
+  from: Port,
+  roles: Roles,
+  cables: [Cable],
+  unchecked: [Cable],
+) -> Bool {
+  proved require cables.has(cable) and cable.has(from)
+  claim result == any there: List<Cable> {
+    are_among(there, unchecked) and is_gate(from, cable.other_end(from), roles, cables + there)
+  }
+
+  claim if result {
+    roles.doubtful.has(from.switch) and could_be_in_doubt(roles, cables, unchecked)
+  }
+
+  if not roles.doubtful.has(from.switch) { return false }
+  (hopeful, to) = (roles.trusting(roles.doubtful), cable.other_end(from))
+  if not hopeful.can_link(from, to) { return false }
+  prove every there: List<Cable> {
+    if are_parted(roles, cables + there, from.switch, [to.switch]) {
+      is_in_doubt(roles, cables + there)
+    }
+  } by {
+    trust_connects_more(roles, roles.doubtful, cables + there)
+    path_goes_on(hopeful, cables + there, cable, from, to)
+    prove is_cut_off(to.switch, roles, cables + there)
+  }
+
+  could_part(roles, cables, unchecked, from.switch, [to.switch])
+}
+
+// This is so of unchecked cables, since they're in the plan, and no doubtful device is.
+pub spec fn avoid_doubtful(cables: [Cable], roles: Roles) -> Bool {
+  cables.all(it => not roles.doubtful.has(it.a.switch) and not roles.doubtful.has(it.b.switch))
+}
+
+// Whether a path stops at this port only because its device is doubtful, and a device is cut off
+// on the other side.
+spec fn is_gate(from: Port, to: Port, roles: Roles, cables: [Cable]) -> Bool {
+  roles.doubtful.has(from.switch)
+    and roles.trusting(roles.doubtful).can_link(from, to)
+    and are_parted(roles, cables, from.switch, [to.switch])
+}
+
+spec fn have_no_gate(tried: [Cable], roles: Roles, cables: [Cable]) -> Bool {
+  tried.all(it => not is_gate(it.a, it.b, roles, cables) and not is_gate(it.b, it.a, roles, cables))
+}
+
+// With no gate, the fence round the connected devices would hold if the doubtful ones were trusted.
+proof fn doubt_needs_gate(roles: Roles, cables: [Cable], there: [Cable]) {
+  require avoid_doubtful(there, roles) and have_no_gate(cables, roles, cables + there)
+  claim not is_in_doubt(roles, cables + there)
+
+  row = cables + there
+  prove every device: Text {
+    every side: SpecSet<Text> {
+      if fences_in(side, roles, row) and not side.has(device) {
+        is_cut_off(device, roles.trusting(roles.doubtful), row)
+      }
+    }
+  } by {
+    connected = side.filter(it => not is_cut_off(it, roles, row))
+    prove every it: Text { connected.has(it) == not is_cut_off(it, roles, row) }
+    prove fences_in(connected, roles, row)
+    prove fences_in(connected, roles.trusting(roles.doubtful), row)
+  }
 }
 
 // The doubtful devices that paths stop at, though they go through the trusted ones.
