@@ -5,6 +5,7 @@ import ../rules/cables { Cable, Port, Wiring }
 import ../rules/plan { Plan }
 import ../rules/spots { Spot, held_by, net_effect, socket_holds_its_plugs }
 import ../rules/steps { Step, keeps_to_one_plug, plugs_in }
+import ./agenda { Chore }
 import ./downtime { Downtime, has_true_losses, is_in_bounds, list_downtime, makes_repair, steps_in }
 import ./planner { effect_of_all, is_on_track, make_repairs, serves }
 import ./waiting { Wait, find_risks }
@@ -24,6 +25,7 @@ pub fn make_checklist(
   seen: Wiring,
   repairs: [Finding],
   unchecked: [Cable] = [],
+  kept: [Chore] = [],
 ) -> Checklist {
   proved require are_independent(repairs, seen.cables)
   spec row = result.work.sequence
@@ -83,7 +85,7 @@ pub fn make_checklist(
 
   var work = Work(plan.roles(seen), seen, unchecked)
   spares = plan.usable_spares()
-  put_off = make_repairs(edit work, repairs, spares)
+  put_off = make_repairs(edit work, repairs, spares, kept)
   proof every_spot_is_settled(work, repairs, put_off, spares)
   risks = find_risks(repairs, put_off, work.sequence, spares)
   waiting = put_off

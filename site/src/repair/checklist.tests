@@ -1,6 +1,6 @@
 import ../compare/findings { find_all }
 import ../job/survey { Survey }
-import ../rules/helpers { port_of, wiring_of }
+import ../rules/helpers { cable_of, port_of, wiring_of }
 import ../rules/random_rows { any_row, glimpse_of }
 import ../rules/sequence { Sequence }
 import ./floor { Floor }
@@ -90,6 +90,47 @@ test "two repairs that each need the other are made together" {
   list = checklist_for(planned, seen, spares: ["a:9", "s:9"])
   expect steps_of(list)
     == ["plug a:9 s:9", "unplug a:1", "plug c:1", "unplug b:1", "plug d:1", "unplug a:9 s:9"]
+}
+
+test "a checklist can begin with some of another's steps, temporary links and all" {
+  set_time_limit(120s)
+  row = any_row(each(-500..1000))
+  repairs = find_all(row.plan, row.seen)
+  chores = make_checklist(row.plan, row.seen, repairs).work.chores
+  for count in 1..=chores.size {
+    kept = chores[..count]
+    next = make_checklist(row.plan, row.seen, repairs, kept: kept).work.chores
+    is_whole = chores[count..].all(later => kept.all(it => it.repair != later.repair))
+    if is_whole { expect next[..count] == kept } else { expect next == chores }
+  }
+}
+
+test "kept steps come first, unless they're unsafe, unfinished, or borrow a port that's not spare" {
+  plan = Plan {
+    wiring: wiring_of(["a:1 s:1", "b:1 s:3"]),
+    core: ["s"],
+    spares: Set.of(["a:9", "s:9"].map(port_of)),
+  }
+
+  seen = wiring_of(["a:1 s:2"])
+  repairs = find_all(plan, seen)
+  usual = make_checklist(plan, seen, repairs).work.chores
+  [missing, link, pull, push, unlink] = usual else panic("one cable is run, and one is moved")
+  moved_first: List<Chore> = [link, pull, push, unlink]
+  expect make_checklist(plan, seen, repairs, kept: moved_first).work.chores
+    == moved_first + [missing]
+
+  stolen = Chore { ..link, step: Step.whole(:plug, cable_of("a:9 s:8")) }
+  refused: List<List<Chore>> = [
+    [pull, push],
+    [link, pull, push],
+    [stolen, pull, push, stolen.undone()],
+    [Chore { ..missing, repair: 7 }],
+  ]
+
+  for kept in refused {
+    expect make_checklist(plan, seen, repairs, kept: kept).work.chores == usual
+  }
 }
 
 // The seen cables with some findings repaired.

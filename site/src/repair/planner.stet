@@ -41,12 +41,14 @@ pub spec fn is_on_track(work: Work, repairs: [Finding], pending: [Size], spares:
     }
 }
 
-// Makes the repairs that it can, and returns the positions of the others.
-pub fn make_repairs(edit work: Work, repairs: [Finding], spares: [Port]) -> List<Size> {
+// Makes the repairs that it can, and returns the positions of the others. It begins with the `kept`
+// steps, provided that they're safe and make whole repairs.
+pub fn make_repairs(edit work: Work, repairs: [Finding], spares: [Port], kept: [Chore] = []) -> List<Size> {
   proved require work.chores.is_empty()
   claim is_on_track(work, repairs, result, spares) and work.begins_like(old work)
 
   var pending = first_order(repairs, work.sequence)
+  if not kept.is_empty() { make_kept(edit work, repairs, edit pending, spares, kept) }
 
   // One repair can give a rack the second uplink that another needs. So after any success, the
   // simplest way is tried again first.
@@ -55,6 +57,19 @@ pub fn make_repairs(edit work: Work, repairs: [Finding], spares: [Port]) -> List
   }
 
   pending.sorted()
+}
+
+fn make_kept(edit work: Work, repairs: [Finding], edit pending: List<Size>, spares: [Port], kept: [Chore]) {
+  proved require is_on_track(work, repairs, pending, spares)
+  claim is_on_track(work, repairs, pending, spares) and work.begins_like(old work)
+
+  begun = Set.of(kept.map(chore => chore.repair))
+  group = pending.filter(repair => begun.has(repair))
+  var agenda = agenda_for(repairs, group), trial = copy work
+  if trial.retake(kept, edit agenda, spares) and agenda.is_empty() {
+    work = trial
+    pending.retain(repair => not begun.has(repair))
+  }
 }
 
 // Makes some of the pending repairs, in the simplest way that works for any.

@@ -74,6 +74,26 @@ pub fn Work.take_chore(edit self, chore: Chore, edit agenda: Agenda) -> Bool {
   true
 }
 
+// Takes the steps of an earlier checklist again. Stops at one that isn't safe, or isn't called for.
+pub fn Work.retake(edit self, earlier: [Chore], edit agenda: Agenda, spares: [Port]) -> Bool {
+  claim @follows(agenda, old self, old agenda, spares)
+
+  for chore in earlier {
+    invariant @follows(agenda, old self, old agenda, spares)
+
+    if chore.is_temporary and chore.step.verb == :plug {
+      step = chore.step
+      has_spares = spares.has(step.near()) and (step.ends != :both or spares.has(step.far()))
+      if not has_spares or not agenda.repairs().has(chore.repair) { return false }
+      agenda.add_temporary_link(chore)
+    }
+
+    if not @take_chore(chore, edit agenda) { return false }
+  }
+
+  true
+}
+
 // Does as much of the agenda as it safely can, and leaves the rest in it.
 pub fn Work.carry_out(edit self, edit agenda: Agenda, means: Means) {
   claim @follows(agenda, old self, old agenda, means.spares)
