@@ -1,23 +1,31 @@
 // What the technician has pasted, decided and done. This is all that's saved.
 import json { Json }
 import ../compare/findings { Finding }
+import ../repair/agenda { Chore }
 
 pub type Decision = accept | repair
 pub Decision is Json
 
 // The checklist is worked out from the texts and the decisions. If they could change once a step
 // had been ticked, the ticks would pass to different steps. So every method here leaves them alone
-// while the job is under way.
+// while the job is under way. Skips can change then, so the ticked steps are kept with them.
 pub type Job {
   pub readonly plan_text: Text = "",
   pub readonly report_text: Text = "",
   // These are kept by each finding's id.
   pub readonly decisions: Map<Text, Decision> = Map(),
+  // The ids of the repairs that are skipped.
+  pub readonly skipped: Set<Text> = Set(),
+  // The steps that the checklist has to begin with. They count only the repairs that aren't
+  // skipped.
+  pub readonly kept_steps: List<Chore> = [],
   pub readonly steps_done: Size = 0,
   // The first tick sets these. Edition 0 saved neither, and edition 1 saved only the first.
   has_current_ticks: Bool = false,
   ticked_edition: Size = 0,
 }
+  // Once the job is unlocked, nothing holds it to steps that were made for other texts.
+  claim @steps_done > 0 or @kept_steps.is_empty()
 
 pub Job is Json
 
@@ -56,15 +64,21 @@ pub fn Job.set_report(edit self, text: Str) {
   if not @is_under_way() { @report_text = text }
 }
 
-// A decision of none takes back the one that was made.
+// A decision of none takes back the one that was made. Any change ends a skip.
 pub fn Job.decide(edit self, id: Str, decision: Decision?) {
   claim if old @steps_done > 0 { identical(self, old self) } else { @decisions.get(id) == decision }
-  claim identical(self, Job { ..old self, decisions: @decisions })
+  claim identical(self, Job { ..old self, decisions: @decisions, skipped: @skipped })
   claim every other: Text {
     other == id or @decisions.get(other) == (old @decisions).get(other)
   }
 
-  if @is_under_way() { return }
+  claim every other: Text {
+    @skipped.has(other)
+      == ((old @skipped).has(other) and @decisions.get(other) == (old @decisions).get(other))
+  }
+
+  if @is_under_way() or @decisions.get(id) == decision { return }
+  _ = @skipped.swap_remove(id)
   if decision is some(chosen) { @decisions[id] = chosen } else { _ = @decisions.swap_remove(id) }
 }
 
@@ -74,12 +88,44 @@ pub fn Job.marked(self, decision: Decision?, found: [Finding]) -> List<Finding> 
   found.filter(finding => @decision_on(finding) == decision)
 }
 
+pub fn Job.skipped_among(self, found: [Finding]) -> List<Finding> {
+  found.filter(finding => @skipped.has(finding.id()))
+}
+
+// `kept` has the ticked steps, unless the checklist will begin with them anyway.
+pub fn Job.set_skipped(edit self, id: Str, is_skipped: Bool, kept: [Chore] = []) {
+  claim identical(self, Job {
+    ..old self,
+    skipped: @skipped,
+    kept_steps: @kept_steps,
+    has_current_ticks: @has_current_ticks,
+    ticked_edition: @ticked_edition,
+  })
+
+  claim every other: Text {
+    @skipped.has(other) == if other == id { is_skipped } else { (old @skipped).has(other) }
+  }
+
+  claim if @steps_done > 0 { @kept_steps == kept and @edition() == current_edition }
+
+  if is_skipped { _ = @skipped.add(id) } else { _ = @skipped.swap_remove(id) }
+  if not @is_under_way() { return }
+
+  // An older edition's steps had no skips, so they can't be compared with these.
+  @kept_steps = kept
+  @has_current_ticks = true
+  @ticked_edition = current_edition
+}
+
+pub fn Job.drop_kept_steps(edit self) { @kept_steps = [] }
+
 // The order is what keeps the racks connected, so only the next step can be ticked, and only the
 // last tick taken back. Steps count from 0.
 pub fn Job.set_ticked(edit self, step: Size, is_ticked: Bool) {
   spec done = old @steps_done
   claim identical(self, Job {
     ..old self,
+    kept_steps: if @steps_done == 0 { [] } else { old @kept_steps },
     steps_done: @steps_done,
     has_current_ticks: @has_current_ticks,
     ticked_edition: @ticked_edition,
@@ -100,8 +146,12 @@ pub fn Job.set_ticked(edit self, step: Size, is_ticked: Bool) {
   }
 
   if not is_ticked and step + 1 == @steps_done { @steps_done -= 1 }
+  if @steps_done == 0 { @kept_steps = [] }
 }
 
-pub fn Job.unticked(self) -> Job { Job { ..self, steps_done: 0 } }
+pub fn Job.unticked(self) -> Job { Job { ..self, kept_steps: [], steps_done: 0 } }
 
-pub fn Job.untick_all(edit self) { @steps_done = 0 }
+pub fn Job.untick_all(edit self) {
+  @kept_steps = []
+  @steps_done = 0
+}

@@ -30,7 +30,7 @@ pub fn stage_after(start: [Cable], done: [Step]) -> Stage {
   stage
 }
 
-fn ticked(job: Job, list: Checklist) -> [Chore] {
+pub fn ticked(job: Job, list: Checklist) -> [Chore] {
   list.work.chores[..min(job.steps_done, list.work.chores.size)]
 }
 

@@ -46,3 +46,14 @@ pub const three_tiers = pasted(
 
 // Each leaf has an uplink in the wrong port, and nothing shows whether s1 reaches the core.
 pub const leaves_only = pasted("la# / Et49 s1 Et2 120 / lb# / Et49 c1 Et2 120 / Et50 c1 Et4 120")
+
+pub const three_leaves = pasted(
+  "core: s1 s2 / host: srv1 / s1:Eth1 la:Eth49 / s2:Eth1 la:Eth50 / s1:Eth2 lb:Eth49 / "
+    + "s2:Eth2 lb:Eth50 / s1:Eth3 lc:Eth49 / s2:Eth3 lc:Eth50 / la:Eth1 srv1:eno1"
+)
+
+// la and lc each have an uplink to move, lb has one missing, and srv1's cable needs downtime.
+pub const four_slips = pasted(
+  "s1:Eth7 la:Eth49 / s2:Eth1 la:Eth50 / s2:Eth2 lb:Eth50 / s1:Eth3 lc:Eth49 / s2:Eth9 lc:Eth50 / "
+    + "la:Eth2 srv1:eno1"
+)

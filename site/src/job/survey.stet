@@ -7,6 +7,7 @@ import ../compare/findings {
 import ../reading/lines { Problem }
 import ../reading/plan_text { read_plan }
 import ../reading/report { read_report }
+import ../repair/agenda { Chore }
 import ../repair/checklist { Checklist, make_checklist }
 import ../repair/work { Work }
 import ../rules/cables { Cable, Port, Wiring }
@@ -135,11 +136,17 @@ pub fn Survey.doubts(self) -> List<Text> {
 }
 
 // A checklist is made only from the survey's own findings, which are known to be independent.
-pub fn Survey.checklist_for(self, marked: [Finding]) -> Checklist {
+pub fn Survey.checklist_for(
+  self,
+  marked: [Finding],
+  skipped: [Finding] = [],
+  kept: [Chore] = [],
+) -> Checklist {
   claim if could_be_in_doubt(@plan.roles(@seen), @seen.cables, @unchecked) {
     result.work.chores.is_empty() and result.downtime.is_empty() and result.waiting.is_empty()
   } else {
-    result.repairs == @findings.filter(finding => marked.has(finding))
+    result.repairs == @findings.filter(it => marked.has(it) and not skipped.has(it))
+      and result.skipped == @findings.filter(it => marked.has(it) and skipped.has(it))
   }
 
   // An unchecked cable gets no step, and nothing is ever plugged into one of its ports.
@@ -159,5 +166,9 @@ pub fn Survey.checklist_for(self, marked: [Finding]) -> Checklist {
     }
   }
 
-  make_checklist(@plan, @seen, @findings.filter(finding => marked.has(finding)), @unchecked)
+  repairs = @findings.filter(it => marked.has(it) and not skipped.has(it))
+  Checklist {
+    ..make_checklist(@plan, @seen, repairs, @unchecked, kept),
+    skipped: @findings.filter(it => marked.has(it) and skipped.has(it)),
+  }
 }

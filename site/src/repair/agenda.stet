@@ -1,4 +1,5 @@
 // The steps that some repairs still need, in no order yet.
+import json { Json }
 import ../compare/changes { Change }
 import ../compare/findings { Finding }
 import ../rules/cables { Cable, Port }
@@ -7,6 +8,7 @@ import ../rules/steps { Step }
 
 // `repair` is a position in the list of repairs.
 pub data Chore { repair: Size, step: Step, is_temporary: Bool = false }
+pub Chore is Json
 
 pub fn Chore.undone(self) -> Chore { Chore { ..self, step: Step { ..@step, verb: :unplug } } }
 

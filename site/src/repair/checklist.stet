@@ -18,6 +18,8 @@ pub data Checklist {
   work: Work,
   downtime: List<Downtime>,
   waiting: List<Wait>,
+  // These are marked for repair too, but aren't among the `repairs`.
+  skipped: List<Finding> = [],
 }
 
 pub fn make_checklist(

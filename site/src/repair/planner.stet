@@ -43,7 +43,12 @@ pub spec fn is_on_track(work: Work, repairs: [Finding], pending: [Size], spares:
 
 // Makes the repairs that it can, and returns the positions of the others. It begins with the `kept`
 // steps, provided that they're safe and make whole repairs.
-pub fn make_repairs(edit work: Work, repairs: [Finding], spares: [Port], kept: [Chore] = []) -> List<Size> {
+pub fn make_repairs(
+  edit work: Work,
+  repairs: [Finding],
+  spares: [Port],
+  kept: [Chore] = [],
+) -> List<Size> {
   proved require work.chores.is_empty()
   claim is_on_track(work, repairs, result, spares) and work.begins_like(old work)
 
@@ -59,7 +64,13 @@ pub fn make_repairs(edit work: Work, repairs: [Finding], spares: [Port], kept: [
   pending.sorted()
 }
 
-fn make_kept(edit work: Work, repairs: [Finding], edit pending: List<Size>, spares: [Port], kept: [Chore]) {
+fn make_kept(
+  edit work: Work,
+  repairs: [Finding],
+  edit pending: List<Size>,
+  spares: [Port],
+  kept: [Chore],
+) {
   proved require is_on_track(work, repairs, pending, spares)
   claim is_on_track(work, repairs, pending, spares) and work.begins_like(old work)
 

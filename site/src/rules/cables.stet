@@ -1,7 +1,9 @@
 // Ports, the cables between them, and a set of cables that could really be plugged in.
+import json { Json }
 
 pub data Port { switch: Text, name: Text }
 pub Port is Ordered
+pub Port is Json
 
 pub fn Port.label(self) -> Text { "{@switch}:{@name}" }
 
@@ -13,6 +15,7 @@ pub fn Port.has_management_name(self) -> Bool {
 
 // A cable has no direction. Its ends are kept in order, so that it has only one spelling.
 pub data Cable { a: Port, b: Port } where a < b
+pub Cable is Json
 
 // Returns none for a cable from a port to itself.
 pub fn Cable.between(one: Port, other: Port) -> Cable? {

@@ -1,4 +1,5 @@
 // A step of a checklist, and what a list of steps does to the row.
+import json { Json }
 import ./cables { Cable, Port }
 
 pub type Verb = plug | unplug
@@ -8,6 +9,7 @@ pub type Ends = both | only_a | only_b
 
 // Plugging brings the cable's link up, and unplugging takes it down.
 pub data Step { verb: Verb, cable: Cable, ends: Ends }
+pub Step is Json
 
 pub fn Step.whole(verb: Verb, cable: Cable) -> Step { Step { verb, cable, ends: :both } }
 

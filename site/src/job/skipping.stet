@@ -1,0 +1,73 @@
+// Changes which repairs are skipped, and leaves the ticked steps as they are.
+import ../compare/findings { Finding }
+import ../repair/agenda { Chore }
+import ../repair/checklist { Checklist }
+import ./job { Job }
+import ./progress { ticked }
+import ./survey { Survey }
+
+pub fn checklist_of(job: Job, survey: Survey) -> Checklist {
+  marked = job.marked(:repair, survey.findings)
+  survey.checklist_for(marked, job.skipped_among(marked), job.kept_steps)
+}
+
+// The repairs that have numbered steps, none of them ticked.
+pub fn skippable(list: Checklist, steps_done: Int) -> List<Finding> {
+  var first_steps = Map<Size, Size>()
+  for at, chore in list.work.chores { _ = first_steps.get_or_insert(chore.repair, at) }
+  first_steps.keys().filter(it => first_steps[it] >= steps_done).map(it => list.repairs[it])
+}
+
+// The job with a repair skipped or put back. `list` is its checklist now. Returns none if the
+// ticked steps can't be kept.
+pub fn with_skip(
+  job: Job,
+  survey: Survey,
+  list: Checklist,
+  finding: Finding,
+  is_skipped: Bool,
+) -> Job? {
+  var next = copy job
+  next.set_skipped(finding.id(), is_skipped)
+  if not job.is_under_way() { return next }
+
+  // If the ticks fit the checklist that these skips get from the start, no steps need keeping.
+  fresh = checklist_of(next, survey)
+  done = try renumbered(ticked(job, list), list, fresh)
+  if fresh.work.chores.starts_with(done) { return next }
+
+  kept = try renumbered(up_to_a_break(list.work.chores, done.size), list, fresh)
+  next.set_skipped(finding.id(), is_skipped, kept)
+  if checklist_of(next, survey).work.chores.starts_with(done) { next } else { none }
+}
+
+// With nothing skipped, a job goes back to its usual steps as soon as its ticks fit them.
+pub fn untick(edit job: Job, step: Size) {
+  job.set_ticked(step, false)
+  if not job.skipped.is_empty() or not 0 < job.steps_done <= job.kept_steps.size { return }
+
+  survey = Survey(job.plan_text, job.report_text)
+  usual = survey.checklist_for(job.marked(:repair, survey.findings))
+  if usual.work.chores.starts_with(job.kept_steps[..job.steps_done]) { job.drop_kept_steps() }
+}
+
+// The first `count` steps, and as many more as it takes to leave no repair partly made.
+fn up_to_a_break(chores: [Chore], count: Size) -> [Chore] {
+  var last_steps = Map<Size, Size>(), end = count
+  for at, chore in chores { last_steps[chore.repair] = at }
+  for at, chore in chores {
+    if at < end { end = max(end, last_steps[chore.repair] + 1) }
+  }
+
+  chores[..end]
+}
+
+// The same steps, as another checklist counts its repairs. Returns none if it lacks one of them.
+fn renumbered(chores: [Chore], from: Checklist, to: Checklist) -> List<Chore>? {
+  var found = List<Chore>()
+  for chore in chores {
+    found.push(Chore { ..chore, repair: try to.repairs.find(from.repairs[chore.repair]) })
+  }
+
+  found
+}

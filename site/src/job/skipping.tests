@@ -1,0 +1,158 @@
+import json
+import random
+import ../repair/as_read { act_out, read_copy }
+import ../repair/instructions { as_text, instruction_at }
+import ../rules/cables { Cable }
+import ../rules/random_rows { Row, glimpse_of, racked_row }
+import ./real_tables { four_slips, pasted, three_leaves }
+
+// A job with every difference marked for repair.
+pub type Visit { pub job: Job, pub readonly survey: Survey }
+
+pub fn Visit.new(plan: Str, report: Str) -> Visit {
+  var job = Job(plan_text: pasted(plan), report_text: pasted(report))
+  survey = Survey(job.plan_text, job.report_text)
+  for finding in survey.findings { job.decide(finding.id(), :repair) }
+  Visit { job, survey }
+}
+
+pub fn Visit.list(self) -> Checklist { checklist_of(@job, @survey) }
+
+pub fn Visit.tick(edit self, count: Int) {
+  for _ in 0..count { @job.set_ticked(@job.steps_done, true) }
+}
+
+fn Visit.untick_last(edit self) { untick(edit @job, @job.steps_done - 1) }
+
+fn Visit.try_skip(edit self, finding: Finding, is_skipped: Bool) -> Bool {
+  @job = with_skip(@job, @survey, @list(), finding, is_skipped) else return false
+  true
+}
+
+// `label` is a port that just one repair has.
+pub fn Visit.skip(edit self, label: Str, is_skipped: Bool = true) -> Bool {
+  [finding] = @survey.findings.filter(it => it.id().contains(label)) else panic("which repair?")
+  @try_skip(finding, is_skipped)
+}
+
+fn Visit.orders(self) -> List<Text> {
+  list = @list()
+  List.filled_by(list.work.chores.size, at => instruction_at(@survey.plan, list, at).order)
+}
+
+test "a repair that relied on a skipped one gets a temporary link, or else needs downtime" {
+  (plan, report) = ("core: s / s:1 b:1 / s:2 c:1 / s:3 c:2", "s:7 c:1")
+  var bare = Visit(plan, report), spared = Visit("spare: s:9 c:9 / {plan}", report)
+  expect bare.orders()
+    == ["Run a cable from b:1 to s:1", "Run a cable from c:2 to s:3", "Unplug s:7", "Plug into s:2"]
+  bare.tick(1)
+  expect bare.skip("c:2")
+  expect bare.orders() == ["Run a cable from b:1 to s:1"] and bare.list().downtime.size == 1
+
+  spared.tick(1)
+  expect spared.skip("c:2")
+  expect spared.orders()[1..] == [
+    "Run a temporary cable from c:9 to s:9",
+    "Unplug s:7",
+    "Plug into s:2",
+    "Remove the temporary cable between c:9 and s:9",
+  ]
+}
+
+test "a repair that's put back needs downtime if its switch has been connected meanwhile" {
+  var visit = Visit("core: s / a:1 b:1 / a:2 s:1", "a:1 b:5")
+  expect visit.skip("b:5")
+  visit.tick(1)
+  expect visit.skip("b:5", is_skipped: false)
+  expect visit.orders() == ["Run a cable from a:2 to s:1"] and visit.list().downtime.size == 1
+}
+
+test "a repair that's put back while an end is loose comes after that end is in" {
+  var visit = Visit(three_leaves, four_slips)
+  expect visit.skip("s1:Eth7")
+  visit.tick(1)
+  expect visit.skip("s1:Eth7", is_skipped: false)
+  expect visit.orders()[..4]
+    == ["Unplug s2:Eth9", "Plug into s2:Eth3", "Unplug s1:Eth7", "Plug into s1:Eth1"]
+
+  visit.untick_last()
+  expect visit.orders() == Visit(three_leaves, four_slips).orders()
+}
+
+test "a skip lasts through unticking, and until its own decision is changed" {
+  var visit = Visit(three_leaves, four_slips)
+  visit.tick(2)
+  expect visit.skip("s2:Eth9")
+  [skipped] = visit.list().skipped else panic("one repair is skipped")
+  visit.job.decide(skipped.id(), :accept)
+  visit.job.untick_all()
+  visit.job.decide(skipped.id(), :repair)
+  visit.job.decide(visit.list().repairs[0].id(), none)
+  expect visit.list().skipped == [skipped]
+
+  visit.job.decide(skipped.id(), each(some(job.Decision.accept), none))
+  visit.job.decide(skipped.id(), :repair)
+  expect visit.list().skipped.is_empty()
+}
+
+// Ticks, unticks, skips and puts back at random, and acts out each checklist that comes of it.
+fn wander(row: Row, report: Str, unchecked: [Cable], seed: Int) {
+  var visit = Visit(row.plan_text(), report), rng = random.new(seed), skipped = Set<Text>()
+  (first, usual) = (copy visit.job, visit.list().work.chores)
+  var room = List<Text>()
+  for _ in 0..12 {
+    (list, done) = (visit.list(), visit.job.steps_done)
+    choices = skippable(list, done) + list.skipped
+    match rng.below(5) {
+      0 | 1 if done < list.work.chores.size => {
+        room.push(visit.orders()[done])
+        visit.tick(1)
+        expect visit.list().work.chores == list.work.chores
+      }
+      2 if done > 0 => {
+        _ = room.pop()
+        visit.untick_last()
+      }
+      else => {
+        if choices.is_empty() { continue }
+        finding = choices[rng.below(choices.size)]
+        if skipped.swap_remove(finding.id()) {
+          expect visit.try_skip(finding, false)
+        } else if visit.try_skip(finding, true) {
+          skipped.add(finding.id())
+        } else {
+          expect ticked(visit.job, list).any(begun => {
+            list.work.chores[done..].any(later => later.repair == begun.repair)
+          })
+        }
+      }
+    }
+
+    visit.job = json.try_decode<Job>(json.encode(visit.job)) else panic("a job reads back")
+    now = visit.list()
+    expect visit.orders()[..visit.job.steps_done] == room
+    expect visit.job.plan_text == first.plan_text and visit.job.report_text == first.report_text
+    expect visit.job.decisions == first.decisions
+    expect Set.of(now.skipped.map(it => it.id())) == skipped
+    if skipped.is_empty() and usual.starts_with(ticked(visit.job, now)) {
+      expect now.work.chores == usual
+    }
+
+    made = visit.survey.findings.filter(it => not skipped.has(it.id()))
+    act_out(row, made, read_copy(as_text(visit.survey.plan, now, 0)), unchecked)
+  }
+}
+
+test "whatever is skipped and put back, the ticks stay, and a technician keeps the rules" {
+  set_time_limit(120s)
+  number = each(-300..600)
+  row = racked_row(number)
+  wander(row, row.report_text(), [], number)
+}
+
+test "with unchecked cables, the same is so whichever of them are there" {
+  set_time_limit(120s)
+  number = each(-150..300)
+  glimpse = glimpse_of(number)
+  wander(glimpse.row, glimpse.report_text(), glimpse.unchecked, number)
+}
