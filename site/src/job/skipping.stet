@@ -2,6 +2,8 @@
 import ../compare/findings { Finding }
 import ../repair/agenda { Chore }
 import ../repair/checklist { Checklist }
+import ../repair/finishing { finish_begun }
+import ../repair/work { Work }
 import ./job { Job }
 import ./progress { ticked }
 import ./survey { Survey }
@@ -36,7 +38,7 @@ pub fn with_skip(
   done = try renumbered(ticked(job, list), list, fresh)
   if fresh.work.chores.starts_with(done) { return next }
 
-  kept = try renumbered(up_to_a_break(list.work.chores, done.size), list, fresh)
+  kept = try renumbered(try steps_to_keep(job, survey, list, finding), list, fresh)
   next.set_skipped(finding.id(), is_skipped, kept)
   if checklist_of(next, survey).work.chores.starts_with(done) { next } else { none }
 }
@@ -49,6 +51,17 @@ pub fn untick(edit job: Job, step: Size) {
   survey = Survey(job.plan_text, job.report_text)
   usual = survey.checklist_for(job.marked(:repair, survey.findings))
   if usual.work.chores.starts_with(job.kept_steps[..job.steps_done]) { job.drop_kept_steps() }
+}
+
+// The ticked steps, and those that finish their repairs without the `avoided` one.
+fn steps_to_keep(job: Job, survey: Survey, list: Checklist, avoided: Finding) -> List<Chore>? {
+  (done, left_out) = (ticked(job, list), list.repairs.find(avoided))
+  as_listed = up_to_a_break(list.work.chores, done.size)
+  if as_listed.all(chore => chore.repair != left_out) { return as_listed }
+
+  helpers = Set.of(list.work.chores.map(chore => chore.repair).filter(it => it != left_out))
+  start = Work(list.work.sequence.roles, survey.seen, survey.unchecked)
+  finish_begun(start, list.repairs, done, helpers, survey.plan.usable_spares())
 }
 
 // The first `count` steps, and as many more as it takes to leave no repair partly made.

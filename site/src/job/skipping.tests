@@ -4,7 +4,7 @@ import ../repair/as_read { act_out, read_copy }
 import ../repair/instructions { as_text, instruction_at }
 import ../rules/cables { Cable }
 import ../rules/random_rows { Row, glimpse_of, racked_row }
-import ./real_tables { four_slips, pasted, three_leaves }
+import ./real_tables { four_slips, pasted, tangled_plan, tangled_report, three_leaves }
 
 // A job with every difference marked for repair.
 pub type Visit { pub job: Job, pub readonly survey: Survey }
@@ -93,6 +93,60 @@ test "a skip lasts through unticking, and until its own decision is changed" {
   visit.job.decide(skipped.id(), each(some(job.Decision.accept), none))
   visit.job.decide(skipped.id(), :repair)
   expect visit.list().skipped.is_empty()
+}
+
+test "a repair can't be skipped once one that needs it is begun, and until then both stop" {
+  var visit = Visit(tangled_plan, tangled_report), early = copy visit
+  expect early.skip("s:2") and early.orders().is_empty() and early.list().downtime.size == 1
+
+  visit.tick(each(1, 2, 3))
+  expect skippable(visit.list(), visit.job.steps_done).size == 1 and not visit.skip("s:2")
+}
+
+// These rows have repairs whose steps are mixed, which about one in 7,000 does.
+const mixed_rows = [-50_754, -38_841, 2624, 12_514, 12_515, 101_509, 118_594, 140_660, 158_638]
+
+test "among mixed repairs, a skip is found as often when the ticks are out of the usual order" {
+  set_time_limit(120s)
+  var found = 0, refused = 0
+  for number in mixed_rows {
+    // Two more cables are missing, and one visit runs them the other way round.
+    row = racked_row(number)
+    plan = "{row.plan_text()}\n0:1 0:2\n0:5 0:6"
+    var usual = Visit(plan, row.report_text()), unusual = copy usual
+    first = usual.orders().find("Run a cable from 0:1 to 0:2") else panic("it's always safe")
+    usual.tick(first + 2)
+    unusual.tick(first)
+    expect unusual.skip("0:1")
+    unusual.tick(1)
+    expect unusual.skip("0:1", is_skipped: false)
+    unusual.tick(1)
+
+    while usual.job.steps_done < usual.orders().size {
+      done = usual.job.steps_done
+      for finding in skippable(usual.list(), done) {
+        var plain = copy usual, visit = copy unusual
+        expect visit.try_skip(finding, true) == plain.try_skip(finding, true)
+        if visit.job.skipped.is_empty() {
+          refused += 1
+          continue
+        }
+
+        expect visit.orders()[..done] == unusual.orders()[..done]
+        act_out(
+          Row { plan: visit.survey.plan, seen: row.seen },
+          visit.survey.findings.filter(it => it != finding),
+          read_copy(as_text(visit.survey.plan, visit.list(), 0)),
+        )
+        if up_to_a_break(usual.list().work.chores, done).size > done { found += 1 }
+      }
+
+      usual.tick(1)
+      unusual.tick(1)
+    }
+  }
+
+  expect found > 20 and refused > 10
 }
 
 // Ticks, unticks, skips and puts back at random, and acts out each checklist that comes of it.

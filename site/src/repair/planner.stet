@@ -203,7 +203,7 @@ fn attempt(edit work: Work, repairs: [Finding], chosen: [Size], means: Means) ->
   unfinished
 }
 
-fn agenda_for(repairs: [Finding], chosen: [Size]) -> Agenda {
+pub fn agenda_for(repairs: [Finding], chosen: [Size]) -> Agenda {
   proved require are_places(chosen, repairs)
   claim every spot: Spot { result.owed(spot) == effect_of_all(chosen, repairs, spot) }
   claim every chore: Chore {
