@@ -71,17 +71,20 @@ pub fn carry_on(job: Job, list: Checklist) -> Job? {
   // Decisions go by cable, since a repair can leave its neighbors grouped another way. What's left
   // of a repair is still to be repaired, and so is a temporary link.
   accepted = cables_in(job.marked(:accept, survey.findings))
-  var in_repair = cables_in(list.repairs)
+  skipped = cables_in(list.skipped)
+  var in_repair = cables_in(list.repairs).union(skipped)
   in_repair.extend(done.map(chore => chore.step.cable))
   temporary = Set.of(done.filter(chore => chore.is_temporary).map(chore => chore.step.cable))
   for finding in resurveyed.findings {
     involved = cables_in([finding])
+    is_skipped = skipped.has_any(involved)
+    is_temporary = finding.seen().any(cable => temporary.has(cable))
+    if is_temporary and (is_skipped or not in_repair.has_all(involved)) { return none }
     if in_repair.has_all(involved) {
       next.decide(finding.id(), :repair)
+      next.set_skipped(finding.id(), is_skipped)
     } else if accepted.has_all(involved) {
       next.decide(finding.id(), :accept)
-    } else if finding.seen().any(cable => temporary.has(cable)) {
-      return none
     }
   }
 

@@ -5,6 +5,7 @@ import ../repair/floor { Floor }
 import ../rules/random_rows { Row, any_row, glimpse_of, racked_row }
 import ./job { Decision }
 import ./real_tables { pasted }
+import ./skipping { Visit, checklist_of, skippable, with_skip }
 
 // The only uplink of a is in the wrong port, and the cable to b is unplanned.
 fn job_after(ticks: Size) -> (Job, Checklist) {
@@ -141,6 +142,51 @@ test "carrying on keeps each cable's decision, unless it's now bound up with a d
       }
     }
   }
+}
+
+test "carrying on keeps each skipped cable skipped, and skips no difference that has none" {
+  set_time_limit(120s)
+  number = each(0..1000)
+  var job = if number % 2 == 0 { shelf_job(number) } else { decided_job(number / 2) }
+  survey = Survey(job.plan_text, job.report_text)
+  usual = checklist_of(job, survey)
+  choices = skippable(usual, 0)
+  if choices.is_empty() { return }
+
+  chosen = choices[number / 2 % choices.size]
+  job = with_skip(job, survey, usual, chosen, true) else panic("nothing is ticked")
+  list = checklist_of(job, survey)
+  for at in 0..list.work.chores.size {
+    job.set_ticked(Size(at), true)
+    next = carry_on(job, list) else continue
+    for finding in Survey(next.plan_text, next.report_text).findings {
+      is_marked = next.decision_on(finding) == :repair
+      expect next.skipped.has(finding.id())
+        == (is_marked and cables_in([finding]).has_any(cables_in([chosen])))
+      if finding == chosen { expect is_marked }
+    }
+  }
+}
+
+test "a job can't be restarted while a temporary link would pass for part of a skipped repair" {
+  var visit = Visit("core: s / spare: s:9 a:9 / s:1 a:1 / s:3 a:3", "s:2 a:1")
+  expect visit.skip("a:3")
+  for can_be_kept in [false, false, false, true] {
+    visit.tick(1)
+    expect (carry_on(visit.job, visit.list()) is not none) == can_be_kept
+  }
+}
+
+test "a skipped repair that comes to look like one bundle with another is still skipped" {
+  backups = "t:1 a:2 / t:2 b:2 / t:3 c:2"
+  var visit = Visit(
+    "core: s t / s:1 a:1 / s:2 b:1 / s:3 c:1 / {backups}",
+    "s:11 a:1 / s:22 b:1 / s:13 c:1 / {backups}",
+  )
+  expect visit.survey.findings.size == 3 and visit.skip("a:1")
+  visit.tick(2)
+  next = carry_on(visit.job, visit.list()) else panic("no end is loose")
+  expect next.skipped.keys() == ["a:1 s:1, c:1 s:3 => a:1 s:11, c:1 s:13"]
 }
 
 test "carrying on keeps the same cables unchecked, and can be done after any whole repair" {

@@ -53,6 +53,16 @@ pub fn untick(edit job: Job, step: Size) {
   if usual.work.chores.starts_with(job.kept_steps[..job.steps_done]) { job.drop_kept_steps() }
 }
 
+// A skip ends with its difference. While the texts can't be compared, none is known to be gone.
+pub fn end_skips_of_gone(edit job: Job) {
+  if job.skipped.is_empty() or job.is_under_way() { return }
+  survey = Survey(job.plan_text, job.report_text)
+  if not survey.is_complete() { return }
+
+  ids = Set.of(survey.findings.map(finding => finding.id()))
+  for id in job.skipped.difference(ids) { job.set_skipped(id, false) }
+}
+
 // The ticked steps, and those that finish their repairs without the `avoided` one.
 fn steps_to_keep(job: Job, survey: Survey, list: Checklist, avoided: Finding) -> List<Chore>? {
   (done, left_out) = (ticked(job, list), list.repairs.find(avoided))

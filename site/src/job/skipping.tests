@@ -95,6 +95,25 @@ test "a skip lasts through unticking, and until its own decision is changed" {
   expect visit.list().skipped.is_empty()
 }
 
+test "a skip ends when its difference is gone, but not while the report is being replaced" {
+  (between, lasts) = each(
+    ("", true),
+    ("{four_slips}\nnonsense", true),
+    (four_slips.replace("s1:Eth7", "s1:Eth1"), true),
+    (four_slips.replace("s2:Eth9", "s2:Eth3"), false),
+    (four_slips.replace("s2:Eth9", "s2:Eth8"), false),
+  )
+
+  var visit = Visit(three_leaves, four_slips)
+  expect visit.skip("s2:Eth9")
+  for report in [between, four_slips] {
+    visit.job.set_report(report)
+    end_skips_of_gone(edit visit.job)
+  }
+
+  expect visit.list().skipped.size == if lasts { 1 } else { 0 }
+}
+
 test "a repair can't be skipped once one that needs it is begun, and until then both stop" {
   var visit = Visit(tangled_plan, tangled_report), early = copy visit
   expect early.skip("s:2") and early.orders().is_empty() and early.list().downtime.size == 1

@@ -14,7 +14,7 @@ pub fn finish_begun(
   repairs: [Finding],
   done: [Chore],
   helpers: Set<Size>,
-  spares: [Port],
+  spares: List<Port>,
 ) -> List<Chore>? {
   begun = Set.of(done.map(chore => chore.repair))
   for allowed in [begun, begun.union(helpers)] {
