@@ -1,9 +1,11 @@
 // The saved job, what follows from it, and the ways to change it.
 import storage
 import widgets/dialog
+import widgets/toasts
 import ./compare/findings { Finding }
 import ./job/job { Decision, Job }
 import ./job/progress { carry_on, stage_now }
+import ./job/skipping { end_skips_of_gone, untick, with_skip }
 import ./job/stale_ticks { has_stale_ticks }
 import ./job/survey { Survey }
 
@@ -26,7 +28,11 @@ pub live undecided = @current.marked(none, @surveyed.findings)
 
 pub live roles = @surveyed.plan.roles(@surveyed.seen)
 pub live doubts = @surveyed.doubts()
-pub live order = @surveyed.checklist_for(@repairs)
+
+// These stand between the job and the checklist, so that a tick doesn't make it be made again.
+live skipped = @current.skipped_among(@repairs)
+live kept_steps = @current.kept_steps
+pub live order = @surveyed.checklist_for(@repairs, @skipped, @kept_steps)
 pub live step_count = @order.work.chores.size
 pub live steps_done = min(@current.steps_done, @step_count)
 pub live has_loose_end = not stage_now(@current, @order).loose.is_empty()
@@ -34,11 +40,24 @@ pub live carried_on = carry_on(@current, @order)
 
 // This stands between the job and the check, so that a tick doesn't make it be done again.
 live unticked = @current.unticked()
-pub live is_stale = @is_locked and has_stale_ticks(@unticked, @surveyed, @order)
 
-pub fn set_plan(text: Str) { @saved.change(it => it.set_plan(text)) }
+pub live is_stale = @is_locked
+  and (has_stale_ticks(@unticked, @surveyed, @order)
+    or not @order.work.chores.starts_with(@kept_steps))
 
-pub fn set_report(text: Str) { @saved.change(it => it.set_report(text)) }
+pub fn set_plan(text: Str) {
+  @saved.change(it => {
+    it.set_plan(text)
+    end_skips_of_gone(edit it)
+  })
+}
+
+pub fn set_report(text: Str) {
+  @saved.change(it => {
+    it.set_report(text)
+    end_skips_of_gone(edit it)
+  })
+}
 
 pub fn decide(finding: Finding, decision: Decision?) {
   @saved.change(it => it.decide(finding.id(), decision))
@@ -54,7 +73,19 @@ pub fn decide_the_rest() {
 }
 
 pub fn set_ticked(step: Size, is_ticked: Bool) {
-  @saved.change(it => it.set_ticked(step, is_ticked))
+  @saved.change(it => if is_ticked { it.set_ticked(step, true) } else { untick(edit it, step) })
+}
+
+pub fn set_skipped(finding: Finding, is_skipped: Bool) {
+  before = copy @current
+  next = with_skip(before, @surveyed, @order, finding, is_skipped) else {
+    why = "No safe way was found to finish the repair that you've begun without this one."
+    toasts.show("{why} It can't be skipped now.", kind: :error, duration: 0s)
+    return
+  }
+
+  // Another tab may have ticked a step meanwhile.
+  @saved.change(it => if it == before { it = next })
 }
 
 pub fn untick_all() {

@@ -150,7 +150,7 @@ test "carrying on keeps each skipped cable skipped, and skips no difference that
   var job = if number % 2 == 0 { shelf_job(number) } else { decided_job(number / 2) }
   survey = Survey(job.plan_text, job.report_text)
   usual = checklist_of(job, survey)
-  choices = skippable(usual, 0)
+  choices = skippable(usual, 0).values()
   if choices.is_empty() { return }
 
   chosen = choices[number / 2 % choices.size]

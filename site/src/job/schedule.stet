@@ -49,6 +49,7 @@ fn as_reported(cable: Cable, survey: Survey) -> Text {
 fn status_of(finding: Finding, job: Job, list: Checklist) -> Str {
   decision = job.decision_on(finding) else return "Undecided"
   if decision == :accept { return "Accepted" }
+  if job.skipped.has(finding.id()) { return "Skipped" }
 
   // While a device is in doubt, the checklist has none of the repairs.
   repair = list.repairs.find(finding) else return "To repair"

@@ -13,11 +13,14 @@ pub fn checklist_of(job: Job, survey: Survey) -> Checklist {
   survey.checklist_for(marked, job.skipped_among(marked), job.kept_steps)
 }
 
-// The repairs that have numbered steps, none of them ticked.
-pub fn skippable(list: Checklist, steps_done: Int) -> List<Finding> {
-  var first_steps = Map<Size, Size>()
-  for at, chore in list.work.chores { _ = first_steps.get_or_insert(chore.repair, at) }
-  first_steps.keys().filter(it => first_steps[it] >= steps_done).map(it => list.repairs[it])
+// The repairs that have numbered steps, none of them ticked, by where their first step is.
+pub fn skippable(list: Checklist, steps_done: Int) -> Map<Size, Finding> {
+  var met = Set<Size>(), found = Map<Size, Finding>()
+  for at, chore in list.work.chores {
+    if met.add(chore.repair) and at >= steps_done { found[at] = list.repairs[chore.repair] }
+  }
+
+  found
 }
 
 // The job with a repair skipped or put back. `list` is its checklist now. Returns none if the

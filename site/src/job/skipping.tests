@@ -1,5 +1,6 @@
 import json
 import random
+import ../compare/wording { headline }
 import ../repair/as_read { act_out, read_copy }
 import ../repair/instructions { as_text, instruction_at }
 import ../rules/cables { Cable }
@@ -143,7 +144,7 @@ test "among mixed repairs, a skip is found as often when the ticks are out of th
 
     while usual.job.steps_done < usual.orders().size {
       done = usual.job.steps_done
-      for finding in skippable(usual.list(), done) {
+      for _, finding in skippable(usual.list(), done) {
         var plain = copy usual, visit = copy unusual
         expect visit.try_skip(finding, true) == plain.try_skip(finding, true)
         if visit.job.skipped.is_empty() {
@@ -175,7 +176,7 @@ fn wander(row: Row, report: Str, unchecked: [Cable], seed: Int) {
   var room = List<Text>()
   for _ in 0..12 {
     (list, done) = (visit.list(), visit.job.steps_done)
-    choices = skippable(list, done) + list.skipped
+    choices = skippable(list, done).values() + list.skipped
     match rng.below(5) {
       0 | 1 if done < list.work.chores.size => {
         room.push(visit.orders()[done])
@@ -212,7 +213,9 @@ fn wander(row: Row, report: Str, unchecked: [Cable], seed: Int) {
     }
 
     made = visit.survey.findings.filter(it => not skipped.has(it.id()))
-    act_out(row, made, read_copy(as_text(visit.survey.plan, now, 0)), unchecked)
+    sheet = read_copy(as_text(visit.survey.plan, now, 0))
+    expect sheet.skipped == visit.survey.findings.filter(it => not made.has(it)).map(headline)
+    act_out(row, made, sheet, unchecked)
   }
 }
 

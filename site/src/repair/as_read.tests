@@ -15,6 +15,7 @@ pub data Sheet {
   cut_off: Text? = none,
   not_known: Text? = none,
   steps: List<Text> = [],
+  skipped: List<Text> = [],
   waiting: List<Text> = [],
   outages: List<Outage> = [],
 }
@@ -31,8 +32,11 @@ pub fn read_copy(text: Str) -> Sheet {
   var heading = ""
   for paragraph in text.split_text("\n\n").list()[1..] {
     lines = paragraph.lines()
-    if lines[0] is "WAITING" | "NEEDS DOWNTIME" {
+    if lines[0] is "SKIPPED" | "WAITING" | "NEEDS DOWNTIME" {
       heading = lines[0]
+    } else if heading == "SKIPPED" {
+      expect lines.size == 1
+      sheet.skipped.push(lines[0])
     } else if heading == "WAITING" {
       expect lines.size == 2 and blanks("At risk: _.", lines[1]) is not none
       sheet.waiting.push(lines[0])

@@ -14,16 +14,17 @@ pub fn finish_begun(
   repairs: [Finding],
   done: [Chore],
   helpers: Set<Size>,
-  spares: List<Port>,
+  spares: [Port],
 ) -> List<Chore>? {
   begun = Set.of(done.map(chore => chore.repair))
   for allowed in [begun, begun.union(helpers)] {
     for way in Way.all {
+      means = Means { spares: copy spares, way }
       var group = List.filled_by(repairs.size, at => Size(at)).filter(at => allowed.has(at))
       loop {
         var agenda = agenda_for(repairs, group), trial = copy start
         if not trial.retake(done, edit agenda, spares) { return none }
-        trial.carry_out(edit agenda, Means { spares, way })
+        trial.carry_out(edit agenda, means)
         if agenda.is_empty() { return trial.chores }
 
         stuck = agenda.repairs().difference(begun)

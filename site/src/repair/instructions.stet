@@ -198,6 +198,8 @@ pub fn reason_for(plan: Plan, window: Downtime) -> Text {
 pub const waiting_advice = "These are safe by the cables that were seen, but not if some "
   + "unchecked ones are there. Paste more tables first."
 
+pub const skipped_advice = "These are still marked for repair. Leave their cables as they are."
+
 pub fn reason_to_wait(plan: Plan, wait: Wait) -> Text {
   claim mentions(result, wait.at_risk)
 
@@ -338,6 +340,9 @@ pub fn as_text(plan: Plan, list: Checklist, steps_done: Size) -> Text {
       )
     }
   }
+
+  if not list.skipped.is_empty() { text.add("\nSKIPPED\n{skipped_advice}\n") }
+  for finding in list.skipped { text.add("\n{wording.headline(finding)}\n") }
 
   if not list.waiting.is_empty() { text.add("\nWAITING\n{waiting_advice}\n") }
   for wait in list.waiting {

@@ -30,7 +30,7 @@ pub view Rehearsal() {
   }
 
   task notice_ticks {
-    restart on state.steps_done
+    restart on state.steps_done, state.order.skipped.size
 
     follow_ticks()
   }

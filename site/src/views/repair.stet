@@ -6,7 +6,7 @@ import ./core_picker { CorePicker }
 import ./parts { ExportButtons, Sentence, UncheckedNotice }
 import ./rehearsal { Rehearsal }
 import ./screens
-import ./step_list { DowntimeList, StepList, WaitingList }
+import ./step_list { DowntimeList, SkippedList, StepList, WaitingList }
 
 pub view RepairScreen() {
   if server_warning(state.surveyed.plan) is some(warning) {
@@ -30,6 +30,7 @@ pub view RepairScreen() {
         <Summary/>
         <StepList/>
         if state.steps_done > 0 and state.steps_done == state.step_count { <Finished/> }
+        if not state.order.skipped.is_empty() { <SkippedList/> }
         if not state.order.waiting.is_empty() { <WaitingList/> }
         if not state.order.downtime.is_empty() { <DowntimeList/> }
       </section>
@@ -56,19 +57,22 @@ view Summary() {
   live plan = state.surveyed.plan
   live put_off = state.order.downtime.size
   live waiting = state.order.waiting.size
+  live skipped = state.order.skipped.size
   live borrowed = state.order.work.chores.count(it => it.is_temporary and it.step.verb == :plug)
 
   <header class="summary">
     <hgroup>
       <h2>
-        if state.step_count == 0 {
+        if state.step_count == 0 and @skipped > 0 {
+          "No steps to do for now"
+        } else if state.step_count == 0 {
           "No repair can be made safely"
         } else {
           "{state.steps_done} of {state.step_count.with_noun("step", "steps")} done"
         }
       </h2>
       <p class="muted tally">
-        "{(state.repairs.size - @put_off - @waiting).with_noun("safe repair", "safe repairs")}, "
+        "{(state.order.repairs.size - @put_off - @waiting).with_noun("safe repair", "safe repairs")}, "
         "{@borrowed.with_noun("temporary link", "temporary links")}."
         if state.step_count > 0 { " Do the steps in order, and no connected rack goes down." }
       </p>
@@ -88,6 +92,13 @@ view Summary() {
       />
       <button class="small" on.click={Window.print()}><Icon name={icons.printer}/>"Print"</button>
     </div>
+    if @skipped > 0 {
+      <p class="caution">
+        <button class="link" on.click={Window.scroll_into_view("skipped")}>
+          "{@skipped.with_noun("repair is", "repairs are")} skipped"
+        </button>
+      </p>
+    }
     if @waiting > 0 {
       <p class="caution">
         <button class="link" on.click={Window.scroll_into_view("waiting")}>

@@ -7,7 +7,9 @@
   overflow-wrap: anywhere;
 }
 
-.job header { padding: 0.7rem 0.9rem 0.55rem }
+.job header { display: grid; grid-template-columns: minmax(0, 1fr) auto; padding: 0.7rem 0.9rem 0.55rem }
+.job header > * { grid-column: 1 }
+.job header button { grid-area: 1 / 2 / span 2; align-self: center; margin-inline-start: 0.75rem }
 .job h3 { font-size: 0.87rem; font-weight: 400; color: var(--muted-foreground) }
 ol { margin: 0; padding: 0; list-style: none }
 li { margin: 0; break-inside: avoid }
@@ -33,7 +35,7 @@ small { display: block; font-size: 0.83rem; font-weight: 400; color: var(--muted
 .temporary .order { color: var(--primary-text) }
 .done .order { font-weight: 400; text-decoration: line-through; color: var(--muted-foreground) }
 
-.downtime, .waiting { display: grid; grid-template-columns: minmax(0, 1fr); gap: 0.6rem; margin-top: 0.75rem }
+.downtime, .waiting, .skipped { display: grid; grid-template-columns: minmax(0, 1fr); gap: 0.6rem; margin-top: 0.75rem }
 h2 { display: flex; align-items: center; gap: 0.5rem; font-size: 1.1rem }
 .downtime h2 { color: var(--destructive) }
 .risk { padding: 0.6rem 0.9rem; background: var(--muted) }

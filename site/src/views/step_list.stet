@@ -1,18 +1,24 @@
-// The steps to tick off, and the repairs that wait or need downtime.
+// The steps to tick off, and the repairs that are skipped, wait or need downtime.
 import icons { Icon }
 import ../compare/findings { Finding }
 import ../compare/wording
+import ../job/skipping { skippable }
 import ../repair/downtime { Downtime }
 import ../repair/instructions {
-  instruction_at, instructions_during, reason_for, reason_to_wait, sections_of, waiting_advice,
+  instruction_at, instructions_during, reason_for, reason_to_wait, sections_of, skipped_advice,
+  waiting_advice,
 }
 import ../state
 import ./parts { Sentence }
 
 pub view StepList() {
+  live offered = skippable(state.order, state.steps_done)
+
   for section in sections_of(state.order) {
     <section class="job kind-{section.finding.kind.name}">
-      <Heading finding={section.finding}/>
+      <Heading finding={section.finding}>
+        if @offered.has(section.first) { <SkipButton finding={section.finding} skips={true}/> }
+      </Heading>
       <ol>
         for step in section.steps { <StepRow step={step}/> }
       </ol>
@@ -20,11 +26,24 @@ pub view StepList() {
   }
 }
 
-view Heading(finding: Finding) {
+view Heading(finding: Finding, children: view()) {
   <header>
     <span class="kind">{wording.kind_label(finding.kind)}</span>
     <h3><Sentence text={wording.headline(finding)}/></h3>
+    children()
   </header>
+}
+
+view SkipButton(finding: Finding, skips: Bool) {
+  label = if skips { "Skip" } else { "Put back" }
+
+  <button
+    class="small screen-only"
+    aria-label="{label}: {wording.headline(finding)}"
+    on.click={state.set_skipped(finding, skips)}
+  >
+    {label}
+  </button>
 }
 
 view StepRow(step: Size) {
@@ -52,6 +71,18 @@ view StepRow(step: Size) {
       </span>
     </label>
   </li>
+}
+
+pub view SkippedList() {
+  <section class="skipped" aria-labelledby="skipped">
+    <h2 id="skipped"><Icon name={icons.skip_forward}/>"Skipped"</h2>
+    <p class="muted">{skipped_advice}</p>
+    for finding in state.order.skipped key finding.id() {
+      <section class="job kind-{finding.kind.name}">
+        <Heading finding={finding}><SkipButton finding={finding} skips={false}/></Heading>
+      </section>
+    }
+  </section>
 }
 
 pub view WaitingList() {

@@ -1,0 +1,171 @@
+// Skipping a repair and putting it back, on each screen.
+import test_tabs { BrowserTab, css }
+import ../job/real_tables { four_slips, tangled_plan, tangled_report, three_leaves }
+import ../repair/instructions { skipped_advice }
+import ./visits { open_on, open_repairs, tick_through }
+
+with test_tabs
+
+const for_la = "The cable from la:Eth49 is in s1:Eth7, not Eth1"
+const for_lb = "No link is seen between lb:Eth49 and s1:Eth2"
+const for_lc = "The cable from lc:Eth50 is in s2:Eth9, not Eth3"
+
+const move_la: List<Text> = ["Unplug s1:Eth7", "Plug into s1:Eth1"]
+const run_lb: List<Text> = ["Run a cable from lb:Eth49 to s1:Eth2"]
+const move_lc: List<Text> = ["Unplug s2:Eth9", "Plug into s2:Eth3"]
+
+fn orders(tab: BrowserTab) -> List<Text> { tab.texts(css(".step .order")) }
+
+fn skipped(tab: BrowserTab) -> List<Text> { tab.texts(css(".skipped h3")) }
+
+fn status_of(tab: BrowserTab, planned: Str) -> Text {
+  row = tab.texts(css("[aria-label=Cables] tbody td:first-child")).find(planned)
+  tab.texts(css("[aria-label=Cables] tbody td:last-child"))[row else panic("no such cable")]
+}
+
+test "a skipped repair is listed apart, is still marked, and can be put back" {
+  set_time_limit(120s)
+  tab = open_repairs(three_leaves, four_slips)
+  expect orders(tab) == move_la + move_lc + run_lb
+  expect tab.texts(css(".job button")) == ["Skip", "Skip", "Skip"]
+  expect tab.count(css(".downtime .job")) == 1 and tab.count(css(".downtime button")) == 0
+
+  tab.click("Skip: {for_lb}")
+  expect orders(tab) == move_la + move_lc
+  expect tab.texts(css(".tally"))[0].starts_with("2 safe repairs,")
+  expect tab.texts(css(".skipped h2, .skipped h3")) == ["Skipped", for_lb]
+  tab.click("Copy")
+  expect tab.copied()?.contains("\nSKIPPED\n{skipped_advice}\n\n{for_lb}\n\nNEEDS DOWNTIME") == true
+
+  tab.click("Record")
+  expect status_of(tab, "lb:Eth49 s1:Eth2") == "Skipped"
+  tab.click("Copy")
+  expect tab.copied()?.trim() == three_leaves
+  tab.click("Decide")
+  expect tab.attribute("Repair: {for_lb}", "aria-pressed") == "true"
+
+  tab.click("Repair")
+  tab.click("Put back: {for_lb}")
+  expect orders(tab) == move_la + move_lc + run_lb and tab.count(css(".skipped")) == 0
+}
+
+// la's repair is made, lc's is skipped, and lb's is made.
+fn open_with_lc_skipped() -> BrowserTab {
+  tab = open_repairs(three_leaves, four_slips)
+  tick_through(tab, 1, 2)
+  expect tab.count("Skip: {for_la}") == 0 and tab.count(css(".job button")) == 2
+  tab.click("Skip: {for_lc}")
+  expect tab.is_visible("2 of 3 steps done") and orders(tab) == move_la + run_lb
+  tab.reload()
+  expect tab.is_visible("2 of 3 steps done") and orders(tab) == move_la + run_lb
+  tab.click("Step 3")
+  tab
+}
+
+test "a repair is skipped while the job is locked, and its cable stays where it was" {
+  set_time_limit(120s)
+  tab = open_with_lc_skipped()
+  expect tab.count(css(".cord.present[data-cable='lc:Eth50 s2:Eth9']")) == 1
+  expect tab.count(css(".cord.present[data-cable='lc:Eth50 s2:Eth3']")) == 0
+  tab.click("Record")
+  expect ["la:Eth49 s1:Eth1", "lb:Eth49 s1:Eth2", "lc:Eth50 s2:Eth3"].map(it => status_of(tab, it))
+    == ["Repaired", "Repaired", "Skipped"]
+}
+
+test "a repair is put back after the ticked steps, and in its usual place once they're unticked" {
+  set_time_limit(120s)
+  tab = open_with_lc_skipped()
+  tab.click("Put back: {for_lc}")
+  expect tab.is_visible("3 of 5 steps done") and orders(tab) == move_la + run_lb + move_lc
+  tab.reload()
+  expect tab.is_visible("3 of 5 steps done") and orders(tab) == move_la + run_lb + move_lc
+  tab.click("Step 3")
+  expect tab.is_visible("2 of 5 steps done") and orders(tab) == move_la + move_lc + run_lb
+}
+
+test "a skip lasts through keeping the work, and ends when its decision is changed" {
+  set_time_limit(120s)
+  tab = open_with_lc_skipped()
+  tab.click("Decide")
+  tab.click("Keep the work and unlock")
+  tab.click("Carry on")
+  expect tab.is_visible("2 differences")
+  tab.click("Repair")
+  expect skipped(tab) == [for_lc] and tab.count(css(".downtime .job")) == 1
+
+  tab.click("Decide")
+  tab.click("Accept: {for_lc}")
+  tab.click("Repair: {for_lc}")
+  tab.click("Repair")
+  expect skipped(tab).is_empty() and orders(tab) == move_lc
+  expect tab.texts(css(".position")) == ["1", "2"]
+}
+
+test "a skip lasts through unticking, and ends when a new report no longer has its difference" {
+  set_time_limit(120s)
+  tab = open_with_lc_skipped()
+  tab.click("Paste")
+  tab.click("Untick every step")
+  tab.click("Untick")
+  tab.click("Repair")
+  expect skipped(tab) == [for_lc] and tab.is_visible("0 of 3 steps done")
+
+  tab.click("Paste")
+  tab.type("The report", four_slips.replace("s2:Eth9", "s2:Eth3"))
+  tab.type("The report", four_slips)
+  tab.click("Repair")
+  expect skipped(tab).is_empty() and tab.is_visible("0 of 5 steps done")
+}
+
+test "with every repair skipped, the page doesn't say that none is safe" {
+  set_time_limit(120s)
+  tab = open_repairs(three_leaves, four_slips)
+  for headline in [for_la, for_lb, for_lc] { tab.click("Skip: {headline}") }
+  expect orders(tab).is_empty() and skipped(tab) == [for_la, for_lc, for_lb]
+  expect tab.count(css(".downtime .job")) == 1
+  expect tab.texts(css(".summary h2")) == ["No steps to do for now"]
+  expect tab.texts(css(".caution")) == ["3 repairs are skipped", "1 repair needs downtime"]
+}
+
+test "the page says why a repair can't be skipped once one that needs it is begun" {
+  set_time_limit(120s)
+  tab = open_repairs(tangled_plan, tangled_report)
+  expect tab.count(css(".job")) == 3 and tab.count(css(".job button")) == 2
+  tab.click("Step 1")
+  tab.click(css(".job button"))
+  expect tab.screen().contains("without this one. It can't be skipped now.")
+  expect tab.is_visible("1 of 6 steps done") and skipped(tab).is_empty()
+}
+
+test "a job that an earlier edition ticked keeps its ticks when a repair is skipped" {
+  set_time_limit(120s)
+  tab = open_repairs(three_leaves, "{four_slips}\ns1#\nEt7 la Et49 120\nEt3 lc Et49 120")
+  tick_through(tab, 1, 2)
+  saved = tab.stored(:local, "cables-job") else ""
+  older = saved.replace(`"skipped":[],"kept_steps":[],`, "").replace(`edition":4`, `edition":3`)
+  expect not older.contains("skipped") and older.contains(`edition":3`)
+  tab.store(:local, "cables-job", older)
+  tab.reload()
+  tab.click("Skip: {for_lc}")
+  expect tab.is_visible("2 of 3 steps done")
+}
+
+test "ticks don't pass to other steps if the saved ones can't be taken again" {
+  set_time_limit(120s)
+  tab = open_with_lc_skipped()
+  tab.click("Put back: {for_lc}")
+  saved = tab.stored(:local, "cables-job") else ""
+  tab.store(:local, "cables-job", saved.replace(`"name":"Eth7"`, `"name":"Eth8"`))
+  expect tab.texts(css("main h2")) == ["This job needs a fresh report"]
+}
+
+test "a tick in one tab is kept when another skips a repair" {
+  set_time_limit(120s)
+  (tab, other) = (open_repairs(three_leaves, four_slips), open_on("Repair"))
+  tick_through(tab, 1, 2)
+  other.click("Skip: {for_lc}")
+  tab.click("Step 3")
+  for each_tab in [tab, other] {
+    expect each_tab.is_visible("3 of 3 steps done") and skipped(each_tab) == [for_lc]
+  }
+}
