@@ -32,6 +32,23 @@ pub fn with_skip(
   finding: Finding,
   is_skipped: Bool,
 ) -> Job? {
+  claim if result is some(next) {
+    next.plan_text == job.plan_text
+      and next.report_text == job.report_text
+      and identical(next.decisions, job.decisions)
+      and next.steps_done == job.steps_done
+  }
+
+  claim if result is some(next) {
+    every id: Text {
+      next.skipped.has(id) == if id == finding.id() { is_skipped } else { job.skipped.has(id) }
+    }
+  }
+
+  // Each tick is still for the step that was done.
+  claim if result is some(next) { begins_with(checklist_of(next, survey), ticked(job, list)) }
+  claim job.is_under_way() or result is not none
+
   var next = copy job
   next.set_skipped(finding.id(), is_skipped)
   if not job.is_under_way() { return next }
@@ -44,6 +61,10 @@ pub fn with_skip(
   kept = try renumbered(try steps_to_keep(job, survey, list, finding), list, fresh)
   next.set_skipped(finding.id(), is_skipped, kept)
   if checklist_of(next, survey).work.chores.starts_with(done) { next } else { none }
+}
+
+spec fn begins_with(list: Checklist, done: [Chore]) -> Bool {
+  every at, chore in done { list.work.chores.get(at)?.step == chore.step }
 }
 
 // With nothing skipped, a job goes back to its usual steps as soon as its ticks fit them.
@@ -90,6 +111,10 @@ fn up_to_a_break(chores: [Chore], count: Size) -> [Chore] {
 
 // The same steps, as another checklist counts its repairs. Returns none if it lacks one of them.
 fn renumbered(chores: [Chore], from: Checklist, to: Checklist) -> List<Chore>? {
+  claim if result is some(same) {
+    same.size == chores.size and every at, chore in chores { same[at].step == chore.step }
+  }
+
   var found = List<Chore>()
   for chore in chores {
     found.push(Chore { ..chore, repair: try to.repairs.find(from.repairs[chore.repair]) })

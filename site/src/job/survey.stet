@@ -149,6 +149,15 @@ pub fn Survey.checklist_for(
       and result.skipped == @findings.filter(it => marked.has(it) and skipped.has(it))
   }
 
+  // The checklist leaves a skipped repair's cables as they were reported.
+  claim every finding in result.skipped {
+    every cable: Cable {
+      if finding.touches(:link(cable)) {
+        result.work.sequence.links.has(cable) == @seen.cables.has(cable)
+      }
+    }
+  }
+
   // An unchecked cable gets no step, and nothing is ever plugged into one of its ports.
   claim every cable in @unchecked {
     result.leaves_alone(cable.a) and result.leaves_alone(cable.b)
@@ -167,8 +176,26 @@ pub fn Survey.checklist_for(
   }
 
   repairs = @findings.filter(it => marked.has(it) and not skipped.has(it))
-  Checklist {
-    ..make_checklist(@plan, @seen, repairs, @unchecked, kept),
-    skipped: @findings.filter(it => marked.has(it) and skipped.has(it)),
+  list = make_checklist(@plan, @seen, repairs, @unchecked, kept)
+  prove every cable in @unchecked { list.leaves_alone(cable.a) and list.leaves_alone(cable.b) }
+  prove every finding in @findings {
+    every cable: Cable {
+      if skipped.has(finding) and finding.touches(:link(cable)) {
+        not list.puts_in(cable) and not list.takes_out(cable)
+      }
+    }
+  } by {
+    no_other_repair_has(cable, finding, @findings, list)
   }
+
+  Checklist { ..list, skipped: @findings.filter(it => marked.has(it) and skipped.has(it)) }
+}
+
+proof fn no_other_repair_has(cable: Cable, owner: Finding, found: [Finding], list: Checklist) {
+  require found.has(owner) and owner.touches(:link(cable))
+  require found.count(it => it.touches(:link(cable))) <= 1
+  require every repair in list.repairs { found.has(repair) and repair != owner }
+  claim not list.puts_in(cable) and not list.takes_out(cable)
+
+  prove every repair in list.repairs { not repair.touches(:link(cable)) }
 }

@@ -84,7 +84,10 @@ pub fn Work.retake(edit self, earlier: [Chore], edit agenda: Agenda, spares: [Po
     if chore.is_temporary and chore.step.verb == :plug {
       step = chore.step
       has_spares = spares.has(step.near()) and (step.ends != :both or spares.has(step.far()))
-      if not has_spares or not agenda.repairs().has(chore.repair) { return false }
+      is_needed = agenda.plugs.any(it => it.repair == chore.repair)
+        or agenda.unplugs.any(it => it.repair == chore.repair)
+      if not has_spares or not is_needed { return false }
+      prove is_allowed(chore, old agenda, spares) and is_allowed(chore.undone(), old agenda, spares)
       agenda.add_temporary_link(chore)
     }
 
