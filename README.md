@@ -190,6 +190,11 @@ These rules have limits:
   changes nothing. Otherwise an end would be left loose, or a temporary link left in.
 - If keeping the work leaves a skipped repair looking like one bundle with another that's marked for
   repair, that bundle is skipped.
+- The texts are compared as they're typed. So a skip ends if a fresh report is pasted a table at a
+  time, and lacks its difference partway. Emptying the report, or a line that can't be read, ends
+  none.
+- While steps are ticked, a skip or a put back can take up to three times as long as making the
+  checklist, which is several seconds on the largest rows.
 
 ### What else was decided
 
@@ -200,9 +205,9 @@ These rules have limits:
 - Steps are ticked in order, and the first tick locks the plan, the report and the decisions. To
   unlock them, untick everything, or keep the work, which rewrites the report to match the ticks.
   The work can't be kept while an end is loose, or while a temporary link would be left in. That's
-  when it would be taken for part of a difference that isn't being repaired, or is in a power
-  strip's data port. Nor can it be kept partway through a repair, if a cable that's known to be
-  missing would then pass for unchecked.
+  when it would be taken for part of a difference that's skipped or isn't being repaired, or is in a
+  power strip's data port. Nor can it be kept partway through a repair, if a cable that's known to
+  be missing would then pass for unchecked.
 - Keeping the work keeps each cable's decision. But if a repair leaves two neighbors looking like
   one bundle, and they were decided differently, that bundle has to be decided again.
 - A job that was ticked on an earlier version of the page asks for a fresh report if its ticks may
@@ -246,9 +251,19 @@ proof says nothing about a call that panics or never ends.
 
 - If, with some choice of the unchecked cables or with none, a device is cut off but would be
   connected if the doubtful ones passed traffic, there are no steps, no waiting and no downtime.
-  Otherwise the checklist is for all the marked differences.
+  Otherwise the checklist is for all the marked differences that aren't skipped.
 - Devices are named in the first case and not in the second, and each is doubtful. That they're the
   ones that matter is only tested.
+
+**Skipping** (job/skipping.stet, job/job.stet, and `checklist_for`)
+
+- Skipping or putting back changes that one skip, and not the plan, the report, a decision or the
+  number of ticks. It's never refused while nothing is ticked.
+- The new checklist begins with the steps that were ticked. That's checked on every call, and the
+  change is refused otherwise. That it's seldom refused is only tested.
+- A skipped difference isn't one of the checklist's repairs, and after the last step its cables are
+  as the report has them. All that's proved above and below holds with skips too.
+- Changing a decision ends its own skip, and no other.
 
 **What the checklist comes to** (`make_checklist`, in repair/checklist.stet)
 
@@ -300,6 +315,9 @@ takes only the next tick and refuses edits and decisions while it has any.
   downtime a tangle that has a safe order.
 - Keeping the work, each cable's status in the record, and what the picture shows as connected. Each
   is compared with a model of the room at every step of 1,000 rows or more.
+- Which repairs are offered a Skip, that a skip lasts and ends when it should, and that a job with
+  nothing skipped goes back to its usual steps. On 1,350 rows, steps are ticked, unticked, skipped
+  and put back at random, and the technician acts out each copy.
 - That saved ticks still mean the same steps. A test fails if the steps of 4,500 rows change, and
   another if edition 2's steps, which an older job's are compared with, can't be made again.
 - Speed. The largest rows in the tests have 400 servers, with the same slip at each, and a checklist
@@ -315,7 +333,7 @@ takes only the next tick and refuses edits and decisions while it has any.
 | reading/ | From text to cables, and back to an updated plan |
 | compare/ | From two sets of cables to named differences |
 | repair/ | The planner, waiting, downtime, and the checklist's words |
-| job/ | What's saved, and what follows from it |
+| job/ | What's saved, skipping, and what follows from them |
 | drawing/ | The geometry of the pictures |
 | compare/proofs/, repair/proofs/ | The lemmas behind a file's claims |
 | views/, state.stet, app.stet | The page |

@@ -5,6 +5,7 @@ import ../repair/as_read { act_out, read_copy }
 import ../repair/instructions { as_text, instruction_at }
 import ../rules/cables { Cable }
 import ../rules/random_rows { Row, glimpse_of, racked_row }
+import ./large_row { large_row }
 import ./real_tables { four_slips, pasted, tangled_plan, tangled_report, three_leaves }
 
 // A job with every difference marked for repair.
@@ -231,4 +232,16 @@ test "with unchecked cables, the same is so whichever of them are there" {
   number = each(-150..300)
   glimpse = glimpse_of(number)
   wander(glimpse.row, glimpse.report_text(), glimpse.unchecked, number)
+}
+
+test "in a row of 720 cables, a bundle is put back after 319 ticks, with an end still loose" {
+  set_time_limit(120s)
+  var visit = Visit(large_row(20, false), large_row(20, true))
+  bundle = skippable(visit.list(), 0)[0]
+  expect visit.try_skip(bundle, true)
+  without = visit.orders()
+  visit.tick(319)
+  expect without.size == 320 and visit.try_skip(bundle, false)
+  whole = visit.orders()
+  expect whole.size == 480 and whole.starts_with(without)
 }

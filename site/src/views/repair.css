@@ -9,7 +9,7 @@ progress { width: 100% }
 .caution.outage { border-color: var(--destructive) }
 .outage button { color: var(--destructive) }
 
-/* One rack's tables leave hundreds of devices not known, which would hide the steps. */
+/* With no racks in the plan, hundreds of devices may be named as not known, which would hide the steps. */
 @media screen {
   .caution.long { max-height: 4.5lh; overflow-y: auto }
 }

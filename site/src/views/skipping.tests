@@ -137,15 +137,17 @@ test "the page says why a repair can't be skipped once one that needs it is begu
   expect tab.is_visible("1 of 6 steps done") and skipped(tab).is_empty()
 }
 
-test "a job that an earlier edition ticked keeps its ticks when a repair is skipped" {
+test "a job that was saved before there were skips keeps its ticks, and can skip a repair" {
   set_time_limit(120s)
   tab = open_repairs(three_leaves, "{four_slips}\ns1#\nEt7 la Et49 120\nEt3 lc Et49 120")
   tick_through(tab, 1, 2)
   saved = tab.stored(:local, "cables-job") else ""
-  older = saved.replace(`"skipped":[],"kept_steps":[],`, "").replace(`edition":4`, `edition":3`)
-  expect not older.contains("skipped") and older.contains(`edition":3`)
+  edition = each(`edition":3`, `edition":4`)
+  older = saved.replace(`"skipped":[],"kept_steps":[],`, "").replace(`edition":4`, edition)
+  expect not older.contains("skipped") and older.contains(edition)
   tab.store(:local, "cables-job", older)
   tab.reload()
+  expect tab.is_visible("2 of 5 steps done")
   tab.click("Skip: {for_lc}")
   expect tab.is_visible("2 of 3 steps done")
 }
