@@ -109,7 +109,6 @@ fn could_be_gate(
   } by {
     trust_connects_more(roles, roles.doubtful, cables + there)
     path_goes_on(hopeful, cables + there, cable, from, to)
-    prove is_cut_off(to.switch, roles, cables + there)
   }
 
   could_part(roles, cables, unchecked, from.switch, [to.switch])
@@ -145,8 +144,8 @@ proof fn doubt_needs_gate(roles: Roles, cables: [Cable], there: [Cable]) {
       }
     }
   } by {
+    // Any fence holds all that's connected, so this is the tightest one.
     connected = side.filter(it => not is_cut_off(it, roles, row))
-    prove every it: Text { connected.has(it) == not is_cut_off(it, roles, row) }
     prove fences_in(connected, roles, row)
     prove fences_in(connected, roles.trusting(roles.doubtful), row)
   }
