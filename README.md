@@ -219,8 +219,14 @@ These rules have limits:
 
 ## What's proved
 
-These hold for any plan and report, as they were read, and any choice of differences to repair. A
-proof says nothing about a call that panics or never ends.
+These hold for any plan and report, and any choice of differences to repair or skip. A proof says
+nothing about a call that panics or never ends. They all take two things for granted:
+
+- **The texts were read rightly,** which is only tested. If two devices are read as one, or one port
+  as two, a step can be unsafe.
+- **The row is as reported, apart from the numbered steps done so far.** The page doesn't know when
+  a downtime repair has been made. After making one, paste a fresh report before you put a skipped
+  repair back, or its steps may cut off a rack.
 
 **The differences** (`Survey.new`, in job/survey.stet)
 
@@ -233,36 +239,35 @@ proof says nothing about a call that panics or never ends.
 `Sequence.take_step`.
 
 - After each step, every port holds one plug or none.
-- No step cuts off a device that was connected before it, in the meaning above, whichever of the
-  unchecked cables are there. Being cut off is defined apart from the code that searches for paths,
-  and that search is proved to agree with it exactly.
+- No step cuts off a device that was connected before it, whichever of the unchecked cables are
+  there. The search for paths agrees exactly with a separate definition of "connected".
 - No step, numbered or for downtime, handles either port of an unchecked cable.
-- Apart from the core and power strips, a device counts as connected only if it has a cable with
-  neither end in a management port, to another device that isn't a host. That one can be a
-  management switch only if both are.
-- A step is refused only if it would cut off a device with some choice of the unchecked cables, or
-  `is_possible` says that its ports don't allow it. That `is_possible` isn't too strict is only
-  tested.
-- The checklist's steps are the ones that passed, starting from the report's cables, and the plan's
-  core, management switches and listed management ports. The hosts are exactly those that the plan
-  lists, the power strips, and the devices that only the report has and that aren't core.
+- Apart from the core and power strips, no device counts as connected by a management cable or
+  through a host. Nor does it through a management switch, unless it's one itself.
+- A step is refused only if it could cut off a device, or its ports don't allow it. That the check
+  of its ports isn't too strict is only tested.
+- The steps start from the report's cables, and use the plan's core, management switches and listed
+  management ports. The hosts are exactly those that the plan lists, the power strips, and the
+  devices that only the report has and that aren't core.
 
 **Doubtful devices** (rules/doubts.stet, and `checklist_for` in job/survey.stet)
 
-- If, with some choice of the unchecked cables or with none, a device is cut off but would be
-  connected if the doubtful ones passed traffic, there are no steps, no waiting and no downtime.
-  Otherwise the checklist is for all the marked differences that aren't skipped.
-- Devices are named in the first case and not in the second, and each is doubtful. That they're the
-  ones that matter is only tested.
+- The checklist is withheld exactly when some device's only way to the core could be through a
+  doubtful one, with any choice of the unchecked cables. There are then no steps, no waiting and no
+  downtime. Otherwise it covers all the marked differences that aren't skipped.
+- Doubtful devices are named exactly when it's withheld. That they're the ones that matter is only
+  tested.
 
 **Skipping** (job/skipping.stet, job/job.stet, and `checklist_for`)
 
 - Skipping or putting back changes that one skip, and not the plan, the report, a decision or the
   number of ticks. It's never refused while nothing is ticked.
-- The new checklist begins with the steps that were ticked. That's checked on every call, and the
-  change is refused otherwise. That it's seldom refused is only tested.
+- The new checklist begins with the steps that were ticked. That's checked on every skip and put
+  back, and the change is refused otherwise. That it's seldom refused is only tested.
+- That doesn't cover unticking. After a put back, unticking a step can change which step has its
+  number, so read it before you tick it again.
 - A skipped difference isn't one of the checklist's repairs, and after the last step its cables are
-  as the report has them. All that's proved above and below holds with skips too.
+  as the report has them.
 - Changing a decision ends its own skip, and no other.
 
 **What the checklist comes to** (`make_checklist`, in repair/checklist.stet)
@@ -279,8 +284,8 @@ proof says nothing about a call that panics or never ends.
 
 - Every port holds one plug or none after each downtime step as well, whichever of those repairs are
   made after the checklist, and in any order. Each one's steps make just that repair.
-- The devices that a repair is recorded as taking down, and as stranding, are exactly those that its
-  steps do by the seen cables, both if it's made first and if it's made after those above it.
+- The page works out exactly which devices each one takes down, for a moment or for good, going by
+  the seen cables. That holds if it's made first, or after all those above it.
 
 **The words** (repair/instructions.stet)
 
@@ -288,8 +293,9 @@ proof says nothing about a call that panics or never ends.
   their racks, and the port whose end stays in. A loose end is named by the port that it really came
   out of, and there always is one.
 - The checklist's sections have each step once, in order, under its own repair.
-- The name of every device that a downtime takes down appears in its explanation. That it's in the
-  right sentence and rack, and that no other device is named, is only tested.
+- The name of every device that a downtime takes down appears in its explanation, though "srv10"
+  would count for "srv1". That it stands by itself, in the right sentence and rack, and that no
+  other device is named, is only tested.
 
 It's also proved that the cables read from a plan or a report never share a port, and that a job
 takes only the next tick and refuses edits and decisions while it has any.
@@ -298,9 +304,10 @@ takes only the next tick and refuses edits and decisions while it has any.
 
 - Reading the texts, including that two spellings of a port are the same port, which spellings are
   management ports, and which devices and ports a `core:`, `host:` or `management:` line names. So
-  are which devices have tables, and which port an address stands for.
+  are which devices have tables, which device a name with a domain stands for, and which port an
+  address stands for.
 - Which cables are paired and grouped as one difference, what kind it is, and its heading. So are
-  picking out the differences that were marked, and writing accepted ones into the plan.
+  picking out the differences that were marked or skipped, and writing accepted ones into the plan.
 - Putting the words on the screen and in the copy. A model technician, who has only the words, acts
   out the copies of 8,000 random rows, from their pasted texts, and the screens of 62. It checks
   both rules, each loose end, the spare ports, what's said to be cut off already, what each downtime
