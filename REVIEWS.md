@@ -99,3 +99,113 @@ README.md names each of these. I saw each one, and the page warned of none unles
   repair, and paste s1's table and then s2's. The repair is back among the steps.
 - **Keeping the work partway through a repair can skip the rest of it,** when its old cable and a
   skipped missing one join the same two switches. This happened in 2 of 278 keeps.
+
+## 2027-01-09, second review, of 37e0442
+
+The code is the same as above, so those findings stand and aren't repeated. I looked elsewhere, in
+the built page in Chromium. These held:
+
+- **Older jobs.** I built five earlier versions, ticked 808 random jobs in them, and opened each in
+  today's page. Each kept the same ticked steps, or asked for a fresh report. All 153 from just
+  before skipping kept their whole checklist.
+- **Accepting, with MAC addresses and partial tables.** Keeping the work never changed the updated
+  plan, in 652 keeps. Pasting the updated plan back in failed once in 639, which is bug 6.
+- **Spare ports.** With plenty on every device, none of 2,225 rows was told to find one.
+- **Speed.** On 20 rows of 400 to 1,120 servers, with domains, addresses or partial tables, the
+  slowest thing was a skip of 11 s.
+- **Examples** of printing the checklist, a phone-sized screen, ticking by keyboard, downloads, the
+  core picker, and files in other encodings. I had no real switch, so all the tables are my own.
+
+### Bugs, worst first
+
+**1. A row after a pager's mark is dropped from an opened file, and a step plugs into a full port.**
+
+- Plan: `core: s1 s2 / host: / s1:Eth1 la:Eth49 / s2:Eth1 la:Eth50 / s1:Eth2 lb:Eth49`. Press Open
+  on the report, and choose this terminal log. Each `\r` is a lone carriage return, with which a
+  pager rubs out its mark.
+
+      s1> show lldp neighbors
+      Eth7 - 00:11:22:33:44:01 Eth49 la
+      ---(more)---\r            \rEth1 - 00:11:22:33:44:02 Eth49 lb
+      s2> show lldp neighbors
+      Eth1 - 00:11:22:33:44:01 Eth50 la
+
+- Right: three links, and one repair that needs downtime, as when the same text is pasted. The table
+  is whole, and the editor shows lb's row on a line of its own.
+- Seen: two links and no problem. Step 2 is "Plug into s1:Eth1", which holds lb's only uplink, and
+  lb is called already cut off.
+
+**2. Two devices that report one name are taken for one, though their chassis IDs differ.**
+
+- Plan: `core: s1 / host: srv* / s1:Eth1 srv1:eno1 / s1:Eth2 srv2:eno1`. The servers haven't been
+  named yet, so the report is `s1> / Eth1 - 3c:ec:ef:12:34:a1 eno1 localhost /
+  Eth2 - 3c:ec:ef:12:34:b1 eno2 localhost`.
+- Right: a question, or downtime for both, since each server has one cable. When two such servers
+  report different names, the page gives downtime for both.
+- Seen: step 1 unplugs the first server's only cable, as a safe step.
+- Two switches that both call themselves `la` pass for one with two uplinks, and nothing warns of
+  it. So do `fra1-row12-rack04-leaf1` and `-leaf2`, in a Cisco table that cuts names at 20 letters,
+  though those two are then called already cut off. This is the harm of bug 2 above, but here the
+  names don't differ at all.
+
+**3. Checking with a fresh report can drop an accepted difference from the updated plan.**
+
+- Plan: `core: s1 s2 / host: / s1:Eth1 la:Eth49 / s1:Eth2 lb:Eth49 / s2:Eth2 lb:Eth50`. Report:
+  `s1:Eth7 la:Eth49 / s1:Eth2 lb:Eth49 / s2:Eth9 lb:Eth50`. Accept la's difference, and repair
+  lb's. Tick both steps, and press "Check with a fresh report". Paste just the repaired switch's
+  table: `lb# / Et49 s1 Et2 120 / Et50 s2 Et2 120`. Go on to Record.
+- Right: the updated plan still has `s1:Eth7 la:Eth49`, or the page says that it's been left out.
+  SPEC.md accepts a difference "into the plan", and the new report says nothing against it.
+- Seen: "No difference has been accepted", and the plan to be filed has `s1:Eth1` again. A full
+  report brings the decision back, unless more steps were ticked and kept in between.
+
+**4. A prompt that begins with a parenthesis is skipped, and its rows go to the switch above.**
+
+- Plan: `core: s1 s2 / host: / s1:Eth1 la:Eth49 / s2:Eth2 lb:Eth49`. Report:
+  `s1# show lldp neighbors / Et1 la Et49 120 / (s2) #show lldp neighbors / Et2 lb Et49 120`.
+- Right: no differences, or a problem on line 3. README.md doesn't list it as a line that's skipped.
+- Seen: no problem, and a downtime to move lb's cable from s1:Eth2, where there is none.
+
+**5. A planned name isn't recognized with its domain, if it begins with another planned name.**
+
+- Plan: `core: s1 / host: srv1* / s1:Eth1 srv1:eno1 / s1:Eth2 srv1.bmc:eth0`. Report:
+  `s1# / Et1 srv1.example.com eno1 120 / Et2 srv1.bmc.example.com eth0 120`.
+- Right: the row matches the plan, or the page asks which device is meant.
+- Seen: srv1.bmc is called already cut off, and its correct cable is listed for downtime.
+
+**6. The updated plan can refuse the report that it was made from.**
+
+- Plan: `core: s1 / host: / s1:Eth1 la:Eth49`. Report: `la# / Et49 s1 Et1 120 /
+  Et6 srv9 3cec.ef12.34a1 120 / Et8 srv9 3cec.ef12.34a2 120`. Accept only the cable in la:Eth6, and
+  paste the updated plan in place of the plan.
+- Right: one unplanned cable is left, in la:Eth8.
+- Seen: line 4 is a problem, and nothing is compared. This follows README.md's rule for addresses,
+  but it's the page's own plan that brings it about.
+
+**7. A bundle on the wrong line card is called "one port too high".** Plan: `core: s1 / host: /
+s1:Gi1/0/1 la:Eth49 / s1:Gi1/0/2 lb:Eth49`. Report: `s1:Gi2/0/1 la:Eth49 / s1:Gi2/0/2 lb:Eth49`.
+The cables have the right port numbers on another card or stack member, but the heading is "2 cables
+are one port too high on s1".
+
+### More gaps that could hurt, for the owner to decide
+
+I saw each one. README.md names or implies all but the last.
+
+- **With only some tables, a crossed pair makes a working rack pass for cut off.** Plan:
+  `core: s1 / host: / s1:Eth1 la:Eth49 / s1:Eth2 lb:Eth49 / la:Eth1 k1:Eth1`. The uplinks are
+  crossed, and the report is `lb# / Et49 s1 Et1 120 / k1# / Et1 la Et2 120`. The page calls la and
+  k1 "Already cut off", and asks for no more tables. Step 1 unplugs k1's only cable. With s1's table
+  too, that's a downtime. I'd look at this first, since both the fault and the report are ordinary.
+- **The same crossed pair sends a plug into a full port.** With bug 1's plan, and the report
+  `la# / Et49 s1 Et2 120 / Et50 s2 Et1 120`, step 3 is "Plug into s1:Eth1", where lb's cable is.
+  Unlike a step that runs a cable, it doesn't say to stop if the port isn't empty.
+- **A link that one table has and the other lacks is relied on,** though it may work only one way.
+  Plan: `core: s1 s2 / host: / s1:Eth1 la:Eth49 / s2:Eth1 la:Eth50`. Report: `la# /
+  Et49 s1 Et7 120 / Et50 s2 Et1 120 / s1# / Et7 la Et49 120 / s2#`. Step 1 unplugs the only uplink
+  that both ends see, with no warning.
+- **A core pattern makes a stranger core, with no question.** With `core: spine*`, an unplanned
+  cable from la to `spine1-oob` makes it a safe step to unplug la's only real uplink.
+- **Headings with digits are a cable.** `Switch1,Port1,Switch2,Port2` at the top of the plan gives
+  "Run a cable from switch1:port1 to switch2:port2".
+- **Open replaces a text without asking,** even with an empty file, and Ctrl+Z doesn't bring it
+  back. Rack, core and spare lines that were typed only here are lost. "New job" does ask.
