@@ -62,3 +62,9 @@ pub const four_slips = pasted(
 pub const tangled_plan = pasted("core: s / spare: a:9 s:9 / c:1 s:1 / d:1 s:2 / b:2 c:2 / a:2 d:2")
 
 pub const tangled_report = pasted("a:1 s:1 / b:1 s:2 / b:2 c:2 / a:2 d:2")
+
+pub const chained_plan =
+  pasted("core: s1 / host: / s1:Eth1 la:Eth49 / s1:Eth2 lb:Eth49 / la:Eth1 k1:Eth1")
+
+// The uplinks are crossed, and only lb's end of that is seen. k1's cable is in the wrong port.
+pub const half_a_crossing = pasted("lb# / Et49 s1 Et1 120 / k1# / Et1 la Et2 120")

@@ -1,0 +1,28 @@
+// What the page does while the tables leave a planned cable unaccounted for.
+import test_tabs { css }
+import ../job/real_tables { chained_plan, half_a_crossing, pasted }
+import ./visits { open_repairs }
+
+with test_tabs
+
+test "there's no checklist while only half of a crossed pair is seen" {
+  tab = open_repairs(chained_plan, half_a_crossing)
+  expect tab.count(css(".step, .downtime")) == 0 and not tab.is_visible("Copy")
+  expect not tab.screen().contains("Already cut off")
+  expect tab.texts(css(".unaccounted li"))
+    == ["The cable between la:Eth49 and s1:Eth1. Paste the table of la or s1."]
+
+  tab.click("Decide")
+  tab.click("Accept: The cable from k1:Eth1 is in la:Eth2, not Eth1")
+  tab.click("Record")
+  expect tab.is_visible("Your plan, with 1 accepted difference written in.")
+  expect tab.texts(css("[aria-label=Cables] tbody td:last-child")).sorted()
+    == ["Accepted", "To repair", "To repair"]
+}
+
+test "either device's table accounts for the cable" {
+  more = each("s1# / Et1 lb Et49 120 / Et2 la Et49 120", "la# / Et49 s1 Et2 120 / Et2 k1 Et1 120")
+  tab = open_repairs(chained_plan, pasted("{half_a_crossing} / {more}"))
+  expect tab.count(css(".unaccounted, .not-checked, .step")) == 0
+  expect tab.texts(css(".caution")) == ["2 repairs need downtime"]
+}
