@@ -166,6 +166,21 @@ These rules have limits:
 - There's no checklist while a doubtful device would be another's only way to the core with some of
   the unchecked cables there, just as if the report had shown them.
 
+### Cables that are unaccounted for
+
+When the report has a table, a planned cable is **unaccounted for** if neither of its devices has
+one, and just one of its ports holds another cable. It may be plugged in elsewhere, as the unseen
+half of a crossed pair is, and be keeping a rack connected.
+
+- **There's no checklist while a cable is unaccounted for,** whatever was decided about it. Repair
+  names each such cable, and asks for either device's table. Differences can still be decided and
+  recorded, and a marked one stands as "To repair".
+- Until then, the picture on Decide goes by the report, and may show a working rack as cut off.
+- The rule doesn't find every cable that's out of sight. A planned cable is taken to be missing if
+  one of its devices has a table, or both its ports hold other cables, though it may really join two
+  devices that have no table. That can happen when a pair is crossed between two switches. A rack
+  that hangs from it passes for cut off, so paste the table of any device that's said to be.
+
 ### Skipping a repair
 
 On Repair, each repair that has numbered steps, none of them ticked, has a **Skip** button. It works
@@ -207,7 +222,7 @@ These rules have limits:
   The work can't be kept while an end is loose, or while a temporary link would be left in. That's
   when it would be taken for part of a difference that's skipped or isn't being repaired, or is in a
   power strip's data port. Nor can it be kept partway through a repair, if a cable that's known to
-  be missing would then pass for unchecked.
+  be missing would then pass for unchecked, or be unaccounted for.
 - Keeping the work keeps each cable's decision. But if a repair leaves two neighbors looking like
   one bundle, and they were decided differently, that bundle has to be decided again.
 - A job that was ticked on an earlier version of the page asks for a fresh report if its ticks may
@@ -234,6 +249,7 @@ nothing about a call that panics or never ends. They all take two things for gra
   one difference, and no other cable is in any. No two differences share a port.
 - The unchecked cables are exactly those that the rule above gives, and every planned cable is
   exactly one of these: in place, in a difference, or unchecked.
+- The cables that are unaccounted for are exactly those that their rule gives.
 
 **The numbered steps** (rules/sequence.stet). The planner only proposes steps, and each has to pass
 `Sequence.take_step`.
@@ -250,13 +266,14 @@ nothing about a call that panics or never ends. They all take two things for gra
   management ports. The hosts are exactly those that the plan lists, the power strips, and the
   devices that only the report has and that aren't core.
 
-**Doubtful devices** (rules/doubts.stet, and `checklist_for` in job/survey.stet)
+**Withholding the checklist** (rules/doubts.stet, and `checklist_for` in job/survey.stet)
 
-- The checklist is withheld exactly when some device's only way to the core could be through a
-  doubtful one, with any choice of the unchecked cables. There are then no steps, no waiting and no
-  downtime. Otherwise it covers all the marked differences that aren't skipped.
-- Doubtful devices are named exactly when it's withheld. That they're the ones that matter is only
-  tested.
+- The checklist is withheld exactly when a cable is unaccounted for, or some device's only way to
+  the core could be through a doubtful one, with any choice of the unchecked cables. There are then
+  no steps, no waiting and no downtime. Otherwise it covers all the marked differences that aren't
+  skipped.
+- Doubtful devices are named exactly when one could be such a way. That they're the ones that matter
+  is only tested.
 
 **Skipping** (job/skipping.stet, job/job.stet, and `checklist_for`)
 
@@ -317,6 +334,8 @@ takes only the next tick and refuses edits and decisions while it has any.
   risk, or to be able to go down with a downtime. These are checked on 3,000 more rows, which have
   only a few tables, against every choice of their unchecked cables. For the devices at risk, that
   covers just the repairs that move one cable.
+- That the steps are safe in a room that the tables show only part of. They're acted out in over
+  1,000 rooms that have a pair crossed at one switch, and one more cable in the wrong port.
 - That the planner finds an order when there is one. On 4,500 rows, no order of a small
   repair's own steps does better. But the planner isn't exhaustive, and on other rows it can list as
   downtime a tangle that has a safe order.

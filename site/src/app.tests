@@ -1,7 +1,7 @@
 import json
 import test_tabs { BrowserTab, css, open_tab }
 import ./job/large_row { large_row }
-import ./job/real_tables { leaves_only, three_tiers }
+import ./job/real_tables { chained_plan, half_a_crossing, leaves_only, three_tiers }
 import ./views/visits { open_checklist, open_job, tick_through }
 
 with test_tabs
@@ -86,6 +86,17 @@ test "a tick for pulling an uplink that now waits doesn't pass to another repair
   expect tab.value("The plan") == three_tiers
   tab.click("Repair")
   expect tab.is_visible("0 of 2 steps done")
+}
+
+test "a tick that was saved while a cable was unaccounted for gives way to a fresh report" {
+  decisions = `{"k1:Eth1 la:Eth1 => k1:Eth1 la:Eth2":"repair"}`
+  texts = "\"plan_text\":{json.encode(chained_plan)},\"report_text\":{json.encode(half_a_crossing)}"
+  ticks = `"steps_done":1,"has_current_ticks":true,"ticked_edition":4`
+  tab = open_saved("\{{texts},\"decisions\":{decisions},{ticks}}")
+  expect tab.texts(css("main h2")) == ["This job needs a fresh report"]
+  expect tab.count(css(".step")) == 0
+  tab.click("Untick, and go to the report")
+  expect tab.value("The plan") == chained_plan
 }
 
 test "the example keeps the ticks that the last edition saved" {

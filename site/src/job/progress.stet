@@ -64,9 +64,11 @@ pub fn carry_on(job: Job, list: Checklist) -> Job? {
   var next = Job(plan_text: job.plan_text, report_text: "{heading}\n{links}")
 
   // Partway through a repair, a cable that's known to be missing may have nothing left in its
-  // ports.
+  // ports, or in one of them.
   resurveyed = Survey(next.plan_text, next.report_text)
-  if resurveyed.unchecked != survey.unchecked { return none }
+  if resurveyed.unchecked != survey.unchecked or resurveyed.unaccounted != survey.unaccounted {
+    return none
+  }
 
   // Decisions go by cable, since a repair can leave its neighbors grouped another way. What's left
   // of a repair is still to be repaired, and so is a temporary link.

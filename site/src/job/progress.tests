@@ -191,7 +191,7 @@ test "a skipped repair that comes to look like one bundle with another is still 
 
 test "carrying on keeps the same cables unchecked, and can be done after any whole repair" {
   set_time_limit(120s)
-  glimpse = glimpse_of(each(-500..1500))
+  glimpse = glimpse_of(each(-700..2100))
   var job = Job(plan_text: glimpse.row.plan_text(), report_text: glimpse.report_text())
   survey = Survey(job.plan_text, job.report_text)
   list = survey.checklist_for(survey.findings)
@@ -207,6 +207,7 @@ test "carrying on keeps the same cables unchecked, and can be done after any who
 
     resurveyed = Survey(next.plan_text, next.report_text)
     expect resurveyed.is_complete() and resurveyed.unchecked == glimpse.unchecked
+    expect resurveyed.unaccounted.is_empty()
     expect Floor(resurveyed.seen.cables).layout() == floor.layout()
   }
 }

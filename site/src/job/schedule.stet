@@ -51,7 +51,7 @@ fn status_of(finding: Finding, job: Job, list: Checklist) -> Str {
   if decision == :accept { return "Accepted" }
   if job.skipped.has(finding.id()) { return "Skipped" }
 
-  // While a device is in doubt, the checklist has none of the repairs.
+  // While the checklist is withheld, it has none of the repairs.
   repair = list.repairs.find(finding) else return "To repair"
   if list.waiting.any(wait => wait.repair == repair) { return "Waiting" }
   last_step =

@@ -229,7 +229,7 @@ test "whatever is skipped and put back, the ticks stay, and a technician keeps t
 
 test "with unchecked cables, the same is so whichever of them are there" {
   set_time_limit(120s)
-  number = each(-150..300)
+  number = each(-210..420)
   glimpse = glimpse_of(number)
   wander(glimpse.row, glimpse.report_text(), glimpse.unchecked, number)
 }

@@ -17,6 +17,9 @@ import ./survey { Survey }
 pub fn has_stale_ticks(job: Job, survey: Survey, list: Checklist) -> Bool {
   // The texts could be read when the first step was ticked, and have been locked since.
   if not survey.is_complete() { return true }
+
+  // Up to edition 4, such a job had steps, and now it has none.
+  if not survey.unaccounted.is_empty() { return true }
   if job.edition() >= 4 { return false }
   if survey.tabled.is_empty() { return was_stale_in_edition_3(job, survey, list) }
 

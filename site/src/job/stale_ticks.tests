@@ -3,7 +3,9 @@ import ../compare/findings { find_all }
 import ../rules/random_rows { any_row }
 import ./job { Job }
 import ./progress { add_to_fingerprint }
-import ./real_tables { leaves_only, small_plan, spines_only, three_tiers }
+import ./real_tables {
+  chained_plan, half_a_crossing, leaves_only, small_plan, spines_only, three_tiers,
+}
 
 // A job as an edition of the page saved it, with every difference marked and one step ticked.
 // `also_marked` are the ids of differences that only that edition found.
@@ -81,7 +83,7 @@ test "ticks are stale if they were made when a pattern missed an unplanned devic
 
 test "ticks are stale if they were made when a prompt was misread" {
   row = "Et5 b Et1 120"
-  expect stale_editions(planned, "{reported}\n{each("a(config)", "me@a", "transport")}#\n{row}")
+  expect stale_editions(planned, "{reported}\ns#\n{each("a(config)", "me@a", "transport")}#\n{row}")
     == [0, 1]
   expect stale_editions(planned, "{reported}\na# show lldp neighbors\n{row}").is_empty()
 }
@@ -99,6 +101,10 @@ test "ticks are stale if a dead end may have been tried with two other repairs" 
 
 test "ticks are stale if they were for a repair that now waits" {
   expect stale_editions(three_tiers, leaves_only) == [0, 1, 2, 3]
+}
+
+test "ticks are stale if they were made while a cable was unaccounted for" {
+  expect stale_editions(chained_plan, half_a_crossing) == [0, 1, 2, 3, 4]
 }
 
 test "with tables, ticks are kept unless there were steps for a cable that's now unchecked" {

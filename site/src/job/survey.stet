@@ -13,7 +13,7 @@ import ../repair/work { Work }
 import ../rules/cables { Cable, Port, Wiring }
 import ../rules/doubts { could_be_in_doubt, doubts_behind, doubts_that_matter }
 import ../rules/plan { Plan }
-import ../rules/unchecked { is_unchecked, unchecked_cables }
+import ../rules/unchecked { is_unaccounted, is_unchecked, unaccounted_cables, unchecked_cables }
 
 pub type Survey {
   pub readonly plan: Plan,
@@ -23,6 +23,7 @@ pub type Survey {
   // The devices whose tables the report has.
   pub readonly tabled: Set<Text>,
   pub readonly unchecked: List<Cable>,
+  pub readonly unaccounted: List<Cable>,
   pub readonly plan_problems: List<Problem>,
   pub readonly report_problems: List<Problem>,
   pub readonly findings: List<Finding> = [],
@@ -30,6 +31,9 @@ pub type Survey {
   claim are_independent(@findings, @seen.cables)
   claim every cable: Cable {
     @unchecked.has(cable) == is_unchecked(cable, @plan.wiring, @seen, @tabled)
+  }
+  claim every cable: Cable {
+    @unaccounted.has(cable) == is_unaccounted(cable, @plan.wiring, @seen, @tabled)
   }
   claim avoid_ports_of(@findings, @unchecked)
 
@@ -72,6 +76,7 @@ pub fn Survey.new(plan_text: Str, report_text: Str) -> Survey {
     assumed: report.assumed,
     tabled: report.tabled,
     unchecked: unchecked_cables(reading.plan.wiring, report.wiring, report.tabled),
+    unaccounted: unaccounted_cables(reading.plan.wiring, report.wiring, report.tabled),
     plan_problems: reading.problems,
     report_problems: report.problems,
   }
@@ -142,7 +147,9 @@ pub fn Survey.checklist_for(
   skipped: [Finding] = [],
   kept: [Chore] = [],
 ) -> Checklist {
-  claim if could_be_in_doubt(@plan.roles(@seen), @seen.cables, @unchecked) {
+  spec is_withheld = could_be_in_doubt(@plan.roles(@seen), @seen.cables, @unchecked)
+    or any cable: Cable { is_unaccounted(cable, @plan.wiring, @seen, @tabled) }
+  claim if is_withheld {
     result.work.chores.is_empty() and result.downtime.is_empty() and result.waiting.is_empty()
   } else {
     result.repairs == @findings.filter(it => marked.has(it) and not skipped.has(it))
@@ -166,7 +173,7 @@ pub fn Survey.checklist_for(
   claim result.work.sequence.start == @seen.cables and result.work.sequence.unchecked == @unchecked
   claim identical(result.work.sequence.roles, @plan.roles(@seen))
 
-  if not @doubts().is_empty() {
+  if not @unaccounted.is_empty() or not @doubts().is_empty() {
     return Checklist {
       repairs: [],
       work: Work(@plan.roles(@seen), @seen, @unchecked),

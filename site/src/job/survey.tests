@@ -119,9 +119,10 @@ test "528 cables that are as planned have no differences, from all the tables or
 test "with 400 servers that are not known, what needed downtime waits, and is found in seconds" {
   set_time_limit(120s)
   habit = each(Habit.crossed_cards, Habit.crossed_console, Habit.shifted, Habit.crossed_neighbors)
-  notes = "host: srv-*\nrack Z: idle\nspare: spine-*:Eth90 l*:Eth60"
+  notes = "host: srv-*\nspare: spine-*:Eth90 l*:Eth60"
   top = "core: c\nc:Eth1 spine-0:Eth99\nc:Eth2 spine-1:Eth99"
-  survey = Survey("{top}\n{notes}\n{served_row(:none_at_all, 2)}", "{served_row(habit, 2)}idle#")
+  prompts = List.filled_by(10, rack => "la-{rack}#\nlb-{rack}#\noob-{rack}#\n").join("")
+  survey = Survey("{top}\n{notes}\n{served_row(:none_at_all, 2)}", served_row(habit, 2) + prompts)
   list = survey.checklist_for(survey.findings)
   expect survey.unchecked.size == 2 and list.downtime.is_empty()
   expect list.waiting.size == repair_habit(habit, 2, notes).downtime.size

@@ -232,7 +232,16 @@ test "with a few devices' tables, the copy is safe and true whichever unchecked 
   glimpse = glimpse_of(each(-1000..2000))
   survey = Survey(glimpse.row.plan_text(), glimpse.report_text())
   expect survey.plan_problems.is_empty() and survey.report_problems.is_empty()
-  expect survey.unchecked == glimpse.unchecked
-  copied = as_text(survey.plan, survey.checklist_for(survey.findings), 0)
+  expect survey.unchecked == glimpse.unchecked and survey.unaccounted == glimpse.unaccounted
+  list = make_checklist(survey.plan, survey.seen, survey.findings, survey.unchecked)
+  copied = as_text(survey.plan, list, 0)
   act_out(glimpse.row, survey.findings, read_copy(copied), glimpse.unchecked)
+
+  offered = survey.checklist_for(survey.findings)
+  if glimpse.unaccounted.is_empty() {
+    expect as_text(survey.plan, offered, 0) == copied
+  } else {
+    expect offered.work.chores.is_empty() and offered.downtime.is_empty()
+    expect offered.waiting.is_empty()
+  }
 }

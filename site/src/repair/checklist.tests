@@ -209,7 +209,7 @@ test "with unchecked cables, a repair needs downtime only if it isn't safe by th
   for number in -1000..2000 {
     glimpse = glimpse_of(number)
     survey = Survey(glimpse.row.plan_text(), glimpse.report_text())
-    list = survey.checklist_for(survey.findings)
+    list = make_checklist(survey.plan, survey.seen, survey.findings, survey.unchecked)
     var seen = Wiring()
     for link in list.work.sequence.links { expect seen.add(link) }
     for window in list.downtime.filter(it => it.steps.size <= 8) {

@@ -288,6 +288,12 @@ pub fn unchecked_warning(roles: Roles, unchecked: [Cable]) -> Text? {
   "{count} Paste the {tables} of {switches.join(", ")}."
 }
 
+pub fn ask_for_table(unaccounted: Cable) -> Text {
+  Cable { a, b } = unaccounted
+  devices: Text = if a.switch == b.switch { a.switch } else { "{a.switch} or {b.switch}" }
+  "The cable between {a.label()} and {b.label()}. Paste the table of {devices}."
+}
+
 // A run of steps that are for one repair. `steps` are positions in the checklist.
 pub data Section { key first: Size, finding: Finding, steps: List<Size> }
 

@@ -42,7 +42,7 @@ test "whichever tables show a crossed pair, no step cuts off a working device or
       if tabled.has(cable.a.switch) or tabled.has(cable.b.switch) { expect seen.add(cable) }
     }
 
-    report = Glimpse { row: Row { plan, seen }, tabled, unchecked: [] }.report_text()
+    report = Glimpse { row: Row { plan, seen }, tabled }.report_text()
     survey = Survey(room.plan_text(), report)
     expect survey.is_complete()
     steps = survey.checklist_for(survey.findings).work.sequence.steps

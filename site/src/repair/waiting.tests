@@ -1,6 +1,7 @@
 import ../job/real_tables { leaves_only, pasted, three_tiers }
 import ../job/survey { Survey }
 import ../rules/random_rows { choices_of, glimpse_of }
+import ./checklist { make_checklist }
 import ./floor { Floor }
 import ./instructions { instruction_at }
 
@@ -43,7 +44,7 @@ test "a cable that waits to be moved lists just the devices that pulling it coul
   for number in -1000..2000 {
     glimpse = glimpse_of(number)
     survey = Survey(glimpse.row.plan_text(), glimpse.report_text())
-    list = survey.checklist_for(survey.findings)
+    list = make_checklist(survey.plan, survey.seen, survey.findings, survey.unchecked)
     links = list.work.sequence.links
     for wait in list.waiting {
       [change] = list.repairs[wait.repair].changes else continue

@@ -159,7 +159,12 @@ fn role_name(plan: Plan, name: Str) -> Text {
 }
 
 // The same row, as the tables of a few of its devices show it. A few more links are typed in.
-pub data Glimpse { row: Row, tabled: Set<Text>, unchecked: List<Cable> }
+pub data Glimpse {
+  row: Row,
+  tabled: Set<Text>,
+  unchecked: List<Cable> = [],
+  unaccounted: List<Cable> = [],
+}
 
 pub fn glimpse_of(number: Int) -> Glimpse {
   Row { plan, seen: whole } = racked_row(number)
@@ -175,10 +180,11 @@ pub fn glimpse_of(number: Int) -> Glimpse {
   }
 
   filled = seen.cables.flat_map(cable => [cable.a, cable.b])
-  unchecked = plan.wiring.cables
-    .filter(it => not tabled.has(it.a.switch) and not tabled.has(it.b.switch))
-    .filter(it => not filled.has(it.a) and not filled.has(it.b))
-  Glimpse { row: Row { plan, seen }, tabled, unchecked }
+  untabled =
+    plan.wiring.cables.filter(it => not tabled.has(it.a.switch) and not tabled.has(it.b.switch))
+  unchecked = untabled.filter(it => not filled.has(it.a) and not filled.has(it.b))
+  unaccounted = untabled.filter(it => filled.count(end => it.has(end)) == 1)
+  Glimpse { row: Row { plan, seen }, tabled, unchecked, unaccounted }
 }
 
 pub fn Glimpse.report_text(self) -> Text {

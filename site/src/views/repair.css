@@ -25,3 +25,5 @@ progress { width: 100% }
   font-size: 1rem;
   color: var(--primary-text);
 }
+
+.unaccounted ul { margin: 0; padding: 0; list-style: none; color: var(--primary-text) }

@@ -1,6 +1,8 @@
 // The screen with the checklist.
 import icons { Icon }
-import ../repair/instructions { as_text, cut_off_warning, not_known_warning, server_warning }
+import ../repair/instructions {
+  as_text, ask_for_table, cut_off_warning, not_known_warning, server_warning,
+}
 import ../state
 import ./core_picker { CorePicker }
 import ./parts { ExportButtons, Sentence, UncheckedNotice }
@@ -15,8 +17,9 @@ pub view RepairScreen() {
   <UncheckedNotice/>
   if state.surveyed.plan.core.is_empty() {
     <CorePicker/>
-  } else if not state.doubts.is_empty() {
-    <Doubts/>
+  } else if not (state.surveyed.unaccounted.is_empty() and state.doubts.is_empty()) {
+    if not state.surveyed.unaccounted.is_empty() { <Unaccounted/> }
+    if not state.doubts.is_empty() { <Doubts/> }
   } else if state.repairs.is_empty() {
     <div class="empty">
       <h2>"Nothing is marked for repair"</h2>
@@ -36,6 +39,22 @@ pub view RepairScreen() {
       </section>
     </div>
   }
+}
+
+view Unaccounted() {
+  <div class="empty unaccounted">
+    <h2>"Where are these cables?"</h2>
+    <ul>
+      for cable in state.surveyed.unaccounted key cable.label() {
+        <li><Sentence text={ask_for_table(cable)}/></li>
+      }
+    </ul>
+    <p>
+      "Each has another cable in one of its ports, and neither of its devices has a table. It may "
+      "be plugged in elsewhere, and be keeping a rack connected. So there's no checklist yet."
+    </p>
+    <button class="primary" on.click={screens.show(:paste)}>"Go to the report"</button>
+  </div>
 }
 
 view Doubts() {

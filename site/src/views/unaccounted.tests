@@ -26,3 +26,10 @@ test "either device's table accounts for the cable" {
   expect tab.count(css(".unaccounted, .not-checked, .step")) == 0
   expect tab.texts(css(".caution")) == ["2 repairs need downtime"]
 }
+
+test "a doubtful device is asked about too, and a cable within one switch asks for its table" {
+  plan = pasted("core: s / host: / s:e1 a:e1 / s:e2 s:e3")
+  tab = open_repairs(plan, pasted("x# / e1 s e2 120 / e2 a e2 120 / a#"))
+  expect tab.texts(css(".unaccounted li, .doubtful li"))
+    == ["The cable between s:e2 and s:e3. Paste the table of s.", "x"]
+}

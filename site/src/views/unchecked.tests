@@ -84,12 +84,16 @@ test "keeping the work leaves the unchecked cables unchecked" {
   expect tab.texts(css(".not-checked")) == [three_unchecked]
 }
 
-test "work isn't kept while a cable that's known to be missing would pass for unchecked" {
-  tab = open_repairs(pasted("core: a b c / host: / c:1 a:2 / b:1 a:3"), pasted("c:1 a:3 / c#"))
+test "work isn't kept while a missing cable would pass for unaccounted for, or unchecked" {
+  plan = pasted("core: a c / host: / c:1 a:1 / c:2 a:2 / a:3 a:4")
+  tab = open_repairs(plan, pasted("c:1 a:3 / c:2 a:4 / c#"))
   expect tab.texts(css(".step .order"))
-    == ["Unplug a:3", "Plug into a:2", "Run a cable from a:3 to b:1"]
-  tick_through(tab, 1, 2)
-  tab.click("Decide")
-  expect tab.is_disabled("Keep the work and unlock")
-  expect tab.screen().contains("do steps until this repair is finished.")
+    == ["Unplug a:3", "Plug into a:1", "Unplug a:4", "Plug into a:2", "Run a cable from a:3 to a:4"]
+  for step in [1, 3] {
+    tab.click("Repair")
+    tick_through(tab, step, step + 1)
+    tab.click("Decide")
+    expect tab.is_disabled("Keep the work and unlock")
+    expect tab.screen().contains("do steps until this repair is finished.")
+  }
 }
