@@ -1,6 +1,6 @@
 // Skipping a repair and putting it back, on each screen.
 import test_tabs { BrowserTab, css }
-import ../job/real_tables { four_slips, tangled_plan, tangled_report, three_leaves }
+import ../job/real_tables { four_slips, pasted, tangled_plan, tangled_report, three_leaves }
 import ../repair/instructions { skipped_advice }
 import ./visits { open_on, open_repairs, tick_through }
 
@@ -81,6 +81,38 @@ test "a repair is put back after the ticked steps, and in its usual place once t
   expect tab.is_visible("3 of 5 steps done") and orders(tab) == move_la + run_lb + move_lc
   tab.click("Step 3")
   expect tab.is_visible("2 of 5 steps done") and orders(tab) == move_la + move_lc + run_lb
+}
+
+test "a step keeps its number when its tick is the only one, and is taken back" {
+  set_time_limit(120s)
+  uplinks = "s1:Eth1 la:Eth49 / s2:Eth1 la:Eth50 / s1:Eth2 lb:Eth49 / s2:Eth2 lb:Eth50"
+  tab = open_repairs(
+    pasted("core: s1 s2 / host: / {uplinks}"),
+    pasted("s1:Eth7 la:Eth49 / s1:Eth2 lb:Eth49"),
+  )
+  missing = "No link is seen between la:Eth50 and s2:Eth1"
+  tab.click("Skip: {missing}")
+  tab.click("Step 1")
+  tab.click("Put back: {missing}")
+  steps = ["Run a cable from lb:Eth50 to s2:Eth2", "Run a cable from la:Eth50 to s2:Eth1"] + move_la
+  expect tab.is_visible("1 of 4 steps done") and orders(tab) == steps
+
+  if each(true, false) {
+    tab.click("Step 1")
+  } else {
+    for label in ["Paste", "Untick every step", "Untick", "Repair"] { tab.click(label) }
+  }
+
+  expect tab.is_visible("0 of 4 steps done") and orders(tab) == steps
+  tab.reload()
+  for screen in ["Paste", "Repair"] { tab.click(screen) }
+  expect tab.is_visible("0 of 4 steps done") and orders(tab) == steps
+
+  tab.click("Step 1")
+  tab.double_click("Step 1")
+  tab.click("Record")
+  expect ["lb:Eth50 s2:Eth2", "la:Eth50 s2:Eth1", "la:Eth49 s1:Eth1"].map(it => status_of(tab, it))
+    == ["Repaired", "To repair", "To repair"]
 }
 
 test "a skip lasts through keeping the work, and ends when its decision is changed" {
