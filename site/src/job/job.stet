@@ -119,18 +119,21 @@ pub fn Job.set_skipped(edit self, id: Str, is_skipped: Bool, kept: [Chore] = [])
 
 pub fn Job.drop_kept_steps(edit self) { @kept_steps = [] }
 
-// The order is what keeps the racks connected, so only the next step can be ticked, and only the
-// last tick taken back. Steps count from 0.
-pub fn Job.set_ticked(edit self, step: Size, is_ticked: Bool) {
-  spec done = old @steps_done
-  claim identical(self, Job {
-    ..old self,
-    kept_steps: if @steps_done == 0 { [] } else { old @kept_steps },
+// Whether two jobs agree in all that a checklist is worked out from.
+spec fn Job.has_steps_of(self, other: Job) -> Bool {
+  identical(self, Job {
+    ..other,
     steps_done: @steps_done,
     has_current_ticks: @has_current_ticks,
     ticked_edition: @ticked_edition,
   })
+}
 
+// The order is what keeps the racks connected, so only the next step can be ticked, and only the
+// last tick taken back. Steps count from 0.
+pub fn Job.set_ticked(edit self, step: Size, is_ticked: Bool) {
+  spec done = old @steps_done
+  claim @has_steps_of(old self)
   claim @edition() == if done == 0 and @steps_done == 1 { current_edition } else { old @edition() }
   claim (@steps_done == done + 1) == (is_ticked and step == done)
   claim (@steps_done == done - 1) == (not is_ticked and step == done - 1)
@@ -152,6 +155,8 @@ pub fn Job.set_ticked(edit self, step: Size, is_ticked: Bool) {
 pub fn Job.unticked(self) -> Job { Job { ..self, kept_steps: [], steps_done: 0 } }
 
 pub fn Job.untick_all(edit self) {
+  claim @has_steps_of(old self) and @steps_done == 0 and @edition() == old @edition()
+
   @kept_steps = []
   @steps_done = 0
 }

@@ -187,6 +187,7 @@ fn wander(row: Row, report: Str, unchecked: [Cable], seed: Int) {
       2 if done > 0 => {
         _ = room.pop()
         visit.untick_last()
+        expect visit.list().work.chores == list.work.chores
       }
       else => {
         if choices.is_empty() { continue }
