@@ -195,8 +195,10 @@ while the job is locked too.
 - **Skipping and putting back never change the plan, the report or a decision.**
 - A skip lasts through reloading, unticking and keeping the work. It ends when that difference's
   decision is changed, or when the texts can be compared and no longer have that difference.
-- With nothing skipped, a job has the steps that it would have had anyway, unless its ticked steps
-  aren't the first of those. Then it goes back to them once the others are unticked.
+- When the last skip is put back, a job has the steps that it would have had anyway, unless its
+  ticked steps aren't the first of those.
+- **Unticking changes no step and no number,** even when no tick is left, or after a reload. The
+  usual order may return when a text, a decision or a skip is changed.
 
 These rules have limits:
 
@@ -281,8 +283,8 @@ nothing about a call that panics or never ends. They all take two things for gra
   number of ticks. It's never refused while nothing is ticked.
 - The new checklist begins with the steps that were ticked. That's checked on every skip and put
   back, and the change is refused otherwise. That it's seldom refused is only tested.
-- That doesn't cover unticking. After a put back, unticking a step can change which step has its
-  number, so read it before you tick it again.
+- Ticking and unticking change nothing that the checklist is worked out from. Steps that were kept
+  for their ticks are dropped whenever a text or a decision changes.
 - A skipped difference isn't one of the checklist's repairs, and after the last step its cables are
   as the report has them.
 - Changing a decision ends its own skip, and no other.
@@ -341,9 +343,9 @@ takes only the next tick and refuses edits and decisions while it has any.
   downtime a tangle that has a safe order.
 - Keeping the work, each cable's status in the record, and what the picture shows as connected. Each
   is compared with a model of the room at every step of 1,000 rows or more.
-- Which repairs are offered a Skip, that a skip lasts and ends when it should, and that a job with
-  nothing skipped goes back to its usual steps. On 1,350 rows, steps are ticked, unticked, skipped
-  and put back at random, and the technician acts out each copy.
+- Which repairs are offered a Skip, that a skip lasts and ends when it should, and that putting the
+  last one back gives the usual steps where it can. On over 1,300 rows, steps are ticked, unticked,
+  skipped and put back at random, and the technician acts out each copy.
 - That saved ticks still mean the same steps. A test fails if the steps of 4,500 rows change, and
   another if edition 2's steps, which an older job's are compared with, can't be made again.
 - Speed. The largest rows in the tests have 400 servers, with the same slip at each, and a checklist

@@ -89,7 +89,7 @@ view NothingYet() {
 
 view StaleTicks() {
   fn start_again() {
-    state.drop_ticks()
+    state.drop_stale_ticks()
     screens.show(:paste)
   }
 

@@ -5,7 +5,7 @@ import widgets/toasts
 import ./compare/findings { Finding }
 import ./job/job { Decision, Job }
 import ./job/progress { carry_on, stage_now }
-import ./job/skipping { end_skips_of_gone, untick, with_skip }
+import ./job/skipping { end_skips_of_gone, with_skip }
 import ./job/stale_ticks { has_stale_ticks }
 import ./job/survey { Survey }
 
@@ -39,7 +39,7 @@ pub live has_loose_end = not stage_now(@current, @order).loose.is_empty()
 pub live carried_on = carry_on(@current, @order)
 
 // This stands between the job and the check, so that a tick doesn't make it be done again.
-live unticked = @current.unticked()
+live unticked = @current.restarted()
 
 pub live is_stale = @is_locked
   and (has_stale_ticks(@unticked, @surveyed, @order)
@@ -73,7 +73,7 @@ pub fn decide_the_rest() {
 }
 
 pub fn set_ticked(step: Size, is_ticked: Bool) {
-  @saved.change(it => if is_ticked { it.set_ticked(step, true) } else { untick(edit it, step) })
+  @saved.change(it => it.set_ticked(step, is_ticked))
 }
 
 pub fn set_skipped(finding: Finding, is_skipped: Bool) {
@@ -91,11 +91,11 @@ pub fn set_skipped(finding: Finding, is_skipped: Bool) {
 pub fn untick_all() {
   detail = "Do this only if the cables are still as the report has them."
   if await dialog.confirm("Untick every step?", detail, accept: "Untick", is_destructive: true) {
-    drop_ticks()
+    @saved.change(it => it.untick_all())
   }
 }
 
-pub fn drop_ticks() { @saved.change(it => it.untick_all()) }
+pub fn drop_stale_ticks() { @saved.change(it => it = it.restarted()) }
 
 // Returns whether the job was unlocked.
 pub fn keep_work() -> Bool {

@@ -17,15 +17,13 @@ pub type Job {
   // The ids of the repairs that are skipped.
   pub readonly skipped: Set<Text> = Set(),
   // The steps that the checklist has to begin with. They count only the repairs that aren't
-  // skipped.
+  // skipped. They outlast their ticks, until a text, a decision or a skip is changed.
   pub readonly kept_steps: List<Chore> = [],
   pub readonly steps_done: Size = 0,
   // The first tick sets these. Edition 0 saved neither, and edition 1 saved only the first.
   has_current_ticks: Bool = false,
   ticked_edition: Size = 0,
 }
-  // Once the job is unlocked, nothing holds it to steps that were made for other texts.
-  claim @steps_done > 0 or @kept_steps.is_empty()
 
 pub Job is Json
 
@@ -52,22 +50,36 @@ pub fn Job.is_under_way(self) -> Bool { @steps_done > 0 }
 
 pub fn Job.set_plan(edit self, text: Str) {
   claim if old @steps_done > 0 { identical(self, old self) } else { @plan_text == text }
-  claim identical(self, Job { ..old self, plan_text: @plan_text })
+  claim identical(self, Job { ..old self, plan_text: @plan_text, kept_steps: @kept_steps })
+  claim @kept_steps == if @plan_text == old @plan_text { old @kept_steps } else { [] }
 
-  if not @is_under_way() { @plan_text = text }
+  if @is_under_way() or @plan_text == text { return }
+  @plan_text = text
+  @kept_steps = []
 }
 
 pub fn Job.set_report(edit self, text: Str) {
   claim if old @steps_done > 0 { identical(self, old self) } else { @report_text == text }
-  claim identical(self, Job { ..old self, report_text: @report_text })
+  claim identical(self, Job { ..old self, report_text: @report_text, kept_steps: @kept_steps })
+  claim @kept_steps == if @report_text == old @report_text { old @kept_steps } else { [] }
 
-  if not @is_under_way() { @report_text = text }
+  if @is_under_way() or @report_text == text { return }
+  @report_text = text
+  @kept_steps = []
 }
 
 // A decision of none takes back the one that was made. Any change ends a skip.
 pub fn Job.decide(edit self, id: Str, decision: Decision?) {
   claim if old @steps_done > 0 { identical(self, old self) } else { @decisions.get(id) == decision }
-  claim identical(self, Job { ..old self, decisions: @decisions, skipped: @skipped })
+  claim identical(self, Job {
+    ..old self,
+    decisions: @decisions,
+    skipped: @skipped,
+    kept_steps: @kept_steps,
+  })
+
+  claim @kept_steps
+    == if @decisions.get(id) == (old @decisions).get(id) { old @kept_steps } else { [] }
   claim every other: Text {
     other == id or @decisions.get(other) == (old @decisions).get(other)
   }
@@ -78,6 +90,7 @@ pub fn Job.decide(edit self, id: Str, decision: Decision?) {
   }
 
   if @is_under_way() or @decisions.get(id) == decision { return }
+  @kept_steps = []
   _ = @skipped.swap_remove(id)
   if decision is some(chosen) { @decisions[id] = chosen } else { _ = @decisions.swap_remove(id) }
 }
@@ -106,18 +119,17 @@ pub fn Job.set_skipped(edit self, id: Str, is_skipped: Bool, kept: [Chore] = [])
     @skipped.has(other) == if other == id { is_skipped } else { (old @skipped).has(other) }
   }
 
-  claim if @steps_done > 0 { @kept_steps == kept and @edition() == current_edition }
+  claim @kept_steps == kept
+  claim if @steps_done > 0 { @edition() == current_edition }
 
   if is_skipped { _ = @skipped.add(id) } else { _ = @skipped.swap_remove(id) }
+  @kept_steps = kept
   if not @is_under_way() { return }
 
   // An older edition's steps had no skips, so they can't be compared with these.
-  @kept_steps = kept
   @has_current_ticks = true
   @ticked_edition = current_edition
 }
-
-pub fn Job.drop_kept_steps(edit self) { @kept_steps = [] }
 
 // Whether two jobs agree in all that a checklist is worked out from.
 spec fn Job.has_steps_of(self, other: Job) -> Bool {
@@ -149,14 +161,13 @@ pub fn Job.set_ticked(edit self, step: Size, is_ticked: Bool) {
   }
 
   if not is_ticked and step + 1 == @steps_done { @steps_done -= 1 }
-  if @steps_done == 0 { @kept_steps = [] }
 }
-
-pub fn Job.unticked(self) -> Job { Job { ..self, kept_steps: [], steps_done: 0 } }
 
 pub fn Job.untick_all(edit self) {
   claim @has_steps_of(old self) and @steps_done == 0 and @edition() == old @edition()
 
-  @kept_steps = []
   @steps_done = 0
 }
+
+// The job with no ticks, and its steps in their usual order.
+pub fn Job.restarted(take self) -> Job { Job { ..self, kept_steps: [], steps_done: 0 } }

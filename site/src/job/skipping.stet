@@ -67,16 +67,6 @@ spec fn begins_with(list: Checklist, done: [Chore]) -> Bool {
   every at, chore in done { list.work.chores.get(at)?.step == chore.step }
 }
 
-// With nothing skipped, a job goes back to its usual steps as soon as its ticks fit them.
-pub fn untick(edit job: Job, step: Size) {
-  job.set_ticked(step, false)
-  if not job.skipped.is_empty() or not 0 < job.steps_done <= job.kept_steps.size { return }
-
-  survey = Survey(job.plan_text, job.report_text)
-  usual = survey.checklist_for(job.marked(:repair, survey.findings))
-  if usual.work.chores.starts_with(job.kept_steps[..job.steps_done]) { job.drop_kept_steps() }
-}
-
 // A skip ends with its difference. While the texts can't be compared, none is known to be gone.
 pub fn end_skips_of_gone(edit job: Job) {
   if job.skipped.is_empty() or job.is_under_way() { return }

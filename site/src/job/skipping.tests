@@ -24,7 +24,7 @@ pub fn Visit.tick(edit self, count: Int) {
   for _ in 0..count { @job.set_ticked(@job.steps_done, true) }
 }
 
-fn Visit.untick_last(edit self) { untick(edit @job, @job.steps_done - 1) }
+fn Visit.untick_last(edit self) { @job.set_ticked(@job.steps_done - 1, false) }
 
 fn Visit.try_skip(edit self, finding: Finding, is_skipped: Bool) -> Bool {
   @job = with_skip(@job, @survey, @list(), finding, is_skipped) else return false
@@ -76,9 +76,34 @@ test "a repair that's put back while an end is loose comes after that end is in"
   expect visit.skip("s1:Eth7", is_skipped: false)
   expect visit.orders()[..4]
     == ["Unplug s2:Eth9", "Plug into s2:Eth3", "Unplug s1:Eth7", "Plug into s1:Eth1"]
+}
 
+test "steps keep their order with no tick left, until a text, a decision or a skip is changed" {
+  var visit = Visit(three_leaves, four_slips)
+  (usual, for_la) = (visit.orders(), visit.list().repairs[0].id())
+  expect visit.skip("s1:Eth7")
+  visit.tick(1)
+  expect visit.skip("s1:Eth7", is_skipped: false)
+  unusual = visit.orders()
   visit.untick_last()
-  expect visit.orders() == Visit(three_leaves, four_slips).orders()
+
+  // These change nothing.
+  visit.job.set_plan(three_leaves)
+  visit.job.set_report(four_slips)
+  visit.job.decide(for_la, :repair)
+  expect visit.orders() == unusual and unusual != usual
+
+  match each("plan", "report", "decision", "skip") {
+    "plan" => visit.job.set_plan("{three_leaves}\n")
+    "report" => visit.job.set_report("{four_slips}\n")
+    "decision" => {
+      visit.job.decide(for_la, none)
+      visit.job.decide(for_la, :repair)
+    }
+    else => expect visit.skip("s2:Eth9") and visit.skip("s2:Eth9", is_skipped: false)
+  }
+
+  expect visit.orders() == usual
 }
 
 test "a skip lasts through unticking, and until its own decision is changed" {
@@ -174,7 +199,7 @@ test "among mixed repairs, a skip is found as often when the ticks are out of th
 fn wander(row: Row, report: Str, unchecked: [Cable], seed: Int) {
   var visit = Visit(row.plan_text(), report), rng = random.new(seed), skipped = Set<Text>()
   (first, usual) = (copy visit.job, visit.list().work.chores)
-  var room = List<Text>()
+  var room = List<Text>(), is_usual = true
   for _ in 0..12 {
     (list, done) = (visit.list(), visit.job.steps_done)
     choices = skippable(list, done).values() + list.skipped
@@ -201,6 +226,10 @@ fn wander(row: Row, report: Str, unchecked: [Cable], seed: Int) {
             list.work.chores[done..].any(later => later.repair == begun.repair)
           })
         }
+
+        if visit.job.skipped.size != list.skipped.size {
+          is_usual = skipped.is_empty() and usual.starts_with(ticked(visit.job, visit.list()))
+        }
       }
     }
 
@@ -210,9 +239,7 @@ fn wander(row: Row, report: Str, unchecked: [Cable], seed: Int) {
     expect visit.job.plan_text == first.plan_text and visit.job.report_text == first.report_text
     expect visit.job.decisions == first.decisions
     expect Set.of(now.skipped.map(it => it.id())) == skipped
-    if skipped.is_empty() and usual.starts_with(ticked(visit.job, now)) {
-      expect now.work.chores == usual
-    }
+    if is_usual { expect now.work.chores == usual }
 
     made = visit.survey.findings.filter(it => not skipped.has(it.id()))
     sheet = read_copy(as_text(visit.survey.plan, now, 0))

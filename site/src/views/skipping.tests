@@ -72,7 +72,7 @@ test "a repair is skipped while the job is locked, and its cable stays where it 
     == ["Repaired", "Repaired", "Skipped"]
 }
 
-test "a repair is put back after the ticked steps, and in its usual place once they're unticked" {
+test "a repair is put back after the ticked steps, and stays there when they're unticked" {
   set_time_limit(120s)
   tab = open_with_lc_skipped()
   tab.click("Put back: {for_lc}")
@@ -80,7 +80,7 @@ test "a repair is put back after the ticked steps, and in its usual place once t
   tab.reload()
   expect tab.is_visible("3 of 5 steps done") and orders(tab) == move_la + run_lb + move_lc
   tab.click("Step 3")
-  expect tab.is_visible("2 of 5 steps done") and orders(tab) == move_la + move_lc + run_lb
+  expect tab.is_visible("2 of 5 steps done") and orders(tab) == move_la + run_lb + move_lc
 }
 
 test "a step keeps its number when its tick is the only one, and is taken back" {
@@ -171,7 +171,7 @@ test "the page says why a repair can't be skipped once one that needs it is begu
 
 test "a job that was saved before there were skips keeps its ticks, and can skip a repair" {
   set_time_limit(120s)
-  tab = open_repairs(three_leaves, "{four_slips}\ns1#\nEt7 la Et49 120\nEt3 lc Et49 120")
+  tab = open_repairs(three_leaves, "{four_slips}\ns1#\nEt7 la Et49 120\nEt3 lc Et49 120\ns2#\nla#")
   tick_through(tab, 1, 2)
   saved = tab.stored(:local, "cables-job") else ""
   edition = each(`edition":3`, `edition":4`)
@@ -191,6 +191,8 @@ test "ticks don't pass to other steps if the saved ones can't be taken again" {
   saved = tab.stored(:local, "cables-job") else ""
   tab.store(:local, "cables-job", saved.replace(`"name":"Eth7"`, `"name":"Eth8"`))
   expect tab.texts(css("main h2")) == ["This job needs a fresh report"]
+  for label in ["Untick, and go to the report", "Repair", "Step 1"] { tab.click(label) }
+  expect tab.is_visible("1 of 5 steps done")
 }
 
 test "a tick in one tab is kept when another skips a repair" {
