@@ -205,3 +205,50 @@ test "a tick in one tab is kept when another skips a repair" {
     expect each_tab.is_visible("3 of 3 steps done") and skipped(each_tab) == [for_lc]
   }
 }
+
+const fresh_report_first = "After making one, paste a fresh report before any more numbered steps."
+
+// la's second uplink is really lb's, and it takes a downtime to give it back.
+fn open_with_downtime_listed() -> BrowserTab {
+  tab = open_repairs(
+    pasted("core: s1 s2 / host: / s1:Eth1 la:Eth49 / s2:Eth1 lb:Eth49"),
+    pasted("s1:Eth7 la:Eth49 / s2:Eth1 la:Eth50 / la:Eth1 lb:Eth49"),
+  )
+  tab.click("Skip: {for_la}")
+  expect tab.count(css(".downtime .job")) == 1
+  tab
+}
+
+test "the downtime list asks for a fresh report, on the screen and in the copy" {
+  set_time_limit(120s)
+  tab = open_with_downtime_listed()
+  expect tab.texts(css(".downtime > p"))[0].ends_with(fresh_report_first)
+  tab.click("Copy")
+  expect tab.copied()?.contains("from the top down. {fresh_report_first}\n") == true
+}
+
+test "while a downtime is listed, a repair is put back only if none has been made" {
+  set_time_limit(120s)
+  tab = open_with_downtime_listed()
+  tab.click("Put back: {for_la}")
+  expect orders(tab).is_empty() and tab.is_visible("Have you made a downtime repair?")
+  tab.click("No, put it back")
+  expect orders(tab) == move_la and skipped(tab).is_empty()
+}
+
+test "after a downtime, a repair stays skipped until a fresh report shows that it needs one too" {
+  set_time_limit(120s)
+  tab = open_with_downtime_listed()
+  saved = tab.stored(:local, "cables-job")
+  tab.click("Put back: {for_la}")
+  if each(true, false) { tab.click("Yes, I've made one") } else { tab.press("escape") }
+  expect tab.stored(:local, "cables-job") == saved and skipped(tab) == [for_la]
+  expect tab.screen().contains("paste a fresh report before you put it back.")
+
+  tab.click("Paste")
+  tab.type("The report", pasted("s1:Eth7 la:Eth49 / s2:Eth1 lb:Eth49"))
+  tab.click("Repair")
+  tab.click("Put back: {for_la}")
+  expect orders(tab).is_empty() and skipped(tab).is_empty()
+  expect tab.texts(css(".reason")).map(it => it.starts_with("This takes down la for")) == [true]
+}
