@@ -4,12 +4,18 @@ import widgets/tabs
 import widgets/toasts
 import ./job/job { Job }
 import ./job/progress { has_temporary_link }
+import ./job/skipping { with_skip }
 import ./state
 import ./views/decide { DecideScreen }
 import ./views/paste { PasteScreen }
 import ./views/record { RecordScreen }
 import ./views/repair { RepairScreen }
 import ./views/screens { Screen }
+
+// The page can't see a downtime repair being made, and after one, the report is out of date.
+claim before with_skip(_, _, list, _, is_skipped) {
+  is_skipped or list.downtime.is_empty() or dialog.confirm returned true
+}
 
 view Page() {
   <div class="app">
