@@ -58,7 +58,8 @@ same port. Spell any other kind alike in both texts, or it passes for two ports.
 - **A repair with no safe order is listed separately,** as needing downtime, with what would go
   down, for a moment or for good. None of its steps are in the checklist. The list is to be followed
   from the top, so each repair also names what more goes down because of those above it. In another
-  order, a repair that isn't the first may take down a device that it doesn't name.
+  order, a repair that isn't the first may take down a device that it doesn't name. The page can't
+  see one being made, so the list says to paste a fresh report then, before any more numbered steps.
 
 ### What connected means
 
@@ -192,6 +193,8 @@ while the job is locked too.
 - **Ticked steps stay ticked, with their numbers.** The rest are worked out again from there, under
   the same rules. So a repair that relied on the skipped one may move, get a temporary link, wait,
   or need downtime. So may one that's put back, if the steps done meanwhile have made it unsafe.
+- **While any downtime is listed, Put back first asks whether you've made a downtime repair.** If
+  you have, or don't answer, it changes nothing, and tells you to paste a fresh report.
 - **Skipping and putting back never change the plan, the report or a decision.**
 - A skip lasts through reloading, unticking and keeping the work. It ends when that difference's
   decision is changed, or when the texts can be compared and no longer have that difference.
@@ -205,6 +208,8 @@ These rules have limits:
 - Two repairs may each need the other, and have their steps mixed. Once one is begun, the other
   can't be skipped unless a safe way is found to finish the first without it. The page says so, and
   changes nothing. Otherwise an end would be left loose, or a temporary link left in.
+- Only Put back asks about downtime. Changing a decision ends its skip without asking, and steps
+  that are already listed can still be ticked.
 - If keeping the work leaves a skipped repair looking like one bundle with another that's marked for
   repair, that bundle is skipped.
 - The texts are compared as they're typed. So a skip ends if a fresh report is pasted a table at a
@@ -242,8 +247,8 @@ nothing about a call that panics or never ends. They all take two things for gra
 - **The texts were read rightly,** which is only tested. If two devices are read as one, or one port
   as two, a step can be unsafe.
 - **The row is as reported, apart from the numbered steps done so far.** The page doesn't know when
-  a downtime repair has been made. After making one, paste a fresh report before you put a skipped
-  repair back, or its steps may cut off a rack.
+  a downtime repair has been made. After making one, paste a fresh report, or a numbered step may
+  cut off a rack.
 
 **The differences** (`Survey.new`, in job/survey.stet)
 
@@ -277,7 +282,7 @@ nothing about a call that panics or never ends. They all take two things for gra
 - Doubtful devices are named exactly when one could be such a way. That they're the ones that matter
   is only tested.
 
-**Skipping** (job/skipping.stet, job/job.stet, and `checklist_for`)
+**Skipping** (job/skipping.stet, job/job.stet, app.stet, and `checklist_for`)
 
 - Skipping or putting back changes that one skip, and not the plan, the report, a decision or the
   number of ticks. It's never refused while nothing is ticked.
@@ -285,6 +290,8 @@ nothing about a call that panics or never ends. They all take two things for gra
   back, and the change is refused otherwise. That it's seldom refused is only tested.
 - Ticking and unticking change nothing that the checklist is worked out from. Steps that were kept
   for their ticks are dropped whenever a text or a decision changes.
+- While a downtime is listed, no repair is put back until a question has been confirmed. What it
+  asks, and that there's none otherwise, is only tested.
 - A skipped difference isn't one of the checklist's repairs, and after the last step its cables are
   as the report has them.
 - Changing a decision ends its own skip, and no other.

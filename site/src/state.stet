@@ -76,7 +76,30 @@ pub fn set_ticked(step: Size, is_ticked: Bool) {
   @saved.change(it => it.set_ticked(step, is_ticked))
 }
 
-pub fn set_skipped(finding: Finding, is_skipped: Bool) {
+pub fn skip(finding: Finding) { set_skipped(finding, true) }
+
+pub fn put_back(finding: Finding) {
+  if not @order.downtime.is_empty() {
+    has_made_none = await dialog.confirm(
+      "Have you made a downtime repair?",
+      "If you've made one since this report, the page can't tell which steps are still safe.",
+      accept: "No, put it back",
+      decline: "Yes, I've made one",
+      is_destructive: true,
+    )
+
+    if not has_made_none {
+      advice = "After a downtime repair, paste a fresh report before you put it back."
+      toasts.show("The repair is still skipped. {advice}", kind: :warning, duration: 15s)
+      return
+    }
+  }
+
+  // Another tab may have changed the job while the question was open.
+  if @order.skipped.has(finding) { set_skipped(finding, false) }
+}
+
+fn set_skipped(finding: Finding, is_skipped: Bool) {
   before = copy @current
   next = with_skip(before, @surveyed, @order, finding, is_skipped) else {
     why = "No safe way was found to finish the repair that you've begun without this one."

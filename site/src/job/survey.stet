@@ -173,6 +173,7 @@ pub fn Survey.checklist_for(
   claim result.work.sequence.start == @seen.cables and result.work.sequence.unchecked == @unchecked
   claim identical(result.work.sequence.roles, @plan.roles(@seen))
 
+  prove @unaccounted.is_empty() or @unaccounted.has(@unaccounted[0])
   if not @unaccounted.is_empty() or not @doubts().is_empty() {
     return Checklist {
       repairs: [],

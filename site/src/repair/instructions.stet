@@ -200,6 +200,8 @@ pub const waiting_advice = "These are safe by the cables that were seen, but not
 
 pub const skipped_advice = "These are still marked for repair. Leave their cables as they are."
 
+pub const downtime_advice = "After making one, paste a fresh report before any more numbered steps."
+
 pub fn reason_to_wait(plan: Plan, wait: Wait) -> Text {
   claim mentions(result, wait.at_risk)
 
@@ -356,7 +358,9 @@ pub fn as_text(plan: Plan, list: Checklist, steps_done: Size) -> Text {
   }
 
   if not list.downtime.is_empty() {
-    text.add("\nNEEDS DOWNTIME\nDo these after the steps above, from the top down.\n")
+    text.add(
+      "\nNEEDS DOWNTIME\nDo these after the steps above, from the top down. {downtime_advice}\n"
+    )
   }
 
   for window in list.downtime {

@@ -18,6 +18,12 @@ fn orders(tab: BrowserTab) -> List<Text> { tab.texts(css(".step .order")) }
 
 fn skipped(tab: BrowserTab) -> List<Text> { tab.texts(css(".skipped h3")) }
 
+// This is for a job that lists a downtime, which hasn't been made.
+fn put_back(tab: BrowserTab, headline: Str) {
+  tab.click("Put back: {headline}")
+  tab.click("No, put it back")
+}
+
 fn status_of(tab: BrowserTab, planned: Str) -> Text {
   row = tab.texts(css("[aria-label=Cables] tbody td:first-child")).find(planned)
   tab.texts(css("[aria-label=Cables] tbody td:last-child"))[row else panic("no such cable")]
@@ -45,7 +51,7 @@ test "a skipped repair is listed apart, is still marked, and can be put back" {
   expect tab.attribute("Repair: {for_lb}", "aria-pressed") == "true"
 
   tab.click("Repair")
-  tab.click("Put back: {for_lb}")
+  put_back(tab, for_lb)
   expect orders(tab) == move_la + move_lc + run_lb and tab.count(css(".skipped")) == 0
 }
 
@@ -75,7 +81,7 @@ test "a repair is skipped while the job is locked, and its cable stays where it 
 test "a repair is put back after the ticked steps, and stays there when they're unticked" {
   set_time_limit(120s)
   tab = open_with_lc_skipped()
-  tab.click("Put back: {for_lc}")
+  put_back(tab, for_lc)
   expect tab.is_visible("3 of 5 steps done") and orders(tab) == move_la + run_lb + move_lc
   tab.reload()
   expect tab.is_visible("3 of 5 steps done") and orders(tab) == move_la + run_lb + move_lc
@@ -93,7 +99,7 @@ test "a step keeps its number when its tick is the only one, and is taken back" 
   missing = "No link is seen between la:Eth50 and s2:Eth1"
   tab.click("Skip: {missing}")
   tab.click("Step 1")
-  tab.click("Put back: {missing}")
+  put_back(tab, missing)
   steps = ["Run a cable from lb:Eth50 to s2:Eth2", "Run a cable from la:Eth50 to s2:Eth1"] + move_la
   expect tab.is_visible("1 of 4 steps done") and orders(tab) == steps
 
@@ -187,7 +193,7 @@ test "a job that was saved before there were skips keeps its ticks, and can skip
 test "ticks don't pass to other steps if the saved ones can't be taken again" {
   set_time_limit(120s)
   tab = open_with_lc_skipped()
-  tab.click("Put back: {for_lc}")
+  put_back(tab, for_lc)
   saved = tab.stored(:local, "cables-job") else ""
   tab.store(:local, "cables-job", saved.replace(`"name":"Eth7"`, `"name":"Eth8"`))
   expect tab.texts(css("main h2")) == ["This job needs a fresh report"]
@@ -246,9 +252,22 @@ test "after a downtime, a repair stays skipped until a fresh report shows that i
   expect tab.screen().contains("paste a fresh report before you put it back.")
 
   tab.click("Paste")
-  tab.type("The report", pasted("s1:Eth7 la:Eth49 / s2:Eth1 lb:Eth49"))
+  tab.press_in("The report", "ctrl+a")
+  tab.paste("The report", pasted("s1:Eth7 la:Eth49 / s2:Eth1 lb:Eth49"))
   tab.click("Repair")
   tab.click("Put back: {for_la}")
   expect orders(tab).is_empty() and skipped(tab).is_empty()
   expect tab.texts(css(".reason")).map(it => it.starts_with("This takes down la for")) == [true]
+}
+
+test "a tick in one tab is kept when another answers the question about downtime" {
+  set_time_limit(120s)
+  (tab, other) = (open_repairs(three_leaves, four_slips), open_on("Repair"))
+  tab.click("Skip: {for_la}")
+  tab.click("Put back: {for_la}")
+  tick_through(other, 1, 2)
+  tab.click("No, put it back")
+  for each_tab in [tab, other] {
+    expect each_tab.is_visible("2 of 5 steps done") and orders(each_tab)[..2] == move_lc
+  }
 }

@@ -5,7 +5,7 @@ import ../compare/wording
 import ../job/skipping { skippable }
 import ../repair/downtime { Downtime }
 import ../repair/instructions {
-  instruction_at, instructions_during, reason_for, reason_to_wait, sections_of, skipped_advice,
+  downtime_advice, instruction_at, instructions_during, reason_for, reason_to_wait, sections_of, skipped_advice,
   waiting_advice,
 }
 import ../state
@@ -40,7 +40,7 @@ view SkipButton(finding: Finding, skips: Bool) {
   <button
     class="small screen-only"
     aria-label="{label}: {wording.headline(finding)}"
-    on.click={state.set_skipped(finding, skips)}
+    on.click={if skips { state.skip(finding) } else { await state.put_back(finding) }}
   >
     {label}
   </button>
@@ -105,7 +105,7 @@ pub view DowntimeList() {
     <h2 id="downtime"><Icon name={icons.triangle_alert}/>"Needs downtime"</h2>
     <p class="muted">
       "No safe order was found for these. Do them in a maintenance window, after the checklist, "
-      "from the top down."
+      "from the top down. {downtime_advice}"
     </p>
     for window in state.order.downtime key window.repair { <Outage window={window}/> }
   </section>
