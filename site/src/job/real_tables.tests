@@ -68,3 +68,13 @@ pub const chained_plan =
 
 // The uplinks are crossed, and only lb's end of that is seen. k1's cable is in the wrong port.
 pub const half_a_crossing = pasted("lb# / Et49 s1 Et1 120 / k1# / Et1 la Et2 120")
+
+pub const two_spines =
+  pasted("core: s1 s2 / host: / s1:Eth1 la:Eth49 / s2:Eth1 la:Eth50 / s1:Eth2 lb:Eth49")
+
+// A terminal's log, in which the pager has rubbed out its mark before lb's row.
+pub const paged_log = pasted(
+  "s1> show lldp neighbors / Eth7 - 00:11:22:33:44:01 Eth49 la / "
+    + "---(more)---\r            \rEth1 - 00:11:22:33:44:02 Eth49 lb / "
+    + "s2> show lldp neighbors / Eth1 - 00:11:22:33:44:01 Eth50 la"
+)

@@ -1,4 +1,5 @@
-import test_tabs { css }
+import test_tabs { BrowserTab, css }
+import ../job/real_tables { paged_log, two_spines }
 import ./visits { open_on }
 
 with test_tabs
@@ -47,6 +48,31 @@ test "a file can be opened in place of pasting" {
   tab.add_file("seen.csv", "text/csv", "s,1,a,1".bytes)
   tab.type(css(".editor:nth-child(2) input[type=file]"), "seen.csv")
   expect tab.value("The report") == "s,1,a,1" and tab.value("The plan").starts_with("# Row A")
+}
+
+fn open_log(text: Str) -> BrowserTab {
+  tab = open_on("Paste")
+  tab.type("The plan", two_spines)
+  tab.add_file("session.log", "text/plain", text.bytes)
+  tab.type(css(".editor:nth-child(2) input[type=file]"), "session.log")
+  tab
+}
+
+test "an opened log keeps the row that its pager wrote over its mark" {
+  tab = open_log(paged_log)
+  expect tab.texts(css(".count")) == ["3 cables", "3 links"] and tab.count(css(".problems")) == 0
+  for label in ["Decide", "Accept the harmless, repair the rest", "Repair"] { tab.click(label) }
+  expect tab.count(css(".step")) == 0
+  expect tab.texts(css(".reason")).map(it => it.starts_with("This takes down lb for")) == [true]
+}
+
+test "a row that's on one line with a pager's mark is a problem" {
+  expect open_log(paged_log.replace("\r", " ")).texts(css(".problems li"))
+    == ["Line 3: This line has a pager's mark, such as --More--. Take the mark out."]
+}
+
+test "an opened file's lines are counted as the editor shows them" {
+  expect open_log("s:1 a:1\r\r\nnonsense\rs:2 b:1").texts(css(".problems strong")) == ["Line 3:"]
 }
 
 test "the guide explains hosts, management ports and the management line" {
