@@ -167,3 +167,61 @@ test "either half of a wrapped row is a problem without the other" {
   next = each("", "b#\nEt1 c Et1 120", "b Et6 120 B Et1", "Et6 b Et1 120", "Total entries: 1")
   expect problems_in("a#\n{half}\n{next}") == ["2: This isn't a row of a's table of neighbors."]
 }
+
+// Three tables, one of each maker's, with a line of every kind that they have.
+const three_tables: List<Text> = [
+  "# Row A",
+  "a:7 s:7",
+  "\{master:0}",
+  "me@a> show lldp neighbors",
+  "Local Interface  Parent Interface  Chassis Id  Port info  System Name",
+  "Et1 - 00:11:22:33:44:01 Et1 s",
+  "Et2 - 00:11:22:33:44:01 Et2 s",
+  "b# show lldp neighbors",
+  "Number of table inserts  : 2",
+  "---------- ----------",
+  "Et1 s Et3 120",
+  "b:8 s:8",
+  "c#",
+  "(R) Router, (B) Bridge",
+  "s Et1 120 B,R Et4",
+  "s.dc.example",
+  "Et2 120 B,R Et5",
+  "Total entries displayed: 2",
+]
+
+test "a report says the same whichever way each of its lines ends" (picks: List<u8>) {
+  endings: List<Text> = ["\n", "\r\n", "\r", "\r\r\n", "\r   \r"]
+  var text = ""
+  for at, line in three_tables {
+    text.add(line + endings[Int(picks.get(at) else 0) % endings.size])
+  }
+
+  report = read_report(text, plan_with(["s"]))
+  expect report.wiring.cables.size == 7
+  expect report == read_report(three_tables.join("\n"), plan_with(["s"]))
+}
+
+const pager_marks: List<Text> = [
+  "---(more)---", "---(more 45%)---", "---(backing up)---", "--More--", "<--- More --->",
+  "---- More ----", "(more)", "(END)",
+]
+
+test "wherever a pager leaves its mark, the report says the same, or else that line is a problem" {
+  (at, mark) = (each(1..three_tables.size), each(pager_marks))
+  gap = each("", " ", "\u{8}\u{8}  \u{8}\u{8}", "\u{1b}[K")
+  var marked = copy three_tables
+  marked[at] = each("{mark}{gap}{marked[at]}", "{marked[at]} {mark}", "{mark} {marked[at]}{mark}")
+  report = read_report(marked.join("\n"), plan_with(["s"]))
+  if report.problems.is_empty() {
+    expect report == read_report(three_tables.join("\n"), plan_with(["s"]))
+  } else {
+    // A wrapped row is counted at its second line.
+    expect report.problems.any(it => it.line == at + 1 or (it.line == at + 2 and at == 15))
+  }
+}
+
+test "Junos's mark is skipped on a line of its own" {
+  mark = each("---(more)---", "---(more 45%)---\u{1b}[K", "--- JUNOS 20.4R3.8 built 2021-09-07")
+  expect cables_in("a>\nEt1 - 10.0.0.1 Et1 s\n{mark}\nEt2 - 10.0.0.1 Et2 s").size == 2
+}
