@@ -45,6 +45,11 @@ been tried on a real switch. It skips lines like `{master:0}`, and reads a Cisco
 neighbor's name stands alone, with the rest on the next line. Outside those tables, a line that
 mentions a port or an interface, and has no digit or colon, is skipped as a row of headings.
 
+A file that's opened is read just as if it were pasted, so a lone carriage return ends a line. A
+line with a pager's mark, such as `---(more)---`, `--More--` or `(END)`, is a problem if it might
+also hold a row or a prompt. Junos's mark is skipped on a line of its own. Other lines in a table
+that begin with `---` or `(` are still skipped whole.
+
 Arista's and Cisco's long and short names for a port, such as FastEthernet0/9 and Fa0/9, are the
 same port. Spell any other kind alike in both texts, or it passes for two ports.
 

@@ -99,12 +99,12 @@ test "a tick that was saved while a cable was unaccounted for gives way to a fre
   expect tab.value("The plan") == chained_plan
 }
 
-test "the example keeps the ticks that the last edition saved" {
+test "the example keeps the ticks that the last two editions saved" {
   tab = open_checklist()
   tick_through(tab, 1, 3)
   saved = tab.stored(:local, "cables-job") else ""
-  expect saved.contains(`"ticked_edition":4`)
-  tab.store(:local, "cables-job", saved.replace(`"ticked_edition":4`, `"ticked_edition":3`))
+  expect saved.contains(`edition":5`)
+  tab.store(:local, "cables-job", saved.replace(`edition":5`, each(`edition":3`, `edition":4`)))
   tab.reload()
   expect tab.is_visible("3 of 18 steps done")
 }

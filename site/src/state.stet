@@ -8,6 +8,7 @@ import ./job/progress { carry_on, stage_now }
 import ./job/skipping { end_skips_of_gone, with_skip }
 import ./job/stale_ticks { has_stale_ticks }
 import ./job/survey { Survey }
+import ./reading/lines { as_pasted }
 
 live saved = storage.slot("cables-job", Job.example())
 
@@ -18,8 +19,8 @@ pub live is_locked = @current.is_under_way()
 pub live is_job_lost = @saved.is_unreadable
 
 // These stand between the job and the survey, so that a decision doesn't make the texts be reread.
-live plan_text = @current.plan_text
-live report_text = @current.report_text
+pub live plan_text = as_pasted(@current.plan_text)
+pub live report_text = as_pasted(@current.report_text)
 pub live surveyed = Survey(@plan_text, @report_text)
 
 pub live accepted = @current.marked(:accept, @surveyed.findings)

@@ -1,7 +1,7 @@
 // A job saves only how many steps are ticked. If an earlier edition of the page made other steps
 // from the same texts, the ticks would pass to steps that nobody has done.
 import ../compare/findings { Finding }
-import ../reading/lines { is_headings, meaningful_lines }
+import ../reading/lines { as_pasted, is_headings, meaningful_lines }
 import ../reading/lldp { is_junos_row, switch_in_prompt }
 import ../reading/report { links_in_edition_3, write_report }
 import ../repair/checklist { Checklist }
@@ -17,9 +17,10 @@ import ./survey { Survey }
 pub fn has_stale_ticks(job: Job, survey: Survey, list: Checklist) -> Bool {
   // The texts could be read when the first step was ticked, and have been locked since.
   if not survey.is_complete() { return true }
+  if job.edition() >= 5 { return false }
 
-  // Up to edition 4, such a job had steps, and now it has none.
-  if not survey.unaccounted.is_empty() { return true }
+  // Up to edition 4, a cable that's unaccounted for didn't withhold the checklist.
+  if not survey.unaccounted.is_empty() or had_other_lines(job, survey) { return true }
   if job.edition() >= 4 { return false }
   if survey.tabled.is_empty() { return was_stale_in_edition_3(job, survey, list) }
 
@@ -33,6 +34,12 @@ pub fn has_stale_ticks(job: Job, survey: Survey, list: Checklist) -> Bool {
   list.work.chores.is_empty()
     or earlier_list.work.sequence.steps != list.work.sequence.steps
     or was_stale_in_edition_3(job, earlier, earlier_list)
+}
+
+// Up to edition 4, a lone carriage return was read as a space.
+fn had_other_lines(job: Job, survey: Survey) -> Bool {
+  [job.plan_text, job.report_text].any(text => as_pasted(text) != text)
+    and Survey(job.plan_text.replace("\r", " "), job.report_text.replace("\r", " ")) != survey
 }
 
 fn was_stale_in_edition_3(job: Job, survey: Survey, list: Checklist) -> Bool {

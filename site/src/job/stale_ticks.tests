@@ -4,7 +4,8 @@ import ../rules/random_rows { any_row }
 import ./job { Job }
 import ./progress { add_to_fingerprint }
 import ./real_tables {
-  chained_plan, half_a_crossing, leaves_only, small_plan, spines_only, three_tiers,
+  chained_plan, half_a_crossing, leaves_only, paged_log, two_spines, small_plan, spines_only,
+  three_tiers,
 }
 
 // A job as an edition of the page saved it, with every difference marked and one step ticked.
@@ -22,17 +23,18 @@ fn is_stale(edition: Int, plan_text: Str, report_text: Str, also_marked: [Str] =
     `,"has_current_ticks":true,"ticked_edition":2`,
     `,"has_current_ticks":true,"ticked_edition":3`,
     `,"has_current_ticks":true,"ticked_edition":4`,
+    `,"has_current_ticks":true,"ticked_edition":5`,
   ]
 
-  expect json.encode(job).ends_with(marks[4] + "}")
-  saved = json.try_decode<Job>(json.encode(job).replace(marks[4], marks[edition]))
+  expect json.encode(job).ends_with(marks[5] + "}")
+  saved = json.try_decode<Job>(json.encode(job).replace(marks[5], marks[edition]))
     else panic("an older job can still be read")
   list = survey.checklist_for(saved.marked(:repair, survey.findings))
   has_stale_ticks(saved, survey, list)
 }
 
 fn stale_editions(plan_text: Str, report_text: Str) -> List<Int> {
-  [0, 1, 2, 3, 4].filter(edition => is_stale(edition, plan_text, report_text))
+  [0, 1, 2, 3, 4, 5].filter(edition => is_stale(edition, plan_text, report_text))
 }
 
 const planned = "core: s* t\nhost: h*\ns:Eth1 a:Eth1\nt:Eth1 a:Eth2\na:Eth3 h:Eth1"
@@ -73,7 +75,7 @@ test "ticks are stale if their steps were made when an unplanned device passed t
 }
 
 test "ticks are stale if a line can no longer be read" {
-  expect stale_editions(planned, "{reported}\nnonsense") == [0, 1, 2, 3, 4]
+  expect stale_editions(planned, "{reported}\nnonsense") == [0, 1, 2, 3, 4, 5]
 }
 
 test "ticks are stale if they were made when a pattern missed an unplanned device" {
@@ -104,7 +106,14 @@ test "ticks are stale if they were for a repair that now waits" {
 }
 
 test "ticks are stale if they were made while a cable was unaccounted for" {
-  expect stale_editions(chained_plan, half_a_crossing) == [0, 1, 2, 3, 4]
+  expect [0, 1, 2, 3, 4].all(edition => is_stale(edition, chained_plan, half_a_crossing))
+}
+
+test "ticks are stale if they were made when a carriage return hid a line" {
+  expect stale_editions(two_spines, paged_log) == [0, 1, 2, 3, 4]
+  expect stale_editions("# Spares\rspare: s:Eth9\n{planned}", reported) == [0, 1, 2, 3, 4]
+  expect stale_editions(planned, reported.replace("\n", each("\r\n", "\r\r\n"))).is_empty()
+  expect not is_stale(4, two_spines, paged_log.replace("\rEth1", "\r\nEth1"))
 }
 
 test "with tables, ticks are kept unless there were steps for a cable that's now unchecked" {

@@ -33,10 +33,15 @@ pub fn cut_comment(line: Str) -> (Str, Str) {
   (line, "")
 }
 
+// A lone carriage return ends a line when it's pasted, but is still there in a file that's opened.
+pub fn as_pasted(text: Str) -> Text {
+  text.split_text("\r\n").list().map(part => part.replace("\r", "\n")).join("\r\n")
+}
+
 // Leaves out comments and blank lines.
 pub fn meaningful_lines(text: Str) -> List<Line> {
   var lines = List<Line>()
-  for index, line in text.lines() {
+  for index, line in as_pasted(text).lines() {
     content = cut_comment(line).0.replace("\u{feff}", "").replace("\u{a0}", " ")
     if words_of(content).is_empty() { continue }
     lines.push(Line { number: index + 1, text: content.trim() })

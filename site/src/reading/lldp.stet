@@ -7,6 +7,9 @@ const filler: List<Text> = [
   "(", "---", "capability codes", "last table change", "number of table", "total entries",
 ]
 
+// A pager's mark has one of these in it, once its spaces are taken out.
+const pager_signs: List<Text> = ["--more--", "---(", "(more", "(end)"]
+
 const capability_codes = ascii_set("BCOPRSTW")
 const address_bytes = ascii_set("0123456789abcdefABCDEF.:-")
 
@@ -33,6 +36,19 @@ pub fn is_wrapped_row(first: Str, rest: Str) -> Bool {
 
 fn is_filler(line: Str) -> Bool {
   is_banner(line) or filler.any(start => line.lower_ascii().starts_with(start))
+}
+
+// Whether a line with a pager's mark could be misread, or be skipped with a row or a prompt in it.
+pub fn is_spoiled_by_pager(line: Str) -> Bool {
+  squeezed = line.lower_ascii().replace(" ", "")
+  if not pager_signs.any(sign => squeezed.contains(sign)) { return false }
+
+  // A row has a numbered port, and a mark has no number but its percentage.
+  has_number = line.words().list().any(word => {
+    (word.cut('%').1 else word).bytes.any(byte => byte.is_digit())
+  })
+
+  has_number or line.has('#') or line.has('>') or not is_filler(line)
 }
 
 // The table under a prompt.

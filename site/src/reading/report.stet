@@ -50,6 +50,12 @@ fn read_lines(text: Str, switches: Set<Text>) -> Draft {
   var draft = Draft {}
   var neighbors: lldp.Table? = none
   for line in whole_lines(text) {
+    if lldp.is_spoiled_by_pager(line.text) {
+      message = "This line has a pager's mark, such as --More--. Take the mark out."
+      draft.problems.push(Problem { line: line.number, message })
+      continue
+    }
+
     if lldp.table_begun_by(line.text, neighbors) is some(next) {
       draft.tabled.add(as_planned(switch_name(next.switch), switches))
       neighbors = next

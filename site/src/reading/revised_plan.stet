@@ -8,7 +8,7 @@ pub fn revise(plan_text: Str, accepted: [Change]) -> Text {
   if accepted.is_empty() { return plan_text }
 
   by_cable = Map.of(accepted, change => (change.planned(), change))
-  var revised = plan_text.lines().map(line => Text(line))
+  var revised = lines.as_pasted(plan_text).lines().map(line => Text(line))
   for line in lines.meaningful_lines(plan_text) {
     // A line such as "core: spine-1" isn't a cable.
     (first, second) = lines.read_ends(line.text) catch _ { continue }

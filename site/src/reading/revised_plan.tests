@@ -23,6 +23,11 @@ test "a cable that's listed from both ends is changed on both lines" {
   expect accept_all("s:1 a:1\na:1 s:1", "s:2 a:1") == "s:2 a:1\na:1 s:2\n"
 }
 
+test "the right line is changed in a file whose lines end in lone carriage returns" {
+  expect accept_all("core: s\rs:1 a:1\rs:5 b:1", "s:2 a:1\rs:5 b:1")
+    == "core: s\ns:2 a:1\ns:5 b:1\n"
+}
+
 test "a device that loses its last cable is struck from the lines that name it" {
   plan = "core: s\nhost: nas h # servers\nspare: s:9 n*:2\ns:1 h:1\ns:2 nas:1\n"
   revised = accept_all(plan, "s:1 h:1")

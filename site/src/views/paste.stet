@@ -17,7 +17,7 @@ pub view PasteScreen() {
       title="The plan"
       hint="What should be there"
       placeholder="core: spine-1\nspine-1:Eth1 leaf-a1:Eth49"
-      text={state.current.plan_text}
+      text={state.plan_text}
       count={state.surveyed.plan.wiring.cables.size.with_noun("cable", "cables")}
       problems={state.surveyed.plan_problems}
       on.edit={state.set_plan(value)}
@@ -26,7 +26,7 @@ pub view PasteScreen() {
       title="The report"
       hint="What the switches see"
       placeholder="spine-1:Eth2 leaf-a1:Eth49"
-      text={state.current.report_text}
+      text={state.report_text}
       count={state.surveyed.seen.cables.size.with_noun("link", "links")}
       problems={state.surveyed.report_problems}
       on.edit={state.set_report(value)}

@@ -14,7 +14,7 @@ pub view RecordScreen() {
 }
 
 view UpdatedPlan() {
-  live revised = revise(state.current.plan_text, state.accepted.flat_map(it => it.changes))
+  live revised = revise(state.plan_text, state.accepted.flat_map(it => it.changes))
 
   <section class="side" aria-label="Updated plan">
     <header>
@@ -31,12 +31,7 @@ view UpdatedPlan() {
       <ExportButtons text={@revised} file_name="plan.txt"/>
     </header>
     if not state.accepted.is_empty() {
-      <diff_view.Diff
-        path="plan.txt"
-        before={state.current.plan_text}
-        after={@revised}
-        layout={:inline}
-      />
+      <diff_view.Diff path="plan.txt" before={state.plan_text} after={@revised} layout={:inline}/>
     }
   </section>
 }

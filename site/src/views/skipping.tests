@@ -181,7 +181,7 @@ test "a job that was saved before there were skips keeps its ticks, and can skip
   tick_through(tab, 1, 2)
   saved = tab.stored(:local, "cables-job") else ""
   edition = each(`edition":3`, `edition":4`)
-  older = saved.replace(`"skipped":[],"kept_steps":[],`, "").replace(`edition":4`, edition)
+  older = saved.replace(`"skipped":[],"kept_steps":[],`, "").replace(`edition":5`, edition)
   expect not older.contains("skipped") and older.contains(edition)
   tab.store(:local, "cables-job", older)
   tab.reload()
