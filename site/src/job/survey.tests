@@ -127,3 +127,30 @@ test "with 400 servers that are not known, what needed downtime waits, and is fo
   expect survey.unchecked.size == 2 and list.downtime.is_empty()
   expect list.waiting.size == repair_habit(habit, 2, notes).downtime.size
 }
+
+const two_leaves = pasted("core: s1 s2 / host: / s1:Eth1 leaf1:Eth49 / s2:Eth1 leaf2:Eth49")
+
+const row_a =
+  pasted("s1# / Et7 leaf1.row-a.example.com Et49 120 / s2# / Et1 leaf2.row-a.example.com Et49 120")
+
+test "two names for one planned device are a problem, until the plan tells them apart" {
+  report = "{row_a}\nEt9 leaf1.row-b.example.com Et50 120"
+  survey = Survey(two_leaves, report)
+  expect survey.findings.is_empty()
+  expect survey.report_problems.map(it => "{it.line}: {it.message}") == [
+    "5: leaf1.row-b.example.com and leaf1.row-a.example.com, on line 2, both pass for the plan's "
+      + "leaf1. If they're two devices, use the planned one's full name in the plan. If they're "
+      + "one, give it one name here.",
+  ]
+
+  mended = Survey(two_leaves.replace("leaf1", "leaf1.row-a.example.com"), report)
+  list = mended.checklist_for(mended.findings)
+  expect list.work.chores.is_empty() and list.downtime.size == 2
+}
+
+test "a name that begins with another is the same device" {
+  survey = Survey(two_leaves, pasted("{row_a} / leaf1.row-a# / Et49 s1 Et7 120"))
+  list = survey.checklist_for(survey.findings)
+  expect survey.is_complete() and list.work.chores.is_empty()
+  expect list.downtime.map(it => it.alone.interrupted.join(" ")) == ["leaf1"]
+}
