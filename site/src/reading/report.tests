@@ -225,3 +225,40 @@ test "Junos's mark is skipped on a line of its own" {
   mark = each("---(more)---", "---(more 45%)---\u{1b}[K", "--- JUNOS 20.4R3.8 built 2021-09-07")
   expect cables_in("a>\nEt1 - 10.0.0.1 Et1 s\n{mark}\nEt2 - 10.0.0.1 Et2 s").size == 2
 }
+
+const leaf_names: List<Text> = [
+  "leaf", "leaf.a", "leaf.a.ex", "LEAF.A.example", "leaf.b", "leaf.b.ex",
+]
+
+// Each way to name a device, with `_` for the name, and `=` for a port's number.
+const mentions: List<Text> = [
+  "_:Et= s:Et=",
+  "s,Et=,_,Et=",
+  "_#\nEt= s Et= 120",
+  "s#\nEt= _ Et= 120",
+  "s#\n_\nEt= 120 B Et=",
+]
+
+test "names are taken for one device just when each of every two begins with the other" {
+  names = [each(leaf_names), each(leaf_names), each(leaf_names)]
+  (form, is_one_cable) = (each(mentions), each(true, false))
+  var text = "", expected = List<Size>()
+  for at, name in names {
+    (now, earlier) = (name.lower_ascii(), names[..at].map(it => it.lower_ascii()))
+    if not earlier.has(now)
+        and earlier.any(it => not it.starts_with(now) and not now.starts_with(it)) {
+      expected.push(Size(text.lines().size + 1 + form.cut('_').0.bytes.count(it => it == '\n')))
+    }
+
+    text.add(form.replace("_", name).replace("=", if is_one_cable { "1" } else { "{at}" }) + "\n")
+  }
+
+  report = read_report(text, plan_with(["s", "leaf"]))
+  expect report.problems.map(it => it.line) == expected
+  if expected.is_empty() { expect report.wiring.switches() == Set.of(["leaf", "s"]) }
+}
+
+test "a second name is the only problem, though both devices use the same port" {
+  text = "leaf.a:1 s:1\nleaf.b:1 s.a:2\nleaf.b#\n1 - 10.0.0.1 2 s\ns.b:3 leaf.c:1"
+  expect read_report(text, plan_with(["s", "leaf"])).problems.map(it => it.line) == [2, 5]
+}
