@@ -117,6 +117,18 @@ their ports. The meaning has these limits:
 - Each core switch is taken to have its own way out. The page knows nothing of VLANs, routing or
   capacity, or of a cable that the report leaves out.
 
+### Names
+
+A name in the report stands for a planned device if the two are the same but for a domain, and that's
+so of just one planned device.
+
+- **Two names for one planned device are a problem, unless one begins with the other.** The problem
+  is on the line where the second first appears. If they're two devices, use the planned one's full
+  name in the plan. If they're one, give it one name in the report.
+- **Two devices that report the very same name still pass for one,** whatever their chassis IDs. So
+  do two whose names a table has cut short to the same letters, and two like leaf1 and leaf1.row-b.
+  A step may then cut off either.
+
 ### Addresses
 
 In a table, a neighbor's port may be a MAC address, written with dots, colons or dashes. If another
@@ -335,8 +347,8 @@ takes only the next tick and refuses edits and decisions while it has any.
 
 - Reading the texts, including that two spellings of a port are the same port, which spellings are
   management ports, and which devices and ports a `core:`, `host:` or `management:` line names. So
-  are which devices have tables, which device a name with a domain stands for, and which port an
-  address stands for.
+  are which devices have tables, which device a name with a domain stands for, when two names are
+  a problem, which lines a pager has spoiled, and which port an address stands for.
 - Which cables are paired and grouped as one difference, what kind it is, and its heading. So are
   picking out the differences that were marked or skipped, and writing accepted ones into the plan.
 - Putting the words on the screen and in the copy. A model technician, who has only the words, acts

@@ -116,6 +116,14 @@ test "ticks are stale if they were made when a carriage return hid a line" {
   expect not is_stale(4, two_spines, paged_log.replace("\rEth1", "\r\nEth1"))
 }
 
+test "ticks are stale if they were made when two names passed for one device" {
+  expect is_stale(
+    4,
+    planned,
+    reported.replace("Eth2 a:", "Eth2 a.x:").replace("Eth1 a:", "Eth1 a.y:"),
+  )
+}
+
 test "with tables, ticks are kept unless there were steps for a cable that's now unchecked" {
   expect stale_editions(small_plan, spines_only).is_empty()
   expect is_stale(3, small_plan, spines_only, also_marked: ["la:Eth2 srv2:eno1 => "])

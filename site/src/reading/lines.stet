@@ -7,7 +7,8 @@ pub data Problem { line: Size, message: Text }
 
 pub data Unreadable { message: Text }
 
-pub data Line { number: Size, text: Text }
+// A row that a table has wrapped is `begun_on` an earlier line.
+pub data Line { number: Size, text: Text, begun_on: Size? = none }
 
 // How a line of the report gives the neighbor's port. Keeping the work writes each assumption down,
 // since an address might be read another way once cables have moved.

@@ -2,6 +2,7 @@
 import ../rules/cables { Cable, Port, Wiring }
 import ../rules/plan { Plan }
 import ./addresses { Answer, name_ports }
+import ./devices { Devices, match_devices }
 import ./lines { Line, Listing, Problem, Sighting, Unreadable, is_headings, meaningful_lines }
 import ./lldp
 import ./names { switch_name }
@@ -13,17 +14,19 @@ pub data Report { wiring: Wiring, assumed: Set<Port>, tabled: Set<Text>, problem
 data Draft {
   sightings: Map<Size, Sighting> = Map(),
   tabled: Set<Text> = Set(),
+  // The line that first has each name for a device.
+  first_lines: Map<Text, Size> = Map(),
   problems: List<Problem> = [],
 }
 
 pub fn read_report(text: Str, plan: Plan) -> Report {
-  draft = read_lines(text, plan.switches())
+  draft = read_lines(text).with_names_of(plan)
   draft.finish(name_ports(Set.of(draft.sightings.values()), plan.wiring))
 }
 
 // Up to edition 3, an address was a port's name.
 pub fn links_in_edition_3(text: Str, plan: Plan) -> List<Cable> {
-  read_lines(text, plan.switches()).finish(Map()).wiring.cables
+  read_lines(text).with_names_of(plan).finish(Map()).wiring.cables
 }
 
 // A text that reads back as these links, with the same ports assumed and the same tables.
@@ -45,8 +48,7 @@ pub fn write_report(links: [Cable], assumed: Set<Port>, tabled: Set<Text>) -> Te
   text
 }
 
-// `switches` are the plan's names for the switches.
-fn read_lines(text: Str, switches: Set<Text>) -> Draft {
+fn read_lines(text: Str) -> Draft {
   var draft = Draft {}
   var neighbors: lldp.Table? = none
   for line in whole_lines(text) {
@@ -57,25 +59,46 @@ fn read_lines(text: Str, switches: Set<Text>) -> Draft {
     }
 
     if lldp.table_begun_by(line.text, neighbors) is some(next) {
-      draft.tabled.add(as_planned(switch_name(next.switch), switches))
+      draft.tabled.add(switch_name(next.switch))
+      _ = draft.first_lines.get_or_insert(switch_name(next.switch), line.number)
       neighbors = next
       continue
     }
 
     if neighbors is none and is_headings(line.text) { continue }
     {
-      var row = if edit neighbors is some(current) {
+      row = if edit neighbors is some(current) {
         current.read_line(line.text) else continue
       } else {
         lines.read_sighting(line.text)
       }
 
-      row.near.switch = as_planned(row.near.switch, switches)
-      row.far.switch = as_planned(row.far.switch, switches)
+      for end in [row.near, row.far] {
+        _ = draft.first_lines.get_or_insert(end.switch, line.begun_on else line.number)
+      }
+
       draft.sightings[line.number] = row
     } catch e {
       draft.problems.push(Problem { line: line.number, message: e.message })
     }
+  }
+
+  draft
+}
+
+// The same draft, with the plan's names for its devices. The links of a name that's refused are
+// left out, or each could be a problem too.
+fn Draft.with_names_of(self, plan: Plan) -> Draft {
+  Devices { by_name, problems } = match_devices(@first_lines, plan.switches())
+  var draft = Draft {
+    tabled: Set.of(@tabled.keys().filter_map(name => copy by_name.get(name))),
+    problems: @problems + problems,
+  }
+
+  for line, row in @sightings {
+    near = Port { ..row.near, switch: by_name.get(row.near.switch) else continue }
+    far = Port { ..row.far, switch: by_name.get(row.far.switch) else continue }
+    draft.sightings[line] = Sighting { ..row, near, far }
   }
 
   draft
@@ -119,7 +142,8 @@ fn whole_lines(text: Str) -> List<Line> {
     if is_prompt and lldp.is_banner(above) {
       whole[whole.size - 1] = line
     } else if is_in_table and not follows_prompt and lldp.is_wrapped_row(above, line.text) {
-      whole[whole.size - 1] = Line { number: line.number, text: "{above} {line.text}" }
+      edit row = whole[whole.size - 1]
+      row = Line { number: line.number, text: "{above} {line.text}", begun_on: row.number }
     } else {
       whole.push(line)
     }
@@ -129,11 +153,4 @@ fn whole_lines(text: Str) -> List<Line> {
   }
 
   whole
-}
-
-// A switch often reports its neighbor with a domain that the plan leaves off, or the reverse.
-fn as_planned(switch: Str, switches: Set<Text>) -> Text {
-  if switches.has(switch) { return switch }
-  alike = switches.filter(name => switch.starts_with("{name}.") or name.starts_with("{switch}."))
-  if alike.size == 1 { alike.key_at(0) } else { switch }
 }
