@@ -1,7 +1,7 @@
 // What each screen says when the report leaves cables unchecked.
 import test_tabs { css }
 import ../job/real_tables {
-  leaves_only, lopsided_plan, one_spine, pasted, small_plan, spines_only, three_tiers,
+  leaves_only, lopsided_plan, one_spine, pasted, small_plan, spines_only, three_tiers, two_spines,
 }
 import ./visits { open_job, open_repairs, tick_through }
 
@@ -72,6 +72,17 @@ test "a rack is named alone if all of it is not known, but a device at risk is s
   ]
   expect tab.texts(css(".risk")) == ["At risk: srv2 in rack R2."]
   expect tab.count(css(".job button")) == 0
+}
+
+test "a step that plugs into a device with no table says to stop if the port isn't empty" {
+  tab = open_repairs(two_spines, pasted("la# / Et49 s1 Et7 120 / Et50 s2 Et1 120"))
+  expect tab.count(css(".not-checked")) == 1
+  expect tab.texts(css(".step .order")) == ["Unplug s1:Eth7", "Plug into s1:Eth1"]
+  detail = "Use the end from s1:Eth7, which leads to la:Eth49. "
+    + "If the new port isn't empty, stop and trace its cable. Wait for the link light."
+  expect tab.texts(css(".step small"))[1] == detail
+  tab.click("Copy")
+  expect tab.copied()?.contains("2. Plug into s1:Eth1. {detail}\n") == true
 }
 
 test "keeping the work leaves the unchecked cables unchecked" {
