@@ -66,6 +66,11 @@ fn Instruction.new(plan: Plan, earlier: [Step], step: Step, is_temporary: Bool) 
   proved require has_end_in_hand(step, earlier)
   claim result.tells(plan, earlier, step, is_temporary)
 
+  // On a device with no table, any port may hold a cable that the report doesn't show.
+  claim if step.verb == :plug {
+    result.detail.contains("port isn't empty, stop and trace its cable.")
+  }
+
   (near, far) = (located(plan, step.near()), located(plan, step.far()))
   match (step.verb, step.ends == :both) {
     (:unplug, false) => Instruction {

@@ -5,8 +5,8 @@ import ../compare/wording
 import ../job/skipping { skippable }
 import ../repair/downtime { Downtime }
 import ../repair/instructions {
-  downtime_advice, instruction_at, instructions_during, reason_for, reason_to_wait, sections_of, skipped_advice,
-  waiting_advice,
+  downtime_advice, instruction_at, instructions_during, reason_for, reason_to_wait, sections_of,
+  skipped_advice, waiting_advice,
 }
 import ../state
 import ./parts { Sentence }
