@@ -174,7 +174,8 @@ These rules have limits:
 
 - An unchecked cable is taken to be where the plan has it, or not there at all. The page knows
   nothing of one that's plugged in elsewhere, so on a device with no table, a port that a step needs
-  may turn out to be taken.
+  may turn out to be taken. Every step that plugs something in, numbered or for downtime, says to
+  stop and trace the cable if so.
 - A table is taken to be whole. One that's cut short makes its device's other cables missing.
 - Whether a repair waits is judged from the end of the checklist. So it needs downtime if the other
   repairs connect its device for sure, or if it's only made safe by one that waits.
@@ -335,6 +336,7 @@ nothing about a call that panics or never ends. They all take two things for gra
 - The words for each step, numbered or for downtime, name the ports that the step handles, with
   their racks, and the port whose end stays in. A loose end is named by the port that it really came
   out of, and there always is one.
+- Every step that plugs something in says to stop and trace the cable if the port isn't empty.
 - The checklist's sections have each step once, in order, under its own repair.
 - The name of every device that a downtime takes down appears in its explanation, though "srv10"
   would count for "srv1". That it stands by itself, in the right sentence and rack, and that no

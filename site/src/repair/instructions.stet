@@ -15,6 +15,7 @@ import ./waiting { Wait }
 part proofs/instructions
 
 const wait_for_link = "Wait for the link light."
+const check_new_port = "If the new port isn't empty, stop and trace its cable."
 
 pub data Instruction { order: Text, detail: Text }
 
@@ -51,7 +52,7 @@ pub spec fn Instruction.tells(
     and @detail
       == "Use the end from {from.switch}:{from.name}, which leads to "
         + place(plan, held)
-        + ". {wait_for_link}"
+        + ". {check_new_port} {wait_for_link}"
 }
 
 spec fn place(plan: Plan, end: Port) -> [u8] {
@@ -83,7 +84,8 @@ fn Instruction.new(plan: Plan, earlier: [Step], step: Step, is_temporary: Bool) 
     }
     (:plug, false) => Instruction {
       order: if is_temporary { "Park in the spare port {near}" } else { "Plug into {near}" },
-      detail: "Use the end from {came_from(earlier, step).label()}, which leads to {far}. {wait_for_link}",
+      detail: "Use the end from {came_from(earlier, step).label()}, which leads to {far}. "
+        + "{check_new_port} {wait_for_link}",
     }
     (:plug, true) => Instruction {
       order: "Run a {cable_word(is_temporary)} from {near} to {far}",

@@ -14,7 +14,7 @@ test "a checklist names each port and its rack, and shows what's ticked" {
     "The cable from a:1 is in s:2, not 1",
     "[x] 1. Run a temporary cable from a:9 (R) to s:9. If either port isn't empty, stop and trace its cable. Wait for the link light.",
     "[ ] 2. Unplug s:2. Leave its other end in a:1 (R).",
-    "[ ] 3. Plug into s:1. Use the end from s:2, which leads to a:1 (R). Wait for the link light.",
+    "[ ] 3. Plug into s:1. Use the end from s:2, which leads to a:1 (R). If the new port isn't empty, stop and trace its cable. Wait for the link light.",
     "[ ] 4. Remove the temporary cable between a:9 (R) and s:9. Take out both ends.",
   ]
 }

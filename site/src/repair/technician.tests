@@ -23,7 +23,9 @@ pub fn Technician.connected(self) -> Set<Text> { @floor.connected(@row) }
 
 pub fn Technician.has_tidied_up(self) -> Bool { @in_hand.is_empty() and @borrowed.is_empty() }
 
-const use_end = "Use the end from _, which leads to _. Wait for the link light."
+const use_end = "Use the end from _, which leads to _. "
+  + "If the new port isn't empty, stop and trace its cable. Wait for the link light."
+
 const into_empty = "If either port isn't empty, stop and trace its cable. Wait for the link light."
 
 pub fn Technician.follow(edit self, words: Str) {
