@@ -3,6 +3,8 @@ import ../job/real_tables {
   crossed_servers, mixed_tables, pasted, server_on_wrong_leaf, small_plan,
 }
 import ../job/survey { Survey }
+import ../repair/instructions { as_text }
+import ./revised_plan { revise }
 
 fn assumed_in(survey: Survey) -> List<Text> { survey.assumed.map(end => end.label()).sorted() }
 
@@ -125,4 +127,24 @@ test "two tables that give each other's addresses have each cable once" {
     "a:1 b:1 / a:2 b:2",
     "a# / 1 b @1 120 / 2 b @2 120 / b# / 1 a @3 120 / 7 a @4 120",
   ) == ["a:1? b:1?", "a:2? b:7?"]
+}
+
+const one_leaf = pasted("core: s1 / host: / s1:Eth1 la:Eth49")
+
+test "an unplanned device's address keeps its zeros, though a port's number doesn't" {
+  report =
+    pasted("s1# / Et01 la Et49 120 / Et2 srv9 00:1c:73:00:05:01 120 / Et5 new 0c42.a100.0009 120")
+  survey = Survey(one_leaf, report)
+  expect survey.findings.map(headline) == [
+    "The plan has no cable between new:0c42.a100.0009 and s1:Eth5",
+    "The plan has no cable between s1:Eth2 and srv9:00:1c:73:00:05:01",
+  ]
+
+  copied = as_text(survey.plan, survey.checklist_for(survey.findings), 0)
+  revised = revise(one_leaf, survey.findings.flat_map(finding => finding.changes))
+  expect copied.contains("- Remove the cable between new:0c42.a100.0009 and s1:Eth5.")
+  expect copied.contains("- Remove the cable between s1:Eth2 and srv9:00:1c:73:00:05:01.")
+  expect revised.contains("new:0c42.a100.0009 ") and revised.contains("srv9:00:1c:73:00:05:01 ")
+  again = Survey(revised, report)
+  expect again.is_complete() and again.findings.is_empty() and again.assumed.is_empty()
 }
