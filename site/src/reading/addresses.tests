@@ -1,4 +1,5 @@
 import ../compare/wording { headline }
+import ../drawing/layout { lay_out }
 import ../job/real_tables {
   crossed_servers, mixed_tables, pasted, server_on_wrong_leaf, small_plan,
 }
@@ -147,4 +148,16 @@ test "an unplanned device's address keeps its zeros, though a port's number does
   expect revised.contains("new:0c42.a100.0009 ") and revised.contains("srv9:00:1c:73:00:05:01 ")
   again = Survey(revised, report)
   expect again.is_complete() and again.findings.is_empty() and again.assumed.is_empty()
+}
+
+test "any address is shown with all of its digits, in words and in the picture" (picks: List<u8>) {
+  digits = List.filled_by(12, at => "00019aCf".bytes[Int(picks.get(at) else 0) % 8])
+  (width, separator) = each((2, ":"), (2, "-"), (4, "."), (4, "-"), (6, "-"))
+  address = digits.chunks(width).map(group => group.utf8_lossy()).join(separator)
+  survey =
+    Survey(one_leaf, "s1:Eth1 la:Eth49\n" + each("s1#\nEt2 x {address} 120", "s1:Eth2 x:{address}"))
+
+  shown = address.lower_ascii()
+  expect survey.findings.map(headline) == ["The plan has no cable between s1:Eth2 and x:{shown}"]
+  expect lay_out(survey.plan, survey.seen).sockets.any((_, socket) => socket.label == shown)
 }
