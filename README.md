@@ -150,6 +150,8 @@ Record marks assumed ports.
   other's rows are in. With one such row on each side, each names the other's port.
 - A port that the plan itself calls by that address, in the same spelling, is that port, and isn't
   assumed. A row that's pasted twice counts once.
+- An address keeps every digit, in lower case. Earlier versions dropped its zeros from the plans and
+  reports that they wrote, and that spelling still matches the whole address in the other text.
 - Keeping the work writes an assumed port as `leaf-a1:Eth1 srv-1:eno1 (assumed)`. A line that names
   the port overrules that.
 

@@ -4,6 +4,7 @@
 // it can't take a port that another needs.
 import graph { UnionFind }
 import extra/text_order
+import ../reading/names { without_zeros }
 import ../rules/cables { Cable, Port, Wiring }
 import ../rules/plan { Plan }
 import ../rules/spots { Spot, held_by }
@@ -50,9 +51,13 @@ pub spec fn are_independent(found: [Finding], seen: [Cable]) -> Bool {
 
 // Names the finding by its cables, so that a decision never passes to a different finding.
 pub fn Finding.id(self) -> Text {
-  planned = @planned().map(cable => cable.label()).sorted()
-  seen = @seen().map(cable => cable.label()).sorted()
+  planned = @planned().map(saved_name).sorted()
+  seen = @seen().map(saved_name).sorted()
   "{planned.join(", ")} => {seen.join(", ")}"
+}
+
+fn saved_name(cable: Cable) -> Text {
+  "{without_zeros(cable.a).label()} {without_zeros(cable.b).label()}"
 }
 
 pub spec fn share_no_port(found: [Finding]) -> Bool {

@@ -1,5 +1,6 @@
 // Where everything goes in the picture of the row: the core along the top, and the racks below.
 import extra/text_order
+import ../reading/names { is_address }
 import ../rules/cables { Cable, Port, Wiring }
 import ../rules/plan { Plan }
 
@@ -44,6 +45,7 @@ fn Face.new(name: Str, ports: [Port], is_core: Bool) -> Face {
 }
 
 fn number_of(end: Port) -> Str {
+  if is_address(end.name) { return end.name }
   end.name[(end.name.bytes.find_where(it => it.is_digit()) else 0)..]
 }
 

@@ -3,6 +3,7 @@
 import ../compare/findings { Finding }
 import ../reading/lines { as_pasted, is_headings, meaningful_lines }
 import ../reading/lldp { is_junos_row, switch_in_prompt }
+import ../reading/names { without_zeros }
 import ../reading/report { links_in_edition_3, write_report }
 import ../repair/checklist { Checklist }
 import ../repair/planner { make_repairs }
@@ -21,6 +22,7 @@ pub fn has_stale_ticks(job: Job, survey: Survey, list: Checklist) -> Bool {
 
   // Up to edition 4, a cable that's unaccounted for didn't withhold the checklist.
   if not survey.unaccounted.is_empty() or had_other_lines(job, survey) { return true }
+  if has_respelled_address(survey) { return true }
   if job.edition() >= 4 { return false }
   if survey.tabled.is_empty() { return was_stale_in_edition_3(job, survey, list) }
 
@@ -40,6 +42,12 @@ pub fn has_stale_ticks(job: Job, survey: Survey, list: Checklist) -> Bool {
 fn had_other_lines(job: Job, survey: Survey) -> Bool {
   [job.plan_text, job.report_text].any(text => as_pasted(text) != text)
     and Survey(job.plan_text.replace("\r", " "), job.report_text.replace("\r", " ")) != survey
+}
+
+// Up to edition 4, an address lost its zeros, so two could pass for one.
+fn has_respelled_address(survey: Survey) -> Bool {
+  listed = survey.plan.management_ports.keys() + survey.plan.equivalents.flat_map(it => it.keys())
+  (ports_in(survey) + listed).any(end => without_zeros(end) != end)
 }
 
 fn was_stale_in_edition_3(job: Job, survey: Survey, list: Checklist) -> Bool {

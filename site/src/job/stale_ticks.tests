@@ -137,6 +137,12 @@ test "with addresses, ticks are kept unless there were steps for a port that's n
   ])
 }
 
+test "ticks are stale if they were made when a port's address had lost its zeros" {
+  address = "00:1c:73:00:05:01"
+  expect stale_editions(planned, "{reported}\na#\nEt5 x {address} 120") == [0, 1, 2, 3, 4]
+  expect not is_stale(4, planned, reported.replace("a:Eth3 h:Eth1", "a#\nEt3 h {address} 120"))
+}
+
 test "ticks are stale if they were made when a row of Junos's passed for Cisco's" {
   expect stale_editions(planned, "{reported}\na>\nEth9 - 10.0.0.7 24 kvm1") == [0, 1, 2, 3]
 }

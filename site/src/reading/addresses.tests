@@ -161,3 +161,18 @@ test "any address is shown with all of its digits, in words and in the picture" 
   expect survey.findings.map(headline) == ["The plan has no cable between s1:Eth2 and x:{shown}"]
   expect lay_out(survey.plan, survey.seen).sockets.any((_, socket) => socket.label == shown)
 }
+
+test "a decision that was saved while an address had no zeros is still for its difference" {
+  survey = Survey(one_leaf, pasted("s1# / Et1 la Et49 120 / Et2 srv9 00:1c:73:00:05:01 120"))
+  expect survey.findings.map(it => it.id()) == [" => s1:Eth2 srv9:0:1c:73:0:5:1"]
+}
+
+test "an address that an earlier page wrote without its zeros is still that port" {
+  (short, full) = ("0c42.a100.9", "0c42.a100.0009")
+  expect reading_of("a:1 h:{short} / a:2 h:e2", "a# / 2 h {full} 120") == ["a:2 h:{short}"]
+  expect reading_of("a:1 h:{full}", "a:1 h:{short}") == ["a:1 h:{full}"]
+}
+
+test "two addresses that differ only in where a zero is are two ports" {
+  expect reading_of("a:1 h:0c42.a100.01a1", "a:1 h:0c42.a100.1a01") == ["a:1 h:0c42.a100.1a01"]
+}

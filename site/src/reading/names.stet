@@ -29,9 +29,10 @@ pub fn switch_name(text: Str) -> Text { text.lower_ascii() }
 // cables.
 pub fn read_port(switch: Str, name: Str) -> Port? {
   if switch.is_empty() or switch.has(':') { return none }
-  first_digit = name.bytes.find_where(byte => byte.is_digit())
-    else if is_address(name) { name.size } else { return none }
   lower = name.lower_ascii()
+  if is_address(name) { return Port { switch: switch_name(switch), name: lower } }
+
+  first_digit = try name.bytes.find_where(byte => byte.is_digit())
   kind = short_form(lower[..first_digit])
   Port { switch: switch_name(switch), name: kind + without_leading_zeros(lower[first_digit..]) }
 }
@@ -44,6 +45,10 @@ pub fn is_address(word: Str) -> Bool {
       and groups.all(it => it.size * groups.size == 12 and it.parse_digits(16) is not none)
   })
 }
+
+// Up to edition 4, an address lost its zeros as a port's number does. It's still spelled so in the
+// names of saved decisions, and in the plans and reports that the page wrote then.
+pub fn without_zeros(end: Port) -> Port { Port { ..end, name: without_leading_zeros(end.name) } }
 
 fn without_leading_zeros(text: Str) -> Text {
   var kept = List<u8>()

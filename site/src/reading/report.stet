@@ -5,7 +5,7 @@ import ./addresses { Answer, name_ports }
 import ./devices { Devices, match_devices }
 import ./lines { Line, Listing, Problem, Sighting, Unreadable, is_headings, meaningful_lines }
 import ./lldp
-import ./names { switch_name }
+import ./names { switch_name, without_zeros }
 
 // `tabled` are the devices that have a prompt, with or without any rows under it.
 pub data Report { wiring: Wiring, assumed: Set<Port>, tabled: Set<Text>, problems: List<Problem> }
@@ -86,8 +86,8 @@ fn read_lines(text: Str) -> Draft {
   draft
 }
 
-// The same draft, with the plan's names for its devices. The links of a name that's refused are
-// left out, or each could be a problem too.
+// The same draft, with the plan's names for its devices and ports. The links of a name that's
+// refused are left out, or each could be a problem too.
 fn Draft.with_names_of(self, plan: Plan) -> Draft {
   Devices { by_name, problems } = match_devices(@first_lines, plan.switches())
   var draft = Draft {
@@ -95,13 +95,24 @@ fn Draft.with_names_of(self, plan: Plan) -> Draft {
     problems: @problems + problems,
   }
 
+  ports = plan.wiring.cables.flat_map(cable => [cable.a, cable.b]).group_by(without_zeros)
   for line, row in @sightings {
     near = Port { ..row.near, switch: by_name.get(row.near.switch) else continue }
     far = Port { ..row.far, switch: by_name.get(row.far.switch) else continue }
-    draft.sightings[line] = Sighting { ..row, near, far }
+    draft.sightings[line] = Sighting {
+      ..row,
+      near: as_planned(near, ports),
+      far: as_planned(far, ports),
+    }
   }
 
   draft
+}
+
+// One text may have an address in full, and the other have it without its zeros.
+fn as_planned(end: Port, planned: Map<Port, List<Port>>) -> Port {
+  alike = planned.get(without_zeros(end)) else return end
+  alike.first_where(it => it == without_zeros(end) or end == without_zeros(it)) else end
 }
 
 fn Draft.finish(self, answers: Map<Sighting, Answer>) -> Report {
