@@ -271,3 +271,23 @@ test "a tick in one tab is kept when another answers the question about downtime
     expect each_tab.is_visible("2 of 5 steps done") and orders(each_tab)[..2] == move_lc
   }
 }
+
+test "two differences that would have one heading are told apart, on each screen and in the copy" {
+  set_time_limit(120s)
+  seconds = "s2:Eth1 la:Eth50 / s2:Eth2 lb:Eth50 / s2:Eth5 lc:Eth50 / s2:Eth6 ld:Eth50"
+  firsts = "s1:Eth1 la:Eth49 / s1:Eth2 lb:Eth49 / s1:Eth5 lc:Eth49 / s1:Eth6 ld:Eth49"
+  tab = open_repairs(
+    pasted("core: s1 s2 / host: / {firsts} / {seconds}"),
+    pasted("s1:Eth2 la:Eth49 / s1:Eth6 lc:Eth49 / {seconds}"),
+  )
+  first = "2 cables are mixed up around s1, starting at s1:Eth1"
+  second = "2 cables are mixed up around s1, starting at s1:Eth5"
+  expect tab.texts(css(".job h3")) == [first, second] and orders(tab).size == 6
+
+  tab.click("Skip: {second}")
+  tab.click("Copy")
+  paragraphs = (tab.copied() else "").split_text("\n\n").list().map(it => it.lines())
+  expect paragraphs[1..].map(it => (it[0], it.size)) == [(first, 4), ("SKIPPED", 2), (second, 1)]
+  tab.click("Decide")
+  expect tab.texts(css(".finding h3")) == [first, second]
+}
