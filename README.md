@@ -244,6 +244,8 @@ These rules have limits:
   lists are spare or equivalent. Nothing is compared while a line can't be read.
 - Differences that share a port are decided together, so that accepting one can't take a port that
   another needs. If one cable of a bundle can't be moved safely, the whole bundle needs downtime.
+- Differences that would have the same heading each name one of their ports in it, as in "2 cables
+  are mixed up around s1, starting at s1:Eth5".
 - Steps are ticked in order, and the first tick locks the plan, the report and the decisions. To
   unlock them, untick everything, or keep the work, which rewrites the report to match the ticks.
   The work can't be kept while an end is loose, or while a temporary link would be left in. That's

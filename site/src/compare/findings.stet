@@ -10,13 +10,15 @@ import ../rules/plan { Plan }
 import ../rules/spots { Spot, held_by }
 import ./changes { Change, Move, find_changes, only_in, times_planned, times_seen, uses_port }
 import ./shifts { Shift, common_shift, distance }
+import ./wording { headline }
 
 part proofs/findings
 
 // Findings are listed in this order.
 pub type Kind = shifted | crossed | misplaced | missing | unplanned | equivalent
 
-pub data Finding { kind: Kind, changes: List<Change> }
+// One that `has_lookalike` needs a port in its heading, to tell it from another.
+pub data Finding { kind: Kind, changes: List<Change>, has_lookalike: Bool = false }
 
 pub fn Finding.planned(self) -> List<Cable> { @changes.filter_map(change => change.planned()) }
 
@@ -79,8 +81,10 @@ pub fn find_all(plan: Plan, seen: Wiring) -> List<Finding> {
   var found = find_changes(plan, seen)
   sort_by_place(edit found)
   groups = join_bundles(plan, group_by_ports(found))
-  groups
-    .map(group => Finding { kind: kind_of(plan, group), changes: group })
+  plain = groups.map(group => Finding { kind: kind_of(plan, group), changes: group })
+  by_heading = plain.group_by(headline)
+  plain
+    .map(finding => Finding { ..finding, has_lookalike: by_heading[headline(finding)].size > 1 })
     .sorted_by(finding => Int(finding.kind))
 }
 

@@ -1,4 +1,5 @@
 // Findings, in a technician's words.
+import ../rules/cables { Port }
 import ../rules/plan { Plan }
 import ./changes { Change }
 import ./findings { Finding, Kind }
@@ -27,6 +28,16 @@ pub fn kinds_in(finding: Finding) -> List<Kind> {
 }
 
 pub fn headline(finding: Finding) -> Text {
+  text = summary(finding)
+  if finding.has_lookalike { "{text}, starting at {first_port(finding).label()}" } else { text }
+}
+
+// No other finding has this port.
+fn first_port(finding: Finding) -> Port {
+  finding.moves().first()?.planned else finding.changes[0].cables()[0].a
+}
+
+fn summary(finding: Finding) -> Text {
   if finding.kind is not :shifted | :crossed { return main_point(finding) }
 
   missing = finding.changes.count(change => change is :missing(_))
@@ -54,8 +65,7 @@ fn main_point(finding: Finding) -> Text {
 
   count = finding.changes.size
   if finding.kind == :equivalent { return "{count} cables are in ports that do just as well" }
-  place = moves.first()?.planned.switch else finding.changes[0].cables()[0].a.switch
-  "{count} cables are mixed up around {place}"
+  "{count} cables are mixed up around {first_port(finding).switch}"
 }
 
 pub fn describe(change: Change) -> Text {

@@ -163,7 +163,7 @@ test "carrying on keeps each skipped cable skipped, and skips no difference that
       is_marked = next.decision_on(finding) == :repair
       expect next.skipped.has(finding.id())
         == (is_marked and cables_in([finding]).has_any(cables_in([chosen])))
-      if finding == chosen { expect is_marked }
+      if finding.changes == chosen.changes { expect is_marked }
     }
   }
 }
