@@ -48,7 +48,7 @@ pub fn is_spoiled_by_pager(line: Str) -> Bool {
     (word.cut('%').1 else word).bytes.any(byte => byte.is_digit())
   })
 
-  has_number or line.has('#') or line.has('>') or not is_filler(line)
+  has_number or line.has('#') or line.has('>') or not (is_filler(line) or is_headings(line))
 }
 
 // The table under a prompt.

@@ -221,6 +221,10 @@ test "wherever a pager leaves its mark, the report says the same, or else that l
   }
 }
 
+test "a spreadsheet's headings aren't taken for a pager's mark" {
+  expect cables_in("Switch,Port (start),Switch,Port (end)\na,1,b,2") == ["a:1 b:2"]
+}
+
 test "Junos's mark is skipped on a line of its own" {
   mark = each("---(more)---", "---(more 45%)---\u{1b}[K", "--- JUNOS 20.4R3.8 built 2021-09-07")
   expect cables_in("a>\nEt1 - 10.0.0.1 Et1 s\n{mark}\nEt2 - 10.0.0.1 Et2 s").size == 2
