@@ -119,8 +119,8 @@ their ports. The meaning has these limits:
 
 ### Names
 
-A name in the report stands for a planned device if the two are the same but for a domain, and that's
-so of just one planned device.
+A name in the report stands for a planned device if the two are the same but for a domain, and no
+other planned device is like that.
 
 - **Two names for one planned device are a problem, unless one begins with the other.** The problem
   is on the line where the second first appears. If they're two devices, use the planned one's full
@@ -255,7 +255,9 @@ These rules have limits:
 - Keeping the work keeps each cable's decision. But if a repair leaves two neighbors looking like
   one bundle, and they were decided differently, that bundle has to be decided again.
 - A job that was ticked on an earlier version of the page asks for a fresh report if its ticks may
-  be for other steps (job/stale_ticks.stet). It keeps its plan and its decisions.
+  be for other steps (job/stale_ticks.stet). It keeps its plan and its decisions. That includes one
+  with a cable that's unaccounted for, a line that's now read another way, or a port whose address
+  had lost its zeros.
 - If accepting leaves a device with no cable or rack, the updated plan drops its name from the other
   lines too, and says so in a comment.
 - A bundle that's shifted at both ends looks to the switches like one cable out of place, and is
@@ -312,8 +314,8 @@ nothing about a call that panics or never ends. They all take two things for gra
   back, and the change is refused otherwise. That it's seldom refused is only tested.
 - Ticking and unticking change nothing that the checklist is worked out from. Steps that were kept
   for their ticks are dropped whenever a text or a decision changes.
-- While a downtime is listed, no repair is put back until a question has been confirmed. What it
-  asks, and that there's none otherwise, is only tested.
+- While a downtime is listed, Put back changes nothing until a question has been confirmed. What it
+  asks, and that it asks nothing otherwise, is only tested.
 - A skipped difference isn't one of the checklist's repairs, and after the last step its cables are
   as the report has them.
 - Changing a decision ends its own skip, and no other.
@@ -367,7 +369,7 @@ takes only the next tick and refuses edits and decisions while it has any.
   only a few tables, against every choice of their unchecked cables. For the devices at risk, that
   covers just the repairs that move one cable.
 - That the steps are safe in a room that the tables show only part of. They're acted out in over
-  1,000 rooms that have a pair crossed at one switch, and one more cable in the wrong port.
+  1,000 rooms that have a cable in the wrong port, and often a pair crossed at one switch too.
 - That the planner finds an order when there is one. On 4,500 rows, no order of a small
   repair's own steps does better. But the planner isn't exhaustive, and on other rows it can list as
   downtime a tangle that has a safe order.

@@ -6,7 +6,7 @@ import ../rules/cables { Cable, Port, Wiring }
 import ../rules/random_rows { Glimpse, Row, racked_row }
 import ./floor { Floor }
 
-// The plan's cables, with a pair crossed at one switch, and another in the wrong port of `slipped`.
+// The plan's cables, with the end in `slipped` moved, and perhaps two others crossed at one switch.
 fn miswired(planned: Wiring, slipped: Port, edit rng: random.Rng) -> Wiring {
   moved = planned.cable_in(slipped) else panic("a cable is there")
   ends = planned.cables.filter(it => it != moved).flat_map(it => [it.a, it.b])

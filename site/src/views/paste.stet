@@ -145,8 +145,8 @@ view Guide() {
       <dt>"leaf-a2#"</dt>
       <dd>
         "You needn't paste every table. A planned cable is not checked if neither of its devices "
-        "has one, and nothing is reported in its ports. A prompt with no rows is an empty table. "
-        "If just one of those ports holds another cable, Repair asks for a table first."
+        "has one, and nothing is reported in its ports. If just one of them holds another cable, "
+        "Repair asks for a table first. A prompt with no rows is an empty table."
       </dd>
       <dt>"leaf-a1:Ma1 oob:Eth1"</dt>
       <dd>
