@@ -1,8 +1,10 @@
 import json
 import test_tabs { BrowserTab, css, open_tab }
+import ./job/job { current_edition }
 import ./job/large_row { large_row }
-import ./job/real_tables { chained_plan, half_a_crossing, leaves_only, three_tiers }
-import ./views/visits { open_checklist, open_job, tick_through }
+import ./job/older_jobs { as_saved_by, begun_job, read_job }
+import ./job/real_tables { chained_plan, half_a_crossing, leaves_only, pasted, three_tiers }
+import ./views/visits { open_checklist, open_job, open_saved, saved_in, tick_through }
 
 with test_tabs
 
@@ -28,13 +30,9 @@ test "nothing is compared while a line can't be read" {
 // A job as the page saved it when management cables counted as paths, with one step ticked.
 fn open_older_job(console_port: Str) -> BrowserTab {
   console = "la:{console_port} oob:Eth1\nlb:{console_port} oob:Eth2\ns1:Eth2 lb:Eth49"
-  plan = json.encode("core: s1\nspare: s1:Eth9 la:Eth52\ns1:Eth1 la:Eth49\n{console}")
-  report = json.encode("s1:Eth3 la:Eth49\n{console}")
-  rest = `"decisions":{"la:Eth49 s1:Eth1 => la:Eth49 s1:Eth3":"repair"},"steps_done":1`
-  tab = open_tab("/")
-  tab.store(:local, "cables-job", "\{\"plan_text\":{plan},\"report_text\":{report},{rest}}")
-  tab.reload()
-  tab
+  plan = "core: s1\nspare: s1:Eth9 la:Eth52\ns1:Eth1 la:Eth49\n{console}"
+  job = begun_job(plan, "s1:Eth3 la:Eth49\n{console}", ["la:Eth49 s1:Eth1 => la:Eth49 s1:Eth3"])
+  open_saved(as_saved_by(0, job))
 }
 
 test "an older job keeps its ticks if it has no management ports" {
@@ -58,28 +56,13 @@ test "an older job's ticks don't pass to the steps that its management cables no
   expect tab.is_visible("1 of 4 steps done")
 }
 
-const lost_job = "Your saved job couldn't be read."
-
-fn open_saved(text: Str) -> BrowserTab {
-  tab = open_tab("/")
-  tab.store(:local, "cables-job", text)
-  tab.reload()
-  tab
-}
-
 test "a tick for pulling an uplink that now waits doesn't pass to another repair" {
-  decisions = `{"la:Eth49 s1:Eth1 => la:Eth49 s1:Eth2":"repair",`
-    + `"c1:Eth3 lb:Eth50 => c1:Eth4 lb:Eth50":"repair"}`
-  tab = open_saved(
-    `{"plan_text":`
-      + json.encode(three_tiers)
-      + `,"report_text":`
-      + json.encode(leaves_only)
-      + `,"decisions":`
-      + decisions
-      + `,"steps_done":1,"has_current_ticks":true,"ticked_edition":3}`
-  )
+  job = begun_job(three_tiers, leaves_only, [
+    "la:Eth49 s1:Eth1 => la:Eth49 s1:Eth2",
+    "c1:Eth3 lb:Eth50 => c1:Eth4 lb:Eth50",
+  ])
 
+  tab = open_saved(as_saved_by(3, job))
   expect tab.texts(css("main h2")) == ["This job needs a fresh report"]
   expect tab.count(css(".step")) == 0
   tab.click("Untick, and go to the report")
@@ -89,25 +72,44 @@ test "a tick for pulling an uplink that now waits doesn't pass to another repair
 }
 
 test "a tick that was saved while a cable was unaccounted for gives way to a fresh report" {
-  decisions = `{"k1:Eth1 la:Eth1 => k1:Eth1 la:Eth2":"repair"}`
-  texts = "\"plan_text\":{json.encode(chained_plan)},\"report_text\":{json.encode(half_a_crossing)}"
-  ticks = `"steps_done":1,"has_current_ticks":true,"ticked_edition":4`
-  tab = open_saved("\{{texts},\"decisions\":{decisions},{ticks}}")
+  job = begun_job(chained_plan, half_a_crossing, ["k1:Eth1 la:Eth1 => k1:Eth1 la:Eth2"])
+  tab = open_saved(as_saved_by(4, job))
   expect tab.texts(css("main h2")) == ["This job needs a fresh report"]
   expect tab.count(css(".step")) == 0
   tab.click("Untick, and go to the report")
   expect tab.value("The plan") == chained_plan
 }
 
-test "the example keeps the ticks that the last two editions saved" {
+test "the example keeps the ticks that editions 3 and 4 saved" {
   tab = open_checklist()
   tick_through(tab, 1, 3)
-  saved = tab.stored(:local, "cables-job") else ""
-  expect saved.contains(`edition":5`)
-  tab.store(:local, "cables-job", saved.replace(`edition":5`, each(`edition":3`, `edition":4`)))
-  tab.reload()
-  expect tab.is_visible("3 of 18 steps done")
+  job = read_job(saved_in(tab))
+  expect saved_in(tab) == as_saved_by(current_edition, job)
+  expect open_saved(as_saved_by(each(3, 4), job, has_skip_fields: true))
+    .is_visible("3 of 18 steps done")
 }
+
+test "a job of any edition keeps its tick, unless its plan lists an address that lost its zeros" {
+  set_time_limit(120s)
+  address = "la:00:1c:73:00:05:01"
+  note = each("", "management: {address}", "equivalent: {address}")
+  job = begun_job(
+    pasted("core: s1 s2 / host: / s1:Eth1 la:Eth49 / s2:Eth1 la:Eth50 / {note}"),
+    pasted("s1:Eth7 la:Eth49 / s2:Eth1 la:Eth50"),
+    ["la:Eth49 s1:Eth1 => la:Eth49 s1:Eth7"],
+  )
+
+  tab = open_tab("/")
+  for edition in 0..=current_edition {
+    tab.store(:local, "cables-job", as_saved_by(edition, job))
+    tab.reload()
+    is_stale = edition <= 4 and not note.is_empty()
+    expect tab.texts(css("main h2"))
+      == [if is_stale { "This job needs a fresh report" } else { "1 of 2 steps done" }]
+  }
+}
+
+const lost_job = "Your saved job couldn't be read."
 
 test "the page says that a saved job couldn't be read, until there's a new job" {
   expect not open_tab("/").is_visible(lost_job)

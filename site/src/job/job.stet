@@ -28,7 +28,7 @@ pub type Job {
 pub Job is Json
 
 // This goes up whenever the same texts and decisions may give other steps than they did.
-const current_edition = 5
+pub const current_edition = 5
 
 // The edition of the page that made the checklist which is being ticked.
 pub fn Job.edition(self) -> Size {

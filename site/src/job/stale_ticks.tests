@@ -1,7 +1,8 @@
 import json
 import ../compare/findings { find_all }
 import ../rules/random_rows { any_row }
-import ./job { Job }
+import ./job { Job, current_edition }
+import ./older_jobs { as_saved_by, begun_job, read_job }
 import ./progress { add_to_fingerprint }
 import ./real_tables {
   chained_plan, half_a_crossing, leaves_only, paged_log, two_spines, small_plan, spines_only,
@@ -10,31 +11,19 @@ import ./real_tables {
 
 // A job as an edition of the page saved it, with every difference marked and one step ticked.
 // `also_marked` are the ids of differences that only that edition found.
-fn is_stale(edition: Int, plan_text: Str, report_text: Str, also_marked: [Str] = []) -> Bool {
+fn is_stale(edition: Int, plan_text: Str, report_text: Str, also_marked: [Text] = []) -> Bool {
   survey = Survey(plan_text, report_text)
-  var job = Job(plan_text: plan_text, report_text: report_text)
-  for finding in survey.findings { job.decide(finding.id(), :repair) }
-  for id in also_marked { job.decide(id, :repair) }
-  job.set_ticked(0, true)
-
-  marks = [
-    "",
-    `,"has_current_ticks":true`,
-    `,"has_current_ticks":true,"ticked_edition":2`,
-    `,"has_current_ticks":true,"ticked_edition":3`,
-    `,"has_current_ticks":true,"ticked_edition":4`,
-    `,"has_current_ticks":true,"ticked_edition":5`,
-  ]
-
-  expect json.encode(job).ends_with(marks[5] + "}")
-  saved = json.try_decode<Job>(json.encode(job).replace(marks[5], marks[edition]))
-    else panic("an older job can still be read")
+  job = begun_job(plan_text, report_text, survey.findings.map(it => it.id()) + also_marked)
+  expect json.encode(job) == as_saved_by(current_edition, job)
+  saved = read_job(as_saved_by(edition, job))
   list = survey.checklist_for(saved.marked(:repair, survey.findings))
   has_stale_ticks(saved, survey, list)
 }
 
+const all_editions = List.filled_by(current_edition + 1, edition => Int(edition))
+
 fn stale_editions(plan_text: Str, report_text: Str) -> List<Int> {
-  [0, 1, 2, 3, 4, 5].filter(edition => is_stale(edition, plan_text, report_text))
+  all_editions.filter(edition => is_stale(edition, plan_text, report_text))
 }
 
 const planned = "core: s* t\nhost: h*\ns:Eth1 a:Eth1\nt:Eth1 a:Eth2\na:Eth3 h:Eth1"
@@ -75,7 +64,7 @@ test "ticks are stale if their steps were made when an unplanned device passed t
 }
 
 test "ticks are stale if a line can no longer be read" {
-  expect stale_editions(planned, "{reported}\nnonsense") == [0, 1, 2, 3, 4, 5]
+  expect stale_editions(planned, "{reported}\nnonsense") == all_editions
 }
 
 test "ticks are stale if they were made when a pattern missed an unplanned device" {

@@ -1,8 +1,9 @@
 // Skipping a repair and putting it back, on each screen.
 import test_tabs { BrowserTab, css }
+import ../job/older_jobs { as_saved_by, read_job }
 import ../job/real_tables { four_slips, pasted, tangled_plan, tangled_report, three_leaves }
 import ../repair/instructions { skipped_advice }
-import ./visits { open_on, open_repairs, tick_through }
+import ./visits { open_on, open_repairs, saved_in, tick_through }
 
 with test_tabs
 
@@ -179,10 +180,8 @@ test "a job that was saved before there were skips keeps its ticks, and can skip
   set_time_limit(120s)
   tab = open_repairs(three_leaves, "{four_slips}\ns1#\nEt7 la Et49 120\nEt3 lc Et49 120\ns2#\nla#")
   tick_through(tab, 1, 2)
-  saved = tab.stored(:local, "cables-job") else ""
-  edition = each(`edition":3`, `edition":4`)
-  older = saved.replace(`"skipped":[],"kept_steps":[],`, "").replace(`edition":5`, edition)
-  expect not older.contains("skipped") and older.contains(edition)
+  older = as_saved_by(each(3, 4), read_job(saved_in(tab)))
+  expect not older.contains("skipped")
   tab.store(:local, "cables-job", older)
   tab.reload()
   expect tab.is_visible("2 of 5 steps done")
@@ -194,8 +193,7 @@ test "ticks don't pass to other steps if the saved ones can't be taken again" {
   set_time_limit(120s)
   tab = open_with_lc_skipped()
   put_back(tab, for_lc)
-  saved = tab.stored(:local, "cables-job") else ""
-  tab.store(:local, "cables-job", saved.replace(`"name":"Eth7"`, `"name":"Eth8"`))
+  tab.store(:local, "cables-job", saved_in(tab).replace(`"name":"Eth7"`, `"name":"Eth8"`))
   expect tab.texts(css("main h2")) == ["This job needs a fresh report"]
   for label in ["Untick, and go to the report", "Repair", "Step 1"] { tab.click(label) }
   expect tab.is_visible("1 of 5 steps done")

@@ -7,6 +7,17 @@ pub fn open_on(screen: Str) -> BrowserTab {
   tab
 }
 
+pub fn open_saved(text: Str) -> BrowserTab {
+  tab = open_tab("/")
+  tab.store(:local, "cables-job", text)
+  tab.reload()
+  tab
+}
+
+pub fn saved_in(tab: BrowserTab) -> Text {
+  tab.stored(:local, "cables-job") else panic("a job has been saved")
+}
+
 pub fn open_job(plan: Str, report: Str) -> BrowserTab {
   tab = open_on("Paste")
   tab.type("The plan", plan)
