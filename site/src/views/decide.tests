@@ -1,4 +1,5 @@
 import test_tabs { css, open_tab }
+import ../job/real_tables { pasted }
 import ./visits { open_job }
 
 with test_tabs
@@ -72,4 +73,16 @@ test "a heading keeps a device's name on one line, at any width" {
     tab.resize(width, 800)
     expect tab.bounding_box(css("h3 span", text: name)).height < 30.0
   }
+}
+
+test "two harmless differences that would have one heading each name a port" {
+  cables = "s1:Eth1 la:Eth49 / s1:Eth2 lb:Eth49 / s1:Eth5 lc:Eth49 / s1:Eth6 ld:Eth49"
+  tab = open_job(
+    pasted("core: s1 / host: / equivalent: s1:Eth1-8 / {cables}"),
+    pasted("s1:Eth2 la:Eth49 / s1:Eth1 lb:Eth49 / s1:Eth6 lc:Eth49 / s1:Eth5 ld:Eth49"),
+  )
+  expect tab.texts(css(".finding h3")) == [
+    "2 cables are in ports that do just as well, starting at s1:Eth1",
+    "2 cables are in ports that do just as well, starting at s1:Eth5",
+  ]
 }

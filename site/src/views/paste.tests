@@ -1,5 +1,5 @@
 import test_tabs { BrowserTab, css }
-import ../job/real_tables { paged_log, two_spines }
+import ../job/real_tables { paged_log, pasted, two_spines }
 import ./visits { open_on }
 
 with test_tabs
@@ -69,6 +69,17 @@ test "an opened log keeps the row that its pager wrote over its mark" {
 test "a row that's on one line with a pager's mark is a problem" {
   expect open_log(paged_log.replace("\r", " ")).texts(css(".problems li"))
     == ["Line 3: This line has a pager's mark, such as --More--. Take the mark out."]
+}
+
+test "on a line of its own, one pager's mark is a problem, and Junos's is skipped" {
+  tab = open_on("Paste")
+  tab.type("The plan", pasted("core: s1 s2 / host: / s1:Eth1 la:Eth49 / s2:Eth1 la:Eth50"))
+  report = pasted("la# / Et49 s1 Et1 120 / --More-- / Et50 s2 Et1 120")
+  tab.type("The report", report)
+  expect tab.texts(css(".problems li"))
+    == ["Line 3: This line has a pager's mark, such as --More--. Take the mark out."]
+  tab.type("The report", report.replace("--More--", "---(more)---"))
+  expect tab.texts(css(".count"))[1] == "2 links" and tab.count(css(".problems")) == 0
 }
 
 test "an opened file's lines are counted as the editor shows them" {

@@ -1,7 +1,9 @@
 // Skipping a repair and putting it back, on each screen.
 import test_tabs { BrowserTab, css }
 import ../job/older_jobs { as_saved_by, read_job }
-import ../job/real_tables { four_slips, pasted, tangled_plan, tangled_report, three_leaves }
+import ../job/real_tables {
+  four_slips, leaves_only, pasted, tangled_plan, tangled_report, three_leaves, three_tiers,
+}
 import ../repair/instructions { skipped_advice }
 import ./visits { open_on, open_repairs, saved_in, tick_through }
 
@@ -288,4 +290,52 @@ test "two differences that would have one heading are told apart, on each screen
   expect paragraphs[1..].map(it => (it[0], it.size)) == [(first, 4), ("SKIPPED", 2), (second, 1)]
   tab.click("Decide")
   expect tab.texts(css(".finding h3")) == [first, second]
+}
+
+const for_missing = "No link is seen between c1:Eth5 and lb:Eth51"
+const for_k1 = "The cable from k1:Eth1 is in lb:Eth2, not Eth1"
+
+// One repair is safe, one runs a missing cable, la's waits, and k1's needs downtime.
+fn open_with_one_of_each() -> BrowserTab {
+  open_repairs(
+    pasted("{three_tiers} / c1:Eth5 lb:Eth51 / lb:Eth1 k1:Eth1"),
+    pasted("{leaves_only} / Et2 k1 Et1 120"),
+  )
+}
+
+test "the copy has what's skipped, what waits and what needs downtime, and so does the record" {
+  set_time_limit(120s)
+  tab = open_with_one_of_each()
+  tab.click("Skip: {for_missing}")
+  expect orders(tab) == ["Unplug c1:Eth4", "Plug into c1:Eth3"]
+  tick_through(tab, 1, 2)
+  tab.click("Copy")
+  paragraphs = (tab.copied() else "").split_text("\n\n").list().map(it => it.lines())
+  expect paragraphs[1..].map(it => it[0]) == [
+    "The cable from lb:Eth50 is in c1:Eth4, not Eth3",
+    "SKIPPED",
+    for_missing,
+    "WAITING",
+    "The cable from la:Eth49 is in s1:Eth2, not Eth1",
+    "NEEDS DOWNTIME",
+    for_k1,
+  ]
+
+  expect paragraphs[5][1] == "At risk: la."
+  expect paragraphs[7][1].starts_with("This takes down k1 for a moment")
+  tab.click("Record")
+  expect tab.texts(css("[aria-label=Cables] tbody td:last-child"))
+    == ["Repaired", "Needs downtime", "Waiting", "Skipped", "As planned", "Not checked"]
+}
+
+test "a repair that only waits doesn't make Put back ask about downtime" {
+  set_time_limit(120s)
+  tab = open_with_one_of_each()
+  for label in ["Decide", "Accept: {for_k1}", "Repair"] { tab.click(label) }
+  expect tab.count(css(".waiting .job")) == 1 and tab.count(css(".downtime")) == 0
+  tab.click("Skip: {for_missing}")
+  tab.click("Put back: {for_missing}")
+  expect not tab.is_visible("Have you made a downtime repair?")
+  expect orders(tab)
+    == ["Unplug c1:Eth4", "Plug into c1:Eth3", "Run a cable from c1:Eth5 to lb:Eth51"]
 }
