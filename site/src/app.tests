@@ -1,6 +1,6 @@
 import json
 import test_tabs { BrowserTab, css, open_tab }
-import ./job/job { current_edition }
+import ./job/editions { current_edition }
 import ./job/large_row { large_row }
 import ./job/older_jobs { as_saved_by, begun_job, read_job }
 import ./job/real_tables { chained_plan, half_a_crossing, leaves_only, pasted, three_tiers }

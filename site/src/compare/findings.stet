@@ -53,12 +53,14 @@ pub spec fn are_independent(found: [Finding], seen: [Cable]) -> Bool {
 
 // Names the finding by its cables, so that a decision never passes to a different finding.
 pub fn Finding.id(self) -> Text {
-  planned = @planned().map(saved_name).sorted()
-  seen = @seen().map(saved_name).sorted()
+  planned = @planned().map(label_in_id).sorted()
+  seen = @seen().map(label_in_id).sorted()
   "{planned.join(", ")} => {seen.join(", ")}"
 }
 
-fn saved_name(cable: Cable) -> Text {
+// Decisions and skips are saved by id, and addresses had no zeros before edition 5. So an id goes
+// on leaving them out, or an older job would lose what was decided.
+fn label_in_id(cable: Cable) -> Text {
   "{without_zeros(cable.a).label()} {without_zeros(cable.b).label()}"
 }
 

@@ -1,7 +1,9 @@
 // What the technician has pasted, decided and done. This is all that's saved.
+import format { Flat }
 import json { Json }
 import ../compare/findings { Finding }
 import ../repair/agenda { Chore }
+import ./editions { Stamp, current_edition }
 
 pub type Decision = accept | repair
 pub Decision is Json
@@ -20,20 +22,15 @@ pub type Job {
   // skipped. They outlast their ticks, until a text, a decision or a skip is changed.
   pub readonly kept_steps: List<Chore> = [],
   pub readonly steps_done: Size = 0,
-  // The first tick sets these. Edition 0 saved neither, and edition 1 saved only the first.
-  has_current_ticks: Bool = false,
-  ticked_edition: Size = 0,
+  // Which edition of the page made the steps that are ticked.
+  stamp: Flat<Stamp> = Flat(Stamp.blank()),
 }
 
 pub Job is Json
 
-// This goes up whenever the same texts and decisions may give other steps than they did.
-pub const current_edition = 5
+pub fn Job.edition(self) -> Size { @stamp.value.edition() }
 
-// The edition of the page that made the checklist which is being ticked.
-pub fn Job.edition(self) -> Size {
-  if @has_current_ticks { max(@ticked_edition, 1) } else { 0 }
-}
+fn Job.stamp_as_current(edit self) { @stamp = Flat(Stamp.current()) }
 
 pub fn Job.new(plan_text: Str = "", report_text: Str = "") -> Job { Job { plan_text, report_text } }
 
@@ -111,8 +108,7 @@ pub fn Job.set_skipped(edit self, id: Str, is_skipped: Bool, kept: [Chore] = [])
     ..old self,
     skipped: @skipped,
     kept_steps: @kept_steps,
-    has_current_ticks: @has_current_ticks,
-    ticked_edition: @ticked_edition,
+    stamp: @stamp,
   })
 
   claim every other: Text {
@@ -124,21 +120,14 @@ pub fn Job.set_skipped(edit self, id: Str, is_skipped: Bool, kept: [Chore] = [])
 
   if is_skipped { _ = @skipped.add(id) } else { _ = @skipped.swap_remove(id) }
   @kept_steps = kept
-  if not @is_under_way() { return }
 
   // An older edition's steps had no skips, so they can't be compared with these.
-  @has_current_ticks = true
-  @ticked_edition = current_edition
+  if @is_under_way() { @stamp_as_current() }
 }
 
 // Whether two jobs agree in all that a checklist is worked out from.
 spec fn Job.has_steps_of(self, other: Job) -> Bool {
-  identical(self, Job {
-    ..other,
-    steps_done: @steps_done,
-    has_current_ticks: @has_current_ticks,
-    ticked_edition: @ticked_edition,
-  })
+  identical(self, Job { ..other, steps_done: @steps_done, stamp: @stamp })
 }
 
 // The order is what keeps the racks connected, so only the next step can be ticked, and only the
@@ -152,11 +141,7 @@ pub fn Job.set_ticked(edit self, step: Size, is_ticked: Bool) {
   claim done - 1 <= @steps_done <= done + 1
 
   if is_ticked and step == @steps_done {
-    if step == 0 {
-      @has_current_ticks = true
-      @ticked_edition = current_edition
-    }
-
+    if step == 0 { @stamp_as_current() }
     @steps_done += 1
   }
 

@@ -1,8 +1,7 @@
 import random
-import ../compare/findings { find_all }
 import ../repair/checklist { make_checklist }
 import ../repair/floor { Floor }
-import ../rules/random_rows { Row, any_row, glimpse_of, racked_row }
+import ../rules/random_rows { Row, glimpse_of, racked_row }
 import ./job { Decision }
 import ./real_tables { pasted }
 import ./skipping { Visit, checklist_of, skippable, with_skip }
@@ -229,25 +228,4 @@ test "carrying on keeps ports assumed, until a table names them" {
     expect next.is_complete() and next.findings.size == differences
     expect next.assumed.map(end => end.label()).sorted().join(" ") == assumed
   }
-}
-
-pub fn add_to_fingerprint(edit fingerprint: u32, repairs: [Finding], steps: [Step]) {
-  ids = repairs.map(finding => finding.id()).sorted()
-  spelled = steps.map(it => "{it.verb.name} {it.ends.name} {it.cable.label()}")
-  for byte in (ids + spelled).join("\n").bytes { fingerprint = fingerprint *% 31 +% u32(byte) }
-}
-
-// A saved job holds only how many steps are ticked, and its decisions by id. If this test fails, a
-// change would pass saved ticks to other steps. So raise `current_edition`, have `has_stale_ticks`
-// refuse the jobs that were ticked before it, and only then put the new number here.
-test "a saved job's ticks and decisions still mean the same steps" {
-  set_time_limit(120s)
-  var fingerprint: u32 = 0
-  for number in -1500..3000 {
-    row = any_row(number)
-    list = make_checklist(row.plan, row.seen, find_all(row.plan, row.seen))
-    add_to_fingerprint(edit fingerprint, list.repairs, list.work.sequence.steps)
-  }
-
-  expect fingerprint == 2_915_143_145
 }

@@ -1,98 +1,66 @@
 // A job saves only how many steps are ticked. If an earlier edition of the page made other steps
-// from the same texts, the ticks would pass to steps that nobody has done.
+// from the same texts, the ticks would pass to steps that nobody has done. editions.stet lists the
+// editions, and says how to add one.
 import ../compare/findings { Finding }
 import ../reading/lines { as_pasted, is_headings, meaningful_lines }
 import ../reading/lldp { is_junos_row, switch_in_prompt }
 import ../reading/names { without_zeros }
-import ../reading/report { links_in_edition_3, write_report }
+import ../reading/report { read_draft, write_report }
 import ../repair/checklist { Checklist }
 import ../repair/planner { make_repairs }
 import ../repair/work { Work }
 import ../rules/cables { Port, Wiring }
 import ../rules/plan { Plan }
 import ../rules/steps { Step }
+import ./editions { Edition, editions_after }
 import ./job { Job }
 import ./survey { Survey }
 
 // `survey` and `list` are what the job comes to today.
 pub fn has_stale_ticks(job: Job, survey: Survey, list: Checklist) -> Bool {
   // The texts could be read when the first step was ticked, and have been locked since.
-  if not survey.is_complete() { return true }
-  if job.edition() >= 5 { return false }
-
-  // Up to edition 4, a cable that's unaccounted for didn't withhold the checklist.
-  if not survey.unaccounted.is_empty() or had_other_lines(job, survey) { return true }
-  if has_respelled_address(survey) { return true }
-  if job.edition() >= 4 { return false }
-  if survey.tabled.is_empty() { return was_stale_in_edition_3(job, survey, list) }
-
-  // If an earlier edition read a row of Junos's at all, it took it for another maker's.
-  if meaningful_lines(job.report_text).any(line => is_junos_row(line.text)) { return true }
-
-  // A report with no tables gets the same steps as it did, so the old ones can be made again.
-  links = links_in_edition_3(job.report_text, survey.plan)
-  earlier = Survey(job.plan_text, write_report(links, Set(), Set()))
-  earlier_list = earlier.checklist_for(job.marked(:repair, earlier.findings))
-  list.work.chores.is_empty()
-    or earlier_list.work.sequence.steps != list.work.sequence.steps
-    or was_stale_in_edition_3(job, earlier, earlier_list)
+  not survey.is_complete() or is_stale_across(editions_after(job.edition()), job, survey, list)
 }
 
-// Up to edition 4, a lone carriage return was read as a space.
-fn had_other_lines(job: Job, survey: Survey) -> Bool {
-  [job.plan_text, job.report_text].any(text => as_pasted(text) != text)
-    and Survey(job.plan_text.replace("\r", " "), job.report_text.replace("\r", " ")) != survey
+// Goes back through some editions, from the last. `survey` and `list` are what it made of the job.
+fn is_stale_across(editions: [Edition], job: Job, survey: Survey, list: Checklist) -> Bool {
+  for at, edition in reverse editions {
+    if may_have_changed_steps(edition, job, survey, list) { return true }
+
+    // The steps from before this edition can be made again, and earlier editions are judged by
+    // them.
+    if edition == :partial_tables and not survey.tabled.is_empty() {
+      earlier = survey_in_edition_3(job, survey.plan)
+      earlier_list = earlier.checklist_for(job.marked(:repair, earlier.findings))
+      return earlier_list.work.sequence.steps != list.work.sequence.steps
+        or is_stale_across(editions[..at], job, earlier, earlier_list)
+    }
+  }
+
+  false
 }
 
-// Up to edition 4, an address lost its zeros, so two could pass for one.
-fn has_respelled_address(survey: Survey) -> Bool {
-  listed = survey.plan.management_ports.keys() + survey.plan.equivalents.flat_map(it => it.keys())
-  (ports_in(survey) + listed).any(end => without_zeros(end) != end)
-}
-
-fn was_stale_in_edition_3(job: Job, survey: Survey, list: Checklist) -> Bool {
-  edition = job.edition()
-  if edition >= 3 { return false }
-  if has_newer_management_port(survey) or had_other_steps(survey, list) { return true }
-  if edition < 1 and has_management_port(survey) { return true }
-  if edition >= 2 { return false }
-  has_unplanned_role(survey)
-    or has_unusual_prompt(job.report_text)
-    or has_respelled_port(survey)
-    or has_tangle_put_off(list)
+// Whether a job's steps in an edition may differ from its steps in the one before.
+fn may_have_changed_steps(edition: Edition, job: Job, survey: Survey, list: Checklist) -> Bool {
+  match edition {
+    :first => false
+    :management_cables => ports_in(survey).any(end => end.has_management_name())
+    :wider_patterns => has_unplanned_role(survey)
+      or has_unusual_prompt(job.report_text)
+      or has_respelled_port(survey)
+      or has_tangle_put_off(list)
+    :roles_from_report =>
+      has_newer_management_port(survey) or had_steps_for_other_roles(survey, list)
+    :partial_tables => has_tables_beyond_comparing(job.report_text, survey, list)
+    :unaccounted_cables => not survey.unaccounted.is_empty()
+      or had_other_lines(job, survey)
+      or has_respelled_address(survey)
+  }
 }
 
 fn ports_in(survey: Survey) -> List<Port> {
   ends = (survey.plan.wiring.cables + survey.seen.cables).flat_map(cable => [cable.a, cable.b])
   ends + survey.plan.spares.keys()
-}
-
-// In edition 0, a management cable counted as a path.
-fn has_management_port(survey: Survey) -> Bool {
-  ports_in(survey).any(end => end.has_management_name())
-}
-
-// Before edition 3, only a port that's spelled Mgmt was a management port. A plan that listed
-// others couldn't be read, so it has no ticks.
-fn has_newer_management_port(survey: Survey) -> Bool {
-  ports_in(survey).any(end => end.has_management_name() and not end.name.starts_with("Mgmt"))
-}
-
-// Before edition 3, the report had no say in the devices' roles. That seldom changes the steps, so
-// they're made again as they were then.
-fn had_other_steps(survey: Survey, list: Checklist) -> Bool {
-  // There's no checklist now, so the ticks are for no steps at all.
-  if not survey.doubts().is_empty() { return true }
-
-  today = list.work.sequence
-  survey.plan.roles(Wiring()) != today.roles
-    and steps_in_edition_2(survey.plan, survey.seen, list.repairs) != today.steps
-}
-
-fn steps_in_edition_2(plan: Plan, seen: Wiring, repairs: [Finding]) -> List<Step> {
-  var work = Work(plan.roles(Wiring()), seen)
-  _ = make_repairs(edit work, repairs, plan.usable_spares())
-  work.sequence.steps
 }
 
 // Before edition 2, a device that only the report had was never core or a host.
@@ -118,4 +86,53 @@ fn has_respelled_port(survey: Survey) -> Bool {
 // made.
 fn has_tangle_put_off(list: Checklist) -> Bool {
   list.repairs.size > 2 and list.downtime.any(it => list.repairs[it.repair].changes.size > 1)
+}
+
+// Before edition 3, only a port that's spelled Mgmt was a management port. A plan that listed
+// others couldn't be read, so it has no ticks.
+fn has_newer_management_port(survey: Survey) -> Bool {
+  ports_in(survey).any(end => end.has_management_name() and not end.name.starts_with("Mgmt"))
+}
+
+// Before edition 3, the report had no say in the devices' roles. That seldom changes the steps, so
+// they're made again as they were then.
+fn had_steps_for_other_roles(survey: Survey, list: Checklist) -> Bool {
+  // There's no checklist now, so the ticks are for no steps at all.
+  if not survey.doubts().is_empty() { return true }
+
+  today = list.work.sequence
+  survey.plan.roles(Wiring()) != today.roles
+    and steps_in_edition_2(survey.plan, survey.seen, list.repairs) != today.steps
+}
+
+fn steps_in_edition_2(plan: Plan, seen: Wiring, repairs: [Finding]) -> List<Step> {
+  var work = Work(plan.roles(Wiring()), seen)
+  _ = make_repairs(edit work, repairs, plan.usable_spares())
+  work.sequence.steps
+}
+
+// Before edition 4, a row of Junos's was taken for another maker's, if it was read at all. And if
+// the tables now give no steps, the ticks are for none.
+fn has_tables_beyond_comparing(report_text: Str, survey: Survey, list: Checklist) -> Bool {
+  if survey.tabled.is_empty() { return false }
+  list.work.chores.is_empty() or meaningful_lines(report_text).any(line => is_junos_row(line.text))
+}
+
+// Before edition 4, an address was a port's name, and tables were only a way to list links. A plain
+// list of those links is still read as it was then.
+fn survey_in_edition_3(job: Job, plan: Plan) -> Survey {
+  links = read_draft(job.report_text, plan).finish(Map()).wiring.cables
+  Survey(job.plan_text, write_report(links, Set(), Set()))
+}
+
+// Before edition 5, a lone carriage return was read as a space.
+fn had_other_lines(job: Job, survey: Survey) -> Bool {
+  [job.plan_text, job.report_text].any(text => as_pasted(text) != text)
+    and Survey(job.plan_text.replace("\r", " "), job.report_text.replace("\r", " ")) != survey
+}
+
+// Before edition 5, an address lost its zeros, so two could pass for one.
+fn has_respelled_address(survey: Survey) -> Bool {
+  listed = survey.plan.management_ports.keys() + survey.plan.equivalents.flat_map(it => it.keys())
+  (ports_in(survey) + listed).any(end => without_zeros(end) != end)
 }

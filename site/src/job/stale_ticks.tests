@@ -1,9 +1,10 @@
 import json
 import ../compare/findings { find_all }
+import ../repair/checklist { make_checklist }
 import ../rules/random_rows { any_row }
-import ./job { Job, current_edition }
+import ./editions { current_edition }
+import ./job { Job }
 import ./older_jobs { as_saved_by, begun_job, read_job }
-import ./progress { add_to_fingerprint }
 import ./real_tables {
   chained_plan, half_a_crossing, leaves_only, paged_log, two_spines, small_plan, spines_only,
   three_tiers,
@@ -32,6 +33,10 @@ const reported = "s:Eth2 a:Eth1\nt:Eth1 a:Eth2\na:Eth3 h:Eth1"
 test "ticks are kept where no edition had other steps" {
   expect stale_editions(planned, reported).is_empty()
   expect stale_editions(Job.example().plan_text, Job.example().report_text).is_empty()
+}
+
+test "ticks are kept if they were made by a later edition than this" {
+  expect not is_stale(current_edition + 1, planned, "{reported}\na:Ma1 t:Eth5")
 }
 
 test "ticks are stale if they were made when a management cable was a path" {
@@ -134,6 +139,27 @@ test "ticks are stale if they were made when a port's address had lost its zeros
 
 test "ticks are stale if they were made when a row of Junos's passed for Cisco's" {
   expect stale_editions(planned, "{reported}\na>\nEth9 - 10.0.0.7 24 kvm1") == [0, 1, 2, 3]
+}
+
+fn add_to_fingerprint(edit fingerprint: u32, repairs: [Finding], steps: [Step]) {
+  ids = repairs.map(finding => finding.id()).sorted()
+  spelled = steps.map(it => "{it.verb.name} {it.ends.name} {it.cable.label()}")
+  for byte in (ids + spelled).join("\n").bytes { fingerprint = fingerprint *% 31 +% u32(byte) }
+}
+
+// A saved job holds only how many steps are ticked, and its decisions by id. If this test fails, a
+// change would pass saved ticks to other steps. So add an edition, as editions.stet says, and only
+// then put the new number here.
+test "a saved job's ticks and decisions still mean the same steps" {
+  set_time_limit(120s)
+  var fingerprint: u32 = 0
+  for number in -1500..3000 {
+    row = any_row(number)
+    list = make_checklist(row.plan, row.seen, find_all(row.plan, row.seen))
+    add_to_fingerprint(edit fingerprint, list.repairs, list.work.sequence.steps)
+  }
+
+  expect fingerprint == 2_915_143_145
 }
 
 // The number is the one that edition 2 itself gave. If this test fails, its steps can't be made

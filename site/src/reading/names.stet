@@ -46,7 +46,7 @@ pub fn is_address(word: Str) -> Bool {
   })
 }
 
-// Up to edition 4, an address lost its zeros as a port's number does. It's still spelled so in the
+// Before edition 5, an address lost its zeros as a port's number does. It's still spelled so in the
 // names of saved decisions, and in the plans and reports that the page wrote then.
 pub fn without_zeros(end: Port) -> Port { Port { ..end, name: without_leading_zeros(end.name) } }
 

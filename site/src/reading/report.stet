@@ -11,7 +11,7 @@ import ./names { switch_name, without_zeros }
 pub data Report { wiring: Wiring, assumed: Set<Port>, tabled: Set<Text>, problems: List<Problem> }
 
 // What the lines say, each by itself. Sightings are kept by their lines' numbers.
-data Draft {
+pub data Draft {
   sightings: Map<Size, Sighting> = Map(),
   tabled: Set<Text> = Set(),
   // The line that first has each name for a device.
@@ -20,14 +20,12 @@ data Draft {
 }
 
 pub fn read_report(text: Str, plan: Plan) -> Report {
-  draft = read_lines(text).with_names_of(plan)
+  draft = read_draft(text, plan)
   draft.finish(name_ports(Set.of(draft.sightings.values()), plan.wiring))
 }
 
-// Up to edition 3, an address was a port's name.
-pub fn links_in_edition_3(text: Str, plan: Plan) -> List<Cable> {
-  read_lines(text).with_names_of(plan).finish(Map()).wiring.cables
-}
+// The report in the plan's names, with its addresses still as they were written.
+pub fn read_draft(text: Str, plan: Plan) -> Draft { read_lines(text).with_names_of(plan) }
 
 // A text that reads back as these links, with the same ports assumed and the same tables.
 pub fn write_report(links: [Cable], assumed: Set<Port>, tabled: Set<Text>) -> Text {
@@ -115,7 +113,8 @@ fn as_planned(end: Port, planned: Map<Port, List<Port>>) -> Port {
   alike.first_where(it => it == without_zeros(end) or end == without_zeros(it)) else end
 }
 
-fn Draft.finish(self, answers: Map<Sighting, Answer>) -> Report {
+// An address that has no answer is taken for its port's name.
+pub fn Draft.finish(self, answers: Map<Sighting, Answer>) -> Report {
   var listing = Listing(), assumed = Set<Port>(), problems = @problems
   for line, row in @sightings {
     answer = answers.get(row) else Answer.named(row.far)
