@@ -3,7 +3,7 @@ import widgets/dialog
 import widgets/tabs
 import widgets/toasts
 import ./job/job { Job }
-import ./job/progress { has_temporary_link }
+import ./job/keeping { Obstacle }
 import ./job/skipping { with_skip }
 import ./state
 import ./views/decide { DecideScreen }
@@ -110,24 +110,26 @@ view StaleTicks() {
   </div>
 }
 
+table cleared(obstacle: Obstacle) -> Str {
+  :loose_end         => "no end is loose"
+  :temporary_link    => "the temporary link is out"
+  :unfinished_repair => "this repair is finished"
+}
+
 view Locked() {
   <div class="notice">
     <Icon name={icons.lock}/>
     <p>
       "With {state.current.steps_done.with_noun("step", "steps")} ticked, the row is no longer as "
       "the report has it, so the job is locked."
-      if state.has_loose_end {
-        " To carry on from here, do steps until no end is loose."
-      } else if state.carried_on is none and has_temporary_link(state.current, state.order) {
-        " To carry on from here, do steps until the temporary link is out."
-      } else if state.carried_on is none {
-        " To carry on from here, do steps until this repair is finished."
+      if state.keeping is :refused(obstacle) {
+        " To carry on from here, do steps until {cleared(obstacle)}."
       }
     </p>
     <button
       class="small"
-      disabled={state.carried_on is none}
-      on.click={_ = await state.keep_work()}
+      disabled={state.keeping is :refused(_)}
+      on.click={_ = await state.offer_to_keep_work()}
     >
       "Keep the work and unlock"
     </button>

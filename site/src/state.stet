@@ -4,7 +4,7 @@ import widgets/dialog
 import widgets/toasts
 import ./compare/findings { Finding }
 import ./job/job { Decision, Job }
-import ./job/progress { carry_on, stage_now }
+import ./job/keeping { keep_work }
 import ./job/skipping { end_skips_of_gone, with_skip }
 import ./job/stale_ticks { has_stale_ticks }
 import ./job/survey { Survey }
@@ -36,8 +36,7 @@ live kept_steps = @current.kept_steps
 pub live order = @surveyed.checklist_for(@repairs, @skipped, @kept_steps)
 pub live step_count = @order.work.chores.size
 pub live steps_done = min(@current.steps_done, @step_count)
-pub live has_loose_end = not stage_now(@current, @order).loose.is_empty()
-pub live carried_on = carry_on(@current, @order)
+pub live keeping = keep_work(@current, @order)
 
 // This stands between the job and the check, so that a tick doesn't make it be done again.
 live unticked = @current.restarted()
@@ -122,10 +121,11 @@ pub fn untick_all() {
 pub fn drop_stale_ticks() { @saved.change(it => it = it.restarted()) }
 
 // Returns whether the job was unlocked.
-pub fn keep_work() -> Bool {
+pub fn offer_to_keep_work() -> Bool {
   detail = "The report will be replaced by the cables as the ticked steps left them."
   if not await dialog.confirm("Carry on from here?", detail, accept: "Carry on") { return false }
-  @saved.set(@carried_on else return false)
+  :kept(next) = copy @keeping else return false
+  @saved.set(next)
   true
 }
 

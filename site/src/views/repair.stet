@@ -150,7 +150,7 @@ view Finished() {
     <p>
       <strong>"Every step is done. "</strong>"A fresh report will show whether the switches agree."
     </p>
-    <button class="primary" on.click={if await state.keep_work() { screens.show(:paste) }}>
+    <button class="primary" on.click={if await state.offer_to_keep_work() { screens.show(:paste) }}>
       "Check with a fresh report"
     </button>
   </div>

@@ -18,7 +18,7 @@ fn job_after(ticks: Size) -> (Job, Checklist) {
 
 fn decisions_after(ticks: Size) -> List<Text>? {
   (job, list) = job_after(ticks)
-  next = try carry_on(job, list)
+  :kept(next) = keep_work(job, list) else return none
   expect not next.is_under_way()
   Survey(next.plan_text, next.report_text).findings.map(finding => {
     "{next.decision_on(finding)?.name else "undecided"} {finding.id()}"
@@ -32,17 +32,26 @@ test "a temporary link that's still in is marked for repair" {
   expect decisions_after(4) == some(["accept  => b:1 s:5"])
 }
 
-test "a job can't be restarted while an end is hanging" { expect decisions_after(2) is none }
+test "work can't be kept while an end is hanging" { expect decisions_after(2) is none }
 
-test "a job can't be restarted while a temporary cable would hide that a device is a power strip" {
+fn obstacle_to(job: Job, list: Checklist) -> Obstacle? {
+  if keep_work(job, list) is :refused(obstacle) { obstacle } else { none }
+}
+
+// After each of four steps, which run a temporary cable, move an end, and take the cable out.
+const around_a_temporary_link: List<Obstacle?> = [
+  :temporary_link, :loose_end, :temporary_link, none,
+]
+
+test "work can't be kept while a temporary cable would hide that a device is a power strip" {
   plan = "core: s\nspare: s:9 pdu:Eth1\ns:1 pdu:mgmt0"
   var job = Job(plan_text: plan, report_text: "s:2 pdu:mgmt0")
   survey = Survey(job.plan_text, job.report_text)
   job.decide(survey.findings[0].id(), :repair)
   list = survey.checklist_for(survey.findings)
-  for step, can_be_kept in [false, false, false, true] {
+  for step, obstacle in around_a_temporary_link {
     job.set_ticked(step, true)
-    expect (carry_on(job, list) is not none) == can_be_kept
+    expect obstacle_to(job, list) == obstacle
   }
 }
 
@@ -63,7 +72,7 @@ fn cables_marked(job: Job, decision: Decision?) -> Set<Cable> {
   Set.of(found.flat_map(finding => finding.planned() + finding.seen()))
 }
 
-test "carrying on from any tick starts from the row as it stands, and repairs nothing new" {
+test "keeping the work from any tick starts from the row as it stands, and repairs nothing new" {
   set_time_limit(120s)
   var job = decided_job(each(-500..1000))
   survey = Survey(job.plan_text, job.report_text)
@@ -73,14 +82,18 @@ test "carrying on from any tick starts from the row as it stands, and repairs no
     job.set_ticked(at, true)
     floor.act(chore.step)
     in_repair.add(chore.step.cable)
-    carried = carry_on(job, list)
+    keeping = keep_work(job, list)
     if chore.is_temporary {
       borrowed += if chore.step.verb == :plug { 1 } else { -1 }
     }
 
     is_loose = floor.cords.any(cord => cord.size == 1)
-    if is_loose or borrowed == 0 { expect (carried is none) == is_loose }
-    next = carried else continue
+    expect (keeping is :refused(:loose_end)) == is_loose
+    if not is_loose and keeping is :refused(obstacle) {
+      expect borrowed > 0 and obstacle == :temporary_link
+    }
+
+    :kept(next) = keeping else continue
     resurveyed = Survey(next.plan_text, next.report_text)
     expect resurveyed.report_problems.is_empty()
     expect Floor(resurveyed.seen.cables).layout() == floor.layout()
@@ -90,7 +103,7 @@ test "carrying on from any tick starts from the row as it stands, and repairs no
   }
 }
 
-test "carrying on doesn't make a device count as cut off in the finished row" {
+test "keeping the work doesn't make a device count as cut off in the finished row" {
   set_time_limit(120s)
   row = racked_row(each(-1500..0))
   var job = Job(plan_text: row.plan_text(), report_text: row.report_text())
@@ -100,7 +113,7 @@ test "carrying on doesn't make a device count as cut off in the finished row" {
   finished = Floor(list.work.sequence.links)
   for at in 0..list.work.chores.size {
     job.set_ticked(Size(at), true)
-    next = carry_on(job, list) else continue
+    :kept(next) = keep_work(job, list) else continue
     carried = Row { ..row, seen: Survey(next.plan_text, next.report_text).seen }
     expect finished.connected(carried).has_all(finished.connected(row))
   }
@@ -121,7 +134,7 @@ fn shelf_job(number: Int) -> Job {
   job
 }
 
-test "carrying on keeps each cable's decision, unless it's now bound up with a different one" {
+test "each cable's decision is kept with the work, unless it's now bound up with a different one" {
   set_time_limit(120s)
   number = each(0..1000)
   var job = if number % 2 == 0 { shelf_job(number) } else { decided_job(number / 2) }
@@ -129,7 +142,7 @@ test "carrying on keeps each cable's decision, unless it's now bound up with a d
   list = survey.checklist_for(job.marked(:repair, survey.findings))
   for at in 0..list.work.chores.size {
     job.set_ticked(Size(at), true)
-    next = carry_on(job, list) else continue
+    :kept(next) = keep_work(job, list) else continue
     for finding in Survey(next.plan_text, next.report_text).findings {
       for decision in Decision.all {
         was_so_decided =
@@ -143,7 +156,7 @@ test "carrying on keeps each cable's decision, unless it's now bound up with a d
   }
 }
 
-test "carrying on keeps each skipped cable skipped, and skips no difference that has none" {
+test "keeping the work leaves each skipped cable skipped, and skips no difference that has none" {
   set_time_limit(120s)
   number = each(0..1000)
   var job = if number % 2 == 0 { shelf_job(number) } else { decided_job(number / 2) }
@@ -157,7 +170,7 @@ test "carrying on keeps each skipped cable skipped, and skips no difference that
   list = checklist_of(job, survey)
   for at in 0..list.work.chores.size {
     job.set_ticked(Size(at), true)
-    next = carry_on(job, list) else continue
+    :kept(next) = keep_work(job, list) else continue
     for finding in Survey(next.plan_text, next.report_text).findings {
       is_marked = next.decision_on(finding) == :repair
       expect next.skipped.has(finding.id())
@@ -167,12 +180,12 @@ test "carrying on keeps each skipped cable skipped, and skips no difference that
   }
 }
 
-test "a job can't be restarted while a temporary link would pass for part of a skipped repair" {
+test "work can't be kept while a temporary link would pass for part of a skipped repair" {
   var visit = Visit("core: s / spare: s:9 a:9 / s:1 a:1 / s:3 a:3", "s:2 a:1")
   expect visit.skip("a:3")
-  for can_be_kept in [false, false, false, true] {
+  for obstacle in around_a_temporary_link {
     visit.tick(1)
-    expect (carry_on(visit.job, visit.list()) is not none) == can_be_kept
+    expect obstacle_to(visit.job, visit.list()) == obstacle
   }
 }
 
@@ -184,11 +197,11 @@ test "a skipped repair that comes to look like one bundle with another is still 
   )
   expect visit.survey.findings.size == 3 and visit.skip("a:1")
   visit.tick(2)
-  next = carry_on(visit.job, visit.list()) else panic("no end is loose")
+  :kept(next) = keep_work(visit.job, visit.list()) else panic("no end is loose")
   expect next.skipped.keys() == ["a:1 s:1, c:1 s:3 => a:1 s:11, c:1 s:13"]
 }
 
-test "carrying on keeps the same cables unchecked, and can be done after any whole repair" {
+test "keeping the work leaves the same cables unchecked, and can be done after any whole repair" {
   set_time_limit(120s)
   glimpse = glimpse_of(each(-700..2100))
   var job = Job(plan_text: glimpse.row.plan_text(), report_text: glimpse.report_text())
@@ -199,7 +212,7 @@ test "carrying on keeps the same cables unchecked, and can be done after any who
     job.set_ticked(at, true)
     floor.act(chore.step)
     begun.add(chore.repair)
-    next = carry_on(job, list) else {
+    :kept(next) = keep_work(job, list) else {
       expect list.work.chores[at + 1..].any(later => begun.has(later.repair))
       continue
     }
@@ -211,20 +224,20 @@ test "carrying on keeps the same cables unchecked, and can be done after any who
   }
 }
 
-test "carrying on keeps ports assumed, until a table names them" {
+test "keeping the work leaves ports assumed, until a table names them" {
   plan = pasted("core: a b / host: h / a:e1 h:e1 / b:e1 h:e2")
   address = "3cec.ef12.34a1 120"
   var job = Job(plan_text: plan, report_text: pasted("a# / e5 h {address} / b# / e1 h {address}"))
   survey = Survey(job.plan_text, job.report_text)
   for step in [0, 1] { job.set_ticked(Size(step), true) }
-  kept = carry_on(job, survey.checklist_for(survey.findings))?.report_text else ""
+  :kept(kept) = keep_work(job, survey.checklist_for(survey.findings)) else panic("it's finished")
   for (more, assumed, differences) in [
     ("", "h:e1 h:e2", 0),
     ("a# / e1 h 3cec.ef12.34a1 120", "h:e1 h:e2", 0),
     ("h# / e1 a e1 120", "h:e2", 0),
     ("h# / e2 a e1 120 / e1 b e1 120", "", 1),
   ] {
-    next = Survey(plan, kept + pasted(more))
+    next = Survey(plan, kept.report_text + pasted(more))
     expect next.is_complete() and next.findings.size == differences
     expect next.assumed.map(end => end.label()).sorted().join(" ") == assumed
   }
