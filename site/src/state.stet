@@ -28,6 +28,7 @@ pub live repairs = @current.marked(:repair, @surveyed.findings)
 pub live undecided = @current.marked(none, @surveyed.findings)
 
 pub live roles = @surveyed.plan.roles(@surveyed.seen)
+pub live withheld = @surveyed.withheld()
 pub live doubts = @surveyed.doubts()
 
 // These stand between the job and the checklist, so that a tick doesn't make it be made again.

@@ -50,9 +50,9 @@ fn status_of(finding: Finding, job: Job, list: Checklist) -> Str {
   decision = job.decision_on(finding) else return "Undecided"
   if decision == :accept { return "Accepted" }
   if job.skipped.has(finding.id()) { return "Skipped" }
+  if list.is_withheld { return "To repair" }
 
-  // While the checklist is withheld, it has none of the repairs.
-  repair = list.repairs.find(finding) else return "To repair"
+  repair = list.repairs.find(finding) else panic("a checklist has each repair that isn't skipped")
   if list.waiting.any(wait => wait.repair == repair) { return "Waiting" }
   last_step =
     list.work.chores.find_last_where(chore => chore.repair == repair) else return "Needs downtime"

@@ -98,7 +98,7 @@ fn has_newer_management_port(survey: Survey) -> Bool {
 // they're made again as they were then.
 fn had_steps_for_other_roles(survey: Survey, list: Checklist) -> Bool {
   // There's no checklist now, so the ticks are for no steps at all.
-  if not survey.doubts().is_empty() { return true }
+  if list.is_withheld { return true }
 
   today = list.work.sequence
   survey.plan.roles(Wiring()) != today.roles

@@ -140,6 +140,24 @@ pub fn Survey.doubts(self) -> List<Text> {
   if in_report.is_empty() { doubts_behind(@unchecked, roles, @seen.cables) } else { in_report }
 }
 
+// Why there's no checklist. Doubts can be slow to find, so they're the reason only if no cable is.
+pub type Withheld = unaccounted | doubtful(devices: List<Text>)
+
+spec fn Survey.must_withhold(self) -> Bool {
+  could_be_in_doubt(@plan.roles(@seen), @seen.cables, @unchecked)
+    or any cable: Cable { is_unaccounted(cable, @plan.wiring, @seen, @tabled) }
+}
+
+// Returns none if there can be a checklist. No decision has a say in that.
+pub fn Survey.withheld(self) -> Withheld? {
+  claim (result is not none) == @must_withhold()
+
+  prove @unaccounted.is_empty() or @unaccounted.has(@unaccounted[0])
+  if not @unaccounted.is_empty() { return :unaccounted }
+  devices = @doubts()
+  if devices.is_empty() { none } else { :doubtful(devices) }
+}
+
 // A checklist is made only from the survey's own findings, which are known to be independent.
 pub fn Survey.checklist_for(
   self,
@@ -147,9 +165,8 @@ pub fn Survey.checklist_for(
   skipped: [Finding] = [],
   kept: [Chore] = [],
 ) -> Checklist {
-  spec is_withheld = could_be_in_doubt(@plan.roles(@seen), @seen.cables, @unchecked)
-    or any cable: Cable { is_unaccounted(cable, @plan.wiring, @seen, @tabled) }
-  claim if is_withheld {
+  claim result.is_withheld == @must_withhold()
+  claim if @must_withhold() {
     result.work.chores.is_empty() and result.downtime.is_empty() and result.waiting.is_empty()
   } else {
     result.repairs == @findings.filter(it => marked.has(it) and not skipped.has(it))
@@ -173,13 +190,13 @@ pub fn Survey.checklist_for(
   claim result.work.sequence.start == @seen.cables and result.work.sequence.unchecked == @unchecked
   claim identical(result.work.sequence.roles, @plan.roles(@seen))
 
-  prove @unaccounted.is_empty() or @unaccounted.has(@unaccounted[0])
-  if not @unaccounted.is_empty() or not @doubts().is_empty() {
+  if @withheld() is not none {
     return Checklist {
       repairs: [],
       work: Work(@plan.roles(@seen), @seen, @unchecked),
       downtime: [],
       waiting: [],
+      is_withheld: true,
     }
   }
 

@@ -109,6 +109,18 @@ test "a device is asked about if it may be a leaf's only way to an unchecked upl
   expect Survey("rack T: tmp\n{plan}", report).doubts().is_empty()
 }
 
+test "a survey says why its checklist is withheld, with nothing marked too" {
+  (report, reason) = each(
+    ("s:e1 a:e1", none),
+    ("s:e1 x:e1 / x:e2 a:e1", some(Withheld.doubtful(["x"]))),
+    ("b# / e1 s e1 120", some(Withheld.unaccounted)),
+  )
+
+  survey = Survey(pasted("core: s / s:e1 a:e1 / s:e2 b:e1"), pasted(report))
+  expect survey.is_complete() and survey.withheld() == reason
+  expect survey.checklist_for([]).is_withheld == (reason is not none)
+}
+
 test "528 cables that are as planned have no differences, from all the tables or one rack's" {
   whole = Survey(twelve_racks(), List.filled_by(12, at => rack_tables(at + 1)).join(""))
   expect whole.findings.is_empty() and whole.count_as_planned() == 528 and whole.assumed.size == 480

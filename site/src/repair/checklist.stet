@@ -20,6 +20,8 @@ pub data Checklist {
   waiting: List<Wait>,
   // These are marked for repair too, but aren't among the `repairs`.
   skipped: List<Finding> = [],
+  // One that's withheld has none of the repairs, whatever was marked.
+  is_withheld: Bool = false,
 }
 
 pub fn make_checklist(
@@ -31,7 +33,7 @@ pub fn make_checklist(
 ) -> Checklist {
   proved require are_independent(repairs, seen.cables)
   spec row = result.work.sequence
-  claim result.repairs == repairs
+  claim result.repairs == repairs and not result.is_withheld
 
   // Each repair is finished, or else is listed as waiting or as needing downtime, and nothing else
   // has changed. So every temporary link has come out again.

@@ -17,9 +17,14 @@ pub view RepairScreen() {
   <UncheckedNotice/>
   if state.surveyed.plan.core.is_empty() {
     <CorePicker/>
-  } else if not (state.surveyed.unaccounted.is_empty() and state.doubts.is_empty()) {
-    if not state.surveyed.unaccounted.is_empty() { <Unaccounted/> }
-    if not state.doubts.is_empty() { <Doubts/> }
+  } else if state.withheld is some(reason) {
+    match reason {
+      :unaccounted => {
+        <Unaccounted/>
+        if not state.doubts.is_empty() { <Doubts devices={state.doubts}/> }
+      }
+      :doubtful(devices) => <Doubts devices={devices}/>
+    }
   } else if state.repairs.is_empty() {
     <div class="empty">
       <h2>"Nothing is marked for repair"</h2>
@@ -57,11 +62,11 @@ view Unaccounted() {
   </div>
 }
 
-view Doubts() {
+view Doubts(devices: [Text]) {
   <div class="empty doubtful">
     <h2>"Are these switches or servers?"</h2>
     <ul class="port-name">
-      for device in state.doubts { <li>{device}</li> }
+      for device in devices { <li>{device}</li> }
     </ul>
     <p>
       "They're only in the report, and some devices may have no way to the core but through them. "
