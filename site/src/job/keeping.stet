@@ -1,7 +1,7 @@
 // Keeping the work makes a new job that starts from where the ticked steps left the row, so that it
 // can be changed again.
 import ../compare/findings { Finding }
-import ../reading/report { write_report }
+import ../reading/written_report { write_report }
 import ../repair/agenda { Chore }
 import ../repair/checklist { Checklist }
 import ../rules/cables { Cable }

@@ -3,9 +3,11 @@
 // editions, and says how to add one.
 import ../compare/findings { Finding }
 import ../reading/lines { as_pasted, is_headings, meaningful_lines }
-import ../reading/lldp { is_junos_row, switch_in_prompt }
+import ../reading/lldp { is_junos_row }
 import ../reading/names { without_zeros }
-import ../reading/report { read_draft, write_report }
+import ../reading/report { read_draft, report_from }
+import ../reading/tables { switch_in_prompt }
+import ../reading/written_report { write_report }
 import ../repair/checklist { Checklist }
 import ../repair/planner { make_repairs }
 import ../repair/work { Work }
@@ -121,7 +123,7 @@ fn has_tables_beyond_comparing(report_text: Str, survey: Survey, list: Checklist
 // Before edition 4, an address was a port's name, and tables were only a way to list links. A plain
 // list of those links is still read as it was then.
 fn survey_in_edition_3(job: Job, plan: Plan) -> Survey {
-  links = read_draft(job.report_text, plan).finish(Map()).wiring.cables
+  links = report_from(read_draft(job.report_text, plan), Map()).wiring.cables
   Survey(job.plan_text, write_report(links, Set(), Set()))
 }
 

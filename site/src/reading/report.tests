@@ -221,6 +221,10 @@ test "wherever a pager leaves its mark, the report says the same, or else that l
   }
 }
 
+test "a prompt that has a pager's mark begins no table, but a row under it is still joined" {
+  expect problems_in("--More--a#\nb.dc.example\nEt5 120 B Et2").map(it => it[..1]) == ["1", "3"]
+}
+
 test "a spreadsheet's headings aren't taken for a pager's mark" {
   expect cables_in("Switch,Port (start),Switch,Port (end)\na,1,b,2") == ["a:1 b:2"]
 }
