@@ -2,7 +2,8 @@ import json
 import random
 import ../compare/wording { headline }
 import ../repair/as_read { act_out, read_copy }
-import ../repair/instructions { as_text, instruction_at }
+import ../repair/instructions { instruction_at }
+import ../repair/sections { as_text }
 import ../rules/cables { Cable }
 import ../rules/random_rows { Row, glimpse_of, racked_row }
 import ./large_row { large_row }

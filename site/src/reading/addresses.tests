@@ -4,7 +4,7 @@ import ../job/real_tables {
   crossed_servers, mixed_tables, pasted, server_on_wrong_leaf, small_plan,
 }
 import ../job/survey { Survey }
-import ../repair/instructions { as_text }
+import ../repair/sections { as_text }
 import ./revised_plan { revise }
 
 fn assumed_in(survey: Survey) -> List<Text> { survey.assumed.map(end => end.label()).sorted() }

@@ -7,7 +7,7 @@ import ../rules/plan { Plan }
 import ../rules/random_rows { Row, choices_of, glimpse_of, racked_row, row_named_by_role }
 import ./checklist { make_checklist }
 import ./floor { Floor, connected_through, doubtful_in }
-import ./instructions { as_text }
+import ./sections { as_text }
 import ./technician { Technician, blanks }
 
 // A checklist as it's read, from the screen or from the copy.

@@ -2,7 +2,7 @@
 import browser
 import icons { Icon }
 import widgets/toasts
-import ../repair/instructions { unchecked_warning }
+import ../repair/warnings { unchecked_warning }
 import ../state
 
 // A browser would break "leaf-a1" or "leaf-a1:Eth49" at its hyphen, which makes it easy to misread.

@@ -1,8 +1,7 @@
 // The screen with the checklist.
 import icons { Icon }
-import ../repair/instructions {
-  as_text, ask_for_table, cut_off_warning, not_known_warning, server_warning,
-}
+import ../repair/sections { as_text }
+import ../repair/warnings { ask_for_table, cut_off_warning, not_known_warning, server_warning }
 import ../state
 import ./core_picker { CorePicker }
 import ./parts { ExportButtons, Sentence, UncheckedNotice }

@@ -4,7 +4,7 @@ import ../job/older_jobs { as_saved_by, read_job }
 import ../job/real_tables {
   four_slips, leaves_only, pasted, tangled_plan, tangled_report, three_leaves, three_tiers,
 }
-import ../repair/instructions { skipped_advice }
+import ../repair/sections { skipped_advice }
 import ./visits { open_on, open_repairs, saved_in, tick_through }
 
 with test_tabs

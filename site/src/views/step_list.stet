@@ -4,10 +4,9 @@ import ../compare/findings { Finding }
 import ../compare/wording
 import ../job/skipping { skippable }
 import ../repair/downtime { Downtime }
-import ../repair/instructions {
-  downtime_advice, instruction_at, instructions_during, reason_for, reason_to_wait, sections_of,
-  skipped_advice, waiting_advice,
-}
+import ../repair/instructions { instruction_at, instructions_during }
+import ../repair/reasons { reason_for, reason_to_wait }
+import ../repair/sections { downtime_advice, sections_of, skipped_advice, waiting_advice }
 import ../state
 import ./parts { Sentence }
 

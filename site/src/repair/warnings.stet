@@ -1,0 +1,52 @@
+// What the technician should know about the row itself, and which tables are still needed.
+import extra/text_order
+import ../rules/cables { Cable }
+import ../rules/plan { Plan }
+import ../rules/reach { connected_switches }
+import ../rules/risks { not_known }
+import ../rules/roles { Roles }
+import ./by_rack { name_briefly, name_switches }
+import ./checklist { Checklist }
+
+// A server is never known by its name, so the checklist says what it takes for granted.
+pub fn server_warning(plan: Plan) -> Str? {
+  if plan.has_host_line { return none }
+  "Servers are being taken to pass traffic, and a “host:” line in the plan corrects this."
+}
+
+// The steps don't protect these devices, and a misread report can make that the whole row.
+pub fn cut_off_warning(plan: Plan, list: Checklist) -> Text? {
+  row = list.work.sequence
+  reported = Set.of(row.start.flat_map(cable => [cable.a.switch, cable.b.switch]))
+  dark = plan.switches()
+    .union(reported)
+    .difference(connected_switches(row.roles, row.start + row.unchecked))
+  if dark.is_empty() { return none }
+  "Already cut off in the report: {name_switches(plan, dark.keys())}."
+}
+
+pub fn not_known_warning(plan: Plan, list: Checklist) -> Text? {
+  row = list.work.sequence
+  unsure = not_known(row.roles, row.start, row.unchecked)
+  if unsure.is_empty() { return none }
+  "Whether these are connected is not known: {name_briefly(plan, unsure)}."
+}
+
+pub fn unchecked_warning(roles: Roles, unchecked: [Cable]) -> Text? {
+  if unchecked.is_empty() { return none }
+  count = "Not checked: {unchecked.size.with_noun("planned cable", "planned cables")}."
+  var switches = Set.of(unchecked.flat_map(cable => [cable.a.switch, cable.b.switch]))
+    .difference(roles.hosts)
+    .into_list()
+  if switches.is_empty() { return count }
+
+  text_order.sort_by(edit switches, name => name)
+  tables = if switches.size == 1 { "table" } else { "tables" }
+  "{count} Paste the {tables} of {switches.join(", ")}."
+}
+
+pub fn ask_for_table(unaccounted: Cable) -> Text {
+  Cable { a, b } = unaccounted
+  devices: Text = if a.switch == b.switch { a.switch } else { "{a.switch} or {b.switch}" }
+  "The cable between {a.label()} and {b.label()}. Paste the table of {devices}."
+}
