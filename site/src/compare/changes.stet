@@ -68,17 +68,17 @@ pub fn Change.is_harmless(self, plan: Plan) -> Bool {
 }
 
 // The ways in which two cables can be alike, with the most convincing first.
-type Likeness = harmless_move | harmless | move_on_switch | move | same_switches
+type Likeness = harmless_move | harmless | move_on_device | move | same_devices
 
 fn are_alike(likeness: Likeness, plan: Plan, planned: Cable, seen: Cable) -> Bool {
   shares_port = seen.has(planned.a) or seen.has(planned.b)
-  shares_switches = planned.a.switch == seen.a.switch and planned.b.switch == seen.b.switch
+  shares_devices = planned.a.device == seen.a.device and planned.b.device == seen.b.device
   match likeness {
     :harmless_move => shares_port and Change.moved(planned, seen).is_harmless(plan)
-    :harmless => shares_switches and Change.moved(planned, seen).is_harmless(plan)
-    :move_on_switch => shares_port and shares_switches
+    :harmless => shares_devices and Change.moved(planned, seen).is_harmless(plan)
+    :move_on_device => shares_port and shares_devices
     :move => shares_port
-    :same_switches => shares_switches
+    :same_devices => shares_devices
   }
 }
 
@@ -161,19 +161,19 @@ fn strike_off(edit cables: List<Cable>, paired: [Cable]) {
   cables.retain(cable => not gone.has(cable))
 }
 
-// Pairs that share a port or join the same two switches, found without trying every pair.
+// Pairs that share a port or join the same two devices, found without trying every pair.
 fn candidates(missing: [Cable], unplanned: [Cable]) -> List<(Cable, Cable)> {
   claim every pair in result { missing.has(pair.0) and unplanned.has(pair.1) }
 
   by_port = Map.of(unplanned.flat_map(it => [(it.a, it), (it.b, it)]), entry => entry)
-  by_switches = unplanned.group_by(cable => (cable.a.switch, cable.b.switch))
+  by_devices = unplanned.group_by(cable => (cable.a.device, cable.b.device))
   var pairs = Set<(Cable, Cable)>()
   for wanted in missing {
     for end in [wanted.a, wanted.b] {
       if by_port.get(end) is some(found) { pairs.add((wanted, found)) }
     }
 
-    parallel = by_switches.get((wanted.a.switch, wanted.b.switch)) else continue
+    parallel = by_devices.get((wanted.a.device, wanted.b.device)) else continue
     for found in parallel { pairs.add((wanted, found)) }
   }
 

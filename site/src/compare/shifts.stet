@@ -2,13 +2,13 @@
 import ../rules/cables { Port }
 import ./changes { Move }
 
-pub data Shift { switch: Text, by: Int }
+pub data Shift { device: Text, by: Int }
 
 // How many ports further along `to` is. Names such as Eth1/4 have several numbers, and any one of
 // them may be the one that counts.
 pub fn distance(from: Port, to: Port) -> Int? {
   (before, after) = (pieces(from.name), pieces(to.name))
-  if from.switch != to.switch or before.size != after.size { return none }
+  if from.device != to.device or before.size != after.size { return none }
   [at] =
     List.filled_by(before.size, at => at).filter(at => before[at] != after[at]) else return none
   (try after[at].parse_digits(10)) - (try before[at].parse_digits(10))
@@ -28,7 +28,7 @@ fn pieces(name: Str) -> List<Text> {
 }
 
 fn shift_of(move: Move) -> Shift? {
-  Shift { switch: move.planned.switch, by: try distance(move.planned, move.seen) }
+  Shift { device: move.planned.device, by: try distance(move.planned, move.seen) }
 }
 
 // The shift that all the moves share. Where a bundle kept to its own ports, the cable that was

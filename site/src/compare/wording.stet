@@ -60,17 +60,17 @@ fn main_point(finding: Finding) -> Text {
     direction = if shift.by > 0 { "high" } else { "low" }
     shifted = moves.count(move => distance(move.planned, move.seen) == shift.by)
     wraps = if shifted < moves.size { ", and one has come round to the other end" } else { "" }
-    return "{shifted} cables are {gap} too {direction} on {shift.switch}{wraps}"
+    return "{shifted} cables are {gap} too {direction} on {shift.device}{wraps}"
   }
 
   count = finding.changes.size
   if finding.kind == :equivalent { return "{count} cables are in ports that do just as well" }
-  "{count} cables are mixed up around {first_port(finding).switch}"
+  "{count} cables are mixed up around {first_port(finding).device}"
 }
 
 pub fn describe(change: Change) -> Text {
   if change.as_move() is some(move) {
-    meant = if move.planned.switch == move.seen.switch {
+    meant = if move.planned.device == move.seen.device {
       move.planned.name
     } else {
       move.planned.label()

@@ -24,7 +24,7 @@ pub data Socket { area: Area, label: Text, faces_down: Bool }
 
 pub data Chassis { key name: Text, area: Area, name_y: Int }
 
-pub data Rack { name: Text, area: Area, switches: List<Chassis> }
+pub data Rack { name: Text, area: Area, devices: List<Chassis> }
 
 pub data Layout {
   width: Int,
@@ -34,7 +34,7 @@ pub data Layout {
   sockets: Map<Port, Socket> = Map(),
 }
 
-// A switch's front, before it has a place. Only ports that the job mentions are drawn.
+// A device's front, before it has a place. Only ports that the job mentions are drawn.
 data Face { name: Text, ports: List<Port>, per_row: Int, socket_width: Int }
 
 fn Face.new(name: Str, ports: [Port], is_core: Bool) -> Face {
@@ -89,14 +89,14 @@ pub fn lay_out(plan: Plan, seen: Wiring) -> Layout {
   layout
 }
 
-// Within a rack, the switch with the most ports is on top.
+// Within a rack, the device with the most ports is on top.
 fn faces_of(plan: Plan, seen: Wiring) -> List<Face> {
   cabled = (plan.wiring.cables + seen.cables).flat_map(cable => [cable.a, cable.b])
   var ports = Set.of(cabled).union(plan.spares).into_list()
   text_order.sort_by(edit ports, end => end.label())
-  var by_switch = ports.group_by(end => end.switch)
-  for name in plan.switches() { _ = by_switch.get_or_insert(name, []) }
-  by_switch
+  var by_device = ports.group_by(end => end.device)
+  for name in plan.devices() { _ = by_device.get_or_insert(name, []) }
+  by_device
     .map((name, held) => Face(name, held, plan.core.has(name)))
     .sorted_by(face => if plan.core.has(face.name) { 0 } else { -Int(face.ports.size) })
 }
@@ -113,16 +113,16 @@ fn Layout.place_core(edit self, faces: [Face]) {
 }
 
 fn Layout.place_rack(edit self, name: Str, faces: [Face], frame: Area) {
-  var switches = List<Chassis>(), y = frame.y + gap
+  var devices = List<Chassis>(), y = frame.y + gap
   for face in faces {
     width = frame.width - 2 * padding
     area = Area { x: frame.x + padding, y, width, height: face.height() }
-    switches.push(Chassis { name: face.name, area, name_y: area.bottom() - padding })
+    devices.push(Chassis { name: face.name, area, name_y: area.bottom() - padding })
     @place_sockets(face, area, y + padding, false)
     y = area.bottom() + 2 * gap
   }
 
-  @racks.push(Rack { name, area: frame, switches })
+  @racks.push(Rack { name, area: frame, devices })
 }
 
 fn Layout.place_sockets(edit self, face: Face, chassis: Area, top: Int, faces_down: Bool) {
@@ -143,8 +143,8 @@ fn Socket.mouth(self, is_downward: Bool) -> (Int, Int) {
 // An SVG path. A cable between two racks arches over them, and one along the core sags.
 pub fn Layout.route(self, cable: Cable) -> Text {
   (one, other) = (@sockets[cable.a], @sockets[cable.b])
-  is_within_rack = cable.a.switch != cable.b.switch and @racks.any(rack => {
-    rack.switches.count(it => it.name == cable.a.switch or it.name == cable.b.switch) == 2
+  is_within_rack = cable.a.device != cable.b.device and @racks.any(rack => {
+    rack.devices.count(it => it.name == cable.a.device or it.name == cable.b.device) == 2
   })
 
   is_down1 = one.faces_down or (is_within_rack and one.area.y < other.area.y)

@@ -19,15 +19,14 @@ test "every port has a place of its own on its switch, inside the picture" {
   row = random_row(each(0..200))
   layout =
     lay_out(Plan { ..row.plan, racks: Map.of(["a", "b"], it => (Text(it), Text("R"))) }, row.seen)
-  switches = layout.core + layout.racks.flat_map(rack => rack.switches)
+  devices = layout.core + layout.racks.flat_map(rack => rack.devices)
   page = Area { x: 0, y: 0, width: layout.width, height: layout.height }
-  for at, chassis in switches {
-    expect holds(page, chassis.area)
-      and not switches[..at].any(it => overlap(it.area, chassis.area))
+  for at, chassis in devices {
+    expect holds(page, chassis.area) and not devices[..at].any(it => overlap(it.area, chassis.area))
   }
 
   for end, socket in layout.sockets {
-    expect switches.any(it => it.name == end.switch and holds(it.area, socket.area))
+    expect devices.any(it => it.name == end.device and holds(it.area, socket.area))
     expect layout.sockets.count((_, other) => overlap(other.area, socket.area)) == 1
   }
 

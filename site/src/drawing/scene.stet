@@ -4,7 +4,7 @@ import ../compare/wording { kind_of_change }
 import ../job/progress { stage_after }
 import ../repair/work { Work }
 import ../rules/cables { Cable, Port }
-import ../rules/reach { connected_switches }
+import ../rules/reach { connected_devices }
 import ../rules/risks { not_known }
 import ../rules/roles { Roles }
 import ../rules/steps { Step }
@@ -53,7 +53,7 @@ pub fn Scene.new(
   Scene {
     wires: wires.values()
       .sorted_by(it => (it.is_lit, it.kind is not none, it.presence is not :absent | :unchecked)),
-    connected: connected_switches(roles, links),
+    connected: connected_devices(roles, links),
     not_known: not_known(roles, links, unchecked),
   }
 }
@@ -89,17 +89,11 @@ pub table Health | label: Str {
 }
 
 pub fn Scene.health_of(self, rack: Rack) -> Health {
-  up = rack.switches.count(switch => @connected.has(switch.name))
-  unsure = rack.switches.count(switch => @not_known.has(switch.name))
-  if up == rack.switches.size { return :up }
+  up = rack.devices.count(device => @connected.has(device.name))
+  unsure = rack.devices.count(device => @not_known.has(device.name))
+  if up == rack.devices.size { return :up }
   if up + unsure == 0 { return :down }
-  if up + unsure < rack.switches.size {
-    :partial
-  } else if up > 0 {
-    :partly_unsure
-  } else {
-    :unsure
-  }
+  if up + unsure < rack.devices.size { :partial } else if up > 0 { :partly_unsure } else { :unsure }
 }
 
 pub fn Scene.health_of_device(self, name: Str) -> Health {

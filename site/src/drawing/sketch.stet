@@ -8,7 +8,7 @@ pub data Strand { left: Size, right: Size, is_seen: Bool }
 
 pub data Sketch { left: List<Port>, right: List<Port>, strands: List<Strand> }
 
-// The ends that are in the wrong ports go on the right, in the order they have on their switch.
+// The ends that are in the wrong ports go on the right, in the order they have on their device.
 pub fn sketch_of(finding: Finding) -> Sketch {
   moves = finding.moves()
   var left = Set.of(moves.map(move => move.stays))

@@ -45,7 +45,7 @@ pub fn keep_work(job: Job, list: Checklist) -> Keeping {
 // A temporary link into a power strip's data port would make it no strip in the new report.
 fn hides_power_strip(links: [Cable], roles: Roles) -> Bool {
   ends = links.flat_map(link => [link.a, link.b])
-  ends.any(end => roles.management_only.has(end.switch) and not roles.is_management(end))
+  ends.any(end => roles.management_only.has(end.device) and not roles.is_management(end))
 }
 
 fn has_temporary_link(done: [Chore]) -> Bool {

@@ -6,7 +6,7 @@ import ../reading/lines { as_pasted, is_headings, meaningful_lines }
 import ../reading/lldp { is_junos_row }
 import ../reading/names { without_zeros }
 import ../reading/report { read_draft, report_from }
-import ../reading/tables { switch_in_prompt }
+import ../reading/tables { device_in_prompt }
 import ../reading/written_report { write_report }
 import ../repair/checklist { Checklist }
 import ../repair/planner { make_repairs }
@@ -67,13 +67,13 @@ fn ports_in(survey: Survey) -> List<Port> {
 
 // Before edition 2, a device that only the report had was never core or a host.
 fn has_unplanned_role(survey: Survey) -> Bool {
-  not survey.plan.switches().has_all(survey.plan.hosts.union(Set.of(survey.plan.core)))
+  not survey.plan.devices().has_all(survey.plan.hosts.union(Set.of(survey.plan.core)))
 }
 
 // Before edition 2, a prompt could pass for headings, and its mode or user for part of a name.
 fn has_unusual_prompt(report_text: Str) -> Bool {
   meaningful_lines(report_text).any(line => {
-    switch_in_prompt(line.text) is not none
+    device_in_prompt(line.text) is not none
       and (is_headings(line.text) or line.text.has('(') or line.text.has('@'))
   })
 }

@@ -68,7 +68,7 @@ pub fn Survey.new(plan_text: Str, report_text: Str) -> Survey {
   // The report needs the plan's names, and the plan's patterns need the report's devices.
   planned = read_plan(plan_text).plan
   report = read_report(report_text, planned)
-  unplanned = report.wiring.switches().difference(planned.switches())
+  unplanned = report.wiring.devices().difference(planned.devices())
   reading = read_plan(plan_text, unplanned: unplanned.keys())
   var survey = Survey {
     plan: reading.plan,

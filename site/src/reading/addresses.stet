@@ -6,7 +6,7 @@ import ./lines { Sighting }
 pub type Answer = named(Port) | assumed(Port) | nameless | contested(Port)
 
 // The ways to choose a port, in the order in which they're tried over all the rows.
-type Round = planned_to_port | planned_to_switch | only_one_left
+type Round = planned_to_port | planned_to_device | only_one_left
 
 // Gives the far port of each sighting that doesn't name it.
 pub fn name_ports(sightings: Set<Sighting>, planned: Wiring) -> Map<Sighting, Answer> {
@@ -17,14 +17,14 @@ pub fn name_ports(sightings: Set<Sighting>, planned: Wiring) -> Map<Sighting, An
     far = far_ends.get(row.near) else continue
 
     // If the other line has another neighbor there, the two will be found to disagree.
-    answers[row] = :named(if far.switch == row.far.switch { far } else { row.far })
+    answers[row] = :named(if far.device == row.far.device { far } else { row.far })
   }
 
   var filled = Set.of(far_ends.keys() + rows.map(row => row.near))
   kept = Map.of(rows.filter(row => row.naming == :assumption), row => (row.near, row.far))
   for row in rows.filter(it => not answers.has(it)) {
     far = if row.naming == :assumption { row.far } else { kept.get(row.near) else continue }
-    if far.switch == row.far.switch { answers[row] = :assumed(far) }
+    if far.device == row.far.device { answers[row] = :assumed(far) }
     filled.add(far)
   }
 
@@ -45,9 +45,9 @@ pub fn name_ports(sightings: Set<Sighting>, planned: Wiring) -> Map<Sighting, An
     }
   }
 
-  cabled = planned.switches()
+  cabled = planned.devices()
   for row in rows.filter(it => not answers.has(it)) {
-    answers[row] = if cabled.has(row.far.switch) { :nameless } else { :named(row.far) }
+    answers[row] = if cabled.has(row.far.device) { :nameless } else { :named(row.far) }
   }
 
   answers
@@ -95,12 +95,12 @@ fn choices(
   free = planned.cables
     .flat_map(cable => [cable.a, cable.b])
     .filter(end => not filled.has(end))
-    .group_by(end => end.switch)
+    .group_by(end => end.device)
   facing = facing_ports(open)
   var takers = Map<Port, List<Sighting>>()
   for row in open {
     // If the neighbor's own table gives addresses back, it says which of its ports lead here.
-    ports = facing.get(row.inward()) else free.get(row.far.switch) else continue
+    ports = facing.get(row.inward()) else free.get(row.far.device) else continue
     if ports.filter(far => far != row.near and suits(round, row.near, far, planned)) is [far] {
       takers.get_or_insert(far, []).push(row)
     }
@@ -113,7 +113,7 @@ fn suits(round: Round, near: Port, far: Port, planned: Wiring) -> Bool {
   meant = planned.cable_in(far)?.other_end(far)
   match round {
     :planned_to_port => meant == near
-    :planned_to_switch => meant?.switch == near.switch
+    :planned_to_device => meant?.device == near.device
     :only_one_left => true
   }
 }

@@ -19,9 +19,9 @@ pub const assumed_mark = " (assumed)"
 // A link as one line of the report has it.
 pub data Sighting { near: Port, far: Port, naming: Naming = :name }
 
-pub fn Sighting.outward(self) -> (Text, Text) { (@near.switch, @far.switch) }
+pub fn Sighting.outward(self) -> (Text, Text) { (@near.device, @far.device) }
 
-pub fn Sighting.inward(self) -> (Text, Text) { (@far.switch, @near.switch) }
+pub fn Sighting.inward(self) -> (Text, Text) { (@far.device, @near.device) }
 
 const arrows: List<Text> = ["-", "--", "->", "<-", "<->", "=>", "→", "↔"]
 
@@ -72,7 +72,7 @@ pub fn words_of(line: Str) -> List<Text> {
 pub fn read_ends(line: Str) -> (Port, Port) {
   match words_of(line) {
     [one, other] => (joined_port(one), joined_port(other))
-    [switch, name, other, other_name] => (port_at(switch, name), port_at(other, other_name))
+    [device, name, other, other_name] => (port_at(device, name), port_at(other, other_name))
     else => fail Unreadable { message: "A cable is two ports, as in spine-1:Eth1 leaf-a1:Eth49." }
   }
 }
@@ -84,12 +84,12 @@ pub fn read_sighting(line: Str) -> Sighting {
 }
 
 fn joined_port(word: Str) -> Port {
-  (switch, name) = word.cut(':')
-  read_port(switch, name else "") else fail not_a_port(word)
+  (device, name) = word.cut(':')
+  read_port(device, name else "") else fail not_a_port(word)
 }
 
-pub fn port_at(switch: Str, name: Str) -> Port {
-  read_port(switch, name) else fail not_a_port("{switch} {name}")
+pub fn port_at(device: Str, name: Str) -> Port {
+  read_port(device, name) else fail not_a_port("{device} {name}")
 }
 
 pub fn not_a_port(text: Str) -> Unreadable {
@@ -101,7 +101,7 @@ pub type Listing { pub readonly wiring: Wiring = Wiring(), first_lines: Map<Cabl
 
 pub fn Listing.new() -> Listing { Listing {} }
 
-// A cable may be listed twice, since the switches at both of its ends report it.
+// A cable may be listed twice, since the devices at both of its ends report it.
 pub fn Listing.add(edit self, one: Port, other: Port, line: Size) {
   cable = Cable.between(one, other)
     else fail Unreadable { message: "A cable can't have both ends in {one.label()}." }

@@ -7,16 +7,16 @@ const address_bytes = ascii_set("0123456789abcdefABCDEF.:-")
 
 data Columns { local: Text, neighbor: Text, remote: Text }
 
-pub fn read_row(switch: Str, line: Str) -> Sighting {
+pub fn read_row(device: Str, line: Str) -> Sighting {
   words = words_of(line)
   if words.size == 2 { return lines.read_sighting(line) }
 
   row = junos_columns(line)
     else arista_columns(words)
     else cisco_columns(words)
-    else fail Unreadable { message: "This isn't a row of {switch}'s table of neighbors." }
+    else fail Unreadable { message: "This isn't a row of {device}'s table of neighbors." }
   Sighting {
-    near: port_at(switch, row.local),
+    near: port_at(device, row.local),
     far: port_at(row.neighbor, row.remote),
     naming: if is_address(row.remote) { :address } else { :name },
   }

@@ -23,18 +23,18 @@ table short_form(kind: Str) -> Str {
   else                                         => kind
 }
 
-pub fn switch_name(text: Str) -> Text { text.lower_ascii() }
+pub fn device_name(text: Str) -> Text { text.lower_ascii() }
 
 // Returns none unless the port has a number or is an address, which keeps prose from being read as
 // cables.
-pub fn read_port(switch: Str, name: Str) -> Port? {
-  if switch.is_empty() or switch.has(':') { return none }
+pub fn read_port(device: Str, name: Str) -> Port? {
+  if device.is_empty() or device.has(':') { return none }
   lower = name.lower_ascii()
-  if is_address(name) { return Port { switch: switch_name(switch), name: lower } }
+  if is_address(name) { return Port { device: device_name(device), name: lower } }
 
   first_digit = try name.bytes.find_where(byte => byte.is_digit())
   kind = short_form(lower[..first_digit])
-  Port { switch: switch_name(switch), name: kind + without_leading_zeros(lower[first_digit..]) }
+  Port { device: device_name(device), name: kind + without_leading_zeros(lower[first_digit..]) }
 }
 
 // Whether a word is a MAC address, as in 3cec.ef12.34a1, 3c:ec:ef:12:34:a1 or 3c-ec-ef-12-34-a1.
@@ -82,7 +82,7 @@ pub fn expand_range(name: Str) -> List<Text>? {
 }
 
 // A pattern may have one `*`, which stands for anything.
-pub fn matches(pattern: Str, switch: Str) -> Bool {
-  (head, some(tail)) = pattern.cut('*') else return pattern == switch
-  switch.strip_prefix(head)?.ends_with(tail) else false
+pub fn matches(pattern: Str, device: Str) -> Bool {
+  (head, some(tail)) = pattern.cut('*') else return pattern == device
+  device.strip_prefix(head)?.ends_with(tail) else false
 }

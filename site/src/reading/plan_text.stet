@@ -29,7 +29,7 @@ pub fn read_plan(text: Str, unplanned: [Text] = []) -> Reading {
     }
   }
 
-  // Racks go first, since one may hold a switch that has no cables. Hosts go last, since they're
+  // Racks go first, since one may hold a device that has no cables. Hosts go last, since they're
   // checked against the whole core.
   notes.sort_by(note => (note.topic is not :rack(_), note.topic is :host))
   var plan = Plan { wiring: listing.wiring, has_host_line: notes.any(note => note.topic is :host) }
@@ -45,23 +45,23 @@ pub fn read_plan(text: Str, unplanned: [Text] = []) -> Reading {
 // For each line that has any, the words that the reader would refuse for matching no device.
 pub fn unknown_names(text: Str) -> Map<Size, List<Text>> {
   notes = lines.meaningful_lines(text).filter_map(read_note)
-  var known = read_plan(text).plan.wiring.switches(), found = Map<Size, List<Text>>()
+  var known = read_plan(text).plan.wiring.devices(), found = Map<Size, List<Text>>()
   for note in notes.sorted_by(note => note.topic is not :rack(_)) {
     // A rack brings in any device that it names in full.
     brought = note.words.filter(word => note.topic is :rack(_) and not word.has('*'))
     unknown = note.words.filter(word => {
-      pattern = names.switch_name(word.cut(':').0)
-      not brought.has(word) and not known.any(switch => names.matches(pattern, switch))
+      pattern = names.device_name(word.cut(':').0)
+      not brought.has(word) and not known.any(device => names.matches(pattern, device))
     })
 
     if not unknown.is_empty() { found[note.line] = unknown }
-    known.extend(brought.map(word => names.switch_name(word)))
+    known.extend(brought.map(word => names.device_name(word)))
   }
 
   found
 }
 
-// The space after the colon tells a note from a cable on a switch that's named "core".
+// The space after the colon tells a note from a cable on a device that's named "core".
 fn read_note(line: Line) -> Note? {
   (heading, some(rest)) = line.text.cut(':') else return none
   if not (rest.bytes.first()?.is_space() else true) { return none }
@@ -80,7 +80,7 @@ fn read_note(line: Line) -> Note? {
   Note { line: line.number, topic, words: lines.words_of(rest) }
 }
 
-// "spare:spine-1:Eth11 leaf-a1:Eth52" would pass for a cable from a switch that's named "spare".
+// "spare:spine-1:Eth11 leaf-a1:Eth52" would pass for a cable from a device that's named "spare".
 fn refuse_cramped_note(line: Line) {
   (heading, some(rest)) = lines.words_of(line.text)[0].cut(':') else return
   if heading.lower_ascii() is "management" | "spare" | "equivalent" and rest.has(':') {
@@ -89,7 +89,7 @@ fn refuse_cramped_note(line: Line) {
 }
 
 fn apply_note(edit plan: Plan, note: Note, unplanned: [Text]) {
-  known = plan.switches()
+  known = plan.devices()
   match note.topic {
     :rack(rack) => for word in note.words { put_in_rack(edit plan, word, rack, known) }
     :core => for word in note.words {
@@ -125,24 +125,24 @@ fn put_in_rack(edit plan: Plan, word: Str, rack: Str, known: Set<Text>) {
     fail Unreadable { message: "A rack lists switches, and “{word}” is a port." }
   }
 
-  switches: List<Text> = if word.has('*') {
-    switches_named(word, known)
+  devices: List<Text> = if word.has('*') {
+    planned_devices_named(word, known)
   } else {
-    [names.switch_name(word)]
+    [names.device_name(word)]
   }
 
-  for switch in switches {
-    if plan.racks.get(switch) is some(other) and other != rack {
-      fail Unreadable { message: "{switch} is already in rack {other}." }
+  for device in devices {
+    if plan.racks.get(device) is some(other) and other != rack {
+      fail Unreadable { message: "{device} is already in rack {other}." }
     }
 
-    plan.racks[switch] = rack
+    plan.racks[device] = rack
   }
 }
 
 // A misspelled core switch would make its racks look cut off already, so a name has to be known.
-fn switches_named(pattern: Str, known: Set<Text>) -> List<Text> {
-  found = known.keys().filter(switch => names.matches(names.switch_name(pattern), switch))
+fn planned_devices_named(pattern: Str, known: Set<Text>) -> List<Text> {
+  found = known.keys().filter(device => names.matches(names.device_name(pattern), device))
   if found.is_empty() {
     fail Unreadable { message: "No cable or rack in the plan has a switch named “{pattern}”." }
   }
@@ -152,9 +152,9 @@ fn switches_named(pattern: Str, known: Set<Text>) -> List<Text> {
 
 // An unplanned device is known only by the name that it reports, which may have a domain.
 fn devices_named(word: Str, known: Set<Text>, unplanned: [Text]) -> List<Text> {
-  if not word.has('*') { return switches_named(word, known) }
-  pattern = names.switch_name(word)
-  switches_named(word, known) + unplanned.filter(device => {
+  if not word.has('*') { return planned_devices_named(word, known) }
+  pattern = names.device_name(word)
+  planned_devices_named(word, known) + unplanned.filter(device => {
     names.matches(pattern, device) or names.matches(pattern, device.cut('.').0)
   })
 }
@@ -165,8 +165,8 @@ fn ports_named(words: [Text], known: Set<Text>, unplanned: [Text] = []) -> List<
     (pattern, some(range)) = word.cut(':') else fail lines.not_a_port(word)
     port_names = names.expand_range(range)
       else fail Unreadable { message: "“{range}” isn't a range of ports, such as Eth49-52." }
-    for switch in devices_named(pattern, known, unplanned) {
-      for name in port_names { ports.push(lines.port_at(switch, name)) }
+    for device in devices_named(pattern, known, unplanned) {
+      for name in port_names { ports.push(lines.port_at(device, name)) }
     }
   }
 

@@ -7,7 +7,7 @@ import ./tables { Draft }
 
 // The links of a name that's refused are left out, or each could be a problem too.
 pub fn with_planned_names(draft: Draft, plan: Plan) -> Draft {
-  Devices { by_name, problems } = match_devices(draft.first_lines, plan.switches())
+  Devices { by_name, problems } = match_devices(draft.first_lines, plan.devices())
   var renamed = Draft {
     tabled: Set.of(draft.tabled.keys().filter_map(name => copy by_name.get(name))),
     problems: draft.problems + problems,
@@ -15,8 +15,8 @@ pub fn with_planned_names(draft: Draft, plan: Plan) -> Draft {
 
   ports = plan.wiring.cables.flat_map(cable => [cable.a, cable.b]).group_by(without_zeros)
   for line, row in draft.sightings {
-    near = Port { ..row.near, switch: by_name.get(row.near.switch) else continue }
-    far = Port { ..row.far, switch: by_name.get(row.far.switch) else continue }
+    near = Port { ..row.near, device: by_name.get(row.near.device) else continue }
+    far = Port { ..row.far, device: by_name.get(row.far.device) else continue }
     renamed.sightings[line] = Sighting {
       ..row,
       near: with_planned_zeros(near, ports),
@@ -58,11 +58,11 @@ fn could_be_one(name: Str, other: Str) -> Bool {
   name.starts_with(other) or other.starts_with(name)
 }
 
-// A switch often reports its neighbor with a domain that the plan leaves off, or the reverse.
-fn with_planned_domain(switch: Str, switches: Set<Text>) -> Text {
-  if switches.has(switch) { return switch }
-  alike = switches.filter(name => switch.starts_with("{name}.") or name.starts_with("{switch}."))
-  if alike.size == 1 { alike.key_at(0) } else { switch }
+// A device often reports its neighbor with a domain that the plan leaves off, or the reverse.
+fn with_planned_domain(device: Str, devices: Set<Text>) -> Text {
+  if devices.has(device) { return device }
+  alike = devices.filter(name => device.starts_with("{name}.") or name.starts_with("{device}."))
+  if alike.size == 1 { alike.key_at(0) } else { device }
 }
 
 // One text may have an address in full, and the other have it without its zeros, as an earlier

@@ -40,7 +40,7 @@ pub fn report_from(draft: Draft, answers: Map<Sighting, Answer>) -> Report {
 fn far_port(row: Sighting, answer: Answer) -> Port {
   trouble = match answer {
     :named(far) | :assumed(far) => return far
-    :nameless => "The plan doesn't tell which of {row.far.switch}'s ports this is."
+    :nameless => "The plan doesn't tell which of {row.far.device}'s ports this is."
     :contested(far) => "This row and another would both be {far.label()}."
   }
 

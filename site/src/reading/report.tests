@@ -1,6 +1,6 @@
 import ../rules/helpers { cable_of }
 
-fn plan_with(switches: [Text]) -> Plan { Plan { racks: Map.of(switches, name => (name, name)) } }
+fn plan_with(devices: [Text]) -> Plan { Plan { racks: Map.of(devices, name => (name, name)) } }
 
 fn cables_in(text: Str) -> List<Text> {
   report = read_report(text, plan_with(["leaf", "spine.dc"]))
@@ -263,7 +263,7 @@ test "names are taken for one device just when each of every two begins with the
 
   report = read_report(text, plan_with(["s", "leaf"]))
   expect report.problems.map(it => it.line) == expected
-  if expected.is_empty() { expect report.wiring.switches() == Set.of(["leaf", "s"]) }
+  if expected.is_empty() { expect report.wiring.devices() == Set.of(["leaf", "s"]) }
 }
 
 test "a second name is the only problem, though both devices use the same port" {

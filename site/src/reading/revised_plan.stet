@@ -42,14 +42,14 @@ fn strike(line: Str, gone: [Text]) -> Text {
 fn rewrite(line: Str, first: Port, change: Change) -> Text {
   cable = change.seen() else return "# Dropped: {line}"
   near = [cable.a, cable.b].first_where(end => end == first)
-    else [cable.a, cable.b].first_where(end => end.switch == first.switch)
+    else [cable.a, cable.b].first_where(end => end.device == first.device)
     else if change.as_move() is some(move) { move.seen } else { cable.a }
   far = cable.other_end(near)
 
   (content, comment) = lines.cut_comment(line)
   separator = [",", ";", "\t"].first_where(it => content.trim().contains(it)) else " "
   cells: List<Text> = if lines.words_of(content).size == 4 {
-    [near.switch, near.name, far.switch, far.name]
+    [near.device, near.name, far.device, far.name]
   } else {
     [near.label(), far.label()]
   }

@@ -66,7 +66,7 @@ test "whichever findings are accepted, the new plan reads back with just those c
 // A plan that names each of its devices on lines of every kind, by name or by pattern.
 fn annotated(plan: Plan, star: Str, ending: Str) -> Text {
   var text = ""
-  for at, name in plan.switches().keys() {
+  for at, name in plan.devices().keys() {
     text.add("{if plan.core.has(name) { "core" } else { "host" }}: {name}{star}{ending}")
     text.add("spare: {name}{star}:8{ending}equivalent: {name}:8-9 # uplinks{ending}")
     text.add("management: {name}{star}:em0 {name}{star}{ending}")
@@ -85,16 +85,16 @@ test "the new plan can be read, and keeps all that it said of the devices that a
   (before, after) = (read_plan(text).plan, read_plan(revised))
   expect after.problems.is_empty()
 
-  left = after.plan.switches()
+  left = after.plan.devices()
   expect after.plan.core == before.core.filter(name => left.has(name))
   expect after.plan.hosts == before.hosts.filter(name => left.has(name))
-  expect after.plan.spares == before.spares.filter(end => left.has(end.switch))
-  expect after.plan.management_ports == before.management_ports.filter(end => left.has(end.switch))
+  expect after.plan.spares == before.spares.filter(end => left.has(end.device))
+  expect after.plan.management_ports == before.management_ports.filter(end => left.has(end.device))
   expect after.plan.management_switches == before.management_switches.filter(name => left.has(name))
   expect after.plan.racks.keys() == before.racks.keys().filter(name => left.has(name))
 
   // A line that's about none of the accepted cables' devices is kept to the byte.
-  touched = accepted.flat_map(change => change.ports()).map(end => end.switch)
+  touched = accepted.flat_map(change => change.ports()).map(end => end.device)
   kept = revised.split('\n').list()
   for at, line in text.split('\n').list() {
     is_touched = lines.words_of(line).any(word => touched.has(word.cut(':').0.cut('*').0))

@@ -1,10 +1,10 @@
 // Follows a report from line to line: which table each is in, and which hold no link. A table
-// doesn't name its own switch, so that comes from the prompt above it. lldp.stet reads the rows.
+// doesn't name its own device, so that comes from the prompt above it. lldp.stet reads the rows.
 import ./lines {
   Line, Problem, Sighting, Unreadable, is_headings, meaningful_lines, read_sighting, words_of,
 }
 import ./lldp { is_cisco_row, read_row }
-import ./names { switch_name }
+import ./names { device_name }
 
 const filler: List<Text> = [
   "(", "---", "capability codes", "last table change", "number of table", "total entries",
@@ -31,7 +31,7 @@ pub fn read_lines(text: Str) -> Draft {
         message = "This line has a pager's mark, such as --More--. Take the mark out."
         draft.problems.push(Problem { line: line.number, message })
       } else if at == 0 and block.prompted is some(name) {
-        draft.add_table(switch_name(name), line)
+        draft.add_table(device_name(name), line)
         current = table_under(line.text, name, current)
       } else {
         draft.add_link(line, edit current) catch e {
@@ -44,9 +44,9 @@ pub fn read_lines(text: Str) -> Draft {
   draft
 }
 
-fn Draft.add_table(edit self, switch: Str, prompt: Line) {
-  @tabled.add(switch)
-  _ = @first_lines.get_or_insert(switch, prompt.number)
+fn Draft.add_table(edit self, device: Str, prompt: Line) {
+  @tabled.add(device)
+  _ = @first_lines.get_or_insert(device, prompt.number)
 }
 
 fn Draft.add_link(edit self, line: Line, edit current: Table?) {
@@ -58,7 +58,7 @@ fn Draft.add_link(edit self, line: Line, edit current: Table?) {
   }
 
   for end in [row.near, row.far] {
-    _ = @first_lines.get_or_insert(end.switch, line.begun_on else line.number)
+    _ = @first_lines.get_or_insert(end.device, line.begun_on else line.number)
   }
 
   @sightings[line.number] = row
@@ -78,7 +78,7 @@ fn blocks_of(text: Str) -> List<Block> {
     if is_under_row and is_wrapped_row(above, line.text) {
       edit row = block.lines[block.lines.size - 1]
       row = Line { number: line.number, text: "{above} {line.text}", begun_on: row.number }
-    } else if switch_in_prompt(line.text) is some(name) {
+    } else if device_in_prompt(line.text) is some(name) {
       if is_banner(above) { _ = block.lines.pop() }
       blocks.push(replace(edit block, Block { prompted: name, lines: [line] }))
     } else {
@@ -91,7 +91,7 @@ fn blocks_of(text: Str) -> List<Block> {
 }
 
 // Gives "leaf-a1" for "leaf-a1# show lldp neighbors", and for "admin@leaf-a1(config)>".
-pub fn switch_in_prompt(line: Str) -> Str? {
+pub fn device_in_prompt(line: Str) -> Str? {
   mark = try line.bytes.find_where(byte => byte is '#' | '>')
   (prompt, command) = (line[..mark], line[mark + 1..].trim().lower_ascii())
   name = (prompt.cut('@').1 else prompt).cut('(').0
@@ -127,22 +127,22 @@ fn is_spoiled_by_pager(line: Str) -> Bool {
 }
 
 // The table under a prompt.
-type Table { switch: Text, has_begun: Bool = false }
+type Table { device: Text, has_begun: Bool = false }
 
 // A switch prints its prompt again after a table, and that doesn't begin another.
-fn table_under(prompt: Str, switch: Str, current: Table?) -> Table? {
+fn table_under(prompt: Str, device: Str, current: Table?) -> Table? {
   is_bare = prompt.ends_with("#") or prompt.ends_with(">")
-  if is_bare and current?.switch == switch { current } else { Table { switch } }
+  if is_bare and current?.device == device { current } else { Table { device } }
 }
 
 // Returns none for a line that has no link. Only known lines are skipped, since any other might be
-// a link, or the next switch's prompt.
+// a link, or the next device's prompt.
 fn Table.read_line(edit self, line: Str) -> Sighting? {
   if is_filler(line) { return none }
   is_first = not replace(edit @has_begun, true)
 
   // A lone word, such as "transport", is the name from a row that was cut short.
-  if not is_headings(line) or words_of(line).size == 1 { return read_row(@switch, line) }
+  if not is_headings(line) or words_of(line).size == 1 { return read_row(@device, line) }
   if is_first { return none }
   fail Unreadable { message: "Each table needs its own prompt, such as leaf-a1# above it." }
 }

@@ -17,6 +17,6 @@ pub fn write_report(links: [Cable], assumed: Set<Port>, tabled: Set<Text>) -> Te
     text.add("# These gave tables, so all of their links are above.\n")
   }
 
-  for switch in tabled { text.add("{switch}#\n") }
+  for device in tabled { text.add("{device}#\n") }
   text
 }

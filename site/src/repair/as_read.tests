@@ -162,7 +162,7 @@ fn devices_said(plan: Plan, phrase: Text?, is_brief: Bool = false) -> Set<Text> 
 pub fn act_out(row: Row, repairs: [Finding], sheet: Sheet, unchecked: [Cable] = []) {
   var technicians = choices_of(unchecked).map(there => Technician(row, there))
   ends = (row.plan.wiring.cables + row.seen.cables).flat_map(cable => [cable.a, cable.b])
-  devices = Set.of(row.plan.racks.keys() + ends.map(end => end.switch))
+  devices = Set.of(row.plan.racks.keys() + ends.map(end => end.device))
   maybe_up = Set.of(technicians.flat_map(it => it.connected().keys()))
   expect devices_said(row.plan, sheet.cut_off) == devices.difference(maybe_up)
   expect devices_said(row.plan, sheet.not_known, is_brief: true)

@@ -2,15 +2,15 @@
 import extra/text_order
 import ../rules/plan { Plan }
 
-pub spec fn mentions(text: Str, switches: [Text]) -> Bool {
-  every switch in switches { text.contains(switch) }
+pub spec fn mentions(text: Str, devices: [Text]) -> Bool {
+  every device in devices { text.contains(device) }
 }
 
 // Gives "kvm-a6 in rack A6 and stor-a7 in rack A7".
-pub fn name_switches(plan: Plan, switches: [Text]) -> Text {
-  claim mentions(result, switches)
+pub fn name_devices(plan: Plan, devices: [Text]) -> Text {
+  claim mentions(result, devices)
 
-  by_rack = switches.group_by(switch => copy plan.racks.get(switch))
+  by_rack = devices.group_by(device => copy plan.racks.get(device))
   by_rack.map((rack, held) => name_in_rack(rack, held)).join(" and ")
 }
 
@@ -35,7 +35,7 @@ fn name_in_rack(rack: Text?, held: [Text]) -> Text {
   claim mentions(result, held)
 
   names = held.join(", ")
-  prove every switch in held { names.contains(switch) } by { prove appears_at(switch, switch, 0) }
+  prove every device in held { names.contains(device) } by { prove appears_at(device, device, 0) }
 
   name = rack else return names
   "{names} in rack {name}"

@@ -232,10 +232,10 @@ test "a repair isn't given up because another is a dead end at one of its switch
 test "with spare ports everywhere, only a repair that strands a switch is put off" {
   set_time_limit(120s)
   row = any_row(each(-1500..3000))
-  switches =
-    row.plan.switches().union(Set.of(row.seen.cables.flat_map(it => [it.a.switch, it.b.switch])))
+  devices =
+    row.plan.devices().union(Set.of(row.seen.cables.flat_map(it => [it.a.device, it.b.device])))
   spares =
-    switches.keys().flat_map(switch => List.filled_by(6, n => cables.Port { switch, name: "9{n}" }))
+    devices.keys().flat_map(device => List.filled_by(6, n => cables.Port { device, name: "9{n}" }))
   list = make_checklist(
     Plan { ..row.plan, spares: Set.of(spares) },
     row.seen,

@@ -2,7 +2,7 @@
 // mistake here could put a repair off, but couldn't make a step unsafe.
 import ../compare/findings { Finding }
 import ../rules/cables { Cable, Port }
-import ../rules/reach { connected_switches }
+import ../rules/reach { connected_devices }
 import ../rules/roles { Roles }
 import ../rules/sequence { Sequence }
 import ../rules/steps { Step }
@@ -11,7 +11,7 @@ import ./agenda { Agenda }
 // `agenda` has the repair's steps, and those of any that are made with it.
 pub fn is_dead_end(finding: Finding, row: Sequence, agenda: Agenda, spares: [Port]) -> Bool {
   taken_out = finding.seen()
-  Set.of(taken_out.flat_map(cable => [cable.a.switch, cable.b.switch])).any(device => {
+  Set.of(taken_out.flat_map(cable => [cable.a.device, cable.b.device])).any(device => {
     feeds = row.links.filter(link => could_feed(link, device, row.roles))
     not row.roles.core.has(device)
       and feeds.all(link => taken_out.has(link))
@@ -24,13 +24,13 @@ pub fn is_dead_end(finding: Finding, row: Sequence, agenda: Agenda, spares: [Por
 // Whether a device could be connected without any unchecked cable of its own.
 fn could_depend_on_links(device: Str, row: Sequence) -> Bool {
   if row.connected.has(device) { return true }
-  others = row.unchecked.filter(it => it.a.switch != device and it.b.switch != device)
-  not others.is_empty() and connected_switches(row.roles, row.links + others).has(device)
+  others = row.unchecked.filter(it => it.a.device != device and it.b.device != device)
+  not others.is_empty() and connected_devices(row.roles, row.links + others).has(device)
 }
 
 fn can_take_extra_cable(device: Str, roles: Roles, spares: [Port]) -> Bool {
-  spares.any(spare => spare.switch == device and roles.can_be_fed(spare)) and spares.any(spare => {
-    spare.switch != device and roles.can_feed(spare) and roles.passes_on(spare.switch, device)
+  spares.any(spare => spare.device == device and roles.can_be_fed(spare)) and spares.any(spare => {
+    spare.device != device and roles.can_feed(spare) and roles.passes_on(spare.device, device)
   })
 }
 
@@ -43,7 +43,7 @@ fn can_hand_over(
   spares: [Port],
 ) -> Bool {
   plugs = agenda.plugs
-    .filter(chore => chore.step.cable.a.switch == device or chore.step.cable.b.switch == device)
+    .filter(chore => chore.step.cable.a.device == device or chore.step.cable.b.device == device)
     .map(chore => chore.step)
   lasting = plugs.filter(plug => could_feed(plug.cable, device, roles))
   is_direct =
@@ -55,10 +55,10 @@ fn can_hand_over(
 }
 
 fn could_feed(cable: Cable, device: Str, roles: Roles) -> Bool {
-  (cable.a.switch == device and roles.can_link(cable.b, cable.a))
-    or (cable.b.switch == device and roles.can_link(cable.a, cable.b))
+  (cable.a.device == device and roles.can_link(cable.b, cable.a))
+    or (cable.b.device == device and roles.can_link(cable.a, cable.b))
 }
 
 fn can_park(plug: Step, spares: [Port]) -> Bool {
-  plug.ends != :both and spares.any(spare => spare.switch == plug.near().switch)
+  plug.ends != :both and spares.any(spare => spare.device == plug.near().device)
 }

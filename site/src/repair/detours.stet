@@ -1,6 +1,6 @@
-// Finds a temporary link that keeps switches connected while their only path is unplugged.
+// Finds a temporary link that keeps devices connected while their only path is unplugged.
 import ../rules/cables { Cable, Port }
-import ../rules/reach { connected_switches }
+import ../rules/reach { connected_devices }
 import ../rules/roles { Roles }
 import ../rules/sequence { Sequence, apply }
 import ../rules/steps { Step }
@@ -15,7 +15,7 @@ pub data Means { spares: List<Port>, way: Way }
 data Gap { staying: Set<Text>, cuts_off_switch: Bool, cuts_off_data_switch: Bool }
 
 fn Gap.new(row: Sequence, step: Step) -> Gap {
-  staying = connected_switches(row.roles, apply(row.links, step))
+  staying = connected_devices(row.roles, apply(row.links, step))
   switches = row.connected.filter(name => not staying.has(name) and not row.roles.hosts.has(name))
   Gap {
     staying,
@@ -27,13 +27,13 @@ fn Gap.new(row: Sequence, step: Step) -> Gap {
 // A link to a host saves that host alone, which isn't enough if its switch would go down too. Nor
 // does one to a management switch save the switch that it hangs from.
 fn Gap.is_outer(self, roles: Roles, end: Port) -> Bool {
-  is_enough = not (@cuts_off_switch and roles.hosts.has(end.switch))
-    and not (@cuts_off_data_switch and roles.management_switches.has(end.switch))
-  not @staying.has(end.switch) and roles.can_be_fed(end) and is_enough
+  is_enough = not (@cuts_off_switch and roles.hosts.has(end.device))
+    and not (@cuts_off_data_switch and roles.management_switches.has(end.device))
+  not @staying.has(end.device) and roles.can_be_fed(end) and is_enough
 }
 
 fn Gap.is_bridged(self, roles: Roles, inner: Port, outer: Port) -> Bool {
-  @staying.has(inner.switch) and @is_outer(roles, outer) and roles.can_link(inner, outer)
+  @staying.has(inner.device) and @is_outer(roles, outer) and roles.can_link(inner, outer)
 }
 
 fn Gap.is_crossed_by(self, roles: Roles, one: Port, other: Port) -> Bool {
@@ -50,7 +50,7 @@ pub fn find_detour(row: Sequence, agenda: Agenda, blocked: Chore, means: Means) 
   }
 
   if means.way == :directly { return none }
-  free = means.spares.filter(spare => not row.filled.has(spare) and row.connected.has(spare.switch))
+  free = means.spares.filter(spare => not row.filled.has(spare) and row.connected.has(spare.device))
   if free.is_empty() { return none }
 
   gap = Gap(row, blocked.step)
@@ -58,14 +58,14 @@ pub fn find_detour(row: Sequence, agenda: Agenda, blocked: Chore, means: Means) 
   extra_cable(row, blocked, free, gap)
 }
 
-// An end that's hanging can wait in a spare port of the switch that it's going to. That takes one
+// An end that's hanging can wait in a spare port of the device that it's going to. That takes one
 // spare port, and no extra cable.
 fn parked(row: Sequence, agenda: Agenda, free: [Port], gap: Gap) -> Chore? {
   for chore in agenda.plugs {
     (target, far) = (chore.step.near(), chore.step.far())
-    if chore.step.ends == :both or not row.connected.has(far.switch) { continue }
+    if chore.step.ends == :both or not row.connected.has(far.device) { continue }
     spare = free.first_where(
-      it => it.switch == target.switch and gap.is_crossed_by(row.roles, it, far)
+      it => it.device == target.device and gap.is_crossed_by(row.roles, it, far)
     ) else continue
     if not row.is_loose(far) { continue }
 
@@ -78,8 +78,8 @@ fn parked(row: Sequence, agenda: Agenda, free: [Port], gap: Gap) -> Chore? {
 
 // The best place for an extra cable is beside the one that it stands in for, and then the core.
 fn extra_cable(row: Sequence, blocked: Chore, free: [Port], gap: Gap) -> Chore? {
-  beside = [blocked.step.cable.a.switch, blocked.step.cable.b.switch]
-  best_first = free.sorted_by(it => (not beside.has(it.switch), not row.roles.core.has(it.switch)))
+  beside = [blocked.step.cable.a.device, blocked.step.cable.b.device]
+  best_first = free.sorted_by(it => (not beside.has(it.device), not row.roles.core.has(it.device)))
   outer = try best_first.first_where(spare => gap.is_outer(row.roles, spare))
   inner = try best_first.first_where(spare => gap.is_bridged(row.roles, spare, outer))
   step = Step.whole(:plug, try Cable.between(inner, outer))

@@ -1,7 +1,7 @@
 // The repairs that are put off until racks are allowed to be down, and what each takes down.
 import ../compare/findings { Finding }
 import ../rules/cables { Cable, Port }
-import ../rules/reach { connected_switches, is_cut_off }
+import ../rules/reach { connected_devices, is_cut_off }
 import ../rules/risks { at_risk, not_known }
 import ../rules/roles { Roles }
 import ../rules/sequence { Sequence, apply }
@@ -11,25 +11,25 @@ import ../rules/steps {
 }
 import ./agenda { Agenda, leaving, touching }
 
-// The switches that go down during some steps, and those of them that don't come back. The
+// The devices that go down during some steps, and those of them that don't come back. The
 // `endangered` ones are not known, and could go down too.
 pub data Loss { interrupted: List<Text>, stranded: List<Text>, endangered: List<Text> }
 
-pub spec fn goes_down(switch: Text, roles: Roles, links: [Cable], order: [Step]) -> Bool {
-  any done in 1..=order.size { is_cut_off(switch, roles, links_after(links, order[..done])) }
+pub spec fn goes_down(device: Text, roles: Roles, links: [Cable], order: [Step]) -> Bool {
+  any done in 1..=order.size { is_cut_off(device, roles, links_after(links, order[..done])) }
 }
 
-// Whether a loss has just the switches that these steps cut off, in a row that has these links.
+// Whether a loss has just the devices that these steps cut off, in a row that has these links.
 pub spec fn Loss.is_from(self, roles: Roles, links: [Cable], order: [Step]) -> Bool {
-  every switch: Text {
-    was_connected = not is_cut_off(switch, roles, links)
-    stays_down = is_cut_off(switch, roles, links_after(links, order))
-    @interrupted.has(switch) == (was_connected and goes_down(switch, roles, links, order))
-      and @stranded.has(switch) == (was_connected and stays_down)
+  every device: Text {
+    was_connected = not is_cut_off(device, roles, links)
+    stays_down = is_cut_off(device, roles, links_after(links, order))
+    @interrupted.has(device) == (was_connected and goes_down(device, roles, links, order))
+      and @stranded.has(device) == (was_connected and stays_down)
   }
 }
 
-// One repair may take away the path that spared a switch during another. So there's a loss for
+// One repair may take away the path that spared a device during another. So there's a loss for
 // making this one straight after the checklist, and one for making it after those listed above it.
 pub type Downtime {
   pub readonly repair: Size,
@@ -55,8 +55,8 @@ pub spec fn has_true_losses(windows: [Downtime], end: Sequence) -> Bool {
 data Room { links: List<Cable>, connected: Set<Text> }
 
 spec fn Room.is_known(self, roles: Roles) -> Bool {
-  every switch: Text {
-    @connected.has(switch) == not is_cut_off(switch, roles, @links)
+  every device: Text {
+    @connected.has(device) == not is_cut_off(device, roles, @links)
   }
 }
 
@@ -147,17 +147,17 @@ fn Room.undergo(edit self, roles: Roles, unchecked: [Cable], order: [Step]) -> L
   var interrupted = Set<Text>(), down = Set<Text>()
   for at, step in order {
     invariant @is_known(roles) and @links == links_after(old @links, order[..at])
-    invariant every switch: Text {
-      down.has(switch) == (before.has(switch) and not @connected.has(switch))
+    invariant every device: Text {
+      down.has(device) == (before.has(device) and not @connected.has(device))
     }
 
-    invariant every switch: Text {
-      interrupted.has(switch)
-        == (before.has(switch) and goes_down(switch, roles, old @links, order[..at]))
+    invariant every device: Text {
+      interrupted.has(device)
+        == (before.has(device) and goes_down(device, roles, old @links, order[..at]))
     }
 
     @links = apply(@links, step)
-    @connected = connected_switches(roles, @links)
+    @connected = connected_devices(roles, @links)
     down = before.difference(@connected)
     interrupted.add_all(down)
     prove @links == links_after(old @links, order[..at + 1])
@@ -182,9 +182,9 @@ fn endangered_by(order: [Step], roles: Roles, start: [Cable], unchecked: [Cable]
 
 proof fn goes_down_by_one_more(roles: Roles, links: [Cable], order: [Step], at: Int) {
   require 0 <= at < order.size
-  claim every switch: Text {
-    goes_down(switch, roles, links, order[..at + 1])
-      == (goes_down(switch, roles, links, order[..at])
-        or is_cut_off(switch, roles, links_after(links, order[..at + 1])))
+  claim every device: Text {
+    goes_down(device, roles, links, order[..at + 1])
+      == (goes_down(device, roles, links, order[..at])
+        or is_cut_off(device, roles, links_after(links, order[..at + 1])))
   }
 }

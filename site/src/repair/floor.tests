@@ -32,35 +32,35 @@ fn Floor.cord_in(self, ports: [Port]) -> Int {
 // `row` has the two texts, which give each device its role.
 pub fn Floor.connected(self, row: Row) -> Set<Text> {
   var found = Set<Text>()
-  for switch in row.plan.core { @visit(row, switch, edit found) }
+  for device in row.plan.core { @visit(row, device, edit found) }
   found
 }
 
-fn Floor.visit(self, row: Row, switch: Str, edit found: Set<Text>) {
-  if not found.add(switch) or is_host(row, switch) { return }
-  for cord in @cords.filter(it => it.any(end => end.switch == switch)) {
-    if cord.any(end => is_mgmt(row.plan, end) and not is_power_strip(row, end.switch)) { continue }
+fn Floor.visit(self, row: Row, device: Str, edit found: Set<Text>) {
+  if not found.add(device) or is_host(row, device) { return }
+  for cord in @cords.filter(it => it.any(end => end.device == device)) {
+    if cord.any(end => is_mgmt(row.plan, end) and not is_power_strip(row, end.device)) { continue }
     for end in cord {
       is_for_management =
-        row.plan.management_switches.has(end.switch) or is_power_strip(row, end.switch)
-      if is_for_management or not row.plan.management_switches.has(switch) {
-        @visit(row, end.switch, edit found)
+        row.plan.management_switches.has(end.device) or is_power_strip(row, end.device)
+      if is_for_management or not row.plan.management_switches.has(device) {
+        @visit(row, end.device, edit found)
       }
     }
   }
 }
 
-fn is_host(row: Row, switch: Str) -> Bool {
-  row.plan.hosts.has(switch) or is_power_strip(row, switch) or doubtful_in(row).has(switch)
+fn is_host(row: Row, device: Str) -> Bool {
+  row.plan.hosts.has(device) or is_power_strip(row, device) or doubtful_in(row).has(device)
 }
 
 // The devices that only the report has, and that nothing else gives a role.
 pub fn doubtful_in(row: Row) -> Set<Text> {
-  Set.of(row.seen.cables.flat_map(it => [it.a.switch, it.b.switch])).filter(switch => {
-    is_planned = row.plan.racks.has(switch)
-      or row.plan.wiring.cables.any(it => it.a.switch == switch or it.b.switch == switch)
-    has_role = row.plan.core.has(switch) or row.plan.hosts.has(switch)
-    not is_planned and not has_role and not is_power_strip(row, switch)
+  Set.of(row.seen.cables.flat_map(it => [it.a.device, it.b.device])).filter(device => {
+    is_planned = row.plan.racks.has(device)
+      or row.plan.wiring.cables.any(it => it.a.device == device or it.b.device == device)
+    has_role = row.plan.core.has(device) or row.plan.hosts.has(device)
+    not is_planned and not has_role and not is_power_strip(row, device)
   })
 }
 
@@ -76,10 +76,10 @@ fn is_mgmt(plan: Plan, end: Port) -> Bool {
     or management_kinds.any(kind => end.name.strip_prefix(kind)?.to_int() is not none)
 }
 
-fn is_power_strip(row: Row, switch: Str) -> Bool {
+fn is_power_strip(row: Row, device: Str) -> Bool {
   cables = row.plan.wiring.cables + row.seen.cables
-  own = cables.flat_map(it => [it.a, it.b]).filter(end => end.switch == switch)
-  not row.plan.core.has(switch) and not own.is_empty() and own.all(end => is_mgmt(row.plan, end))
+  own = cables.flat_map(it => [it.a, it.b]).filter(end => end.device == device)
+  not row.plan.core.has(device) and not own.is_empty() and own.all(end => is_mgmt(row.plan, end))
 }
 
 pub fn Floor.layout(self) -> List<List<Port>> { @cords.map(cord => cord.sorted()).sorted() }

@@ -43,16 +43,16 @@ pub spec fn Instruction.tells(
       == (if is_temporary { "Park in the spare port " } else { "Plug into " })
         + place(plan, handled)
     and @detail
-      == "Use the end from {from.switch}:{from.name}, which leads to "
+      == "Use the end from {from.device}:{from.name}, which leads to "
         + place(plan, held)
         + ". {check_new_port} {wait_for_link}"
 }
 
 spec fn place(plan: Plan, end: Port) -> [u8] {
-  if plan.racks.get(end.switch) is some(rack) {
-    "{end.switch}:{end.name} ({rack})"
+  if plan.racks.get(end.device) is some(rack) {
+    "{end.device}:{end.name} ({rack})"
   } else {
-    "{end.switch}:{end.name}"
+    "{end.device}:{end.name}"
   }
 }
 
@@ -124,6 +124,6 @@ fn came_from(earlier: [Step], step: Step) -> Port {
 }
 
 fn located(plan: Plan, end: Port) -> Text {
-  rack = plan.racks.get(end.switch) else return end.label()
+  rack = plan.racks.get(end.device) else return end.label()
   "{end.label()} ({rack})"
 }

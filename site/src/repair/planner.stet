@@ -97,7 +97,7 @@ fn make_any(edit work: Work, repairs: [Finding], edit pending: List<Size>, spare
     or together(edit work, repairs, edit pending, by_extra_cable)
 }
 
-// Repairs at switches that are cut off go first, before another repair connects them.
+// Repairs at devices that are cut off go first, before another repair connects them.
 fn first_order(repairs: [Finding], start: Sequence) -> List<Size> {
   claim are_places(result, repairs)
   claim every repair: Size { result.count_of(repair) <= 1 }

@@ -6,13 +6,13 @@ import ../rules/cables { Cable, Port, Wiring }
 import ../rules/random_rows { Glimpse, Row, racked_row }
 import ./floor { Floor }
 
-// The plan's cables, with the end in `slipped` moved, and perhaps two others crossed at one switch.
+// The plan's cables, with the end in `slipped` moved, and perhaps two others crossed at one device.
 fn miswired(planned: Wiring, slipped: Port, edit rng: random.Rng) -> Wiring {
   moved = planned.cable_in(slipped) else panic("a cable is there")
   ends = planned.cables.filter(it => it != moved).flat_map(it => [it.a, it.b])
   var places = Map.of([slipped], end => (end, Port { ..end, name: "9" }))
   one = ends[rng.below(ends.size)]
-  beside = ends.filter(end => end.switch == one.switch)
+  beside = ends.filter(end => end.device == one.device)
   other = beside[rng.below(beside.size)]
   places[one] = other
   places[other] = one
@@ -37,9 +37,9 @@ test "whichever tables show a crossed pair, no step cuts off a working device or
     var rng = random.new(number + 4_000_000), seen = Wiring()
     slipped = ends[rng.below(ends.size)]
     room = Row { plan, seen: miswired(plan.wiring, slipped, edit rng) }
-    tabled = Set.of([slipped.switch, ends[rng.below(ends.size)].switch])
+    tabled = Set.of([slipped.device, ends[rng.below(ends.size)].device])
     for cable in room.seen.cables {
-      if tabled.has(cable.a.switch) or tabled.has(cable.b.switch) { expect seen.add(cable) }
+      if tabled.has(cable.a.device) or tabled.has(cable.b.device) { expect seen.add(cable) }
     }
 
     report = Glimpse { row: Row { plan, seen }, tabled }.report_text()

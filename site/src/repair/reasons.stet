@@ -1,16 +1,16 @@
 // Why a repair waits or needs downtime, in a technician's words.
 import ../rules/plan { Plan }
-import ./by_rack { mentions, name_switches }
+import ./by_rack { mentions, name_devices }
 import ./downtime { Downtime }
 import ./waiting { Wait }
 
 pub fn reason_to_wait(plan: Plan, wait: Wait) -> Text {
   claim mentions(result, wait.at_risk)
 
-  "At risk: {name_switches(plan, wait.at_risk)}."
+  "At risk: {name_devices(plan, wait.at_risk)}."
 }
 
-// The words on either side of some switches' names.
+// The words on either side of some devices' names.
 table Clause       | before: Str                                        | after: Str {
   interrupts       | "This takes down "                                 | " for a moment, and no way round was found."
   strands          | "This would leave "                                | " with no path to the core, even once it's finished."
@@ -55,28 +55,28 @@ pub fn reason_for(plan: Plan, window: Downtime) -> Text {
   text
 }
 
-// Adds a sentence about some switches, if there are any.
-fn say(edit text: Text, plan: Plan, clause: Clause, switches: [Text]) {
-  claim mentions(text, switches)
+// Adds a sentence about some devices, if there are any.
+fn say(edit text: Text, plan: Plan, clause: Clause, devices: [Text]) {
+  claim mentions(text, devices)
   claim every word: Text {
     if (old text).contains(word) { text.contains(word) }
   }
 
-  if switches.is_empty() { return }
-  text.add("{clause.before}{name_switches(plan, switches)}{clause.after}")
+  if devices.is_empty() { return }
+  text.add("{clause.before}{name_devices(plan, devices)}{clause.after}")
 }
 
-fn apart_from(switches: [Text], others: [Text]) -> List<Text> {
-  switches.filter(switch => not others.has(switch))
+fn apart_from(devices: [Text], others: [Text]) -> List<Text> {
+  devices.filter(device => not others.has(device))
 }
 
 fn advice(plan: Plan) -> Text {
   var text = "A free spare port on each side of the break would allow a temporary link."
-  if plan.spares.any(spare => plan.is_management(spare) or plan.hosts.has(spare.switch)) {
+  if plan.spares.any(spare => plan.is_management(spare) or plan.hosts.has(spare.device)) {
     text.add(" It can't lead through a host or a management port.")
   }
 
-  if plan.spares.any(spare => plan.management_switches.has(spare.switch)) {
+  if plan.spares.any(spare => plan.management_switches.has(spare.device)) {
     text.add(" A management switch can connect only a power strip or another of its kind.")
   }
 

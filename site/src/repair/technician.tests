@@ -77,7 +77,7 @@ fn Technician.borrow(edit self, spare: Port) {
 fn Technician.locate(self, place: Str) -> Port {
   (label, rack) = place.cut(' ')
   end = port_of(label)
-  expect rack.map(it => Text(it)) == @row.plan.racks.get(end.switch).map(name => "({name})")
+  expect rack.map(it => Text(it)) == @row.plan.racks.get(end.device).map(name => "({name})")
   end
 }
 

@@ -2,10 +2,10 @@
 import extra/text_order
 import ../rules/cables { Cable }
 import ../rules/plan { Plan }
-import ../rules/reach { connected_switches }
+import ../rules/reach { connected_devices }
 import ../rules/risks { not_known }
 import ../rules/roles { Roles }
-import ./by_rack { name_briefly, name_switches }
+import ./by_rack { name_briefly, name_devices }
 import ./checklist { Checklist }
 
 // A server is never known by its name, so the checklist says what it takes for granted.
@@ -17,12 +17,12 @@ pub fn server_warning(plan: Plan) -> Str? {
 // The steps don't protect these devices, and a misread report can make that the whole row.
 pub fn cut_off_warning(plan: Plan, list: Checklist) -> Text? {
   row = list.work.sequence
-  reported = Set.of(row.start.flat_map(cable => [cable.a.switch, cable.b.switch]))
-  dark = plan.switches()
+  reported = Set.of(row.start.flat_map(cable => [cable.a.device, cable.b.device]))
+  dark = plan.devices()
     .union(reported)
-    .difference(connected_switches(row.roles, row.start + row.unchecked))
+    .difference(connected_devices(row.roles, row.start + row.unchecked))
   if dark.is_empty() { return none }
-  "Already cut off in the report: {name_switches(plan, dark.keys())}."
+  "Already cut off in the report: {name_devices(plan, dark.keys())}."
 }
 
 pub fn not_known_warning(plan: Plan, list: Checklist) -> Text? {
@@ -35,18 +35,18 @@ pub fn not_known_warning(plan: Plan, list: Checklist) -> Text? {
 pub fn unchecked_warning(roles: Roles, unchecked: [Cable]) -> Text? {
   if unchecked.is_empty() { return none }
   count = "Not checked: {unchecked.size.with_noun("planned cable", "planned cables")}."
-  var switches = Set.of(unchecked.flat_map(cable => [cable.a.switch, cable.b.switch]))
+  var devices = Set.of(unchecked.flat_map(cable => [cable.a.device, cable.b.device]))
     .difference(roles.hosts)
     .into_list()
-  if switches.is_empty() { return count }
+  if devices.is_empty() { return count }
 
-  text_order.sort_by(edit switches, name => name)
-  tables = if switches.size == 1 { "table" } else { "tables" }
-  "{count} Paste the {tables} of {switches.join(", ")}."
+  text_order.sort_by(edit devices, name => name)
+  tables = if devices.size == 1 { "table" } else { "tables" }
+  "{count} Paste the {tables} of {devices.join(", ")}."
 }
 
 pub fn ask_for_table(unaccounted: Cable) -> Text {
   Cable { a, b } = unaccounted
-  devices: Text = if a.switch == b.switch { a.switch } else { "{a.switch} or {b.switch}" }
+  devices: Text = if a.device == b.device { a.device } else { "{a.device} or {b.device}" }
   "The cable between {a.label()} and {b.label()}. Paste the table of {devices}."
 }

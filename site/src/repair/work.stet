@@ -101,7 +101,7 @@ pub fn Work.retake(edit self, earlier: [Chore], edit agenda: Agenda, spares: [Po
 pub fn Work.carry_out(edit self, edit agenda: Agenda, means: Means) {
   claim @follows(agenda, old self, old agenda, means.spares)
 
-  // A cable between switches that are cut off is free to move, but only until they're connected.
+  // A cable between devices that are cut off is free to move, but only until they're connected.
   for chore in copy agenda.unplugs {
     if @sequence.connected_ends(chore.step.cable) == 0 { _ = @take_chore(chore, edit agenda) }
   }

@@ -1,11 +1,14 @@
 // Ports, the cables between them, and a set of cables that could really be plugged in.
 import json { Json }
 
-pub data Port { switch: Text, name: Text }
+// A device is anything that takes a cable, such as a switch, a server or a power strip.
+pub data Port { device: Text, name: Text }
 pub Port is Ordered
-pub Port is Json
 
-pub fn Port.label(self) -> Text { "{@switch}:{@name}" }
+// The steps that jobs have saved call every device a switch.
+pub Port is Json { device as "switch" }
+
+pub fn Port.label(self) -> Text { "{@device}:{@name}" }
 
 // These are as the reader spells them. A plan can list more management ports.
 pub fn Port.has_management_name(self) -> Bool {
@@ -44,8 +47,8 @@ pub fn Wiring.new() -> Wiring { Wiring { cables: [], by_port: Map() } }
 
 pub fn Wiring.cable_in(self, end: Port) -> read Cable? { @by_port.get(end) }
 
-pub fn Wiring.switches(self) -> Set<Text> {
-  Set.of(@cables.flat_map(cable => [cable.a.switch, cable.b.switch]))
+pub fn Wiring.devices(self) -> Set<Text> {
+  Set.of(@cables.flat_map(cable => [cable.a.device, cable.b.device]))
 }
 
 pub fn Wiring.has(self, cable: Cable) -> Bool {

@@ -1,7 +1,7 @@
 // A device that the plan says nothing of is taken for a host. If it's really a switch, those behind
 // it are working, though they count as cut off, and no step would protect them.
 import ./cables { Cable, Port }
-import ./reach { connected_switches, fences_in, is_cut_off, side_of }
+import ./reach { connected_devices, fences_in, is_cut_off, side_of }
 import ./risks { are_among, are_parted, could_part }
 import ./roles { Roles }
 
@@ -70,8 +70,8 @@ pub fn doubts_behind(unchecked: [Cable], roles: Roles, cables: [Cable]) -> List<
       if are_among(there, unchecked) { have_no_gate(cables[..at], roles, cables + there) }
     }
 
-    if could_be_gate(cable, cable.a, roles, cables, unchecked) { gates.add(cable.a.switch) }
-    if could_be_gate(cable, cable.b, roles, cables, unchecked) { gates.add(cable.b.switch) }
+    if could_be_gate(cable, cable.a, roles, cables, unchecked) { gates.add(cable.a.device) }
+    if could_be_gate(cable, cable.b, roles, cables, unchecked) { gates.add(cable.b.device) }
   }
 
   prove every there: List<Cable> {
@@ -96,14 +96,14 @@ fn could_be_gate(
   }
 
   claim if result {
-    roles.doubtful.has(from.switch) and could_be_in_doubt(roles, cables, unchecked)
+    roles.doubtful.has(from.device) and could_be_in_doubt(roles, cables, unchecked)
   }
 
-  if not roles.doubtful.has(from.switch) { return false }
+  if not roles.doubtful.has(from.device) { return false }
   (hopeful, to) = (roles.trusting(roles.doubtful), cable.other_end(from))
   if not hopeful.can_link(from, to) { return false }
   prove every there: List<Cable> {
-    if are_parted(roles, cables + there, from.switch, [to.switch]) {
+    if are_parted(roles, cables + there, from.device, [to.device]) {
       is_in_doubt(roles, cables + there)
     }
   } by {
@@ -111,20 +111,20 @@ fn could_be_gate(
     path_goes_on(hopeful, cables + there, cable, from, to)
   }
 
-  could_part(roles, cables, unchecked, from.switch, [to.switch])
+  could_part(roles, cables, unchecked, from.device, [to.device])
 }
 
 // This is so of unchecked cables, since they're in the plan, and no doubtful device is.
 pub spec fn avoid_doubtful(cables: [Cable], roles: Roles) -> Bool {
-  cables.all(it => not roles.doubtful.has(it.a.switch) and not roles.doubtful.has(it.b.switch))
+  cables.all(it => not roles.doubtful.has(it.a.device) and not roles.doubtful.has(it.b.device))
 }
 
 // Whether a path stops at this port only because its device is doubtful, and a device is cut off
 // on the other side.
 spec fn is_gate(from: Port, to: Port, roles: Roles, cables: [Cable]) -> Bool {
-  roles.doubtful.has(from.switch)
+  roles.doubtful.has(from.device)
     and roles.trusting(roles.doubtful).can_link(from, to)
-    and are_parted(roles, cables, from.switch, [to.switch])
+    and are_parted(roles, cables, from.device, [to.device])
 }
 
 spec fn have_no_gate(tried: [Cable], roles: Roles, cables: [Cable]) -> Bool {
@@ -160,22 +160,22 @@ fn next_gates(roles: Roles, trusted: Set<Text>, cables: [Cable]) -> List<Text> {
   }
 
   hopeful = roles.trusting(roles.doubtful)
-  connected = connected_switches(roles.trusting(trusted), cables)
+  connected = connected_devices(roles.trusting(trusted), cables)
   proof trust_connects_more(roles, trusted, cables)
   var gates = List<Text>()
   for at, cable in cables {
     invariant every device in gates { roles.doubtful.has(device) and is_in_doubt(roles, cables) }
     invariant not gates.is_empty() or fences_in(side_of(connected), hopeful, cables[..at])
 
-    has_a = connected.has(cable.a.switch)
-    if has_a == connected.has(cable.b.switch) { continue }
+    has_a = connected.has(cable.a.device)
+    if has_a == connected.has(cable.b.device) { continue }
 
     (from, to) = if has_a { (cable.a, cable.b) } else { (cable.b, cable.a) }
     if hopeful.can_link(from, to) {
       proof path_goes_on(hopeful, cables, cable, from, to)
       proof path_goes_on(roles.trusting(trusted), cables, cable, from, to)
-      prove is_cut_off(to.switch, roles, cables) and not is_cut_off(to.switch, hopeful, cables)
-      gates.push(from.switch)
+      prove is_cut_off(to.device, roles, cables) and not is_cut_off(to.device, hopeful, cables)
+      gates.push(from.device)
     }
   }
 
@@ -198,7 +198,7 @@ proof fn trust_connects_more(roles: Roles, trusted: Set<Text>, cables: [Cable]) 
 
 proof fn path_goes_on(roles: Roles, cables: [Cable], cable: Cable, from: Port, to: Port) {
   require cables.has(cable) and cable.has(from) and to == cable.other_end(from)
-  claim if roles.can_link(from, to) and is_cut_off(to.switch, roles, cables) {
-    is_cut_off(from.switch, roles, cables)
+  claim if roles.can_link(from, to) and is_cut_off(to.device, roles, cables) {
+    is_cut_off(from.device, roles, cables)
   }
 }

@@ -2,8 +2,8 @@
 import ./cables { Cable, Port, Wiring }
 
 pub fn port_of(text: Str) -> Port {
-  (switch, some(name)) = text.cut(':') else panic("a port is written switch:name")
-  Port { switch, name }
+  (device, some(name)) = text.cut(':') else panic("a port is written switch:name")
+  Port { device, name }
 }
 
 pub fn cable_of(text: Str) -> Cable {

@@ -4,7 +4,7 @@ import ./roles { Roles }
 
 pub data Plan {
   wiring: Wiring = Wiring(),
-  // A switch is connected while it has a path to one of these.
+  // A device is connected while it has a path to one of these.
   core: List<Text> = [],
   // The devices that the plan lists as hosts.
   hosts: Set<Text> = Set(),
@@ -12,7 +12,7 @@ pub data Plan {
   management_switches: Set<Text> = Set(),
   // The ports that the plan lists as management ports. Others are known by their spelling.
   management_ports: Set<Port> = Set(),
-  // The rack that each switch stands in.
+  // The rack that each device stands in.
   racks: Map<Text, Text> = Map(),
   spares: Set<Port> = Set(),
   equivalents: List<Set<Port>> = [],
@@ -58,13 +58,13 @@ fn Plan.power_strips(self, seen: Wiring) -> Set<Text> {
   claim every device: Text {
     result.has(device)
       == (not @core.has(device)
-        and cabled.any(end => end.switch == device)
-        and cabled.all(end => end.switch != device or @is_management(end)))
+        and cabled.any(end => end.device == device)
+        and cabled.all(end => end.device != device or @is_management(end)))
   }
 
   ends = (@wiring.cables + seen.cables).flat_map(cable => [cable.a, cable.b])
-  with_data_port = Set.of(ends.filter(end => not @is_management(end)).map(end => end.switch))
-  Set.of(ends.map(end => end.switch))
+  with_data_port = Set.of(ends.filter(end => not @is_management(end)).map(end => end.device))
+  Set.of(ends.map(end => end.device))
     .filter(device => not with_data_port.has(device) and not @core.has(device))
 }
 
@@ -74,23 +74,23 @@ fn Plan.unplanned(self, seen: Wiring) -> Set<Text> {
       == (has_device(seen, device) and not has_device(@wiring, device) and not @racks.has(device))
   }
 
-  seen.switches().difference(@switches())
+  seen.devices().difference(@devices())
 }
 
 spec fn has_device(wiring: Wiring, device: Text) -> Bool {
-  wiring.cables.any(cable => cable.a.switch == device or cable.b.switch == device)
+  wiring.cables.any(cable => cable.a.device == device or cable.b.device == device)
 }
 
-// A switch that the plan puts in no rack is treated as a rack of its own.
-pub fn Plan.rack_of(self, switch: Str) -> Text { @racks.get(switch) else switch }
+// A device that the plan puts in no rack is treated as a rack of its own.
+pub fn Plan.rack_of(self, device: Str) -> Text { @racks.get(device) else device }
 
-pub fn Plan.switches(self) -> Set<Text> { Set.of(@racks.keys()).union(@wiring.switches()) }
+pub fn Plan.devices(self) -> Set<Text> { Set.of(@racks.keys()).union(@wiring.devices()) }
 
 // Whether a cable does as well in one port as in the other.
 pub fn Plan.are_equivalent(self, one: Port, other: Port) -> Bool {
-  claim if result { one.switch == other.switch }
+  claim if result { one.device == other.device }
 
-  if one.switch != other.switch { return false }
+  if one.device != other.device { return false }
   one == other or @equivalents.any(group => group.has(one) and group.has(other))
 }
 

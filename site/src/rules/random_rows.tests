@@ -5,12 +5,12 @@ import ./plan { Plan }
 
 pub data Row { plan: Plan, seen: Wiring }
 
-const switches: List<Text> = ["s", "t", "a", "b", "c", "d"]
+const devices: List<Text> = ["s", "t", "a", "b", "c", "d"]
 
 pub fn random_row(seed: Int) -> Row {
   var rng = random.new(seed)
-  names = switches[..3 + rng.below(4)]
-  ports = names.flat_map(switch => List.filled_by(5, n => Port { switch, name: "{n + 1}" }))
+  names = devices[..3 + rng.below(4)]
+  ports = names.flat_map(device => List.filled_by(5, n => Port { device, name: "{n + 1}" }))
 
   var planned = Wiring()
   for _ in 0..3 + rng.below(12) {
@@ -37,7 +37,7 @@ pub fn random_row(seed: Int) -> Row {
   scarcity = 1 + rng.below(6)
   plan = Plan {
     wiring: planned,
-    core: switches[..1 + rng.below(2)],
+    core: devices[..1 + rng.below(2)],
     spares: Set.of(ports.filter(_ => rng.below(scarcity) == 0)),
     equivalents: [Set.of(ports.filter(_ => rng.below(3) == 0))],
   }
@@ -50,13 +50,13 @@ pub fn random_row(seed: Int) -> Row {
 fn mixed_row(seed: Int, kinds: [Text] = ["Mgmt"]) -> Row {
   Row { plan, seen } = random_row(seed)
   var rng = random.new(-1 - seed)
-  hosts = switches.filter(name => not plan.core.has(name) and rng.below(3) == 0)
+  hosts = devices.filter(name => not plan.core.has(name) and rng.below(3) == 0)
   var renamed = Map<Port, Port>()
-  for at, switch in switches {
+  for at, device in devices {
     eighths = [0, 1, 1, 2, 7][rng.below(5)]
     for number in 1..=5 {
       kind = if rng.below(8) < eighths { kinds[(seed + at + number) % kinds.size] } else { "" }
-      renamed[Port { switch, name: "{number}" }] = Port { switch, name: "{kind}{number}" }
+      renamed[Port { device, name: "{number}" }] = Port { device, name: "{kind}{number}" }
     }
   }
 
@@ -91,15 +91,15 @@ fn managed_row(seed: Int) -> Row {
   ]
 
   var row = mixed_row(seed, kinds), rng = random.new(seed + 2_000_000)
-  for switch in switches {
+  for device in devices {
     for number in 1..=5 {
       if rng.below(4) > 0 {
-        row.plan.management_ports.add(Port { switch, name: "{listed_kind}{number}" })
+        row.plan.management_ports.add(Port { device, name: "{listed_kind}{number}" })
       }
     }
   }
 
-  row.plan.management_switches = Set.of(switches.filter(_ => rng.below(3) == 0))
+  row.plan.management_switches = Set.of(devices.filter(_ => rng.below(3) == 0))
   row
 }
 
@@ -120,9 +120,9 @@ pub fn any_row(number: Int) -> Row {
 // rack, so only some of those with cables are left out of the racks.
 pub fn racked_row(number: Int) -> Row {
   var row = any_row(number), rng = random.new(number + 1_000_000)
-  for switch in switches {
-    is_cabled = row.plan.wiring.cables.any(it => it.a.switch == switch or it.b.switch == switch)
-    if not is_cabled or rng.below(3) > 0 { row.plan.racks[switch] = "R{rng.below(2)}" }
+  for device in devices {
+    is_cabled = row.plan.wiring.cables.any(it => it.a.device == device or it.b.device == device)
+    if not is_cabled or rng.below(3) > 0 { row.plan.racks[device] = "R{rng.below(2)}" }
   }
 
   row
@@ -134,7 +134,7 @@ pub fn row_named_by_role(number: Int) -> Row {
   var renamed = Map<Port, Port>()
   for cable in plan.wiring.cables + seen.cables {
     for end in [cable.a, cable.b] {
-      renamed[end] = Port { ..end, switch: role_name(plan, end.switch) }
+      renamed[end] = Port { ..end, device: role_name(plan, end.device) }
     }
   }
 
@@ -171,17 +171,17 @@ pub fn glimpse_of(number: Int) -> Glimpse {
   var rng = random.new(number + 3_000_000), seen = Wiring()
 
   // A link to the core leaves little that's not known, so those are rarer.
-  var tabled = Set.of([switches[2 + rng.below(2)]])
-  if rng.below(3) == 0 { tabled.add(switches[rng.below(switches.size)]) }
+  var tabled = Set.of([devices[2 + rng.below(2)]])
+  if rng.below(3) == 0 { tabled.add(devices[rng.below(devices.size)]) }
   for cable in whole.cables {
-    ends = [cable.a.switch, cable.b.switch]
+    ends = [cable.a.device, cable.b.device]
     is_typed = rng.below(8) < if ends.any(it => plan.core.has(it)) { 1 } else { 5 }
     if is_typed or ends.any(it => tabled.has(it)) { lay(edit seen, cable.a, cable.b) }
   }
 
   filled = seen.cables.flat_map(cable => [cable.a, cable.b])
   untabled =
-    plan.wiring.cables.filter(it => not tabled.has(it.a.switch) and not tabled.has(it.b.switch))
+    plan.wiring.cables.filter(it => not tabled.has(it.a.device) and not tabled.has(it.b.device))
   unchecked = untabled.filter(it => not filled.has(it.a) and not filled.has(it.b))
   unaccounted = untabled.filter(it => filled.count(end => it.has(end)) == 1)
   Glimpse { row: Row { plan, seen }, tabled, unchecked, unaccounted }
@@ -189,12 +189,12 @@ pub fn glimpse_of(number: Int) -> Glimpse {
 
 pub fn Glimpse.report_text(self) -> Text {
   typed =
-    @row.seen.cables.filter(it => not @tabled.has(it.a.switch) and not @tabled.has(it.b.switch))
+    @row.seen.cables.filter(it => not @tabled.has(it.a.device) and not @tabled.has(it.b.device))
   var text = typed.map(cable => "{cable.label()}\n").join("")
-  for switch in @tabled {
-    text.add("admin@{switch}> show lldp neighbors\n")
+  for device in @tabled {
+    text.add("admin@{device}> show lldp neighbors\n")
     for (near, far) in @row.seen.cables.flat_map(it => [(it.a, it.b), (it.b, it.a)]) {
-      if near.switch == switch { text.add("{near.name} - 10.0.0.1 {far.name} {far.switch}\n") }
+      if near.device == device { text.add("{near.name} - 10.0.0.1 {far.name} {far.device}\n") }
     }
   }
 
@@ -207,9 +207,9 @@ pub fn choices_of(cables: [Cable]) -> List<List<Cable>> {
   choices_of(cables[1..]).flat_map(rest => [rest, rest + [first]])
 }
 
-pub fn Row.with_planned(self, devices: Set<Text>) -> Row {
+pub fn Row.with_planned(self, planned: Set<Text>) -> Row {
   var row = copy self
-  for device in devices { row.plan.racks[device] = "Z" }
+  for device in planned { row.plan.racks[device] = "Z" }
   row
 }
 
@@ -222,7 +222,7 @@ pub fn Row.plan_text_by_patterns(self) -> Text {
 
 pub fn Row.plan_text(self) -> Text {
   var text = "core: {@plan.core.join(" ")}\nhost: {@plan.hosts.keys().join(" ")}\n"
-  for switch, rack in @plan.racks { text.add("rack {rack}: {switch}\n") }
+  for device, rack in @plan.racks { text.add("rack {rack}: {device}\n") }
   text.add("spare: {spelled(@plan.spares)}\n")
   text.add("management: {@plan.management_switches.keys().join(" ")}\n")
   text.add("management: {spelled(@plan.management_ports)}\n")
@@ -232,10 +232,10 @@ pub fn Row.plan_text(self) -> Text {
 
 pub fn Row.report_text(self) -> Text { listed(@seen) }
 
-fn spelled(ports: Set<Port>) -> Text { ports.map(end => "{end.switch}:{end.name}").join(" ") }
+fn spelled(ports: Set<Port>) -> Text { ports.map(end => "{end.device}:{end.name}").join(" ") }
 
 fn listed(wiring: Wiring) -> Text {
-  wiring.cables.map(it => "{it.b.switch},{it.b.name},{it.a.switch},{it.a.name}").join("\n")
+  wiring.cables.map(it => "{it.b.device},{it.b.name},{it.a.device},{it.a.name}").join("\n")
 }
 
 fn lay(edit wiring: Wiring, one: Port, other: Port) {

@@ -1,7 +1,7 @@
 import ./helpers { wiring_of }
 
 fn connected(core: [Text], lines: [Str]) -> List<Text> {
-  connected_switches(Roles { core }, wiring_of(lines).cables).keys().sorted()
+  connected_devices(Roles { core }, wiring_of(lines).cables).keys().sorted()
 }
 
 test "a switch is connected through others, in whatever order the cables are listed" {
@@ -14,7 +14,7 @@ test "switches that reach only each other are cut off" {
 
 test "a path may end at a host, but doesn't pass through it" {
   roles = Roles { core: ["s"], hosts: Set.of(["h"]) }
-  reached = connected_switches(roles, wiring_of(["s:1 a:1", "a:2 h:1", "h:2 b:1"]).cables)
+  reached = connected_devices(roles, wiring_of(["s:1 a:1", "a:2 h:1", "h:2 b:1"]).cables)
   expect reached.keys().sorted() == ["a", "h", "s"]
 }
 
@@ -25,7 +25,7 @@ test "a management cable is no path, whichever end is in the management port" {
 test "a power strip's own management port connects it, but not its neighbor's" {
   strips = Set.of<Text>(["p", "q"])
   roles = Roles { core: ["s"], hosts: strips, management_only: strips }
-  reached = connected_switches(roles, wiring_of(["s:1 p:Mgmt0", "s:Mgmt1 q:Mgmt0"]).cables)
+  reached = connected_devices(roles, wiring_of(["s:1 p:Mgmt0", "s:Mgmt1 q:Mgmt0"]).cables)
   expect reached.keys().sorted() == ["p", "s"]
 }
 
@@ -38,7 +38,7 @@ test "a path goes on from a management switch only to a power strip or another o
   }
 
   cables = wiring_of(["o:1 q:1", "q:2 p:Mgmt0", "q:3 a:1", "q:4 h:1", "q:5 r:1", "r:2 t:1"]).cables
-  expect connected_switches(roles, cables).keys().sorted() == ["o", "p", "q", "r"]
+  expect connected_devices(roles, cables).keys().sorted() == ["o", "p", "q", "r"]
 }
 
 test "any core switch will do" {

@@ -1,7 +1,7 @@
 // What could be cut off, given that any of the unchecked cables may be there. There are too many
 // choices of them to try, so the one that's worst for a device is worked out.
 import ./cables { Cable, Port }
-import ./reach { connected_switches, cuts_nothing_off, fences_in, is_cut_off, side_of }
+import ./reach { connected_devices, cuts_nothing_off, fences_in, is_cut_off, side_of }
 import ./roles { Roles }
 
 part proofs/risks
@@ -46,9 +46,9 @@ pub fn could_part(
   // If any of these were connected, a starved device would be too. So the best hope is to have
   // every unchecked cable but theirs.
   avoided = upstream_of(starved, roles, links)
-  hoped_for = unchecked.filter(it => not avoided.has(it.a.switch) and not avoided.has(it.b.switch))
+  hoped_for = unchecked.filter(it => not avoided.has(it.a.device) and not avoided.has(it.b.device))
   spec best = hoped_for
-  connected = connected_switches(roles, links + hoped_for)
+  connected = connected_devices(roles, links + hoped_for)
   prove fences_in(side_of(connected), roles, links + best) and are_among(best, unchecked)
   prove every there: List<Cable> {
     every side: SpecSet<Text> {
@@ -83,12 +83,12 @@ fn upstream_of(devices: [Text], roles: Roles, links: [Cable]) -> Set<Text> {
       invariant are_upstream(found, devices, roles, links)
       invariant has_grown or has_no_way_in(found, roles, links[..at])
 
-      has_a = found.has(cable.a.switch)
-      if has_a == found.has(cable.b.switch) { continue }
+      has_a = found.has(cable.a.device)
+      if has_a == found.has(cable.b.device) { continue }
 
       (from, to) = if has_a { (cable.b, cable.a) } else { (cable.a, cable.b) }
       if roles.can_link(from, to) {
-        found.add(from.switch)
+        found.add(from.device)
         has_grown = true
       }
     }
@@ -128,9 +128,9 @@ fn could_lead_out(
     are_among(there, unchecked) and would_lead_out(from, to, roles, links + there)
   }
 
-  not connected.has(to.switch)
+  not connected.has(to.device)
     and roles.can_link(from, to)
-    and could_part(roles, links, unchecked, from.switch, [to.switch])
+    and could_part(roles, links, unchecked, from.device, [to.device])
 }
 
 // The devices that are cut off without the unchecked cables, but connected with them.
@@ -141,29 +141,29 @@ pub fn not_known(roles: Roles, links: [Cable], unchecked: [Cable]) -> Set<Text> 
   }
 
   if unchecked.is_empty() { return Set() }
-  connected_switches(roles, links + unchecked).difference(connected_switches(roles, links))
+  connected_devices(roles, links + unchecked).difference(connected_devices(roles, links))
 }
 
 // The devices that some of the unchecked cables could connect `before`, and not `after`.
 pub fn at_risk(roles: Roles, before: [Cable], after: [Cable], unchecked: [Cable]) -> Set<Text> {
-  (kept, connected) = (Set.of(after), connected_switches(roles, after))
+  (kept, connected) = (Set.of(after), connected_devices(roles, after))
   var found = Set<Text>()
   for pulled in before.filter(cable => not kept.has(cable)) {
     for (from, to) in [(pulled.a, pulled.b), (pulled.b, pulled.a)] {
-      if connected.has(to.switch) or not roles.can_link(from, to) { continue }
-      is_surely_fed = connected.has(from.switch)
-      if not is_surely_fed and not could_part(roles, after, unchecked, from.switch, [to.switch]) {
+      if connected.has(to.device) or not roles.can_link(from, to) { continue }
+      is_surely_fed = connected.has(from.device)
+      if not is_surely_fed and not could_part(roles, after, unchecked, from.device, [to.device]) {
         continue
       }
 
       // The loss spreads to any device that can be down while the near side of the break is up.
       // Most are hosts with only unchecked cables, which needs no search.
-      found.add_all(spread(to.switch, roles, before + unchecked, device => {
+      found.add_all(spread(to.device, roles, before + unchecked, device => {
         if connected.has(device) { return false }
         is_surely_fed
           or (roles.hosts.has(device)
-            and not after.any(it => it.a.switch == device or it.b.switch == device))
-          or could_part(roles, after, unchecked, from.switch, [to.switch, device])
+            and not after.any(it => it.a.device == device or it.b.device == device))
+          or could_part(roles, after, unchecked, from.device, [to.device, device])
       }))
     }
   }
@@ -177,12 +177,12 @@ fn spread(start: Text, roles: Roles, cables: [Cable], may_enter: fn(Text) -> Boo
   loop {
     count = entered.size
     for cable in cables {
-      has_a = entered.has(cable.a.switch)
-      if has_a == entered.has(cable.b.switch) { continue }
+      has_a = entered.has(cable.a.device)
+      if has_a == entered.has(cable.b.device) { continue }
 
       (from, to) = if has_a { (cable.a, cable.b) } else { (cable.b, cable.a) }
-      if roles.can_link(from, to) and tried.add(to.switch) and may_enter(to.switch) {
-        entered.add(to.switch)
+      if roles.can_link(from, to) and tried.add(to.device) and may_enter(to.device) {
+        entered.add(to.device)
       }
     }
 

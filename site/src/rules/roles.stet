@@ -27,12 +27,12 @@ pub fn Roles.is_management(self, end: Port) -> Bool {
 
 // Whether a connected device can connect another by this port.
 pub fn Roles.can_feed(self, end: Port) -> Bool {
-  not @is_management(end) and not @hosts.has(end.switch)
+  not @is_management(end) and not @hosts.has(end.device)
 }
 
 // Whether a device can be connected by this port.
 pub fn Roles.can_be_fed(self, end: Port) -> Bool {
-  not @is_management(end) or @management_only.has(end.switch)
+  not @is_management(end) or @management_only.has(end.device)
 }
 
 // Whether a path may go on from one device to the other, whichever ports it uses.
@@ -42,5 +42,5 @@ pub fn Roles.passes_on(self, from: Str, to: Str) -> Bool {
 
 // Whether a cable between these ports lets the first one's device connect the other's.
 pub fn Roles.can_link(self, from: Port, to: Port) -> Bool {
-  @can_feed(from) and @can_be_fed(to) and @passes_on(from.switch, to.switch)
+  @can_feed(from) and @can_be_fed(to) and @passes_on(from.device, to.device)
 }

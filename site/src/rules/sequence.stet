@@ -1,6 +1,6 @@
 // A list of steps that keeps both rules. The planner may propose any step, and `take_step` decides.
 import ./cables { Cable, Port, Wiring }
-import ./reach { connected_switches, cuts_nothing_off, is_cut_off }
+import ./reach { connected_devices, cuts_nothing_off, is_cut_off }
 import ./risks { could_be_needed, has_no_risk, pulling_risks_nothing_unless_needed, risks_nothing }
 import ./roles { Roles }
 import ./spots { Spot, held_by, net_effect }
@@ -21,7 +21,7 @@ pub type Sequence {
   claim every done in 0..=@steps.size {
     every end: Port { 0 <= plugs_in(end, @start, @steps[..done]) <= 1 }
   }
-  // No step cuts off a switch that was connected.
+  // No step cuts off a device that was connected.
   claim every done in 0..@steps.size {
     cuts_nothing_off(
       @roles,
@@ -50,8 +50,8 @@ pub type Sequence {
     held_by(@start, :link(cable)) + net_effect(@steps, :link(cable))
       == if @links.has(cable) { 1 } else { 0 }
   }
-  claim every switch: Text {
-    @connected.has(switch) == not is_cut_off(switch, @roles, @links)
+  claim every device: Text {
+    @connected.has(device) == not is_cut_off(device, @roles, @links)
   }
   // A link that's up has its two ports to itself, so unplugging one never disturbs another.
   claim every link in @links { @filled.has(link.a) and @filled.has(link.b) }
@@ -69,7 +69,7 @@ pub fn Sequence.new(roles: Roles, wiring: Wiring, unchecked: [Cable] = []) -> Se
     filled.add(cable.b)
   }
 
-  connected = connected_switches(roles, wiring.cables)
+  connected = connected_devices(roles, wiring.cables)
   Sequence {
     roles,
     start: wiring.cables,
@@ -88,7 +88,7 @@ pub fn Sequence.is_loose(self, end: Port) -> Bool {
 
 // How many of a cable's ends are on connected devices. It can be just one, if the cable is no path.
 pub fn Sequence.connected_ends(self, cable: Cable) -> Int {
-  [cable.a, cable.b].count(end => @connected.has(end.switch))
+  [cable.a, cable.b].count(end => @connected.has(end.device))
 }
 
 fn Sequence.is_possible(self, step: Step) -> Bool {
@@ -97,7 +97,7 @@ fn Sequence.is_possible(self, step: Step) -> Bool {
   if step.ends == :both { not @filled.has(step.far()) } else { @is_loose(step.far()) }
 }
 
-// Adds the step, unless it can't be done or could cut off a switch.
+// Adds the step, unless it can't be done or could cut off a device.
 pub fn Sequence.take_step(edit self, step: Step) -> Bool {
   spec after = links_after(old @links, [step])
   spec is_safe = cuts_nothing_off(old @roles, old @links, after)
@@ -108,7 +108,7 @@ pub fn Sequence.take_step(edit self, step: Step) -> Bool {
 
   if not @is_possible(step) { return false }
   links = apply(@links, step)
-  connected = connected_switches(@roles, links)
+  connected = connected_devices(@roles, links)
   if not connected.has_all(@connected) { return false }
   if @is_risky(step, links, connected) { return false }
 
@@ -124,7 +124,7 @@ pub fn Sequence.take_step(edit self, step: Step) -> Bool {
 fn Sequence.is_risky(self, step: Step, links: [Cable], connected: Set<Text>) -> Bool {
   proved require links == links_after(@links, [step]) and cuts_nothing_off(@roles, @links, links)
   proved require @is_possible(step)
-  proved require every switch in connected { not is_cut_off(switch, @roles, links) }
+  proved require every device in connected { not is_cut_off(device, @roles, links) }
   claim result == not risks_nothing(@roles, @links, links, @unchecked)
 
   if step.verb == :plug or @unchecked.is_empty() {

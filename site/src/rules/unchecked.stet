@@ -6,7 +6,7 @@ import ./cables { Cable, Wiring }
 pub spec fn is_unchecked(cable: Cable, planned: Wiring, seen: Wiring, tabled: Set<Text>) -> Bool {
   planned.cables.has(cable)
     and not tabled.is_empty()
-    and not (tabled.has(cable.a.switch) or tabled.has(cable.b.switch))
+    and not (tabled.has(cable.a.device) or tabled.has(cable.b.device))
     and not seen.cables.any(other => other.has(cable.a) or other.has(cable.b))
 }
 
@@ -17,14 +17,14 @@ pub fn unchecked_cables(planned: Wiring, seen: Wiring, tabled: Set<Text>) -> Lis
 
   if tabled.is_empty() { return [] }
   planned.cables.filter(cable => {
-    [cable.a, cable.b].all(end => not tabled.has(end.switch) and seen.cable_in(end) is none)
+    [cable.a, cable.b].all(end => not tabled.has(end.device) and seen.cable_in(end) is none)
   })
 }
 
 pub spec fn is_unaccounted(cable: Cable, planned: Wiring, seen: Wiring, tabled: Set<Text>) -> Bool {
   planned.cables.has(cable)
     and not tabled.is_empty()
-    and not (tabled.has(cable.a.switch) or tabled.has(cable.b.switch))
+    and not (tabled.has(cable.a.device) or tabled.has(cable.b.device))
     and seen.cables.any(other => other != cable and other.has(cable.a))
       != seen.cables.any(other => other != cable and other.has(cable.b))
 }
@@ -36,7 +36,7 @@ pub fn unaccounted_cables(planned: Wiring, seen: Wiring, tabled: Set<Text>) -> L
 
   if tabled.is_empty() { return [] }
   planned.cables.filter(cable => {
-    not (tabled.has(cable.a.switch) or tabled.has(cable.b.switch))
+    not (tabled.has(cable.a.device) or tabled.has(cable.b.device))
       and (seen.cable_in(cable.a) is none) != (seen.cable_in(cable.b) is none)
   })
 }

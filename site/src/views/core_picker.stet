@@ -38,7 +38,7 @@ pub view CorePicker() {
 fn busiest_first() -> List<Text> {
   var cable_counts = Map<Text, Int>()
   for cable in state.surveyed.plan.wiring.cables {
-    for end in [cable.a, cable.b] { cable_counts.get_or_insert(end.switch, 0) += 1 }
+    for end in [cable.a, cable.b] { cable_counts.get_or_insert(end.device, 0) += 1 }
   }
 
   cable_counts.keys().sorted_by(name => -cable_counts[name])

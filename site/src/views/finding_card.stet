@@ -77,7 +77,7 @@ view Picture(sketch: Sketch, label: Str) {
 view Column(ports: [Port]) {
   <div class="column">
     for end in ports key end.label() {
-      <div class="port-name" title={end.label()}><span>{end.switch}</span><b>{end.name}</b></div>
+      <div class="port-name" title={end.label()}><span>{end.device}</span><b>{end.name}</b></div>
     }
   </div>
 }

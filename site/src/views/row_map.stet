@@ -1,4 +1,4 @@
-// The picture of the row, with its racks, switches and cables.
+// The picture of the row, with its racks, devices and cables.
 import browser
 import extra/zoomable { Zoom, Zoomable }
 import ../drawing/close_up { Frame, zoom_to }
@@ -49,11 +49,11 @@ pub view RowMap(scene: Scene, children: view()) {
         class.close-up={@zoom.scale >= 2.0}
         on.mount={measure(element)}
       >
-        for chassis in @picture.core { <Switch chassis={chassis} health={:up}/> }
+        for chassis in @picture.core { <Device chassis={chassis} health={:up}/> }
         for at, rack in @picture.racks key at {
           <Cabinet rack={rack} health={if @has_core { scene.health_of(rack) } else { none }}/>
-          for chassis in rack.switches {
-            <Switch
+          for chassis in rack.devices {
+            <Device
               chassis={chassis}
               health={if @has_core { scene.health_of_device(chassis.name) } else { none }}
             />
@@ -78,7 +78,7 @@ pub view RowMap(scene: Scene, children: view()) {
 
 view Cabinet(rack: Rack, health: Health?) {
   live area = rack.area
-  live first_server = (rack.switches.last()?.area.bottom() else rack.area.y) + 12
+  live first_server = (rack.devices.last()?.area.bottom() else rack.area.y) + 12
 
   <g class="rack health-{health?.name else "unknown"}">
     <rect class="frame" x={@area.x} y={@area.y} width={@area.width} height={@area.height} rx="6"/>
@@ -92,7 +92,7 @@ view Cabinet(rack: Rack, health: Health?) {
   </g>
 }
 
-view Switch(chassis: Chassis, health: Health?) {
+view Device(chassis: Chassis, health: Health?) {
   live area = chassis.area
 
   <g class="switch" class.off={health == :down} class.unsure={health == :unsure}>

@@ -7,7 +7,7 @@ spec fn has_no_way_in(devices: Set<Text>, roles: Roles, links: [Cable]) -> Bool 
 }
 
 spec fn leads_in(devices: Set<Text>, roles: Roles, from: Port, to: Port) -> Bool {
-  not devices.has(from.switch) and devices.has(to.switch) and roles.can_link(from, to)
+  not devices.has(from.device) and devices.has(to.device) and roles.can_link(from, to)
 }
 
 // Whether a fence that keeps out the devices has to keep out all that were found.
@@ -28,7 +28,7 @@ proof fn best_keeps_out(
   connected: Set<Text>,
 ) {
   require has_no_way_in(avoided, roles, links) and roles.core.all(name => not avoided.has(name))
-  require best.all(it => not avoided.has(it.a.switch) and not avoided.has(it.b.switch))
+  require best.all(it => not avoided.has(it.a.device) and not avoided.has(it.b.device))
   require fences_in(side_of(connected), roles, links + best)
   require every device in connected { not is_cut_off(device, roles, links + best) }
   claim not connected.has_any(avoided)
@@ -49,7 +49,7 @@ proof fn best_reaches_most(
   require fences_in(side_of(connected), roles, links + best)
     and fences_in(side, roles, links + there)
   require every cable in there {
-    if side.has(cable.a.switch) and side.has(cable.b.switch) { best.has(cable) }
+    if side.has(cable.a.device) and side.has(cable.b.device) { best.has(cable) }
   }
 
   claim connected.has(fed) or is_cut_off(fed, roles, links + there)
@@ -59,8 +59,8 @@ proof fn best_reaches_most(
 
 pub spec fn would_lead_out(from: Port, to: Port, roles: Roles, cables: [Cable]) -> Bool {
   roles.can_link(from, to)
-    and not is_cut_off(from.switch, roles, cables)
-    and is_cut_off(to.switch, roles, cables)
+    and not is_cut_off(from.device, roles, cables)
+    and is_cut_off(to.device, roles, cables)
 }
 
 pub spec fn is_needed(pulled: Cable, roles: Roles, cables: [Cable]) -> Bool {
@@ -85,7 +85,7 @@ proof fn pulling_is_safe_unless_needed(
             and fences_in(other, roles, after)
             and not side.has(device)
             and [pulled.a, pulled.b].all(
-              end => not side.has(end.switch) or not other.has(end.switch)
+              end => not side.has(end.device) or not other.has(end.device)
             ) {
           is_cut_off(device, roles, before)
         }
