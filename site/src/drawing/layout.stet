@@ -1,7 +1,7 @@
 // Where everything goes in the picture of the row: the core along the top, and the racks below.
 import extra/text_order
 import ../reading/names { is_address }
-import ../rules/cables { Cable, Port, Wiring }
+import ../rules/cables { Cable, Port, Wiring, ports_of }
 import ../rules/plan { Plan }
 
 const margin = 16
@@ -91,7 +91,7 @@ pub fn lay_out(plan: Plan, seen: Wiring) -> Layout {
 
 // Within a rack, the device with the most ports is on top.
 fn faces_of(plan: Plan, seen: Wiring) -> List<Face> {
-  cabled = (plan.wiring.cables + seen.cables).flat_map(cable => [cable.a, cable.b])
+  cabled = ports_of(plan.wiring.cables + seen.cables)
   var ports = Set.of(cabled).union(plan.spares).into_list()
   text_order.sort_by(edit ports, end => end.label())
   var by_device = ports.group_by(end => end.device)

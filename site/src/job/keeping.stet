@@ -4,7 +4,7 @@ import ../compare/findings { Finding }
 import ../reading/written_report { write_report }
 import ../repair/agenda { Chore }
 import ../repair/checklist { Checklist }
-import ../rules/cables { Cable }
+import ../rules/cables { Cable, ports_of }
 import ../rules/roles { Roles }
 import ./job { Job }
 import ./progress { stage_now, ticked }
@@ -44,8 +44,9 @@ pub fn keep_work(job: Job, list: Checklist) -> Keeping {
 
 // A temporary link into a power strip's data port would make it no strip in the new report.
 fn hides_power_strip(links: [Cable], roles: Roles) -> Bool {
-  ends = links.flat_map(link => [link.a, link.b])
-  ends.any(end => roles.management_only.has(end.device) and not roles.is_management(end))
+  ports_of(links).any(end => {
+    roles.power_strips.has(end.device) and not end.is_management(roles.management_ports)
+  })
 }
 
 fn has_temporary_link(done: [Chore]) -> Bool {

@@ -11,7 +11,7 @@ import ../reading/written_report { write_report }
 import ../repair/checklist { Checklist }
 import ../repair/planner { make_repairs }
 import ../repair/work { Work }
-import ../rules/cables { Port, Wiring }
+import ../rules/cables { Port, Wiring, ports_of }
 import ../rules/plan { Plan }
 import ../rules/steps { Step }
 import ./editions { Edition, editions_after }
@@ -46,7 +46,7 @@ fn is_stale_across(editions: [Edition], job: Job, survey: Survey, list: Checklis
 fn may_have_changed_steps(edition: Edition, job: Job, survey: Survey, list: Checklist) -> Bool {
   match edition {
     :first => false
-    :management_cables => ports_in(survey).any(end => end.has_management_name())
+    :management_cables => ports_named_in(survey).any(end => end.has_management_name())
     :wider_patterns => has_unplanned_role(survey)
       or has_unusual_prompt(job.report_text)
       or has_respelled_port(survey)
@@ -60,9 +60,8 @@ fn may_have_changed_steps(edition: Edition, job: Job, survey: Survey, list: Chec
   }
 }
 
-fn ports_in(survey: Survey) -> List<Port> {
-  ends = (survey.plan.wiring.cables + survey.seen.cables).flat_map(cable => [cable.a, cable.b])
-  ends + survey.plan.spares.keys()
+fn ports_named_in(survey: Survey) -> List<Port> {
+  ports_of(survey.plan.wiring.cables + survey.seen.cables) + survey.plan.spares.keys()
 }
 
 // Before edition 2, a device that only the report had was never core or a host.
@@ -81,7 +80,7 @@ fn has_unusual_prompt(report_text: Str) -> Bool {
 // Before edition 2, some spellings of these kinds of port passed for different ports.
 fn has_respelled_port(survey: Survey) -> Bool {
   kinds: List<Text> = ["Te", "Twe", "fa", "tw", "fi", "th", "fh"]
-  ports_in(survey).any(end => kinds.any(kind => end.name.starts_with(kind)))
+  ports_named_in(survey).any(end => kinds.any(kind => end.name.starts_with(kind)))
 }
 
 // Before edition 2, a dead end was tried with the other repairs, and could change how two were
@@ -93,7 +92,7 @@ fn has_tangle_put_off(list: Checklist) -> Bool {
 // Before edition 3, only a port that's spelled Mgmt was a management port. A plan that listed
 // others couldn't be read, so it has no ticks.
 fn has_newer_management_port(survey: Survey) -> Bool {
-  ports_in(survey).any(end => end.has_management_name() and not end.name.starts_with("Mgmt"))
+  ports_named_in(survey).any(end => end.has_management_name() and not end.name.starts_with("Mgmt"))
 }
 
 // Before edition 3, the report had no say in the devices' roles. That seldom changes the steps, so
@@ -136,5 +135,5 @@ fn had_other_lines(job: Job, survey: Survey) -> Bool {
 // Before edition 5, an address lost its zeros, so two could pass for one.
 fn has_respelled_address(survey: Survey) -> Bool {
   listed = survey.plan.management_ports.keys() + survey.plan.equivalents.flat_map(it => it.keys())
-  (ports_in(survey) + listed).any(end => without_zeros(end) != end)
+  (ports_named_in(survey) + listed).any(end => without_zeros(end) != end)
 }

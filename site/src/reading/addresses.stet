@@ -1,5 +1,5 @@
 // Works out which of a neighbor's ports a row means, when it gives only a MAC address.
-import ../rules/cables { Port, Wiring }
+import ../rules/cables { Port, Wiring, ports_of }
 import ./lines { Sighting }
 
 // A `nameless` address has no port to be, and a `contested` one would get the same as another.
@@ -92,10 +92,7 @@ fn choices(
   filled: Set<Port>,
   planned: Wiring,
 ) -> Map<Port, List<Sighting>> {
-  free = planned.cables
-    .flat_map(cable => [cable.a, cable.b])
-    .filter(end => not filled.has(end))
-    .group_by(end => end.device)
+  free = ports_of(planned.cables).filter(end => not filled.has(end)).group_by(end => end.device)
   facing = facing_ports(open)
   var takers = Map<Port, List<Sighting>>()
   for row in open {

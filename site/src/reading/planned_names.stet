@@ -1,5 +1,5 @@
 // Gives the report's devices and ports the names that the plan has for them.
-import ../rules/cables { Port }
+import ../rules/cables { Port, ports_of }
 import ../rules/plan { Plan }
 import ./lines { Problem, Sighting }
 import ./names { without_zeros }
@@ -13,7 +13,7 @@ pub fn with_planned_names(draft: Draft, plan: Plan) -> Draft {
     problems: draft.problems + problems,
   }
 
-  ports = plan.wiring.cables.flat_map(cable => [cable.a, cable.b]).group_by(without_zeros)
+  ports = ports_of(plan.wiring.cables).group_by(without_zeros)
   for line, row in draft.sightings {
     near = Port { ..row.near, device: by_name.get(row.near.device) else continue }
     far = Port { ..row.far, device: by_name.get(row.far.device) else continue }

@@ -1,7 +1,7 @@
 // Tells from one device's own cables that a repair can't be made safely, without trying it. A
 // mistake here could put a repair off, but couldn't make a step unsafe.
 import ../compare/findings { Finding }
-import ../rules/cables { Cable, Port }
+import ../rules/cables { Cable, Port, devices_of }
 import ../rules/reach { connected_devices }
 import ../rules/roles { Roles }
 import ../rules/sequence { Sequence }
@@ -11,7 +11,7 @@ import ./agenda { Agenda }
 // `agenda` has the repair's steps, and those of any that are made with it.
 pub fn is_dead_end(finding: Finding, row: Sequence, agenda: Agenda, spares: [Port]) -> Bool {
   taken_out = finding.seen()
-  Set.of(taken_out.flat_map(cable => [cable.a.device, cable.b.device])).any(device => {
+  devices_of(taken_out).any(device => {
     feeds = row.links.filter(link => could_feed(link, device, row.roles))
     not row.roles.core.has(device)
       and feeds.all(link => taken_out.has(link))

@@ -72,7 +72,7 @@ fn apart_from(devices: [Text], others: [Text]) -> List<Text> {
 
 fn advice(plan: Plan) -> Text {
   var text = "A free spare port on each side of the break would allow a temporary link."
-  if plan.spares.any(spare => plan.is_management(spare) or plan.hosts.has(spare.device)) {
+  if plan.spares.any(it => it.is_management(plan.management_ports) or plan.hosts.has(it.device)) {
     text.add(" It can't lead through a host or a management port.")
   }
 

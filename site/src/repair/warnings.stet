@@ -1,6 +1,6 @@
 // What the technician should know about the row itself, and which tables are still needed.
 import extra/text_order
-import ../rules/cables { Cable }
+import ../rules/cables { Cable, devices_of }
 import ../rules/plan { Plan }
 import ../rules/reach { connected_devices }
 import ../rules/risks { not_known }
@@ -17,9 +17,8 @@ pub fn server_warning(plan: Plan) -> Str? {
 // The steps don't protect these devices, and a misread report can make that the whole row.
 pub fn cut_off_warning(plan: Plan, list: Checklist) -> Text? {
   row = list.work.sequence
-  reported = Set.of(row.start.flat_map(cable => [cable.a.device, cable.b.device]))
   dark = plan.devices()
-    .union(reported)
+    .union(devices_of(row.start))
     .difference(connected_devices(row.roles, row.start + row.unchecked))
   if dark.is_empty() { return none }
   "Already cut off in the report: {name_devices(plan, dark.keys())}."
@@ -35,9 +34,7 @@ pub fn not_known_warning(plan: Plan, list: Checklist) -> Text? {
 pub fn unchecked_warning(roles: Roles, unchecked: [Cable]) -> Text? {
   if unchecked.is_empty() { return none }
   count = "Not checked: {unchecked.size.with_noun("planned cable", "planned cables")}."
-  var devices = Set.of(unchecked.flat_map(cable => [cable.a.device, cable.b.device]))
-    .difference(roles.hosts)
-    .into_list()
+  var devices = devices_of(unchecked).difference(roles.hosts).into_list()
   if devices.is_empty() { return count }
 
   text_order.sort_by(edit devices, name => name)

@@ -10,10 +10,15 @@ pub Port is Json { device as "switch" }
 
 pub fn Port.label(self) -> Text { "{@device}:{@name}" }
 
-// These are as the reader spells them. A plan can list more management ports.
+// These are as the reader spells them.
 pub fn Port.has_management_name(self) -> Bool {
   first_digit = @name.bytes.find_where(byte => byte.is_digit()) else return false
   @name[..first_digit] is "Mgmt" | "fxp" | "me" | "mgmteth" | "bmc" | "ipmi" | "ilo" | "idrac"
+}
+
+// `listed` are the ports that the plan calls management ports, whatever their names.
+pub fn Port.is_management(self, listed: Set<Port>) -> Bool {
+  @has_management_name() or listed.has(self)
 }
 
 // A cable has no direction. Its ends are kept in order, so that it has only one spelling.
@@ -35,6 +40,12 @@ pub fn Cable.other_end(self, end: Port) -> Port {
 
 pub fn Cable.label(self) -> Text { "{@a.label()} {@b.label()}" }
 
+pub fn ports_of(cables: [Cable]) -> List<Port> { cables.flat_map(cable => [cable.a, cable.b]) }
+
+pub fn devices_of(cables: [Cable]) -> Set<Text> {
+  Set.of(cables.flat_map(cable => [cable.a.device, cable.b.device]))
+}
+
 pub type Wiring { pub readonly cables: List<Cable>, by_port: Map<Port, Cable> }
   // No port holds two cables.
   claim every end: Port {
@@ -47,9 +58,7 @@ pub fn Wiring.new() -> Wiring { Wiring { cables: [], by_port: Map() } }
 
 pub fn Wiring.cable_in(self, end: Port) -> read Cable? { @by_port.get(end) }
 
-pub fn Wiring.devices(self) -> Set<Text> {
-  Set.of(@cables.flat_map(cable => [cable.a.device, cable.b.device]))
-}
+pub fn Wiring.devices(self) -> Set<Text> { devices_of(@cables) }
 
 pub fn Wiring.has(self, cable: Cable) -> Bool {
   claim result == @cables.has(cable)

@@ -1,5 +1,5 @@
 // How the row is meant to be wired, and what the technician knows about its ports.
-import ./cables { Port, Wiring }
+import ./cables { Port, Wiring, ports_of }
 import ./roles { Roles }
 
 pub data Plan {
@@ -18,35 +18,30 @@ pub data Plan {
   equivalents: List<Set<Port>> = [],
 }
 
-pub fn Plan.is_management(self, end: Port) -> Bool {
-  end.has_management_name() or @management_ports.has(end)
-}
-
 // Power strips, and devices that only the report has, are hosts without being listed.
 pub fn Plan.roles(self, seen: Wiring) -> Roles {
   claim result.core == @core and result.management_ports == @management_ports
   claim result.management_switches == @management_switches
-  claim result.management_only == @power_strips(seen)
+  claim result.power_strips == @power_strips(seen)
   claim every device: Text {
     result.hosts.has(device)
       == (@hosts.has(device)
-        or result.management_only.has(device)
+        or result.power_strips.has(device)
         or (@unplanned(seen).has(device) and not @core.has(device)))
   }
 
   claim every device: Text {
     result.doubtful.has(device)
-      == (result.hosts.has(device)
-        and not (@hosts.has(device) or result.management_only.has(device)))
+      == (result.hosts.has(device) and not (@hosts.has(device) or result.power_strips.has(device)))
   }
 
-  management_only = @power_strips(seen)
-  sure_hosts = @hosts.union(management_only)
+  power_strips = @power_strips(seen)
+  sure_hosts = @hosts.union(power_strips)
   doubtful = @unplanned(seen).filter(device => not sure_hosts.has(device) and not @core.has(device))
   Roles {
     core: @core,
     hosts: sure_hosts.union(doubtful),
-    management_only,
+    power_strips,
     doubtful,
     management_switches: @management_switches,
     management_ports: @management_ports,
@@ -59,11 +54,12 @@ fn Plan.power_strips(self, seen: Wiring) -> Set<Text> {
     result.has(device)
       == (not @core.has(device)
         and cabled.any(end => end.device == device)
-        and cabled.all(end => end.device != device or @is_management(end)))
+        and cabled.all(end => end.device != device or end.is_management(@management_ports)))
   }
 
-  ends = (@wiring.cables + seen.cables).flat_map(cable => [cable.a, cable.b])
-  with_data_port = Set.of(ends.filter(end => not @is_management(end)).map(end => end.device))
+  ends = ports_of(@wiring.cables + seen.cables)
+  data_ports = ends.filter(end => not end.is_management(@management_ports))
+  with_data_port = Set.of(data_ports.map(end => end.device))
   Set.of(ends.map(end => end.device))
     .filter(device => not with_data_port.has(device) and not @core.has(device))
 }

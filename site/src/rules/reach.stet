@@ -9,7 +9,7 @@ spec fn is_for_data(roles: Roles, end: Port) -> Bool {
 // Whether a path from the core can go on by a cable from one port to another.
 spec fn leads(roles: Roles, from: Port, to: Port) -> Bool {
   if roles.hosts.has(from.device) or not is_for_data(roles, from) { return false }
-  if roles.management_only.has(to.device) { return true }
+  if roles.power_strips.has(to.device) { return true }
   is_for_data(roles, to)
     and (roles.management_switches.has(to.device) or not roles.management_switches.has(from.device))
 }
@@ -59,7 +59,7 @@ pub fn connected_devices(roles: Roles, cables: [Cable]) -> Set<Text> {
   // connected.
   claim every device in result {
     roles.core.has(device)
-      or roles.management_only.has(device)
+      or roles.power_strips.has(device)
       or cables.any(cable => is_uplink(cable, device, roles))
   }
 

@@ -24,7 +24,7 @@ test "a management cable is no path, whichever end is in the management port" {
 
 test "a power strip's own management port connects it, but not its neighbor's" {
   strips = Set.of<Text>(["p", "q"])
-  roles = Roles { core: ["s"], hosts: strips, management_only: strips }
+  roles = Roles { core: ["s"], hosts: strips, power_strips: strips }
   reached = connected_devices(roles, wiring_of(["s:1 p:Mgmt0", "s:Mgmt1 q:Mgmt0"]).cables)
   expect reached.keys().sorted() == ["p", "s"]
 }
@@ -33,7 +33,7 @@ test "a path goes on from a management switch only to a power strip or another o
   roles = Roles {
     core: ["o"],
     hosts: Set.of(["h", "p", "r"]),
-    management_only: Set.of(["p"]),
+    power_strips: Set.of(["p"]),
     management_switches: Set.of(["o", "q", "r", "t"]),
   }
 

@@ -1,6 +1,7 @@
 // Asks which switches are the core. The page never guesses, since every promise about a rack
 // staying connected depends on the answer.
 import widgets/combobox { MultiSelect, Option }
+import ../rules/cables { ports_of }
 import ../state
 
 pub view CorePicker() {
@@ -37,8 +38,8 @@ pub view CorePicker() {
 
 fn busiest_first() -> List<Text> {
   var cable_counts = Map<Text, Int>()
-  for cable in state.surveyed.plan.wiring.cables {
-    for end in [cable.a, cable.b] { cable_counts.get_or_insert(end.device, 0) += 1 }
+  for end in ports_of(state.surveyed.plan.wiring.cables) {
+    cable_counts.get_or_insert(end.device, 0) += 1
   }
 
   cable_counts.keys().sorted_by(name => -cable_counts[name])
