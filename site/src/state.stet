@@ -34,17 +34,17 @@ pub live doubts = @surveyed.doubts()
 // These stand between the job and the checklist, so that a tick doesn't make it be made again.
 live skipped = @current.skipped_among(@repairs)
 live kept_steps = @current.kept_steps
-pub live order = @surveyed.checklist_for(@repairs, @skipped, @kept_steps)
-pub live step_count = @order.work.chores.size
+pub live checklist = @surveyed.checklist_for(@repairs, @skipped, @kept_steps)
+pub live step_count = @checklist.work.chores.size
 pub live steps_done = min(@current.steps_done, @step_count)
-pub live keeping = keep_work(@current, @order)
+pub live keeping = keep_work(@current, @checklist)
 
 // This stands between the job and the check, so that a tick doesn't make it be done again.
 live unticked = @current.restarted()
 
 pub live is_stale = @is_locked
-  and (has_stale_ticks(@unticked, @surveyed, @order)
-    or not @order.work.chores.starts_with(@kept_steps))
+  and (has_stale_ticks(@unticked, @surveyed, @checklist)
+    or not @checklist.work.chores.starts_with(@kept_steps))
 
 pub fn set_plan(text: Str) {
   @saved.change(it => {
@@ -80,7 +80,7 @@ pub fn set_ticked(step: Size, is_ticked: Bool) {
 pub fn skip(finding: Finding) { set_skipped(finding, true) }
 
 pub fn put_back(finding: Finding) {
-  if not @order.downtime.is_empty() {
+  if not @checklist.downtime.is_empty() {
     has_made_none = await dialog.confirm(
       "Have you made a downtime repair?",
       "If you've made one since this report, the page can't tell which steps are still safe.",
@@ -97,12 +97,12 @@ pub fn put_back(finding: Finding) {
   }
 
   // Another tab may have changed the job while the question was open.
-  if @order.skipped.has(finding) { set_skipped(finding, false) }
+  if @checklist.skipped.has(finding) { set_skipped(finding, false) }
 }
 
 fn set_skipped(finding: Finding, is_skipped: Bool) {
   before = copy @current
-  next = with_skip(before, @surveyed, @order, finding, is_skipped) else {
+  next = with_skip(before, @surveyed, @checklist, finding, is_skipped) else {
     why = "No safe way was found to finish the repair that you've begun without this one."
     toasts.show("{why} It can't be skipped now.", kind: :error, duration: 0s)
     return

@@ -38,23 +38,23 @@ pub fn Visit.skip(edit self, label: Str, is_skipped: Bool = true) -> Bool {
   @try_skip(finding, is_skipped)
 }
 
-fn Visit.orders(self) -> List<Text> {
+fn Visit.commands(self) -> List<Text> {
   list = @list()
-  List.filled_by(list.work.chores.size, at => instruction_at(@survey.plan, list, at).order)
+  List.filled_by(list.work.chores.size, at => instruction_at(@survey.plan, list, at).command)
 }
 
 test "a repair that relied on a skipped one gets a temporary link, or else needs downtime" {
   (plan, report) = ("core: s / s:1 b:1 / s:2 c:1 / s:3 c:2", "s:7 c:1")
   var bare = Visit(plan, report), spared = Visit("spare: s:9 c:9 / {plan}", report)
-  expect bare.orders()
+  expect bare.commands()
     == ["Run a cable from b:1 to s:1", "Run a cable from c:2 to s:3", "Unplug s:7", "Plug into s:2"]
   bare.tick(1)
   expect bare.skip("c:2")
-  expect bare.orders() == ["Run a cable from b:1 to s:1"] and bare.list().downtime.size == 1
+  expect bare.commands() == ["Run a cable from b:1 to s:1"] and bare.list().downtime.size == 1
 
   spared.tick(1)
   expect spared.skip("c:2")
-  expect spared.orders()[1..] == [
+  expect spared.commands()[1..] == [
     "Run a temporary cable from c:9 to s:9",
     "Unplug s:7",
     "Plug into s:2",
@@ -67,7 +67,7 @@ test "a repair that's put back needs downtime if its switch has been connected m
   expect visit.skip("b:5")
   visit.tick(1)
   expect visit.skip("b:5", is_skipped: false)
-  expect visit.orders() == ["Run a cable from a:2 to s:1"] and visit.list().downtime.size == 1
+  expect visit.commands() == ["Run a cable from a:2 to s:1"] and visit.list().downtime.size == 1
 }
 
 test "a repair that's put back while an end is loose comes after that end is in" {
@@ -75,24 +75,24 @@ test "a repair that's put back while an end is loose comes after that end is in"
   expect visit.skip("s1:Eth7")
   visit.tick(1)
   expect visit.skip("s1:Eth7", is_skipped: false)
-  expect visit.orders()[..4]
+  expect visit.commands()[..4]
     == ["Unplug s2:Eth9", "Plug into s2:Eth3", "Unplug s1:Eth7", "Plug into s1:Eth1"]
 }
 
 test "steps keep their order with no tick left, until a text, a decision or a skip is changed" {
   var visit = Visit(three_leaves, four_slips)
-  (usual, for_la) = (visit.orders(), visit.list().repairs[0].id())
+  (usual, for_la) = (visit.commands(), visit.list().repairs[0].id())
   expect visit.skip("s1:Eth7")
   visit.tick(1)
   expect visit.skip("s1:Eth7", is_skipped: false)
-  unusual = visit.orders()
+  unusual = visit.commands()
   visit.untick_last()
 
   // These change nothing.
   visit.job.set_plan(three_leaves)
   visit.job.set_report(four_slips)
   visit.job.decide(for_la, :repair)
-  expect visit.orders() == unusual and unusual != usual
+  expect visit.commands() == unusual and unusual != usual
 
   match each("plan", "report", "decision", "skip") {
     "plan" => visit.job.set_plan("{three_leaves}\n")
@@ -104,7 +104,7 @@ test "steps keep their order with no tick left, until a text, a decision or a sk
     else => expect visit.skip("s2:Eth9") and visit.skip("s2:Eth9", is_skipped: false)
   }
 
-  expect visit.orders() == usual
+  expect visit.commands() == usual
 }
 
 test "a skip lasts through unticking, and until its own decision is changed" {
@@ -144,7 +144,7 @@ test "a skip ends when its difference is gone, but not while the report is being
 
 test "a repair can't be skipped once one that needs it is begun, and until then both stop" {
   var visit = Visit(tangled_plan, tangled_report), early = copy visit
-  expect early.skip("s:2") and early.orders().is_empty() and early.list().downtime.size == 1
+  expect early.skip("s:2") and early.commands().is_empty() and early.list().downtime.size == 1
 
   visit.tick(each(1, 2, 3))
   expect skippable(visit.list(), visit.job.steps_done).size == 1 and not visit.skip("s:2")
@@ -161,7 +161,7 @@ test "among mixed repairs, a skip is found as often when the ticks are out of th
     row = racked_row(number)
     plan = "{row.plan_text()}\n0:1 0:2\n0:5 0:6"
     var usual = Visit(plan, row.report_text()), unusual = copy usual
-    first = usual.orders().find("Run a cable from 0:1 to 0:2") else panic("it's always safe")
+    first = usual.commands().find("Run a cable from 0:1 to 0:2") else panic("it's always safe")
     usual.tick(first + 2)
     unusual.tick(first)
     expect unusual.skip("0:1")
@@ -169,7 +169,7 @@ test "among mixed repairs, a skip is found as often when the ticks are out of th
     expect unusual.skip("0:1", is_skipped: false)
     unusual.tick(1)
 
-    while usual.job.steps_done < usual.orders().size {
+    while usual.job.steps_done < usual.commands().size {
       done = usual.job.steps_done
       for _, finding in skippable(usual.list(), done) {
         var plain = copy usual, visit = copy unusual
@@ -179,7 +179,7 @@ test "among mixed repairs, a skip is found as often when the ticks are out of th
           continue
         }
 
-        expect visit.orders()[..done] == unusual.orders()[..done]
+        expect visit.commands()[..done] == unusual.commands()[..done]
         act_out(
           Row { plan: visit.survey.plan, seen: row.seen },
           visit.survey.findings.filter(it => it != finding),
@@ -206,7 +206,7 @@ fn wander(row: Row, report: Str, unchecked: [Cable], seed: Int) {
     choices = skippable(list, done).values() + list.skipped
     match rng.below(5) {
       0 | 1 if done < list.work.chores.size => {
-        room.push(visit.orders()[done])
+        room.push(visit.commands()[done])
         visit.tick(1)
         expect visit.list().work.chores == list.work.chores
       }
@@ -236,7 +236,7 @@ fn wander(row: Row, report: Str, unchecked: [Cable], seed: Int) {
 
     visit.job = json.try_decode<Job>(json.encode(visit.job)) else panic("a job reads back")
     now = visit.list()
-    expect visit.orders()[..visit.job.steps_done] == room
+    expect visit.commands()[..visit.job.steps_done] == room
     expect visit.job.plan_text == first.plan_text and visit.job.report_text == first.report_text
     expect visit.job.decisions == first.decisions
     expect Set.of(now.skipped.map(it => it.id())) == skipped
@@ -268,9 +268,9 @@ test "in a row of 720 cables, a bundle is put back after 319 ticks, with an end 
   var visit = Visit(large_row(20, false), large_row(20, true))
   bundle = skippable(visit.list(), 0)[0]
   expect visit.try_skip(bundle, true)
-  without = visit.orders()
+  without = visit.commands()
   visit.tick(319)
   expect without.size == 320 and visit.try_skip(bundle, false)
-  whole = visit.orders()
+  whole = visit.commands()
   expect whole.size == 480 and whole.starts_with(without)
 }

@@ -15,16 +15,16 @@ import ./agenda { Agenda, leaving, touching }
 // `endangered` ones are not known, and could go down too.
 pub data Loss { interrupted: List<Text>, stranded: List<Text>, endangered: List<Text> }
 
-pub spec fn goes_down(device: Text, roles: Roles, links: [Cable], order: [Step]) -> Bool {
-  any done in 1..=order.size { is_cut_off(device, roles, links_after(links, order[..done])) }
+pub spec fn goes_down(device: Text, roles: Roles, links: [Cable], steps: [Step]) -> Bool {
+  any done in 1..=steps.size { is_cut_off(device, roles, links_after(links, steps[..done])) }
 }
 
 // Whether a loss has just the devices that these steps cut off, in a row that has these links.
-pub spec fn Loss.is_from(self, roles: Roles, links: [Cable], order: [Step]) -> Bool {
+pub spec fn Loss.is_from(self, roles: Roles, links: [Cable], steps: [Step]) -> Bool {
   every device: Text {
     was_connected = not is_cut_off(device, roles, links)
-    stays_down = is_cut_off(device, roles, links_after(links, order))
-    @interrupted.has(device) == (was_connected and goes_down(device, roles, links, order))
+    stays_down = is_cut_off(device, roles, links_after(links, steps))
+    @interrupted.has(device) == (was_connected and goes_down(device, roles, links, steps))
       and @stranded.has(device) == (was_connected and stays_down)
   }
 }
@@ -77,12 +77,12 @@ pub fn list_downtime(repairs: [Finding], put_off: [Size], end: Sequence) -> List
     invariant has_true_losses(windows, end)
     invariant room.is_known(end.roles) and room.links == links_after(end.links, steps_in(windows))
 
-    order = steps_for_downtime(repairs[repair])
+    steps = steps_for_downtime(repairs[repair])
     var untouched = Room { links: end.links, connected: end.connected }
-    alone = untouched.undergo(end.roles, end.unchecked, order)
-    in_turn = room.undergo(end.roles, end.unchecked, order)
-    proof one_after_another(end.links, steps_in(windows), order)
-    windows.push(Downtime { repair, steps: order, alone, in_turn })
+    alone = untouched.undergo(end.roles, end.unchecked, steps)
+    in_turn = room.undergo(end.roles, end.unchecked, steps)
+    proof one_after_another(end.links, steps_in(windows), steps)
+    windows.push(Downtime { repair, steps, alone, in_turn })
   }
 
   windows
@@ -90,9 +90,9 @@ pub fn list_downtime(repairs: [Finding], put_off: [Size], end: Sequence) -> List
 
 // Whether steps make just this repair, and keep to its own links and ports, with never more than
 // one plug in a port, and nothing taken out that isn't there.
-pub spec fn makes_repair(order: [Step], finding: Finding) -> Bool {
-  every spot: Spot { net_effect(order, spot) == finding.effect(spot) }
-    and every done in 0..=order.size { is_in_bounds(order[..done], finding) }
+pub spec fn makes_repair(steps: [Step], finding: Finding) -> Bool {
+  every spot: Spot { net_effect(steps, spot) == finding.effect(spot) }
+    and every done in 0..=steps.size { is_in_bounds(steps[..done], finding) }
 }
 
 pub spec fn is_in_bounds(done: [Step], finding: Finding) -> Bool {
@@ -110,69 +110,69 @@ spec fn will_have_end(agenda: Agenda, done: [Step], end: Port) -> Bool {
     and (leaving(agenda.unplugs, end) > 0 or pulled_from(end, done) is not none)
 }
 
-// An order that respects the ports, but takes no care to keep racks connected.
+// These respect the ports, but take no care to keep racks connected.
 fn steps_for_downtime(finding: Finding) -> List<Step> {
   proved require every spot: Spot { finding.before(spot) <= 1 and finding.after(spot) <= 1 }
   claim makes_repair(result, finding)
   claim have_ends_in_hand(result)
 
-  var agenda = Agenda(), order = List<Step>()
+  var agenda = Agenda(), steps = List<Step>()
   agenda.add_repair(0, finding)
   while not agenda.is_empty() {
     invariant every spot: Spot {
-      net_effect(order, spot) + agenda.owed(spot) == finding.effect(spot)
+      net_effect(steps, spot) + agenda.owed(spot) == finding.effect(spot)
     }
 
     invariant every spot: Spot { touching(agenda.plugs, spot) <= finding.after(spot) }
-    invariant every done in 0..=order.size { is_in_bounds(order[..done], finding) }
-    invariant every end: Port { will_have_end(agenda, order, end) }
+    invariant every done in 0..=steps.size { is_in_bounds(steps[..done], finding) }
+    invariant every end: Port { will_have_end(agenda, steps, end) }
 
     chore = agenda.ready_plug() else agenda.ranked_unplugs().flat_map(rank => rank)[0]
-    prove has_end_in_hand(chore.step, order)
-    order.push(chore.step)
+    prove has_end_in_hand(chore.step, steps)
+    steps.push(chore.step)
     agenda.cross_off(chore)
-    prove is_in_bounds(order, finding)
+    prove is_in_bounds(steps, finding)
   }
 
-  order
+  steps
 }
 
-fn Room.undergo(edit self, roles: Roles, unchecked: [Cable], order: [Step]) -> Loss {
+fn Room.undergo(edit self, roles: Roles, unchecked: [Cable], steps: [Step]) -> Loss {
   proved require @is_known(roles)
-  claim result.is_from(roles, old @links, order)
-  claim @is_known(roles) and @links == links_after(old @links, order)
+  claim result.is_from(roles, old @links, steps)
+  claim @is_known(roles) and @links == links_after(old @links, steps)
 
   before = copy @connected
-  endangered = endangered_by(order, roles, @links, unchecked)
+  endangered = endangered_by(steps, roles, @links, unchecked)
   var interrupted = Set<Text>(), down = Set<Text>()
-  for at, step in order {
-    invariant @is_known(roles) and @links == links_after(old @links, order[..at])
+  for at, step in steps {
+    invariant @is_known(roles) and @links == links_after(old @links, steps[..at])
     invariant every device: Text {
       down.has(device) == (before.has(device) and not @connected.has(device))
     }
 
     invariant every device: Text {
       interrupted.has(device)
-        == (before.has(device) and goes_down(device, roles, old @links, order[..at]))
+        == (before.has(device) and goes_down(device, roles, old @links, steps[..at]))
     }
 
     @links = apply(@links, step)
     @connected = connected_devices(roles, @links)
     down = before.difference(@connected)
     interrupted.add_all(down)
-    prove @links == links_after(old @links, order[..at + 1])
-    proof goes_down_by_one_more(roles, old @links, order, at)
+    prove @links == links_after(old @links, steps[..at + 1])
+    proof goes_down_by_one_more(roles, old @links, steps, at)
   }
 
   Loss { interrupted: interrupted.keys().sorted(), stranded: down.keys().sorted(), endangered }
 }
 
-fn endangered_by(order: [Step], roles: Roles, start: [Cable], unchecked: [Cable]) -> List<Text> {
+fn endangered_by(steps: [Step], roles: Roles, start: [Cable], unchecked: [Cable]) -> List<Text> {
   unsure = not_known(roles, start, unchecked)
   if unsure.is_empty() { return [] }
 
   var links: List<Cable> = start, found = Set<Text>()
-  for step in order {
+  for step in steps {
     links = apply(links, step)
     if step.verb == :unplug { found.add_all(at_risk(roles, start, links, unchecked)) }
   }
@@ -180,11 +180,11 @@ fn endangered_by(order: [Step], roles: Roles, start: [Cable], unchecked: [Cable]
   found.intersection(unsure).keys().sorted()
 }
 
-proof fn goes_down_by_one_more(roles: Roles, links: [Cable], order: [Step], at: Int) {
-  require 0 <= at < order.size
+proof fn goes_down_by_one_more(roles: Roles, links: [Cable], steps: [Step], at: Int) {
+  require 0 <= at < steps.size
   claim every device: Text {
-    goes_down(device, roles, links, order[..at + 1])
-      == (goes_down(device, roles, links, order[..at])
-        or is_cut_off(device, roles, links_after(links, order[..at + 1])))
+    goes_down(device, roles, links, steps[..at + 1])
+      == (goes_down(device, roles, links, steps[..at])
+        or is_cut_off(device, roles, links_after(links, steps[..at + 1])))
   }
 }

@@ -10,7 +10,8 @@ part proofs/instructions
 const wait_for_link = "Wait for the link light."
 const check_new_port = "If the new port isn't empty, stop and trace its cable."
 
-pub data Instruction { order: Text, detail: Text }
+// The `command` says what to do, as in "Unplug s1:Eth7".
+pub data Instruction { command: Text, detail: Text }
 
 // Whether the words name each port for what the step does there. This goes by `handles`, as the two
 // rules do, and works out the ports apart from the code that writes the words.
@@ -25,21 +26,21 @@ pub spec fn Instruction.tells(
   if step.handles(a) and step.handles(b) {
     cable = if is_temporary { "temporary cable" } else { "cable" }
     return if step.verb == :plug {
-      @order == "Run a {cable} from " + place(plan, a) + " to " + place(plan, b)
+      @command == "Run a {cable} from " + place(plan, a) + " to " + place(plan, b)
     } else {
-      @order == "Remove the {cable} between " + place(plan, a) + " and " + place(plan, b)
+      @command == "Remove the {cable} between " + place(plan, a) + " and " + place(plan, b)
         and @detail == "Take out both ends."
     }
   }
 
   (handled, held) = if step.handles(a) { (a, b) } else { (b, a) }
   if step.verb == :unplug {
-    return @order == "Unplug " + place(plan, handled)
+    return @command == "Unplug " + place(plan, handled)
       and @detail == "Leave its other end in " + place(plan, held) + "."
   }
 
   from = pulled_from(held, earlier) else return false
-  @order
+  @command
       == (if is_temporary { "Park in the spare port " } else { "Plug into " })
         + place(plan, handled)
     and @detail
@@ -68,20 +69,20 @@ fn Instruction.new(plan: Plan, earlier: [Step], step: Step, is_temporary: Bool) 
   (near, far) = (located(plan, step.near()), located(plan, step.far()))
   match (step.verb, step.ends == :both) {
     (:unplug, false) => Instruction {
-      order: "Unplug {near}",
+      command: "Unplug {near}",
       detail: "Leave its other end in {far}.",
     }
     (:unplug, true) => Instruction {
-      order: "Remove the {cable_word(is_temporary)} between {near} and {far}",
+      command: "Remove the {cable_word(is_temporary)} between {near} and {far}",
       detail: "Take out both ends.",
     }
     (:plug, false) => Instruction {
-      order: if is_temporary { "Park in the spare port {near}" } else { "Plug into {near}" },
+      command: if is_temporary { "Park in the spare port {near}" } else { "Plug into {near}" },
       detail: "Use the end from {came_from(earlier, step).label()}, which leads to {far}. "
         + "{check_new_port} {wait_for_link}",
     }
     (:plug, true) => Instruction {
-      order: "Run a {cable_word(is_temporary)} from {near} to {far}",
+      command: "Run a {cable_word(is_temporary)} from {near} to {far}",
       detail: "If either port isn't empty, stop and trace its cable. {wait_for_link}",
     }
   }

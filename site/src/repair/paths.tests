@@ -8,8 +8,9 @@ fn outcome(plan: Str, report: Str) -> List<Text> {
   survey = Survey(plan, report)
   expect survey.is_complete()
   list = make_checklist(survey.plan, survey.seen, survey.findings)
-  orders = List.filled_by(list.work.chores.size, at => instruction_at(survey.plan, list, at).order)
-  orders + list.downtime.map(window => "Downtime for {window.alone.interrupted.join(" ")}")
+  commands =
+    List.filled_by(list.work.chores.size, at => instruction_at(survey.plan, list, at).command)
+  commands + list.downtime.map(window => "Downtime for {window.alone.interrupted.join(" ")}")
 }
 
 const served = "s1:Eth1 la:Eth49\ns2:Eth1 lb:Eth49\nla:Eth1 srv:eno1\nlb:Eth1 srv:eno2"

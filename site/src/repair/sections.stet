@@ -62,7 +62,7 @@ pub fn as_text(plan: Plan, list: Checklist, steps_done: Size) -> Text {
     for at in section.steps {
       words = instruction_at(plan, list, at)
       text.add(
-        "[{if at < steps_done { "x" } else { " " }}] {at + 1}. {words.order}. {words.detail}\n"
+        "[{if at < steps_done { "x" } else { " " }}] {at + 1}. {words.command}. {words.detail}\n"
       )
     }
   }
@@ -83,7 +83,9 @@ pub fn as_text(plan: Plan, list: Checklist, steps_done: Size) -> Text {
 
   for window in list.downtime {
     text.add("\n{wording.headline(list.repairs[window.repair])}\n{reason_for(plan, window)}\n")
-    for words in instructions_during(plan, window) { text.add("- {words.order}. {words.detail}\n") }
+    for words in instructions_during(plan, window) {
+      text.add("- {words.command}. {words.detail}\n")
+    }
   }
 
   text

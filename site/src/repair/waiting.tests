@@ -10,7 +10,7 @@ fn outcome(plan: Str, report: Str) -> List<Text> {
   survey = Survey(pasted(plan), pasted(report))
   expect survey.is_complete()
   list = survey.checklist_for(survey.findings)
-  List.filled_by(list.work.chores.size, at => instruction_at(survey.plan, list, at).order)
+  List.filled_by(list.work.chores.size, at => instruction_at(survey.plan, list, at).command)
     + list.waiting.map(wait => "Waits for {wait.at_risk.join(" ")}")
     + list.downtime.map(window => "Downtime for {window.alone.interrupted.join(" ")}")
 }

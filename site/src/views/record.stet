@@ -37,7 +37,7 @@ view UpdatedPlan() {
 }
 
 view Schedule() {
-  live entries = schedule_of(state.current, state.surveyed, state.order)
+  live entries = schedule_of(state.current, state.surveyed, state.checklist)
   live columns = [
     data_table.column("planned", "Planned", cell_class: "port-name"),
     data_table.column("seen", "In the report", cell_class: "port-name"),

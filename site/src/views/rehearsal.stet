@@ -30,7 +30,7 @@ pub view Rehearsal() {
   }
 
   task notice_ticks {
-    restart on state.steps_done, state.order.skipped.size
+    restart on state.steps_done, state.checklist.skipped.size
 
     follow_ticks()
   }
@@ -46,7 +46,7 @@ pub view Rehearsal() {
     @is_playing = false
   }
 
-  <RowMap scene={Scene.partway(state.order.work, @position, state.repairs + state.undecided)}>
+  <RowMap scene={Scene.partway(state.checklist.work, @position, state.repairs + state.undecided)}>
     if state.step_count > 0 {
       <Caption position={@position}/>
       <div class="controls">
@@ -82,7 +82,7 @@ view Caption(position: Size) {
     if position < state.step_count {
       <span class="what">
         "Next is step {position + 1}: "
-        <Sentence text={instruction_at(state.surveyed.plan, state.order, position).order}/>
+        <Sentence text={instruction_at(state.surveyed.plan, state.checklist, position).command}/>
       </span>
     } else {
       <span class="what">"The checklist is finished"</span>

@@ -37,9 +37,9 @@ pub view RepairScreen() {
         <Summary/>
         <StepList/>
         if state.steps_done > 0 and state.steps_done == state.step_count { <Finished/> }
-        if not state.order.skipped.is_empty() { <SkippedList/> }
-        if not state.order.waiting.is_empty() { <WaitingList/> }
-        if not state.order.downtime.is_empty() { <DowntimeList/> }
+        if not state.checklist.skipped.is_empty() { <SkippedList/> }
+        if not state.checklist.waiting.is_empty() { <WaitingList/> }
+        if not state.checklist.downtime.is_empty() { <DowntimeList/> }
       </section>
     </div>
   }
@@ -78,10 +78,10 @@ view Doubts(devices: [Text]) {
 
 view Summary() {
   live plan = state.surveyed.plan
-  live put_off = state.order.downtime.size
-  live waiting = state.order.waiting.size
-  live skipped = state.order.skipped.size
-  live borrowed = state.order.work.chores.count(it => it.is_temporary and it.step.verb == :plug)
+  live put_off = state.checklist.downtime.size
+  live waiting = state.checklist.waiting.size
+  live skipped = state.checklist.skipped.size
+  live borrowed = state.checklist.work.chores.count(it => it.is_temporary and it.step.verb == :plug)
 
   <header class="summary">
     <hgroup>
@@ -95,7 +95,7 @@ view Summary() {
         }
       </h2>
       <p class="muted tally">
-        "{(state.order.repairs.size - @put_off - @waiting).with_noun("safe repair", "safe repairs")}, "
+        "{(state.checklist.repairs.size - @put_off - @waiting).with_noun("safe repair", "safe repairs")}, "
         "{@borrowed.with_noun("temporary link", "temporary links")}."
         if state.step_count > 0 { " Do the steps in order, and no connected rack goes down." }
       </p>
@@ -110,7 +110,7 @@ view Summary() {
     }
     <div class="row screen-only">
       <ExportButtons
-        text={as_text(@plan, state.order, Size(state.steps_done))}
+        text={as_text(@plan, state.checklist, Size(state.steps_done))}
         file_name="checklist.txt"
       />
       <button class="small" on.click={Window.print()}><Icon name={icons.printer}/>"Print"</button>
@@ -136,8 +136,8 @@ view Summary() {
         </button>
       </p>
     }
-    if cut_off_warning(@plan, state.order) is some(warning) { <p class="caution">{warning}</p> }
-    if not_known_warning(@plan, state.order) is some(warning) {
+    if cut_off_warning(@plan, state.checklist) is some(warning) { <p class="caution">{warning}</p> }
+    if not_known_warning(@plan, state.checklist) is some(warning) {
       <p class="caution long"><Sentence text={warning}/></p>
     }
     if not state.undecided.is_empty() {

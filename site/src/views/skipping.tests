@@ -17,7 +17,7 @@ const move_la: List<Text> = ["Unplug s1:Eth7", "Plug into s1:Eth1"]
 const run_lb: List<Text> = ["Run a cable from lb:Eth49 to s1:Eth2"]
 const move_lc: List<Text> = ["Unplug s2:Eth9", "Plug into s2:Eth3"]
 
-fn orders(tab: BrowserTab) -> List<Text> { tab.texts(css(".step .order")) }
+fn commands(tab: BrowserTab) -> List<Text> { tab.texts(css(".step .order")) }
 
 fn skipped(tab: BrowserTab) -> List<Text> { tab.texts(css(".skipped h3")) }
 
@@ -35,12 +35,12 @@ fn status_of(tab: BrowserTab, planned: Str) -> Text {
 test "a skipped repair is listed apart, is still marked, and can be put back" {
   set_time_limit(120s)
   tab = open_repairs(three_leaves, four_slips)
-  expect orders(tab) == move_la + move_lc + run_lb
+  expect commands(tab) == move_la + move_lc + run_lb
   expect tab.texts(css(".job button")) == ["Skip", "Skip", "Skip"]
   expect tab.count(css(".downtime .job")) == 1 and tab.count(css(".downtime button")) == 0
 
   tab.click("Skip: {for_lb}")
-  expect orders(tab) == move_la + move_lc
+  expect commands(tab) == move_la + move_lc
   expect tab.texts(css(".tally"))[0].starts_with("2 safe repairs,")
   expect tab.texts(css(".skipped h2, .skipped h3")) == ["Skipped", for_lb]
   tab.click("Copy")
@@ -55,7 +55,7 @@ test "a skipped repair is listed apart, is still marked, and can be put back" {
 
   tab.click("Repair")
   put_back(tab, for_lb)
-  expect orders(tab) == move_la + move_lc + run_lb and tab.count(css(".skipped")) == 0
+  expect commands(tab) == move_la + move_lc + run_lb and tab.count(css(".skipped")) == 0
 }
 
 // la's repair is made, lc's is skipped, and lb's is made.
@@ -64,9 +64,9 @@ fn open_with_lc_skipped() -> BrowserTab {
   tick_through(tab, 1, 2)
   expect tab.count("Skip: {for_la}") == 0 and tab.count(css(".job button")) == 2
   tab.click("Skip: {for_lc}")
-  expect tab.is_visible("2 of 3 steps done") and orders(tab) == move_la + run_lb
+  expect tab.is_visible("2 of 3 steps done") and commands(tab) == move_la + run_lb
   tab.reload()
-  expect tab.is_visible("2 of 3 steps done") and orders(tab) == move_la + run_lb
+  expect tab.is_visible("2 of 3 steps done") and commands(tab) == move_la + run_lb
   tab.click("Step 3")
   tab
 }
@@ -85,11 +85,11 @@ test "a repair is put back after the ticked steps, and stays there when they're 
   set_time_limit(120s)
   tab = open_with_lc_skipped()
   put_back(tab, for_lc)
-  expect tab.is_visible("3 of 5 steps done") and orders(tab) == move_la + run_lb + move_lc
+  expect tab.is_visible("3 of 5 steps done") and commands(tab) == move_la + run_lb + move_lc
   tab.reload()
-  expect tab.is_visible("3 of 5 steps done") and orders(tab) == move_la + run_lb + move_lc
+  expect tab.is_visible("3 of 5 steps done") and commands(tab) == move_la + run_lb + move_lc
   tab.click("Step 3")
-  expect tab.is_visible("2 of 5 steps done") and orders(tab) == move_la + run_lb + move_lc
+  expect tab.is_visible("2 of 5 steps done") and commands(tab) == move_la + run_lb + move_lc
 }
 
 test "a step keeps its number when its tick is the only one, and is taken back" {
@@ -104,7 +104,7 @@ test "a step keeps its number when its tick is the only one, and is taken back" 
   tab.click("Step 1")
   put_back(tab, missing)
   steps = ["Run a cable from lb:Eth50 to s2:Eth2", "Run a cable from la:Eth50 to s2:Eth1"] + move_la
-  expect tab.is_visible("1 of 4 steps done") and orders(tab) == steps
+  expect tab.is_visible("1 of 4 steps done") and commands(tab) == steps
 
   if each(true, false) {
     tab.click("Step 1")
@@ -112,10 +112,10 @@ test "a step keeps its number when its tick is the only one, and is taken back" 
     for label in ["Paste", "Untick every step", "Untick", "Repair"] { tab.click(label) }
   }
 
-  expect tab.is_visible("0 of 4 steps done") and orders(tab) == steps
+  expect tab.is_visible("0 of 4 steps done") and commands(tab) == steps
   tab.reload()
   for screen in ["Paste", "Repair"] { tab.click(screen) }
-  expect tab.is_visible("0 of 4 steps done") and orders(tab) == steps
+  expect tab.is_visible("0 of 4 steps done") and commands(tab) == steps
 
   tab.click("Step 1")
   tab.double_click("Step 1")
@@ -138,7 +138,7 @@ test "a skip lasts through keeping the work, and ends when its decision is chang
   tab.click("Accept: {for_lc}")
   tab.click("Repair: {for_lc}")
   tab.click("Repair")
-  expect skipped(tab).is_empty() and orders(tab) == move_lc
+  expect skipped(tab).is_empty() and commands(tab) == move_lc
   expect tab.texts(css(".position")) == ["1", "2"]
 }
 
@@ -162,7 +162,7 @@ test "with every repair skipped, the page doesn't say that none is safe" {
   set_time_limit(120s)
   tab = open_repairs(three_leaves, four_slips)
   for headline in [for_la, for_lb, for_lc] { tab.click("Skip: {headline}") }
-  expect orders(tab).is_empty() and skipped(tab) == [for_la, for_lc, for_lb]
+  expect commands(tab).is_empty() and skipped(tab) == [for_la, for_lc, for_lb]
   expect tab.count(css(".downtime .job")) == 1
   expect tab.texts(css(".summary h2")) == ["No steps to do for now"]
   expect tab.texts(css(".caution")) == ["3 repairs are skipped", "1 repair needs downtime"]
@@ -237,9 +237,9 @@ test "while a downtime is listed, a repair is put back only if none has been mad
   set_time_limit(120s)
   tab = open_with_downtime_listed()
   tab.click("Put back: {for_la}")
-  expect orders(tab).is_empty() and tab.is_visible("Have you made a downtime repair?")
+  expect commands(tab).is_empty() and tab.is_visible("Have you made a downtime repair?")
   tab.click("No, put it back")
-  expect orders(tab) == move_la and skipped(tab).is_empty()
+  expect commands(tab) == move_la and skipped(tab).is_empty()
 }
 
 test "after a downtime, a repair stays skipped until a fresh report shows that it needs one too" {
@@ -256,7 +256,7 @@ test "after a downtime, a repair stays skipped until a fresh report shows that i
   tab.paste("The report", pasted("s1:Eth7 la:Eth49 / s2:Eth1 lb:Eth49"))
   tab.click("Repair")
   tab.click("Put back: {for_la}")
-  expect orders(tab).is_empty() and skipped(tab).is_empty()
+  expect commands(tab).is_empty() and skipped(tab).is_empty()
   expect tab.texts(css(".reason")).map(it => it.starts_with("This takes down la for")) == [true]
 }
 
@@ -268,7 +268,7 @@ test "a tick in one tab is kept when another answers the question about downtime
   tick_through(other, 1, 2)
   tab.click("No, put it back")
   for each_tab in [tab, other] {
-    expect each_tab.is_visible("2 of 5 steps done") and orders(each_tab)[..2] == move_lc
+    expect each_tab.is_visible("2 of 5 steps done") and commands(each_tab)[..2] == move_lc
   }
 }
 
@@ -282,7 +282,7 @@ test "two differences that would have one heading are told apart, on each screen
   )
   first = "2 cables are mixed up around s1, starting at s1:Eth1"
   second = "2 cables are mixed up around s1, starting at s1:Eth5"
-  expect tab.texts(css(".job h3")) == [first, second] and orders(tab).size == 6
+  expect tab.texts(css(".job h3")) == [first, second] and commands(tab).size == 6
 
   tab.click("Skip: {second}")
   tab.click("Copy")
@@ -307,7 +307,7 @@ test "the copy has what's skipped, what waits and what needs downtime, and so do
   set_time_limit(120s)
   tab = open_with_one_of_each()
   tab.click("Skip: {for_missing}")
-  expect orders(tab) == ["Unplug c1:Eth4", "Plug into c1:Eth3"]
+  expect commands(tab) == ["Unplug c1:Eth4", "Plug into c1:Eth3"]
   tick_through(tab, 1, 2)
   tab.click("Copy")
   paragraphs = (tab.copied() else "").split_text("\n\n").list().map(it => it.lines())
@@ -336,6 +336,6 @@ test "a repair that only waits doesn't make Put back ask about downtime" {
   tab.click("Skip: {for_missing}")
   tab.click("Put back: {for_missing}")
   expect not tab.is_visible("Have you made a downtime repair?")
-  expect orders(tab)
+  expect commands(tab)
     == ["Unplug c1:Eth4", "Plug into c1:Eth3", "Run a cable from c1:Eth5 to lb:Eth51"]
 }

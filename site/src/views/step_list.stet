@@ -11,9 +11,9 @@ import ../state
 import ./parts { Sentence }
 
 pub view StepList() {
-  live offered = skippable(state.order, state.steps_done)
+  live offered = skippable(state.checklist, state.steps_done)
 
-  for section in sections_of(state.order) {
+  for section in sections_of(state.checklist) {
     <section class="job kind-{section.finding.kind.name}">
       <Heading finding={section.finding}>
         if @offered.has(section.first) { <SkipButton finding={section.finding} skips={true}/> }
@@ -46,8 +46,8 @@ view SkipButton(finding: Finding, skips: Bool) {
 }
 
 view StepRow(step: Size) {
-  chore = state.order.work.chores.get(step) else return
-  words = instruction_at(state.surveyed.plan, state.order, step)
+  chore = state.checklist.work.chores.get(step) else return
+  words = instruction_at(state.surveyed.plan, state.checklist, step)
 
   <li
     class="step"
@@ -65,7 +65,7 @@ view StepRow(step: Size) {
       />
       <span class="position">{step + 1}</span>
       <span>
-        <span class="order"><Sentence text={words.order}/></span>
+        <span class="order"><Sentence text={words.command}/></span>
         <small><Sentence text={words.detail}/></small>
       </span>
     </label>
@@ -76,7 +76,7 @@ pub view SkippedList() {
   <section class="skipped" aria-labelledby="skipped">
     <h2 id="skipped"><Icon name={icons.skip_forward}/>"Skipped"</h2>
     <p class="muted">{skipped_advice}</p>
-    for finding in state.order.skipped key finding.id() {
+    for finding in state.checklist.skipped key finding.id() {
       <section class="job kind-{finding.kind.name}">
         <Heading finding={finding}><SkipButton finding={finding} skips={false}/></Heading>
       </section>
@@ -88,8 +88,8 @@ pub view WaitingList() {
   <section class="waiting" aria-labelledby="waiting">
     <h2 id="waiting"><Icon name={icons.hourglass}/>"Waiting"</h2>
     <p class="muted">{waiting_advice}</p>
-    for wait in state.order.waiting key wait.repair {
-      finding = state.order.repairs.get(wait.repair) else continue
+    for wait in state.checklist.waiting key wait.repair {
+      finding = state.checklist.repairs.get(wait.repair) else continue
 
       <section class="job kind-{finding.kind.name}">
         <Heading finding={finding}/>
@@ -106,12 +106,12 @@ pub view DowntimeList() {
       "No safe order was found for these. Do them in a maintenance window, after the checklist, "
       "from the top down. {downtime_advice}"
     </p>
-    for window in state.order.downtime key window.repair { <Outage window={window}/> }
+    for window in state.checklist.downtime key window.repair { <Outage window={window}/> }
   </section>
 }
 
 view Outage(window: Downtime) {
-  finding = state.order.repairs.get(window.repair) else return
+  finding = state.checklist.repairs.get(window.repair) else return
 
   <section class="job kind-{finding.kind.name}">
     <Heading finding={finding}/>
@@ -119,7 +119,7 @@ view Outage(window: Downtime) {
     <ol class="window">
       for at, words in instructions_during(state.surveyed.plan, window) key at {
         <li>
-          <span class="order"><Sentence text={words.order}/></span>
+          <span class="order"><Sentence text={words.command}/></span>
           <small><Sentence text={words.detail}/></small>
         </li>
       }

@@ -191,30 +191,30 @@ proof fn add_nothing(windows: [Downtime], spot: Spot) {
   if not windows.is_empty() { add_nothing(windows[..windows.size - 1], spot) }
 }
 
-proof fn one_more_repair(start: [Cable], so_far: [Step], order: [Step], repair: Finding) {
-  require keeps_to_one_plug(start, so_far) and makes_repair(order, repair) and repair.fits(start)
+proof fn one_more_repair(start: [Cable], so_far: [Step], steps: [Step], repair: Finding) {
+  require keeps_to_one_plug(start, so_far) and makes_repair(steps, repair) and repair.fits(start)
   require every spot: Spot {
     if repair.touches(spot) { net_effect(so_far, spot) == 0 }
   }
 
-  claim keeps_to_one_plug(start, so_far + order)
+  claim keeps_to_one_plug(start, so_far + steps)
 
-  prove every done in 0..=order.size {
-    every end: Port { 0 <= plugs_in(end, start, so_far + order[..done]) <= 1 }
+  prove every done in 0..=steps.size {
+    every end: Port { 0 <= plugs_in(end, start, so_far + steps[..done]) <= 1 }
   } by {
-    socket_holds_its_plugs(end, start, so_far + order[..done])
+    socket_holds_its_plugs(end, start, so_far + steps[..done])
     socket_holds_its_plugs(end, start, so_far)
     prove 0 <= plugs_in(end, start, so_far[..so_far.size]) <= 1
-    prove is_in_bounds(order[..done], repair)
-    prove net_effect(so_far + order[..done], :socket(end))
-      == net_effect(so_far, :socket(end)) + net_effect(order[..done], :socket(end))
+    prove is_in_bounds(steps[..done], repair)
+    prove net_effect(so_far + steps[..done], :socket(end))
+      == net_effect(so_far, :socket(end)) + net_effect(steps[..done], :socket(end))
   }
 
-  prove every done in so_far.size..=so_far.size + order.size {
-    (so_far + order)[..done] == so_far + order[..done - so_far.size]
+  prove every done in so_far.size..=so_far.size + steps.size {
+    (so_far + steps)[..done] == so_far + steps[..done - so_far.size]
   }
 
-  prove every done in 0..=so_far.size { (so_far + order)[..done] == so_far[..done] }
+  prove every done in 0..=so_far.size { (so_far + steps)[..done] == so_far[..done] }
 }
 
 proof fn keeps_to_its_own_ports(list: Checklist, spares: [Port], end: Port) {
@@ -234,12 +234,12 @@ proof fn keeps_to_its_own_ports(list: Checklist, spares: [Port], end: Port) {
 }
 
 // A repair's steps add up to nothing at another's port, both before this one and after it.
-proof fn stays_off(order: [Step], repair: Finding, at: Int, end: Port) {
-  require makes_repair(order, repair)
+proof fn stays_off(steps: [Step], repair: Finding, at: Int, end: Port) {
+  require makes_repair(steps, repair)
     and not uses_port(repair.changes, end)
-    and 0 <= at < order.size
-  claim not order[at].handles(end)
+    and 0 <= at < steps.size
+  claim not steps[at].handles(end)
 
   prove repair.before(:socket(end)) == 0 and repair.after(:socket(end)) == 0
-  prove is_in_bounds(order[..at], repair) and is_in_bounds(order[..at + 1], repair)
+  prove is_in_bounds(steps[..at], repair) and is_in_bounds(steps[..at + 1], repair)
 }
