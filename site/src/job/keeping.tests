@@ -2,9 +2,10 @@ import random
 import ../repair/checklist { make_checklist }
 import ../repair/floor { Floor }
 import ../rules/random_rows { Row, glimpse_of, racked_row }
+import ./helpers { Visit, decided_job }
 import ./job { Decision }
 import ./real_tables { pasted }
-import ./skipping { Visit, checklist_of, skippable, with_skip }
+import ./skipping { checklist_of, skippable, with_skip }
 
 // The only uplink of a is in the wrong port, and the cable to b is unplanned.
 fn job_after(ticks: Size) -> (Job, Checklist) {
@@ -53,18 +54,6 @@ test "work can't be kept while a temporary cable would hide that a device is a p
     job.set_ticked(step, true)
     expect obstacle_to(job, list) == obstacle
   }
-}
-
-// A random row, with most of its differences marked for repair, and some accepted or left alone.
-pub fn decided_job(number: Int) -> Job {
-  row = racked_row(number)
-  var job = Job(plan_text: row.plan_text(), report_text: row.report_text())
-  choices: List<Decision?> = [:repair, :repair, :repair, :accept, none]
-  for at, finding in Survey(job.plan_text, job.report_text).findings {
-    job.decide(finding.id(), choices[(at + number / 2).floor_mod(choices.size)])
-  }
-
-  job
 }
 
 fn cables_marked(job: Job, decision: Decision?) -> Set<Cable> {

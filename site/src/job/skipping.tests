@@ -2,46 +2,12 @@ import json
 import random
 import ../compare/wording { headline }
 import ../repair/as_read { act_out, read_copy }
-import ../repair/instructions { instruction_at }
 import ../repair/sections { as_text }
 import ../rules/cables { Cable }
 import ../rules/random_rows { Row, glimpse_of, racked_row }
+import ./helpers { Visit }
 import ./large_row { large_row }
 import ./real_tables { four_slips, pasted, tangled_plan, tangled_report, three_leaves }
-
-// A job with every difference marked for repair.
-pub type Visit { pub job: Job, pub readonly survey: Survey }
-
-pub fn Visit.new(plan: Str, report: Str) -> Visit {
-  var job = Job(plan_text: pasted(plan), report_text: pasted(report))
-  survey = Survey(job.plan_text, job.report_text)
-  for finding in survey.findings { job.decide(finding.id(), :repair) }
-  Visit { job, survey }
-}
-
-pub fn Visit.list(self) -> Checklist { checklist_of(@job, @survey) }
-
-pub fn Visit.tick(edit self, count: Int) {
-  for _ in 0..count { @job.set_ticked(@job.steps_done, true) }
-}
-
-fn Visit.untick_last(edit self) { @job.set_ticked(@job.steps_done - 1, false) }
-
-fn Visit.try_skip(edit self, finding: Finding, is_skipped: Bool) -> Bool {
-  @job = with_skip(@job, @survey, @list(), finding, is_skipped) else return false
-  true
-}
-
-// `label` is a port that just one repair has.
-pub fn Visit.skip(edit self, label: Str, is_skipped: Bool = true) -> Bool {
-  [finding] = @survey.findings.filter(it => it.id().contains(label)) else panic("which repair?")
-  @try_skip(finding, is_skipped)
-}
-
-fn Visit.commands(self) -> List<Text> {
-  list = @list()
-  List.filled_by(list.work.chores.size, at => instruction_at(@survey.plan, list, at).command)
-}
 
 test "a repair that relied on a skipped one gets a temporary link, or else needs downtime" {
   (plan, report) = ("core: s / s:1 b:1 / s:2 c:1 / s:3 c:2", "s:7 c:1")

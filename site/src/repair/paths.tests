@@ -1,16 +1,13 @@
 // What counts as a path to the core, from the pasted texts to the checklist's words.
 import ../job/survey { Survey }
 import ./checklist { make_checklist }
-import ./instructions { instruction_at }
+import ./helpers { outcome_of }
 
-// The numbered steps, and then what each downtime takes down. Everything is to be repaired.
+// Everything is to be repaired. This goes straight to the planner, so no doubt withholds the steps.
 fn outcome(plan: Str, report: Str) -> List<Text> {
   survey = Survey(plan, report)
   expect survey.is_complete()
-  list = make_checklist(survey.plan, survey.seen, survey.findings)
-  commands =
-    List.filled_by(list.work.chores.size, at => instruction_at(survey.plan, list, at).command)
-  commands + list.downtime.map(window => "Downtime for {window.alone.interrupted.join(" ")}")
+  outcome_of(survey.plan, make_checklist(survey.plan, survey.seen, survey.findings))
 }
 
 const served = "s1:Eth1 la:Eth49\ns2:Eth1 lb:Eth49\nla:Eth1 srv:eno1\nlb:Eth1 srv:eno2"
