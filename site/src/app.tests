@@ -1,9 +1,10 @@
 import json
 import test_tabs { BrowserTab, css, open_tab }
 import ./job/editions { current_edition }
-import ./job/large_row { large_row }
+import ./job/large_rows { large_row }
 import ./job/older_jobs { as_saved_by, begun_job, read_job }
-import ./job/real_tables { chained_plan, half_a_crossing, leaves_only, pasted, three_tiers }
+import ./job/real_tables { chained_plan, half_a_crossing, leaves_only, three_tiers }
+import ./rules/helpers { pasted }
 import ./views/visits { open_checklist, open_job, open_saved, saved_in, tick_through }
 
 with test_tabs

@@ -1,10 +1,10 @@
 import random
 import ../repair/checklist { make_checklist }
 import ../repair/floor { Floor }
+import ../rules/helpers { pasted }
 import ../rules/random_rows { Row, glimpse_of, racked_row }
-import ./helpers { Visit, decided_job }
+import ./decided_jobs { Visit, decided_job }
 import ./job { Decision }
-import ./real_tables { pasted }
 import ./skipping { checklist_of, skippable, with_skip }
 
 // The only uplink of a is in the wrong port, and the cable to b is unplanned.

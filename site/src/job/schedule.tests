@@ -1,6 +1,6 @@
 import ../repair/floor { Floor }
 import ../rules/cables { Cable }
-import ./helpers { decided_job }
+import ./decided_jobs { decided_job }
 
 test "at every tick, each cable's status is true of the room" {
   set_time_limit(120s)

@@ -5,9 +5,9 @@ import ../repair/as_read { act_out, read_copy }
 import ../repair/sections { as_text }
 import ../rules/cables { Cable }
 import ../rules/random_rows { Row, glimpse_of, racked_row }
-import ./helpers { Visit }
-import ./large_row { large_row }
-import ./real_tables { four_slips, pasted, tangled_plan, tangled_report, three_leaves }
+import ./decided_jobs { Visit }
+import ./large_rows { large_row }
+import ./plain_reports { four_slips, tangled_plan, tangled_report, three_leaves }
 
 test "a repair that relied on a skipped one gets a temporary link, or else needs downtime" {
   (plan, report) = ("core: s / s:1 b:1 / s:2 c:1 / s:3 c:2", "s:7 c:1")

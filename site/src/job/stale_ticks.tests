@@ -6,8 +6,8 @@ import ./editions { current_edition }
 import ./job { Job }
 import ./older_jobs { as_saved_by, begun_job, read_job }
 import ./real_tables {
-  chained_plan, half_a_crossing, leaves_only, paged_log, two_spines, small_plan, spines_only,
-  three_tiers,
+  chained_plan, half_a_crossing, leaves_only, paged_log, small_plan, spines_only, three_tiers,
+  two_spines,
 }
 
 // A job as an edition of the page saved it, with every difference marked and one step ticked.

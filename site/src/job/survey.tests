@@ -1,6 +1,7 @@
+import ../rules/helpers { pasted }
 import ./job { Job }
-import ./large_row { Habit, rack_tables, served_row, twelve_racks }
-import ./real_tables { pasted, small_plan, spines_only }
+import ./large_rows { Habit, rack_tables, served_row, twelve_racks }
+import ./real_tables { small_plan, spines_only }
 
 test "the example has one of everything" {
   survey = Survey(Job.example().plan_text, Job.example().report_text)

@@ -1,10 +1,9 @@
 import ../compare/wording { headline }
 import ../drawing/layout { lay_out }
-import ../job/real_tables {
-  crossed_servers, mixed_tables, pasted, server_on_wrong_leaf, small_plan,
-}
+import ../job/real_tables { crossed_servers, mixed_tables, server_on_wrong_leaf, small_plan }
 import ../job/survey { Survey }
 import ../repair/sections { as_text }
+import ../rules/helpers { pasted }
 import ./revised_plan { revise }
 
 fn assumed_in(survey: Survey) -> List<Text> { survey.assumed.map(end => end.label()).sorted() }

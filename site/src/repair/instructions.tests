@@ -1,4 +1,4 @@
-import ./helpers { text_for }
+import ./outcomes { text_for }
 
 test "a checklist names each port and its rack, and shows what's ticked" {
   expect text_for("core: s\nrack R: a\nspare: s:9 a:9\ns:1 a:1", "s:2 a:1", steps_done: 1)[4..] == [

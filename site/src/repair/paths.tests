@@ -1,7 +1,7 @@
 // What counts as a path to the core, from the pasted texts to the checklist's words.
 import ../job/survey { Survey }
 import ./checklist { make_checklist }
-import ./helpers { outcome_of }
+import ./outcomes { outcome_of }
 
 // Everything is to be repaired. This goes straight to the planner, so no doubt withholds the steps.
 fn outcome(plan: Str, report: Str) -> List<Text> {

@@ -1,5 +1,5 @@
 import ../job/real_tables { lopsided_plan, one_spine }
-import ./helpers { text_for }
+import ./outcomes { text_for }
 
 test "a repair that needs downtime is apart from the numbered steps, with what goes down" {
   text = text_for("core: s\nrack R: a b\ns:1 a:1\na:2 b:1\nb:2 c:1", "s:2 a:1\na:2 b:1\nb:2 c:1")

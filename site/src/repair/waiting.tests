@@ -1,9 +1,10 @@
-import ../job/real_tables { leaves_only, pasted, three_tiers }
+import ../job/real_tables { leaves_only, three_tiers }
 import ../job/survey { Survey }
+import ../rules/helpers { pasted }
 import ../rules/random_rows { choices_of, glimpse_of }
 import ./checklist { make_checklist }
 import ./floor { Floor }
-import ./helpers { outcome_of }
+import ./outcomes { outcome_of }
 
 // Everything is to be repaired. This asks the survey, as the page does, so cables may be unchecked.
 fn offered(plan: Str, report: Str) -> List<Text> {

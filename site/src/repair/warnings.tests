@@ -1,6 +1,7 @@
-import ../job/large_row { rack_tables, twelve_racks }
-import ../job/real_tables { pasted, small_plan, spines_only }
-import ./helpers { text_for }
+import ../job/large_rows { rack_tables, twelve_racks }
+import ../job/real_tables { small_plan, spines_only }
+import ../rules/helpers { pasted }
+import ./outcomes { text_for }
 
 test "a checklist says that servers are taken to pass traffic, until the plan has a host line" {
   warning = "Servers are being taken to pass traffic, and a “host:” line in the plan corrects this."

@@ -1,5 +1,8 @@
-// Short ways to write ports and cables in tests.
+// Short ways to write texts, ports and cables in tests.
 import ./cables { Cable, Port, Wiring }
+
+// A slash with spaces round it separates lines.
+pub fn pasted(text: Str) -> Text { text.replace(" / ", "\n") }
 
 pub fn port_of(text: Str) -> Port {
   (device, some(name)) = text.cut(':') else panic("a port is written switch:name")

@@ -1,5 +1,5 @@
 import test_tabs { css, open_tab }
-import ../job/real_tables { pasted }
+import ../rules/helpers { pasted }
 import ./visits { open_job }
 
 with test_tabs

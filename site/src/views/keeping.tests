@@ -1,6 +1,6 @@
 // What the notice on a locked job says about keeping the work.
 import test_tabs { BrowserTab, css }
-import ../job/real_tables { pasted }
+import ../rules/helpers { pasted }
 import ./visits { open_repairs }
 
 with test_tabs

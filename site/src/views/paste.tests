@@ -1,5 +1,6 @@
 import test_tabs { BrowserTab, css }
-import ../job/real_tables { paged_log, pasted, two_spines }
+import ../job/real_tables { paged_log, two_spines }
+import ../rules/helpers { pasted }
 import ./visits { open_on }
 
 with test_tabs

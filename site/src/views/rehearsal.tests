@@ -1,7 +1,7 @@
 import json
 import test_tabs { BrowserTab, css, open_tab, wait }
 import ../job/job { Job }
-import ../job/large_row { rack_tables, twelve_racks }
+import ../job/large_rows { rack_tables, twelve_racks }
 import ./visits { open_checklist, tick_through }
 
 with test_tabs

@@ -1,10 +1,10 @@
 // Skipping a repair and putting it back, on each screen.
 import test_tabs { BrowserTab, css }
 import ../job/older_jobs { as_saved_by, read_job }
-import ../job/real_tables {
-  four_slips, leaves_only, pasted, tangled_plan, tangled_report, three_leaves, three_tiers,
-}
+import ../job/plain_reports { four_slips, tangled_plan, tangled_report, three_leaves }
+import ../job/real_tables { leaves_only, three_tiers }
 import ../repair/sections { skipped_advice }
+import ../rules/helpers { pasted }
 import ./visits { open_on, open_repairs, saved_in, tick_through }
 
 with test_tabs

@@ -1,6 +1,7 @@
 // What the page does while the tables leave a planned cable unaccounted for.
 import test_tabs { css, role }
-import ../job/real_tables { chained_plan, half_a_crossing, pasted }
+import ../job/real_tables { chained_plan, half_a_crossing }
+import ../rules/helpers { pasted }
 import ./visits { open_job, open_repairs }
 
 with test_tabs

@@ -1,8 +1,9 @@
 // What each screen says when the report leaves cables unchecked.
 import test_tabs { css }
 import ../job/real_tables {
-  leaves_only, lopsided_plan, one_spine, pasted, small_plan, spines_only, three_tiers, two_spines,
+  leaves_only, lopsided_plan, one_spine, small_plan, spines_only, three_tiers, two_spines,
 }
+import ../rules/helpers { pasted }
 import ./visits { open_job, open_repairs, tick_through }
 
 with test_tabs

@@ -1,10 +1,10 @@
 // Jobs that are decided, and ready to be ticked, for the tests that need no page.
 import ../compare/findings { Finding }
 import ../repair/checklist { Checklist }
-import ../repair/helpers { commands_in }
+import ../repair/outcomes { commands_in }
+import ../rules/helpers { pasted }
 import ../rules/random_rows { racked_row }
 import ./job { Decision, Job }
-import ./real_tables { pasted }
 import ./skipping { checklist_of, with_skip }
 import ./survey { Survey }
 

@@ -1,7 +1,8 @@
-// A row at its real size: 20 racks, each with two leaves of eight uplinks, and some servers that
-// have one cable each.
+// Rows at their real size: one with several kinds of mistake, one with the same slip at each of 400
+// servers, and one that's reported by its leaves' tables.
 
-// When `is_miswired`, two spines' bundles are shifted, a third's pairs are crossed, and half of the
+// 20 racks, each with two leaves of eight uplinks, and some servers that have one cable each. When
+// `is_miswired`, two spines' bundles are shifted, a third's pairs are crossed, and half of the
 // servers are in the wrong ports, with no spare to help them.
 pub fn large_row(servers_per_rack: Int, is_miswired: Bool) -> Text {
   var text = if is_miswired { "" } else { "core: spine-*\nspare: spine-*:Eth90-93 leaf-*:Eth60\n" }
