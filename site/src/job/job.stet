@@ -22,7 +22,7 @@ pub type Job {
   // skipped. They outlast their ticks, until a text, a decision or a skip is changed.
   pub readonly kept_steps: List<Chore> = [],
   pub readonly steps_done: Size = 0,
-  // Which edition of the page made the steps that are ticked.
+  // Which edition of the page made the steps that are ticked. Its fields are saved as the job's.
   stamp: Flat<Stamp> = Flat(Stamp.blank()),
 }
 

@@ -29,8 +29,8 @@ fn is_stale_across(editions: [Edition], job: Job, survey: Survey, list: Checklis
   for at, edition in reverse editions {
     if may_have_changed_steps(edition, job, survey, list) { return true }
 
-    // The steps from before this edition can be made again, and earlier editions are judged by
-    // them.
+    // Edition 4 read tables in a new way. So the steps are made again as edition 3 made them, and
+    // the editions before that are judged by what it read.
     if edition == :partial_tables and not survey.tabled.is_empty() {
       earlier = survey_in_edition_3(job, survey.plan)
       earlier_list = earlier.checklist_for(job.marked(:repair, earlier.findings))
